@@ -1,0 +1,22 @@
+# Notes
+
+## Open questions about the spec
+- **Does a scene's own reveal cover its own mentions?** Taken as no. The spec speaks of what is known
+  on *arriving*, and nothing says where in a scene a line falls. So a scene is never offered as the
+  fix for its own mention, and a mention in the opening has no fix. A scene that reveals a fact and
+  then talks about it should list only the reveal.
+- **What is known in a scene that no route reaches?** Taken as nothing. Its mentions get no warning,
+  since no route exposes them, so the report names such scenes instead.
+- **Can a choice depend on what the player knows?** Taken as no: every choice can always be taken.
+- **Who may do what?** Taken as: a story is private to its members, writers change it, and editors
+  only read it. So an editor passes a suggested reveal on to a writer.
+
+## Rules that must always hold
+1. A fact counts as certain only if every route from the opening reveals it first.
+2. No premature mention is missed, even one that only a loop or a rare route exposes.
+3. Every warning comes with a connected list of scenes, from the opening to the mention, that omits
+   the reveal.
+4. Adding a suggested reveal always clears the warning it was offered for, and never causes another.
+5. A fact counts as possible exactly when some route from the opening reveals it first.
+6. Nobody outside a story reads it, and nobody but its writers and its owner changes it.
+7. A story never links to a scene or a fact that it doesn't have.
