@@ -1,0 +1,86 @@
+// Who is calling, and which rows they may reach. A statement takes each table from one of these
+// functions, and the library adds the owner's condition, so a handler can't forget it.
+
+import json { Json }
+import keys
+import sql { Row }
+import server/auth
+import server/db { Tx }
+import server/http { SignedIn, Staff }
+import server/owned
+import server/row_ids { Id }
+import server/tables { Admits }
+
+// ## Accounts
+
+// In order of rank, since the library knows a role by its number.
+pub type Role = member | staff
+pub Role is Json
+pub Role is Row
+
+// The first migration adds this account, which is staff.
+const admin_id: Str = "1"
+
+data TokenOwner is Row { id: Int, role: Role }
+
+// The admin's token is a setting. Every other is stored, as its hash.
+pub fn sign_in(request: http.SignInRequest, admin_token: keys.Key) -> auth.SignIn<Text> {
+  proof = auth.verify_key("ADMIN_TOKEN", request.bearer(), admin_token) catch e {
+    return auth.key_unavailable(e)
+  }
+
+  if proof is not none {
+    return auth.by_proof_lookup(proof, _ => :found(copy admin_id, Int(Role.staff)))
+  }
+
+  auth.by_hash(request.bearer(), hash => {
+    owner = Accounts.whole().find_by_token<TokenOwner>("token_hash", hash) else return :unknown
+    :found("{owner.id}", Int(owner.role))
+  })
+}
+
+pub type Accounts {}
+
+Accounts is tables.OfMember {
+  name = "account"
+  member_column = "id"
+}
+
+pub fn accounts_for_staff(staff: Staff<Text>) -> sql.Writable<Accounts, sql.Everyone> {
+  Accounts.whole().for_staff(staff)
+}
+
+// ## Stories
+// Each story is a tenant, with members of its own.
+
+pub type StoryRole = editor | writer | owner
+pub StoryRole is Json
+pub StoryRole is Row
+
+data Membership is Row { role: StoryRole }
+type Members = tables.Seats<Membership>
+
+pub type Stories {}
+
+Stories is tables.OfTenant {
+  name = "story"
+  tenant_column = "id"
+}
+
+pub Stories is row_ids.Table {
+  fn column() -> row_ids.Column { Stories.whole().ids_in("id") }
+}
+
+pub fn stories_of(caller: SignedIn<Text>) -> sql.Rows<Stories> {
+  Stories.readable_in(Members.tenants_of(caller.owner()))
+}
+
+// Makes the caller the owner of a new story, and returns where its row goes.
+pub fn new_story(edit tx: Tx, caller: SignedIn<Text>) -> sql.Writable<Stories> {
+  Stories.writable(owned.create_tenant(edit tx, caller.owner(), StoryRole.owner.name))
+}
+
+// The memberships by which the caller owns a story.
+pub fn owned_stories(caller: SignedIn<Text>) -> sql.Rows<Members> {
+  Members.rows_naming(caller.owner()).where("role = {StoryRole.owner}")
+}
