@@ -1,0 +1,213 @@
+// A breadth-first search over a story's scenes, which are numbered from 0. `exits[scene]` lists
+// where that scene's choices lead. The search arrives at a *stop*, but doesn't go on from it.
+
+// ## What a route is
+
+pub spec fn has_no_loose_ends(exits: [List<Size>]) -> Bool {
+  every scene in 0..exits.size {
+    every next in exits[scene] { next < exits.size }
+  }
+}
+
+// A choice leads from each of these scenes to the next. A route may go around a loop many times.
+pub spec fn is_connected(exits: [List<Size>], route: [Size]) -> Bool {
+  route.size > 0
+    and every at in 0..route.size { route[at] < exits.size }
+    and every at in 1..route.size { exits[route[at - 1]].has(route[at]) }
+}
+
+pub spec fn leads(exits: [List<Size>], route: [Size], starts: [Size], goal: Int) -> Bool {
+  is_connected(exits, route) and starts.has(route[0]) and route[route.size - 1] == goal
+}
+
+// The route has been through none of these scenes when it arrives at its last one.
+pub spec fn avoids(route: [Size], scenes: [Size]) -> Bool {
+  every at in 0..route.size - 1 { not scenes.has(route[at]) }
+}
+
+// ## The search
+
+// How the search first came to a scene. A start is 0 steps away, and comes from itself.
+pub data Arrival { from: Size, steps: Size }
+
+pub type Search { pub readonly arrivals: List<Arrival?>, pub readonly is_stop: List<Bool> }
+
+pub spec fn Search.has_reached(self, scene: Int) -> Bool {
+  0 <= scene < @arrivals.size and @arrivals[scene] is not none
+}
+
+// Each arrival is at a start, or by a choice from a scene that's one step nearer.
+pub spec fn Search.is_sound(self, exits: [List<Size>], starts: [Size]) -> Bool {
+  @arrivals.size == exits.size and @is_stop.size == exits.size and every scene in 0..exits.size {
+    if @arrivals[scene] is some(arrival) {
+      if arrival.steps == 0 {
+        starts.has(scene)
+      } else {
+        arrival.from < exits.size
+          and not @is_stop[arrival.from]
+          and exits[arrival.from].has(scene)
+          and @arrivals[arrival.from] is some(before)
+          and before.steps == arrival.steps - 1
+      }
+    }
+  }
+}
+
+spec fn Search.is_done_with(self, exits: [List<Size>], scene: Int) -> Bool {
+  if @has_reached(scene) and not @is_stop[scene] {
+    every next in exits[scene] { @has_reached(next) }
+  } else {
+    true
+  }
+}
+
+// No choice is left to follow.
+pub spec fn Search.is_finished(self, exits: [List<Size>], starts: [Size]) -> Bool {
+  @is_sound(exits, starts)
+    and every start in starts { @has_reached(start) }
+    and every scene in 0..exits.size { @is_done_with(exits, scene) }
+}
+
+pub fn Search.new(exits: [List<Size>], starts: [Size], stops: [Size]) -> Search {
+  proved require has_no_loose_ends(exits)
+  proved require every scene in starts { scene < exits.size }
+  proved require every scene in stops { scene < exits.size }
+  claim result.is_finished(exits, starts)
+  claim every scene in 0..exits.size { result.is_stop[scene] == stops.has(scene) }
+
+  var is_stop = List.filled(exits.size, false)
+  for at, stop in stops {
+    invariant is_stop.size == exits.size
+    invariant every scene in 0..exits.size { is_stop[scene] == stops[..at].has(scene) }
+
+    is_stop[stop] = true
+  }
+
+  var arrivals: List<Arrival?> = List.filled(exits.size, none)
+  for at, start in starts {
+    invariant arrivals.size == exits.size
+    invariant every scene in 0..exits.size {
+      (arrivals[scene] is not none) == starts[..at].has(scene)
+    }
+
+    invariant every scene in 0..exits.size {
+      if arrivals[scene] is some(arrival) { arrival.steps == 0 }
+    }
+
+    arrivals[start] = Arrival { from: start, steps: 0 }
+  }
+
+  var search = Search { arrivals, is_stop }
+  _ = search.spread(exits, starts, starts)
+  search
+}
+
+// Follows every choice from the scenes in `queue`, and returns it with the scenes that were new.
+fn Search.spread(
+  edit self,
+  exits: [List<Size>],
+  starts: [Size],
+  take queue: List<Size>,
+) -> List<Size> {
+  proved require has_no_loose_ends(exits), @is_sound(exits, starts)
+  proved require every scene in queue { @has_reached(scene) }
+  proved require every scene in 0..exits.size { queue.has(scene) or @is_done_with(exits, scene) }
+  claim @is_sound(exits, starts) and @is_stop == old @is_stop
+  claim every scene in 0..exits.size { @is_done_with(exits, scene) }
+  claim every scene in 0..exits.size {
+    @has_reached(scene) == ((old self).has_reached(scene) or result.has(scene))
+  }
+
+  var done = 0
+  while done < queue.size {
+    invariant 0 <= done <= queue.size and @is_sound(exits, starts)
+    invariant every scene in queue { @has_reached(scene) }
+    invariant every scene in 0..exits.size {
+      @has_reached(scene) == ((old self).has_reached(scene) or queue.has(scene))
+    }
+
+    invariant every scene in 0..exits.size {
+      queue[done..].has(scene) or @is_done_with(exits, scene)
+    }
+
+    @leave(exits, starts, queue[done], edit queue)
+    done += 1
+  }
+
+  queue
+}
+
+// Follows the choices of one scene, and adds the scenes that are new to `queue`.
+fn Search.leave(
+  edit self,
+  exits: [List<Size>],
+  starts: [Size],
+  from: Size,
+  edit queue: List<Size>,
+) {
+  proved require has_no_loose_ends(exits), @is_sound(exits, starts), @has_reached(from)
+  claim @is_sound(exits, starts) and @is_stop == old @is_stop and @is_done_with(exits, from)
+  claim (old queue).is_prefix_of(queue)
+  claim every at in (old queue).size..queue.size { @has_reached(queue[at]) }
+  claim every scene in 0..exits.size {
+    @has_reached(scene) == ((old self).has_reached(scene) or queue[(old queue).size..].has(scene))
+  }
+
+  if @is_stop[from] { return }
+  steps = (@arrivals[from] else panic("only a scene that was reached is left")).steps
+  for at, next in exits[from] {
+    invariant @is_sound(exits, starts) and (old queue).is_prefix_of(queue)
+    invariant @arrivals[from] is some(arrival) and arrival.steps == steps
+    invariant every earlier in 0..at { @has_reached(exits[from][earlier]) }
+    invariant every place in (old queue).size..queue.size { @has_reached(queue[place]) }
+    invariant every scene in 0..exits.size {
+      @has_reached(scene) == ((old self).has_reached(scene) or queue[(old queue).size..].has(scene))
+    }
+
+    if @arrivals[next] is none {
+      @arrivals[next] = Arrival { from, steps: steps + 1 }
+      queue.push(next)
+    }
+  }
+}
+
+// The route by which the search came to `goal`. Until a stop is lifted, no route is shorter.
+pub fn Search.route_to(self, exits: [List<Size>], starts: [Size], goal: Size) -> List<Size> {
+  proved require @is_sound(exits, starts), @has_reached(goal)
+  claim leads(exits, result, starts, goal)
+  claim every at in 0..result.size - 1 { not @is_stop[result[at]] }
+  claim every at in 0..result.size {
+    @arrivals[result[at]] is some(arrival) and arrival.steps == at
+  }
+
+  steps = (@arrivals[goal] else panic("the goal was reached")).steps
+  var route = List.filled(steps + 1, goal)
+  for at in reverse 0..steps {
+    invariant route.size == steps + 1 and route[steps] == goal
+    invariant every later in at..=steps {
+      route[later] < exits.size
+        and @arrivals[route[later]] is some(arrival)
+        and arrival.steps == later
+    }
+
+    invariant every later in at..steps {
+      exits[route[later]].has(route[later + 1]) and not @is_stop[route[later]]
+    }
+
+    route[at] = (@arrivals[route[at + 1]] else panic("each scene on the way was reached")).from
+  }
+
+  route
+}
+
+// A finished search has reached the end of every route that keeps clear of its stops.
+pub proof fn misses_nothing(search: Search, exits: [List<Size>], starts: [Size], route: [Size]) {
+  require search.is_finished(exits, starts), is_connected(exits, route), starts.has(route[0])
+  require every at in 0..route.size - 1 { not search.is_stop[route[at]] }
+  claim search.has_reached(route[route.size - 1])
+  decreases route.size
+
+  if route.size > 1 {
+    misses_nothing(search, exits, starts, route[..route.size - 1])
+  }
+}
