@@ -211,3 +211,14 @@ pub proof fn misses_nothing(search: Search, exits: [List<Size>], starts: [Size],
     misses_nothing(search, exits, starts, route[..route.size - 1])
   }
 }
+
+// A route to a scene that the search has reached, for a proof that there is one.
+pub spec fn witness(search: Search, exits: [List<Size>], starts: [Size], goal: Size) -> [Size] {
+  require search.is_sound(exits, starts), search.has_reached(goal)
+  claim leads(exits, result, starts, goal)
+  claim every at in 0..result.size - 1 { not search.is_stop[result[at]] }
+  decreases search.arrivals[goal]?.steps else 0
+
+  arrival = search.arrivals[goal] else return [goal]
+  if arrival.steps == 0 { [goal] } else { witness(search, exits, starts, arrival.from) + [goal] }
+}

@@ -1,0 +1,34 @@
+// A slow, plain model of the spec, which plays a story in every way that it can be played. It shares
+// no code with the service.
+
+pub const scene_count = 7
+pub const fact_count = 3
+
+pub type Scene = Int where 0 <= it < scene_count
+pub type Fact = Int where 0 <= it < fact_count
+
+pub data Story { opening: Scene, choices: List<(Scene, Scene)>, reveals: List<(Scene, Fact)> }
+
+// The player arrives at a scene, and has a flag for each fact that they've learned.
+data State { scene: Int, knows: List<Bool> }
+
+// What the player knows, for each different way of arriving at `scene`.
+pub fn Story.arrivals_at(self, scene: Int) -> List<List<Bool>> {
+  var states: List<State> = [State { scene: @opening, knows: List.filled(fact_count, false) }]
+  var played = 0
+  while played < states.size {
+    now = copy states[played]
+    knows = List.filled_by(fact_count, fact => now.knows[fact] or @has_reveal(now.scene, fact))
+    for (from, to) in @choices {
+      if from == now.scene { states.push_unique(State { scene: to, knows }) }
+    }
+
+    played += 1
+  }
+
+  states.filter(state => state.scene == scene).map(state => state.knows)
+}
+
+pub fn Story.has_reveal(self, scene: Int, fact: Int) -> Bool {
+  @reveals.any(pair => pair.0 == scene and pair.1 == fact)
+}
