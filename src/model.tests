@@ -32,3 +32,18 @@ pub fn Story.arrivals_at(self, scene: Int) -> List<List<Bool>> {
 pub fn Story.has_reveal(self, scene: Int, fact: Int) -> Bool {
   @reveals.any(pair => pair.0 == scene and pair.1 == fact)
 }
+
+pub fn Story.has_choice(self, from: Int, to: Int) -> Bool {
+  @choices.any(choice => choice.0 == from and choice.1 == to)
+}
+
+// The length of the shortest route that arrives at `scene` without having revealed `fact`.
+pub fn Story.fewest_scenes_without(self, fact: Int, scene: Int) -> Int? {
+  var here: List<Int> = [@opening]
+  for length in 1..=scene_count {
+    if here.has(scene) { return length }
+    here = @choices.filter(((from, _)) => here.has(from) and not @has_reveal(from, fact)).map(choice => Int(choice.1))
+  }
+
+  none
+}

@@ -166,3 +166,179 @@ pub fn Plot.knowledge(self, scene: Size) -> List<Known>? {
 
   known
 }
+
+// ## Warnings
+
+// A scene assumes a fact.
+pub data Mention { scene: Size, fact: Size }
+
+pub spec fn Plot.has(self, mention: Mention) -> Bool {
+  mention.scene < @exits.size and mention.fact < @revealers.size
+}
+
+pub spec fn Plot.is_premature(self, mention: Mention) -> Bool {
+  @can_skip(@revealers[mention.fact], mention.scene)
+}
+
+// A flag for each mention, which is set if some route arrives at it without the reveal.
+pub fn Plot.premature(self, mentions: [Mention]) -> List<Bool> {
+  require every mention in mentions {
+    mention.scene < @exits.size and mention.fact < @revealers.size
+  }
+
+  claim result.size == mentions.size
+  claim every at in 0..mentions.size { result[at] == @is_premature(mentions[at]) }
+
+  // One search answers for all of a fact's mentions.
+  var is_exposed = List.filled(mentions.size, false)
+  for fact, revealers in @revealers {
+    invariant is_exposed.size == mentions.size
+    invariant every at in 0..mentions.size {
+      if mentions[at].fact < fact { is_exposed[at] == @is_premature(mentions[at]) }
+    }
+
+    found = @search_without(revealers)
+    for at, mention in mentions {
+      invariant is_exposed.size == mentions.size
+      invariant every other in 0..mentions.size {
+        if mentions[other].fact < fact or (mentions[other].fact == fact and other < at) {
+          is_exposed[other] == @is_premature(mentions[other])
+        }
+      }
+
+      if mention.fact == fact { is_exposed[at] = found.arrivals[mention.scene] is not none }
+    }
+  }
+
+  is_exposed
+}
+
+// `route` is a shortest one that exposes the mention, and `fixes` are in the order that it meets
+// them.
+pub data Warning { route: List<Size>, fixes: List<Size> }
+
+// Says why a mention is premature and how to fix it, or returns none if it isn't.
+pub fn Plot.warning(self, mention: Mention) -> Warning? {
+  require mention.scene < @exits.size, mention.fact < @revealers.size
+  claim (result is not none) == @is_premature(mention)
+  claim if result is some(warning) {
+    @is_route_to(warning.route, mention.scene) and avoids(warning.route, @revealers[mention.fact])
+  }
+
+  // The fixes are exactly the scenes where one more reveal leaves no route that omits the fact.
+  claim if result is some(warning) {
+    every scene: Size {
+      warning.fixes.has(scene) == not @can_skip(@revealers[mention.fact] + [scene], mention.scene)
+    }
+  }
+
+  revealers = @revealers[mention.fact]
+  found = @search_without(revealers)
+  if found.arrivals[mention.scene] is none { return none }
+  route = found.route_to(@exits, [@opening], mention.scene)
+  Warning { fixes: @bottlenecks(route, revealers, mention.scene), route }
+}
+
+// `after` has the same scenes, choices and facts as this plot, and at least its reveals.
+pub spec fn Plot.only_gains_reveals(self, after: Plot) -> Bool {
+  after.opening == @opening
+    and after.exits == @exits
+    and after.revealers.size == @revealers.size
+    and every fact in 0..@revealers.size {
+      every scene in @revealers[fact] { after.revealers[fact].has(scene) }
+    }
+}
+
+pub proof fn a_fix_clears_its_warning(before: Plot, after: Plot, mention: Mention, fix: Size) {
+  require before.has(mention),
+    before.only_gains_reveals(after),
+    after.revealers[mention.fact].has(fix)
+  claim if before.warning(mention) is some(warning) and warning.fixes.has(fix) {
+    not after.is_premature(mention)
+  }
+
+  skips_fewer(
+    before,
+    after,
+    before.revealers[mention.fact] + [fix],
+    after.revealers[mention.fact],
+    mention.scene,
+  )
+}
+
+pub proof fn a_reveal_causes_no_warning(before: Plot, after: Plot, mention: Mention) {
+  require before.has(mention), before.only_gains_reveals(after)
+  claim if after.is_premature(mention) { before.is_premature(mention) }
+
+  skips_fewer(
+    before,
+    after,
+    before.revealers[mention.fact],
+    after.revealers[mention.fact],
+    mention.scene,
+  )
+}
+
+spec fn has_no_repeats(route: [Size]) -> Bool {
+  every a in 0..route.size {
+    every b in 0..route.size {
+      if route[a] == route[b] { a == b }
+    }
+  }
+}
+
+// The scenes that every route to `goal` goes through, among the routes that avoid `skipped`. Given
+// one such route, they all lie on it. So this makes each of its scenes a stop, and lifts them in
+// turn. A scene is a bottleneck if the search hasn't got past it when its turn comes. It all takes
+// as long as one search.
+fn Plot.bottlenecks(self, route: [Size], skipped: [Size], goal: Size) -> List<Size> {
+  proved require every scene in skipped { scene < @exits.size }
+  proved require @is_route_to(route, goal), avoids(route, skipped), has_no_repeats(route)
+  claim every scene: Size { result.has(scene) == not @can_skip(skipped + [scene], goal) }
+
+  places = places_on(route, @exits.size)
+  var found = Search.new(@exits, [@opening], skipped + route)
+  var farthest = 0, bottlenecks = List<Size>()
+  proof stays_at_opening(self, found, route, goal)
+  for at in 0..route.size - 1 {
+    invariant found.is_finished(@exits, [@opening]) and stops_are(found, skipped, route, at)
+    invariant found.has_reached(route[at])
+      and at <= farthest
+      and is_farthest(found, route, farthest)
+    invariant every scene in bottlenecks { route[..at].has(scene) }
+    invariant every before in 0..at {
+      bottlenecks.has(route[before]) == not @can_skip(skipped + [route[before]], goal)
+    }
+
+    proof is_bottleneck(self, found, route, skipped, goal, at, farthest)
+    if farthest == at { bottlenecks.push(route[at]) }
+    met = found.lift(@exits, [@opening], route[at])
+    prove found.is_done_with(@exits, route[at]) and @exits[route[at]].has(route[at + 1])
+    prove found.has_reached(route[at + 1])
+    spec so_far = farthest
+    for index, scene in met {
+      invariant so_far <= farthest < route.size and found.has_reached(route[farthest])
+      invariant every earlier in 0..index { places[met[earlier]] <= farthest }
+
+      farthest = max(farthest, places[scene])
+    }
+
+    prove is_farthest(found, route, farthest)
+  }
+
+  proof others_are_skipped(self, route, skipped, goal)
+  bottlenecks
+}
+
+// Each scene's position on the route, or -1 if it isn't on it.
+fn places_on(route: [Size], scene_count: Size) -> List<Int> {
+  proved require has_no_repeats(route), every scene in route { scene < scene_count }
+  claim result.size == scene_count and every at in 0..route.size { result[route[at]] == at }
+  claim every scene in 0..scene_count {
+    result[scene] == -1 or (0 <= result[scene] < route.size and route[result[scene]] == scene)
+  }
+
+  var places = List.filled(scene_count, -1)
+  for at, scene in route { places[scene] = at }
+  places
+}

@@ -44,3 +44,54 @@ test "knowledge agrees with playing the story in every way" (story: Story) {
     }
   }
 }
+
+test "a warning's fixes are the scenes that every route without the reveal goes through" {
+  // 0, then 1 or 2, then 3, then 4 or 5, then 6. Since 4 reveals the fact, 5 is a fix too.
+  choices: List<(model.Scene, model.Scene)> = [
+    (0, 1),
+    (0, 2),
+    (1, 3),
+    (2, 3),
+    (3, 4),
+    (3, 5),
+    (4, 6),
+    (5, 6),
+  ]
+  plot = plot_of(Story { opening: 0, choices, reveals: [(4, 0)] })
+  expect plot.warning(Mention { scene: 6, fact: 0 })
+    == Warning { route: [0, 1, 3, 5, 6], fixes: [0, 3, 5] }
+}
+
+test "a scene's own reveal comes too late, so a mention in the opening has no fix" {
+  plot = plot_of(Story { opening: 0, choices: [(0, 0), (0, 1), (1, 1)], reveals: [(0, 0), (1, 1)] })
+  expect plot.warning(Mention { scene: 0, fact: 0 }) == Warning { route: [0], fixes: [] }
+  expect plot.warning(Mention { scene: 1, fact: 1 }) == Warning { route: [0, 1], fixes: [0] }
+  expect plot.warning(Mention { scene: 1, fact: 0 }) is none
+}
+
+fn is_exposed(story: Story, scene: Int, fact: Int) -> Bool {
+  story.arrivals_at(scene).any(knows => not knows[fact])
+}
+
+test "warnings agree with playing the story in every way" (story: Story, fact: model.Fact) {
+  plot = plot_of(story)
+  mentions = List.filled_by(model.scene_count, scene => Mention { scene, fact })
+  expect plot.premature(mentions) == mentions.map(mention => is_exposed(story, mention.scene, fact))
+  for mention in mentions {
+    expect (plot.warning(mention) is not none) == is_exposed(story, mention.scene, fact)
+    Warning { route, fixes } = plot.warning(mention) else continue
+    expect route[0] == story.opening and route.last() == mention.scene
+    expect route.size == story.fewest_scenes_without(fact, mention.scene)
+    for at in 1..route.size {
+      expect story.has_choice(route[at - 1], route[at])
+        and not story.has_reveal(route[at - 1], fact)
+    }
+
+    expect fixes == route.filter(scene => fixes.has(scene))
+    for scene in 0..model.scene_count {
+      var fixed = copy story
+      fixed.reveals.push((scene, fact))
+      expect fixes.has(scene) == not is_exposed(fixed, mention.scene, fact)
+    }
+  }
+}

@@ -53,7 +53,7 @@ pub spec fn Search.is_sound(self, exits: [List<Size>], starts: [Size]) -> Bool {
   }
 }
 
-spec fn Search.is_done_with(self, exits: [List<Size>], scene: Int) -> Bool {
+pub spec fn Search.is_done_with(self, exits: [List<Size>], scene: Int) -> Bool {
   if @has_reached(scene) and not @is_stop[scene] {
     every next in exits[scene] { @has_reached(next) }
   } else {
@@ -102,6 +102,19 @@ pub fn Search.new(exits: [List<Size>], starts: [Size], stops: [Size]) -> Search 
   search
 }
 
+// Stops treating a scene as a stop, and searches on from it. Returns it, and the scenes that are new.
+pub fn Search.lift(edit self, exits: [List<Size>], starts: [Size], stop: Size) -> List<Size> {
+  proved require has_no_loose_ends(exits), @is_finished(exits, starts), @has_reached(stop)
+  claim @is_finished(exits, starts) and @is_stop == (old @is_stop).with_item_at(stop, false)
+  claim every scene in result { scene < exits.size }
+  claim every scene in 0..exits.size {
+    @has_reached(scene) == ((old self).has_reached(scene) or result.has(scene))
+  }
+
+  @is_stop[stop] = false
+  @spread(exits, starts, [stop])
+}
+
 // Follows every choice from the scenes in `queue`, and returns it with the scenes that were new.
 fn Search.spread(
   edit self,
@@ -114,6 +127,7 @@ fn Search.spread(
   proved require every scene in 0..exits.size { queue.has(scene) or @is_done_with(exits, scene) }
   claim @is_sound(exits, starts) and @is_stop == old @is_stop
   claim every scene in 0..exits.size { @is_done_with(exits, scene) }
+  claim every scene in result { scene < exits.size }
   claim every scene in 0..exits.size {
     @has_reached(scene) == ((old self).has_reached(scene) or result.has(scene))
   }
@@ -200,10 +214,10 @@ pub fn Search.route_to(self, exits: [List<Size>], starts: [Size], goal: Size) ->
   route
 }
 
-// A finished search has reached the end of every route that keeps clear of its stops.
+// A finished search has reached the end of every route that keeps clear of the stops that it met.
 pub proof fn misses_nothing(search: Search, exits: [List<Size>], starts: [Size], route: [Size]) {
   require search.is_finished(exits, starts), is_connected(exits, route), starts.has(route[0])
-  require every at in 0..route.size - 1 { not search.is_stop[route[at]] }
+  require every at in 0..route.size - 1 { not (search.has_reached(route[at]) and search.is_stop[route[at]]) }
   claim search.has_reached(route[route.size - 1])
   decreases route.size
 
