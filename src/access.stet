@@ -1,6 +1,7 @@
 // Who is calling, and which rows they may reach. A statement takes each table from one of these
 // functions, and the library adds the owner's condition, so a handler can't forget it.
 
+import error
 import json { Json }
 import keys
 import sql { Row }
@@ -9,7 +10,8 @@ import server/db { Tx }
 import server/http { SignedIn, Staff }
 import server/owned
 import server/row_ids { Id }
-import server/tables { Admits }
+import server/tables { Admits, OfTenant }
+import server/verbs
 
 // ## Accounts
 
@@ -50,6 +52,13 @@ pub fn accounts_for_staff(staff: Staff<Text>) -> sql.Writable<Accounts, sql.Ever
   Accounts.whole().for_staff(staff)
 }
 
+data AccountId is Row { id: Int }
+
+// An owner learns this much of an account by trying to add it to a story.
+pub fn has_account(edit tx: Tx, id: Int) -> Bool {
+  tx.find<AccountId>(Accounts.whole().any_owner_read<AccountId>("id = {id}"), id) is not none
+}
+
 // ## Stories
 // Each story is a tenant, with members of its own.
 
@@ -83,4 +92,51 @@ pub fn new_story(edit tx: Tx, caller: SignedIn<Text>) -> sql.Writable<Stories> {
 // The memberships by which the caller owns a story.
 pub fn owned_stories(caller: SignedIn<Text>) -> sql.Rows<Members> {
   Members.rows_naming(caller.owner()).where("role = {StoryRole.owner}")
+}
+
+// A caller who belongs to the story in the path. Anyone else gets 404. In a change, admitting them
+// also locks the story, so what a handler reads stays true until it commits.
+pub check Member { story: owned.Tenant, account: Text, role: StoryRole }
+
+data InStory { story: Text }
+
+pub Member is verbs.Caller<Text> {
+  checks = ["member"]
+  fn admit(take by: SignedIn<Text>, given: InStory, edit tx: Tx) -> Member {
+    (story, membership) = Members.admit_in(edit tx, by.owner(), given.story)
+    Member { story, account: by.id, role: membership.role }
+  }
+}
+
+fn Member.as_writer(self) -> read owned.Tenant {
+  match @role {
+    :writer | :owner => @story
+    :editor => fail error.forbidden()
+  }
+}
+
+fn Member.as_owner(self) -> read owned.Tenant {
+  if @role is not :owner { fail error.forbidden() }
+  @story
+}
+
+pub fn Member.story_row(self) -> sql.Rows<Stories> { Stories.readable(@story) }
+
+pub fn Member.rename_story(self, title: Str) -> sql.Statement {
+  "update {Stories.writable(@as_writer())} set title = {title}"
+}
+
+// All that the story holds goes with its row.
+pub fn Member.delete_story(self, edit tx: Tx) {
+  tx.execute("delete from {Stories.writable(@as_owner())}")
+  tx.execute("delete from {Members.writable(@as_owner())}")
+}
+
+pub fn Member.members(self) -> sql.Rows<Members> { Members.readable(@story) }
+pub fn Member.members_to_edit(self) -> sql.Writable<Members> { Members.writable(@as_owner()) }
+
+// A member may leave, and the owner may remove anyone else.
+pub fn Member.remove_member(self, account: Str) -> sql.Statement {
+  story = if account == @account { @story } else { @as_owner() }
+  "delete from {Members.writable(story)} where who = {account}"
 }

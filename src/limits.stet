@@ -3,6 +3,7 @@ import error
 
 pub table Quota | most: Int {
   stories       | 1_000
+  members       | 200
 }
 
 // Fails with 409 if a write has left more than the quota allows, which rolls that write back.

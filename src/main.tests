@@ -49,3 +49,34 @@ test "a story is listed only for its members" {
     expect bo.get("/stories").int_at("items.size") == 0
   })
 }
+
+// Returns the new story's path.
+fn add_story(owner: TestClient, title: Str = "The Mill Pond") -> Text {
+  "/stories/{owner.post("/stories", json.object().put("title", title).finish()).text_at("id")}"
+}
+
+// Accounts are numbered from 2, in the order that they're added.
+test "the owner says who writes and who edits, and stays the owner" {
+  with_server(() => {
+    (ann, bo, cy) = (add_member("ann"), add_member("bo"), add_member("cy"))
+    story = add_story(ann)
+    expect bo.get(story).status() == 404
+    expect ann.put("{story}/members/3", `{"role":"writer"}`).status() == 204
+    expect ann.put("{story}/members/4", `{"role":"editor"}`).status() == 204
+    expect ann.put("{story}/members/5", `{"role":"editor"}`).status() == 404
+    expect ann.put("{story}/members/4", `{"role":"owner"}`).status() == 400
+    expect cy.get("{story}/members").json_at("items.1") == `{"account":3,"role":"writer"}`
+
+    expect bo.patch(story, `{"title":"The Weir"}`).status() == 204
+    expect cy.patch(story, `{"title":"Mine"}`).status() == 403
+    expect cy.get(story).text_at("title") == "The Weir"
+    expect bo.put("{story}/members/4", `{"role":"writer"}`).status() == 403
+    expect bo.delete("{story}/members/4").status() == 403 and bo.delete(story).status() == 403
+
+    expect ann.put("{story}/members/2", `{"role":"editor"}`).status() == 409
+    expect ann.delete("{story}/members/2").status() == 409
+    expect cy.delete("{story}/members/4").status() == 204 and cy.get(story).status() == 404
+    expect ann.delete("{story}/members/3").status() == 204 and bo.get(story).status() == 404
+    expect ann.delete(story).status() == 204 and ann.get(story).status() == 404
+  })
+}

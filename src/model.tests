@@ -1,5 +1,5 @@
-// A slow, plain model of the spec, which plays a story in every way that it can be played. It shares
-// no code with the service.
+// A slow, plain model of the spec, which plays a story in every way that it can be played. It
+// shares no code with the service.
 
 pub const scene_count = 7
 pub const fact_count = 3
@@ -42,7 +42,9 @@ pub fn Story.fewest_scenes_without(self, fact: Int, scene: Int) -> Int? {
   var here: List<Int> = [@opening]
   for length in 1..=scene_count {
     if here.has(scene) { return length }
-    here = @choices.filter(((from, _)) => here.has(from) and not @has_reveal(from, fact)).map(choice => Int(choice.1))
+    here = @choices
+      .filter(((from, _)) => here.has(from) and not @has_reveal(from, fact))
+      .map(choice => Int(choice.1))
   }
 
   none

@@ -102,7 +102,8 @@ pub fn Search.new(exits: [List<Size>], starts: [Size], stops: [Size]) -> Search 
   search
 }
 
-// Stops treating a scene as a stop, and searches on from it. Returns it, and the scenes that are new.
+// Stops treating a scene as a stop, and searches on from it. Returns it, and the scenes that are
+// new.
 pub fn Search.lift(edit self, exits: [List<Size>], starts: [Size], stop: Size) -> List<Size> {
   proved require has_no_loose_ends(exits), @is_finished(exits, starts), @has_reached(stop)
   claim @is_finished(exits, starts) and @is_stop == (old @is_stop).with_item_at(stop, false)
@@ -217,7 +218,10 @@ pub fn Search.route_to(self, exits: [List<Size>], starts: [Size], goal: Size) ->
 // A finished search has reached the end of every route that keeps clear of the stops that it met.
 pub proof fn misses_nothing(search: Search, exits: [List<Size>], starts: [Size], route: [Size]) {
   require search.is_finished(exits, starts), is_connected(exits, route), starts.has(route[0])
-  require every at in 0..route.size - 1 { not (search.has_reached(route[at]) and search.is_stop[route[at]]) }
+  require every at in 0..route.size - 1 {
+    not (search.has_reached(route[at]) and search.is_stop[route[at]])
+  }
+
   claim search.has_reached(route[route.size - 1])
   decreases route.size
 

@@ -7,12 +7,15 @@ import server/owned
 import server/row
 import server/row_ids { Id }
 import server/verbs { Verbs }
-import ./access { Stories }
+import ./access { Member, Stories }
 import ./limits { Quota, Title }
 
 pub fn add_routes(edit router: http.Router<Text>) {
   router.change("POST /stories", add_story)
   router.read("GET /stories", list_stories)
+  router.query("GET /stories/:story", show_story)
+  router.change("PATCH /stories/:story", rename_story)
+  router.change("DELETE /stories/:story", delete_story)
 }
 
 data NewStory is Json { title: Title }
@@ -31,3 +34,13 @@ fn add_story(caller: SignedIn<Text>, edit tx: Tx, new: NewStory) -> Created<Stor
 fn list_stories(caller: SignedIn<Text>, paging: owned.Wanted<100>) -> Page<Story> {
   db.page<Story>(access.stories_of(caller), "title, id", paging.page())
 }
+
+fn show_story(member: Member, edit tx: Tx) -> Story {
+  row.required(tx.one<Story>("select * from {member.story_row()}"))
+}
+
+fn rename_story(member: Member, edit tx: Tx, new: NewStory) {
+  tx.execute(member.rename_story(new.title))
+}
+
+fn delete_story(member: Member, edit tx: Tx) { member.delete_story(edit tx) }
