@@ -126,6 +126,10 @@ pub fn Member.rename_story(self, title: Str) -> sql.Statement {
   "update {Stories.writable(@as_writer())} set title = {title}"
 }
 
+pub fn Member.set_opening(self, scene: Str) -> sql.Statement {
+  "update {Stories.writable(@as_writer())} set opening = {scene}"
+}
+
 // All that the story holds goes with its row.
 pub fn Member.delete_story(self, edit tx: Tx) {
   tx.execute("delete from {Stories.writable(@as_owner())}")
@@ -140,3 +144,26 @@ pub fn Member.remove_member(self, account: Str) -> sql.Statement {
   story = if account == @account { @story } else { @as_owner() }
   "delete from {Members.writable(story)} where who = {account}"
 }
+
+// ## What a story holds
+// Every member reads these. Only a writer or the owner changes them.
+
+pub type Scenes {}
+
+Scenes is tables.OfTenant {
+  name = "scene"
+  tenant_column = "story_id"
+}
+
+pub fn Member.scenes(self) -> sql.Rows<Scenes> { Scenes.readable(@story) }
+pub fn Member.scenes_to_edit(self) -> sql.Writable<Scenes> { Scenes.writable(@as_writer()) }
+
+pub type Choices {}
+
+Choices is tables.OfTenant {
+  name = "choice"
+  tenant_column = "story_id"
+}
+
+pub fn Member.choices(self) -> sql.Rows<Choices> { Choices.readable(@story) }
+pub fn Member.choices_to_edit(self) -> sql.Writable<Choices> { Choices.writable(@as_writer()) }

@@ -26,5 +26,28 @@ pub Migrations is db.Schema {
         """,
     ),
     db.step("create_story", "create table story (id text primary key, title text not null)"),
+    db.step(
+      "create_scene_and_choice",
+      """
+        create table scene (
+          story_id text not null references story on delete cascade,
+          name text collate "C" not null,
+          text text not null,
+          primary key (story_id, name));
+        alter table story
+          add column opening text collate "C",
+          add foreign key (id, opening) references scene (story_id, name);
+        create table choice (
+          id bigserial primary key,
+          story_id text not null,
+          scene text collate "C" not null,
+          leads_to text collate "C" not null,
+          label text not null,
+          foreign key (story_id, scene) references scene on delete cascade,
+          foreign key (story_id, leads_to) references scene on delete cascade);
+        create index choice_by_scene on choice (story_id, scene);
+        create index choice_by_target on choice (story_id, leads_to)
+        """,
+    ),
   ]
 }

@@ -4,6 +4,8 @@ import error
 pub table Quota | most: Int {
   stories       | 1_000
   members       | 200
+  scenes        | 5_000
+  choices       | 20_000
 }
 
 // Fails with 409 if a write has left more than the quota allows, which rolls that write back.
@@ -14,3 +16,14 @@ pub fn Quota.enforce(self, count: Int) {
 }
 
 pub type Title = Text where 1 <= it.char_count() <= 200
+pub type Prose = Text where it.char_count() <= 10_000
+
+// A choice's label, or a line that a scene quotes.
+pub type Line = Text where 1 <= it.char_count() <= 300
+
+// What writers call a scene or a fact. There's only one way to spell each, in a path or a body.
+pub type Name = Text where is_name(it), "must be 1 to 48 of a-z, 0-9, - and _"
+
+fn is_name(text: Str) -> Bool {
+  1 <= text.size <= 48 and text.bytes.all(c => c is 'a'..='z' | '0'..='9' | '-' | '_')
+}

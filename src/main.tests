@@ -80,3 +80,86 @@ test "the owner says who writes and who edits, and stays the owner" {
     expect ann.delete(story).status() == 204 and ann.get(story).status() == 404
   })
 }
+
+// A member at work on one story.
+data Desk { client: TestClient, story: Text }
+
+fn new_desk(name: Str = "ann") -> Desk {
+  client = add_member(name)
+  Desk { story: add_story(client, "{name}'s story"), client }
+}
+
+fn Desk.get(self, path: Str) -> Reply { @client.get("{@story}{path}") }
+fn Desk.put(self, path: Str, body: Str = "") -> Reply { @client.put("{@story}{path}", body) }
+fn Desk.post(self, path: Str, body: Str) -> Reply { @client.post("{@story}{path}", body) }
+fn Desk.delete(self, path: Str) -> Reply { @client.delete("{@story}{path}") }
+
+// The first of these opens the story.
+fn Desk.add_scenes(self, names: [Str]) {
+  for name in names {
+    expect @put("/scenes/{name}", `{"text":"It is dark."}`).status() == 204
+  }
+
+  expect @put("/opening", json.object().put("scene", names[0]).finish()).status() == 204
+}
+
+fn Desk.link(self, from: Str, to: Str) -> Reply {
+  @post("/scenes/{from}/choices", json.object().put("leads_to", to).put("label", "Go on").finish())
+}
+
+test "a writer enters scenes and links them" {
+  with_server(() => {
+    desk = new_desk()
+    desk.add_scenes(["gate", "hall"])
+    id = desk.link("gate", "hall").int_at("id")
+    expect desk.put("/scenes/gate", `{"text":"It creaks."}`).status() == 204
+    expect desk.get("/scenes/gate").text_at("text") == "It creaks."
+    expect desk.get("/scenes/gate").json_at("choices")
+      == `[{"id":1,"leads_to":"hall","label":"Go on"}]`
+    expect desk.get("/scenes").json_at("items") == `[{"name":"gate"},{"name":"hall"}]`
+    expect desk.get("").text_at("opening") == "gate"
+    expect desk.delete("/choices/{id}").status() == 204
+      and desk.delete("/choices/{id}").status() == 404
+    expect desk.put("/scenes/Gate", `{"text":""}`).status() == 404
+    expect desk.put("/scenes/gate", `{"text":"\u0000"}`).status() == 400
+  })
+}
+
+test "a story never leads to a scene that it doesn't have" {
+  with_server(() => {
+    (desk, other) = (new_desk(), new_desk("bo"))
+    desk.add_scenes(["gate", "hall"])
+    other.add_scenes(["cellar"])
+    expect desk.link("gate", "cellar").text_at("code") == "no_such_scene"
+    expect desk.link("cellar", "gate").text_at("code") == "no_such_scene"
+    expect desk.put("/opening", `{"scene":"cellar"}`).text_at("code") == "no_such_scene"
+    expect desk.delete("/scenes/gate").text_at("code") == "is_opening"
+    expect desk.link("gate", "hall").status() == 201 and desk.delete("/scenes/hall").status() == 204
+    expect desk.get("/scenes/gate").int_at("choices.size") == 0
+    expect desk.delete("").status() == 204 and other.get("/scenes/cellar").status() == 200
+  })
+}
+
+test "a scene that's deleted while it's being linked leaves no choice behind" {
+  with_server(() => {
+    desk = new_desk()
+    desk.add_scenes(["gate", "hall"])
+    statuses = simulate(only: [], () => tasks.map_index(2, i => {
+      if i == 0 { desk.link("gate", "hall").status() } else { desk.delete("/scenes/hall").status() }
+    }))
+
+    expect statuses == [201, 204] or statuses == [404, 204]
+    expect desk.get("/scenes/gate").int_at("choices.size") == 0
+  })
+}
+
+test "a retry doesn't add a choice twice, even if a reply is lost" {
+  with_server(() => {
+    desk = new_desk()
+    desk.add_scenes(["gate", "hall"])
+    retrying = Desk { ..copy desk, client: desk.client.with_header("idempotency-key", "k") }
+    _ = simulate(only: [:lost_reply], () => retrying.link("gate", "hall"))
+    expect retrying.link("gate", "hall").status() == 201
+    expect desk.get("/scenes/gate").int_at("choices.size") == 1
+  })
+}

@@ -19,7 +19,7 @@ pub fn add_routes(edit router: http.Router<Text>) {
 }
 
 data NewStory is Json { title: Title }
-data Story is Json, Row { id: Id<Stories>, title: Text }
+data Story is Json, Row { id: Id<Stories>, title: Text, opening: Text? }
 
 fn add_story(caller: SignedIn<Text>, edit tx: Tx, new: NewStory) -> Created<Story> {
   tx.lock(caller.owner())  // so that two requests can't both take the last place in the quota
