@@ -167,3 +167,33 @@ Choices is tables.OfTenant {
 
 pub fn Member.choices(self) -> sql.Rows<Choices> { Choices.readable(@story) }
 pub fn Member.choices_to_edit(self) -> sql.Writable<Choices> { Choices.writable(@as_writer()) }
+
+pub type Facts {}
+
+Facts is tables.OfTenant {
+  name = "fact"
+  tenant_column = "story_id"
+}
+
+pub fn Member.facts(self) -> sql.Rows<Facts> { Facts.readable(@story) }
+pub fn Member.facts_to_edit(self) -> sql.Writable<Facts> { Facts.writable(@as_writer()) }
+
+pub type Reveals {}
+
+Reveals is tables.OfTenant {
+  name = "reveal"
+  tenant_column = "story_id"
+}
+
+pub fn Member.reveals(self) -> sql.Rows<Reveals> { Reveals.readable(@story) }
+pub fn Member.reveals_to_edit(self) -> sql.Writable<Reveals> { Reveals.writable(@as_writer()) }
+
+pub type Mentions {}
+
+Mentions is tables.OfTenant {
+  name = "mention"
+  tenant_column = "story_id"
+}
+
+pub fn Member.mentions(self) -> sql.Rows<Mentions> { Mentions.readable(@story) }
+pub fn Member.mentions_to_edit(self) -> sql.Writable<Mentions> { Mentions.writable(@as_writer()) }

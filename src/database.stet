@@ -49,5 +49,33 @@ pub Migrations is db.Schema {
         create index choice_by_target on choice (story_id, leads_to)
         """,
     ),
+    db.step(
+      "create_fact_reveal_and_mention",
+      """
+        create table fact (
+          story_id text not null references story on delete cascade,
+          name text collate "C" not null,
+          description text not null,
+          primary key (story_id, name));
+        create table reveal (
+          story_id text not null,
+          scene text collate "C" not null,
+          fact text collate "C" not null,
+          primary key (story_id, scene, fact),
+          foreign key (story_id, scene) references scene on delete cascade,
+          foreign key (story_id, fact) references fact on delete cascade);
+        create index reveal_by_fact on reveal (story_id, fact);
+        create table mention (
+          id bigserial primary key,
+          story_id text not null,
+          scene text collate "C" not null,
+          fact text collate "C" not null,
+          line text not null,
+          foreign key (story_id, scene) references scene on delete cascade,
+          foreign key (story_id, fact) references fact on delete cascade);
+        create index mention_by_scene on mention (story_id, scene);
+        create index mention_by_fact on mention (story_id, fact)
+        """,
+    ),
   ]
 }

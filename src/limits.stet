@@ -6,6 +6,9 @@ pub table Quota | most: Int {
   members       | 200
   scenes        | 5_000
   choices       | 20_000
+  facts         | 2_000
+  reveals       | 50_000
+  mentions      | 20_000
 }
 
 // Fails with 409 if a write has left more than the quota allows, which rolls that write back.
@@ -18,7 +21,7 @@ pub fn Quota.enforce(self, count: Int) {
 pub type Title = Text where 1 <= it.char_count() <= 200
 pub type Prose = Text where it.char_count() <= 10_000
 
-// A choice's label, or a line that a scene quotes.
+// A choice's label, a fact's description, or a line that a scene quotes.
 pub type Line = Text where 1 <= it.char_count() <= 300
 
 // What writers call a scene or a fact. There's only one way to spell each, in a path or a body.

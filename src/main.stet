@@ -11,6 +11,7 @@ import server/http
 import ./access { Role }
 import ./accounts
 import ./database
+import ./facts
 import ./members
 import ./scenes
 import ./stories
@@ -20,6 +21,7 @@ fn add_routes(edit router: http.Router<Text>) {
   stories.add_routes(edit router)
   members.add_routes(edit router)
   scenes.add_routes(edit router)
+  facts.add_routes(edit router)
   router.health("/healthz", () => true)
 }
 

@@ -163,3 +163,39 @@ test "a retry doesn't add a choice twice, even if a reply is lost" {
     expect desk.get("/scenes/gate").int_at("choices.size") == 1
   })
 }
+
+fn Desk.add_fact(self, fact: Str) {
+  expect @put("/facts/{fact}", `{"description":"Something happened."}`).status() == 204
+}
+
+fn Desk.add_reveal(self, scene: Str, fact: Str) -> Reply { @put("/scenes/{scene}/reveals/{fact}") }
+
+fn Desk.mention(self, scene: Str, fact: Str, line: Str = "She is still down there.") -> Reply {
+  @post("/scenes/{scene}/mentions", json.object().put("fact", fact).put("line", line).finish())
+}
+
+test "a scene reveals and mentions only facts that the story has" {
+  with_server(() => {
+    (desk, other) = (new_desk(), new_desk("bo"))
+    desk.add_scenes(["gate"])
+    desk.add_fact("drowned")
+    other.add_fact("locket")
+    expect desk.add_reveal("gate", "locket").text_at("code") == "no_such_fact"
+    expect desk.mention("gate", "locket").text_at("code") == "no_such_fact"
+    expect desk.add_reveal("hall", "drowned").text_at("code") == "no_such_scene"
+    expect desk.mention("hall", "drowned").text_at("code") == "no_such_scene"
+
+    for _ in 0..2 { expect desk.add_reveal("gate", "drowned").status() == 204 }
+    id = desk.mention("gate", "drowned", "Poor Ada.").int_at("id")
+    expect desk.get("/scenes/gate").json_at("reveals") == `["drowned"]`
+    expect desk.get("/scenes/gate").json_at("mentions")
+      == `[{"id":1,"fact":"drowned","line":"Poor Ada."}]`
+    expect desk.get("/facts").json_at("items")
+      == `[{"name":"drowned","description":"Something happened."}]`
+
+    expect desk.delete("/facts/drowned").text_at("code") == "is_mentioned"
+    expect desk.delete("/mentions/{id}").status() == 204
+      and desk.delete("/facts/drowned").status() == 204
+    expect desk.get("/scenes/gate").json_at("reveals") == "[]"
+  })
+}

@@ -34,7 +34,15 @@ fn list_scenes(member: Member, edit tx: Tx, paging: owned.Wanted<1000>) -> Page<
 }
 
 data Choice is Json, Row { id: Int, leads_to: Text, label: Text }
-data Scene is Json { name: Text, text: Text, choices: List<Choice> }
+data Mention is Json, Row { id: Int, fact: Text, line: Text }
+
+data Scene is Json {
+  name: Text,
+  text: Text,
+  choices: List<Choice>,
+  reveals: List<Text>,
+  mentions: List<Mention>,
+}
 
 fn show_scene(member: Member, edit tx: Tx, scene: Name) -> Scene {
   check_exists(member, edit tx, scene)
@@ -42,6 +50,12 @@ fn show_scene(member: Member, edit tx: Tx, scene: Name) -> Scene {
     name: scene,
     text: row.required(tx.one<Text>("select text from {member.scenes()} where name = {scene}")),
     choices: tx.all<Choice>("select * from {member.choices()} where scene = {scene} order by id"),
+    reveals: tx.all<Text>(
+      "select fact from {member.reveals()} where scene = {scene} order by fact"
+    ),
+    mentions: tx.all<Mention>(
+      "select * from {member.mentions()} where scene = {scene} order by id"
+    ),
   }
 }
 

@@ -1,0 +1,89 @@
+// Writers enter facts, the scenes that reveal them, and the lines that assume them.
+import error
+import json { Json }
+import sql { Row }
+import server/db { Page, Tx }
+import server/http { Created }
+import server/owned
+import server/row
+import server/verbs { Verbs }
+import ./access { Member }
+import ./limits { Line, Name, Quota }
+import ./scenes { Added }
+
+pub fn add_routes(edit router: http.Router<Text>) {
+  router.query("GET /stories/:story/facts", list_facts)
+  router.change("PUT /stories/:story/facts/:fact", put_fact)
+  router.change("DELETE /stories/:story/facts/:fact", delete_fact)
+  router.change("PUT /stories/:story/scenes/:scene/reveals/:fact", add_reveal)
+  router.change("DELETE /stories/:story/scenes/:scene/reveals/:fact", delete_reveal)
+  router.change("POST /stories/:story/scenes/:scene/mentions", add_mention)
+  router.change("DELETE /stories/:story/mentions/:id", delete_mention)
+}
+
+// Fails with 404 unless the story has this fact, so a misspelled name doesn't become a new one.
+fn check_exists(member: Member, edit tx: Tx, fact: Str) {
+  if tx.one<Text>("select name from {member.facts()} where name = {fact}") is none {
+    fail error.new(404, "The story has no such fact.", code: "no_such_fact")
+  }
+}
+
+data Fact is Json, Row { name: Text, description: Text }
+
+fn list_facts(member: Member, edit tx: Tx, paging: owned.Wanted<1000>) -> Page<Fact> {
+  tx.page<Fact>(member.facts(), "name", paging.page())
+}
+
+data NewFact is Json { description: Line }
+
+fn put_fact(member: Member, edit tx: Tx, fact: Name, new: NewFact) {
+  facts = member.facts_to_edit()
+  tx.execute("""
+    insert into {facts} (name, description) values ({fact}, {new.description})
+    on conflict (story_id, name) do update set description = excluded.description
+    """)
+  Quota.facts.enforce(row.required(tx.one<Int>("select count(*) from {facts}")))
+}
+
+// A fact's reveals go with it. Its mentions have to go first, or their warnings would vanish while
+// the lines stayed in the story.
+fn delete_fact(member: Member, edit tx: Tx, fact: Name) {
+  facts = member.facts_to_edit()
+  if tx.one<Int>("select id from {member.mentions()} where fact = {fact} limit 1") is not none {
+    fail error.conflict("A scene still mentions this fact.", code: "is_mentioned")
+  }
+
+  tx.must_change("delete from {facts} where name = {fact}")
+}
+
+fn add_reveal(member: Member, edit tx: Tx, scene: Name, fact: Name) {
+  reveals = member.reveals_to_edit()
+  scenes.check_exists(member, edit tx, scene)
+  check_exists(member, edit tx, fact)
+  tx.execute("""
+    insert into {reveals} (scene, fact) values ({scene}, {fact})
+    on conflict (story_id, scene, fact) do nothing
+    """)
+  Quota.reveals.enforce(row.required(tx.one<Int>("select count(*) from {reveals}")))
+}
+
+fn delete_reveal(member: Member, edit tx: Tx, scene: Name, fact: Name) {
+  tx.must_change("delete from {member.reveals_to_edit()} where scene = {scene} and fact = {fact}")
+}
+
+data NewMention is Json { fact: Name, line: Line }
+
+fn add_mention(member: Member, edit tx: Tx, scene: Name, new: NewMention) -> Created<Added> {
+  mentions = member.mentions_to_edit()
+  scenes.check_exists(member, edit tx, scene)
+  check_exists(member, edit tx, new.fact)
+  added = tx.execute_one<Added>(
+    "insert into {mentions} (scene, fact, line) values ({scene}, {new.fact}, {new.line}) returning id"
+  )
+  Quota.mentions.enforce(row.required(tx.one<Int>("select count(*) from {mentions}")))
+  Created(row.required(added))
+}
+
+fn delete_mention(member: Member, edit tx: Tx, id: Int) {
+  tx.must_change("delete from {member.mentions_to_edit()} where id = {id}")
+}
