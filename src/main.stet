@@ -13,6 +13,7 @@ import ./accounts
 import ./database
 import ./facts
 import ./members
+import ./reports
 import ./scenes
 import ./stories
 
@@ -22,6 +23,7 @@ fn add_routes(edit router: http.Router<Text>) {
   members.add_routes(edit router)
   scenes.add_routes(edit router)
   facts.add_routes(edit router)
+  reports.add_routes(edit router)
   router.health("/healthz", () => true)
 }
 

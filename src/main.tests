@@ -199,3 +199,55 @@ test "a scene reveals and mentions only facts that the story has" {
     expect desk.get("/scenes/gate").json_at("reveals") == "[]"
   })
 }
+
+// The gate leads to the hall, and from there to the pond by the library or the cellar. The pond
+// loops back to the hall, and nothing leads to the attic. The hall reveals the storm, and the
+// library the drowned woman.
+fn ghost_story(name: Str = "ann") -> Desk {
+  desk = new_desk(name)
+  desk.add_scenes(["gate", "hall", "library", "cellar", "pond", "attic"])
+  for (from, to) in [
+    ("gate", "hall"),
+    ("hall", "library"),
+    ("hall", "cellar"),
+    ("library", "pond"),
+    ("cellar", "pond"),
+    ("pond", "hall"),
+    ("attic", "pond"),
+  ] {
+    expect desk.link(from, to).status() == 201
+  }
+
+  for (scene, fact) in [("hall", "storm"), ("library", "drowned"), ("attic", "locket")] {
+    desk.add_fact(fact)
+    expect desk.add_reveal(scene, fact).status() == 204
+  }
+
+  desk
+}
+
+test "what's known on arriving follows the branches and the loop" {
+  with_server(() => {
+    desk = ghost_story()
+    expect desk.get("/scenes/gate/knowledge").body
+      == `{"is_reachable":true,"certain":[],"possible":[]}`
+    expect desk.get("/scenes/hall/knowledge").body
+      == `{"is_reachable":true,"certain":[],"possible":["drowned","storm"]}`
+    expect desk.get("/scenes/pond/knowledge").body
+      == `{"is_reachable":true,"certain":["storm"],"possible":["drowned","storm"]}`
+    expect desk.get("/scenes/attic/knowledge").body
+      == `{"is_reachable":false,"certain":[],"possible":[]}`
+    expect desk.get("/scenes/crypt/knowledge").status() == 404
+
+    expect desk.put("/opening", `{"scene":"attic"}`).status() == 204
+    expect desk.get("/scenes/pond/knowledge").json_at("certain") == `["locket"]`
+  })
+}
+
+test "a story with no opening gets no report" {
+  with_server(() => {
+    desk = new_desk()
+    expect desk.put("/scenes/gate", `{"text":""}`).status() == 204
+    expect desk.get("/scenes/gate/knowledge").text_at("code") == "no_opening"
+  })
+}
