@@ -249,5 +249,61 @@ test "a story with no opening gets no report" {
     desk = new_desk()
     expect desk.put("/scenes/gate", `{"text":""}`).status() == 204
     expect desk.get("/scenes/gate/knowledge").text_at("code") == "no_opening"
+    expect desk.get("/warnings").text_at("code") == "no_opening"
+  })
+}
+
+test "a premature mention comes with a route, and each of its fixes clears it" {
+  with_server(() => {
+    desk = ghost_story()
+    _ = desk.mention("pond", "drowned", "Ada never could swim.")
+    _ = desk.mention("pond", "storm")
+    _ = desk.mention("attic", "drowned")
+    report = desk.get("/warnings")
+    expect report.int_at("total") == 1 and report.json_at("unreachable") == `["attic"]`
+    expect report.json_at("items")
+      == `[{"mention":1,"scene":"pond","fact":"drowned","line":"Ada never could swim.",`
+        + `"route":["gate","hall","cellar","pond"],"fixes":["gate","hall","cellar"]}]`
+
+    for fix in ["gate", "hall", "cellar"] {
+      expect desk.add_reveal(fix, "drowned").status() == 204
+      expect desk.get("/warnings").body == `{"total":0,"items":[],"unreachable":["attic"]}`
+      expect desk.delete("/scenes/{fix}/reveals/drowned").status() == 204
+      expect desk.get("/warnings").body == report.body
+    }
+  })
+}
+
+test "paging misses no warning, even if earlier ones are fixed on the way" {
+  with_server(() => {
+    desk = ghost_story()
+    for fact in ["locket", "storm", "locket", "drowned", "storm", "drowned", "storm"] {
+      _ = desk.mention("pond", fact)
+    }
+
+    first = desk.get("/warnings?limit=2")
+    expect first.int_at("total") == 4 and first.int_at("items.size") == 2
+    expect first.int_at("items.0.mention") == 1 and first.int_at("items.1.mention") == 3
+
+    _ = desk.add_reveal("gate", "locket")
+    second = desk.get("/warnings?limit=2&after={first.int_at("next")}")
+    expect second.int_at("items.0.mention") == 4 and second.int_at("items.1.mention") == 6
+    expect second.int_at("total") == 2 and not second.contains(`"next"`)
+    expect desk.get("/warnings?limit=0").status() == 400
+  })
+}
+
+test "a report sees a story as it was at one moment, while a writer changes it" {
+  with_server(() => {
+    desk = ghost_story()
+    _ = desk.mention("pond", "drowned")
+    before = desk.get("/warnings").body
+    replies = simulate(only: [], () => tasks.map_index(2, i => {
+      if i == 0 { desk.get("/warnings") } else { desk.delete("/scenes/cellar") }
+    }))
+
+    after = desk.get("/warnings")
+    expect replies[1].status() == 204 and after.int_at("total") == 0
+    expect replies[0].body == before or replies[0].body == after.body
   })
 }

@@ -20,6 +20,8 @@ pub fn Names.number_of(self, name: Str) -> Size {
   @numbers.get(name) else panic("a row names a scene or a fact that its story doesn't have")
 }
 
+pub fn Names.names_of(self, numbers: [Size]) -> List<Text> { numbers.map(number => @list[number]) }
+
 // The names of the items that pass `test`, given one item for each name.
 pub fn Names.picked<T>(self, items: [T], test: fn(T) -> Bool) -> List<Text> {
   var names = List<Text>()

@@ -1,17 +1,20 @@
 // What editors ask of a story. Each answer is worked out afresh, from one snapshot of it.
 import json { Json }
+import sql { Row }
 import server/db { Tx }
 import server/http
 import server/verbs { Verbs }
 import ./access { Member }
 import ./limits { Name }
 import ./outline { Outline }
+import ./plot
 import ./scenes
 
 pub fn add_routes(edit router: http.Router<Text>) {
   // The largest story takes more than a request's usual CPU time.
   router.with(http.Options { cpu: 10s }, group => {
     group.query("GET /stories/:story/scenes/:scene/knowledge", show_knowledge)
+    group.query("GET /stories/:story/warnings", list_warnings)
   })
 }
 
@@ -31,5 +34,72 @@ fn knowledge_at(story: Outline, scene: Str) -> Knowledge {
     is_reachable: true,
     certain: story.facts.picked(known, how => how is :certainly),
     possible: story.facts.picked(known, how => how is :certainly | :possibly),
+  }
+}
+
+// A page is short, since each warning may list every scene twice.
+type PageSize = Int where 1 <= it <= 50
+
+// `after` is a mention's id, so fixing the warnings on one page doesn't shift the next.
+data Paging is http.Query { after: Int = 0, limit: PageSize = 50 }
+
+data Warning is Json {
+  mention: Int,
+  scene: Text,
+  fact: Text,
+  line: Text,
+  route: List<Text>,
+  fixes: List<Text>,
+}
+
+// `total` counts the warnings on every page. No route leads to the `unreachable` scenes, so their
+// mentions have none.
+data Warnings is Json { total: Int, items: List<Warning>, next: Int?, unreachable: List<Text> }
+
+data Mention is Row { id: Int, scene: Text, fact: Text, line: Text }
+
+fn list_warnings(member: Member, edit tx: Tx, request: http.Request, paging: Paging) -> Warnings {
+  story = outline.load(member, edit tx)
+  mentions = tx.all<Mention>("select * from {member.mentions()} order by id")
+  request.compute(() => warnings_of(story, mentions, paging))
+}
+
+fn warnings_of(story: Outline, mentions: [Mention], paging: Paging) -> Warnings {
+  is_premature = story.plot.premature(mentions.map(mention => numbered(story, mention)))
+  var items = List<Warning>(), next: Int? = none
+  for at, mention in mentions {
+    if not is_premature[at] or mention.id <= paging.after { continue }
+    if items.size == paging.limit {
+      next = items[items.size - 1].mention
+      break
+    }
+
+    items.push(warning_for(story, mention))
+  }
+
+  Warnings {
+    total: is_premature.count(flag => flag),
+    items,
+    next,
+    unreachable: story.scenes.picked(story.plot.reachable(), is_reachable => not is_reachable),
+  }
+}
+
+fn numbered(story: Outline, mention: Mention) -> plot.Mention {
+  plot.Mention {
+    scene: story.scenes.number_of(mention.scene),
+    fact: story.facts.number_of(mention.fact),
+  }
+}
+
+fn warning_for(story: Outline, mention: Mention) -> Warning {
+  found = story.plot.warning(numbered(story, mention)) else panic("the mention is premature")
+  Warning {
+    mention: mention.id,
+    scene: mention.scene,
+    fact: mention.fact,
+    line: mention.line,
+    route: story.scenes.names_of(found.route),
+    fixes: story.scenes.names_of(found.fixes),
   }
 }
