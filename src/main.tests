@@ -1,12 +1,14 @@
 // These tests run the real server beside an empty database, on a simulated network and clock.
 import json
 import keys { FakeKeys }
+import random
 import tasks
 import server/db { Schema }
 import server/scenarios {
   Reply, TestClient, anonymous, as_user, becomes_true, day, kill, start, wait,
 }
 import server/test_db
+import ./model { Story }
 
 with scenarios
 
@@ -305,5 +307,81 @@ test "a report sees a story as it was at one moment, while a writer changes it" 
     after = desk.get("/warnings")
     expect replies[1].status() == 204 and after.int_at("total") == 0
     expect replies[0].body == before or replies[0].body == after.body
+  })
+}
+
+// The model's scenes and facts, in an order that isn't the alphabet's.
+const scene_names: List<Text> = ["weir", "gate", "pond", "attic", "mill", "hall", "crypt"]
+const fact_names: List<Text> = ["storm", "drowned", "locket"]
+
+fn random_story(seed: u64) -> Story {
+  var rng = random.new(seed)
+  var story = Story { opening: rng.below(model.scene_count), choices: [], reveals: [] }
+  for _ in 0..13 {
+    story.choices.push((rng.below(model.scene_count), rng.below(model.scene_count)))
+  }
+
+  for _ in 0..5 {
+    story.reveals.push((rng.below(model.scene_count), rng.below(model.fact_count)))
+  }
+
+  story
+}
+
+// Enters the story, with a mention of every fact in every scene.
+fn enter(story: Story, writer: Str) -> Desk {
+  desk = new_desk(writer)
+  desk.add_scenes(scene_names.map(name => name[..]))
+  _ = desk.put("/opening", json.object().put("scene", scene_names[story.opening]).finish())
+  for (from, to) in story.choices { _ = desk.link(scene_names[from], scene_names[to]) }
+  for fact in fact_names {
+    desk.add_fact(fact)
+    for scene in scene_names { _ = desk.mention(scene, fact) }
+  }
+
+  for (scene, fact) in story.reveals { _ = desk.add_reveal(scene_names[scene], fact_names[fact]) }
+  desk
+}
+
+fn numbers_at(reply: Reply, path: Str, names: [Text]) -> List<Int> {
+  json.decode<List<Text>>(reply.json_at(path))
+    .map(name => names.find(name) else panic("an unknown name"))
+}
+
+fn expect_warning(story: Story, report: Reply, at: Int, scene: Int, fact: Int) {
+  expect report.text_at("items.{at}.scene") == scene_names[scene]
+  expect report.text_at("items.{at}.fact") == fact_names[fact]
+  expect story.is_shortest_without(fact, scene, numbers_at(report, "items.{at}.route", scene_names))
+  expect numbers_at(report, "items.{at}.fixes", scene_names).sorted() == story.fixes(fact, scene)
+}
+
+test "the replies agree with playing each story in every way" {
+  set_time_limit(5m)
+  with_server(() => {
+    for seed in 0..12 {
+      story = random_story(u64(seed))
+      desk = enter(story, "writer {seed}")
+      report = desk.get("/warnings")
+      var count = 0
+      for fact in 0..model.fact_count {
+        for scene in 0..model.scene_count {
+          if not story.is_exposed(fact, scene) { continue }
+          expect_warning(story, report, count, scene, fact)
+          count += 1
+        }
+      }
+
+      expect report.int_at("total") == count and report.int_at("items.size") == count
+      for scene, name in scene_names {
+        (arrivals, reply) = (story.arrivals_at(scene), desk.get("/scenes/{name}/knowledge"))
+        expect numbers_at(report, "unreachable", scene_names).has(scene) == arrivals.is_empty()
+        for fact in 0..model.fact_count {
+          is_possible = arrivals.any(knows => knows[fact])
+          expect numbers_at(reply, "possible", fact_names).has(fact) == is_possible
+          expect numbers_at(reply, "certain", fact_names).has(fact)
+            == (is_possible and arrivals.all(knows => knows[fact]))
+        }
+      }
+    }
   })
 }

@@ -29,16 +29,16 @@ pub fn Story.arrivals_at(self, scene: Int) -> List<List<Bool>> {
   states.filter(state => state.scene == scene).map(state => state.knows)
 }
 
-pub fn Story.has_reveal(self, scene: Int, fact: Int) -> Bool {
+fn Story.has_reveal(self, scene: Int, fact: Int) -> Bool {
   @reveals.any(pair => pair.0 == scene and pair.1 == fact)
 }
 
-pub fn Story.has_choice(self, from: Int, to: Int) -> Bool {
+fn Story.has_choice(self, from: Int, to: Int) -> Bool {
   @choices.any(choice => choice.0 == from and choice.1 == to)
 }
 
 // The length of the shortest route that arrives at `scene` without having revealed `fact`.
-pub fn Story.fewest_scenes_without(self, fact: Int, scene: Int) -> Int? {
+fn Story.fewest_scenes_without(self, fact: Int, scene: Int) -> Int? {
   var here: List<Int> = [@opening]
   for length in 1..=scene_count {
     if here.has(scene) { return length }
@@ -48,4 +48,30 @@ pub fn Story.fewest_scenes_without(self, fact: Int, scene: Int) -> Int? {
   }
 
   none
+}
+
+// The player can arrive at `scene` without knowing `fact`.
+pub fn Story.is_exposed(self, fact: Int, scene: Int) -> Bool {
+  @arrivals_at(scene).any(knows => not knows[fact])
+}
+
+// Tries one more reveal in each scene, and lists those after which the mention isn't exposed.
+pub fn Story.fixes(self, fact: Fact, scene: Int) -> List<Int> {
+  List.filled_by(scene_count, fix => fix).filter(fix => {
+    var fixed = copy self
+    fixed.reveals.push((fix, fact))
+    not fixed.is_exposed(fact, scene)
+  })
+}
+
+pub fn Story.is_shortest_without(self, fact: Int, scene: Int, route: [Int]) -> Bool {
+  for at in 1..route.size {
+    if not @has_choice(route[at - 1], route[at]) or @has_reveal(route[at - 1], fact) {
+      return false
+    }
+  }
+
+  route.first() == @opening
+    and route.last() == scene
+    and route.size == @fewest_scenes_without(fact, scene)
 }

@@ -69,29 +69,15 @@ test "a scene's own reveal comes too late, so a mention in the opening has no fi
   expect plot.warning(Mention { scene: 1, fact: 0 }) is none
 }
 
-fn is_exposed(story: Story, scene: Int, fact: Int) -> Bool {
-  story.arrivals_at(scene).any(knows => not knows[fact])
-}
-
 test "warnings agree with playing the story in every way" (story: Story, fact: model.Fact) {
   plot = plot_of(story)
   mentions = List.filled_by(model.scene_count, scene => Mention { scene, fact })
-  expect plot.premature(mentions) == mentions.map(mention => is_exposed(story, mention.scene, fact))
+  expect plot.premature(mentions) == mentions.map(mention => story.is_exposed(fact, mention.scene))
   for mention in mentions {
-    expect (plot.warning(mention) is not none) == is_exposed(story, mention.scene, fact)
+    expect (plot.warning(mention) is not none) == story.is_exposed(fact, mention.scene)
     Warning { route, fixes } = plot.warning(mention) else continue
-    expect route[0] == story.opening and route.last() == mention.scene
-    expect route.size == story.fewest_scenes_without(fact, mention.scene)
-    for at in 1..route.size {
-      expect story.has_choice(route[at - 1], route[at])
-        and not story.has_reveal(route[at - 1], fact)
-    }
-
+    expect story.is_shortest_without(fact, mention.scene, route.map(scene => Int(scene)))
     expect fixes == route.filter(scene => fixes.has(scene))
-    for scene in 0..model.scene_count {
-      var fixed = copy story
-      fixed.reveals.push((scene, fact))
-      expect fixes.has(scene) == not is_exposed(fixed, mention.scene, fact)
-    }
+    expect fixes.map(scene => Int(scene)).sorted() == story.fixes(fact, mention.scene)
   }
 }
