@@ -96,7 +96,7 @@ pub fn owned_stories(caller: SignedIn<Text>) -> sql.Rows<Members> {
 
 // A caller who belongs to the story in the path. Anyone else gets 404. In a change, admitting them
 // also locks the story, so what a handler reads stays true until it commits.
-pub check Member { story: owned.Tenant, account: Text, role: StoryRole }
+pub check Member { story: owned.Tenant, account: Text, pub readonly role: StoryRole }
 
 data InStory { story: Text }
 
@@ -139,10 +139,8 @@ pub fn Member.delete_story(self, edit tx: Tx) {
 pub fn Member.members(self) -> sql.Rows<Members> { Members.readable(@story) }
 pub fn Member.members_to_edit(self) -> sql.Writable<Members> { Members.writable(@as_owner()) }
 
-// A member may leave, and the owner may remove anyone else.
-pub fn Member.remove_member(self, account: Str) -> sql.Statement {
-  story = if account == @account { @story } else { @as_owner() }
-  "delete from {Members.writable(story)} where who = {account}"
+pub fn Member.leave(self) -> sql.Statement {
+  "delete from {Members.writable(@story)} where who = {@account}"
 }
 
 // ## What a story holds

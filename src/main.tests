@@ -3,6 +3,7 @@ import json
 import keys { FakeKeys }
 import random
 import tasks
+import server/access_test { Customer }
 import server/db { Schema }
 import server/scenarios {
   Reply, TestClient, anonymous, as_user, becomes_true, day, kill, start, wait,
@@ -26,16 +27,19 @@ fn with_token(name: Str, token: Str) -> TestClient {
 
 fn admin() -> TestClient { with_token("admin", admin_token) }
 
-fn add_member(name: Str) -> TestClient {
+fn add_account(name: Str) -> (TestClient, Int) {
   body = json.object().text("name", name).text("role", "member").finish()
   id = admin().post("/accounts", body).int_at("id")
-  with_token(name, admin().post("/accounts/{id}/token", "").text_at("token"))
+  (with_token(name, admin().post("/accounts/{id}/token", "").text_at("token")), id)
 }
+
+fn add_member(name: Str) -> TestClient { add_account(name).0 }
 
 test "only staff hand out tokens, and a new token ends the last one" {
   with_server(() => {
     ann = add_member("ann")
     expect ann.get("/stories").status() == 200 and anonymous().get("/stories").status() == 401
+    expect ann.post("/accounts", `{"name":"bo","role":"staff"}`).status() == 403
     expect ann.post("/accounts/2/token", "").status() == 403
     expect admin().post("/accounts/2/token", "").status() == 201
     expect ann.get("/stories").status() == 401
@@ -77,7 +81,8 @@ test "the owner says who writes and who edits, and stays the owner" {
 
     expect ann.put("{story}/members/2", `{"role":"editor"}`).status() == 409
     expect ann.delete("{story}/members/2").status() == 409
-    expect cy.delete("{story}/members/4").status() == 204 and cy.get(story).status() == 404
+    expect ann.post("{story}/leave", "").status() == 409
+    expect cy.post("{story}/leave", "").status() == 204 and cy.get(story).status() == 404
     expect ann.delete("{story}/members/3").status() == 204 and bo.get(story).status() == 404
     expect ann.delete(story).status() == 204 and ann.get(story).status() == 404
   })
@@ -384,4 +389,45 @@ test "the replies agree with playing each story in every way" {
       }
     }
   })
+}
+
+// Adds an account, and gives it a role in the desk's story. Returns its client and its id.
+fn Desk.invite(self, name: Str, role: Str) -> (TestClient, Int) {
+  (client, id) = add_account(name)
+  expect @put("/members/{id}", json.object().put("role", role).finish()).status() == 204
+  (client, id)
+}
+
+fn set_up_studio(name: Str) -> Customer {
+  desk = new_desk(name)
+  (gate, hall, fact) =
+    ("{name.lower_ascii()}-gate", "{name.lower_ascii()}-hall", "{name.lower_ascii()}-ghost")
+  desk.add_scenes([gate, hall])
+  desk.add_fact(fact)
+  expect desk.link(gate, hall).status() == 201 and desk.add_reveal(hall, fact).status() == 204
+  expect desk.link(hall, gate).status() == 201
+  expect desk.mention(hall, fact, "{name} has seen her.").status() == 201
+  (writer, _) = desk.invite("{name} writer", "writer")
+  (editor, _) = desk.invite("{name} editor", "editor")
+  (leaver, leaver_id) = desk.invite("{name} leaver", "writer")
+  Customer {
+    people: [desk.client, writer, editor],
+    refused: [
+      (editor, "POST PUT PATCH DELETE /stories/:story/* except /stories/:story/leave"),
+      (writer, "PUT DELETE /stories/:story/members/*"),
+      (writer, "DELETE /stories/:story"),
+    ],
+    leavers: [(leaver, desk.client.new_request("DELETE", "{desk.story}/members/{leaver_id}", ""))],
+  }
+}
+
+// This finds each route by itself, and fails if someone can see or change a story that isn't
+// theirs, or do more than their role allows.
+test "each route keeps stories apart" {
+  set_time_limit(10m)
+  access_test.run(with_server, set_up_studio, [
+    // An owner may add any account to their own story, even one that works on another.
+    :shared_input("PUT /stories/:story/members/:account", "account"),
+    :untested("/accounts/*"),  // Only staff can call these, as the first test shows.
+  ])
 }

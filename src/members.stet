@@ -13,6 +13,7 @@ pub fn add_routes(edit router: http.Router<Text>) {
   router.query("GET /stories/:story/members", list_members)
   router.change("PUT /stories/:story/members/:account", put_member)
   router.change("DELETE /stories/:story/members/:account", remove_member)
+  router.change("POST /stories/:story/leave", leave)
 }
 
 data Seat is Json, Row { account: Int, role: StoryRole }
@@ -30,8 +31,8 @@ data NewSeat is Json { role: GivenRole }
 fn put_member(member: Member, edit tx: Tx, account: Int, new: NewSeat) {
   members = member.members_to_edit()
   if not access.has_account(edit tx, account) { fail error.not_found() }
-  refuse_if_owner(member, edit tx, account)
   who = "{account}"
+  refuse_if_owner(role_of(member, edit tx, who))
   tx.execute("""
     insert into {members} (who, role) values ({who}, {new.role.name})
     on conflict (tenant, who) do update set role = excluded.role
@@ -40,14 +41,22 @@ fn put_member(member: Member, edit tx: Tx, account: Int, new: NewSeat) {
 }
 
 fn remove_member(member: Member, edit tx: Tx, account: Int) {
-  removal = member.remove_member("{account}")
-  refuse_if_owner(member, edit tx, account)
-  tx.must_change(removal)
+  (members, who) = (member.members_to_edit(), "{account}")
+  refuse_if_owner(role_of(member, edit tx, who))
+  tx.must_change("delete from {members} where who = {who}")
 }
 
-fn refuse_if_owner(member: Member, edit tx: Tx, account: Int) {
-  who = "{account}"
-  if tx.one<StoryRole>("select role from {member.members()} where who = {who}") is some(:owner) {
+fn leave(member: Member, edit tx: Tx) {
+  refuse_if_owner(member.role)
+  tx.execute(member.leave())
+}
+
+fn role_of(member: Member, edit tx: Tx, who: Str) -> StoryRole? {
+  tx.one<StoryRole>("select role from {member.members()} where who = {who}")
+}
+
+fn refuse_if_owner(role: StoryRole?) {
+  if role is some(:owner) {
     fail error.conflict("A story keeps its owner.", code: "is_owner")
   }
 }

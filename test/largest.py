@@ -1,0 +1,131 @@
+#!/usr/bin/env python3
+"""Runs the built server on a story that fills every quota, and has writers race for the last places."""
+import json, os, subprocess, time, urllib.error, urllib.request
+from concurrent.futures import ThreadPoolExecutor
+
+ADMIN = "a token for this script alone"
+SCENES, CHOICES, FACTS, REVEALS, MENTIONS = 5_000, 20_000, 2_000, 50_000, 20_000
+RACERS = 12
+opener = urllib.request.build_opener(urllib.request.ProxyHandler({}))
+
+
+def call(method, path, body=None, token=ADMIN):
+    request = urllib.request.Request(
+        os.environ["URL"] + path, None if body is None else json.dumps(body).encode(),
+        {"authorization": f"Bearer {token}", "content-type": "application/json"}, method=method)
+    try:
+        reply = opener.open(request, timeout=60)
+    except urllib.error.HTTPError as refusal:
+        reply = refusal
+    return reply.status, json.loads(reply.read() or "null")
+
+
+def get(path):
+    began = time.monotonic()
+    status, body = call("GET", path)
+    assert status == 200, (path, status, body)
+    print(f"{time.monotonic() - began:.2f} s  GET {path}")
+    return body
+
+
+def name(number):
+    return f"{number:048}"
+
+
+def sql_name(number):
+    return f"lpad(({number})::text, 48, '0')"
+
+
+def run_sql(statements):
+    subprocess.run(["psql", os.environ["DATABASE_URL"], "-q", "-v", "ON_ERROR_STOP=1", "-c", statements], check=True)
+
+
+def fill(story_id):
+    """Leaves one place in each quota. The scenes form a chain, with choices that loop back along it.
+
+    Each fact is revealed only in the last 25, so every search has to cover nearly the whole story.
+    """
+    run_sql(f"""
+        insert into scene select '{story_id}', {sql_name("n")}, repeat('👻', 10000) from generate_series(0, {SCENES - 2}) n;
+        insert into fact select '{story_id}', {sql_name("n")}, repeat('👻', 300) from generate_series(0, {FACTS - 2}) n;
+        analyze;
+        insert into choice (story_id, scene, leads_to, label)
+          select '{story_id}', {sql_name("n")}, {sql_name("n + 1")}, 'On' from generate_series(0, {SCENES - 3}) n;
+        insert into choice (story_id, scene, leads_to, label)
+          select '{story_id}', {sql_name(f"n % {SCENES - 1}")}, {sql_name(f"n * 7919 % (n % {SCENES - 1} + 1)")}, repeat('👻', 300)
+          from generate_series(1, {CHOICES - SCENES + 1}) n;
+        insert into reveal
+          select '{story_id}', {sql_name(f"{SCENES - 2} - n / {FACTS - 1}")}, {sql_name(f"n % {FACTS - 1}")}
+          from generate_series(0, {REVEALS - 2}) n;
+        insert into mention (story_id, scene, fact, line)
+          select '{story_id}', {sql_name(4_900)}, {sql_name(f"n % {FACTS - 1}")}, repeat('👻', 300)
+          from generate_series(0, {MENTIONS - 2}) n;
+        analyze""")
+
+
+def race_for_last_place(send):
+    with ThreadPoolExecutor(RACERS) as pool:
+        replies = list(pool.map(send, range(RACERS)))
+    refused = [body["code"] for status, body in replies if status == 409]
+    assert refused == ["quota"] * (RACERS - 1) and sum(status < 300 for status, _ in replies) == 1, replies
+
+
+def check_largest_story():
+    story_id = call("POST", "/stories", {"title": "The long corridor"})[1]["id"]
+    story, scene = f"/stories/{story_id}", f"/stories/{story_id}/scenes/{name(4_900)}"
+    fill(story_id)
+    assert call("PUT", f"{story}/opening", {"scene": name(0)})[0] == 204
+
+    race_for_last_place(lambda n: call("PUT", f"{story}/scenes/spare-{n}", {"text": "👻" * 10_000}))
+    race_for_last_place(lambda n: call("PUT", f"{story}/facts/spare-{n}", {"description": "Spare"}))
+    race_for_last_place(lambda n: call("POST", f"{scene}/choices", {"leads_to": name(n), "label": "Back"}))
+    race_for_last_place(lambda n: call("POST", f"{scene}/mentions", {"fact": name(n), "line": "Her again."}))
+    race_for_last_place(lambda n: call("PUT", f"{story}/scenes/{name(4_950)}/reveals/{name(n)}"))
+
+    report = get(f"{story}/warnings")
+    assert report["total"] == MENTIONS and len(report["items"]) == 50 and len(report["unreachable"]) == 1
+    chain = [name(n) for n in range(4_901)]
+    assert all(warning["route"] == chain and warning["fixes"] == chain[:-1] for warning in report["items"])
+
+    facts = [name(n) for n in range(FACTS - 1)]
+    assert get(f"{scene}/knowledge") == {"is_reachable": True, "certain": [], "possible": facts}
+    assert get(f"{story}/scenes/{name(SCENES - 2)}/knowledge")["certain"] == facts
+    assert len(get(scene)["mentions"]) == MENTIONS
+    assert len(get(f"{story}/scenes")["items"]) == len(get(f"{story}/facts")["items"]) == 1_000
+
+    with ThreadPoolExecutor(4) as pool:
+        assert all(other == report for other in pool.map(get, [f"{story}/warnings"] * 4))
+
+    assert call("DELETE", scene)[0] == 204 and get(f"{story}/warnings")["total"] == 0
+    assert call("DELETE", story)[0] == 204 and call("GET", story)[0] == 404
+
+
+def check_quotas_of_people():
+    stories = [call("POST", "/stories", {"title": "Another"})[1]["id"] for _ in range(999)]
+    race_for_last_place(lambda _: call("POST", "/stories", {"title": "The last"}))
+
+    def add_editor(_):
+        account = call("POST", "/accounts", {"name": "An editor", "role": "member"})[1]["id"]
+        return call("PUT", f"/stories/{stories[0]}/members/{account}", {"role": "editor"})
+
+    assert all(add_editor(n)[0] == 204 for n in range(198))
+    race_for_last_place(add_editor)
+
+
+def wait_until_up():
+    for _ in range(600):
+        try:
+            return opener.open(os.environ["URL"] + "/healthz", timeout=5)
+        except OSError:
+            time.sleep(0.1)
+    raise SystemExit("the server didn't start")
+
+
+server = subprocess.Popen([os.environ["PROGRAM"]], env={**os.environ, "ADMIN_TOKEN": ADMIN})
+try:
+    wait_until_up()
+    check_largest_story()
+    check_quotas_of_people()
+finally:
+    server.terminate()
+    server.wait()
