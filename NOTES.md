@@ -20,3 +20,18 @@
 5. A fact counts as possible exactly when some route from the opening reveals it first.
 6. Nobody outside a story reads it, and nobody but its writers and its owner changes it.
 7. A story never links to a scene or a fact that it doesn't have.
+
+## Other rules
+- Of several equally short routes, a warning shows the one whose choices were entered first.
+- A suggested reveal is refused like any other once the story has its 50,000 reveals.
+- Deleting a scene deletes its choices, reveals and mentions, and the choices that lead to it. The
+  opening can't be deleted until another is chosen.
+- Deleting a fact deletes its reveals. It's refused while a scene mentions the fact.
+- Putting a scene or a fact again replaces only its text. If two writers do, the later one wins.
+- A choice may lead to its own scene, two choices may link the same scenes, and a scene may mention
+  a fact in several lines. Each of those lines gets its own warning.
+- The service doesn't read a scene's text, so it only knows the mentions that writers enter.
+- Whoever creates a story owns it for good. They may add any account without asking it, and so can
+  learn which account numbers exist. Any other member may leave.
+- Staff have no place in a story unless its owner adds them. But they hand out tokens, so they can
+  sign in as anyone.

@@ -1,4 +1,103 @@
 # What the Player Knows
 
 An HTTP service that follows a horror game's branching scenes, to catch lines that mention something
-the player may never have learned. It keeps its data in Postgres.
+the player may never have learned. Writers enter scenes, choices, and the facts that each scene
+reveals or mentions. Editors get each premature mention, with a route that exposes it and the scenes
+where one added reveal would fix it. The data is kept in Postgres.
+
+## Running it
+Postgres 14 or later has to be installed.
+
+    export ADMIN_TOKEN=$(openssl rand -hex 16)
+    stet run        # serves http://127.0.0.1:8080, on a development database
+
+`stet release` builds it for a database of your own, which `DATABASE_URL` names. `HOST` and `PORT` say
+where it listens, and `HOSTS` lists the names that it answers to.
+
+## An example
+In a shell with the same `ADMIN_TOKEN`, enter a story in which only the library tells of the drowned
+woman, and the player can reach the pond through the cellar instead:
+
+    api() { curl -s -X "$1" "127.0.0.1:8080$2" -H "Authorization: Bearer $ADMIN_TOKEN" ${3:+--json "$3"}; }
+    story=/stories/$(api POST /stories '{"title": "The Mill Pond"}' | cut -d'"' -f4)
+    for scene in gate library cellar pond; do api PUT $story/scenes/$scene '{"text": "It is dark."}'; done
+    api PUT $story/opening '{"scene": "gate"}'
+    api POST $story/scenes/gate/choices '{"leads_to": "library", "label": "Go up"}'
+    api POST $story/scenes/gate/choices '{"leads_to": "cellar", "label": "Go down"}'
+    api POST $story/scenes/library/choices '{"leads_to": "pond", "label": "Go out"}'
+    api POST $story/scenes/cellar/choices '{"leads_to": "pond", "label": "Follow the water"}'
+    api PUT $story/facts/drowned '{"description": "Ada drowned in the pond."}'
+    api PUT $story/scenes/library/reveals/drowned
+    api POST $story/scenes/pond/mentions '{"fact": "drowned", "line": "Ada never could swim."}'
+    api GET $story/warnings
+
+The last reply is:
+
+```json
+{"total":1,"items":[{"mention":1,"scene":"pond","fact":"drowned","line":"Ada never could swim.","route":["gate","cellar","pond"],"fixes":["gate","cellar"]}],"unreachable":[]}
+```
+
+After `api PUT $story/scenes/cellar/reveals/drowned` the warning is gone, and
+`api GET $story/scenes/pond/knowledge` lists `drowned` as certain.
+
+## Routes
+Every request but `GET /healthz` carries a bearer token. `ADMIN_TOKEN` is the first staff account's.
+
+| Route | Body | Who |
+|-|-|-|
+| `POST /accounts` | `name`, `role` (`member` or `staff`) | staff |
+| `POST /accounts/:id/token`, which ends the last token | | staff |
+| `POST /stories`, `GET /stories` | `title` | any account |
+
+The rest begin with `/stories/:story`. Its editors, writers and owner may use every `GET`, its owner
+may do all that a writer may, and anyone else gets 404.
+
+| Route | Body | Who may change it |
+|-|-|-|
+| `GET`, `PATCH` or `DELETE` of the story itself | `title` | a writer renames, the owner deletes |
+| `GET /members`, `PUT` or `DELETE /members/:account` | `role` (`writer` or `editor`) | the owner |
+| `POST /leave` | | a writer or an editor |
+| `GET /scenes`, `GET`, `PUT` or `DELETE /scenes/:scene` | `text` | a writer |
+| `PUT /opening` | `scene` | a writer |
+| `POST /scenes/:scene/choices`, `DELETE /choices/:id` | `leads_to`, `label` | a writer |
+| `GET /facts`, `PUT` or `DELETE /facts/:fact` | `description` | a writer |
+| `PUT` or `DELETE /scenes/:scene/reveals/:fact` | | a writer |
+| `POST /scenes/:scene/mentions`, `DELETE /mentions/:id` | `fact`, `line` | a writer |
+| `GET /scenes/:scene/knowledge` | | |
+| `GET /warnings` | | |
+
+- **Knowledge** has `is_reachable`, and the facts that are `certain` and `possible` on arriving, so
+  before the scene's own reveals. `possible` includes the certain ones.
+- **A warning's** `route` is a shortest one without the reveal, and its `fixes` are in that route's
+  order. `unreachable` lists the scenes that no route leads to, whose mentions get no warning. Both
+  reports answer 409 until the story has an opening.
+- **Lists** of stories, scenes, facts and warnings come in pages. Pass a reply's `next` as `?after=`,
+  and `?limit=` for fewer. A page has at most 50 warnings, and `total` counts them all.
+- **A write** that's sent again with the same `Idempotency-Key` header is done once, apart from
+  a request for a token.
+- **Sizes.** A scene's or a fact's name is 1 to 48 of `a-z`, `0-9`, `-` and `_`. A scene's text has up
+  to 10,000 characters, a title 200, and a label, a description or a line 300. A story holds 5,000
+  scenes, 20,000 choices, 2,000 facts, 50,000 reveals, 20,000 mentions and 200 members, and an account
+  owns 1,000 stories. Past one of those counts, a write gets 409. A full story's report takes about
+  a second.
+
+## What's proved, and what's tested
+These are proved of the analysis (src/plot.stet), for every story and for routes of any length,
+whenever it gives an answer:
+- A fact is certain exactly when some route reaches the scene and every such route reveals the fact
+  first. It's possible exactly when some route does.
+- A mention gets a warning exactly when some route from the opening reaches it without the reveal.
+- A warning's route runs from the opening to the mention along the story's choices, and no scene
+  before its last reveals the fact.
+- The fixes are exactly the scenes where one added reveal clears the warning, and adding a reveal
+  never causes a warning.
+- A scene is unreachable exactly when no route leads to it.
+
+The rest is only tested:
+- Reading a story from the database, turning the answers back into names, and paging them. Whole
+  replies are compared with a model that plays each story in every way.
+- That the analysis ends without a crash, that a route is a shortest one, and the order of the fixes.
+- Who may see and change a story, writers who act at once, retries, and the quotas. test/largest.py
+  runs the built server on a story that fills them.
+
+Foreign keys check, on every write, that a story names no scene or fact that it doesn't have.
