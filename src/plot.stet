@@ -192,20 +192,12 @@ pub fn Plot.premature(self, mentions: [Mention]) -> List<Bool> {
   // One search answers for all of a fact's mentions.
   var is_exposed = List.filled(mentions.size, false)
   for fact, revealers in @revealers {
-    invariant is_exposed.size == mentions.size
     invariant every at in 0..mentions.size {
       if mentions[at].fact < fact { is_exposed[at] == @is_premature(mentions[at]) }
     }
 
     found = @search_without(revealers)
     for at, mention in mentions {
-      invariant is_exposed.size == mentions.size
-      invariant every other in 0..mentions.size {
-        if mentions[other].fact < fact or (mentions[other].fact == fact and other < at) {
-          is_exposed[other] == @is_premature(mentions[other])
-        }
-      }
-
       if mention.fact == fact { is_exposed[at] = found.arrivals[mention.scene] is not none }
     }
   }
@@ -269,14 +261,6 @@ pub proof fn a_fix_clears_its_warning(before: Plot, after: Plot, mention: Mentio
 pub proof fn a_reveal_causes_no_warning(before: Plot, after: Plot, mention: Mention) {
   require before.has(mention), before.only_gains_reveals(after)
   claim if after.is_premature(mention) { before.is_premature(mention) }
-
-  skips_fewer(
-    before,
-    after,
-    before.revealers[mention.fact],
-    after.revealers[mention.fact],
-    mention.scene,
-  )
 }
 
 spec fn has_no_repeats(route: [Size]) -> Bool {
@@ -301,6 +285,7 @@ fn Plot.bottlenecks(self, route: [Size], skipped: [Size], goal: Size) -> List<Si
   var farthest = 0, bottlenecks = List<Size>()
   proof stays_at_opening(self, found, route, goal)
   for at in 0..route.size - 1 {
+    // The search has gone as far as it can with the rest of the route closed to it.
     invariant found.is_finished(@exits, [@opening]) and stops_are(found, skipped, route, at)
     invariant found.has_reached(route[at])
       and at <= farthest
@@ -313,7 +298,6 @@ fn Plot.bottlenecks(self, route: [Size], skipped: [Size], goal: Size) -> List<Si
     proof is_bottleneck(self, found, route, skipped, goal, at, farthest)
     if farthest == at { bottlenecks.push(route[at]) }
     met = found.lift(@exits, [@opening], route[at])
-    prove found.is_done_with(@exits, route[at]) and @exits[route[at]].has(route[at + 1])
     prove found.has_reached(route[at + 1])
     spec so_far = farthest
     for index, scene in met {
@@ -322,11 +306,8 @@ fn Plot.bottlenecks(self, route: [Size], skipped: [Size], goal: Size) -> List<Si
 
       farthest = max(farthest, places[scene])
     }
-
-    prove is_farthest(found, route, farthest)
   }
 
-  proof others_are_skipped(self, route, skipped, goal)
   bottlenecks
 }
 

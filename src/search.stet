@@ -76,26 +76,10 @@ pub fn Search.new(exits: [List<Size>], starts: [Size], stops: [Size]) -> Search 
   claim every scene in 0..exits.size { result.is_stop[scene] == stops.has(scene) }
 
   var is_stop = List.filled(exits.size, false)
-  for at, stop in stops {
-    invariant is_stop.size == exits.size
-    invariant every scene in 0..exits.size { is_stop[scene] == stops[..at].has(scene) }
-
-    is_stop[stop] = true
-  }
+  for stop in stops { is_stop[stop] = true }
 
   var arrivals: List<Arrival?> = List.filled(exits.size, none)
-  for at, start in starts {
-    invariant arrivals.size == exits.size
-    invariant every scene in 0..exits.size {
-      (arrivals[scene] is not none) == starts[..at].has(scene)
-    }
-
-    invariant every scene in 0..exits.size {
-      if arrivals[scene] is some(arrival) { arrival.steps == 0 }
-    }
-
-    arrivals[start] = Arrival { from: start, steps: 0 }
-  }
+  for start in starts { arrivals[start] = Arrival { from: start, steps: 0 } }
 
   var search = Search { arrivals, is_stop }
   _ = search.spread(exits, starts, starts)
@@ -135,11 +119,7 @@ fn Search.spread(
 
   var done = 0
   while done < queue.size {
-    invariant 0 <= done <= queue.size and @is_sound(exits, starts)
     invariant every scene in queue { @has_reached(scene) }
-    invariant every scene in 0..exits.size {
-      @has_reached(scene) == ((old self).has_reached(scene) or queue.has(scene))
-    }
 
     invariant every scene in 0..exits.size {
       queue[done..].has(scene) or @is_done_with(exits, scene)
@@ -170,14 +150,8 @@ fn Search.leave(
 
   if @is_stop[from] { return }
   steps = (@arrivals[from] else panic("only a scene that was reached is left")).steps
-  for at, next in exits[from] {
-    invariant @is_sound(exits, starts) and (old queue).is_prefix_of(queue)
+  for next in exits[from] {
     invariant @arrivals[from] is some(arrival) and arrival.steps == steps
-    invariant every earlier in 0..at { @has_reached(exits[from][earlier]) }
-    invariant every place in (old queue).size..queue.size { @has_reached(queue[place]) }
-    invariant every scene in 0..exits.size {
-      @has_reached(scene) == ((old self).has_reached(scene) or queue[(old queue).size..].has(scene))
-    }
 
     if @arrivals[next] is none {
       @arrivals[next] = Arrival { from, steps: steps + 1 }
@@ -198,7 +172,6 @@ pub fn Search.route_to(self, exits: [List<Size>], starts: [Size], goal: Size) ->
   steps = (@arrivals[goal] else panic("the goal was reached")).steps
   var route = List.filled(steps + 1, goal)
   for at in reverse 0..steps {
-    invariant route.size == steps + 1 and route[steps] == goal
     invariant every later in at..=steps {
       route[later] < exits.size
         and @arrivals[route[later]] is some(arrival)

@@ -104,8 +104,6 @@ proof fn is_bottleneck(
     around = Route { scenes: head + route[farthest + 1..] }
     prove plot.is_route_to(around.scenes, goal)
     prove avoids(head, skipped + [route[at]])
-    prove every later in farthest..route.size - 1 { not (skipped + [route[at]]).has(route[later]) }
-    prove avoids(around.scenes, skipped + [route[at]])
   } else {
     prove every other: Route {
       if plot.is_route_to(other.scenes, goal) and avoids(other.scenes, skipped + [route[at]]) {
@@ -114,19 +112,6 @@ proof fn is_bottleneck(
     } by {
       search.misses_nothing(found, plot.exits, [plot.opening], other.scenes)
     }
-
-    prove not found.has_reached(route[route.size - 1])
-  }
-}
-
-// The route itself skips every scene that it doesn't go through.
-proof fn others_are_skipped(plot: Plot, route: [Size], skipped: [Size], goal: Size) {
-  require plot.is_route_to(route, goal), avoids(route, skipped)
-  claim every scene: Size {
-    if not route[..route.size - 1].has(scene) { plot.can_skip(skipped + [scene], goal) }
-  } by {
-    same = Route { scenes: route }
-    prove plot.is_route_to(same.scenes, goal) and avoids(same.scenes, skipped + [scene])
   }
 }
 
