@@ -18,11 +18,14 @@
    the reveal.
 4. Adding a suggested reveal always clears the warning it was offered for, and never causes another.
 5. A fact counts as possible exactly when some route from the opening reveals it first.
-6. Nobody outside a story reads it, and nobody but its writers and its owner changes it.
+6. Nobody outside a story reads it or gets a reply that depends on it, and nobody but its writers and
+   its owner changes it.
 7. A story never links to a scene or a fact that it doesn't have.
 
 ## Other rules
 - Of several equally short routes, a warning shows the one whose choices were entered first.
+- Each story numbers its own choices and mentions from 1, and never uses an id again. A story from
+  when all stories shared their ids keeps those, and numbers its new ones from 1,000,000,001.
 - A suggested reveal is refused like any other once the story has its 50,000 reveals.
 - Deleting a scene deletes its choices, reveals and mentions, and the choices that lead to it. The
   opening can't be deleted until another is chosen.

@@ -9,6 +9,7 @@ import server/auth
 import server/db { Tx }
 import server/http { SignedIn, Staff }
 import server/owned
+import server/row
 import server/row_ids { Id }
 import server/tables { Admits, OfTenant }
 import server/verbs
@@ -128,6 +129,25 @@ pub fn Member.rename_story(self, title: Str) -> sql.Statement {
 
 pub fn Member.set_opening(self, scene: Str) -> sql.Statement {
   "update {Stories.writable(@as_writer())} set opening = {scene}"
+}
+
+// These return an id that the story has never used. Other stories have no effect on it.
+pub fn Member.new_choice_id(self, edit tx: Tx) -> Int {
+  story = Stories.writable(@as_writer())
+  row.required(
+    tx.execute_one<Int>(
+      "update {story} set last_choice_id = last_choice_id + 1 returning last_choice_id"
+    )
+  )
+}
+
+pub fn Member.new_mention_id(self, edit tx: Tx) -> Int {
+  story = Stories.writable(@as_writer())
+  row.required(
+    tx.execute_one<Int>(
+      "update {story} set last_mention_id = last_mention_id + 1 returning last_mention_id"
+    )
+  )
 }
 
 // All that the story holds goes with its row.

@@ -77,5 +77,22 @@ pub Migrations is db.Schema {
         create index mention_by_fact on mention (story_id, fact)
         """,
     ),
+    // Each story numbers its own choices and mentions, since the gaps in a shared sequence count
+    // other people's. A story from before this step keeps its ids, and goes on from a round number
+    // above them, which neither repeats a deleted id nor tells how far the sequence had got.
+    db.step(
+      "count_ids_by_story",
+      """
+        alter table story
+          add column last_choice_id bigint not null default 1000000000,
+          add column last_mention_id bigint not null default 1000000000;
+        alter table story
+          alter last_choice_id set default 0,
+          alter last_mention_id set default 0;
+        alter table choice alter id drop default, drop constraint choice_pkey, add primary key (story_id, id);
+        alter table mention alter id drop default, drop constraint mention_pkey, add primary key (story_id, id);
+        drop sequence choice_id_seq, mention_id_seq
+        """,
+    ).block_rollback(),
   ]
 }

@@ -77,11 +77,12 @@ fn add_mention(member: Member, edit tx: Tx, scene: Name, new: NewMention) -> Cre
   mentions = member.mentions_to_edit()
   scenes.check_exists(member, edit tx, scene)
   check_exists(member, edit tx, new.fact)
-  added = tx.execute_one<Added>(
-    "insert into {mentions} (scene, fact, line) values ({scene}, {new.fact}, {new.line}) returning id"
+  id = member.new_mention_id(edit tx)
+  tx.execute(
+    "insert into {mentions} (id, scene, fact, line) values ({id}, {scene}, {new.fact}, {new.line})"
   )
   Quota.mentions.enforce(row.required(tx.one<Int>("select count(*) from {mentions}")))
-  Created(row.required(added))
+  Created(Added { id })
 }
 
 fn delete_mention(member: Member, edit tx: Tx, id: Int) {

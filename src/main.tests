@@ -2,6 +2,7 @@
 import json
 import keys { FakeKeys }
 import random
+import sql
 import tasks
 import server/access_test { Customer }
 import server/db { Schema }
@@ -9,6 +10,7 @@ import server/scenarios {
   Reply, TestClient, anonymous, as_user, becomes_true, day, kill, start, wait,
 }
 import server/test_db
+import server/two_worlds
 import ./model { Story }
 
 with scenarios
@@ -204,6 +206,50 @@ test "a scene reveals and mentions only facts that the story has" {
     expect desk.delete("/mentions/{id}").status() == 204
       and desk.delete("/facts/drowned").status() == 204
     expect desk.get("/scenes/gate").json_at("reveals") == "[]"
+  })
+}
+
+// Adds one of each thing that a story holds.
+fn Desk.add_one_of_each(self) {
+  @add_scenes(["gate", "hall"])
+  @add_fact("drowned")
+  expect @link("gate", "hall").status() == 201 and @add_reveal("hall", "drowned").status() == 204
+  expect @mention("hall", "drowned").status() == 201
+}
+
+test "each story numbers its own choices and mentions, and never uses an id again" {
+  with_server(() => {
+    (desk, other) = (new_desk(), new_desk("bo"))
+    desk.add_one_of_each()
+    other.add_one_of_each()
+    expect desk.delete("/choices/1").status() == 204 and desk.delete("/mentions/1").status() == 204
+    expect desk.link("gate", "hall").int_at("id") == 2
+    expect desk.mention("hall", "drowned").int_at("id") == 2
+    expect other.get("/scenes/gate").int_at("choices.0.id") == 1
+    expect other.get("/scenes/hall").int_at("mentions.0.id") == 1
+  })
+}
+
+const story_with_shared_ids: Sql = """
+  insert into story values ('tenant:72b2b9747d59f31e92a18bd3c1bdb40c', 'The Mill Pond');
+  insert into st_seat (tenant, who, role) select id, '1', 'owner' from story;
+  insert into scene select id, 'gate', '' from story;
+  insert into fact select id, 'drowned', 'Ada drowned.' from story;
+  insert into choice select 4163, id, 'gate', 'gate', 'Wait' from story;
+  insert into mention select 77, id, 'gate', 'drowned', 'Poor Ada.' from story
+  """
+
+test "a story from when ids were shared keeps them, and its new ones come after" {
+  test_db.run(main, database.Migrations.steps[..7], inserts: [story_with_shared_ids], () => {
+    desk = Desk {
+      client: admin(),
+      story: "/stories/{admin().get("/stories").text_at("items.0.id")}",
+    }
+
+    expect desk.link("gate", "gate").int_at("id") == 1_000_000_001
+    expect desk.mention("gate", "drowned").int_at("id") == 1_000_000_001
+    gate = desk.get("/scenes/gate")
+    expect gate.int_at("choices.0.id") == 4163 and gate.int_at("mentions.0.id") == 77
   })
 }
 
@@ -430,4 +476,24 @@ test "each route keeps stories apart" {
     :shared_input("PUT /stories/:story/members/:account", "account"),
     :untested("/accounts/*"),  // Only staff can call these, as the first test shows.
   ])
+}
+
+// Ann's story exists in only one of two worlds, and Bo has to get the same bytes in both.
+test "nothing that an outsider is sent depends on someone else's story" {
+  set_time_limit(10m)
+  two_worlds.run(with_server, worlds => {
+    (ann, bo) = (add_member("ann"), new_desk("bo"))
+    bo.add_one_of_each()
+    outsiders = [copy bo.client, admin()]
+    story = worlds.secretly(owner: ann, outsiders, () => {
+      secret = Desk { story: add_story(ann), client: ann }
+      secret.add_one_of_each()
+      secret.get("")
+    })
+
+    bo.add_one_of_each()
+    for outsider in outsiders {
+      expect outsider.post("/stories/{story.text_at("id")}/leave", "").status() == 404
+    }
+  })
 }

@@ -90,18 +90,19 @@ fn set_opening(member: Member, edit tx: Tx, opening: Opening) {
 }
 
 data NewChoice is Json { leads_to: Name, label: Line }
-pub data Added is Json, Row { id: Int }
+pub data Added is Json { id: Int }
 
 fn add_choice(member: Member, edit tx: Tx, scene: Name, new: NewChoice) -> Created<Added> {
   choices = member.choices_to_edit()
   check_exists(member, edit tx, scene)
   check_exists(member, edit tx, new.leads_to)
-  added = tx.execute_one<Added>("""
-    insert into {choices} (scene, leads_to, label) values ({scene}, {new.leads_to}, {new.label})
-    returning id
+  id = member.new_choice_id(edit tx)
+  tx.execute("""
+    insert into {choices} (id, scene, leads_to, label)
+    values ({id}, {scene}, {new.leads_to}, {new.label})
     """)
   Quota.choices.enforce(row.required(tx.one<Int>("select count(*) from {choices}")))
-  Created(row.required(added))
+  Created(Added { id })
 }
 
 fn delete_choice(member: Member, edit tx: Tx, id: Int) {

@@ -49,17 +49,18 @@ def fill(story_id):
         insert into scene select '{story_id}', {sql_name("n")}, repeat('👻', 10000) from generate_series(0, {SCENES - 2}) n;
         insert into fact select '{story_id}', {sql_name("n")}, repeat('👻', 300) from generate_series(0, {FACTS - 2}) n;
         analyze;
-        insert into choice (story_id, scene, leads_to, label)
-          select '{story_id}', {sql_name("n")}, {sql_name("n + 1")}, 'On' from generate_series(0, {SCENES - 3}) n;
-        insert into choice (story_id, scene, leads_to, label)
-          select '{story_id}', {sql_name(f"n % {SCENES - 1}")}, {sql_name(f"n * 7919 % (n % {SCENES - 1} + 1)")}, repeat('👻', 300)
+        insert into choice (id, story_id, scene, leads_to, label)
+          select n + 1, '{story_id}', {sql_name("n")}, {sql_name("n + 1")}, 'On' from generate_series(0, {SCENES - 3}) n;
+        insert into choice (id, story_id, scene, leads_to, label)
+          select n + {SCENES - 2}, '{story_id}', {sql_name(f"n % {SCENES - 1}")}, {sql_name(f"n * 7919 % (n % {SCENES - 1} + 1)")}, repeat('👻', 300)
           from generate_series(1, {CHOICES - SCENES + 1}) n;
         insert into reveal
           select '{story_id}', {sql_name(f"{SCENES - 2} - n / {FACTS - 1}")}, {sql_name(f"n % {FACTS - 1}")}
           from generate_series(0, {REVEALS - 2}) n;
-        insert into mention (story_id, scene, fact, line)
-          select '{story_id}', {sql_name(4_900)}, {sql_name(f"n % {FACTS - 1}")}, repeat('👻', 300)
+        insert into mention (id, story_id, scene, fact, line)
+          select n + 1, '{story_id}', {sql_name(4_900)}, {sql_name(f"n % {FACTS - 1}")}, repeat('👻', 300)
           from generate_series(0, {MENTIONS - 2}) n;
+        update story set last_choice_id = {CHOICES - 1}, last_mention_id = {MENTIONS - 1} where id = '{story_id}';
         analyze""")
 
 
