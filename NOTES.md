@@ -23,7 +23,8 @@
 7. A story never links to a scene or a fact that it doesn't have.
 
 ## Other rules
-- Of several equally short routes, a warning shows the one whose choices were entered first.
+- Of several equally short routes, a warning shows the one whose choices were entered first: where
+  two of them part, it takes the older choice.
 - Each story numbers its own choices and mentions from 1, and never uses an id again. A story from
   when all stories shared their ids keeps those, and numbers its new ones from 1,000,000,001.
 - A suggested reveal is refused like any other once the story has its 50,000 reveals.

@@ -327,6 +327,25 @@ test "a premature mention comes with a route, and each of its fixes clears it" {
   })
 }
 
+test "where two equally short routes part, a warning takes the choice that was entered first" {
+  with_server(() => {
+    desk = new_desk()
+    desk.add_scenes(["gate", "cellar", "library", "pond"])
+    _ = desk.link("cellar", "pond")  // The oldest choice of all doesn't decide it.
+    to_library = desk.link("gate", "library").int_at("id")
+    _ = desk.link("gate", "cellar")
+    _ = desk.link("library", "pond")
+    desk.add_fact("drowned")
+    _ = desk.mention("pond", "drowned")
+    expect desk.get("/warnings").json_at("items.0.route") == `["gate","library","pond"]`
+
+    _ = desk.link("gate", "library")
+    expect desk.get("/warnings").json_at("items.0.route") == `["gate","library","pond"]`
+    _ = desk.delete("/choices/{to_library}")
+    expect desk.get("/warnings").json_at("items.0.route") == `["gate","cellar","pond"]`
+  })
+}
+
 test "paging misses no warning, even if earlier ones are fixed on the way" {
   with_server(() => {
     desk = ghost_story()
@@ -402,7 +421,8 @@ fn numbers_at(reply: Reply, path: Str, names: [Text]) -> List<Int> {
 fn expect_warning(story: Story, report: Reply, at: Int, scene: Int, fact: Int) {
   expect report.text_at("items.{at}.scene") == scene_names[scene]
   expect report.text_at("items.{at}.fact") == fact_names[fact]
-  expect story.is_shortest_without(fact, scene, numbers_at(report, "items.{at}.route", scene_names))
+  expect numbers_at(report, "items.{at}.route", scene_names)
+    == story.first_route_without(fact, scene)
   expect numbers_at(report, "items.{at}.fixes", scene_names).sorted() == story.fixes(fact, scene)
 }
 

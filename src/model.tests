@@ -33,18 +33,21 @@ fn Story.has_reveal(self, scene: Int, fact: Int) -> Bool {
   @reveals.any(pair => pair.0 == scene and pair.1 == fact)
 }
 
-fn Story.has_choice(self, from: Int, to: Int) -> Bool {
-  @choices.any(choice => choice.0 == from and choice.1 == to)
-}
+// Lists the routes that don't reveal `fact`, the shorter ones first and then in the order that
+// their choices were entered, and returns the first that arrives at `scene`.
+pub fn Story.first_route_without(self, fact: Int, scene: Int) -> List<Int>? {
+  var routes: List<List<Int>> = [[@opening]], played = 0
+  while played < routes.size {
+    route = copy routes[played]
+    here = route[route.size - 1]
+    if here == scene { return route }
+    for (from, to) in @choices {
+      if from == here and not @has_reveal(here, fact) and not route.has(to) {
+        routes.push_unique(route + [Int(to)])
+      }
+    }
 
-// The length of the shortest route that arrives at `scene` without having revealed `fact`.
-fn Story.fewest_scenes_without(self, fact: Int, scene: Int) -> Int? {
-  var here: List<Int> = [@opening]
-  for length in 1..=scene_count {
-    if here.has(scene) { return length }
-    here = @choices
-      .filter(((from, _)) => here.has(from) and not @has_reveal(from, fact))
-      .map(choice => Int(choice.1))
+    played += 1
   }
 
   none
@@ -62,16 +65,4 @@ pub fn Story.fixes(self, fact: Fact, scene: Int) -> List<Int> {
     fixed.reveals.push((fix, fact))
     not fixed.is_exposed(fact, scene)
   })
-}
-
-pub fn Story.is_shortest_without(self, fact: Int, scene: Int, route: [Int]) -> Bool {
-  for at in 1..route.size {
-    if not @has_choice(route[at - 1], route[at]) or @has_reveal(route[at - 1], fact) {
-      return false
-    }
-  }
-
-  route.first() == @opening
-    and route.last() == scene
-    and route.size == @fewest_scenes_without(fact, scene)
 }

@@ -76,7 +76,7 @@ test "warnings agree with playing the story in every way" (story: Story, fact: m
   for mention in mentions {
     expect (plot.warning(mention) is not none) == story.is_exposed(fact, mention.scene)
     Warning { route, fixes } = plot.warning(mention) else continue
-    expect story.is_shortest_without(fact, mention.scene, route.map(scene => Int(scene)))
+    expect route.map(scene => Int(scene)) == story.first_route_without(fact, mention.scene)
     expect fixes == route.filter(scene => fixes.has(scene))
     expect fixes.map(scene => Int(scene)).sorted() == story.fixes(fact, mention.scene)
   }
