@@ -1,7 +1,7 @@
 // What the player knows on arriving at a scene. Scenes and facts are numbered from 0.
 part proofs/plot
 
-import ./search { Search, avoids, has_no_loose_ends, is_connected, leads }
+import ./search { Search, avoids, has_no_loose_ends, is_connected, is_preferred, leads }
 
 // `exits[scene]` lists where a scene's choices lead, and `revealers[fact]` the scenes that reveal
 // a fact.
@@ -78,7 +78,7 @@ pub spec fn Plot.is_known(self, fact: Int, scene: Int, known: Known) -> Bool {
 // Finds the scenes that the player can arrive at without having been through any of `skipped`.
 fn Plot.search_without(self, skipped: [Size]) -> Search {
   proved require every scene in skipped { scene < @exits.size }
-  claim result.is_finished(@exits, [@opening])
+  claim result.is_finished(@exits, [@opening]) and result.is_in_order(@exits)
   claim every scene in 0..@exits.size { result.is_stop[scene] == skipped.has(scene) }
   claim every scene in 0..@exits.size { result.has_reached(scene) == @can_skip(skipped, scene) }
 
@@ -205,6 +205,11 @@ pub fn Plot.premature(self, mentions: [Mention]) -> List<Bool> {
   is_exposed
 }
 
+// Those of `scenes` that no route to `goal` can skip as well as `skipped`.
+pub spec fn Plot.bottlenecks_among(self, scenes: [Size], skipped: [Size], goal: Int) -> [Size] {
+  scenes.filter(scene => not @can_skip(skipped + [scene], goal))
+}
+
 // `route` is a shortest one that exposes the mention, and `fixes` are in the order that it meets
 // them.
 pub data Warning { route: List<Size>, fixes: List<Size> }
@@ -217,6 +222,16 @@ pub fn Plot.warning(self, mention: Mention) -> Warning? {
     @is_route_to(warning.route, mention.scene) and avoids(warning.route, @revealers[mention.fact])
   }
 
+  // No route that exposes the mention is shorter, or is as short and takes an earlier choice.
+  claim if result is some(warning) {
+    every other: Route {
+      if @is_route_to(other.scenes, mention.scene)
+          and avoids(other.scenes, @revealers[mention.fact]) {
+        is_preferred(@exits, warning.route, other.scenes)
+      }
+    }
+  }
+
   // The fixes are exactly the scenes where one more reveal leaves no route that omits the fact.
   claim if result is some(warning) {
     every scene: Size {
@@ -224,10 +239,23 @@ pub fn Plot.warning(self, mention: Mention) -> Warning? {
     }
   }
 
+  // Each is listed once, in the route's order.
+  claim if result is some(warning) {
+    warning.fixes == @bottlenecks_among(warning.route, @revealers[mention.fact], mention.scene)
+  }
+
   revealers = @revealers[mention.fact]
   found = @search_without(revealers)
   if found.arrivals[mention.scene] is none { return none }
   route = found.route_to(@exits, [@opening], mention.scene)
+  prove every other: Route {
+    if @is_route_to(other.scenes, mention.scene) and avoids(other.scenes, revealers) {
+      is_preferred(@exits, route, other.scenes)
+    }
+  } by {
+    search.takes_the_preferred_route(found, @exits, @opening, mention.scene, route, other.scenes)
+  }
+
   Warning { fixes: @bottlenecks(route, revealers, mention.scene), route }
 }
 
@@ -279,6 +307,7 @@ fn Plot.bottlenecks(self, route: [Size], skipped: [Size], goal: Size) -> List<Si
   proved require every scene in skipped { scene < @exits.size }
   proved require @is_route_to(route, goal), avoids(route, skipped), has_no_repeats(route)
   claim every scene: Size { result.has(scene) == not @can_skip(skipped + [scene], goal) }
+  claim result == @bottlenecks_among(route, skipped, goal)
 
   places = places_on(route, @exits.size)
   var found = Search.new(@exits, [@opening], skipped + route)
@@ -294,6 +323,8 @@ fn Plot.bottlenecks(self, route: [Size], skipped: [Size], goal: Size) -> List<Si
     invariant every before in 0..at {
       bottlenecks.has(route[before]) == not @can_skip(skipped + [route[before]], goal)
     }
+
+    invariant bottlenecks == @bottlenecks_among(route[..at], skipped, goal)
 
     proof is_bottleneck(self, found, route, skipped, goal, at, farthest)
     if farthest == at { bottlenecks.push(route[at]) }

@@ -1,5 +1,6 @@
 // A breadth-first search over a story's scenes, which are numbered from 0. `exits[scene]` lists
 // where that scene's choices lead. The search arrives at a *stop*, but doesn't go on from it.
+part proofs/search
 
 // ## What a route is
 
@@ -25,10 +26,33 @@ pub spec fn avoids(route: [Size], scenes: [Size]) -> Bool {
   every at in 0..route.size - 1 { not scenes.has(route[at]) }
 }
 
+// No choice that leads to `other` comes before the first that leads to `scene`.
+pub spec fn is_listed_first(choices: [Size], scene: Int, other: Int) -> Bool {
+  every at in 0..choices.size {
+    if choices[at] == other {
+      any earlier in 0..at + 1 { choices[earlier] == scene }
+    }
+  }
+}
+
+// `route` is the shorter of the two. Or they're as long, and it takes the earlier choice wherever
+// they part.
+pub spec fn is_preferred(exits: [List<Size>], route: [Size], other: [Size]) -> Bool {
+  require is_connected(exits, route)
+
+  route.size < other.size
+    or (route.size == other.size and every at in 1..route.size {
+      if route[at - 1] == other[at - 1] {
+        is_listed_first(exits[route[at - 1]], route[at], other[at])
+      }
+    })
+}
+
 // ## The search
 
-// How the search first came to a scene. A start is 0 steps away, and comes from itself.
-pub data Arrival { from: Size, steps: Size }
+// How the search first came to a scene. A start is 0 steps away, and comes from itself. `turn` is
+// the scene's place in the queue.
+pub data Arrival { from: Size, steps: Size, turn: ProofOnly<Size> }
 
 pub type Search { pub readonly arrivals: List<Arrival?>, pub readonly is_stop: List<Bool> }
 
@@ -74,12 +98,15 @@ pub fn Search.new(exits: [List<Size>], starts: [Size], stops: [Size]) -> Search 
   proved require every scene in stops { scene < exits.size }
   claim result.is_finished(exits, starts)
   claim every scene in 0..exits.size { result.is_stop[scene] == stops.has(scene) }
+  claim if starts.size == 1 { result.is_in_order(exits) }
 
   var is_stop = List.filled(exits.size, false)
   for stop in stops { is_stop[stop] = true }
 
   var arrivals: List<Arrival?> = List.filled(exits.size, none)
-  for start in starts { arrivals[start] = Arrival { from: start, steps: 0 } }
+  for start in starts {
+    arrivals[start] = Arrival { from: start, steps: 0, turn: proof_only(0) }
+  }
 
   var search = Search { arrivals, is_stop }
   _ = search.spread(exits, starts, starts)
@@ -117,6 +144,9 @@ fn Search.spread(
     @has_reached(scene) == ((old self).has_reached(scene) or result.has(scene))
   }
 
+  claim if (old self).is_queued_in_order(exits, old queue, 0) { @is_in_order(exits) }
+
+  spec began_in_order = @is_queued_in_order(exits, queue, 0)
   var done = 0
   while done < queue.size {
     invariant every scene in queue { @has_reached(scene) }
@@ -125,7 +155,15 @@ fn Search.spread(
       queue[done..].has(scene) or @is_done_with(exits, scene)
     }
 
+    invariant if began_in_order { @is_queued_in_order(exits, queue, done) }
+
+    spec before = self
+    spec queued = queue
     @leave(exits, starts, queue[done], edit queue)
+    prove if began_in_order { @is_queued_in_order(exits, queue, done + 1) } by {
+      stays_in_order(before, self, exits, queued, queue, done)
+    }
+
     done += 1
   }
 
@@ -148,19 +186,27 @@ fn Search.leave(
     @has_reached(scene) == ((old self).has_reached(scene) or queue[(old queue).size..].has(scene))
   }
 
+  claim @follows_from(old self, exits, from, queue, (old queue).size)
+
   if @is_stop[from] { return }
   steps = (@arrivals[from] else panic("only a scene that was reached is left")).steps
-  for next in exits[from] {
+  for index, next in exits[from] {
+    invariant every earlier in 0..index { @has_reached(exits[from][earlier]) }
+    invariant every at in (old queue).size..queue.size {
+      any earlier in 0..index { exits[from][earlier] == queue[at] }
+    }
+
+    invariant @follows_from(old self, exits, from, queue, (old queue).size)
     invariant @arrivals[from] is some(arrival) and arrival.steps == steps
 
     if @arrivals[next] is none {
-      @arrivals[next] = Arrival { from, steps: steps + 1 }
+      @arrivals[next] = Arrival { from, steps: steps + 1, turn: proof_only(queue.size) }
       queue.push(next)
     }
   }
 }
 
-// The route by which the search came to `goal`. Until a stop is lifted, no route is shorter.
+// The route by which the search came to `goal`.
 pub fn Search.route_to(self, exits: [List<Size>], starts: [Size], goal: Size) -> List<Size> {
   proved require @is_sound(exits, starts), @has_reached(goal)
   claim leads(exits, result, starts, goal)
@@ -168,6 +214,8 @@ pub fn Search.route_to(self, exits: [List<Size>], starts: [Size], goal: Size) ->
   claim every at in 0..result.size {
     @arrivals[result[at]] is some(arrival) and arrival.steps == at
   }
+
+  claim @came_by(result)
 
   steps = (@arrivals[goal] else panic("the goal was reached")).steps
   var route = List.filled(steps + 1, goal)
@@ -181,6 +229,8 @@ pub fn Search.route_to(self, exits: [List<Size>], starts: [Size], goal: Size) ->
     invariant every later in at..steps {
       exits[route[later]].has(route[later + 1]) and not @is_stop[route[later]]
     }
+
+    invariant every later in at..steps { route[later] == @source_of(route[later + 1]) }
 
     route[at] = (@arrivals[route[at + 1]] else panic("each scene on the way was reached")).from
   }
