@@ -105,6 +105,8 @@ fn Plot.search_without(self, skipped: [Size]) -> Search {
 
 // A flag for each scene, which is set if a route from the opening leads to it.
 pub fn Plot.reachable(self) -> List<Bool> {
+  claim never panics
+  claim terminates
   claim result.size == @exits.size
   claim every scene in 0..@exits.size { result[scene] == @can_reach(scene) }
 
@@ -142,6 +144,8 @@ pub type Known = certainly | possibly | not_yet
 // How well each fact is known on arriving at `scene`, or none if no route leads there.
 pub fn Plot.knowledge(self, scene: Size) -> List<Known>? {
   require scene < @exits.size
+  claim never panics
+  claim terminates
   claim (result is not none) == @can_reach(scene)
   claim if result is some(known) {
     known.size == @revealers.size
@@ -186,6 +190,8 @@ pub fn Plot.premature(self, mentions: [Mention]) -> List<Bool> {
     mention.scene < @exits.size and mention.fact < @revealers.size
   }
 
+  claim never panics
+  claim terminates
   claim result.size == mentions.size
   claim every at in 0..mentions.size { result[at] == @is_premature(mentions[at]) }
 
@@ -217,6 +223,8 @@ pub data Warning { route: List<Size>, fixes: List<Size> }
 // Says why a mention is premature and how to fix it, or returns none if it isn't.
 pub fn Plot.warning(self, mention: Mention) -> Warning? {
   require mention.scene < @exits.size, mention.fact < @revealers.size
+  claim never panics
+  claim terminates
   claim (result is not none) == @is_premature(mention)
   claim if result is some(warning) {
     @is_route_to(warning.route, mention.scene) and avoids(warning.route, @revealers[mention.fact])

@@ -60,6 +60,15 @@ pub spec fn Search.has_reached(self, scene: Int) -> Bool {
   0 <= scene < @arrivals.size and @arrivals[scene] is not none
 }
 
+pub spec fn Search.unreached_count(self) -> Int { @arrivals.count(arrival => arrival is none) }
+
+// No scene is more steps away than there are scenes reached, so counting steps can't overflow.
+pub spec fn Search.has_few_steps(self) -> Bool {
+  every scene in 0..@arrivals.size {
+    if @arrivals[scene] is some(arrival) { arrival.steps + @unreached_count() <= @arrivals.size }
+  }
+}
+
 // Each arrival is at a start, or by a choice from a scene that's one step nearer.
 pub spec fn Search.is_sound(self, exits: [List<Size>], starts: [Size]) -> Bool {
   @arrivals.size == exits.size and @is_stop.size == exits.size and every scene in 0..exits.size {
@@ -88,6 +97,7 @@ pub spec fn Search.is_done_with(self, exits: [List<Size>], scene: Int) -> Bool {
 // No choice is left to follow.
 pub spec fn Search.is_finished(self, exits: [List<Size>], starts: [Size]) -> Bool {
   @is_sound(exits, starts)
+    and @has_few_steps()
     and every start in starts { @has_reached(start) }
     and every scene in 0..exits.size { @is_done_with(exits, scene) }
 }
@@ -134,10 +144,12 @@ fn Search.spread(
   starts: [Size],
   take queue: List<Size>,
 ) -> List<Size> {
-  proved require has_no_loose_ends(exits), @is_sound(exits, starts)
+  proved require has_no_loose_ends(exits), @is_sound(exits, starts), @has_few_steps()
   proved require every scene in queue { @has_reached(scene) }
   proved require every scene in 0..exits.size { queue.has(scene) or @is_done_with(exits, scene) }
-  claim @is_sound(exits, starts) and @is_stop == old @is_stop
+  claim never panics
+  claim terminates
+  claim @is_sound(exits, starts) and @has_few_steps() and @is_stop == old @is_stop
   claim every scene in 0..exits.size { @is_done_with(exits, scene) }
   claim every scene in result { scene < exits.size }
   claim every scene in 0..exits.size {
@@ -149,6 +161,8 @@ fn Search.spread(
   spec began_in_order = @is_queued_in_order(exits, queue, 0)
   var done = 0
   while done < queue.size {
+    decreases queue.size - done + @unreached_count()
+    invariant @has_few_steps()
     invariant every scene in queue { @has_reached(scene) }
 
     invariant every scene in 0..exits.size {
@@ -179,6 +193,10 @@ fn Search.leave(
   edit queue: List<Size>,
 ) {
   proved require has_no_loose_ends(exits), @is_sound(exits, starts), @has_reached(from)
+  proved require @has_few_steps()
+  claim never panics
+  claim @has_few_steps()
+  claim queue.size + @unreached_count() == (old queue).size + (old self).unreached_count()
   claim @is_sound(exits, starts) and @is_stop == old @is_stop and @is_done_with(exits, from)
   claim (old queue).is_prefix_of(queue)
   claim every at in (old queue).size..queue.size { @has_reached(queue[at]) }
@@ -191,6 +209,8 @@ fn Search.leave(
   if @is_stop[from] { return }
   steps = (@arrivals[from] else panic("only a scene that was reached is left")).steps
   for index, next in exits[from] {
+    invariant @has_few_steps()
+    invariant queue.size + @unreached_count() == (old queue).size + (old self).unreached_count()
     invariant every earlier in 0..index { @has_reached(exits[from][earlier]) }
     invariant every at in (old queue).size..queue.size {
       any earlier in 0..index { exits[from][earlier] == queue[at] }
