@@ -27,7 +27,7 @@ fn show_knowledge(member: Member, edit tx: Tx, request: http.Request, scene: Nam
   request.compute(() => knowledge_at(story, scene))
 }
 
-fn knowledge_at(story: Outline, scene: Str) -> Knowledge {
+fn knowledge_at(story: Outline, scene: Text) -> Knowledge {
   known = story.plot.knowledge(story.scenes.number_of(scene))
     else return Knowledge { is_reachable: false, certain: [], possible: [] }
   Knowledge {

@@ -1,0 +1,47 @@
+// A story as its writers entered it, with names for its scenes and facts.
+import sql { Row }
+import ./names { are_distinct }
+
+pub data Choice { scene: Text, leads_to: Text }
+pub Choice is Row
+
+pub data Reveal { scene: Text, fact: Text }
+pub Reveal is Row
+
+// The choices are in the order that they were entered, which settles which of two equally short
+// routes a warning shows.
+pub data Draft {
+  opening: Text,
+  scenes: List<Text>,
+  facts: List<Text>,
+  choices: List<Choice>,
+  reveals: List<Reveal>,
+}
+
+// What the database's keys guarantee: no name is listed twice, and each that's used is listed.
+pub spec fn Draft.is_whole(self) -> Bool {
+  are_distinct(@scenes)
+    and are_distinct(@facts)
+    and @scenes.has(@opening)
+    and every choice in @choices { @scenes.has(choice.scene) and @scenes.has(choice.leads_to) }
+    and every row in @reveals { @scenes.has(row.scene) and @facts.has(row.fact) }
+}
+
+pub spec fn Draft.has_choice(self, from: Text, to: Text) -> Bool {
+  any choice in @choices { choice.scene == from and choice.leads_to == to }
+}
+
+pub spec fn Draft.has_reveal(self, scene: Text, fact: Text) -> Bool {
+  any row in @reveals { row.scene == scene and row.fact == fact }
+}
+
+// No choice from `from` to `other` was entered before the first from `from` to `to`.
+pub spec fn Draft.is_entered_first(self, from: Text, to: Text, other: Text) -> Bool {
+  every at in 0..@choices.size {
+    if @choices[at].scene == from and @choices[at].leads_to == other {
+      any earlier in 0..at + 1 {
+        @choices[earlier].scene == from and @choices[earlier].leads_to == to
+      }
+    }
+  }
+}
