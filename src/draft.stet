@@ -1,4 +1,5 @@
-// A story as its writers entered it, with names for its scenes and facts.
+// A story as its writers entered it, and the spec's rules in those terms. reports.stet's claims are
+// made of these, so they don't depend on how the analysis numbers or searches a story.
 import sql { Row }
 import ./names { are_distinct }
 
@@ -43,5 +44,40 @@ pub spec fn Draft.is_entered_first(self, from: Text, to: Text, other: Text) -> B
         @choices[earlier].scene == from and @choices[earlier].leads_to == to
       }
     }
+  }
+}
+
+// ## Routes
+
+// A list of scenes of any length.
+pub spec data Route { scenes: List<Text> }
+
+pub spec fn Draft.is_route_to(self, route: [Text], scene: Text) -> Bool {
+  route.size > 0
+    and route[0] == @opening
+    and route[route.size - 1] == scene
+    and every at in 1..route.size { @has_choice(route[at - 1], route[at]) }
+}
+
+// The fact is revealed before the route arrives at its last scene.
+pub spec fn Draft.reveals_on(self, route: [Text], fact: Text) -> Bool {
+  any at in 0..route.size - 1 { @has_reveal(route[at], fact) }
+}
+
+pub spec fn Draft.can_reach(self, scene: Text) -> Bool {
+  any route: Route { @is_route_to(route.scenes, scene) }
+}
+
+// ## What's known
+
+pub spec fn Draft.is_certain(self, fact: Text, scene: Text) -> Bool {
+  @can_reach(scene) and every route: Route {
+    if @is_route_to(route.scenes, scene) { @reveals_on(route.scenes, fact) }
+  }
+}
+
+pub spec fn Draft.is_possible(self, fact: Text, scene: Text) -> Bool {
+  any route: Route {
+    @is_route_to(route.scenes, scene) and @reveals_on(route.scenes, fact)
   }
 }

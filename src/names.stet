@@ -34,21 +34,28 @@ pub fn Names.find(self, name: Text) -> Size? {
   @numbers.get(name)
 }
 
-// The name has to come from the same snapshot, where foreign keys guarantee that it's here.
-pub fn Names.number_of(self, name: Text) -> Size {
-  claim result < @list.size and @list[result] == name
+pub spec fn Names.number(self, name: Text) -> Size {
+  claim if @list.has(name) { result < @list.size and @list[result] == name }
 
-  @find(name) else panic("a row names a scene or a fact that its story doesn't have")
+  @numbers.get(name) else 0
 }
 
-pub fn Names.names_of(self, numbers: [Size]) -> List<Text> { numbers.map(number => @list[number]) }
+pub fn Names.number_of(self, name: Text) -> Size {
+  claim result == @number(name)
 
-// The names of the items that pass `test`, given one item for each name.
-pub fn Names.picked<T>(self, items: [T], test: fn(T) -> Bool) -> List<Text> {
-  var names = List<Text>()
-  for number, item in items {
-    if test(item) { names.push(@list[number]) }
-  }
+  @find(name) else panic("the caller has checked that the name is listed")
+}
 
-  names
+pub fn Names.names_of(self, numbers: [Size]) -> List<Text> {
+  proved require every number in numbers { number < @list.size }
+  claim never panics
+  claim @spell(numbers, result)
+
+  numbers.map(number => @list[number])
+}
+
+// Each of `names` is the name of the number in its place.
+pub spec fn Names.spell(self, numbers: [Size], names: [Text]) -> Bool {
+  numbers.size == names.size
+    and every at in 0..numbers.size { numbers[at] < @list.size and @list[numbers[at]] == names[at] }
 }

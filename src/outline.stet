@@ -1,4 +1,6 @@
 // Reads a story from the database, and numbers its scenes and facts for plot.stet.
+part proofs/outline
+
 import error
 import sql { Row }
 import server/db { Tx }
@@ -7,7 +9,7 @@ import ./access { Member }
 import ./draft { Choice, Draft, Reveal }
 import ./names { Names }
 import ./plot { Plot }
-import ./search { is_listed_first }
+import ./search { avoids, is_listed_first }
 
 // The plot is the draft, with a number for each name.
 pub type Outline {

@@ -28,12 +28,33 @@ fn show_knowledge(member: Member, edit tx: Tx, request: http.Request, scene: Nam
 }
 
 fn knowledge_at(story: Outline, scene: Text) -> Knowledge {
+  require story.scenes.list.has(scene)
+  claim never panics
+  claim terminates
+  claim result.is_reachable == story.draft.can_reach(scene)
+  claim result.certain == story.draft.facts.filter(fact => story.draft.is_certain(fact, scene))
+  claim result.possible == story.draft.facts.filter(fact => story.draft.is_possible(fact, scene))
+
+  proof outline.reaches_the_same_scenes(story, scene)
   known = story.plot.knowledge(story.scenes.number_of(scene))
     else return Knowledge { is_reachable: false, certain: [], possible: [] }
+  facts = story.facts
+  prove every fact in facts.list {
+    (known[facts.number(fact)] is :certainly) == story.draft.is_certain(fact, scene)
+      and (known[facts.number(fact)] is not :not_yet) == story.draft.is_possible(fact, scene)
+  } by {
+    outline.has_the_same_routes(story, scene, fact)
+    prove story.plot.is_known(
+      facts.number(fact),
+      story.scenes.number(scene),
+      known[facts.number(fact)],
+    )
+  }
+
   Knowledge {
     is_reachable: true,
-    certain: story.facts.picked(known, how => how is :certainly),
-    possible: story.facts.picked(known, how => how is :certainly | :possibly),
+    certain: facts.list.filter(fact => known[facts.number_of(fact)] is :certainly),
+    possible: facts.list.filter(fact => known[facts.number_of(fact)] is not :not_yet),
   }
 }
 
@@ -81,8 +102,21 @@ fn warnings_of(story: Outline, mentions: [Mention], paging: Paging) -> Warnings 
     total: is_premature.count(flag => flag),
     items,
     next,
-    unreachable: story.scenes.picked(story.plot.reachable(), is_reachable => not is_reachable),
+    unreachable: unreachable_scenes(story),
   }
+}
+
+fn unreachable_scenes(story: Outline) -> List<Text> {
+  claim result == story.draft.scenes.filter(scene => not story.draft.can_reach(scene))
+
+  is_reachable = story.plot.reachable()
+  prove every scene in story.scenes.list {
+    is_reachable[story.scenes.number(scene)] == story.draft.can_reach(scene)
+  } by {
+    outline.reaches_the_same_scenes(story, scene)
+  }
+
+  story.scenes.list.filter(scene => not is_reachable[story.scenes.number_of(scene)])
 }
 
 fn numbered(story: Outline, mention: Mention) -> plot.Mention {
