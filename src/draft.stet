@@ -81,3 +81,74 @@ pub spec fn Draft.is_possible(self, fact: Text, scene: Text) -> Bool {
     @is_route_to(route.scenes, scene) and @reveals_on(route.scenes, fact)
   }
 }
+
+// ## Warnings
+
+pub spec fn Draft.exposes(self, route: [Text], fact: Text, scene: Text) -> Bool {
+  @is_route_to(route, scene) and not @reveals_on(route, fact)
+}
+
+pub spec fn Draft.is_premature(self, fact: Text, scene: Text) -> Bool {
+  any route: Route { @exposes(route.scenes, fact, scene) }
+}
+
+// `route` is the shorter of the two. Or they're as long, and it takes the older choice wherever
+// they part.
+pub spec fn Draft.prefers(self, route: [Text], other: [Text]) -> Bool {
+  route.size < other.size
+    or (route.size == other.size and every at in 1..route.size {
+      if route[at - 1] == other[at - 1] { @is_entered_first(route[at - 1], route[at], other[at]) }
+    })
+}
+
+pub spec fn Draft.is_best_route(self, route: [Text], fact: Text, scene: Text) -> Bool {
+  @exposes(route, fact, scene) and every other: Route {
+    if @exposes(other.scenes, fact, scene) { @prefers(route, other.scenes) }
+  }
+}
+
+// The route has been through `scene` when it arrives at its last one.
+pub spec fn passes(route: [Text], scene: Text) -> Bool {
+  any at in 0..route.size - 1 { route[at] == scene }
+}
+
+pub spec fn Draft.is_fix(self, fix: Text, fact: Text, scene: Text) -> Bool {
+  every route: Route {
+    if @exposes(route.scenes, fact, scene) { passes(route.scenes, fix) }
+  }
+}
+
+// `after` is this story with one reveal added, whatever order its reveals are read in.
+pub spec fn Draft.gains(self, added: Reveal, after: Draft) -> Bool {
+  after.opening == @opening and after.choices == @choices and every row: Reveal {
+    after.reveals.has(row) == (row == added or @reveals.has(row))
+  }
+}
+
+pub proof fn a_reveal_clears_just_the_warnings_it_fixes(
+  before: Draft,
+  added: Reveal,
+  after: Draft,
+  fact: Text,
+  scene: Text,
+) {
+  require before.gains(added, after)
+  claim after.is_premature(fact, scene)
+    == (before.is_premature(fact, scene)
+      and not (added.fact == fact and before.is_fix(added.scene, fact, scene)))
+
+  prove every name: Text {
+    after.has_reveal(name, fact)
+      == (before.has_reveal(name, fact) or (added.scene == name and added.fact == fact))
+  } by {
+    row = Reveal { scene: name, fact }
+    prove after.has_reveal(name, fact) == after.reveals.has(row)
+    prove before.has_reveal(name, fact) == before.reveals.has(row)
+  }
+
+  prove every route: Route {
+    after.exposes(route.scenes, fact, scene)
+      == (before.exposes(route.scenes, fact, scene)
+        and not (added.fact == fact and passes(route.scenes, added.scene)))
+  }
+}

@@ -34,6 +34,12 @@ pub fn Names.find(self, name: Text) -> Size? {
   @numbers.get(name)
 }
 
+pub fn Names.has(self, name: Text) -> Bool {
+  claim result == @list.has(name)
+
+  @numbers.has(name)
+}
+
 pub spec fn Names.number(self, name: Text) -> Size {
   claim if @list.has(name) { result < @list.size and @list[result] == name }
 

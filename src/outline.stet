@@ -9,7 +9,7 @@ import ./access { Member }
 import ./draft { Choice, Draft, Reveal }
 import ./names { Names }
 import ./plot { Plot }
-import ./search { avoids, is_listed_first }
+import ./search { avoids, is_listed_first, is_preferred }
 
 // The plot is the draft, with a number for each name.
 pub type Outline {

@@ -5,6 +5,7 @@ import server/db { Tx }
 import server/http
 import server/verbs { Verbs }
 import ./access { Member }
+import ./draft { Draft }
 import ./limits { Name }
 import ./outline { Outline }
 import ./plot
@@ -28,7 +29,7 @@ fn show_knowledge(member: Member, edit tx: Tx, request: http.Request, scene: Nam
 }
 
 fn knowledge_at(story: Outline, scene: Text) -> Knowledge {
-  require story.scenes.list.has(scene)
+  require story.scenes.has(scene)
   claim never panics
   claim terminates
   claim result.is_reachable == story.draft.can_reach(scene)
@@ -85,10 +86,48 @@ fn list_warnings(member: Member, edit tx: Tx, request: http.Request, paging: Pag
   request.compute(() => warnings_of(story, mentions, paging))
 }
 
+// The premature mentions whose ids come after `after`.
+spec fn premature_after(story: Draft, mentions: [Mention], after: Int) -> [Mention] {
+  mentions.filter(mention => story.is_premature(mention.fact, mention.scene) and mention.id > after)
+}
+
+// There's a warning for each of the mentions, in their order.
+spec fn are_right_for(warnings: [Warning], mentions: [Mention], story: Draft) -> Bool {
+  warnings.size == mentions.size
+    and every at in 0..warnings.size { warnings[at].is_right_for(mentions[at], story) }
+}
+
 fn warnings_of(story: Outline, mentions: [Mention], paging: Paging) -> Warnings {
-  is_premature = story.plot.premature(mentions.map(mention => numbered(story, mention)))
+  require every mention in mentions {
+    story.scenes.has(mention.scene) and story.facts.has(mention.fact)
+  }
+
+  claim never panics
+  claim terminates
+  claim result.total
+    == mentions.count(mention => story.draft.is_premature(mention.fact, mention.scene))
+  claim result.unreachable == story.draft.scenes.filter(scene => not story.draft.can_reach(scene))
+
+  // The page has as many of the warnings that are due as fit, and a `next` if any are left.
+  spec due = premature_after(story.draft, mentions, paging.after)
+  claim are_right_for(result.items, due[..min(due.size, paging.limit)], story.draft)
+  claim if due.size > paging.limit {
+    result.next == due[paging.limit - 1].id
+  } else {
+    result.next is none
+  }
+
+  is_premature = flag_premature(story, mentions)
   var items = List<Warning>(), next: Int? = none
   for at, mention in mentions {
+    invariant items.size <= paging.limit and next is none
+    invariant are_right_for(
+      items,
+      premature_after(story.draft, mentions[..at], paging.after),
+      story.draft,
+    )
+
+    prove premature_after(story.draft, mentions[..at + 1], paging.after).is_prefix_of(due)
     if not is_premature[at] or mention.id <= paging.after { continue }
     if items.size == paging.limit {
       next = items[items.size - 1].mention
@@ -104,6 +143,24 @@ fn warnings_of(story: Outline, mentions: [Mention], paging: Paging) -> Warnings 
     next,
     unreachable: unreachable_scenes(story),
   }
+}
+
+fn flag_premature(story: Outline, mentions: [Mention]) -> List<Bool> {
+  proved require every mention in mentions {
+    story.scenes.list.has(mention.scene) and story.facts.list.has(mention.fact)
+  }
+
+  claim never panics
+  claim result == mentions.map(mention => story.draft.is_premature(mention.fact, mention.scene))
+
+  flags = story.plot.premature(mentions.map(mention => numbered(story, mention)))
+  prove every at in 0..mentions.size {
+    flags[at] == story.draft.is_premature(mentions[at].fact, mentions[at].scene)
+  } by {
+    outline.has_the_same_routes(story, mentions[at].scene, mentions[at].fact)
+  }
+
+  flags
 }
 
 fn unreachable_scenes(story: Outline) -> List<Text> {
@@ -126,14 +183,40 @@ fn numbered(story: Outline, mention: Mention) -> plot.Mention {
   }
 }
 
+// The warning quotes the mention, shows the best route that exposes it, and lists every fix in that
+// route's order.
+spec fn Warning.is_right_for(self, mention: Mention, story: Draft) -> Bool {
+  opaque
+
+  @mention == mention.id
+    and @scene == mention.scene
+    and @fact == mention.fact
+    and @line == mention.line
+    and story.is_best_route(@route, @fact, @scene)
+    and @fixes == @route.filter(fix => story.is_fix(fix, @fact, @scene))
+    and every fix: Text { @fixes.has(fix) == story.is_fix(fix, @fact, @scene) }
+}
+
 fn warning_for(story: Outline, mention: Mention) -> Warning {
+  proved require story.scenes.list.has(mention.scene), story.facts.list.has(mention.fact)
+  proved require story.draft.is_premature(mention.fact, mention.scene)
+  claim never panics
+  claim result.mention == mention.id and result.is_right_for(mention, story.draft)
+
+  proof outline.has_the_same_routes(story, mention.scene, mention.fact)
   found = story.plot.warning(numbered(story, mention)) else panic("the mention is premature")
+  (route, fixes) = (story.scenes.names_of(found.route), story.scenes.names_of(found.fixes))
+  proof outline.prefers_the_same_route(story, mention.scene, mention.fact, found.route, route)
+  proof outline.has_the_same_fixes(story, mention.scene, mention.fact, found.route, route)
+  prove fixes == route.filter(fix => story.draft.is_fix(fix, mention.fact, mention.scene))
+  spec shown = draft.Route { scenes: route }
+  prove story.draft.exposes(shown.scenes, mention.fact, mention.scene)
   Warning {
     mention: mention.id,
     scene: mention.scene,
     fact: mention.fact,
     line: mention.line,
-    route: story.scenes.names_of(found.route),
-    fixes: story.scenes.names_of(found.fixes),
+    route,
+    fixes,
   }
 }

@@ -43,6 +43,7 @@ spec fn Outline.numbered(self, route: [Text], goal: Text, fact: Text) -> plot.Ro
 pub spec fn Outline.agrees_on(self, fact: Text, goal: Text) -> Bool {
   (number, revealers) = (@scenes.number(goal), @revealers(fact))
   @draft.can_reach(goal) == @plot.can_reach(number)
+    and @draft.is_premature(fact, goal) == @plot.can_skip(revealers, number)
     and @draft.is_possible(fact, goal) == @plot.can_pass(revealers, number)
     and @draft.is_certain(fact, goal)
       == (@plot.can_reach(number) and not @plot.can_skip(revealers, number))
@@ -79,5 +80,83 @@ pub proof fn has_the_same_routes(story: Outline, goal: Text, fact: Text) {
   } by {
     route = story.named(numbers.scenes, goal, fact)
     prove story.are_same_route(numbers.scenes, route.scenes, goal, fact)
+  }
+}
+
+pub proof fn has_the_same_fix(story: Outline, goal: Text, fact: Text, fix: Size) {
+  require story.scenes.list.has(goal), fix < story.scenes.list.size
+  claim story.draft.is_fix(story.scenes.list[fix], fact, goal)
+    == not story.plot.can_skip(story.revealers(fact) + [fix], story.scenes.number(goal))
+
+  (name, skipped) = (story.scenes.list[fix], story.revealers(fact) + [fix])
+  prove every route: draft.Route {
+    if story.draft.exposes(route.scenes, fact, goal) and not draft.passes(route.scenes, name) {
+      story.plot.can_skip(skipped, story.scenes.number(goal))
+    }
+  } by {
+    numbers = story.numbered(route.scenes, goal, fact)
+    prove story.plot.is_route_to(numbers.scenes, story.scenes.number(goal))
+    prove avoids(numbers.scenes, skipped)
+  }
+
+  prove every numbers: plot.Route {
+    if story.plot.is_route_to(numbers.scenes, story.scenes.number(goal))
+        and avoids(numbers.scenes, skipped) {
+      not story.draft.is_fix(name, fact, goal)
+    }
+  } by {
+    route = story.named(numbers.scenes, goal, fact)
+    prove story.draft.exposes(route.scenes, fact, goal)
+    prove not draft.passes(route.scenes, name)
+  }
+}
+
+pub proof fn has_the_same_fixes(
+  story: Outline,
+  goal: Text,
+  fact: Text,
+  numbers: [Size],
+  route: [Text],
+) {
+  require story.scenes.list.has(goal), story.scenes.spell(numbers, route)
+  claim story.scenes.spell(
+    story.plot.bottlenecks_among(numbers, story.revealers(fact), story.scenes.number(goal)),
+    route.filter(fix => story.draft.is_fix(fix, fact, goal)),
+  )
+  decreases route.size
+
+  if route.size > 0 {
+    last = route.size - 1
+    has_the_same_fixes(story, goal, fact, numbers[..last], route[..last])
+    has_the_same_fix(story, goal, fact, numbers[last])
+  }
+}
+
+pub proof fn prefers_the_same_route(
+  story: Outline,
+  goal: Text,
+  fact: Text,
+  numbers: [Size],
+  route: [Text],
+) {
+  require story.scenes.list.has(goal), story.scenes.spell(numbers, route)
+  require story.plot.is_route_to(numbers, story.scenes.number(goal)),
+    avoids(numbers, story.revealers(fact))
+  require every other: plot.Route {
+    if story.plot.is_route_to(other.scenes, story.scenes.number(goal))
+        and avoids(other.scenes, story.revealers(fact)) {
+      is_preferred(story.plot.exits, numbers, other.scenes)
+    }
+  }
+
+  claim story.draft.is_best_route(route, fact, goal)
+
+  prove story.named(numbers, goal, fact).scenes == route
+  prove story.draft.exposes(route, fact, goal)
+  prove every other: draft.Route {
+    if story.draft.exposes(other.scenes, fact, goal) { story.draft.prefers(route, other.scenes) }
+  } by {
+    other_numbers = story.numbered(other.scenes, goal, fact)
+    prove is_preferred(story.plot.exits, numbers, other_numbers.scenes)
   }
 }
