@@ -1,4 +1,6 @@
 // What editors ask of a story. Each answer is worked out afresh, from one snapshot of it.
+part proofs/reports
+
 import json { Json }
 import sql { Row }
 import server/db { Tx }
