@@ -110,6 +110,8 @@ pub Member is verbs.Caller<Text> {
 }
 
 fn Member.as_writer(self) -> read owned.Tenant {
+  claim succeeds == (@role is :writer | :owner)
+
   match @role {
     :writer | :owner => @story
     :editor => fail error.forbidden()
@@ -117,6 +119,8 @@ fn Member.as_writer(self) -> read owned.Tenant {
 }
 
 fn Member.as_owner(self) -> read owned.Tenant {
+  claim succeeds == (@role is :owner)
+
   if @role is not :owner { fail error.forbidden() }
   @story
 }

@@ -8,6 +8,7 @@ import system
 import server/config
 import server/db { Db, Tx }
 import server/http
+import server/owned
 import ./access { Role }
 import ./accounts
 import ./database
@@ -16,6 +17,20 @@ import ./members
 import ./reports
 import ./scenes
 import ./stories
+
+// No route writes until the caller has passed as a writer or an owner in the same transaction,
+// unless they're creating a story, leaving one, or are staff at work on accounts.
+claim before Db.write() inside db.change {
+  access.Member.as_writer returned _
+    or access.Member.as_owner returned _
+    or access.new_story returned _
+    or access.Member.leave returned _
+    or access.accounts_for_staff returned _
+}
+
+// These reach rows without a membership, so they're only for accounts.
+claim never uses owned.Whole.for_staff except [access.accounts_for_staff]
+claim never uses owned.Whole.any_owner_read except [access.has_account]
 
 fn add_routes(edit router: http.Router<Text>) {
   accounts.add_routes(edit router)
