@@ -1,41 +1,21 @@
 // These tests run the real server beside an empty database, on a simulated network and clock.
 import json
-import keys { FakeKeys }
 import random
 import sql
 import tasks
 import server/access_test { Customer }
 import server/db { Schema }
-import server/scenarios {
-  Reply, TestClient, anonymous, as_user, becomes_true, day, kill, start, wait,
-}
+import server/scenarios { Reply, anonymous }
 import server/test_db
 import server/two_worlds
+import ./clients { Desk, add_member, add_story, admin, new_desk, server_keys }
 import ./model { Story }
 
 with scenarios
 
-const admin_token: Str = "the admin's token for tests"
+with Keys, KeyChecks = server_keys()
 
-// The test database accepts any client, so its password is empty.
-with Keys, KeyChecks =
-  FakeKeys.with_keys([("DATABASE_URL", "".bytes), ("ADMIN_TOKEN", admin_token.bytes)])
-
-fn with_server(scene: fn()) { test_db.run(main, database.Migrations.steps, scene) }
-
-fn with_token(name: Str, token: Str) -> TestClient {
-  as_user(name).with_header("authorization", "Bearer {token}")
-}
-
-fn admin() -> TestClient { with_token("admin", admin_token) }
-
-fn add_account(name: Str) -> (TestClient, Int) {
-  body = json.object().text("name", name).text("role", "member").finish()
-  id = admin().post("/accounts", body).int_at("id")
-  (with_token(name, admin().post("/accounts/{id}/token", "").text_at("token")), id)
-}
-
-fn add_member(name: Str) -> TestClient { add_account(name).0 }
+pub fn with_server(scene: fn()) { test_db.run(main, database.Migrations.steps, scene) }
 
 test "only staff hand out tokens, and a new token ends the last one" {
   with_server(() => {
@@ -56,11 +36,6 @@ test "a story is listed only for its members" {
     expect ann.get("/stories").text_at("items.0.title") == "The Mill Pond"
     expect bo.get("/stories").int_at("items.size") == 0
   })
-}
-
-// Returns the new story's path.
-fn add_story(owner: TestClient, title: Str = "The Mill Pond") -> Text {
-  "/stories/{owner.post("/stories", json.object().put("title", title).finish()).text_at("id")}"
 }
 
 // Accounts are numbered from 2, in the order that they're added.
@@ -88,32 +63,6 @@ test "the owner says who writes and who edits, and stays the owner" {
     expect ann.delete("{story}/members/3").status() == 204 and bo.get(story).status() == 404
     expect ann.delete(story).status() == 204 and ann.get(story).status() == 404
   })
-}
-
-// A member at work on one story.
-data Desk { client: TestClient, story: Text }
-
-fn new_desk(name: Str = "ann") -> Desk {
-  client = add_member(name)
-  Desk { story: add_story(client, "{name}'s story"), client }
-}
-
-fn Desk.get(self, path: Str) -> Reply { @client.get("{@story}{path}") }
-fn Desk.put(self, path: Str, body: Str = "") -> Reply { @client.put("{@story}{path}", body) }
-fn Desk.post(self, path: Str, body: Str) -> Reply { @client.post("{@story}{path}", body) }
-fn Desk.delete(self, path: Str) -> Reply { @client.delete("{@story}{path}") }
-
-// The first of these opens the story.
-fn Desk.add_scenes(self, names: [Str]) {
-  for name in names {
-    expect @put("/scenes/{name}", `{"text":"It is dark."}`).status() == 204
-  }
-
-  expect @put("/opening", json.object().put("scene", names[0]).finish()).status() == 204
-}
-
-fn Desk.link(self, from: Str, to: Str) -> Reply {
-  @post("/scenes/{from}/choices", json.object().put("leads_to", to).put("label", "Go on").finish())
 }
 
 test "a writer enters scenes and links them" {
@@ -173,16 +122,6 @@ test "a retry doesn't add a choice twice, even if a reply is lost" {
   })
 }
 
-fn Desk.add_fact(self, fact: Str) {
-  expect @put("/facts/{fact}", `{"description":"Something happened."}`).status() == 204
-}
-
-fn Desk.add_reveal(self, scene: Str, fact: Str) -> Reply { @put("/scenes/{scene}/reveals/{fact}") }
-
-fn Desk.mention(self, scene: Str, fact: Str, line: Str = "She is still down there.") -> Reply {
-  @post("/scenes/{scene}/mentions", json.object().put("fact", fact).put("line", line).finish())
-}
-
 test "a scene reveals and mentions only facts that the story has" {
   with_server(() => {
     (desk, other) = (new_desk(), new_desk("bo"))
@@ -207,14 +146,6 @@ test "a scene reveals and mentions only facts that the story has" {
       and desk.delete("/facts/drowned").status() == 204
     expect desk.get("/scenes/gate").json_at("reveals") == "[]"
   })
-}
-
-// Adds one of each thing that a story holds.
-fn Desk.add_one_of_each(self) {
-  @add_scenes(["gate", "hall"])
-  @add_fact("drowned")
-  expect @link("gate", "hall").status() == 201 and @add_reveal("hall", "drowned").status() == 204
-  expect @mention("hall", "drowned").status() == 201
 }
 
 test "each story numbers its own choices and mentions, and never uses an id again" {
@@ -455,13 +386,6 @@ test "the replies agree with playing each story in every way" {
       }
     }
   })
-}
-
-// Adds an account, and gives it a role in the desk's story. Returns its client and its id.
-fn Desk.invite(self, name: Str, role: Str) -> (TestClient, Int) {
-  (client, id) = add_account(name)
-  expect @put("/members/{id}", json.object().put("role", role).finish()).status() == 204
-  (client, id)
 }
 
 fn set_up_studio(name: Str) -> Customer {

@@ -1,0 +1,83 @@
+// The people who call the server in tests, and their usual requests.
+import json
+import keys { FakeKeys }
+import server/scenarios { Reply, TestClient, as_user }
+
+const admin_token: Str = "the admin's token for tests"
+
+// The test database accepts any client, so its password is empty.
+pub fn server_keys() -> FakeKeys {
+  FakeKeys.with_keys([("DATABASE_URL", "".bytes), ("ADMIN_TOKEN", admin_token.bytes)])
+}
+
+fn with_token(name: Str, token: Str) -> TestClient {
+  as_user(name).with_header("authorization", "Bearer {token}")
+}
+
+pub fn admin() -> TestClient { with_token("admin", admin_token) }
+
+fn add_account(name: Str) -> (TestClient, Int) {
+  body = json.object().text("name", name).text("role", "member").finish()
+  id = admin().post("/accounts", body).int_at("id")
+  (with_token(name, admin().post("/accounts/{id}/token", "").text_at("token")), id)
+}
+
+pub fn add_member(name: Str) -> TestClient { add_account(name).0 }
+
+// Returns the new story's path.
+pub fn add_story(owner: TestClient, title: Str = "The Mill Pond") -> Text {
+  "/stories/{owner.post("/stories", json.object().put("title", title).finish()).text_at("id")}"
+}
+
+// A member at work on one story.
+pub data Desk { client: TestClient, story: Text }
+
+pub fn new_desk(name: Str = "ann") -> Desk {
+  client = add_member(name)
+  Desk { story: add_story(client, "{name}'s story"), client }
+}
+
+pub fn Desk.get(self, path: Str) -> Reply { @client.get("{@story}{path}") }
+pub fn Desk.put(self, path: Str, body: Str = "") -> Reply { @client.put("{@story}{path}", body) }
+pub fn Desk.post(self, path: Str, body: Str) -> Reply { @client.post("{@story}{path}", body) }
+pub fn Desk.delete(self, path: Str) -> Reply { @client.delete("{@story}{path}") }
+
+// The first of these opens the story.
+pub fn Desk.add_scenes(self, names: [Str]) {
+  for name in names {
+    expect @put("/scenes/{name}", `{"text":"It is dark."}`).status() == 204
+  }
+
+  expect @put("/opening", json.object().put("scene", names[0]).finish()).status() == 204
+}
+
+pub fn Desk.link(self, from: Str, to: Str) -> Reply {
+  @post("/scenes/{from}/choices", json.object().put("leads_to", to).put("label", "Go on").finish())
+}
+
+pub fn Desk.add_fact(self, fact: Str) {
+  expect @put("/facts/{fact}", `{"description":"Something happened."}`).status() == 204
+}
+
+pub fn Desk.add_reveal(self, scene: Str, fact: Str) -> Reply {
+  @put("/scenes/{scene}/reveals/{fact}")
+}
+
+pub fn Desk.mention(self, scene: Str, fact: Str, line: Str = "She is still down there.") -> Reply {
+  @post("/scenes/{scene}/mentions", json.object().put("fact", fact).put("line", line).finish())
+}
+
+// Adds one of each thing that a story holds.
+pub fn Desk.add_one_of_each(self) {
+  @add_scenes(["gate", "hall"])
+  @add_fact("drowned")
+  expect @link("gate", "hall").status() == 201 and @add_reveal("hall", "drowned").status() == 204
+  expect @mention("hall", "drowned").status() == 201
+}
+
+// Adds an account, and gives it a role in the desk's story. Returns its client and its id.
+pub fn Desk.invite(self, name: Str, role: Str) -> (TestClient, Int) {
+  (client, id) = add_account(name)
+  expect @put("/members/{id}", json.object().put("role", role).finish()).status() == 204
+  (client, id)
+}
