@@ -2,6 +2,8 @@
 import json
 import keys { FakeKeys }
 import server/scenarios { Reply, TestClient, as_user }
+import ./model { fact_names, scene_names }
+import ./service_model { Answer, Request }
 
 const admin_token: Str = "the admin's token for tests"
 
@@ -81,3 +83,31 @@ pub fn Desk.invite(self, name: Str, role: Str) -> (TestClient, Int) {
   expect @put("/members/{id}", json.object().put("role", role).finish()).status() == 204
   (client, id)
 }
+
+// Sends one of the model's requests to the real server.
+pub fn Desk.send(self, request: Request) -> Answer {
+  reply = match request {
+    :put_scene(scene, text) => @put("/scenes/{scene_names[scene]}", one_field("text", text))
+    :delete_scene(scene) => @delete("/scenes/{scene_names[scene]}")
+    :set_opening(scene) => @put("/opening", one_field("scene", scene_names[scene]))
+    :add_choice(from, to) => @link(scene_names[from], scene_names[to])
+    :delete_choice(id) => @delete("/choices/{id}")
+    :put_fact(fact, text) => @put("/facts/{fact_names[fact]}", one_field("description", text))
+    :delete_fact(fact) => @delete("/facts/{fact_names[fact]}")
+    :add_reveal(scene, fact) => @add_reveal(scene_names[scene], fact_names[fact])
+    :delete_reveal(scene, fact) =>
+      @delete("/scenes/{scene_names[scene]}/reveals/{fact_names[fact]}")
+    :add_mention(scene, fact, line) => @mention(scene_names[scene], fact_names[fact], line)
+    :delete_mention(id) => @delete("/mentions/{id}")
+    :scene(scene) => @get("/scenes/{scene_names[scene]}")
+    :facts => @get("/facts")
+    :knowledge(scene) => @get("/scenes/{scene_names[scene]}/knowledge")
+    :warnings(after, limit) => @get("/warnings?after={after}&limit={limit}")
+  }
+
+  status = reply.status()
+  if status < 400 { return Answer { status, body: reply.body } }
+  Answer { status, body: json.parse(reply.body).at("code").opt_text() else "" }
+}
+
+fn one_field(name: Str, value: Str) -> Text { json.object().put(name, value).finish() }

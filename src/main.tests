@@ -9,7 +9,7 @@ import server/scenarios { Reply, anonymous }
 import server/test_db
 import server/two_worlds
 import ./clients { Desk, add_member, add_story, admin, new_desk, server_keys }
-import ./model { Story }
+import ./model { Story, fact_names, scene_names }
 
 with scenarios
 
@@ -310,10 +310,6 @@ test "a report sees a story as it was at one moment, while a writer changes it" 
     expect replies[0].body == before or replies[0].body == after.body
   })
 }
-
-// The model's scenes and facts, in an order that isn't the alphabet's.
-const scene_names: List<Text> = ["weir", "gate", "pond", "attic", "mill", "hall", "crypt"]
-const fact_names: List<Text> = ["storm", "drowned", "locket"]
 
 fn random_story(seed: u64) -> Story {
   var rng = random.new(seed)

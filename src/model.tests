@@ -4,6 +4,10 @@
 pub const scene_count = 7
 pub const fact_count = 3
 
+// Their names, in an order that isn't the alphabet's.
+pub const scene_names: List<Text> = ["weir", "gate", "pond", "attic", "mill", "hall", "crypt"]
+pub const fact_names: List<Text> = ["storm", "drowned", "locket"]
+
 pub type Scene = Int where 0 <= it < scene_count
 pub type Fact = Int where 0 <= it < fact_count
 
