@@ -1,6 +1,7 @@
 // The people who call the server in tests, and their usual requests.
 import json
 import keys { FakeKeys }
+import tasks
 import server/scenarios { Reply, TestClient, as_user }
 import ./model { fact_names, scene_names }
 import ./service_model { Answer, Request }
@@ -111,3 +112,13 @@ pub fn Desk.send(self, request: Request) -> Answer {
 }
 
 fn one_field(name: Str, value: Str) -> Text { json.object().put(name, value).finish() }
+
+// Runs a caller for each pause, after that many tenths of a millisecond. A simulation of the whole
+// server tries only a few orders of its tasks, so have the test generate the pauses, since each
+// input is then run in another order.
+pub fn race<T: Owned>(pauses: [u8], caller: concurrent fn(Int) -> T) -> List<T> {
+  simulate(only: [], () => tasks.map_index(pauses.size, at => {
+    _ = tasks.sleep(100us * Int(pauses[at]))
+    caller(at)
+  }))
+}

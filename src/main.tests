@@ -2,13 +2,12 @@
 import json
 import random
 import sql
-import tasks
 import server/access_test { Customer }
 import server/db { Schema }
 import server/scenarios { Reply, anonymous }
 import server/test_db
 import server/two_worlds
-import ./clients { Desk, add_member, add_story, admin, new_desk, server_keys }
+import ./clients { Desk, add_member, add_story, admin, new_desk, race, server_keys }
 import ./model { Story, fact_names, scene_names }
 
 with scenarios
@@ -98,13 +97,13 @@ test "a story never leads to a scene that it doesn't have" {
   })
 }
 
-test "a scene that's deleted while it's being linked leaves no choice behind" {
+test "a scene that's deleted while it's being linked leaves no choice behind" (pauses: [u8; 2]) {
   with_server(() => {
     desk = new_desk()
     desk.add_scenes(["gate", "hall"])
-    statuses = simulate(only: [], () => tasks.map_index(2, i => {
+    statuses = race(pauses, i => {
       if i == 0 { desk.link("gate", "hall").status() } else { desk.delete("/scenes/hall").status() }
-    }))
+    })
 
     expect statuses == [201, 204] or statuses == [404, 204]
     expect desk.get("/scenes/gate").int_at("choices.size") == 0
@@ -296,14 +295,14 @@ test "paging misses no warning, even if earlier ones are fixed on the way" {
   })
 }
 
-test "a report sees a story as it was at one moment, while a writer changes it" {
+test "a report sees a story as it was at one moment, while a writer changes it" (pauses: [u8; 2]) {
   with_server(() => {
     desk = ghost_story()
     _ = desk.mention("pond", "drowned")
     before = desk.get("/warnings").body
-    replies = simulate(only: [], () => tasks.map_index(2, i => {
+    replies = race(pauses, i => {
       if i == 0 { desk.get("/warnings") } else { desk.delete("/scenes/cellar") }
-    }))
+    })
 
     after = desk.get("/warnings")
     expect replies[1].status() == 204 and after.int_at("total") == 0

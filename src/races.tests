@@ -1,0 +1,207 @@
+// Requests that overlap have to get the answers that they'd get one after the other. Most of these
+// tests slow the database down, and start one request at each statement of another in turn, so they
+// don't depend on which orders a simulation has time for.
+import concurrency_check { Timing }
+import keys
+import tasks
+import server/scenarios { set_peer }
+import ./clients { Desk, add_story, admin, race, server_keys }
+import ./main { with_server }
+import ./service_model { Answer, Request, Service }
+
+with scenarios
+with Keys, keys.KeyChecks = server_keys()
+
+const round_trip = 100ms
+
+// No request makes this many round trips to the database.
+const most_trips = 12
+
+// The model's numbers for these names.
+const weir = 0
+const gate = 1
+const pond = 2
+const attic = 3
+const storm = 0
+const drowned = 1
+const locket = 2
+
+// The gate leads to the pond by the weir, which tells of the storm. The pond mentions the drowned
+// woman, whom only it reveals.
+const first_draft: List<Request> = [
+  :put_scene(gate, ""),
+  :put_scene(weir, ""),
+  :put_scene(pond, ""),
+  :set_opening(gate),
+  :add_choice(gate, weir),
+  :add_choice(weir, pond),
+  :put_fact(storm, "A storm came."),
+  :put_fact(drowned, "Ada drowned."),
+  :add_reveal(weir, storm),
+  :add_reveal(pond, drowned),
+  :add_mention(pond, drowned, "Poor Ada."),
+]
+
+const reads_of_many_tables: List<Request> = [:warnings(0, 50), :knowledge(pond), :scene(weir)]
+const reads: List<Request> = reads_of_many_tables + [:scene(gate), :scene(pond), :facts]
+
+fn enter_first_draft() -> (Desk, Service) {
+  desk = Desk { client: admin(), story: add_story(admin()) }
+  var model = Service()
+  for request in first_draft { expect desk.send(request) == model.answer(request) }
+  (desk, model)
+}
+
+// Starts each call after its own delay, while the database is slow.
+fn overlap<T: Owned>(delays: [Duration], call: concurrent fn(Int) -> T) -> List<T> {
+  set_peer("sql", :slow(round_trip))
+  results = tasks.map_index(delays.size, at => {
+    _ = tasks.sleep(delays[at])
+    call(at)
+  })
+
+  set_peer("sql", :ok)
+  results
+}
+
+// The second of two calls starts well before the first, well after it, and at each trip between.
+fn staggered_pairs() -> List<List<Duration>> {
+  List.filled_by(2 * most_trips, trips => [
+    round_trip * most_trips,
+    round_trip * trips + round_trip / 2,
+  ])
+}
+
+const writes: List<Request> = [
+  :put_scene(attic, ""),
+  :delete_scene(weir),
+  :delete_scene(pond),
+  :set_opening(pond),
+  :add_choice(gate, pond),
+  :delete_choice(2),
+  :put_fact(storm, "It passed."),
+  :delete_fact(storm),
+  :add_reveal(weir, drowned),
+  :delete_reveal(weir, storm),
+  :add_mention(weir, storm, "What a night."),
+  :delete_mention(1),
+]
+
+test "a read sees all of a write or none of it, wherever the write commits" {
+  set_time_limit(2m)
+  write = each(writes)
+  with_server(
+    () => for asked in reads_of_many_tables {
+      (desk, first) = enter_first_draft()
+      var model = first
+      (before, written, after) = (model.answer(asked), model.answer(write), model.answer(asked))
+
+      // A read starts at every trip, apart from the one at which the write does.
+      delays = List.filled_by(3 * most_trips, at => round_trip * at)
+      answers = overlap(delays, at => desk.send(if at == most_trips { write } else { asked }))
+      expect answers[most_trips] == written
+      for at, answer in answers {
+        expect at == most_trips or answer == before or answer == after
+      }
+
+      expect answers.has(before) and answers.has(after)
+    }
+  )
+}
+
+const rivals: List<[Request; 2]> = [
+  [:add_choice(pond, weir), :delete_scene(weir)],
+  [:add_reveal(weir, drowned), :delete_scene(weir)],
+  [:add_mention(weir, storm, "What a night."), :delete_scene(weir)],
+  [:set_opening(weir), :delete_scene(weir)],
+  [:put_scene(weir, "It roars."), :delete_scene(weir)],
+  [:add_reveal(gate, storm), :delete_fact(storm)],
+  [:add_mention(gate, storm, "What a night."), :delete_fact(storm)],
+  [:add_choice(gate, pond), :add_choice(gate, gate)],
+  [:add_mention(gate, storm, "What a night."), :add_mention(weir, drowned, "Ada?")],
+  [:put_scene(weir, "It roars."), :put_scene(weir, "It is still.")],
+  [:delete_choice(1), :delete_choice(1)],
+]
+
+// The answers to both writes and then to every read, if the one at `first` goes first.
+fn in_turn(take model: Service, pair: [Request; 2], first: Int) -> List<Answer> {
+  var answers: List<Answer> = [model.answer(pair[first]), model.answer(pair[1 - first])]
+  answers.swap(0, first)
+  answers + reads.map(asked => model.answer(asked))
+}
+
+test "two rival writes take turns, however they overlap" {
+  set_time_limit(2m)
+  pair = each(rivals)
+  with_server(() => {
+    var winners = Set<Int>()
+    for delays in staggered_pairs() {
+      (desk, model) = enter_first_draft()
+      answers = overlap(delays, at => desk.send(pair[at])) + reads.map(asked => desk.send(asked))
+      winner = if answers == in_turn(model, pair, 0) { 0 } else { 1 }
+      expect answers == in_turn(model, pair, winner)
+      winners.add(winner)
+    }
+
+    expect winners.size == 2
+  })
+}
+
+type Dismissal = removed | made_an_editor
+
+test "a writer changes nothing once their dismissal has been answered" {
+  set_time_limit(2m)
+  dismissal = each(Dismissal.all)
+  with_server(() => {
+    var statuses = Set<Int>()
+    for delays in staggered_pairs() {
+      (desk, _) = enter_first_draft()
+      (client, id) = desk.invite("bo", "writer")
+      replies = overlap(delays, at => {
+        if at == 0 {
+          return Desk { client, story: desk.story }.link("gate", "pond")
+        }
+
+        dismissed = match dismissal {
+          :removed => desk.delete("/members/{id}")
+          :made_an_editor => desk.put("/members/{id}", `{"role":"editor"}`)
+        }
+
+        expect dismissed.status() == 204
+        desk.get("/scenes/gate")
+      })
+
+      statuses.add(replies[0].status())
+      expect replies[1].int_at("choices.size") == if replies[0].status() == 201 { 2 } else { 1 }
+      expect desk.get("/scenes/gate").body == replies[1].body
+    }
+
+    expect statuses == Set.of([201, if dismissal is :removed { 404 } else { 403 }])
+  })
+}
+
+// Two writers whose writes build on each other, and an editor.
+const callers: List<List<Request>> = [
+  [:put_fact(locket, "It was hers."), :add_mention(weir, locket, "Her locket!")],
+  [:add_reveal(gate, locket), :delete_scene(weir)],
+  [:warnings(0, 50), :knowledge(pond)],
+]
+
+test "three callers at once get the answers of some order of their requests" (pauses: [u8; 3]) {
+  with_server(() => {
+    (desk, first) = enter_first_draft()
+    calls = race(pauses, at => {
+      callers[at].map(
+        request => concurrency_check.call(request, Timing {}, sent => desk.send(sent))
+      )
+    })
+
+    history = concurrency_check.merge(calls)
+    expect history.all(call => call.result is not none)
+    expect concurrency_check.find_violation(
+      first,
+      history,
+      (model, call) => call.result == model.answer(call.request),
+    ) is none
+  })
+}
