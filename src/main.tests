@@ -64,6 +64,38 @@ test "the owner says who writes and who edits, and stays the owner" {
   })
 }
 
+test "owning one story gives no more rights in another" {
+  with_server(() => {
+    desk = new_desk()
+    desk.add_one_of_each()
+    (bo, _) = desk.invite("bo", "editor")
+    (own, edited) =
+      (Desk { story: add_story(bo), client: bo }, Desk { story: desk.story, client: bo })
+    own.add_one_of_each()
+    before = desk.get("/warnings").body
+    for path in ["/choices/1", "/mentions/1", "/facts/drowned", "/scenes/hall", ""] {
+      expect edited.delete(path).status() == 403 and own.delete(path).status() == 204
+      expect edited.get("/warnings").body == before
+    }
+  })
+}
+
+test "a deleted story leaves no rows behind" {
+  with_server(() => {
+    desk = new_desk()
+    desk.add_one_of_each()
+    _ = desk.invite("bo", "writer")
+    expect desk.delete("").status() == 204
+    expect test_db.rows("""
+      select id from story union select tenant from st_seat
+      union select story_id from scene union select story_id from choice
+      union select story_id from fact union select story_id from reveal
+      union select story_id from mention
+      """)
+      .is_empty()
+  })
+}
+
 test "a writer enters scenes and links them" {
   with_server(() => {
     desk = new_desk()

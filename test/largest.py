@@ -87,6 +87,10 @@ def check_largest_story():
     assert report["total"] == MENTIONS and len(report["items"]) == 50 and len(report["unreachable"]) == 1
     chain = [name(n) for n in range(4_901)]
     assert all(warning["route"] == chain and warning["fixes"] == chain[:-1] for warning in report["items"])
+    second = get(f"{story}/warnings?after={report['next']}")
+    assert [warning["mention"] for warning in report["items"] + second["items"]] == list(range(1, 101))
+    last = get(f"{story}/warnings?after={MENTIONS - 50}")
+    assert last["items"][-1]["mention"] == MENTIONS and "next" not in last
 
     facts = [name(n) for n in range(FACTS - 1)]
     assert get(f"{scene}/knowledge") == {"is_reachable": True, "certain": [], "possible": facts}
