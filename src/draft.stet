@@ -136,19 +136,4 @@ pub proof fn a_reveal_clears_just_the_warnings_it_fixes(
   claim after.is_premature(fact, scene)
     == (before.is_premature(fact, scene)
       and not (added.fact == fact and before.is_fix(added.scene, fact, scene)))
-
-  prove every name: Text {
-    after.has_reveal(name, fact)
-      == (before.has_reveal(name, fact) or (added.scene == name and added.fact == fact))
-  } by {
-    row = Reveal { scene: name, fact }
-    prove after.has_reveal(name, fact) == after.reveals.has(row)
-    prove before.has_reveal(name, fact) == before.reveals.has(row)
-  }
-
-  prove every route: Route {
-    after.exposes(route.scenes, fact, scene)
-      == (before.exposes(route.scenes, fact, scene)
-        and not (added.fact == fact and passes(route.scenes, added.scene)))
-  }
 }

@@ -18,7 +18,6 @@ pub fn Names.of(take list: List<Text>) -> Names? {
 
   var numbers = Map<Text, Size>()
   for number, name in list {
-    invariant every earlier in 0..number { numbers.get(list[earlier]) == earlier }
     invariant every known, earlier in numbers { earlier < number and list[earlier] == known }
 
     if numbers.put(name, number) is not none { return none }

@@ -97,9 +97,7 @@ fn revealers_of(story: Draft, scenes: Names, facts: Names) -> List<List<Size>>? 
   claim if result is some(revealers) { are_revealers_of(story, revealers) }
 
   var revealers = List.filled(facts.list.size, List<Size>())
-  for at, each_reveal in story.reveals {
-    invariant are_revealers_of(Draft { ..story, reveals: story.reveals[..at] }, revealers)
-
+  for each_reveal in story.reveals {
     (fact, scene) = (try facts.find(each_reveal.fact), try scenes.find(each_reveal.scene))
     revealers[fact].push(scene)
   }

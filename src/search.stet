@@ -162,13 +162,13 @@ fn Search.spread(
   var done = 0
   while done < queue.size {
     decreases queue.size - done + @unreached_count()
-    invariant @has_few_steps()
     invariant every scene in queue { @has_reached(scene) }
 
     invariant every scene in 0..exits.size {
       queue[done..].has(scene) or @is_done_with(exits, scene)
     }
 
+    // Leaving scenes in the order that they were found is what makes each route the preferred one.
     invariant if began_in_order { @is_queued_in_order(exits, queue, done) }
 
     spec before = self
@@ -209,15 +209,12 @@ fn Search.leave(
   if @is_stop[from] { return }
   steps = (@arrivals[from] else panic("only a scene that was reached is left")).steps
   for index, next in exits[from] {
-    invariant @has_few_steps()
-    invariant queue.size + @unreached_count() == (old queue).size + (old self).unreached_count()
     invariant every earlier in 0..index { @has_reached(exits[from][earlier]) }
     invariant every at in (old queue).size..queue.size {
       any earlier in 0..index { exits[from][earlier] == queue[at] }
     }
 
     invariant @follows_from(old self, exits, from, queue, (old queue).size)
-    invariant @arrivals[from] is some(arrival) and arrival.steps == steps
 
     if @arrivals[next] is none {
       @arrivals[next] = Arrival { from, steps: steps + 1, turn: proof_only(queue.size) }
@@ -244,10 +241,6 @@ pub fn Search.route_to(self, exits: [List<Size>], starts: [Size], goal: Size) ->
       route[later] < exits.size
         and @arrivals[route[later]] is some(arrival)
         and arrival.steps == later
-    }
-
-    invariant every later in at..steps {
-      exits[route[later]].has(route[later + 1]) and not @is_stop[route[later]]
     }
 
     invariant every later in at..steps { route[later] == @source_of(route[later + 1]) }

@@ -21,6 +21,7 @@ pub fn read_every_page(story: Outline, mentions: [Mention], limit: PageSize) -> 
   prove all == mentions.filter(mention => story.draft.is_premature(mention.fact, mention.scene))
   var warnings = List<Warning>(), after = 0
   loop {
+    // The pages so far hold the first of the warnings, and just the rest are still due.
     invariant warnings.size <= all.size
       and are_right_for(warnings, all[..warnings.size], story.draft)
     invariant premature_after(story.draft, mentions, after) == all[warnings.size..]
@@ -51,11 +52,5 @@ proof fn resumes_after(story: Draft, mentions: [Mention], after: Int, at: Int) {
   decreases mentions.size
 
   earlier = mentions[..mentions.size - 1]
-  if at < premature_after(story, earlier, after).size {
-    resumes_after(story, earlier, after, at)
-    prove earlier.has(due[at])
-  } else {
-    prove due[at] == mentions[mentions.size - 1]
-    prove premature_after(story, earlier, due[at].id).size == 0
-  }
+  if at < premature_after(story, earlier, after).size { resumes_after(story, earlier, after, at) }
 }

@@ -122,12 +122,6 @@ proof fn stays_in_order(
         and after.turn_of(after.source_of(scene)) == before.turn_of(before.source_of(scene))
     }
   }
-
-  prove every scene in 0..exits.size {
-    if after.has_reached(scene) and not before.has_reached(scene) {
-      after.turn_of(scene) >= queued.size and after.turn_of(after.source_of(scene)) == done
-    }
-  }
 }
 
 // Counting back from their common end, the search's route is never at a later turn than the other.
@@ -145,12 +139,7 @@ proof fn is_never_later(
   claim search.turn_of(route[route.size - back]) <= search.turn_of(other[other.size - back])
   decreases back
 
-  if back > 1 {
-    is_never_later(search, exits, route, other, back - 1)
-    (ours, theirs) = (route[route.size - back + 1], other[other.size - back + 1])
-    prove search.are_in_order(exits, ours, theirs)
-    prove search.turn_of(search.source_of(theirs)) <= search.turn_of(other[other.size - back])
-  }
+  if back > 1 { is_never_later(search, exits, route, other, back - 1) }
 }
 
 // The search's route is preferred to any other that keeps clear of the stops.
@@ -168,9 +157,7 @@ pub proof fn takes_the_preferred_route(
   require every at in 0..other.size - 1 { not search.is_stop[other[at]] }
   claim is_preferred(exits, route, other)
 
-  prove every at in 0..other.size { search.has_reached(other[at]) } by {
-    misses_nothing(search, exits, [start], other[..at + 1])
-  }
+  prove every at in 0..other.size { search.has_reached(other[at]) }
 
   if other.size < route.size {
     is_never_later(search, exits, route, other, other.size)
@@ -183,7 +170,6 @@ pub proof fn takes_the_preferred_route(
     } by {
       is_never_later(search, exits, route, other, route.size - at)
       prove search.are_in_order(exits, route[at], other[at])
-      prove search.turn_of(search.source_of(other[at])) <= search.turn_of(other[at - 1])
       prove search.are_in_order(exits, search.source_of(other[at]), route[at - 1])
       prove search.source_of(other[at]) == route[at - 1]
     }
