@@ -82,22 +82,45 @@ may do all that a writer may, and anyone else gets 404.
   a second.
 
 ## What's proved, and what's tested
-These are proved of the analysis (src/plot.stet), for every story and for routes of any length,
-whenever it gives an answer:
-- A fact is certain exactly when some route reaches the scene and every such route reveals the fact
-  first. It's possible exactly when some route does.
-- A mention gets a warning exactly when some route from the opening reaches it without the reveal.
-- A warning's route runs from the opening to the mention along the story's choices, and no scene
-  before its last reveals the fact.
-- The fixes are exactly the scenes where one added reveal clears the warning, and adding a reveal
-  never causes a warning.
+### Proved
+These hold for every story, and for routes of any length. They're proved from a story's rows, as
+they were read, to the fields of the reply. src/draft.stet defines their terms, and src/reports.stet
+has the claims.
+- `certain` lists a fact exactly when some route reaches the scene and every such route reveals the
+  fact first. `possible` lists it exactly when some route does.
 - A scene is unreachable exactly when no route leads to it.
+- A mention gets a warning exactly when some route from the opening reaches it without the reveal.
+  The warning has that mention's id, scene, fact and line, and `total` counts all such mentions.
+- A warning's route runs from the opening to the mention along the story's choices, and no scene
+  before its last reveals the fact. No such route is shorter, and where one as short parts from it,
+  the warning's takes the older choice.
+- The fixes are exactly the scenes where one added reveal clears the warning, in the route's order.
+  Adding a reveal never causes a warning.
+- Following `next` through a story that isn't changing gives each warning once, at any page size.
+- Working out a report from the rows ends, and doesn't crash. That says nothing of time or memory.
 
-The rest is only tested:
-- Reading a story from the database, turning the answers back into names, and paging them. Whole
-  replies are compared with a model that plays each story in every way.
-- That the analysis ends without a crash, that a route is a shortest one, and the order of the fixes.
-- Who may see and change a story, writers who act at once, retries, and the quotas. test/largest.py
-  runs the built server on a story that fills them.
+Those proofs stop at the SQL and at the JSON. They take it that the right rows were read, from one
+moment, with choices and mentions in the order of their ids, and that a story's ids rise from 1 or more.
 
-Foreign keys check, on every write, that a story names no scene or fact that it doesn't have.
+Of access, it's proved that no route writes until its caller has passed as a writer or an owner in the
+same transaction, unless they're creating a story, leaving one, or are staff at work on accounts. An
+editor never passes. The proof doesn't see which rows a statement touches, or which routes are the
+owner's alone.
+
+### Checked at run time
+- The database's keys check, on every write, that a story names no scene or fact that it doesn't
+  have. Each report checks that again, and would answer 500.
+- The server library admits only a story's members, and limits each statement to that story's rows.
+
+### Only tested
+- **Saving, reading and sending.** Whole replies are compared with a model that plays each story in
+  every way, while random stories get every kind of edit and are read in pages (src/edits.tests).
+- **Privacy.** One scene is played with and without someone else's story, and outsiders, staff among
+  them, have to get the same bytes from every route. How long a reply takes isn't compared. Another
+  test tries each story's routes as each role, and as someone who was removed. Signing in is only
+  tested too.
+- **Requests that overlap** (src/races.tests). Each kind of edit is committed at each point of a
+  report. Rival writes, and a write and its writer's dismissal, are started at each point of each
+  other. Simulations try a sample of other orders.
+- **Retries, the upgrade from shared ids, and the quotas.** test/largest.py runs the built server on
+  a story that fills every quota.
