@@ -192,6 +192,11 @@ test "each story numbers its own choices and mentions, and never uses an id agai
   })
 }
 
+// The admin, at the story that the database started with.
+fn stored_desk() -> Desk {
+  Desk { client: admin(), story: "/stories/{admin().get("/stories").text_at("items.0.id")}" }
+}
+
 const story_with_shared_ids: Sql = """
   insert into story values ('tenant:72b2b9747d59f31e92a18bd3c1bdb40c', 'The Mill Pond');
   insert into st_seat (tenant, who, role) select id, '1', 'owner' from story;
@@ -203,11 +208,7 @@ const story_with_shared_ids: Sql = """
 
 test "a story from when ids were shared keeps them, and its new ones come after" {
   test_db.run(main, database.Migrations.steps[..7], inserts: [story_with_shared_ids], () => {
-    desk = Desk {
-      client: admin(),
-      story: "/stories/{admin().get("/stories").text_at("items.0.id")}",
-    }
-
+    desk = stored_desk()
     expect desk.link("gate", "gate").int_at("id") == 1_000_000_001
     expect desk.mention("gate", "drowned").int_at("id") == 1_000_000_001
     gate = desk.get("/scenes/gate")
@@ -305,6 +306,33 @@ test "where two equally short routes part, a warning takes the choice that was e
     expect desk.get("/warnings").json_at("items.0.route") == `["gate","library","pond"]`
     _ = desk.delete("/choices/{to_library}")
     expect desk.get("/warnings").json_at("items.0.route") == `["gate","cellar","pond"]`
+  })
+}
+
+// Postgres may put a new row in an old one's place, which a short test never makes it do.
+const story_stored_backwards: sql.Sql = """
+  insert into story values ('tenant:72b2b9747d59f31e92a18bd3c1bdb40c', 'The Mill Pond');
+  insert into st_seat (tenant, who, role) select id, '1', 'owner' from story;
+  insert into scene select id, unnest(array['gate', 'cellar', 'library', 'pond']), '' from story;
+  update story set opening = 'gate';
+  insert into fact select id, 'drowned', 'Ada drowned.' from story;
+  insert into choice select 4, id, 'cellar', 'pond', 'Go on' from story;
+  insert into choice select 3, id, 'library', 'pond', 'Go on' from story;
+  insert into choice select 2, id, 'gate', 'cellar', 'Go down' from story;
+  insert into choice select 1, id, 'gate', 'library', 'Go up' from story;
+  insert into mention select 2, id, 'pond', 'drowned', 'Poor Ada.' from story;
+  insert into mention select 1, id, 'pond', 'drowned', 'Ada!' from story
+  """
+
+test "routes and pages go by ids, whatever order the rows are stored in" {
+  test_db.run(main, database.Migrations.steps, inserts: [story_stored_backwards], () => {
+    desk = stored_desk()
+    first = desk.get("/warnings?limit=1")
+    expect first.json_at("items.0.route") == `["gate","library","pond"]`
+    expect first.int_at("items.0.mention") == 1 and first.int_at("next") == 1
+    expect desk.get("/warnings?after=1").int_at("items.0.mention") == 2
+    expect desk.get("/scenes/gate").int_at("choices.0.id") == 1
+    expect desk.get("/scenes/pond").int_at("mentions.0.id") == 1
   })
 }
 
