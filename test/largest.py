@@ -48,7 +48,6 @@ def fill(story_id):
     run_sql(f"""
         insert into scene select '{story_id}', {sql_name("n")}, repeat('👻', 10000) from generate_series(0, {SCENES - 2}) n;
         insert into fact select '{story_id}', {sql_name("n")}, repeat('👻', 300) from generate_series(0, {FACTS - 2}) n;
-        analyze;
         insert into choice (id, story_id, scene, leads_to, label)
           select n + 1, '{story_id}', {sql_name("n")}, {sql_name("n + 1")}, 'On' from generate_series(0, {SCENES - 3}) n;
         insert into choice (id, story_id, scene, leads_to, label)
@@ -60,8 +59,25 @@ def fill(story_id):
         insert into mention (id, story_id, scene, fact, line)
           select n + 1, '{story_id}', {sql_name(4_900)}, {sql_name(f"n % {FACTS - 1}")}, repeat('👻', 300)
           from generate_series(0, {MENTIONS - 2}) n;
-        update story set last_choice_id = {CHOICES - 1}, last_mention_id = {MENTIONS - 1} where id = '{story_id}';
-        analyze""")
+        update story set last_choice_id = {CHOICES - 1}, last_mention_id = {MENTIONS - 1} where id = '{story_id}'""")
+
+
+def gather_statistics():
+    run_sql("analyze story, scene, choice, fact, reveal, mention")
+
+
+def start_with_other_stories(count, size):
+    """Postgres's statistics are of these alone, as they are until a tenth of a table has changed."""
+    each = f"from story, generate_series(1, {size}) n"
+    run_sql(f"""
+        truncate story, scene, choice, fact, reveal, mention;
+        insert into story (id, title) select 'tenant:' || md5(n::text), 'Another' from generate_series(1, {count}) n;
+        insert into scene select id, {sql_name("n")}, '' {each};
+        insert into fact select id, {sql_name("n")}, 'A fact' {each};
+        insert into choice select n, id, {sql_name("n")}, {sql_name("n")}, 'Wait' {each};
+        insert into reveal select id, {sql_name("n")}, {sql_name("n")} {each};
+        insert into mention select n, id, {sql_name("n")}, {sql_name("n")}, 'A line' {each}""")
+    gather_statistics()
 
 
 def race_for_last_place(send):
@@ -75,6 +91,7 @@ def check_largest_story():
     story_id = call("POST", "/stories", {"title": "The long corridor"})[1]["id"]
     story, scene = f"/stories/{story_id}", f"/stories/{story_id}/scenes/{name(4_900)}"
     fill(story_id)
+    gather_statistics()
     assert call("PUT", f"{story}/opening", {"scene": name(0)})[0] == 204
 
     race_for_last_place(lambda n: call("PUT", f"{story}/scenes/spare-{n}", {"text": "👻" * 10_000}))
@@ -105,6 +122,14 @@ def check_largest_story():
     assert call("DELETE", story)[0] == 204 and call("GET", story)[0] == 404
 
 
+def check_deleting_a_new_story():
+    start_with_other_stories(12, 500)
+    story_id = call("POST", "/stories", {"title": "The long corridor"})[1]["id"]
+    fill(story_id)
+    reply = call("DELETE", f"/stories/{story_id}")
+    assert reply[0] == 204, reply
+
+
 def check_quotas_of_people():
     stories = [call("POST", "/stories", {"title": "Another"})[1]["id"] for _ in range(999)]
     race_for_last_place(lambda _: call("POST", "/stories", {"title": "The last"}))
@@ -130,6 +155,7 @@ server = subprocess.Popen([os.environ["PROGRAM"]], env={**os.environ, "ADMIN_TOK
 try:
     wait_until_up()
     check_largest_story()
+    check_deleting_a_new_story()
     check_quotas_of_people()
 finally:
     server.terminate()
