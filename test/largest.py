@@ -1,5 +1,8 @@
 #!/usr/bin/env python3
-"""Runs the built server on a story that fills every quota, and has writers race for the last places."""
+"""Runs the built server on a story that fills every quota, and has writers race for the last places.
+
+Postgres plans by statistics that may not have seen the story yet, so this tries several kinds of them.
+"""
 import json, os, subprocess, time, urllib.error, urllib.request
 from concurrent.futures import ThreadPoolExecutor
 
@@ -87,11 +90,12 @@ def race_for_last_place(send):
     assert refused == ["quota"] * (RACERS - 1) and sum(status < 300 for status, _ in replies) == 1, replies
 
 
-def check_largest_story():
+def check_largest_story(has_statistics):
     story_id = call("POST", "/stories", {"title": "The long corridor"})[1]["id"]
     story, scene = f"/stories/{story_id}", f"/stories/{story_id}/scenes/{name(4_900)}"
     fill(story_id)
-    gather_statistics()
+    if has_statistics:
+        gather_statistics()
     assert call("PUT", f"{story}/opening", {"scene": name(0)})[0] == 204
 
     race_for_last_place(lambda n: call("PUT", f"{story}/scenes/spare-{n}", {"text": "👻" * 10_000}))
@@ -119,15 +123,8 @@ def check_largest_story():
         assert all(other == report for other in pool.map(get, [f"{story}/warnings"] * 4))
 
     assert call("DELETE", scene)[0] == 204 and get(f"{story}/warnings")["total"] == 0
+    assert call("DELETE", f"{story}/facts/{name(0)}")[0] == 204
     assert call("DELETE", story)[0] == 204 and call("GET", story)[0] == 404
-
-
-def check_deleting_a_new_story():
-    start_with_other_stories(12, 500)
-    story_id = call("POST", "/stories", {"title": "The long corridor"})[1]["id"]
-    fill(story_id)
-    reply = call("DELETE", f"/stories/{story_id}")
-    assert reply[0] == 204, reply
 
 
 def check_quotas_of_people():
@@ -154,8 +151,11 @@ def wait_until_up():
 server = subprocess.Popen([os.environ["PROGRAM"]], env={**os.environ, "ADMIN_TOKEN": ADMIN})
 try:
     wait_until_up()
-    check_largest_story()
-    check_deleting_a_new_story()
+    check_largest_story(has_statistics=True)
+    for count, size in [(1, 500), (12, 500), (500, 20), (5_000, 1)]:
+        print(f"With the statistics of {count} other stories of {size} scenes:")
+        start_with_other_stories(count, size)
+        check_largest_story(has_statistics=False)
     check_quotas_of_people()
 finally:
     server.terminate()
