@@ -94,5 +94,21 @@ pub Migrations is db.Schema {
         drop sequence choice_id_seq, mention_id_seq
         """,
     ).block_rollback(),
+    // Has Postgres plan for 100 of these rows to a story, and 1 of those to a scene or a fact. If
+    // it went by tiny stories, it would see no gain in finding a scene's rows by their own index.
+    db.step(
+      "plan_for_large_stories",
+      """
+        alter table choice
+          alter story_id set (n_distinct = -0.01),
+          alter scene set (n_distinct = 100), alter leads_to set (n_distinct = 100);
+        alter table reveal
+          alter story_id set (n_distinct = -0.01),
+          alter scene set (n_distinct = 100), alter fact set (n_distinct = 100);
+        alter table mention
+          alter story_id set (n_distinct = -0.01),
+          alter scene set (n_distinct = 100), alter fact set (n_distinct = 100)
+        """,
+    ).ignorable(),
   ]
 }
