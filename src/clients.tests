@@ -13,14 +13,14 @@ pub fn server_keys() -> FakeKeys {
   FakeKeys.with_keys([("DATABASE_URL", "".bytes), ("ADMIN_TOKEN", admin_token.bytes)])
 }
 
-fn with_token(name: Str, token: Str) -> TestClient {
+pub fn with_token(name: Str, token: Str) -> TestClient {
   as_user(name).with_header("authorization", "Bearer {token}")
 }
 
 pub fn admin() -> TestClient { with_token("admin", admin_token) }
 
-fn add_account(name: Str) -> (TestClient, Int) {
-  body = json.object().text("name", name).text("role", "member").finish()
+pub fn add_account(name: Str, role: Str = "member") -> (TestClient, Int) {
+  body = json.object().text("name", name).text("role", role).finish()
   id = admin().post("/accounts", body).int_at("id")
   (with_token(name, admin().post("/accounts/{id}/token", "").text_at("token")), id)
 }
