@@ -41,7 +41,8 @@ After `api PUT $story/scenes/cellar/reveals/drowned` the warning is gone, and
 `api GET $story/scenes/pond/knowledge` lists `drowned` as certain.
 
 ## Routes
-Every request but `GET /healthz` carries a bearer token. `ADMIN_TOKEN` is the first staff account's.
+Every request but `GET /healthz` carries a bearer token. `ADMIN_TOKEN` is the only token of account 1,
+which is staff. To replace it, change the setting and restart, since asking for another gets 409.
 
 | Route | Body | Who |
 |-|-|-|

@@ -110,5 +110,13 @@ pub Migrations is db.Schema {
           alter scene set (n_distinct = 100), alter fact set (n_distinct = 100)
         """,
     ).ignorable(),
+    // The admin's token is a setting. A stored one would outlast a change of that.
+    db.step(
+      "store_no_token_for_admin",
+      """
+        update account set token_hash = null where id = 1;
+        alter table account add check (id <> 1 or token_hash is null)
+        """,
+    ).ignorable(),
   ]
 }
