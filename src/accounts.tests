@@ -1,6 +1,7 @@
 // An account has one token, and the one before it is no more use.
 import keys
 import sql { Sql }
+import tasks
 import server/db { Schema }
 import server/scenarios
 import server/test_db
@@ -47,5 +48,27 @@ test "a second token that an older build gave the admin's account has ended" {
     expect with_token("admin", "a second token for the admin").get("/stories").status() == 401
     expect with_token("bo", "the only token of bo").get("/stories").status() == 200
     expect admin().get("/stories").status() == 200
+  })
+}
+
+// Begins a request, and has the account's token replaced before all of its body has been sent.
+fn overtaken(client: scenarios.TestClient, id: Int, method: Str, path: Str) -> scenarios.Reply {
+  replies = tasks.map_index(2, at => {
+    if at == 0 {
+      return client.with_slow_body(1s).call(method, path, `{"title":"Mine"}`)
+    }
+
+    _ = tasks.sleep(500ms)
+    admin().post("/accounts/{id}/token", "")
+  })
+
+  expect replies[1].status() == 201
+  replies[0]
+}
+
+test "a staff token that has ended can't get itself a new one" {
+  with_server(() => {
+    (bo, id) = clients.add_account("bo", "staff")
+    expect overtaken(bo, id, "POST", "/accounts/{id}/token").status() == 401
   })
 }
