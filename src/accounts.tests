@@ -72,3 +72,16 @@ test "a staff token that has ended can't get itself a new one" {
     expect overtaken(bo, id, "POST", "/accounts/{id}/token").status() == 401
   })
 }
+
+test "no route serves a token that was replaced while its request was being sent" {
+  with_server(() => {
+    routes = scenarios.served_routes().filter(((_, pattern)) => pattern != "/healthz")
+    expect not routes.is_empty()
+    for (method, pattern) in routes {
+      (bo, id) = clients.add_account("bo", "staff")
+      in_story = pattern.replace("/stories/:story", clients.add_story(bo))
+      path = scenarios.fill_in_path(in_story, ["{id}"])[0]
+      expect overtaken(bo, id, method, path).status() == 401
+    }
+  })
+}

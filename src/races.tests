@@ -5,7 +5,7 @@ import concurrency_check { Timing }
 import keys
 import tasks
 import server/scenarios { set_peer }
-import ./clients { Desk, add_story, admin, race, server_keys }
+import ./clients { Desk, add_account, add_story, admin, race, server_keys, with_token }
 import ./main { with_server }
 import ./service_model { Answer, Request, Service }
 
@@ -147,7 +147,11 @@ test "two rival writes take turns, however they overlap" {
   })
 }
 
-type Dismissal = removed | made_an_editor
+table Dismissal  | refusal: Int {
+  removed        | 404
+  made_an_editor | 403
+  token_replaced | 401
+}
 
 test "a writer changes nothing once their dismissal has been answered" {
   set_time_limit(2m)
@@ -165,9 +169,10 @@ test "a writer changes nothing once their dismissal has been answered" {
         dismissed = match dismissal {
           :removed => desk.delete("/members/{id}")
           :made_an_editor => desk.put("/members/{id}", `{"role":"editor"}`)
+          :token_replaced => admin().post("/accounts/{id}/token", "")
         }
 
-        expect dismissed.status() == 204
+        expect dismissed.status() == if dismissal is :token_replaced { 201 } else { 204 }
         desk.get("/scenes/gate")
       })
 
@@ -176,8 +181,33 @@ test "a writer changes nothing once their dismissal has been answered" {
       expect desk.get("/scenes/gate").body == replies[1].body
     }
 
-    expect statuses == Set.of([201, if dismissal is :removed { 404 } else { 403 }])
+    expect statuses == Set.of([201, dismissal.refusal])
   })
+}
+
+test "a stolen staff token can't outlast its replacement, however it races to renew itself" {
+  with_server(() => {
+    var statuses = Set<Int>()
+    for delays in staggered_pairs() {
+      (thief, id) = add_account("bo", "staff")
+      replies = overlap(delays, at => [copy thief, admin()][at].post("/accounts/{id}/token", ""))
+      statuses.add(replies[0].status())
+      expect with_token("bo", replies[1].text_at("token")).get("/stories").status() == 200
+    }
+
+    expect statuses == Set.of([201, 401])
+  })
+}
+
+test "of two staff who replace each other's tokens, just one succeeds" {
+  with_server(
+    () => for delays in staggered_pairs() {
+      staff = [add_account("ann", "staff"), add_account("bo", "staff")]
+      statuses =
+        overlap(delays, at => staff[at].0.post("/accounts/{staff[1 - at].1}/token", "").status())
+      expect statuses.sorted() == [201, 401]
+    }
+  )
 }
 
 // Two writers whose writes build on each other, and an editor.
