@@ -21,6 +21,8 @@
 6. Nobody outside a story reads it or gets a reply that depends on it, and nobody but its writers and
    its owner changes it.
 7. A story never links to a scene or a fact that it doesn't have.
+8. An account has one token. Once its replacement has been answered, the old one changes nothing and
+   sees no later change, even in a request that had already begun.
 
 ## Other rules
 - Of several equally short routes, a warning shows the one whose choices were entered first: where

@@ -8,5 +8,8 @@ limits src/main.stet
   // One file says which rows a statement can reach. Plain SQL can reach any.
   only src/access may use server/tables
   nobody may use db.unchecked
-  only src/access may use server/owned.Whole.any_owner_read
+  only src/access may use server/owned.Whole.any_owner_read, http.owner_for
   nobody may use other opt-outs
+
+  // A route takes one of src/access's callers, which check the token again in its transaction.
+  nobody may use http.SignedIn.admit, http.Staff.admit

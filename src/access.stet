@@ -7,7 +7,7 @@ import keys
 import sql { Row }
 import server/auth
 import server/db { Tx }
-import server/http { SignedIn, Staff }
+import server/http { SignedIn }
 import server/owned
 import server/row
 import server/row_ids { Id }
@@ -26,20 +26,61 @@ pub const admin_id: Str = "1"
 
 data TokenOwner is Row { id: Int, role: Role }
 
-// The admin's token is a setting. Every other is stored, as its hash.
-pub fn sign_in(request: http.SignInRequest, admin_token: keys.Key) -> auth.SignIn<Text> {
+// An account, and the token that it signed in with. The admin's is a setting. Every other is
+// stored, as its hash.
+pub type Bearer { account: Text, token_hash: [u8; 32]? }
+
+pub fn sign_in(request: http.SignInRequest, admin_token: keys.Key) -> auth.SignIn<Bearer> {
   proof = auth.verify_key("ADMIN_TOKEN", request.bearer(), admin_token) catch e {
     return auth.key_unavailable(e)
   }
 
   if proof is not none {
-    return auth.by_proof_lookup(proof, _ => :found(copy admin_id, Int(Role.staff)))
+    return auth.by_proof_lookup_with_id(
+      proof,
+      _ => :found(Bearer { account: admin_id, token_hash: none }, Int(Role.staff)),
+      bearer => bearer.account,
+    )
   }
 
-  auth.by_hash(request.bearer(), hash => {
-    owner = Accounts.whole().find_by_token<TokenOwner>("token_hash", hash) else return :unknown
-    :found("{owner.id}", Int(owner.role))
-  })
+  auth.by_hash_with_id(request.bearer(), find_bearer, bearer => bearer.account)
+}
+
+fn find_bearer(take hash: [u8; 32]) -> auth.LookupResult<Bearer> {
+  owner = Accounts.whole().find_by_token<TokenOwner>("token_hash", hash) else return :unknown
+  :found(Bearer { account: "{owner.id}", token_hash: hash }, Int(owner.role))
+}
+
+// Fails with 401 if the caller's token has been replaced since they signed in. In a change it also
+// locks their account, so that the token can't be replaced until that commits.
+fn check_token(edit tx: Tx, by: SignedIn<Bearer>) {
+  hash = by.id.token_hash else return
+  tx.lock(by.owner())
+  own = Accounts.readable(by.owner())
+  if tx.one<Int>("select id from {own} where token_hash = {hash}") is none {
+    fail error.new(401, "This token has been replaced.")
+  }
+}
+
+// A caller with any account.
+pub check Account { pub readonly owner: auth.Owner }
+
+pub Account is verbs.Caller<Bearer> {
+  checks = ["token"]
+  fn admit(take by: SignedIn<Bearer>, _given: (), edit tx: Tx) -> Account {
+    check_token(edit tx, by)
+    Account { owner: by.owner() }
+  }
+}
+
+pub check Staff { by: http.Staff<Bearer> }
+
+pub Staff is verbs.Caller<Bearer> {
+  checks = ["token"]
+  fn admit(take by: http.Staff<Bearer>, _given: (), edit tx: Tx) -> Staff {
+    check_token(edit tx, http.caller_of_staff(by))
+    Staff { by }
+  }
 }
 
 pub type Accounts {}
@@ -49,9 +90,12 @@ Accounts is tables.OfMember {
   member_column = "id"
 }
 
-pub fn accounts_for_staff(staff: Staff<Text>) -> sql.Writable<Accounts, sql.Everyone> {
-  Accounts.whole().for_staff(staff)
+pub fn accounts_for_staff(staff: Staff) -> sql.Writable<Accounts, sql.Everyone> {
+  Accounts.whole().for_staff(staff.by)
 }
+
+// Waits for the account's changes that have passed `check_token`, and holds up any later ones.
+pub fn Staff.lock_account(self, edit tx: Tx, id: Int) { tx.lock(http.owner_for(@by, "{id}")) }
 
 data AccountId is Row { id: Int }
 
@@ -81,18 +125,18 @@ pub Stories is row_ids.Table {
   fn column() -> row_ids.Column { Stories.whole().ids_in("id") }
 }
 
-pub fn stories_of(caller: SignedIn<Text>) -> sql.Rows<Stories> {
-  Stories.readable_in(Members.tenants_of(caller.owner()))
+pub fn stories_of(caller: Account) -> sql.Rows<Stories> {
+  Stories.readable_in(Members.tenants_of(caller.owner))
 }
 
 // Makes the caller the owner of a new story, and returns where its row goes.
-pub fn new_story(edit tx: Tx, caller: SignedIn<Text>) -> sql.Writable<Stories> {
-  Stories.writable(owned.create_tenant(edit tx, caller.owner(), StoryRole.owner.name))
+pub fn new_story(edit tx: Tx, caller: Account) -> sql.Writable<Stories> {
+  Stories.writable(owned.create_tenant(edit tx, caller.owner, StoryRole.owner.name))
 }
 
 // The memberships by which the caller owns a story.
-pub fn owned_stories(caller: SignedIn<Text>) -> sql.Rows<Members> {
-  Members.rows_naming(caller.owner()).where("role = {StoryRole.owner}")
+pub fn owned_stories(caller: Account) -> sql.Rows<Members> {
+  Members.rows_naming(caller.owner).where("role = {StoryRole.owner}")
 }
 
 // A caller who belongs to the story in the path. Anyone else gets 404. In a change, admitting them
@@ -101,11 +145,12 @@ pub check Member { story: owned.Tenant, account: Text, pub readonly role: StoryR
 
 data InStory { story: Text }
 
-pub Member is verbs.Caller<Text> {
-  checks = ["member"]
-  fn admit(take by: SignedIn<Text>, given: InStory, edit tx: Tx) -> Member {
-    (story, membership) = Members.admit_in(edit tx, by.owner(), given.story)
-    Member { story, account: by.id, role: membership.role }
+pub Member is verbs.Caller<Bearer> {
+  checks = ["token", "member"]
+  fn admit(take by: SignedIn<Bearer>, given: InStory, edit tx: Tx) -> Member {
+    check_token(edit tx, by)
+    (story, membership) = Members.admit_in(edit tx, by.owner(), given.story, lock: true)
+    Member { story, account: by.id.account, role: membership.role }
   }
 }
 

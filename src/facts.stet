@@ -11,7 +11,7 @@ import ./access { Member }
 import ./limits { Line, Name, Quota }
 import ./scenes { Added }
 
-pub fn add_routes(edit router: http.Router<Text>) {
+pub fn add_routes(edit router: http.Router<access.Bearer>) {
   router.query("GET /stories/:story/facts", list_facts)
   router.change("PUT /stories/:story/facts/:fact", put_fact)
   router.change("DELETE /stories/:story/facts/:fact", delete_fact)

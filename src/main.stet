@@ -28,11 +28,15 @@ claim before Db.write() inside db.change {
     or access.accounts_for_staff returned _
 }
 
+// Nor does one write until the caller's token has been checked again in that transaction.
+claim before Db.write() inside db.change { access.check_token returned _ }
+
 // These reach rows without a membership, so they're only for accounts.
 claim never uses owned.Whole.for_staff except [access.accounts_for_staff]
 claim never uses owned.Whole.any_owner_read except [access.has_account]
+claim never uses http.owner_for except [access.Staff.lock_account]
 
-fn add_routes(edit router: http.Router<Text>) {
+fn add_routes(edit router: http.Router<access.Bearer>) {
   accounts.add_routes(edit router)
   stories.add_routes(edit router)
   members.add_routes(edit router)

@@ -9,7 +9,7 @@ import server/verbs { Verbs }
 import ./access { Member, StoryRole }
 import ./limits { Quota }
 
-pub fn add_routes(edit router: http.Router<Text>) {
+pub fn add_routes(edit router: http.Router<access.Bearer>) {
   router.query("GET /stories/:story/members", list_members)
   router.change("PUT /stories/:story/members/:account", put_member)
   router.change("DELETE /stories/:story/members/:account", remove_member)

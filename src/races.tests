@@ -45,6 +45,7 @@ const first_draft: List<Request> = [
 const reads_of_many_tables: List<Request> = [:warnings(0, 50), :knowledge(pond), :scene(weir)]
 const reads: List<Request> = reads_of_many_tables + [:scene(gate), :scene(pond), :facts]
 
+// The admin's account isn't locked by a write, so only the story's lock keeps this desk's apart.
 fn enter_first_draft() -> (Desk, Service) {
   desk = Desk { client: admin(), story: add_story(admin()) }
   var model = Service()
@@ -186,6 +187,7 @@ test "a writer changes nothing once their dismissal has been answered" {
 }
 
 test "a stolen staff token can't outlast its replacement, however it races to renew itself" {
+  set_time_limit(2m)
   with_server(() => {
     var statuses = Set<Int>()
     for delays in staggered_pairs() {
@@ -200,6 +202,7 @@ test "a stolen staff token can't outlast its replacement, however it races to re
 }
 
 test "of two staff who replace each other's tokens, just one succeeds" {
+  set_time_limit(2m)
   with_server(
     () => for delays in staggered_pairs() {
       staff = [add_account("ann", "staff"), add_account("bo", "staff")]

@@ -13,7 +13,7 @@ import ./outline { Outline }
 import ./plot
 import ./scenes
 
-pub fn add_routes(edit router: http.Router<Text>) {
+pub fn add_routes(edit router: http.Router<access.Bearer>) {
   // The largest story takes more than a request's usual CPU time.
   router.with(http.Options { cpu: 10s }, group => {
     group.query("GET /stories/:story/scenes/:scene/knowledge", show_knowledge)

@@ -10,7 +10,7 @@ import server/verbs { Verbs }
 import ./access { Member }
 import ./limits { Line, Name, Prose, Quota }
 
-pub fn add_routes(edit router: http.Router<Text>) {
+pub fn add_routes(edit router: http.Router<access.Bearer>) {
   router.query("GET /stories/:story/scenes", list_scenes)
   router.query("GET /stories/:story/scenes/:scene", show_scene)
   router.change("PUT /stories/:story/scenes/:scene", put_scene)
