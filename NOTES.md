@@ -10,6 +10,18 @@
 - **Can a choice depend on what the player knows?** Taken as no: every choice can always be taken.
 - **Who may do what?** Taken as: a story is private to its members, writers change it, and editors
   only read it. So an editor passes a suggested reveal on to a writer.
+- **May a quota refuse a suggested reveal?** Taken as yes: once a story has its 50,000 reveals, a
+  suggested one gets 409 like any other, so its warning stays until a writer deletes another reveal.
+  The alternative is to let suggested reveals go over the quota.
+- **Must an account agree to join a story?** Taken as no. So an owner can learn which account numbers
+  exist, can fill someone's list of stories, and with a mistyped number shows a story to a stranger.
+  The alternative is an invitation that has to be accepted.
+- **How far are staff trusted?** Taken as fully. They have no place in a story unless its owner adds
+  them, but they hand out tokens, so they can sign in as anyone except account 1. They can add more
+  staff, and no route lists, demotes or removes an account. So replacing someone's token doesn't
+  shut them out of another account that they made. The alternative is that only account 1 does this.
+- **Should callers be limited in rate?** Taken as no, since staff make every account. Only the quotas
+  bound what one stores, and they don't count idempotency keys, which are kept for a day.
 
 ## Rules that must always hold
 1. A fact counts as certain only if every route from the opening reveals it first.
@@ -29,7 +41,6 @@
   two of them part, it takes the older choice.
 - Each story numbers its own choices and mentions from 1, and never uses an id again. A story from
   when all stories shared their ids keeps those, and numbers its new ones from 1,000,000,001.
-- A suggested reveal is refused like any other once the story has its 50,000 reveals.
 - Deleting a scene deletes its choices, reveals and mentions, and the choices that lead to it. The
   opening can't be deleted until another is chosen.
 - Deleting a fact deletes its reveals. It's refused while a scene mentions the fact.
@@ -37,7 +48,6 @@
 - A choice may lead to its own scene, two choices may link the same scenes, and a scene may mention
   a fact in several lines. Each of those lines gets its own warning.
 - The service doesn't read a scene's text, so it only knows the mentions that writers enter.
-- Whoever creates a story owns it for good. They may add any account without asking it, and so can
-  learn which account numbers exist. Any other member may leave.
-- Staff have no place in a story unless its owner adds them. But they hand out tokens, so they can
-  sign in as anyone.
+- Whoever creates a story owns it for good. Any other member may leave.
+- `GET /healthz` says only that the server is up. It answers 200 while the database is down, and the
+  other routes answer 503.

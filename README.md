@@ -105,12 +105,14 @@ moment, with choices and mentions in the order of their ids, and that a story's 
 
 Of access, it's proved that no route writes until its caller has passed as a writer or an owner in the
 same transaction, unless they're creating a story, leaving one, or are staff at work on accounts. An
-editor never passes. The proof doesn't see which rows a statement touches, or which routes are the
-owner's alone.
+editor never passes. It's also proved that no route writes until the caller's token has been checked
+again in that transaction. The proofs don't see what that check asks the database, which rows a
+statement touches, or which routes are the owner's alone.
 
 ### Checked at run time
 - The database's keys check, on every write, that a story names no scene or fact that it doesn't
   have. Each report checks that again, and would answer 500.
+- The database stores no token for account 1.
 - The server library admits only a story's members, and limits each statement to that story's rows.
 
 ### Only tested
@@ -118,10 +120,11 @@ owner's alone.
   every way, while random stories get every kind of edit and are read in pages (src/edits.tests).
 - **Privacy.** One scene is played with and without someone else's story, and outsiders, staff among
   them, have to get the same bytes from every route. How long a reply takes isn't compared. Another
-  test tries each story's routes as each role, and as someone who was removed. Signing in is only
-  tested too.
+  test tries each story's routes as each role, and as someone who was removed.
+- **Signing in** (src/accounts.tests). Only an account's latest token works, and every route refuses one
+  that was replaced while its request was being sent.
 - **Requests that overlap** (src/races.tests). Each kind of edit is committed at each point of a
-  report. Rival writes, and a write and its writer's dismissal, are started at each point of each
-  other. Simulations try a sample of other orders.
+  report. A write is started at each point of a rival write, of its writer's dismissal and of its
+  token's replacement, and they at each point of it. Simulations try a sample of other orders.
 - **Retries, the upgrade from shared ids, and the quotas.** test/largest.py runs the built server on
-  a story that fills every quota.
+  a story that fills every quota, including when Postgres's statistics haven't seen that story yet.
