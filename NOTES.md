@@ -1,49 +1,57 @@
 # Notes
 
 ## Open questions about the spec
-- **Does a scene's own reveal cover its own mentions?** Taken as no. The spec speaks of what is known
-  on *arriving*, and nothing says where in a scene a line falls. So a scene is never offered as the
-  fix for its own mention, and a mention in the opening has no fix. A scene that reveals a fact and
-  then talks about it should list only the reveal.
-- **What is known in a scene that no route reaches?** Taken as nothing. Its mentions get no warning,
-  since no route exposes them, so the report names such scenes instead.
-- **Can a choice depend on what the player knows?** Taken as no: every choice can always be taken.
-- **Who may do what?** Taken as: a story is private to its members, writers change it, and editors
-  only read it. So an editor passes a suggested reveal on to a writer.
-- **May a quota refuse a suggested reveal?** Taken as yes: once a story has its 50,000 reveals, a
-  suggested one gets 409 like any other, so its warning stays until a writer deletes another reveal.
-  The alternative is to let suggested reveals go over the quota.
-- **Must an account agree to join a story?** Taken as no. So an owner can learn which account numbers
-  exist, can fill someone's list of stories, and with a mistyped number shows a story to a stranger.
-  The alternative is an invitation that has to be accepted.
-- **How far are staff trusted?** Taken as fully. They have no place in a story unless its owner adds
-  them, but they hand out tokens, so they can sign in as anyone except account 1. They can add more
-  staff, and no route lists, demotes or removes an account. So replacing someone's token doesn't
-  shut them out of another account that they made. The alternative is that only account 1 does this.
-- **Should callers be limited in rate?** Taken as no, since staff make every account. Only the quotas
-  bound what one stores, and they don't count idempotency keys, which are kept for a day.
+None.
 
 ## Rules that must always hold
-1. A fact counts as certain only if every route from the opening reveals it first.
-2. No premature mention is missed, even one that only a loop or a rare route exposes.
-3. Every warning comes with a connected list of scenes, from the opening to the mention, that omits
-   the reveal.
-4. Adding a suggested reveal always clears the warning it was offered for, and never causes another.
-5. A fact counts as possible exactly when some route from the opening reveals it first.
+A *route* starts at the opening, and takes only choices that are open at that moment. A choice is open
+when the player knows all of its `needs` and none of its `unless`, counting its own scene's reveals.
+Nothing is ever forgotten.
+
+1. A fact is certain exactly when some route arrives and every one reveals it first.
+2. No premature mention is missed, even one that only a loop or a rare route exposes. A report never
+   guesses: it's exact, or it's refused.
+3. Every warning's route can really be played, from the opening to the mention: each choice is open
+   when it's taken, and the fact is unknown on arrival.
+4. Adding a suggested reveal always clears the warning it was offered for. Unless a condition names
+   its fact, it never causes another.
+5. A fact counts as possible exactly when some route reveals it first.
 6. Nobody outside a story reads it or gets a reply that depends on it, and nobody but its writers and
    its owner changes it.
 7. A story never links to a scene or a fact that it doesn't have.
 8. An account has one token. Once its replacement has been answered, the old one changes nothing and
    sees no later change, even in a request that had already begun.
+9. A story with up to 25,000 situations, which offer up to 100,000 choices, gets its reports. Having
+   more never refuses a write.
 
 ## Other rules
+- A scene's own reveal doesn't cover its own mentions, which go by what is known on *arriving*. So a
+  scene is never the fix for its own mention, and a mention in the opening has no fix. A scene that
+  reveals a fact and then talks about it should list only the reveal.
+- Nothing is known in a scene that no route reaches.
+- Editors only read a story, so they pass a suggested reveal on to a writer.
+- Once a story has its 50,000 reveals, a suggested one gets 409 like any other, so its warning stays
+  until a writer deletes another reveal.
+- An account needn't agree to join a story. So an owner can learn which account numbers exist, can
+  fill someone's list of stories, and with a mistyped number shows a story to a stranger.
+- Staff are fully trusted. They have no place in a story unless its owner adds them, but they hand out
+  tokens, so they can sign in as anyone except account 1. They can add more staff, and no route lists,
+  demotes or removes an account. So replacing someone's token doesn't shut them out of another account
+  that they made.
+- Callers aren't limited in rate. Only the quotas bound what one stores, and they don't count
+  idempotency keys, which are kept for a day.
 - Of several equally short routes, a warning shows the one whose choices were entered first: where
-  two of them part, it takes the older choice.
+  two of them first part, it takes the older choice.
 - Each story numbers its own choices and mentions from 1, and never uses an id again. A story from
   when all stories shared their ids keeps those, and numbers its new ones from 1,000,000,001.
 - Deleting a scene deletes its choices, reveals and mentions, and the choices that lead to it. The
   opening can't be deleted until another is chosen.
-- Deleting a fact deletes its reveals. It's refused while a scene mentions the fact.
+- Deleting a fact deletes its reveals. It's refused while a scene mentions the fact (`is_mentioned`),
+  or else while a condition names it (`is_in_condition`).
+- Conditions that clash or name too many facts get their 400 before any 404 for an unknown scene,
+  choice or fact. A badly formed name in either list gets 400 too.
+- Only putting a scene or a fact gets 400 for a badly formed name in the path, and there an editor
+  gets 403. Every other route answers 404 for one.
 - Putting a scene or a fact again replaces only its text. If two writers do, the later one wins.
 - A choice may lead to its own scene, two choices may link the same scenes, and a scene may mention
   a fact in several lines. Each of those lines gets its own warning.
