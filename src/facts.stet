@@ -36,10 +36,11 @@ fn list_facts(member: Member, edit tx: Tx, paging: owned.Wanted<1000>) -> Page<F
 
 data NewFact is Json { description: Line }
 
-fn put_fact(member: Member, edit tx: Tx, fact: Name, new: NewFact) {
+fn put_fact(member: Member, edit tx: Tx, fact: Text, new: NewFact) {
   facts = member.facts_to_edit()
+  name = limits.check_name("fact", fact)
   tx.execute("""
-    insert into {facts} (name, description) values ({fact}, {new.description})
+    insert into {facts} (name, description) values ({name}, {new.description})
     on conflict (story_id, name) do update set description = excluded.description
     """)
   Quota.facts.enforce(row.required(tx.one<Int>("select count(*) from {facts}")))

@@ -27,6 +27,11 @@ pub type Line = Text where 1 <= it.char_count() <= 300
 // What writers call a scene or a fact. There's only one way to spell each, in a path or a body.
 pub type Name = Text where is_name(it), "must be 1 to 48 of a-z, 0-9, - and _"
 
+// Fails with 400 unless `text` can name a new scene or fact. A `Name` in a path would get 404.
+pub fn check_name(field: Str, text: Text) -> Name {
+  error.check_field(field, Name.of(text), "must be 1 to 48 of a-z, 0-9, - and _")
+}
+
 fn is_name(text: Str) -> Bool {
   1 <= text.size <= 48 and text.bytes.all(c => c is 'a'..='z' | '0'..='9' | '-' | '_')
 }

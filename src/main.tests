@@ -109,8 +109,28 @@ test "a writer enters scenes and links them" {
     expect desk.get("").text_at("opening") == "gate"
     expect desk.delete("/choices/{id}").status() == 204
       and desk.delete("/choices/{id}").status() == 404
-    expect desk.put("/scenes/Gate", `{"text":""}`).status() == 404
+    expect desk.put("/scenes/Gate", `{"text":""}`).status() == 400
     expect desk.put("/scenes/gate", `{"text":"\u0000"}`).status() == 400
+  })
+}
+
+test "a writer who puts a badly formed name is told what a name may hold" {
+  with_server(() => {
+    desk = new_desk()
+    editor = Desk { client: desk.invite("bo", "editor").0, story: desk.story }
+    outsider = Desk { client: add_member("cy"), story: desk.story }
+    for (kind, body) in [("scenes", `{"text":""}`), ("facts", `{"description":"A key."}`)] {
+      for name in ["Attic", "old%20key", "caf%C3%A9", "a.b", "a".repeat(49)] {
+        path = "/{kind}/{name}"
+        refusal = desk.put(path, body)
+        expect refusal.status() == 400 and refusal.contains("1 to 48 of a-z, 0-9, - and _")
+        expect editor.put(path, body).status() == 403 and outsider.put(path, body).status() == 404
+        expect desk.delete(path).status() == 404
+      }
+
+      expect desk.put("/{kind}/{"a".repeat(48)}", body).status() == 204
+      expect desk.get("/{kind}").int_at("items.size") == 1
+    }
   })
 }
 

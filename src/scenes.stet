@@ -62,10 +62,11 @@ fn show_scene(member: Member, edit tx: Tx, scene: Name) -> Scene {
 data NewScene is Json { text: Prose }
 
 // Adds the scene, or replaces its text and leaves the rest of it alone.
-fn put_scene(member: Member, edit tx: Tx, scene: Name, new: NewScene) {
+fn put_scene(member: Member, edit tx: Tx, scene: Text, new: NewScene) {
   scenes = member.scenes_to_edit()
+  name = limits.check_name("scene", scene)
   tx.execute("""
-    insert into {scenes} (name, text) values ({scene}, {new.text})
+    insert into {scenes} (name, text) values ({name}, {new.text})
     on conflict (story_id, name) do update set text = excluded.text
     """)
   Quota.scenes.enforce(row.required(tx.one<Int>("select count(*) from {scenes}")))
