@@ -240,6 +240,19 @@ Choices is tables.OfTenant {
 pub fn Member.choices(self) -> sql.Rows<Choices> { Choices.readable(@story) }
 pub fn Member.choices_to_edit(self) -> sql.Writable<Choices> { Choices.writable(@as_writer()) }
 
+pub type Conditions {}
+
+Conditions is tables.OfTenant {
+  name = "condition"
+  tenant_column = "story_id"
+}
+
+pub fn Member.conditions(self) -> sql.Rows<Conditions> { Conditions.readable(@story) }
+
+pub fn Member.conditions_to_edit(self) -> sql.Writable<Conditions> {
+  Conditions.writable(@as_writer())
+}
+
 pub type Facts {}
 
 Facts is tables.OfTenant {

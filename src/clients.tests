@@ -3,7 +3,7 @@ import json
 import keys { FakeKeys }
 import tasks
 import server/scenarios { Reply, TestClient, as_user }
-import ./model { fact_names, scene_names }
+import ./model { Conditions, Fact, fact_names, scene_names }
 import ./service_model { Answer, Request }
 
 const admin_token: Str = "the admin's token for tests"
@@ -58,6 +58,15 @@ pub fn Desk.link(self, from: Str, to: Str) -> Reply {
   @post("/scenes/{from}/choices", json.object().put("leads_to", to).put("label", "Go on").finish())
 }
 
+pub fn Desk.link_if(self, from: Str, to: Str, needs: [Text] = [], unless: [Text] = []) -> Reply {
+  body = json.object()
+    .put("leads_to", to)
+    .put("label", "Go on")
+    .put("needs", needs)
+    .put("unless", unless)
+  @post("/scenes/{from}/choices", body.finish())
+}
+
 pub fn Desk.add_fact(self, fact: Str) {
   expect @put("/facts/{fact}", `{"description":"Something happened."}`).status() == 204
 }
@@ -74,7 +83,8 @@ pub fn Desk.mention(self, scene: Str, fact: Str, line: Str = "She is still down 
 pub fn Desk.add_one_of_each(self) {
   @add_scenes(["gate", "hall"])
   @add_fact("drowned")
-  expect @link("gate", "hall").status() == 201 and @add_reveal("hall", "drowned").status() == 204
+  expect @link_if("gate", "hall", unless: ["drowned"]).status() == 201
+  expect @add_reveal("hall", "drowned").status() == 204
   expect @mention("hall", "drowned").status() == 201
 }
 
@@ -91,7 +101,12 @@ pub fn Desk.send(self, request: Request) -> Answer {
     :put_scene(scene, text) => @put("/scenes/{scene_names[scene]}", one_field("text", text))
     :delete_scene(scene) => @delete("/scenes/{scene_names[scene]}")
     :set_opening(scene) => @put("/opening", one_field("scene", scene_names[scene]))
-    :add_choice(from, to) => @link(scene_names[from], scene_names[to])
+    :add_choice(from, to, Conditions { needs, unless }) =>
+      @link_if(scene_names[from], scene_names[to], names_of(needs), names_of(unless))
+    :put_conditions(id, Conditions { needs, unless }) => @put(
+      "/choices/{id}/conditions",
+      json.object().put("needs", names_of(needs)).put("unless", names_of(unless)).finish(),
+    )
     :delete_choice(id) => @delete("/choices/{id}")
     :put_fact(fact, text) => @put("/facts/{fact_names[fact]}", one_field("description", text))
     :delete_fact(fact) => @delete("/facts/{fact_names[fact]}")
@@ -110,6 +125,8 @@ pub fn Desk.send(self, request: Request) -> Answer {
   if status < 400 { return Answer { status, body: reply.body } }
   Answer { status, body: json.parse(reply.body).at("code").opt_text() else "" }
 }
+
+fn names_of(facts: [Fact]) -> List<Text> { facts.map(fact => copy fact_names[fact]) }
 
 fn one_field(name: Str, value: Str) -> Text { json.object().put(name, value).finish() }
 

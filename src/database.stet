@@ -118,5 +118,24 @@ pub Migrations is db.Schema {
         alter table account add check (id <> 1 or token_hash is null)
         """,
     ).ignorable(),
+    // A fact that isn't needed is in the choice's `unless`. An older build would delete a fact that
+    // a condition names, and so unlock its choice unnoticed.
+    db.step(
+      "create_condition",
+      """
+        create table condition (
+          story_id text not null,
+          choice bigint not null,
+          fact text collate "C" not null,
+          is_needed boolean not null,
+          primary key (story_id, choice, fact),
+          foreign key (story_id, choice) references choice on delete cascade,
+          foreign key (story_id, fact) references fact on delete cascade);
+        create index condition_by_fact on condition (story_id, fact);
+        alter table condition
+          alter story_id set (n_distinct = -0.01),
+          alter choice set (n_distinct = 100), alter fact set (n_distinct = 100)
+        """,
+    ).block_rollback(),
   ]
 }

@@ -16,6 +16,7 @@ const two_stories: List<Sql> = [
   "insert into fact values ('ours', 'drowned', 'Ada drowned.'), ('theirs', 'locket', 'It was hers.')",
   "update story set opening = 'gate' where id = 'ours'",
   "insert into choice values (1, 'ours', 'gate', 'gate', 'Wait')",
+  "insert into condition values ('ours', 1, 'drowned', true)",
   "insert into reveal values ('ours', 'gate', 'drowned')",
   "insert into mention values (1, 'ours', 'gate', 'drowned', 'Ada!')",
 ]
@@ -25,6 +26,9 @@ const bad_writes: List<Sql> = [
   "delete from scene where name = 'gate'",
   "update choice set scene = 'cellar'",
   "update choice set leads_to = 'cellar'",
+  "update condition set choice = 2",
+  "update condition set fact = 'locket'",
+  "insert into condition values ('ours', 1, 'drowned', false)",
   "update reveal set scene = 'cellar'",
   "update reveal set fact = 'locket'",
   "update mention set scene = 'cellar'",

@@ -5,7 +5,7 @@ import random { Rng }
 import server/scenarios
 import ./clients { Desk, new_desk, server_keys }
 import ./main { with_server }
-import ./model { fact_count, fact_names, scene_count, scene_names }
+import ./model { Conditions, fact_count, fact_names, scene_count, scene_names }
 import ./service_model { Answer, Page, Request, Service, Warning }
 
 with scenarios
@@ -19,30 +19,43 @@ fn Session.send(edit self, request: Request) -> Answer {
   answer
 }
 
+// Over half of these are empty, and a few clash or repeat a fact.
+fn random_conditions(edit rng: Rng, facts: Int) -> Conditions {
+  var conditions = Conditions {}
+  for _ in 0..2 {
+    if rng.below(7) == 0 { conditions.needs.push(rng.below(facts)) }
+    if rng.below(7) == 0 { conditions.unless.push(rng.below(facts)) }
+  }
+
+  conditions
+}
+
 fn random_edit(edit rng: Rng) -> Request {
   (scene, fact) = (rng.below(scene_count), rng.below(fact_count))
   text = "Draft {rng.below(1000)}"
-  match rng.below(18) {
+  match rng.below(21) {
     0..=2 => :put_scene(scene, text)
     3 => :delete_scene(scene)
     4 => :set_opening(scene)
-    5..=8 => :add_choice(scene, rng.below(scene_count))
+    5..=8 => :add_choice(scene, rng.below(scene_count), random_conditions(edit rng, fact_count))
     9 => :delete_choice(rng.below(20))
     10 => :put_fact(fact, text)
     11 => :delete_fact(fact)
     12 => :add_reveal(scene, fact)
     13 | 14 => :delete_reveal(scene, fact)
     15 | 16 => :add_mention(scene, fact, text)
+    17..=19 => :put_conditions(rng.below(20), random_conditions(edit rng, fact_count))
     else => :delete_mention(rng.below(15))
   }
 }
 
-// The last fact isn't mentioned yet, so that it can be deleted.
+// The last fact isn't mentioned or in a condition yet, so that it can be deleted.
 fn Session.write_first_draft(edit self, edit rng: Rng) {
   for scene in 0..scene_count { _ = @send(:put_scene(scene, "It is dark.")) }
   for fact in 0..fact_count { _ = @send(:put_fact(fact, "Something happened.")) }
   for _ in 0..16 {
-    _ = @send(:add_choice(rng.below(scene_count), rng.below(scene_count)))
+    conditions = random_conditions(edit rng, fact_count - 1)
+    _ = @send(:add_choice(rng.below(scene_count), rng.below(scene_count), conditions))
   }
 
   for _ in 0..7 {

@@ -22,7 +22,7 @@ pub fn add_routes(edit router: http.Router<access.Bearer>) {
 }
 
 // Fails with 404 unless the story has this fact, so a misspelled name doesn't become a new one.
-fn check_exists(member: Member, edit tx: Tx, fact: Str) {
+pub fn check_exists(member: Member, edit tx: Tx, fact: Str) {
   if tx.one<Text>("select name from {member.facts()} where name = {fact}") is none {
     fail error.new(404, "The story has no such fact.", code: "no_such_fact")
   }
@@ -47,11 +47,16 @@ fn put_fact(member: Member, edit tx: Tx, fact: Text, new: NewFact) {
 }
 
 // A fact's reveals go with it. Its mentions have to go first, or their warnings would vanish while
-// the lines stayed in the story.
+// the lines stayed in the story. So do the conditions that name it.
 fn delete_fact(member: Member, edit tx: Tx, fact: Name) {
   facts = member.facts_to_edit()
   if tx.one<Int>("select id from {member.mentions()} where fact = {fact} limit 1") is not none {
     fail error.conflict("A scene still mentions this fact.", code: "is_mentioned")
+  }
+
+  if tx.one<Int>("select choice from {member.conditions()} where fact = {fact} limit 1")
+      is not none {
+    fail error.conflict("A choice's conditions still name this fact.", code: "is_in_condition")
   }
 
   tx.must_change("delete from {facts} where name = {fact}")

@@ -18,6 +18,9 @@ pub fn Quota.enforce(self, count: Int) {
   }
 }
 
+// In one choice's `needs` and `unless` together.
+pub const most_facts_in_conditions = 8
+
 pub type Title = Text where 1 <= it.char_count() <= 200
 pub type Prose = Text where it.char_count() <= 10_000
 

@@ -11,6 +11,7 @@ import server/http
 import server/owned
 import ./access { Role }
 import ./accounts
+import ./conditions
 import ./database
 import ./facts
 import ./members
@@ -42,6 +43,7 @@ fn add_routes(edit router: http.Router<access.Bearer>) {
   members.add_routes(edit router)
   scenes.add_routes(edit router)
   facts.add_routes(edit router)
+  conditions.add_routes(edit router)
   reports.add_routes(edit router)
   router.health("/healthz", () => true)
 }

@@ -90,7 +90,7 @@ test "a deleted story leaves no rows behind" {
       select id from story union select tenant from st_seat
       union select story_id from scene union select story_id from choice
       union select story_id from fact union select story_id from reveal
-      union select story_id from mention
+      union select story_id from mention union select story_id from condition
       """)
       .is_empty()
   })
@@ -104,7 +104,7 @@ test "a writer enters scenes and links them" {
     expect desk.put("/scenes/gate", `{"text":"It creaks."}`).status() == 204
     expect desk.get("/scenes/gate").text_at("text") == "It creaks."
     expect desk.get("/scenes/gate").json_at("choices")
-      == `[{"id":1,"leads_to":"hall","label":"Go on"}]`
+      == `[{"id":1,"leads_to":"hall","label":"Go on","needs":[],"unless":[]}]`
     expect desk.get("/scenes").json_at("items") == `[{"name":"gate"},{"name":"hall"}]`
     expect desk.get("").text_at("opening") == "gate"
     expect desk.delete("/choices/{id}").status() == 204
@@ -233,6 +233,7 @@ test "a story from when ids were shared keeps them, and its new ones come after"
     expect desk.mention("gate", "drowned").int_at("id") == 1_000_000_001
     gate = desk.get("/scenes/gate")
     expect gate.int_at("choices.0.id") == 4163 and gate.int_at("mentions.0.id") == 77
+    expect gate.json_at("choices.0.needs") == "[]" and gate.json_at("choices.0.unless") == "[]"
   })
 }
 
@@ -470,7 +471,9 @@ fn set_up_studio(name: Str) -> Customer {
   desk.add_scenes([gate, hall])
   desk.add_fact(fact)
   expect desk.link(gate, hall).status() == 201 and desk.add_reveal(hall, fact).status() == 204
-  expect desk.link(hall, gate).status() == 201
+  clues = List.filled_by(4, number => "{fact}-{number}")
+  for clue in clues { desk.add_fact(clue) }
+  expect desk.link_if(hall, gate, needs: clues[..2], unless: clues[2..]).status() == 201
   expect desk.mention(hall, fact, "{name} has seen her.").status() == 201
   (writer, _) = desk.invite("{name} writer", "writer")
   (editor, _) = desk.invite("{name} editor", "editor")

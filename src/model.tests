@@ -11,6 +11,11 @@ pub const fact_names: List<Text> = ["storm", "drowned", "locket"]
 pub type Scene = Int where 0 <= it < scene_count
 pub type Fact = Int where 0 <= it < fact_count
 
+pub data Conditions { needs: List<Fact> = [], unless: List<Fact> = [] }
+pub const always_open = Conditions {}
+
+pub fn Conditions.names(self, fact: Fact) -> Bool { @needs.has(fact) or @unless.has(fact) }
+
 pub data Story { opening: Scene, choices: List<(Scene, Scene)>, reveals: List<(Scene, Fact)> }
 
 // The player arrives at a scene, and has a flag for each fact that they've learned.

@@ -7,6 +7,7 @@ import tasks
 import server/scenarios { set_peer }
 import ./clients { Desk, add_account, add_story, admin, race, server_keys, with_token }
 import ./main { with_server }
+import ./model { Conditions, always_open }
 import ./service_model { Answer, Request, Service }
 
 with scenarios
@@ -33,8 +34,8 @@ const first_draft: List<Request> = [
   :put_scene(weir, ""),
   :put_scene(pond, ""),
   :set_opening(gate),
-  :add_choice(gate, weir),
-  :add_choice(weir, pond),
+  :add_choice(gate, weir, always_open),
+  :add_choice(weir, pond, always_open),
   :put_fact(storm, "A storm came."),
   :put_fact(drowned, "Ada drowned."),
   :add_reveal(weir, storm),
@@ -78,7 +79,9 @@ const writes: List<Request> = [
   :delete_scene(weir),
   :delete_scene(pond),
   :set_opening(pond),
-  :add_choice(gate, pond),
+  :add_choice(gate, pond, always_open),
+  :add_choice(weir, gate, Conditions { needs: [drowned], unless: [storm] }),
+  :put_conditions(2, Conditions { needs: [drowned], unless: [storm] }),
   :delete_choice(2),
   :put_fact(storm, "It passed."),
   :delete_fact(storm),
@@ -111,17 +114,24 @@ test "a read sees all of a write or none of it, wherever the write commits" {
 }
 
 const rivals: List<[Request; 2]> = [
-  [:add_choice(pond, weir), :delete_scene(weir)],
+  [:add_choice(pond, weir, always_open), :delete_scene(weir)],
   [:add_reveal(weir, drowned), :delete_scene(weir)],
   [:add_mention(weir, storm, "What a night."), :delete_scene(weir)],
   [:set_opening(weir), :delete_scene(weir)],
   [:put_scene(weir, "It roars."), :delete_scene(weir)],
   [:add_reveal(gate, storm), :delete_fact(storm)],
   [:add_mention(gate, storm, "What a night."), :delete_fact(storm)],
-  [:add_choice(gate, pond), :add_choice(gate, gate)],
+  [:add_choice(gate, pond, always_open), :add_choice(gate, gate, always_open)],
   [:add_mention(gate, storm, "What a night."), :add_mention(weir, drowned, "Ada?")],
   [:put_scene(weir, "It roars."), :put_scene(weir, "It is still.")],
   [:delete_choice(1), :delete_choice(1)],
+  [:add_choice(gate, pond, Conditions { needs: [storm] }), :delete_fact(storm)],
+  [:put_conditions(2, Conditions { unless: [storm] }), :delete_fact(storm)],
+  [:put_conditions(2, Conditions { unless: [storm] }), :delete_choice(2)],
+  [
+    :put_conditions(2, Conditions { needs: [storm] }),
+    :put_conditions(2, Conditions { needs: [drowned] }),
+  ],
 ]
 
 // The answers to both writes and then to every read, if the one at `first` goes first.

@@ -8,6 +8,7 @@ import server/owned
 import server/row
 import server/verbs { Verbs }
 import ./access { Member }
+import ./conditions { Conditions, NewConditions }
 import ./limits { Line, Name, Prose, Quota }
 
 pub fn add_routes(edit router: http.Router<access.Bearer>) {
@@ -33,7 +34,8 @@ fn list_scenes(member: Member, edit tx: Tx, paging: owned.Wanted<1000>) -> Page<
   tx.page<Listed>(member.scenes(), "name", paging.page())
 }
 
-data Choice is Json, Row { id: Int, leads_to: Text, label: Text }
+data ChoiceRow is Row { id: Int, leads_to: Text, label: Text }
+data Choice is Json { id: Int, leads_to: Text, label: Text, needs: List<Text>, unless: List<Text> }
 data Mention is Json, Row { id: Int, fact: Text, line: Text }
 
 data Scene is Json {
@@ -49,7 +51,7 @@ fn show_scene(member: Member, edit tx: Tx, scene: Name) -> Scene {
   Scene {
     name: scene,
     text: row.required(tx.one<Text>("select text from {member.scenes()} where name = {scene}")),
-    choices: tx.all<Choice>("select * from {member.choices()} where scene = {scene} order by id"),
+    choices: choices_in(member, edit tx, scene),
     reveals: tx.all<Text>(
       "select fact from {member.reveals()} where scene = {scene} order by fact"
     ),
@@ -57,6 +59,22 @@ fn show_scene(member: Member, edit tx: Tx, scene: Name) -> Scene {
       "select * from {member.mentions()} where scene = {scene} order by id"
     ),
   }
+}
+
+fn choices_in(member: Member, edit tx: Tx, scene: Name) -> List<Choice> {
+  rows = tx.all<ChoiceRow>("select * from {member.choices()} where scene = {scene} order by id")
+  ids = rows.map(choice => choice.id)
+  var by_choice = conditions.by_choice(edit tx, member.conditions().where("choice = any({ids})"))
+  rows.map(choice => {
+    its = by_choice.swap_remove(choice.id) else Conditions {}
+    Choice {
+      id: choice.id,
+      leads_to: choice.leads_to,
+      label: choice.label,
+      needs: its.needs,
+      unless: its.unless,
+    }
+  })
 }
 
 data NewScene is Json { text: Prose }
@@ -90,11 +108,18 @@ fn set_opening(member: Member, edit tx: Tx, opening: Opening) {
   tx.execute(update)
 }
 
-data NewChoice is Json { leads_to: Name, label: Line }
+data NewChoice is Json {
+  leads_to: Name,
+  label: Line,
+  needs: List<Name> = [],
+  unless: List<Name> = [],
+}
+
 pub data Added is Json { id: Int }
 
 fn add_choice(member: Member, edit tx: Tx, scene: Name, new: NewChoice) -> Created<Added> {
   choices = member.choices_to_edit()
+  its_conditions = NewConditions { needs: new.needs, unless: new.unless }.checked()
   check_exists(member, edit tx, scene)
   check_exists(member, edit tx, new.leads_to)
   id = member.new_choice_id(edit tx)
@@ -102,6 +127,7 @@ fn add_choice(member: Member, edit tx: Tx, scene: Name, new: NewChoice) -> Creat
     insert into {choices} (id, scene, leads_to, label)
     values ({id}, {scene}, {new.leads_to}, {new.label})
     """)
+  its_conditions.add_to(member, edit tx, id)
   Quota.choices.enforce(row.required(tx.one<Int>("select count(*) from {choices}")))
   Created(Added { id })
 }

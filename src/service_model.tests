@@ -1,13 +1,14 @@
 // What the service should answer about one story, as SPEC.md, README.md and NOTES.md have it. It
 // shares no code with the service, and leaves the analysis to model.tests.
 import json { Json }
-import ./model { Fact, Scene, Story, fact_names, scene_names }
+import ./model { Conditions, Fact, Scene, Story, fact_names, scene_names }
 
 pub type Request =
   | put_scene(Scene, text: Text)
   | delete_scene(Scene)
   | set_opening(Scene)
-  | add_choice(from: Scene, to: Scene)
+  | add_choice(from: Scene, to: Scene, Conditions)
+  | put_conditions(id: Int, Conditions)
   | delete_choice(id: Int)
   | put_fact(Fact, description: Text)
   | delete_fact(Fact)
@@ -23,7 +24,7 @@ pub type Request =
 // A refusal's body is just its code, if it has one.
 pub data Answer { status: Int, body: Text = "" }
 
-data Choice { id: Int, from: Scene, to: Scene }
+data Choice { id: Int, from: Scene, to: Scene, conditions: Conditions }
 data Mention { id: Int, scene: Scene, fact: Fact, line: Text }
 
 pub type Service {
@@ -42,6 +43,7 @@ pub fn Service.new() -> Service { Service {} }
 const not_found = Answer { status: 404 }
 const no_such_scene = Answer { status: 404, body: "no_such_scene" }
 const no_such_fact = Answer { status: 404, body: "no_such_fact" }
+const clash = Answer { status: 400, body: "conditions_clash" }
 const no_opening = Answer { status: 409, body: "no_opening" }
 
 fn created(id: Int) -> Answer {
@@ -64,11 +66,19 @@ pub fn Service.answer(edit self, request: Request) -> Answer {
       if not @scenes.has(scene) { return no_such_scene }
       @opening = scene
     }
-    :add_choice(from, to) => {
+    :add_choice(from, to, conditions) => {
+      if is_clash(conditions) { return clash }
       if not @scenes.has(from) or not @scenes.has(to) { return no_such_scene }
+      if not @has_facts_of(conditions) { return no_such_fact }
       @choices_added += 1
-      @choices.push(Choice { id: @choices_added, from, to })
+      @choices.push(Choice { id: @choices_added, from, to, conditions })
       return created(@choices_added)
+    }
+    :put_conditions(id, conditions) => {
+      if is_clash(conditions) { return clash }
+      at = @choices.find_where(choice => choice.id == id) else return not_found
+      if not @has_facts_of(conditions) { return no_such_fact }
+      @choices[at].conditions = conditions
     }
     :delete_choice(id) => {
       at = @choices.find_where(choice => choice.id == id) else return not_found
@@ -78,6 +88,10 @@ pub fn Service.answer(edit self, request: Request) -> Answer {
     :delete_fact(fact) => {
       if @mentions.any(mention => mention.fact == fact) {
         return Answer { status: 409, body: "is_mentioned" }
+      }
+
+      if @choices.any(choice => choice.conditions.names(fact)) {
+        return Answer { status: 409, body: "is_in_condition" }
       }
 
       if @facts.swap_remove(fact) is none { return not_found }
@@ -112,14 +126,38 @@ pub fn Service.answer(edit self, request: Request) -> Answer {
   Answer { status: 204 }
 }
 
-data ShownChoice is Json { id: Int, leads_to: Text, label: Text }
+fn is_clash(conditions: Conditions) -> Bool {
+  conditions.needs.any(fact => conditions.unless.has(fact))
+}
+
+fn Service.has_facts_of(self, conditions: Conditions) -> Bool {
+  (conditions.needs + conditions.unless).all(fact => @facts.has(fact))
+}
+
+fn sorted_names(facts: [Fact]) -> List<Text> {
+  Set.of(facts).map(fact => copy fact_names[fact]).sorted()
+}
+
+data ShownChoice is Json {
+  id: Int,
+  leads_to: Text,
+  label: Text,
+  needs: List<Text>,
+  unless: List<Text>,
+}
+
 data ShownMention is Json { id: Int, fact: Text, line: Text }
 
 fn Service.show_scene(self, scene: Scene) -> Answer {
   text = @scenes.get(scene) else return no_such_scene
-  choices = @choices
-    .filter(choice => choice.from == scene)
-    .map(choice => ShownChoice { id: choice.id, leads_to: scene_names[choice.to], label: "Go on" })
+  choices = @choices.filter(choice => choice.from == scene).map(choice => ShownChoice {
+    id: choice.id,
+    leads_to: scene_names[choice.to],
+    label: "Go on",
+    needs: sorted_names(choice.conditions.needs),
+    unless: sorted_names(choice.conditions.unless),
+  })
+
   reveals = @reveals.filter(pair => pair.0 == scene).map(pair => copy fact_names[pair.1]).sorted()
   mentions = @mentions.filter(mention => mention.scene == scene).map(mention => ShownMention {
     id: mention.id,

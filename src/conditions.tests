@@ -1,0 +1,88 @@
+// Choices that depend on what the player knows, through the real server.
+import json
+import keys
+import server/scenarios { Reply }
+import ./clients { Desk, add_member, new_desk, server_keys }
+import ./main { with_server }
+
+with scenarios
+with Keys, keys.KeyChecks = server_keys()
+
+// The crypt mentions Ada, and needs the key. The study tells of both.
+fn house() -> Desk {
+  desk = new_desk()
+  desk.add_scenes(["hall", "study", "crypt"])
+  for fact in ["key", "ada"] {
+    desk.add_fact(fact)
+    expect desk.add_reveal("study", fact).status() == 204
+  }
+
+  expect desk.link("hall", "study").status() == 201 and desk.link("study", "hall").status() == 201
+  expect desk.link_if("hall", "crypt", needs: ["key"]).int_at("id") == 3
+  expect desk.mention("crypt", "ada").int_at("id") == 1
+  desk
+}
+
+fn conditions_shown(desk: Desk) -> Text {
+  hall = desk.get("/scenes/hall")
+  "{hall.json_at("choices.1.needs")} unless {hall.json_at("choices.1.unless")}"
+}
+
+test "putting conditions replaces both lists, which are shown sorted and without repeats" {
+  with_server(() => {
+    desk = house()
+    expect conditions_shown(desk) == `["key"] unless []`
+    for (body, shown) in [
+      (`{"needs":["key","ada","key"]}`, `["ada","key"] unless []`),
+      (`{"unless":["key","ada"]}`, `[] unless ["ada","key"]`),
+      (`{"needs":["key"],"unless":["ada"]}`, `["key"] unless ["ada"]`),
+      (`{}`, `[] unless []`),
+    ] {
+      expect desk.put("/choices/3/conditions", body).status() == 204
+      expect conditions_shown(desk) == shown
+    }
+  })
+}
+
+test "a refused request leaves a choice's conditions as they were" {
+  with_server(() => {
+    (desk, path) = (house(), "/choices/3/conditions")
+    editor = Desk { client: desk.invite("bo", "editor").0, story: desk.story }
+    outsider = Desk { client: add_member("cy"), story: desk.story }
+    new_desk("di").add_fact("nobody")
+    expect desk.put(path, `{"needs":["key","ada","key"]}`).status() == 204
+
+    expect desk.put(path, `{"needs":["key"],"unless":["key"]}`).status() == 400
+    expect desk.put(path, `{"needs":["Key"]}`).status() == 400
+    expect desk.put(path, `{"need":["key"]}`).status() == 400
+    expect desk.put(path, `{"needs":["ada","nobody"]}`).status() == 404
+    expect desk.put(path, `{"unless":["nobody"]}`).status() == 404
+    expect desk.put("/choices/99/conditions", `{}`).status() == 404
+    expect editor.put(path, `{}`).status() == 403 and outsider.put(path, `{}`).status() == 404
+    expect desk.delete("/facts/key").status() == 409
+    expect conditions_shown(desk) == `["ada","key"] unless []`
+
+    expect desk.delete("/scenes/crypt").status() == 204
+    expect desk.delete("/facts/key").status() == 204
+  })
+}
+
+test "a choice names up to 8 different facts, and one that's refused isn't added" {
+  with_server(() => {
+    desk = house()
+    nine: List<Text> = ["a", "b", "c", "d", "e", "f", "g", "h", "i"]
+    for fact in nine { desk.add_fact(fact) }
+    expect desk.put("/choices/3/conditions", json.object().put("needs", nine).finish()).status()
+      == 400
+    expect conditions_shown(desk) == `["key"] unless []`
+
+    expect desk.link_if("hall", "hall", nine[..4], nine[4..]).status() == 400
+    expect desk.link_if("hall", "hall", ["a"], ["a"]).status() == 400
+    expect desk.link_if("hall", "hall", ["a"], ["nobody"]).status() == 404
+    expect desk.link_if("hall", "hall", nine[..4] + nine[..4], nine[5..]).int_at("id") == 4
+    expect desk.get("/scenes/hall").int_at("choices.size") == 3
+
+    expect desk.delete("/facts/i").text_at("code") == "is_in_condition"
+    expect desk.delete("/choices/4").status() == 204 and desk.delete("/facts/i").status() == 204
+  })
+}
