@@ -7,6 +7,7 @@ import server/db { Tx }
 import server/row
 import ./access { Member }
 import ./draft { Choice, Draft, Reveal }
+import ./graph
 import ./names { Names }
 import ./plot { Plot }
 import ./search { avoids, is_listed_first, is_preferred }
@@ -19,8 +20,8 @@ pub type Outline {
   pub readonly draft: ProofOnly<Draft>,
 }
   claim @draft.is_whole() and @scenes.list == @draft.scenes and @facts.list == @draft.facts
-  claim @draft.scenes.get(@plot.opening) == @draft.opening
-  claim are_exits_of(@draft, @plot.exits) and keep_their_order(@draft, @plot.exits)
+  claim @draft.scenes.get(@plot.graph.opening) == @draft.opening
+  claim are_exits_of(@draft, @plot.graph.exits) and keep_their_order(@draft, @plot.graph.exits)
   claim are_revealers_of(@draft, @plot.revealers)
 
 pub spec fn are_exits_of(story: Draft, exits: [List<Size>]) -> Bool {

@@ -36,7 +36,7 @@ test "knowledge agrees with playing the story in every way" (story: Story) {
   plot = plot_of(story)
   for scene in 0..model.scene_count {
     arrivals = story.arrivals_at(scene)
-    expect plot.reachable()[scene] == not arrivals.is_empty()
+    expect plot.graph.reachable()[scene] == not arrivals.is_empty()
     expect (plot.knowledge(scene) is none) == arrivals.is_empty()
     for fact, known in plot.knowledge(scene) else continue {
       expect (known == :certainly) == arrivals.all(knows => knows[fact])

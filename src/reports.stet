@@ -168,7 +168,7 @@ fn flag_premature(story: Outline, mentions: [Mention]) -> List<Bool> {
 fn unreachable_scenes(story: Outline) -> List<Text> {
   claim result == story.draft.scenes.filter(scene => not story.draft.can_reach(scene))
 
-  is_reachable = story.plot.reachable()
+  is_reachable = story.plot.graph.reachable()
   prove every scene in story.scenes.list {
     is_reachable[story.scenes.number(scene)] == story.draft.can_reach(scene)
   } by {

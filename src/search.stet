@@ -1,16 +1,16 @@
-// A breadth-first search over a story's scenes, which are numbered from 0. `exits[scene]` lists
-// where that scene's choices lead. The search arrives at a *stop*, but doesn't go on from it.
+// A breadth-first search over a graph's nodes, which are numbered from 0. `exits[node]` lists
+// where that node's choices lead. The search arrives at a *stop*, but doesn't go on from it.
 part proofs/search
 
 // ## What a route is
 
 pub spec fn has_no_loose_ends(exits: [List<Size>]) -> Bool {
-  every scene in 0..exits.size {
-    every next in exits[scene] { next < exits.size }
+  every node in 0..exits.size {
+    every next in exits[node] { next < exits.size }
   }
 }
 
-// A choice leads from each of these scenes to the next. A route may go around a loop many times.
+// A choice leads from each of these nodes to the next. A route may go around a loop many times.
 pub spec fn is_connected(exits: [List<Size>], route: [Size]) -> Bool {
   route.size > 0
     and every at in 0..route.size { route[at] < exits.size }
@@ -21,16 +21,16 @@ pub spec fn leads(exits: [List<Size>], route: [Size], starts: [Size], goal: Int)
   is_connected(exits, route) and starts.has(route[0]) and route[route.size - 1] == goal
 }
 
-// The route has been through none of these scenes when it arrives at its last one.
-pub spec fn avoids(route: [Size], scenes: [Size]) -> Bool {
-  every at in 0..route.size - 1 { not scenes.has(route[at]) }
+// The route has been through none of these nodes when it arrives at its last one.
+pub spec fn avoids(route: [Size], nodes: [Size]) -> Bool {
+  every at in 0..route.size - 1 { not nodes.has(route[at]) }
 }
 
-// No choice that leads to `other` comes before the first that leads to `scene`.
-pub spec fn is_listed_first(choices: [Size], scene: Int, other: Int) -> Bool {
+// No choice that leads to `other` comes before the first that leads to `node`.
+pub spec fn is_listed_first(choices: [Size], node: Int, other: Int) -> Bool {
   every at in 0..choices.size {
     if choices[at] == other {
-      any earlier in 0..at + 1 { choices[earlier] == scene }
+      any earlier in 0..at + 1 { choices[earlier] == node }
     }
   }
 }
@@ -50,35 +50,35 @@ pub spec fn is_preferred(exits: [List<Size>], route: [Size], other: [Size]) -> B
 
 // ## The search
 
-// How the search first came to a scene. A start is 0 steps away, and comes from itself. `turn` is
-// the scene's place in the queue.
+// How the search first came to a node. A start is 0 steps away, and comes from itself. `turn` is
+// the node's place in the queue.
 pub data Arrival { from: Size, steps: Size, turn: ProofOnly<Size> }
 
 pub type Search { pub readonly arrivals: List<Arrival?>, pub readonly is_stop: List<Bool> }
 
-pub spec fn Search.has_reached(self, scene: Int) -> Bool {
-  0 <= scene < @arrivals.size and @arrivals[scene] is not none
+pub spec fn Search.has_reached(self, node: Int) -> Bool {
+  0 <= node < @arrivals.size and @arrivals[node] is not none
 }
 
 pub spec fn Search.unreached_count(self) -> Int { @arrivals.count(arrival => arrival is none) }
 
-// No scene is more steps away than there are scenes reached, so counting steps can't overflow.
+// No node is more steps away than there are nodes reached, so counting steps can't overflow.
 pub spec fn Search.has_few_steps(self) -> Bool {
-  every scene in 0..@arrivals.size {
-    if @arrivals[scene] is some(arrival) { arrival.steps + @unreached_count() <= @arrivals.size }
+  every node in 0..@arrivals.size {
+    if @arrivals[node] is some(arrival) { arrival.steps + @unreached_count() <= @arrivals.size }
   }
 }
 
-// Each arrival is at a start, or by a choice from a scene that's one step nearer.
+// Each arrival is at a start, or by a choice from a node that's one step nearer.
 pub spec fn Search.is_sound(self, exits: [List<Size>], starts: [Size]) -> Bool {
-  @arrivals.size == exits.size and @is_stop.size == exits.size and every scene in 0..exits.size {
-    if @arrivals[scene] is some(arrival) {
+  @arrivals.size == exits.size and @is_stop.size == exits.size and every node in 0..exits.size {
+    if @arrivals[node] is some(arrival) {
       if arrival.steps == 0 {
-        starts.has(scene)
+        starts.has(node)
       } else {
         arrival.from < exits.size
           and not @is_stop[arrival.from]
-          and exits[arrival.from].has(scene)
+          and exits[arrival.from].has(node)
           and @arrivals[arrival.from] is some(before)
           and before.steps == arrival.steps - 1
       }
@@ -86,9 +86,9 @@ pub spec fn Search.is_sound(self, exits: [List<Size>], starts: [Size]) -> Bool {
   }
 }
 
-pub spec fn Search.is_done_with(self, exits: [List<Size>], scene: Int) -> Bool {
-  if @has_reached(scene) and not @is_stop[scene] {
-    every next in exits[scene] { @has_reached(next) }
+pub spec fn Search.is_done_with(self, exits: [List<Size>], node: Int) -> Bool {
+  if @has_reached(node) and not @is_stop[node] {
+    every next in exits[node] { @has_reached(next) }
   } else {
     true
   }
@@ -99,15 +99,15 @@ pub spec fn Search.is_finished(self, exits: [List<Size>], starts: [Size]) -> Boo
   @is_sound(exits, starts)
     and @has_few_steps()
     and every start in starts { @has_reached(start) }
-    and every scene in 0..exits.size { @is_done_with(exits, scene) }
+    and every node in 0..exits.size { @is_done_with(exits, node) }
 }
 
 pub fn Search.new(exits: [List<Size>], starts: [Size], stops: [Size]) -> Search {
   proved require has_no_loose_ends(exits)
-  proved require every scene in starts { scene < exits.size }
-  proved require every scene in stops { scene < exits.size }
+  proved require every node in starts { node < exits.size }
+  proved require every node in stops { node < exits.size }
   claim result.is_finished(exits, starts)
-  claim every scene in 0..exits.size { result.is_stop[scene] == stops.has(scene) }
+  claim every node in 0..exits.size { result.is_stop[node] == stops.has(node) }
   claim if starts.size == 1 { result.is_in_order(exits) }
 
   var is_stop = List.filled(exits.size, false)
@@ -123,21 +123,21 @@ pub fn Search.new(exits: [List<Size>], starts: [Size], stops: [Size]) -> Search 
   search
 }
 
-// Stops treating a scene as a stop, and searches on from it. Returns it, and the scenes that are
+// Stops treating a node as a stop, and searches on from it. Returns it, and the nodes that are
 // new.
 pub fn Search.lift(edit self, exits: [List<Size>], starts: [Size], stop: Size) -> List<Size> {
   proved require has_no_loose_ends(exits), @is_finished(exits, starts), @has_reached(stop)
   claim @is_finished(exits, starts) and @is_stop == (old @is_stop).with_item_at(stop, false)
-  claim every scene in result { scene < exits.size }
-  claim every scene in 0..exits.size {
-    @has_reached(scene) == ((old self).has_reached(scene) or result.has(scene))
+  claim every node in result { node < exits.size }
+  claim every node in 0..exits.size {
+    @has_reached(node) == ((old self).has_reached(node) or result.has(node))
   }
 
   @is_stop[stop] = false
   @spread(exits, starts, [stop])
 }
 
-// Follows every choice from the scenes in `queue`, and returns it with the scenes that were new.
+// Follows every choice from the nodes in `queue`, and returns it with the nodes that were new.
 fn Search.spread(
   edit self,
   exits: [List<Size>],
@@ -145,15 +145,15 @@ fn Search.spread(
   take queue: List<Size>,
 ) -> List<Size> {
   proved require has_no_loose_ends(exits), @is_sound(exits, starts), @has_few_steps()
-  proved require every scene in queue { @has_reached(scene) }
-  proved require every scene in 0..exits.size { queue.has(scene) or @is_done_with(exits, scene) }
+  proved require every node in queue { @has_reached(node) }
+  proved require every node in 0..exits.size { queue.has(node) or @is_done_with(exits, node) }
   claim never panics
   claim terminates
   claim @is_sound(exits, starts) and @has_few_steps() and @is_stop == old @is_stop
-  claim every scene in 0..exits.size { @is_done_with(exits, scene) }
-  claim every scene in result { scene < exits.size }
-  claim every scene in 0..exits.size {
-    @has_reached(scene) == ((old self).has_reached(scene) or result.has(scene))
+  claim every node in 0..exits.size { @is_done_with(exits, node) }
+  claim every node in result { node < exits.size }
+  claim every node in 0..exits.size {
+    @has_reached(node) == ((old self).has_reached(node) or result.has(node))
   }
 
   claim if (old self).is_queued_in_order(exits, old queue, 0) { @is_in_order(exits) }
@@ -162,13 +162,11 @@ fn Search.spread(
   var done = 0
   while done < queue.size {
     decreases queue.size - done + @unreached_count()
-    invariant every scene in queue { @has_reached(scene) }
+    invariant every node in queue { @has_reached(node) }
 
-    invariant every scene in 0..exits.size {
-      queue[done..].has(scene) or @is_done_with(exits, scene)
-    }
+    invariant every node in 0..exits.size { queue[done..].has(node) or @is_done_with(exits, node) }
 
-    // Leaving scenes in the order that they were found is what makes each route the preferred one.
+    // Leaving nodes in the order that they were found is what makes each route the preferred one.
     invariant if began_in_order { @is_queued_in_order(exits, queue, done) }
 
     spec before = self
@@ -184,7 +182,7 @@ fn Search.spread(
   queue
 }
 
-// Follows the choices of one scene, and adds the scenes that are new to `queue`.
+// Follows the choices of one node, and adds the nodes that are new to `queue`.
 fn Search.leave(
   edit self,
   exits: [List<Size>],
@@ -200,14 +198,14 @@ fn Search.leave(
   claim @is_sound(exits, starts) and @is_stop == old @is_stop and @is_done_with(exits, from)
   claim (old queue).is_prefix_of(queue)
   claim every at in (old queue).size..queue.size { @has_reached(queue[at]) }
-  claim every scene in 0..exits.size {
-    @has_reached(scene) == ((old self).has_reached(scene) or queue[(old queue).size..].has(scene))
+  claim every node in 0..exits.size {
+    @has_reached(node) == ((old self).has_reached(node) or queue[(old queue).size..].has(node))
   }
 
   claim @follows_from(old self, exits, from, queue, (old queue).size)
 
   if @is_stop[from] { return }
-  steps = (@arrivals[from] else panic("only a scene that was reached is left")).steps
+  steps = (@arrivals[from] else panic("only a node that was reached is left")).steps
   for index, next in exits[from] {
     invariant every earlier in 0..index { @has_reached(exits[from][earlier]) }
     invariant every at in (old queue).size..queue.size {
@@ -245,7 +243,7 @@ pub fn Search.route_to(self, exits: [List<Size>], starts: [Size], goal: Size) ->
 
     invariant every later in at..steps { route[later] == @source_of(route[later + 1]) }
 
-    route[at] = (@arrivals[route[at + 1]] else panic("each scene on the way was reached")).from
+    route[at] = (@arrivals[route[at + 1]] else panic("each node on the way was reached")).from
   }
 
   route
@@ -266,7 +264,7 @@ pub proof fn misses_nothing(search: Search, exits: [List<Size>], starts: [Size],
   }
 }
 
-// A route to a scene that the search has reached, for a proof that there is one.
+// A route to a node that the search has reached, for a proof that there is one.
 pub spec fn witness(search: Search, exits: [List<Size>], starts: [Size], goal: Size) -> [Size] {
   require search.is_sound(exits, starts), search.has_reached(goal)
   claim leads(exits, result, starts, goal)

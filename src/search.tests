@@ -1,4 +1,4 @@
-// Scene 0 leads to 3 directly and by 1 and 2, and 3 loops back to 1. Nothing leads to 4.
+// Node 0 leads to 3 directly and by 1 and 2, and 3 loops back to 1. Nothing leads to 4.
 const exits: List<List<Size>> = [[1, 3], [2], [3], [1], [0]]
 
 test "the search goes around loops, and takes the shortest route" {

@@ -10,7 +10,7 @@ spec fn Outline.are_same_route(
   fact: Text,
 ) -> Bool {
   @scenes.spell(numbers, route)
-    and @plot.is_route_to(numbers, @scenes.number(goal))
+    and @plot.graph.is_route_to(numbers, @scenes.number(goal))
     and @draft.is_route_to(route, goal)
     and avoids(numbers, @revealers(fact)) == not @draft.reveals_on(route, fact)
 }
@@ -24,34 +24,34 @@ pub spec fn Outline.revealers(self, fact: Text) -> [Size] {
 }
 
 spec fn Outline.named(self, numbers: [Size], goal: Text, fact: Text) -> draft.Route {
-  require @scenes.list.has(goal), @plot.is_route_to(numbers, @scenes.number(goal))
+  require @scenes.list.has(goal), @plot.graph.is_route_to(numbers, @scenes.number(goal))
   claim @are_same_route(numbers, result.scenes, goal, fact)
 
   draft.Route { scenes: numbers.map(number => @scenes.list[number]) }
 }
 
-spec fn Outline.numbered(self, route: [Text], goal: Text, fact: Text) -> plot.Route {
+spec fn Outline.numbered(self, route: [Text], goal: Text, fact: Text) -> graph.Route {
   require @draft.is_route_to(route, goal)
-  claim @are_same_route(result.scenes, route, goal, fact)
+  claim @are_same_route(result.nodes, route, goal, fact)
 
   prove every at in 0..route.size { @scenes.list.has(route[at]) }
 
-  plot.Route { scenes: route.map(name => @scenes.number(name)) }
+  graph.Route { nodes: route.map(name => @scenes.number(name)) }
 }
 
 // The draft and the plot agree about this fact, on arriving at `goal`.
 pub spec fn Outline.agrees_on(self, fact: Text, goal: Text) -> Bool {
   (number, revealers) = (@scenes.number(goal), @revealers(fact))
-  @draft.can_reach(goal) == @plot.can_reach(number)
-    and @draft.is_premature(fact, goal) == @plot.can_skip(revealers, number)
-    and @draft.is_possible(fact, goal) == @plot.can_pass(revealers, number)
+  @draft.can_reach(goal) == @plot.graph.can_reach(number)
+    and @draft.is_premature(fact, goal) == @plot.graph.can_skip(revealers, number)
+    and @draft.is_possible(fact, goal) == @plot.graph.can_pass(revealers, number)
     and @draft.is_certain(fact, goal)
-      == (@plot.can_reach(number) and not @plot.can_skip(revealers, number))
+      == (@plot.graph.can_reach(number) and not @plot.graph.can_skip(revealers, number))
 }
 
 pub proof fn reaches_the_same_scenes(story: Outline, goal: Text) {
   require story.scenes.list.has(goal)
-  claim story.draft.can_reach(goal) == story.plot.can_reach(story.scenes.number(goal))
+  claim story.draft.can_reach(goal) == story.plot.graph.can_reach(story.scenes.number(goal))
 
   has_the_same_routes(story, goal, "any fact")
 }
@@ -62,50 +62,50 @@ pub proof fn has_the_same_routes(story: Outline, goal: Text, fact: Text) {
 
   prove every route: draft.Route {
     if story.draft.is_route_to(route.scenes, goal) {
-      any numbers: plot.Route {
-        story.are_same_route(numbers.scenes, route.scenes, goal, fact)
+      any numbers: graph.Route {
+        story.are_same_route(numbers.nodes, route.scenes, goal, fact)
       }
     }
   } by {
     numbers = story.numbered(route.scenes, goal, fact)
-    prove story.are_same_route(numbers.scenes, route.scenes, goal, fact)
+    prove story.are_same_route(numbers.nodes, route.scenes, goal, fact)
   }
 
-  prove every numbers: plot.Route {
-    if story.plot.is_route_to(numbers.scenes, story.scenes.number(goal)) {
+  prove every numbers: graph.Route {
+    if story.plot.graph.is_route_to(numbers.nodes, story.scenes.number(goal)) {
       any route: draft.Route {
-        story.are_same_route(numbers.scenes, route.scenes, goal, fact)
+        story.are_same_route(numbers.nodes, route.scenes, goal, fact)
       }
     }
   } by {
-    route = story.named(numbers.scenes, goal, fact)
-    prove story.are_same_route(numbers.scenes, route.scenes, goal, fact)
+    route = story.named(numbers.nodes, goal, fact)
+    prove story.are_same_route(numbers.nodes, route.scenes, goal, fact)
   }
 }
 
 pub proof fn has_the_same_fix(story: Outline, goal: Text, fact: Text, fix: Size) {
   require story.scenes.list.has(goal), fix < story.scenes.list.size
   claim story.draft.is_fix(story.scenes.list[fix], fact, goal)
-    == not story.plot.can_skip(story.revealers(fact) + [fix], story.scenes.number(goal))
+    == not story.plot.graph.can_skip(story.revealers(fact) + [fix], story.scenes.number(goal))
 
   (name, skipped) = (story.scenes.list[fix], story.revealers(fact) + [fix])
   prove every route: draft.Route {
     if story.draft.exposes(route.scenes, fact, goal) and not draft.passes(route.scenes, name) {
-      story.plot.can_skip(skipped, story.scenes.number(goal))
+      story.plot.graph.can_skip(skipped, story.scenes.number(goal))
     }
   } by {
     numbers = story.numbered(route.scenes, goal, fact)
-    prove story.plot.is_route_to(numbers.scenes, story.scenes.number(goal))
-    prove avoids(numbers.scenes, skipped)
+    prove story.plot.graph.is_route_to(numbers.nodes, story.scenes.number(goal))
+    prove avoids(numbers.nodes, skipped)
   }
 
-  prove every numbers: plot.Route {
-    if story.plot.is_route_to(numbers.scenes, story.scenes.number(goal))
-        and avoids(numbers.scenes, skipped) {
+  prove every numbers: graph.Route {
+    if story.plot.graph.is_route_to(numbers.nodes, story.scenes.number(goal))
+        and avoids(numbers.nodes, skipped) {
       not story.draft.is_fix(name, fact, goal)
     }
   } by {
-    route = story.named(numbers.scenes, goal, fact)
+    route = story.named(numbers.nodes, goal, fact)
     prove story.draft.exposes(route.scenes, fact, goal)
     prove not draft.passes(route.scenes, name)
   }
@@ -120,7 +120,7 @@ pub proof fn has_the_same_fixes(
 ) {
   require story.scenes.list.has(goal), story.scenes.spell(numbers, route)
   claim story.scenes.spell(
-    story.plot.bottlenecks_among(numbers, story.revealers(fact), story.scenes.number(goal)),
+    story.plot.graph.bottlenecks_among(numbers, story.revealers(fact), story.scenes.number(goal)),
     route.filter(fix => story.draft.is_fix(fix, fact, goal)),
   )
   decreases route.size
@@ -140,12 +140,12 @@ pub proof fn prefers_the_same_route(
   route: [Text],
 ) {
   require story.scenes.list.has(goal), story.scenes.spell(numbers, route)
-  require story.plot.is_route_to(numbers, story.scenes.number(goal)),
+  require story.plot.graph.is_route_to(numbers, story.scenes.number(goal)),
     avoids(numbers, story.revealers(fact))
-  require every other: plot.Route {
-    if story.plot.is_route_to(other.scenes, story.scenes.number(goal))
-        and avoids(other.scenes, story.revealers(fact)) {
-      is_preferred(story.plot.exits, numbers, other.scenes)
+  require every other: graph.Route {
+    if story.plot.graph.is_route_to(other.nodes, story.scenes.number(goal))
+        and avoids(other.nodes, story.revealers(fact)) {
+      is_preferred(story.plot.graph.exits, numbers, other.nodes)
     }
   }
 
@@ -157,6 +157,6 @@ pub proof fn prefers_the_same_route(
     if story.draft.exposes(other.scenes, fact, goal) { story.draft.prefers(route, other.scenes) }
   } by {
     other_numbers = story.numbered(other.scenes, goal, fact)
-    prove is_preferred(story.plot.exits, numbers, other_numbers.scenes)
+    prove is_preferred(story.plot.graph.exits, numbers, other_numbers.nodes)
   }
 }

@@ -1,35 +1,35 @@
-// Why a search from one start, with no stop lifted, comes to each scene by the preferred route.
+// Why a search from one start, with no stop lifted, comes to each node by the preferred route.
 part of search
 
-pub spec fn Search.turn_of(self, scene: Int) -> Int {
-  if @has_reached(scene) and @arrivals[scene] is some(arrival) { arrival.turn } else { 0 }
+pub spec fn Search.turn_of(self, node: Int) -> Int {
+  if @has_reached(node) and @arrivals[node] is some(arrival) { arrival.turn } else { 0 }
 }
 
-pub spec fn Search.source_of(self, scene: Int) -> Int {
-  if @has_reached(scene) and @arrivals[scene] is some(arrival) { arrival.from } else { 0 }
+pub spec fn Search.source_of(self, node: Int) -> Int {
+  if @has_reached(node) and @arrivals[node] is some(arrival) { arrival.from } else { 0 }
 }
 
-// The search came to each of these scenes from the one before it, and only the first is its start.
+// The search came to each of these nodes from the one before it, and only the first is its start.
 pub spec fn Search.came_by(self, route: [Size]) -> Bool {
   every at in 0..route.size { @has_reached(route[at]) } and every at in 1..route.size {
     @source_of(route[at]) == route[at - 1] and route[at] != route[0]
   }
 }
 
-// Each scene was found from the earliest one that leads to it. Scenes take their turns in the order
+// Each node was found from the earliest one that leads to it. Nodes take their turns in the order
 // of their sources, and those with one source in the order of its choices.
 pub spec fn Search.is_in_order(self, exits: [List<Size>]) -> Bool {
   @arrivals.size == exits.size
     and @is_stop.size == exits.size
-    and every scene in 0..exits.size {
-      if @arrivals[scene] is some(arrival) {
+    and every node in 0..exits.size {
+      if @arrivals[node] is some(arrival) {
         @has_reached(arrival.from) and (arrival.turn == 0) == (arrival.steps == 0)
       }
     }
-    and every scene in 0..exits.size {
-      every next in exits[scene] {
-        if @has_reached(scene) and not @is_stop[scene] and @has_reached(next) {
-          @turn_of(@source_of(next)) <= @turn_of(scene)
+    and every node in 0..exits.size {
+      every next in exits[node] {
+        if @has_reached(node) and not @is_stop[node] and @has_reached(next) {
+          @turn_of(@source_of(next)) <= @turn_of(node)
         }
       }
     }
@@ -52,19 +52,19 @@ pub spec fn Search.are_in_order(self, exits: [List<Size>], a: Int, b: Int) -> Bo
   }
 }
 
-// The queue has each scene that's been reached at its turn, and the first `done` have been left.
+// The queue has each node that's been reached at its turn, and the first `done` have been left.
 spec fn Search.is_queued_in_order(self, exits: [List<Size>], queue: [Size], done: Int) -> Bool {
   @is_in_order(exits)
     and every at in 0..queue.size { @has_reached(queue[at]) and @turn_of(queue[at]) == at }
-    and every scene in 0..exits.size {
-      if @has_reached(scene) {
-        @turn_of(scene) < queue.size
-          and (if @turn_of(scene) == 0 {
-            @source_of(scene) == scene
+    and every node in 0..exits.size {
+      if @has_reached(node) {
+        @turn_of(node) < queue.size
+          and (if @turn_of(node) == 0 {
+            @source_of(node) == node
           } else {
-            @turn_of(@source_of(scene)) < done
+            @turn_of(@source_of(node)) < done
           })
-          and (@turn_of(scene) >= done or @is_done_with(exits, scene))
+          and (@turn_of(node) >= done or @is_done_with(exits, node))
       }
     }
 }
@@ -83,15 +83,15 @@ spec fn Search.follows_from(
     and 0 <= first_new <= queue.size
     and @arrivals.size == exits.size
     and before.arrivals.size == exits.size
-    and every scene in 0..exits.size {
-      if before.has_reached(scene) { identical(@arrivals[scene], before.arrivals[scene]) }
+    and every node in 0..exits.size {
+      if before.has_reached(node) { identical(@arrivals[node], before.arrivals[node]) }
     }
-    and every scene in 0..exits.size {
-      if not before.has_reached(scene) and @arrivals[scene] is some(arrival) {
+    and every node in 0..exits.size {
+      if not before.has_reached(node) and @arrivals[node] is some(arrival) {
         arrival.from == from
           and arrival.steps > 0
           and first_new <= arrival.turn < queue.size
-          and queue[arrival.turn] == scene
+          and queue[arrival.turn] == node
       }
     }
     and every at in first_new..queue.size { @has_reached(queue[at]) and @turn_of(queue[at]) == at }
@@ -114,12 +114,12 @@ proof fn stays_in_order(
   require after.is_done_with(exits, queued[done])
   claim after.is_queued_in_order(exits, queue, done + 1)
 
-  prove every scene in 0..exits.size {
-    if before.has_reached(scene) {
-      after.has_reached(scene)
-        and after.turn_of(scene) == before.turn_of(scene)
-        and after.source_of(scene) == before.source_of(scene)
-        and after.turn_of(after.source_of(scene)) == before.turn_of(before.source_of(scene))
+  prove every node in 0..exits.size {
+    if before.has_reached(node) {
+      after.has_reached(node)
+        and after.turn_of(node) == before.turn_of(node)
+        and after.source_of(node) == before.source_of(node)
+        and after.turn_of(after.source_of(node)) == before.turn_of(before.source_of(node))
     }
   }
 }

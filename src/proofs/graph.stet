@@ -1,0 +1,123 @@
+// The lemmas behind graph.stet's claims.
+part of graph
+
+// A route goes through one of `nodes` and on to `goal` exactly when a search finds `goal` from the
+// exits of those that can be reached.
+proof fn follows_exactly(graph: Graph, nodes: [Size], starts: [Size], found: Search, goal: Size) {
+  require every node in nodes { node < graph.exits.size }
+  require every start in starts {
+    any node in nodes { graph.can_reach(node) and graph.exits[node].has(start) }
+  }
+
+  require every node in nodes {
+    if graph.can_reach(node) {
+      every next in graph.exits[node] { starts.has(next) }
+    }
+  }
+
+  require found.is_finished(graph.exits, starts)
+  require every node in 0..graph.exits.size { not found.is_stop[node] }
+  claim found.has_reached(goal) == graph.can_pass(nodes, goal)
+
+  if found.has_reached(goal) {
+    tail = search.witness(found, graph.exits, starts, goal)
+    prove any node in nodes { graph.can_reach(node) and graph.exits[node].has(tail[0]) }
+    if nodes.first_where(node => graph.can_reach(node) and graph.exits[node].has(tail[0]))
+        is some(through) {
+      prove every head: Route {
+        if graph.is_route_to(head.nodes, through) { graph.can_pass(nodes, goal) }
+      } by {
+        whole = Route { nodes: head.nodes + tail }
+        prove graph.is_route_to(whole.nodes, goal)
+        prove whole.nodes[head.nodes.size - 1] == through
+        prove not avoids(whole.nodes, nodes)
+      }
+    }
+  }
+
+  prove every route: Route {
+    if graph.is_route_to(route.nodes, goal) {
+      every at in 0..route.nodes.size - 1 {
+        if nodes.has(route.nodes[at]) { found.has_reached(goal) }
+      }
+    }
+  } by {
+    prove every at in 0..route.nodes.size - 1 {
+      if nodes.has(route.nodes[at]) { found.has_reached(goal) }
+    } by {
+      head = Route { nodes: route.nodes[..at + 1] }
+      prove graph.is_route_to(head.nodes, route.nodes[at])
+      prove graph.can_reach(route.nodes[at])
+      prove starts.has(route.nodes[at + 1])
+      search.misses_nothing(found, graph.exits, starts, route.nodes[at + 1..])
+    }
+  }
+}
+
+// The stops are `skipped`, and the route's nodes from `at` on.
+spec fn stops_are(found: Search, skipped: [Size], route: [Size], at: Int) -> Bool {
+  0 <= at <= route.size and every node in 0..found.is_stop.size {
+    found.is_stop[node]
+      == (skipped.has(node) or any later in at..route.size { route[later] == node })
+  }
+}
+
+spec fn is_farthest(found: Search, route: [Size], farthest: Int) -> Bool {
+  0 <= farthest < route.size
+    and found.has_reached(route[farthest])
+    and every later in farthest + 1..route.size { not found.has_reached(route[later]) }
+}
+
+// While the opening is a stop, the search is no further along the route.
+proof fn stays_at_opening(graph: Graph, found: Search, route: [Size], goal: Size) {
+  require graph.is_route_to(route, goal), has_no_repeats(route)
+  require found.is_finished(graph.exits, [graph.opening]), found.is_stop[graph.opening]
+  claim is_farthest(found, route, 0)
+
+  prove every later in 1..route.size {
+    if found.has_reached(route[later]) { false }
+  } by {
+    way = search.witness(found, graph.exits, [graph.opening], route[later])
+    prove way[0] == graph.opening
+    prove way.size == 1
+  }
+}
+
+// If the search has got past route[at], its way there and the rest of the route skip that node.
+// Otherwise no route can leave the nodes that the search has reached, except through that one.
+proof fn is_bottleneck(
+  graph: Graph,
+  found: Search,
+  route: [Size],
+  skipped: [Size],
+  goal: Size,
+  at: Int,
+  farthest: Int,
+) {
+  require graph.is_route_to(route, goal), avoids(route, skipped), has_no_repeats(route)
+  require found.is_finished(graph.exits, [graph.opening]), stops_are(found, skipped, route, at)
+  require 0 <= at < route.size - 1, at <= farthest, is_farthest(found, route, farthest)
+  claim graph.can_skip(skipped + [route[at]], goal) == (farthest > at)
+
+  if farthest > at {
+    head = search.witness(found, graph.exits, [graph.opening], route[farthest])
+    around = Route { nodes: head + route[farthest + 1..] }
+    prove graph.is_route_to(around.nodes, goal)
+    prove avoids(head, skipped + [route[at]])
+  } else {
+    prove every other: Route {
+      if graph.is_route_to(other.nodes, goal) and avoids(other.nodes, skipped + [route[at]]) {
+        found.has_reached(goal)
+      }
+    } by {
+      search.misses_nothing(found, graph.exits, [graph.opening], other.nodes)
+    }
+  }
+}
+
+// A route that skips all of `more` skips all of `fewer`.
+pub proof fn skips_fewer(before: Graph, after: Graph, fewer: [Size], more: [Size], goal: Size) {
+  require after.opening == before.opening, after.exits == before.exits
+  require every node in fewer { more.has(node) }
+  claim if after.can_skip(more, goal) { before.can_skip(fewer, goal) }
+}
