@@ -1,6 +1,7 @@
 // Which nodes of a graph its routes can skip, and which they have to go through.
 part proofs/graph
 
+import ./lists
 import ./search { Search, avoids, has_no_loose_ends, is_connected, leads }
 
 // Nodes are numbered from 0, and `exits[node]` lists where a node's choices lead.
@@ -29,10 +30,11 @@ pub spec fn Graph.can_skip(self, nodes: [Size], node: Int) -> Bool {
   }
 }
 
-// Some route from the opening has been through one of `nodes` when it arrives at `node`.
-pub spec fn Graph.can_pass(self, nodes: [Size], node: Int) -> Bool {
+// Some route from the opening has been through `node` when it arrives at `goal`.
+pub spec fn Graph.can_pass(self, node: Int, goal: Int) -> Bool {
   any route: Route {
-    @is_route_to(route.nodes, node) and not avoids(route.nodes, nodes)
+    @is_route_to(route.nodes, goal)
+      and any at in 0..route.nodes.size - 1 { route.nodes[at] == node }
   }
 }
 
@@ -80,30 +82,29 @@ pub fn Graph.reachable(self) -> List<Bool> {
   @search_without([]).arrivals.map(arrival => arrival is not none)
 }
 
-// Whether the player may have been through one of `nodes` on arriving at `goal`.
-pub fn Graph.may_follow(self, nodes: [Size], goal: Size, is_reachable: [Bool]) -> Bool {
-  proved require goal < @exits.size and is_reachable.size == @exits.size
-  proved require every node in nodes { node < @exits.size }
-  proved require every node in 0..@exits.size { is_reachable[node] == @can_reach(node) }
-  claim result == @can_pass(nodes, goal)
-
-  starts = @exits_of(nodes.filter(node => is_reachable[node]))
-  found = Search.new(@exits, starts, [])
-  proof follows_exactly(self, nodes, starts, found, goal)
-  found.arrivals[goal] is not none
-}
-
-fn Graph.exits_of(self, nodes: [Size]) -> List<Size> {
-  proved require every node in nodes { node < @exits.size }
-  claim every next in result {
-    any node in nodes { @exits[node].has(next) }
+// A flag for each node, which is set if some route goes through it and then arrives at a goal.
+pub fn Graph.on_the_way_to(self, goals: [Size]) -> List<Bool> {
+  proved require every goal in goals { goal < @exits.size }
+  claim never panics
+  claim terminates
+  claim result.size == @exits.size
+  claim every node in 0..@exits.size {
+    result[node] == any goal in goals { @can_pass(node, goal) }
   }
 
-  claim every node in nodes {
-    every next in @exits[node] { result.has(next) }
+  entrances = lists.inverted(@exits, @exits.size)
+  backward = Search.new(entrances, goals, [])
+  is_reachable = @reachable()
+  prove every node in 0..@exits.size {
+    (@can_reach(node) and any next in @exits[node] { backward.has_reached(next) })
+      == any goal in goals { @can_pass(node, goal) }
+  } by {
+    precedes_exactly(self, entrances, goals, backward, node)
   }
 
-  nodes.flat_map(node => @exits[node])
+  List.filled_by(@exits.size, node => {
+    is_reachable[node] and @exits[node].any(next => backward.arrivals[next] is not none)
+  })
 }
 
 // Those of `nodes` that no route to `goal` can skip as well as `skipped`.

@@ -31,15 +31,17 @@ fn are_below(lists: [List<Size>], count: Size) -> Bool {
   lists.all(scenes => scenes.all(scene => scene < count))
 }
 
+pub spec fn Plot.can_pass(self, scenes: [Size], goal: Int) -> Bool {
+  any scene in scenes { @graph.can_pass(scene, goal) }
+}
+
 // Every route reveals the fact first, or some do and some don't, or none does.
 pub spec fn Plot.is_known(self, fact: Int, scene: Int, known: Known) -> Bool {
   match known {
     :certainly =>
-      @graph.can_pass(@revealers[fact], scene) and not @graph.can_skip(@revealers[fact], scene)
-    :possibly =>
-      @graph.can_pass(@revealers[fact], scene) and @graph.can_skip(@revealers[fact], scene)
-    :not_yet =>
-      not @graph.can_pass(@revealers[fact], scene) and @graph.can_skip(@revealers[fact], scene)
+      @can_pass(@revealers[fact], scene) and not @graph.can_skip(@revealers[fact], scene)
+    :possibly => @can_pass(@revealers[fact], scene) and @graph.can_skip(@revealers[fact], scene)
+    :not_yet => not @can_pass(@revealers[fact], scene) and @graph.can_skip(@revealers[fact], scene)
   }
 }
 
@@ -56,8 +58,8 @@ pub fn Plot.knowledge(self, scene: Size) -> List<Known>? {
       and every fact in 0..known.size { @is_known(fact, scene, known[fact]) }
   }
 
-  is_reachable = @graph.reachable()
-  if not is_reachable[scene] { return none }
+  if not @graph.reachable()[scene] { return none }
+  is_on_the_way = @graph.on_the_way_to([scene])
   var known = List<Known>()
   for fact, revealers in @revealers {
     invariant known.size == fact
@@ -65,7 +67,7 @@ pub fn Plot.knowledge(self, scene: Size) -> List<Known>? {
 
     if @graph.search_without(revealers).arrivals[scene] is none {
       known.push(:certainly)
-    } else if @graph.may_follow(revealers, scene, is_reachable) {
+    } else if revealers.any(revealer => is_on_the_way[revealer]) {
       known.push(:possibly)
     } else {
       known.push(:not_yet)

@@ -1,55 +1,51 @@
 // The lemmas behind graph.stet's claims.
 part of graph
 
-// A route goes through one of `nodes` and on to `goal` exactly when a search finds `goal` from the
-// exits of those that can be reached.
-proof fn follows_exactly(graph: Graph, nodes: [Size], starts: [Size], found: Search, goal: Size) {
-  require every node in nodes { node < graph.exits.size }
-  require every start in starts {
-    any node in nodes { graph.can_reach(node) and graph.exits[node].has(start) }
+// A route goes through `node` and on to a goal exactly when the node can be reached, and a search
+// backward from the goals finds one of its exits.
+proof fn precedes_exactly(
+  graph: Graph,
+  entrances: [List<Size>],
+  goals: [Size],
+  backward: Search,
+  node: Size,
+) {
+  require node < graph.exits.size, entrances.size == graph.exits.size
+  require every to in 0..entrances.size {
+    every from in 0..entrances.size { entrances[to].has(from) == graph.exits[from].has(to) }
   }
 
-  require every node in nodes {
-    if graph.can_reach(node) {
-      every next in graph.exits[node] { starts.has(next) }
+  require backward.is_finished(entrances, goals)
+  require every each_node in 0..entrances.size { not backward.is_stop[each_node] }
+  claim (graph.can_reach(node) and any next in graph.exits[node] { backward.has_reached(next) })
+    == any goal in goals { graph.can_pass(node, goal) }
+
+  if graph.exits[node].first_where(next => backward.has_reached(next)) is some(next) {
+    back = search.witness(backward, entrances, goals, next)
+    tail = back.reversed()
+    prove is_connected(graph.exits, tail)
+    prove every head: Route {
+      if graph.is_route_to(head.nodes, node) { graph.can_pass(node, back[0]) }
+    } by {
+      whole = Route { nodes: head.nodes + tail }
+      prove graph.is_route_to(whole.nodes, back[0])
+      prove whole.nodes[head.nodes.size - 1] == node
     }
   }
 
-  require found.is_finished(graph.exits, starts)
-  require every node in 0..graph.exits.size { not found.is_stop[node] }
-  claim found.has_reached(goal) == graph.can_pass(nodes, goal)
-
-  if found.has_reached(goal) {
-    tail = search.witness(found, graph.exits, starts, goal)
-    prove any node in nodes { graph.can_reach(node) and graph.exits[node].has(tail[0]) }
-    if nodes.first_where(node => graph.can_reach(node) and graph.exits[node].has(tail[0]))
-        is some(through) {
-      prove every head: Route {
-        if graph.is_route_to(head.nodes, through) { graph.can_pass(nodes, goal) }
-      } by {
-        whole = Route { nodes: head.nodes + tail }
-        prove graph.is_route_to(whole.nodes, goal)
-        prove whole.nodes[head.nodes.size - 1] == through
-        prove not avoids(whole.nodes, nodes)
-      }
-    }
-  }
-
-  prove every route: Route {
-    if graph.is_route_to(route.nodes, goal) {
+  if goals.first_where(goal => graph.can_pass(node, goal)) is some(goal) {
+    prove every route: Route {
       every at in 0..route.nodes.size - 1 {
-        if nodes.has(route.nodes[at]) { found.has_reached(goal) }
+        if graph.is_route_to(route.nodes, goal) and route.nodes[at] == node {
+          graph.can_reach(node) and any next in graph.exits[node] { backward.has_reached(next) }
+        }
       }
-    }
-  } by {
-    prove every at in 0..route.nodes.size - 1 {
-      if nodes.has(route.nodes[at]) { found.has_reached(goal) }
     } by {
       head = Route { nodes: route.nodes[..at + 1] }
-      prove graph.is_route_to(head.nodes, route.nodes[at])
-      prove graph.can_reach(route.nodes[at])
-      prove starts.has(route.nodes[at + 1])
-      search.misses_nothing(found, graph.exits, starts, route.nodes[at + 1..])
+      prove graph.is_route_to(head.nodes, node)
+      back = route.nodes[at + 1..].reversed()
+      search.misses_nothing(backward, entrances, goals, back)
+      prove graph.exits[node].has(route.nodes[at + 1]) and backward.has_reached(route.nodes[at + 1])
     }
   }
 }

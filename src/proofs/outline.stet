@@ -44,7 +44,7 @@ pub spec fn Outline.agrees_on(self, fact: Text, goal: Text) -> Bool {
   (number, revealers) = (@scenes.number(goal), @revealers(fact))
   @draft.can_reach(goal) == @plot.graph.can_reach(number)
     and @draft.is_premature(fact, goal) == @plot.graph.can_skip(revealers, number)
-    and @draft.is_possible(fact, goal) == @plot.graph.can_pass(revealers, number)
+    and @draft.is_possible(fact, goal) == @plot.can_pass(revealers, number)
     and @draft.is_certain(fact, goal)
       == (@plot.graph.can_reach(number) and not @plot.graph.can_skip(revealers, number))
 }

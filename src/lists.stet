@@ -1,0 +1,49 @@
+// Lists of numbers, such as the scenes that reveal each fact.
+
+pub spec fn are_below(lists: [List<Size>], count: Int) -> Bool {
+  every at in 0..lists.size {
+    every number in lists[at] { number < count }
+  }
+}
+
+pub spec fn is_in_order(numbers: [Size]) -> Bool {
+  every later in 0..numbers.size {
+    every at in 0..later { numbers[at] <= numbers[later] }
+  }
+}
+
+// For each number below `count`, the positions of the lists that have it.
+pub fn inverted(lists: [List<Size>], count: Size) -> List<List<Size>> {
+  proved require are_below(lists, count)
+  claim never panics
+  claim result.size == count and are_below(result, lists.size)
+  claim every number in 0..count { is_in_order(result[number]) }
+  claim every number in 0..count {
+    every at in 0..lists.size { result[number].has(at) == lists[at].has(number) }
+  }
+
+  var positions = List.filled(count, List<Size>())
+  for at, list in lists {
+    invariant positions.size == count and are_below(positions, at)
+    invariant every number in 0..count { is_in_order(positions[number]) }
+    invariant every number in 0..count {
+      every earlier in 0..at { positions[number].has(earlier) == lists[earlier].has(number) }
+    }
+
+    for index, item in list {
+      invariant positions.size == count and are_below(positions, at + 1)
+      invariant every number in 0..count { is_in_order(positions[number]) }
+      invariant every number in 0..count {
+        every earlier in 0..at { positions[number].has(earlier) == lists[earlier].has(number) }
+      }
+
+      invariant every number in 0..count { positions[number].has(at) == list[..index].has(number) }
+
+      positions[item].push(at)
+    }
+  }
+
+  positions
+}
+
+expect inverted([[2, 0], [], [2]], 3) == [[0], [], [0, 2]]
