@@ -5,7 +5,7 @@ import random { Rng }
 import server/scenarios
 import ./clients { Desk, new_desk, server_keys }
 import ./main { with_server }
-import ./model { Conditions, fact_count, fact_names, scene_count, scene_names }
+import ./model { fact_count, fact_names, random_conditions, scene_count, scene_names }
 import ./service_model { Answer, Page, Request, Service, Warning }
 
 with scenarios
@@ -17,17 +17,6 @@ fn Session.send(edit self, request: Request) -> Answer {
   answer = @desk.send(request)
   expect answer == @model.answer(request)
   answer
-}
-
-// Over half of these are empty, and a few clash or repeat a fact.
-fn random_conditions(edit rng: Rng, facts: Int) -> Conditions {
-  var conditions = Conditions {}
-  for _ in 0..2 {
-    if rng.below(7) == 0 { conditions.needs.push(rng.below(facts)) }
-    if rng.below(7) == 0 { conditions.unless.push(rng.below(facts)) }
-  }
-
-  conditions
 }
 
 fn random_edit(edit rng: Rng) -> Request {

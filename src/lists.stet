@@ -47,3 +47,21 @@ pub fn inverted(lists: [List<Size>], count: Size) -> List<List<Size>> {
 }
 
 expect inverted([[2, 0], [], [2]], 3) == [[0], [], [0, 2]]
+
+// For each number below `count`, where it is in `numbers`.
+pub fn positions_of_each(numbers: [Size], count: Size) -> List<List<Size>> {
+  proved require every number in numbers { number < count }
+  claim never panics
+  claim are_positions_in(result, numbers) and result.size == count
+
+  inverted(numbers.map(number => List.filled(1, number)), count)
+}
+
+pub spec fn are_positions_in(positions: [List<Size>], numbers: [Size]) -> Bool {
+  are_below(positions, numbers.size) and every number in 0..positions.size {
+    is_in_order(positions[number])
+      and every at in 0..numbers.size { positions[number].has(at) == (numbers[at] == number) }
+  }
+}
+
+expect positions_of_each([2, 0, 2], 3) == [[1], [], [0, 2]]

@@ -395,7 +395,10 @@ fn random_story(seed: u64) -> Story {
   var rng = random.new(seed)
   var story = Story { opening: rng.below(model.scene_count), choices: [], reveals: [] }
   for _ in 0..13 {
-    story.choices.push((rng.below(model.scene_count), rng.below(model.scene_count)))
+    story.choices.push(model.Choice {
+      from: rng.below(model.scene_count),
+      to: rng.below(model.scene_count),
+    })
   }
 
   for _ in 0..5 {
@@ -410,7 +413,10 @@ fn enter(story: Story, writer: Str) -> Desk {
   desk = new_desk(writer)
   desk.add_scenes(scene_names.map(name => name[..]))
   _ = desk.put("/opening", json.object().put("scene", scene_names[story.opening]).finish())
-  for (from, to) in story.choices { _ = desk.link(scene_names[from], scene_names[to]) }
+  for choice in story.choices {
+    _ = desk.link(scene_names[choice.from], scene_names[choice.to])
+  }
+
   for fact in fact_names {
     desk.add_fact(fact)
     for scene in scene_names { _ = desk.mention(scene, fact) }
@@ -429,7 +435,7 @@ fn expect_warning(story: Story, report: Reply, at: Int, scene: Int, fact: Int) {
   expect report.text_at("items.{at}.scene") == scene_names[scene]
   expect report.text_at("items.{at}.fact") == fact_names[fact]
   expect numbers_at(report, "items.{at}.route", scene_names)
-    == story.first_route_without(fact, scene)
+    == story.first_route_without(fact, scene)?.scenes
   expect numbers_at(report, "items.{at}.fixes", scene_names).sorted() == story.fixes(fact, scene)
 }
 

@@ -186,7 +186,7 @@ fn Service.list_facts(self) -> Answer {
 fn Service.story(self) -> Story? {
   Story {
     opening: try @opening,
-    choices: @choices.map(choice => (choice.from, choice.to)),
+    choices: model.open_choices(@choices.map(choice => (choice.from, choice.to))),
     reveals: @reveals,
   }
 }
@@ -232,7 +232,7 @@ fn Service.warnings(self, after: Int, limit: Int) -> Answer {
 
 fn warning_for(story: Story, mention: Mention) -> Warning {
   Mention { id, scene, fact, line } = mention
-  route = story.first_route_without(fact, scene) else panic("the mention is exposed")
+  route = story.first_route_without(fact, scene)?.scenes else panic("the mention is exposed")
   fixes =
     story.fixes(fact, scene).sorted_by(fix => route.find(fix) else panic("a fix is on every route"))
   Warning {

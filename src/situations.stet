@@ -1,0 +1,147 @@
+// Unfolds a story into a graph in which every choice is open. Its nodes are *situations*: a scene,
+// and what some route knows on arriving, of the facts that conditions name there or beyond it.
+import bitset { BitSet }
+import ./graph { Graph, Route }
+import ./lists { are_below, inverted, is_in_order }
+import ./search { Search, is_connected }
+
+// ## A story, with its scenes, facts and choices numbered from 0
+
+pub data Link { scene: Size, leads_to: Size, needs: List<Size> = [], unless: List<Size> = [] }
+
+// `revealers[fact]` lists the scenes that reveal a fact.
+pub data Script {
+  opening: Size,
+  scene_count: Size,
+  choices: List<Link>,
+  revealers: List<List<Size>>,
+}
+
+pub spec fn Script.is_whole(self) -> Bool {
+  @opening < @scene_count and are_below(@revealers, @scene_count) and every link in @choices {
+    link.scene < @scene_count
+      and link.leads_to < @scene_count
+      and every fact in link.needs { fact < @revealers.size }
+      and every fact in link.unless { fact < @revealers.size }
+  }
+}
+
+// ## Its situations
+
+// `choices[situation]` lists those that are open, which lead to `graph.exits[situation]`.
+pub data Situations {
+  graph: Graph,
+  choices: List<List<Size>>,
+  scene_of: List<Size>,
+  in_scene: List<List<Size>>,
+}
+
+// The most situations to work through, and the most choices that they may offer, open or not.
+pub data Limit { situations: Count, choices: Count }
+pub type Count = Int where 0 <= it <= 1_000_000_000
+
+// Returns none if the story is over the limit.
+pub fn Script.unfold(self, limit: Limit) -> Situations? {
+  proved require @is_whole()
+
+  scenes = @scenes()
+  var found = Found { list: [], numbers: Map() }
+  _ = found.number_of(Situation { scene: @opening, knows: BitSet() })
+  var exits = List<List<Size>>(), choices = List<List<Size>>(), offered = 0
+  while exits.size < found.list.size {
+    here = found.list[exits.size]
+    offered += scenes[here.scene].choices.size
+    if found.list.size > limit.situations or offered > limit.choices { return none }
+    (open, arrivals) = @leave(scenes, here, edit found)
+    choices.push(open)
+    exits.push(arrivals)
+  }
+
+  scene_of = found.list.map(situation => situation.scene)
+  in_scene = lists.positions_of_each(scene_of, @scene_count)
+  Situations { graph: Graph(0, exits), choices, scene_of, in_scene }
+}
+
+// A fact `matters` if a condition names it in this scene, or in any that its choices lead on to.
+data Scene { choices: List<Size>, reveals: BitSet, matters: BitSet }
+
+fn Script.scenes(self) -> List<Scene> {
+  proved require @is_whole()
+
+  choices = lists.positions_of_each(@choices.map(link => link.scene), @scene_count)
+  reveals = inverted(@revealers, @scene_count)
+  matters = @facts_that_matter()
+  List.filled_by(@scene_count, scene => Scene {
+    choices: choices[scene],
+    reveals: BitSet.of(reveals[scene]),
+    matters: matters[scene],
+  })
+}
+
+// Searches backward from the choices that name each fact.
+fn Script.facts_that_matter(self) -> List<BitSet> {
+  proved require @is_whole()
+
+  entrances = @scenes_of(lists.positions_of_each(@choices.map(link => link.leads_to), @scene_count))
+  named_in = @scenes_of(inverted(@choices.map(link => link.needs + link.unless), @revealers.size))
+  var matters = List.filled(@scene_count, BitSet())
+  for fact, starts in named_in {
+    if starts.is_empty() { continue }
+    backward = Search.new(entrances, starts, [])
+    for scene, arrival in backward.arrivals {
+      if arrival is not none { matters[scene].add(fact) }
+    }
+  }
+
+  matters
+}
+
+fn Script.scenes_of(self, groups: [List<Size>]) -> List<List<Size>> {
+  proved require are_below(groups, @choices.size)
+
+  groups.map(choices => choices.map(choice => @choices[choice].scene))
+}
+
+data Situation { scene: Size, knows: BitSet }
+
+// Returns the choices that are open here, and the number of the situation that each leads to.
+fn Script.leave(
+  self,
+  scenes: [Scene],
+  here: Situation,
+  edit found: Found,
+) -> (List<Size>, List<Size>) {
+  var knows = copy here.knows
+  knows.add_all(scenes[here.scene].reveals)
+  open = scenes[here.scene].choices.filter(choice => @choices[choice].is_open(knows))
+  var arrivals = List<Size>()
+  for choice in open {
+    var next = Situation { scene: @choices[choice].leads_to, knows }
+    next.knows.retain_all(scenes[next.scene].matters)
+    arrivals.push(found.number_of(next))
+  }
+
+  (open, arrivals)
+}
+
+fn Link.is_open(self, knows: BitSet) -> Bool {
+  @needs.all(fact => knows.has(fact)) and not @unless.any(fact => knows.has(fact))
+}
+
+// The situations so far, numbered in the order that they were found.
+data Found { list: List<Situation>, numbers: Map<(Size, List<u64>), Size> }
+
+// Adds the situation if it's new.
+fn Found.number_of(edit self, take situation: Situation) -> Size {
+  key = (situation.scene, copy situation.knows.key())
+
+  // Equal keys mean equal situations. They're compared too, since proofs can't see into a key.
+  if @numbers.get(key) is some(number) and @list[number].is_same_as(situation) { return number }
+  @numbers[key] = @list.size
+  @list.push(situation)
+  @list.size - 1
+}
+
+fn Situation.is_same_as(self, other: Situation) -> Bool {
+  @scene == other.scene and @knows.has_all(other.knows) and other.knows.has_all(@knows)
+}
