@@ -86,3 +86,64 @@ test "a choice names up to 8 different facts, and one that's refused isn't added
     expect desk.delete("/choices/4").status() == 204 and desk.delete("/facts/i").status() == 204
   })
 }
+
+// Expects just one warning, and returns its mention, route, choices and fixes.
+fn only_warning(desk: Desk) -> Text {
+  report = desk.get("/warnings")
+  expect report.int_at("total") == 1
+  ["mention", "route", "choices", "fixes"].map(field => report.json_at("items.0.{field}")).join(" ")
+}
+
+test "a locked door keeps the player from a mention until they know of it" {
+  with_server(() => {
+    desk = house()
+    expect desk.get("/warnings").body == `{"total":0,"items":[],"unreachable":[]}`
+    expect desk.get("/scenes/crypt/knowledge").json_at("certain") == `["ada","key"]`
+    expect desk.put("/choices/3/conditions", `{}`).status() == 204
+    expect only_warning(desk) == `1 ["hall","crypt"] [3] ["hall"]`
+  })
+}
+
+test "a warning's route goes back through a scene, which is offered as a fix once" {
+  with_server(() => {
+    desk = house()
+    desk.add_fact("bell")
+    _ = desk.mention("crypt", "bell")
+    expect only_warning(desk) == `2 ["hall","study","hall","crypt"] [1,2,3] ["hall","study"]`
+  })
+}
+
+test "a fix is offered even if it opens a door, and so causes another warning" {
+  with_server(() => {
+    desk = house()
+    _ = desk.put("/scenes/porch", `{"text":""}`)
+    _ = desk.link("hall", "porch")
+    _ = desk.mention("porch", "key")
+    expect only_warning(desk) == `2 ["hall","porch"] [4] ["hall"]`
+    _ = desk.add_reveal("hall", "key")
+    expect only_warning(desk) == `1 ["hall","crypt"] [3] ["hall"]`
+  })
+}
+
+test "a story with too many situations gets no reports, but can still be written" {
+  with_server(() => {
+    desk = new_desk()
+    for lock in 0..30 {
+      (room, vault, key) = ("room-{lock}", "vault-{lock}", "key-{lock}")
+      desk.add_scenes(["hall", room, vault])
+      desk.add_fact(key)
+      expect desk.add_reveal(room, key).status() == 204
+      expect desk.link("hall", room).status() == 201 and desk.link(room, "hall").status() == 201
+      expect desk.link_if("hall", vault, needs: [key]).status() == 201
+    }
+
+    for path in ["/warnings", "/scenes/vault-0/knowledge"] {
+      refusal = desk.get(path)
+      expect refusal.status() == 409 and refusal.text_at("code") == "too_many_situations"
+    }
+
+    for lock in 3..30 { expect desk.delete("/scenes/vault-{lock}").status() == 204 }
+    known = desk.get("/scenes/vault-0/knowledge")
+    expect known.json_at("certain") == `["key-0"]` and known.int_at("possible.size") == 30
+  })
+}

@@ -3,8 +3,7 @@
 import sql { Row }
 import ./names { are_distinct }
 
-pub data Choice { scene: Text, leads_to: Text }
-pub Choice is Row
+pub data Choice { id: Int, scene: Text, leads_to: Text, needs: List<Text>, unless: List<Text> }
 
 pub data Reveal { scene: Text, fact: Text }
 pub Reveal is Row
@@ -24,39 +23,51 @@ pub spec fn Draft.is_whole(self) -> Bool {
   are_distinct(@scenes)
     and are_distinct(@facts)
     and @scenes.has(@opening)
-    and every choice in @choices { @scenes.has(choice.scene) and @scenes.has(choice.leads_to) }
+    and every choice in @choices { @has_the_names_in(choice) }
     and every row in @reveals { @scenes.has(row.scene) and @facts.has(row.fact) }
 }
 
-pub spec fn Draft.has_choice(self, from: Text, to: Text) -> Bool {
-  any choice in @choices { choice.scene == from and choice.leads_to == to }
+pub spec fn Draft.has_the_names_in(self, choice: Choice) -> Bool {
+  @scenes.has(choice.scene)
+    and @scenes.has(choice.leads_to)
+    and every fact in choice.needs { @facts.has(fact) }
+    and every fact in choice.unless { @facts.has(fact) }
 }
 
 pub spec fn Draft.has_reveal(self, scene: Text, fact: Text) -> Bool {
   any row in @reveals { row.scene == scene and row.fact == fact }
 }
 
-// No choice from `from` to `other` was entered before the first from `from` to `to`.
-pub spec fn Draft.is_entered_first(self, from: Text, to: Text, other: Text) -> Bool {
-  every at in 0..@choices.size {
-    if @choices[at].scene == from and @choices[at].leads_to == other {
-      any earlier in 0..at + 1 {
-        @choices[earlier].scene == from and @choices[earlier].leads_to == to
-      }
-    }
-  }
-}
-
 // ## Routes
 
-// A list of scenes of any length.
-pub spec data Route { scenes: List<Text> }
+// The scenes that the player visits, and the position of each choice that they take. It may be of
+// any length.
+pub spec data Route { scenes: List<Text>, choices: List<Size> }
 
-pub spec fn Draft.is_route_to(self, route: [Text], scene: Text) -> Bool {
-  route.size > 0
-    and route[0] == @opening
-    and route[route.size - 1] == scene
-    and every at in 1..route.size { @has_choice(route[at - 1], route[at]) }
+// The player knows the fact when they leave `scenes[at]`.
+pub spec fn Draft.has_learned(self, scenes: [Text], at: Int, fact: Text) -> Bool {
+  any earlier in 0..min(at + 1, scenes.size) { @has_reveal(scenes[earlier], fact) }
+}
+
+pub spec fn Draft.is_open(self, choice: Choice, scenes: [Text], at: Int) -> Bool {
+  every fact in choice.needs { @has_learned(scenes, at, fact) }
+    and every fact in choice.unless { not @has_learned(scenes, at, fact) }
+}
+
+// It can be played: it starts at the opening, and each choice is open when it's taken.
+pub spec fn Draft.is_route(self, route: Route) -> Bool {
+  route.scenes.size == route.choices.size + 1
+    and route.scenes[0] == @opening
+    and every at in 0..route.choices.size {
+      route.choices[at] < @choices.size
+        and @choices[route.choices[at]].scene == route.scenes[at]
+        and @choices[route.choices[at]].leads_to == route.scenes[at + 1]
+        and @is_open(@choices[route.choices[at]], route.scenes, at)
+    }
+}
+
+pub spec fn Draft.is_route_to(self, route: Route, scene: Text) -> Bool {
+  @is_route(route) and route.scenes[route.scenes.size - 1] == scene
 }
 
 // The fact is revealed before the route arrives at its last scene.
@@ -65,45 +76,44 @@ pub spec fn Draft.reveals_on(self, route: [Text], fact: Text) -> Bool {
 }
 
 pub spec fn Draft.can_reach(self, scene: Text) -> Bool {
-  any route: Route { @is_route_to(route.scenes, scene) }
+  any route: Route { @is_route_to(route, scene) }
 }
 
 // ## What's known
 
 pub spec fn Draft.is_certain(self, fact: Text, scene: Text) -> Bool {
   @can_reach(scene) and every route: Route {
-    if @is_route_to(route.scenes, scene) { @reveals_on(route.scenes, fact) }
+    if @is_route_to(route, scene) { @reveals_on(route.scenes, fact) }
   }
 }
 
 pub spec fn Draft.is_possible(self, fact: Text, scene: Text) -> Bool {
   any route: Route {
-    @is_route_to(route.scenes, scene) and @reveals_on(route.scenes, fact)
+    @is_route_to(route, scene) and @reveals_on(route.scenes, fact)
   }
 }
 
 // ## Warnings
 
-pub spec fn Draft.exposes(self, route: [Text], fact: Text, scene: Text) -> Bool {
-  @is_route_to(route, scene) and not @reveals_on(route, fact)
+pub spec fn Draft.exposes(self, route: Route, fact: Text, scene: Text) -> Bool {
+  @is_route_to(route, scene) and not @reveals_on(route.scenes, fact)
 }
 
 pub spec fn Draft.is_premature(self, fact: Text, scene: Text) -> Bool {
-  any route: Route { @exposes(route.scenes, fact, scene) }
+  any route: Route { @exposes(route, fact, scene) }
 }
 
-// `route` is the shorter of the two. Or they're as long, and it takes the older choice wherever
-// they part.
-pub spec fn Draft.prefers(self, route: [Text], other: [Text]) -> Bool {
-  route.size < other.size
-    or (route.size == other.size and every at in 1..route.size {
-      if route[at - 1] == other[at - 1] { @is_entered_first(route[at - 1], route[at], other[at]) }
+// `choices` are the fewer. Or they're as many, and have the older choice where the two first part.
+pub spec fn are_preferred(choices: [Size], others: [Size]) -> Bool {
+  choices.size < others.size
+    or (choices.size == others.size and every at in 0..choices.size {
+      if choices[..at] == others[..at] { choices[at] <= others[at] }
     })
 }
 
-pub spec fn Draft.is_best_route(self, route: [Text], fact: Text, scene: Text) -> Bool {
+pub spec fn Draft.is_best_route(self, route: Route, fact: Text, scene: Text) -> Bool {
   @exposes(route, fact, scene) and every other: Route {
-    if @exposes(other.scenes, fact, scene) { @prefers(route, other.scenes) }
+    if @exposes(other, fact, scene) { are_preferred(route.choices, other.choices) }
   }
 }
 
@@ -114,7 +124,7 @@ pub spec fn passes(route: [Text], scene: Text) -> Bool {
 
 pub spec fn Draft.is_fix(self, fix: Text, fact: Text, scene: Text) -> Bool {
   every route: Route {
-    if @exposes(route.scenes, fact, scene) { passes(route.scenes, fix) }
+    if @exposes(route, fact, scene) { passes(route.scenes, fix) }
   }
 }
 
@@ -125,6 +135,12 @@ pub spec fn Draft.gains(self, added: Reveal, after: Draft) -> Bool {
   }
 }
 
+pub spec fn Draft.is_in_a_condition(self, fact: Text) -> Bool {
+  any choice in @choices { choice.needs.has(fact) or choice.unless.has(fact) }
+}
+
+// This holds for the revealed fact's own warnings, whichever choices it opens or shuts. It holds
+// for all the others, so that none is caused, unless a condition names that fact.
 pub proof fn a_reveal_clears_just_the_warnings_it_fixes(
   before: Draft,
   added: Reveal,
@@ -133,6 +149,7 @@ pub proof fn a_reveal_clears_just_the_warnings_it_fixes(
   scene: Text,
 ) {
   require before.gains(added, after)
+  require added.fact == fact or not before.is_in_a_condition(added.fact)
   claim after.is_premature(fact, scene)
     == (before.is_premature(fact, scene)
       and not (added.fact == fact and before.is_fix(added.scene, fact, scene)))

@@ -70,7 +70,8 @@ fn Session.read_warnings(edit self, limit: Int) -> List<Warning> {
   }
 }
 
-// Adds a suggested reveal, which has to clear its warning and cause no other.
+// Adds a suggested reveal, which has to clear its warning. It causes no other, unless a condition
+// names its fact.
 fn Session.take_a_suggestion(edit self, edit rng: Rng) {
   before = @read_warnings(50)
   fixable = before.filter(warning => not warning.fixes.is_empty())
@@ -81,7 +82,8 @@ fn Session.take_a_suggestion(edit self, edit rng: Rng) {
   expect @send(:add_reveal(scene, fact)).status == 204
   for warning in @read_warnings(50) {
     expect warning.mention != chosen.mention
-    expect before.any(earlier => earlier.mention == warning.mention)
+    expect @model.is_in_a_condition(fact)
+      or before.any(earlier => earlier.mention == warning.mention)
   }
 }
 

@@ -2,7 +2,7 @@
 part proofs/graph
 
 import ./lists
-import ./search { Search, avoids, has_no_loose_ends, is_connected, leads }
+import ./search { Search, avoids, has_no_loose_ends, is_connected, is_preferred, leads }
 
 // Nodes are numbered from 0, and `exits[node]` lists where a node's choices lead.
 pub type Graph { pub readonly opening: Size, pub readonly exits: List<List<Size>> }
@@ -19,6 +19,10 @@ pub fn Graph.new(opening: Size, take exits: List<List<Size>>) -> Graph {
 // A list of nodes of any length.
 pub spec data Route { nodes: List<Size> }
 
+pub spec fn Graph.is_route(self, route: [Size]) -> Bool {
+  is_connected(@exits, route) and route[0] == @opening
+}
+
 pub spec fn Graph.is_route_to(self, route: [Size], node: Int) -> Bool {
   leads(@exits, route, [@opening], node)
 }
@@ -28,6 +32,10 @@ pub spec fn Graph.can_skip(self, nodes: [Size], node: Int) -> Bool {
   any route: Route {
     @is_route_to(route.nodes, node) and avoids(route.nodes, nodes)
   }
+}
+
+pub spec fn Graph.skips_to(self, route: [Size], skipped: [Size], goals: [Size]) -> Bool {
+  @is_route(route) and goals.has(route[route.size - 1]) and avoids(route, skipped)
 }
 
 // Some route from the opening has been through `node` when it arrives at `goal`.
@@ -107,9 +115,29 @@ pub fn Graph.on_the_way_to(self, goals: [Size]) -> List<Bool> {
   })
 }
 
-// Those of `nodes` that no route to `goal` can skip as well as `skipped`.
-pub spec fn Graph.bottlenecks_among(self, nodes: [Size], skipped: [Size], goal: Int) -> [Size] {
-  nodes.filter(node => not @can_skip(skipped + [node], goal))
+// The shortest route to any of `goals` that avoids `skipped`, with ties going to the earlier exit.
+pub fn Graph.best_route(self, skipped: [Size], goals: [Size]) -> List<Size>? {
+  proved require every node in skipped { node < @exits.size }
+  proved require every goal in goals { goal < @exits.size }
+  claim never panics
+  claim terminates
+  claim (result is not none) == any goal in goals { @can_skip(skipped, goal) }
+  claim if result is some(route) {
+    @skips_to(route, skipped, goals) and has_no_repeats(route) and every other: Route {
+      if @skips_to(other.nodes, skipped, goals) { is_preferred(@exits, route, other.nodes) }
+    }
+  }
+
+  found = @search_without(skipped)
+  route = found.route_to(@exits, [@opening], try found.first_of(goals))
+  prove every other: Route {
+    if @skips_to(other.nodes, skipped, goals) { is_preferred(@exits, route, other.nodes) }
+  } by {
+    search.misses_nothing(found, @exits, [@opening], other.nodes)
+    search.takes_the_preferred_route(found, @exits, @opening, route, other.nodes)
+  }
+
+  route
 }
 
 pub spec fn has_no_repeats(route: [Size]) -> Bool {
@@ -128,7 +156,6 @@ pub fn Graph.bottlenecks(self, route: [Size], skipped: [Size], goal: Size) -> Li
   proved require every node in skipped { node < @exits.size }
   proved require @is_route_to(route, goal), avoids(route, skipped), has_no_repeats(route)
   claim every node: Size { result.has(node) == not @can_skip(skipped + [node], goal) }
-  claim result == @bottlenecks_among(route, skipped, goal)
 
   places = places_on(route, @exits.size)
   var found = Search.new(@exits, [@opening], skipped + route)
@@ -144,8 +171,6 @@ pub fn Graph.bottlenecks(self, route: [Size], skipped: [Size], goal: Size) -> Li
     invariant every before in 0..at {
       bottlenecks.has(route[before]) == not @can_skip(skipped + [route[before]], goal)
     }
-
-    invariant bottlenecks == @bottlenecks_among(route[..at], skipped, goal)
 
     proof is_bottleneck(self, found, route, skipped, goal, at, farthest)
     if farthest == at { bottlenecks.push(route[at]) }

@@ -1,5 +1,6 @@
-// How much one account or story may store. The sizes keep a story's analysis to about a second.
+// How much one account or story may store. The sizes keep a story's analysis to a few seconds.
 import error
+import ./situations { Limit }
 
 pub table Quota | most: Int {
   stories       | 1_000
@@ -17,6 +18,9 @@ pub fn Quota.enforce(self, count: Int) {
     fail error.conflict("The limit of {@most} {self} has been reached.", code: "quota")
   }
 }
+
+// A story may be over this, but then it gets no reports.
+pub const report_limit = Limit { situations: 25_000, choices: 100_000 }
 
 // In one choice's `needs` and `unless` together.
 pub const most_facts_in_conditions = 8

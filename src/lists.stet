@@ -1,4 +1,5 @@
 // Lists of numbers, such as the scenes that reveal each fact.
+import bitset { BitSet }
 
 pub spec fn are_below(lists: [List<Size>], count: Int) -> Bool {
   every at in 0..lists.size {
@@ -65,3 +66,34 @@ pub spec fn are_positions_in(positions: [List<Size>], numbers: [Size]) -> Bool {
 }
 
 expect positions_of_each([2, 0, 2], 3) == [[1], [], [0, 2]]
+
+// `item` comes somewhere in `order` before the first `other`.
+pub spec fn comes_before<T: Exact>(order: [T], item: T, other: T) -> Bool {
+  any at in 0..order.size {
+    order[at] == item and every earlier in 0..at + 1 { order[earlier] != other }
+  }
+}
+
+// The items have no repeats, and are arranged as they first come in `order`.
+pub spec fn is_in_order_of<T: Exact>(items: [T], order: [T]) -> Bool {
+  every later in 0..items.size {
+    every at in 0..later { comes_before(order, items[at], items[later]) }
+  }
+}
+
+// Those of `numbers` that are in `order`, each once, as they first come there.
+pub fn in_order_of(numbers: [Size], order: [Size]) -> List<Size> {
+  claim is_in_order_of(result, order)
+  claim every number: Size {
+    result.has(number) == (numbers.has(number) and order.has(number))
+  }
+
+  var waiting = BitSet.of(numbers), arranged = List<Size>()
+  for next in order {
+    if waiting.remove(next) { arranged.push(next) }
+  }
+
+  arranged
+}
+
+expect in_order_of([1, 2, 1, 7], [2, 0, 1, 2]) == [2, 1]

@@ -300,7 +300,7 @@ test "a premature mention comes with a route, and each of its fixes clears it" {
     expect report.int_at("total") == 1 and report.json_at("unreachable") == `["attic"]`
     expect report.json_at("items")
       == `[{"mention":1,"scene":"pond","fact":"drowned","line":"Ada never could swim.",`
-        + `"route":["gate","hall","cellar","pond"],"fixes":["gate","hall","cellar"]}]`
+        + `"route":["gate","hall","cellar","pond"],"choices":[1,3,5],"fixes":["gate","hall","cellar"]}]`
 
     for fix in ["gate", "hall", "cellar"] {
       expect desk.add_reveal(fix, "drowned").status() == 204
@@ -477,6 +477,7 @@ fn set_up_studio(name: Str) -> Customer {
   desk.add_scenes([gate, hall])
   desk.add_fact(fact)
   expect desk.link(gate, hall).status() == 201 and desk.add_reveal(hall, fact).status() == 204
+  expect desk.link(hall, gate).status() == 201
   clues = List.filled_by(4, number => "{fact}-{number}")
   for clue in clues { desk.add_fact(clue) }
   expect desk.link_if(hall, gate, needs: clues[..2], unless: clues[2..]).status() == 201

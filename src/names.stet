@@ -33,6 +33,15 @@ pub fn Names.find(self, name: Text) -> Size? {
   @numbers.get(name)
 }
 
+pub fn Names.find_each(self, names: [Text]) -> List<Size>? {
+  claim (result is not none) == every name in names { @list.has(name) }
+  claim if result is some(numbers) { @spell(numbers, names) }
+
+  var numbers = List<Size>()
+  for name in names { numbers.push(try @find(name)) }
+  numbers
+}
+
 pub fn Names.has(self, name: Text) -> Bool {
   claim result == @list.has(name)
 

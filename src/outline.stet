@@ -1,47 +1,41 @@
 // Reads a story from the database, and numbers its scenes and facts for plot.stet.
-part proofs/outline
-
 import error
 import sql { Row }
 import server/db { Tx }
 import server/row
 import ./access { Member }
+import ./conditions { Conditions }
 import ./draft { Choice, Draft, Reveal }
-import ./graph
+import ./limits { report_limit }
 import ./names { Names }
 import ./plot { Plot }
-import ./search { avoids, is_listed_first, is_preferred }
+import ./situations { Link, Script }
 
 // The plot is the draft, with a number for each name.
 pub type Outline {
   pub readonly plot: Plot,
   pub readonly scenes: Names,
   pub readonly facts: Names,
-  pub readonly draft: ProofOnly<Draft>,
+  pub readonly draft: Draft,
 }
   claim @draft.is_whole() and @scenes.list == @draft.scenes and @facts.list == @draft.facts
-  claim @draft.scenes.get(@plot.graph.opening) == @draft.opening
-  claim are_exits_of(@draft, @plot.graph.exits) and keep_their_order(@draft, @plot.graph.exits)
-  claim are_revealers_of(@draft, @plot.revealers)
+  claim is_script_of(@draft, @scenes, @facts, @plot.script)
 
-pub spec fn are_exits_of(story: Draft, exits: [List<Size>]) -> Bool {
-  exits.size == story.scenes.size and every from in 0..exits.size {
-    every to in exits[from] { to < exits.size } and every to in 0..exits.size {
-      exits[from].has(to) == story.has_choice(story.scenes[from], story.scenes[to])
+pub spec fn is_script_of(story: Draft, scenes: Names, facts: Names, script: Script) -> Bool {
+  script.scene_count == story.scenes.size
+    and story.scenes.get(script.opening) == story.opening
+    and are_revealers_of(story, script.revealers)
+    and script.choices.size == story.choices.size
+    and every at in 0..story.choices.size {
+      is_link_of(story.choices[at], scenes, facts, script.choices[at])
     }
-  }
 }
 
-pub spec fn keep_their_order(story: Draft, exits: [List<Size>]) -> Bool {
-  exits.size == story.scenes.size and every from in 0..exits.size {
-    every to in 0..exits.size {
-      every other in 0..exits.size {
-        if is_listed_first(exits[from], to, other) {
-          story.is_entered_first(story.scenes[from], story.scenes[to], story.scenes[other])
-        }
-      }
-    }
-  }
+pub spec fn is_link_of(choice: Choice, scenes: Names, facts: Names, link: Link) -> Bool {
+  scenes.list.get(link.scene) == choice.scene
+    and scenes.list.get(link.leads_to) == choice.leads_to
+    and facts.spell(link.needs, choice.needs)
+    and facts.spell(link.unless, choice.unless)
 }
 
 pub spec fn are_revealers_of(story: Draft, revealers: [List<Size>]) -> Bool {
@@ -53,40 +47,46 @@ pub spec fn are_revealers_of(story: Draft, revealers: [List<Size>]) -> Bool {
   }
 }
 
-pub fn Outline.of(story: Draft) -> Outline? {
+pub type Problem = not_whole | too_many_situations
+
+pub fn Outline.of(story: Draft) -> Outline {
   claim never panics
   claim terminates
-  claim (result is not none) == story.is_whole()
-  claim if result is some(outline) { outline.draft == story }
+  claim (fails :not_whole) == not story.is_whole()
+  claim if succeeds { result.draft == story }
 
-  scenes = try Names.of(story.scenes)
-  facts = try Names.of(story.facts)
-  opening = try scenes.find(story.opening)
-  exits = try exits_of(story, scenes)
-  revealers = try revealers_of(story, scenes, facts)
-  Outline { plot: try Plot.of(opening, exits, revealers), scenes, facts, draft: proof_only(story) }
+  scenes = Names.of(story.scenes) else fail Problem.not_whole
+  facts = Names.of(story.facts) else fail Problem.not_whole
+  script = script_of(story, scenes, facts) else fail Problem.not_whole
+  unfolded = Plot.of(script, report_limit) else fail Problem.too_many_situations
+  Outline { plot: unfolded, scenes, facts, draft: story }
 }
 
-fn exits_of(story: Draft, scenes: Names) -> List<List<Size>>? {
-  proved require scenes.list == story.scenes
-  claim (result is not none) == every choice in story.choices {
-    story.scenes.has(choice.scene) and story.scenes.has(choice.leads_to)
+fn script_of(story: Draft, scenes: Names, facts: Names) -> Script? {
+  proved require scenes.list == story.scenes, facts.list == story.facts
+  claim never panics
+  claim (result is not none) == story.is_whole()
+  claim if result is some(script) {
+    script.is_whole() and is_script_of(story, scenes, facts, script)
   }
 
-  claim if result is some(exits) {
-    are_exits_of(story, exits) and keep_their_order(story, exits)
+  var choices = List<Link>()
+  for choice in story.choices { choices.push(try link_of(choice, scenes, facts)) }
+  Script {
+    opening: try scenes.find(story.opening),
+    scene_count: story.scenes.size,
+    choices,
+    revealers: try revealers_of(story, scenes, facts),
   }
+}
 
-  var exits = List.filled(scenes.list.size, List<Size>())
-  for at, choice in story.choices {
-    invariant are_exits_of(Draft { ..story, choices: story.choices[..at] }, exits)
-    invariant keep_their_order(Draft { ..story, choices: story.choices[..at] }, exits)
-
-    (from, to) = (try scenes.find(choice.scene), try scenes.find(choice.leads_to))
-    exits[from].push(to)
+fn link_of(choice: Choice, scenes: Names, facts: Names) -> Link? {
+  Link {
+    scene: try scenes.find(choice.scene),
+    leads_to: try scenes.find(choice.leads_to),
+    needs: try facts.find_each(choice.needs),
+    unless: try facts.find_each(choice.unless),
   }
-
-  exits
 }
 
 fn revealers_of(story: Draft, scenes: Names, facts: Names) -> List<List<Size>>? {
@@ -109,16 +109,44 @@ fn revealers_of(story: Draft, scenes: Names, facts: Names) -> List<List<Size>>? 
 data Opening is Row { opening: Text? }
 
 // Fails with 409 if the story has no opening, since an empty report would look like a clean one.
-pub fn load(member: Member, edit tx: Tx) -> Outline {
+pub fn load(member: Member, edit tx: Tx) -> Draft {
   opening = row.required(tx.one<Opening>("select opening from {member.story_row()}")).opening
     else fail error.conflict("Choose the story's opening first.", code: "no_opening")
-  story = Draft {
+  Draft {
     opening,
     scenes: tx.all<Text>("select name from {member.scenes()} order by name"),
     facts: tx.all<Text>("select name from {member.facts()} order by name"),
-    choices: tx.all<Choice>("select scene, leads_to from {member.choices()} order by id"),
+    choices: load_choices(member, edit tx),
     reveals: tx.all<Reveal>("select scene, fact from {member.reveals()}"),
   }
+}
 
-  Outline.of(story) else panic("a row names a scene or a fact that its story doesn't have")
+data ChoiceRow is Row { id: Int, scene: Text, leads_to: Text }
+
+fn load_choices(member: Member, edit tx: Tx) -> List<Choice> {
+  rows = tx.all<ChoiceRow>("select id, scene, leads_to from {member.choices()} order by id")
+  var by_choice = conditions.by_choice(edit tx, member.conditions())
+  rows.map(choice => {
+    its = by_choice.swap_remove(choice.id) else Conditions {}
+    Choice {
+      id: choice.id,
+      scene: choice.scene,
+      leads_to: choice.leads_to,
+      needs: its.needs,
+      unless: its.unless,
+    }
+  })
+}
+
+// Fails with 409 if the story has too many situations for an exact report.
+pub fn for_a_report(story: Draft) -> Outline {
+  Outline.of(story) catch problem {
+    match problem {
+      :not_whole => panic("a row names a scene or a fact that its story doesn't have")
+      :too_many_situations => fail error.conflict(
+        "Too many mixes of facts can open or shut this story's choices. Have fewer matter at once.",
+        code: "too_many_situations",
+      )
+    }
+  }
 }

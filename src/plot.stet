@@ -1,71 +1,126 @@
-// What the player knows on arriving at a scene. Scenes and facts are numbered from 0.
-import ./graph { Graph, Route }
-import ./search { avoids, is_preferred }
+// What the player knows on arriving at a scene. Scenes, facts and choices are numbered from 0, and
+// a route is a list of situations.
+import ./graph { Route, has_no_repeats }
+import ./lanes
+import ./lists { is_in_order_of }
+import ./search { avoids, is_connected, is_preferred }
+import ./situations { Limit, Script, Situations }
 
-// `exits[scene]` lists where a scene's choices lead, and `revealers[fact]` the scenes that reveal
-// a fact.
-pub type Plot { pub readonly graph: Graph, pub readonly revealers: List<List<Size>> }
-  claim every fact in 0..@revealers.size {
-    every scene in @revealers[fact] { scene < @graph.exits.size }
-  }
+pub type Plot { pub readonly script: Script, pub readonly situations: Situations }
+  claim @situations.are_those_of(@script)
 
-// Returns none if any number isn't a scene's.
-pub fn Plot.of(
-  opening: Size,
-  take exits: List<List<Size>>,
-  take revealers: List<List<Size>>,
-) -> Plot? {
-  claim if result is some(plot) {
-    plot.graph.opening == opening and plot.graph.exits == exits and plot.revealers == revealers
-  }
+// Returns none if the story is over the limit.
+pub fn Plot.of(take script: Script, limit: Limit) -> Plot? {
+  proved require script.is_whole()
+  claim never panics
+  claim terminates
+  claim if result is some(plot) { plot.script == old script }
 
-  count = exits.size
-  if opening >= count or not are_below(exits, count) or not are_below(revealers, count) {
-    return none
-  }
-
-  Plot { graph: Graph(opening, exits), revealers }
+  Plot { situations: try script.unfold(limit), script }
 }
 
-fn are_below(lists: [List<Size>], count: Size) -> Bool {
-  lists.all(scenes => scenes.all(scene => scene < count))
+// ## The rules, in terms of routes
+
+pub spec fn Plot.is_route_to(self, route: [Size], scene: Int) -> Bool {
+  is_connected(@situations.graph.exits, route)
+    and route[0] == @situations.graph.opening
+    and @situations.scene_of[route[route.size - 1]] == scene
 }
 
-pub spec fn Plot.can_pass(self, scenes: [Size], goal: Int) -> Bool {
-  any scene in scenes { @graph.can_pass(scene, goal) }
+// The route has been through none of these scenes when it arrives at its last one.
+pub spec fn Plot.skips(self, route: [Size], scenes: [Size]) -> Bool {
+  every at in 0..route.size - 1 {
+    route[at] < @situations.scene_of.size and not scenes.has(@situations.scene_of[route[at]])
+  }
+}
+
+pub spec fn Plot.can_skip(self, scenes: [Size], scene: Int) -> Bool {
+  any route: Route {
+    @is_route_to(route.nodes, scene) and @skips(route.nodes, scenes)
+  }
+}
+
+pub spec fn Plot.can_pass(self, scenes: [Size], scene: Int) -> Bool {
+  any route: Route {
+    @is_route_to(route.nodes, scene) and not @skips(route.nodes, scenes)
+  }
+}
+
+pub spec fn Plot.can_reach(self, scene: Int) -> Bool {
+  any route: Route { @is_route_to(route.nodes, scene) }
 }
 
 // Every route reveals the fact first, or some do and some don't, or none does.
 pub spec fn Plot.is_known(self, fact: Int, scene: Int, known: Known) -> Bool {
+  revealers = @script.revealers[fact]
   match known {
-    :certainly =>
-      @can_pass(@revealers[fact], scene) and not @graph.can_skip(@revealers[fact], scene)
-    :possibly => @can_pass(@revealers[fact], scene) and @graph.can_skip(@revealers[fact], scene)
-    :not_yet => not @can_pass(@revealers[fact], scene) and @graph.can_skip(@revealers[fact], scene)
+    :certainly => @can_pass(revealers, scene) and not @can_skip(revealers, scene)
+    :possibly => @can_pass(revealers, scene) and @can_skip(revealers, scene)
+    :not_yet => not @can_pass(revealers, scene) and @can_skip(revealers, scene)
   }
+}
+
+// ## Working them out
+
+// A flag for each scene, which is set if the player can arrive there without having been through
+// any of `skipped`.
+fn Plot.reachable_without(self, skipped: [Size]) -> List<Bool> {
+  proved require every scene in skipped { scene < @script.scene_count }
+  claim never panics
+  claim terminates
+  claim result.size == @script.scene_count
+  claim every scene in 0..result.size { result[scene] == @can_skip(skipped, scene) }
+
+  stops = @situations.in_scenes(skipped)
+  found = @situations.graph.search_without(stops)
+  @situations.in_scene.map(nodes => nodes.any(node => found.arrivals[node] is not none))
+}
+
+// A flag for each scene, which is set if a route from the opening leads to it.
+pub fn Plot.reachable(self) -> List<Bool> {
+  claim never panics
+  claim terminates
+  claim result.size == @script.scene_count
+  claim every scene in 0..result.size { result[scene] == @can_reach(scene) }
+
+  @reachable_without([])
+}
+
+// A flag for each scene, which is set if the player may have been through it on arriving at `goal`.
+fn Plot.on_the_way_to(self, goal: Size) -> List<Bool> {
+  proved require goal < @script.scene_count
+  claim never panics
+  claim terminates
+  claim result.size == @script.scene_count
+  claim every scenes in @script.revealers {
+    scenes.any(scene => result[scene]) == @can_pass(scenes, goal)
+  }
+
+  is_on_the_way = @situations.graph.on_the_way_to(@situations.in_scene[goal])
+  @situations.in_scene.map(nodes => nodes.any(node => is_on_the_way[node]))
 }
 
 pub type Known = certainly | possibly | not_yet
 
 // How well each fact is known on arriving at `scene`, or none if no route leads there.
 pub fn Plot.knowledge(self, scene: Size) -> List<Known>? {
-  require scene < @graph.exits.size
+  require scene < @script.scene_count
   claim never panics
   claim terminates
-  claim (result is not none) == @graph.can_reach(scene)
+  claim (result is not none) == @can_reach(scene)
   claim if result is some(known) {
-    known.size == @revealers.size
+    known.size == @script.revealers.size
       and every fact in 0..known.size { @is_known(fact, scene, known[fact]) }
   }
 
-  if not @graph.reachable()[scene] { return none }
-  is_on_the_way = @graph.on_the_way_to([scene])
+  if not @reachable()[scene] { return none }
+  is_on_the_way = @on_the_way_to(scene)
   var known = List<Known>()
-  for fact, revealers in @revealers {
+  for fact, revealers in @script.revealers {
     invariant known.size == fact
       and every earlier in 0..fact { @is_known(earlier, scene, known[earlier]) }
 
-    if @graph.search_without(revealers).arrivals[scene] is none {
+    if not @reachable_without(revealers)[scene] {
       known.push(:certainly)
     } else if revealers.any(revealer => is_on_the_way[revealer]) {
       known.push(:possibly)
@@ -82,18 +137,14 @@ pub fn Plot.knowledge(self, scene: Size) -> List<Known>? {
 // A scene assumes a fact.
 pub data Mention { scene: Size, fact: Size }
 
-pub spec fn Plot.has(self, mention: Mention) -> Bool {
-  mention.scene < @graph.exits.size and mention.fact < @revealers.size
-}
-
 pub spec fn Plot.is_premature(self, mention: Mention) -> Bool {
-  @graph.can_skip(@revealers[mention.fact], mention.scene)
+  @can_skip(@script.revealers[mention.fact], mention.scene)
 }
 
 // A flag for each mention, which is set if some route arrives at it without the reveal.
 pub fn Plot.premature(self, mentions: [Mention]) -> List<Bool> {
   require every mention in mentions {
-    mention.scene < @graph.exits.size and mention.fact < @revealers.size
+    mention.scene < @script.scene_count and mention.fact < @script.revealers.size
   }
 
   claim never panics
@@ -103,104 +154,107 @@ pub fn Plot.premature(self, mentions: [Mention]) -> List<Bool> {
 
   // One search answers for all of a fact's mentions.
   var is_exposed = List.filled(mentions.size, false)
-  for fact, revealers in @revealers {
+  for fact, revealers in @script.revealers {
     invariant every at in 0..mentions.size {
       if mentions[at].fact < fact { is_exposed[at] == @is_premature(mentions[at]) }
     }
 
-    found = @graph.search_without(revealers)
+    is_reached = @reachable_without(revealers)
     for at, mention in mentions {
-      if mention.fact == fact { is_exposed[at] = found.arrivals[mention.scene] is not none }
+      if mention.fact == fact { is_exposed[at] = is_reached[mention.scene] }
     }
   }
 
   is_exposed
 }
 
-// `route` is a shortest one that exposes the mention, and `fixes` are in the order that it meets
-// them.
-pub data Warning { route: List<Size>, fixes: List<Size> }
+// `route` is a shortest one that exposes the mention, which visits `scenes` by `choices`.
+pub data Warning {
+  route: ProofOnly<List<Size>>,
+  scenes: List<Size>,
+  choices: List<Size>,
+  fixes: List<Size>,
+}
 
 // Says why a mention is premature and how to fix it, or returns none if it isn't.
 pub fn Plot.warning(self, mention: Mention) -> Warning? {
-  require mention.scene < @graph.exits.size, mention.fact < @revealers.size
+  require mention.scene < @script.scene_count, mention.fact < @script.revealers.size
   claim never panics
   claim terminates
   claim (result is not none) == @is_premature(mention)
   claim if result is some(warning) {
-    @graph.is_route_to(warning.route, mention.scene)
-      and avoids(warning.route, @revealers[mention.fact])
+    @is_best_route(warning.route, @script.revealers[mention.fact], mention.scene)
+      and @situations.visits(warning.route, warning.scenes)
+      and @situations.takes_the_oldest(warning.route, warning.choices)
+      and @are_fixes(warning.fixes, @script.revealers[mention.fact], mention.scene)
+      and is_in_order_of(warning.fixes, warning.scenes)
   }
 
-  // No route that exposes the mention is shorter, or is as short and takes an earlier choice.
-  claim if result is some(warning) {
-    every other: Route {
-      if @graph.is_route_to(other.nodes, mention.scene)
-          and avoids(other.nodes, @revealers[mention.fact]) {
-        is_preferred(@graph.exits, warning.route, other.nodes)
-      }
-    }
+  revealers = @script.revealers[mention.fact]
+  route = try @best_route(revealers, mention.scene)
+  scenes = @situations.scenes_on(route)
+  Warning {
+    route: proof_only(route),
+    choices: @situations.choices_on(route),
+    fixes: lists.in_order_of(@fixes(route, revealers, mention.scene), scenes),
+    scenes,
   }
-
-  // The fixes are exactly the scenes where one more reveal leaves no route that omits the fact.
-  claim if result is some(warning) {
-    every scene: Size {
-      warning.fixes.has(scene)
-        == not @graph.can_skip(@revealers[mention.fact] + [scene], mention.scene)
-    }
-  }
-
-  // Each is listed once, in the route's order.
-  claim if result is some(warning) {
-    warning.fixes
-      == @graph.bottlenecks_among(warning.route, @revealers[mention.fact], mention.scene)
-  }
-
-  revealers = @revealers[mention.fact]
-  found = @graph.search_without(revealers)
-  if found.arrivals[mention.scene] is none { return none }
-  route = found.route_to(@graph.exits, [@graph.opening], mention.scene)
-  prove every other: Route {
-    if @graph.is_route_to(other.nodes, mention.scene) and avoids(other.nodes, revealers) {
-      is_preferred(@graph.exits, route, other.nodes)
-    }
-  } by {
-    search.takes_the_preferred_route(
-      found, @graph.exits, @graph.opening, mention.scene, route, other.nodes,
-    )
-  }
-
-  Warning { fixes: @graph.bottlenecks(route, revealers, mention.scene), route }
 }
 
-// `after` has the same scenes, choices and facts as this plot, and at least its reveals.
-pub spec fn Plot.only_gains_reveals(self, after: Plot) -> Bool {
-  after.graph.opening == @graph.opening
-    and after.graph.exits == @graph.exits
-    and after.revealers.size == @revealers.size
-    and every fact in 0..@revealers.size {
-      every scene in @revealers[fact] { after.revealers[fact].has(scene) }
+// No other route to `goal` that skips those scenes is shorter, or is as short and takes an earlier
+// choice.
+pub spec fn Plot.is_best_route(self, route: [Size], skipped: [Size], goal: Int) -> Bool {
+  @is_route_to(route, goal) and @skips(route, skipped) and every other: Route {
+    if @is_route_to(other.nodes, goal) and @skips(other.nodes, skipped) {
+      is_preferred(@situations.graph.exits, route, other.nodes)
     }
+  }
 }
 
-pub proof fn a_fix_clears_its_warning(before: Plot, after: Plot, mention: Mention, fix: Size) {
-  require before.has(mention),
-    before.only_gains_reveals(after),
-    after.revealers[mention.fact].has(fix)
-  claim if before.warning(mention) is some(warning) and warning.fixes.has(fix) {
-    not after.is_premature(mention)
+fn Plot.best_route(self, skipped: [Size], goal: Size) -> List<Size>? {
+  proved require goal < @script.scene_count, every scene in skipped { scene < @script.scene_count }
+  claim never panics
+  claim terminates
+  claim (result is not none) == @can_skip(skipped, goal)
+  claim if result is some(route) {
+    @is_best_route(route, skipped, goal) and has_no_repeats(route)
   }
 
-  graph.skips_fewer(
-    before.graph,
-    after.graph,
-    before.revealers[mention.fact] + [fix],
-    after.revealers[mention.fact],
-    mention.scene,
-  )
+  stops = @situations.in_scenes(skipped)
+  @situations.graph.best_route(stops, @situations.in_scene[goal])
 }
 
-pub proof fn a_reveal_causes_no_warning(before: Plot, after: Plot, mention: Mention) {
-  require before.has(mention), before.only_gains_reveals(after)
-  claim if after.is_premature(mention) { before.is_premature(mention) }
+// These are exactly the scenes where one more reveal leaves no route that omits the fact.
+pub spec fn Plot.are_fixes(self, fixes: [Size], revealers: [Size], goal: Int) -> Bool {
+  every scene: Size { fixes.has(scene) == not @can_skip(revealers + [scene], goal) }
+}
+
+// Every fix lies on `route`, since that omits the fact. A route can skip each situation in a scene
+// and yet have to go through one of them, so they have to be tried together.
+fn Plot.fixes(self, route: [Size], revealers: [Size], goal: Size) -> List<Size> {
+  proved require goal < @script.scene_count,
+    every scene in revealers { scene < @script.scene_count }
+  proved require @is_route_to(route, goal), @skips(route, revealers), has_no_repeats(route)
+  claim never panics
+  claim terminates
+  claim @are_fixes(result, revealers, goal)
+
+  in_scene = @situations.in_scene
+  (stops, scenes) = (@situations.in_scenes(revealers), @situations.scenes_on(route))
+
+  // This is much faster, and applies to every story that has no conditions.
+  if scenes.all(scene => in_scene[scene].size == 1) {
+    bottlenecks = @situations.graph.bottlenecks(route, stops, route[route.size - 1])
+    return @situations.scenes_on(bottlenecks)
+  }
+
+  candidates = lists.in_order_of(scenes, scenes)
+  groups = candidates.map(scene => copy in_scene[scene])
+  can_skip = lanes.can_skip_each(@situations.graph, stops, groups, in_scene[goal])
+  var fixes = List<Size>()
+  for at, scene in candidates {
+    if not can_skip[at] { fixes.push(scene) }
+  }
+
+  fixes
 }

@@ -9,6 +9,7 @@ import server/verbs { Verbs }
 import ./access { Member }
 import ./draft { Draft }
 import ./limits { Name }
+import ./lists { is_in_order_of }
 import ./outline { Outline }
 import ./plot
 import ./scenes
@@ -27,7 +28,7 @@ data Knowledge is Json { is_reachable: Bool, certain: List<Text>, possible: List
 fn show_knowledge(member: Member, edit tx: Tx, request: http.Request, scene: Name) -> Knowledge {
   scenes.check_exists(member, edit tx, scene)
   story = outline.load(member, edit tx)
-  request.compute(() => knowledge_at(story, scene))
+  request.compute(() => knowledge_at(outline.for_a_report(story), scene))
 }
 
 fn knowledge_at(story: Outline, scene: Text) -> Knowledge {
@@ -38,22 +39,9 @@ fn knowledge_at(story: Outline, scene: Text) -> Knowledge {
   claim result.certain == story.draft.facts.filter(fact => story.draft.is_certain(fact, scene))
   claim result.possible == story.draft.facts.filter(fact => story.draft.is_possible(fact, scene))
 
-  proof outline.reaches_the_same_scenes(story, scene)
   known = story.plot.knowledge(story.scenes.number_of(scene))
     else return Knowledge { is_reachable: false, certain: [], possible: [] }
   facts = story.facts
-  prove every fact in facts.list {
-    (known[facts.number(fact)] is :certainly) == story.draft.is_certain(fact, scene)
-      and (known[facts.number(fact)] is not :not_yet) == story.draft.is_possible(fact, scene)
-  } by {
-    outline.has_the_same_routes(story, scene, fact)
-    prove story.plot.is_known(
-      facts.number(fact),
-      story.scenes.number(scene),
-      known[facts.number(fact)],
-    )
-  }
-
   Knowledge {
     is_reachable: true,
     certain: facts.list.filter(fact => known[facts.number_of(fact)] is :certainly),
@@ -61,7 +49,7 @@ fn knowledge_at(story: Outline, scene: Text) -> Knowledge {
   }
 }
 
-// A page is short, since each warning may list every scene twice.
+// A page is short, since each warning may list every situation.
 type PageSize = Int where 1 <= it <= 50
 
 // `after` is a mention's id, so fixing the warnings on one page doesn't shift the next.
@@ -73,6 +61,7 @@ data Warning is Json {
   fact: Text,
   line: Text,
   route: List<Text>,
+  choices: List<Int>,
   fixes: List<Text>,
 }
 
@@ -85,7 +74,7 @@ data Mention is Row { id: Int, scene: Text, fact: Text, line: Text }
 fn list_warnings(member: Member, edit tx: Tx, request: http.Request, paging: Paging) -> Warnings {
   story = outline.load(member, edit tx)
   mentions = tx.all<Mention>("select * from {member.mentions()} order by id")
-  request.compute(() => warnings_of(story, mentions, paging))
+  request.compute(() => warnings_of(outline.for_a_report(story), mentions, paging))
 }
 
 // The premature mentions whose ids come after `after`.
@@ -156,25 +145,13 @@ fn flag_premature(story: Outline, mentions: [Mention]) -> List<Bool> {
   claim result == mentions.map(mention => story.draft.is_premature(mention.fact, mention.scene))
 
   flags = story.plot.premature(mentions.map(mention => numbered(story, mention)))
-  prove every at in 0..mentions.size {
-    flags[at] == story.draft.is_premature(mentions[at].fact, mentions[at].scene)
-  } by {
-    outline.has_the_same_routes(story, mentions[at].scene, mentions[at].fact)
-  }
-
   flags
 }
 
 fn unreachable_scenes(story: Outline) -> List<Text> {
   claim result == story.draft.scenes.filter(scene => not story.draft.can_reach(scene))
 
-  is_reachable = story.plot.graph.reachable()
-  prove every scene in story.scenes.list {
-    is_reachable[story.scenes.number(scene)] == story.draft.can_reach(scene)
-  } by {
-    outline.reaches_the_same_scenes(story, scene)
-  }
-
+  is_reachable = story.plot.reachable()
   story.scenes.list.filter(scene => not is_reachable[story.scenes.number_of(scene)])
 }
 
@@ -185,8 +162,8 @@ fn numbered(story: Outline, mention: Mention) -> plot.Mention {
   }
 }
 
-// The warning quotes the mention, shows the best route that exposes it, and lists every fix in that
-// route's order.
+// The warning quotes the mention, shows the best route that exposes it, and lists every fix once,
+// in the order that the route first visits them.
 spec fn Warning.is_right_for(self, mention: Mention, story: Draft) -> Bool {
   opaque
 
@@ -194,9 +171,17 @@ spec fn Warning.is_right_for(self, mention: Mention, story: Draft) -> Bool {
     and @scene == mention.scene
     and @fact == mention.fact
     and @line == mention.line
-    and story.is_best_route(@route, @fact, @scene)
-    and @fixes == @route.filter(fix => story.is_fix(fix, @fact, @scene))
+    and any route: draft.Route {
+      story.is_best_route(route, @fact, @scene) and @shows(route, story)
+    }
+    and is_in_order_of(@fixes, @route)
     and every fix: Text { @fixes.has(fix) == story.is_fix(fix, @fact, @scene) }
+}
+
+spec fn Warning.shows(self, route: draft.Route, story: Draft) -> Bool {
+  @route == route.scenes and @choices.size == route.choices.size and every at in 0..@choices.size {
+    route.choices[at] < story.choices.size and @choices[at] == story.choices[route.choices[at]].id
+  }
 }
 
 fn warning_for(story: Outline, mention: Mention) -> Warning {
@@ -205,20 +190,14 @@ fn warning_for(story: Outline, mention: Mention) -> Warning {
   claim never panics
   claim result.mention == mention.id and result.is_right_for(mention, story.draft)
 
-  proof outline.has_the_same_routes(story, mention.scene, mention.fact)
   found = story.plot.warning(numbered(story, mention)) else panic("the mention is premature")
-  (route, fixes) = (story.scenes.names_of(found.route), story.scenes.names_of(found.fixes))
-  proof outline.prefers_the_same_route(story, mention.scene, mention.fact, found.route, route)
-  proof outline.has_the_same_fixes(story, mention.scene, mention.fact, found.route, route)
-  prove fixes == route.filter(fix => story.draft.is_fix(fix, mention.fact, mention.scene))
-  spec shown = draft.Route { scenes: route }
-  prove story.draft.exposes(shown.scenes, mention.fact, mention.scene)
   Warning {
     mention: mention.id,
     scene: mention.scene,
     fact: mention.fact,
     line: mention.line,
-    route,
-    fixes,
+    route: story.scenes.names_of(found.scenes),
+    choices: found.choices.map(choice => story.draft.choices[choice].id),
+    fixes: story.scenes.names_of(found.fixes),
   }
 }

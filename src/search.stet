@@ -52,7 +52,7 @@ pub spec fn is_preferred(exits: [List<Size>], route: [Size], other: [Size]) -> B
 
 // How the search first came to a node. A start is 0 steps away, and comes from itself. `turn` is
 // the node's place in the queue.
-pub data Arrival { from: Size, steps: Size, turn: ProofOnly<Size> }
+pub data Arrival { from: Size, steps: Size, turn: Size }
 
 pub type Search { pub readonly arrivals: List<Arrival?>, pub readonly is_stop: List<Bool> }
 
@@ -114,9 +114,7 @@ pub fn Search.new(exits: [List<Size>], starts: [Size], stops: [Size]) -> Search 
   for stop in stops { is_stop[stop] = true }
 
   var arrivals: List<Arrival?> = List.filled(exits.size, none)
-  for start in starts {
-    arrivals[start] = Arrival { from: start, steps: 0, turn: proof_only(0) }
-  }
+  for start in starts { arrivals[start] = Arrival { from: start, steps: 0, turn: 0 } }
 
   var search = Search { arrivals, is_stop }
   _ = search.spread(exits, starts, starts)
@@ -215,10 +213,24 @@ fn Search.leave(
     invariant @follows_from(old self, exits, from, queue, (old queue).size)
 
     if @arrivals[next] is none {
-      @arrivals[next] = Arrival { from, steps: steps + 1, turn: proof_only(queue.size) }
+      @arrivals[next] = Arrival { from, steps: steps + 1, turn: queue.size }
       queue.push(next)
     }
   }
+}
+
+// The one of `goals` that the search came to first.
+pub fn Search.first_of(self, goals: [Size]) -> Size? {
+  proved require every goal in goals { goal < @arrivals.size }
+  claim (result is not none) == any goal in goals { @has_reached(goal) }
+  claim if result is some(first) {
+    goals.has(first) and @has_reached(first) and every goal in goals {
+      if @has_reached(goal) { @turn_of(first) <= @turn_of(goal) }
+    }
+  }
+
+  reached = goals.filter(goal => @arrivals[goal] is not none)
+  try reached.min_by(goal => (@arrivals[goal] else panic("the goal was reached")).turn)
 }
 
 // The route by which the search came to `goal`.

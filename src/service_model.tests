@@ -90,9 +90,7 @@ pub fn Service.answer(edit self, request: Request) -> Answer {
         return Answer { status: 409, body: "is_mentioned" }
       }
 
-      if @choices.any(choice => choice.conditions.names(fact)) {
-        return Answer { status: 409, body: "is_in_condition" }
-      }
+      if @is_in_a_condition(fact) { return Answer { status: 409, body: "is_in_condition" } }
 
       if @facts.swap_remove(fact) is none { return not_found }
       @reveals.retain(pair => pair.1 != fact)
@@ -183,10 +181,18 @@ fn Service.list_facts(self) -> Answer {
   shown(json.object().put("items", facts.sorted_by(fact => fact.name[..])).finish())
 }
 
+pub fn Service.is_in_a_condition(self, fact: Fact) -> Bool {
+  @choices.any(choice => choice.conditions.names(fact))
+}
+
 fn Service.story(self) -> Story? {
   Story {
     opening: try @opening,
-    choices: model.open_choices(@choices.map(choice => (choice.from, choice.to))),
+    choices: @choices.map(choice => model.Choice {
+      from: choice.from,
+      to: choice.to,
+      conditions: choice.conditions,
+    }),
     reveals: @reveals,
   }
 }
@@ -211,6 +217,7 @@ pub data Warning {
   fact: Text,
   line: Text,
   route: List<Text>,
+  choices: List<Int>,
   fixes: List<Text>,
 }
 
@@ -224,23 +231,24 @@ fn Service.warnings(self, after: Int, limit: Int) -> Answer {
   unreachable = @scenes.keys().filter(scene => story.arrivals_at(scene).is_empty())
   shown(json.encode(Page {
     total: premature.size,
-    items: due.first_items(limit).map(mention => warning_for(story, mention)),
+    items: due.first_items(limit).map(mention => @warning_for(story, mention)),
     next: if due.size > limit { due[limit - 1].id } else { none },
     unreachable: unreachable.map(scene => copy scene_names[scene]).sorted(),
   }))
 }
 
-fn warning_for(story: Story, mention: Mention) -> Warning {
+fn Service.warning_for(self, story: Story, mention: Mention) -> Warning {
   Mention { id, scene, fact, line } = mention
-  route = story.first_route_without(fact, scene)?.scenes else panic("the mention is exposed")
-  fixes =
-    story.fixes(fact, scene).sorted_by(fix => route.find(fix) else panic("a fix is on every route"))
+  route = story.first_route_without(fact, scene) else panic("the mention is exposed")
+  fixes = story.fixes(fact, scene)
+    .sorted_by(fix => route.scenes.find(fix) else panic("a fix is on every route"))
   Warning {
     mention: id,
     scene: scene_names[scene],
     fact: fact_names[fact],
     line,
-    route: route.map(step => copy scene_names[step]),
+    route: route.scenes.map(step => copy scene_names[step]),
+    choices: route.choices.map(at => @choices[at].id),
     fixes: fixes.map(fix => copy scene_names[fix]),
   }
 }

@@ -36,6 +36,121 @@ pub data Situations {
   in_scene: List<List<Size>>,
 }
 
+pub spec fn Situations.is_whole(self) -> Bool {
+  @choices.size == @graph.exits.size
+    and @scene_of.size == @graph.exits.size
+    and lists.are_positions_in(@in_scene, @scene_of)
+    and every node in 0..@choices.size {
+      @choices[node].size == @graph.exits[node].size
+        and is_in_order(@choices[node])
+        and @scene_of[node] < @in_scene.size
+    }
+}
+
+// The route has been through a scene that reveals the fact, counting its last.
+pub spec fn Situations.teaches(self, script: Script, route: [Size], fact: Int) -> Bool {
+  any at in 0..route.size { script.revealers[fact].has(@scene_of[route[at]]) }
+}
+
+pub spec fn Situations.is_open_after(self, script: Script, route: [Size], link: Link) -> Bool {
+  link.scene == @scene_of[route[route.size - 1]]
+    and every fact in link.needs { @teaches(script, route, fact) }
+    and every fact in link.unless { not @teaches(script, route, fact) }
+}
+
+// Whichever route arrives at a situation, its choices are just those that are open to that route.
+pub spec fn Situations.have_the_open_choices(self, script: Script) -> Bool {
+  opaque
+
+  every route: Route {
+    if @graph.is_route(route.nodes) {
+      every choice in 0..script.choices.size {
+        @choices[route.nodes[route.nodes.size - 1]].has(choice)
+          == @is_open_after(script, route.nodes, script.choices[choice])
+      }
+    }
+  }
+}
+
+pub spec fn Situations.are_those_of(self, script: Script) -> Bool {
+  script.is_whole()
+    and @is_whole()
+    and @in_scene.size == script.scene_count
+    and @scene_of[@graph.opening] == script.opening
+    and are_below(@choices, script.choices.size)
+    and every node in 0..@choices.size {
+      every at in 0..@choices[node].size {
+        @scene_of[@graph.exits[node][at]] == script.choices[@choices[node][at]].leads_to
+      }
+    }
+    and @have_the_open_choices(script)
+}
+
+// `nodes` are the situations in those scenes.
+pub spec fn Situations.are_in(self, nodes: [Size], scenes: [Size]) -> Bool {
+  every node in nodes { node < @scene_of.size }
+    and every node in 0..@scene_of.size { nodes.has(node) == scenes.has(@scene_of[node]) }
+}
+
+pub fn Situations.in_scenes(self, scenes: [Size]) -> List<Size> {
+  proved require @is_whole(), every scene in scenes { scene < @in_scene.size }
+  claim never panics
+  claim @are_in(result, scenes)
+
+  scenes.flat_map(scene => @in_scene[scene])
+}
+
+pub spec fn Situations.visits(self, route: [Size], scenes: [Size]) -> Bool {
+  scenes.size == route.size and every at in 0..route.size {
+    route[at] < @scene_of.size and scenes[at] == @scene_of[route[at]]
+  }
+}
+
+pub fn Situations.scenes_on(self, route: [Size]) -> List<Size> {
+  proved require every node in route { node < @scene_of.size }
+  claim never panics
+  claim @visits(route, result)
+
+  route.map(node => @scene_of[node])
+}
+
+// The choice is open in one situation, and leads to the other.
+pub spec fn Situations.links(self, from: Int, choice: Int, to: Int) -> Bool {
+  0 <= from < min(@choices.size, @graph.exits.size)
+    and any at in 0..min(@choices[from].size, @graph.exits[from].size) {
+      @choices[from][at] == choice and @graph.exits[from][at] == to
+    }
+}
+
+pub spec fn Situations.takes(self, route: [Size], choices: [Size]) -> Bool {
+  route.size == choices.size + 1
+    and every at in 0..choices.size { @links(route[at], choices[at], route[at + 1]) }
+}
+
+pub spec fn Situations.takes_the_oldest(self, route: [Size], choices: [Size]) -> Bool {
+  @takes(route, choices) and every at in 0..choices.size {
+    every other in 0..choices[at] { not @links(route[at], other, route[at + 1]) }
+  }
+}
+
+pub fn Situations.choices_on(self, route: [Size]) -> List<Size> {
+  proved require @is_whole(), is_connected(@graph.exits, route)
+  claim never panics
+  claim @takes_the_oldest(route, result)
+
+  List.filled_by(route.size - 1, at => @oldest_choice(route[at], route[at + 1]))
+}
+
+pub fn Situations.oldest_choice(self, from: Size, to: Size) -> Size {
+  proved require @is_whole(), from < @choices.size, @graph.exits[from].has(to)
+  claim never panics
+  claim @links(from, result, to) and every other in 0..result { not @links(from, other, to) }
+
+  @choices[from][@graph.exits[from].find(to) else panic("a choice leads there")]
+}
+
+// ## Finding them
+
 // The most situations to work through, and the most choices that they may offer, open or not.
 pub data Limit { situations: Count, choices: Count }
 pub type Count = Int where 0 <= it <= 1_000_000_000
@@ -43,6 +158,9 @@ pub type Count = Int where 0 <= it <= 1_000_000_000
 // Returns none if the story is over the limit.
 pub fn Script.unfold(self, limit: Limit) -> Situations? {
   proved require @is_whole()
+  claim never panics
+  claim terminates
+  claim if result is some(situations) { situations.are_those_of(self) }
 
   scenes = @scenes()
   var found = Found { list: [], numbers: Map() }

@@ -110,10 +110,3 @@ proof fn is_bottleneck(
     }
   }
 }
-
-// A route that skips all of `more` skips all of `fewer`.
-pub proof fn skips_fewer(before: Graph, after: Graph, fewer: [Size], more: [Size], goal: Size) {
-  require after.opening == before.opening, after.exits == before.exits
-  require every node in fewer { more.has(node) }
-  claim if after.can_skip(more, goal) { before.can_skip(fewer, goal) }
-}

@@ -135,25 +135,30 @@ proof fn is_never_later(
   require search.is_in_order(exits), search.came_by(route), is_connected(exits, other)
   require every at in 0..other.size { search.has_reached(other[at]) }
   require every at in 0..other.size - 1 { not search.is_stop[other[at]] }
-  require 1 <= back <= min(route.size, other.size), route[route.size - 1] == other[other.size - 1]
+  require 1 <= back <= min(route.size, other.size)
+  require search.turn_of(route[route.size - 1]) <= search.turn_of(other[other.size - 1])
   claim search.turn_of(route[route.size - back]) <= search.turn_of(other[other.size - back])
   decreases back
 
   if back > 1 { is_never_later(search, exits, route, other, back - 1) }
 }
 
-// The search's route is preferred to any other that keeps clear of the stops.
+// The search's route is preferred to any other that keeps clear of the stops, and ends at no
+// earlier turn.
 pub proof fn takes_the_preferred_route(
   search: Search,
   exits: [List<Size>],
   start: Size,
-  goal: Size,
   route: [Size],
   other: [Size],
 ) {
   require search.is_finished(exits, [start]), search.is_in_order(exits)
-  require leads(exits, route, [start], goal), search.came_by(route), search.turn_of(start) == 0
-  require leads(exits, other, [start], goal)
+  require is_connected(exits, route),
+    route[0] == start,
+    search.came_by(route),
+    search.turn_of(start) == 0
+  require is_connected(exits, other), other[0] == start
+  require search.turn_of(route[route.size - 1]) <= search.turn_of(other[other.size - 1])
   require every at in 0..other.size - 1 { not search.is_stop[other[at]] }
   claim is_preferred(exits, route, other)
 
