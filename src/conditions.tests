@@ -1,7 +1,7 @@
 // Choices that depend on what the player knows, through the real server.
 import json
 import keys
-import server/scenarios { Reply }
+import server/scenarios
 import ./clients { Desk, add_member, new_desk, server_keys }
 import ./main { with_server }
 
@@ -87,20 +87,22 @@ test "a choice names up to 8 different facts, and one that's refused isn't added
   })
 }
 
-// Expects just one warning, and returns its mention, route, choices and fixes.
+// Expects just one warning, and returns its mention, route, choices, fixes and affects_choices.
 fn only_warning(desk: Desk) -> Text {
   report = desk.get("/warnings")
   expect report.int_at("total") == 1
-  ["mention", "route", "choices", "fixes"].map(field => report.json_at("items.0.{field}")).join(" ")
+  ["mention", "route", "choices", "fixes", "affects_choices"]
+    .map(field => report.json_at("items.0.{field}"))
+    .join(" ")
 }
 
 test "a locked door keeps the player from a mention until they know of it" {
   with_server(() => {
     desk = house()
-    expect desk.get("/warnings").body == `{"total":0,"items":[],"unreachable":[]}`
+    expect desk.get("/warnings").body == `{"total":0,"items":[],"unreachable":[],"never_open":[]}`
     expect desk.get("/scenes/crypt/knowledge").json_at("certain") == `["ada","key"]`
     expect desk.put("/choices/3/conditions", `{}`).status() == 204
-    expect only_warning(desk) == `1 ["hall","crypt"] [3] ["hall"]`
+    expect only_warning(desk) == `1 ["hall","crypt"] [3] ["hall"] false`
   })
 }
 
@@ -109,7 +111,7 @@ test "a warning's route goes back through a scene, which is offered as a fix onc
     desk = house()
     desk.add_fact("bell")
     _ = desk.mention("crypt", "bell")
-    expect only_warning(desk) == `2 ["hall","study","hall","crypt"] [1,2,3] ["hall","study"]`
+    expect only_warning(desk) == `2 ["hall","study","hall","crypt"] [1,2,3] ["hall","study"] false`
   })
 }
 
@@ -119,9 +121,38 @@ test "a fix is offered even if it opens a door, and so causes another warning" {
     _ = desk.put("/scenes/porch", `{"text":""}`)
     _ = desk.link("hall", "porch")
     _ = desk.mention("porch", "key")
-    expect only_warning(desk) == `2 ["hall","porch"] [4] ["hall"]`
+    expect only_warning(desk) == `2 ["hall","porch"] [4] ["hall"] true`
     _ = desk.add_reveal("hall", "key")
-    expect only_warning(desk) == `1 ["hall","crypt"] [3] ["hall"]`
+    expect only_warning(desk) == `1 ["hall","crypt"] [3] ["hall"] false`
+  })
+}
+
+test "choices that no route can take are listed, if their scenes can be reached" {
+  with_server(() => {
+    desk = new_desk()
+    desk.add_scenes(["gate", "well", "pond", "loft", "cave"])
+    desk.add_fact("ada")
+    _ = desk.link("gate", "well")
+    _ = desk.link("well", "gate")
+    _ = desk.link_if("gate", "pond", unless: ["ada"])
+    _ = desk.link_if("well", "pond", unless: ["ada"])
+    _ = desk.link_if("well", "loft", needs: ["ada"])
+    _ = desk.link_if("pond", "cave", needs: ["ada"])
+    _ = desk.link("cave", "gate")
+    _ = desk.add_reveal("well", "ada")
+    _ = desk.mention("pond", "ada")
+    expect desk.get("/scenes/pond/knowledge").body
+      == `{"is_reachable":true,"certain":[],"possible":[]}`
+    expect only_warning(desk) == `1 ["gate","pond"] [3] ["gate"] true`
+    for page in [desk.get("/warnings"), desk.get("/warnings?after=1")] {
+      expect page.json_at("unreachable") == `["cave"]`
+      expect page.json_at("never_open") == `[{"id":4,"scene":"well"},{"id":6,"scene":"pond"}]`
+    }
+
+    _ = desk.add_reveal("gate", "ada")
+    expect desk.get("/warnings").body
+      == `{"total":0,"items":[],"unreachable":["cave","pond"],`
+        + `"never_open":[{"id":3,"scene":"gate"},{"id":4,"scene":"well"}]}`
   })
 }
 

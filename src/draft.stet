@@ -79,6 +79,13 @@ pub spec fn Draft.can_reach(self, scene: Text) -> Bool {
   any route: Route { @is_route_to(route, scene) }
 }
 
+// Some route arrives at the choice's scene, but none takes it.
+pub spec fn Draft.never_opens(self, choice: Int) -> Bool {
+  @choices.get(choice) is some(entered)
+    and @can_reach(entered.scene)
+    and every route: Route { not (@is_route(route) and route.choices.has(choice)) }
+}
+
 // ## What's known
 
 pub spec fn Draft.is_certain(self, fact: Text, scene: Text) -> Bool {

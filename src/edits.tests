@@ -82,8 +82,7 @@ fn Session.take_a_suggestion(edit self, edit rng: Rng) {
   expect @send(:add_reveal(scene, fact)).status == 204
   for warning in @read_warnings(50) {
     expect warning.mention != chosen.mention
-    expect @model.is_in_a_condition(fact)
-      or before.any(earlier => earlier.mention == warning.mention)
+    expect chosen.affects_choices or before.any(earlier => earlier.mention == warning.mention)
   }
 }
 

@@ -300,11 +300,13 @@ test "a premature mention comes with a route, and each of its fixes clears it" {
     expect report.int_at("total") == 1 and report.json_at("unreachable") == `["attic"]`
     expect report.json_at("items")
       == `[{"mention":1,"scene":"pond","fact":"drowned","line":"Ada never could swim.",`
-        + `"route":["gate","hall","cellar","pond"],"choices":[1,3,5],"fixes":["gate","hall","cellar"]}]`
+        + `"route":["gate","hall","cellar","pond"],"choices":[1,3,5],"fixes":["gate","hall","cellar"],`
+        + `"affects_choices":false}]`
 
     for fix in ["gate", "hall", "cellar"] {
       expect desk.add_reveal(fix, "drowned").status() == 204
-      expect desk.get("/warnings").body == `{"total":0,"items":[],"unreachable":["attic"]}`
+      expect desk.get("/warnings").body
+        == `{"total":0,"items":[],"unreachable":["attic"],"never_open":[]}`
       expect desk.delete("/scenes/{fix}/reveals/drowned").status() == 204
       expect desk.get("/warnings").body == report.body
     }

@@ -102,6 +102,12 @@ fn Story.has_reveal(self, scene: Int, fact: Int) -> Bool {
   @reveals.any(pair => pair.0 == scene and pair.1 == fact)
 }
 
+// The player can get to the choice's scene, but it's never open.
+pub fn Story.never_opens(self, choice: Choice) -> Bool {
+  states = @states_from(@start()).keys().filter(state => state.scene == choice.from)
+  not states.is_empty() and states.all(state => @after(state, choice) is none)
+}
+
 pub fn Story.without_conditions(self) -> Story {
   Story { ..copy self, choices: open_choices(@choices.map(choice => (choice.from, choice.to))) }
 }

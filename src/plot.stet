@@ -50,6 +50,12 @@ pub spec fn Plot.can_reach(self, scene: Int) -> Bool {
   any route: Route { @is_route_to(route.nodes, scene) }
 }
 
+pub spec fn Plot.can_take(self, choice: Int) -> Bool {
+  any node in 0..@situations.choices.size {
+    @situations.graph.can_reach(node) and @situations.choices[node].has(choice)
+  }
+}
+
 // Every route reveals the fact first, or some do and some don't, or none does.
 pub spec fn Plot.is_known(self, fact: Int, scene: Int, known: Known) -> Bool {
   revealers = @script.revealers[fact]
@@ -84,6 +90,18 @@ pub fn Plot.reachable(self) -> List<Bool> {
   claim every scene in 0..result.size { result[scene] == @can_reach(scene) }
 
   @reachable_without([])
+}
+
+// A flag for each choice, which is set if some route takes it.
+pub fn Plot.taken(self) -> List<Bool> {
+  claim never panics
+  claim terminates
+  claim result.size == @script.choices.size
+  claim every choice in 0..result.size { result[choice] == @can_take(choice) }
+
+  is_reachable = @situations.graph.reachable()
+  open_in = lists.inverted(@situations.choices, @script.choices.size)
+  open_in.map(nodes => nodes.any(node => is_reachable[node]))
 }
 
 // A flag for each scene, which is set if the player may have been through it on arriving at `goal`.

@@ -63,11 +63,20 @@ data Warning is Json {
   route: List<Text>,
   choices: List<Int>,
   fixes: List<Text>,
+  affects_choices: Bool,
 }
 
+data ShutChoice is Json { id: Int, scene: Text }
+
 // `total` counts the warnings on every page. No route leads to the `unreachable` scenes, so their
-// mentions have none.
-data Warnings is Json { total: Int, items: List<Warning>, next: Int?, unreachable: List<Text> }
+// mentions have none. The choices that `never_open` are in the other scenes.
+data Warnings is Json {
+  total: Int,
+  items: List<Warning>,
+  next: Int?,
+  unreachable: List<Text>,
+  never_open: List<ShutChoice>,
+}
 
 data Mention is Row { id: Int, scene: Text, fact: Text, line: Text }
 
@@ -98,6 +107,7 @@ fn warnings_of(story: Outline, mentions: [Mention], paging: Paging) -> Warnings 
   claim result.total
     == mentions.count(mention => story.draft.is_premature(mention.fact, mention.scene))
   claim result.unreachable == story.draft.scenes.filter(scene => not story.draft.can_reach(scene))
+  claim are_never_open(result.never_open, story.draft)
 
   // The page has as many of the warnings that are due as fit, and a `next` if any are left.
   spec due = premature_after(story.draft, mentions, paging.after)
@@ -133,6 +143,7 @@ fn warnings_of(story: Outline, mentions: [Mention], paging: Paging) -> Warnings 
     items,
     next,
     unreachable: unreachable_scenes(story),
+    never_open: never_open(story),
   }
 }
 
@@ -153,6 +164,31 @@ fn unreachable_scenes(story: Outline) -> List<Text> {
 
   is_reachable = story.plot.reachable()
   story.scenes.list.filter(scene => not is_reachable[story.scenes.number_of(scene)])
+}
+
+// These are the choices that never open, in the story's order.
+spec fn are_never_open(listed: [ShutChoice], story: Draft) -> Bool {
+  shut = range_list(0, story.choices.size).filter(choice => story.never_opens(choice))
+  listed.size == shut.size and every at in 0..shut.size {
+    story.choices.get(shut[at]) is some(choice)
+      and listed[at].id == choice.id
+      and listed[at].scene == choice.scene
+  }
+}
+
+fn never_open(story: Outline) -> List<ShutChoice> {
+  claim never panics
+  claim are_never_open(result, story.draft)
+
+  (is_reachable, is_taken) = (story.plot.reachable(), story.plot.taken())
+  var listed = List<ShutChoice>()
+  for at, choice in story.draft.choices {
+    if is_reachable[story.plot.script.choices[at].scene] and not is_taken[at] {
+      listed.push(ShutChoice { id: choice.id, scene: choice.scene })
+    }
+  }
+
+  listed
 }
 
 fn numbered(story: Outline, mention: Mention) -> plot.Mention {
@@ -176,6 +212,7 @@ spec fn Warning.is_right_for(self, mention: Mention, story: Draft) -> Bool {
     }
     and is_in_order_of(@fixes, @route)
     and every fix: Text { @fixes.has(fix) == story.is_fix(fix, @fact, @scene) }
+    and @affects_choices == story.is_in_a_condition(@fact)
 }
 
 spec fn Warning.shows(self, route: draft.Route, story: Draft) -> Bool {
@@ -199,5 +236,8 @@ fn warning_for(story: Outline, mention: Mention) -> Warning {
     route: story.scenes.names_of(found.scenes),
     choices: found.choices.map(choice => story.draft.choices[choice].id),
     fixes: story.scenes.names_of(found.fixes),
+    affects_choices: story.draft.choices.any(
+      choice => choice.needs.has(mention.fact) or choice.unless.has(mention.fact)
+    ),
   }
 }

@@ -181,18 +181,18 @@ fn Service.list_facts(self) -> Answer {
   shown(json.object().put("items", facts.sorted_by(fact => fact.name[..])).finish())
 }
 
-pub fn Service.is_in_a_condition(self, fact: Fact) -> Bool {
+fn Service.is_in_a_condition(self, fact: Fact) -> Bool {
   @choices.any(choice => choice.conditions.names(fact))
+}
+
+fn Choice.without_id(self) -> model.Choice {
+  model.Choice { from: @from, to: @to, conditions: @conditions }
 }
 
 fn Service.story(self) -> Story? {
   Story {
     opening: try @opening,
-    choices: @choices.map(choice => model.Choice {
-      from: choice.from,
-      to: choice.to,
-      conditions: choice.conditions,
-    }),
+    choices: @choices.map(choice => choice.without_id()),
     reveals: @reveals,
   }
 }
@@ -219,9 +219,19 @@ pub data Warning {
   route: List<Text>,
   choices: List<Int>,
   fixes: List<Text>,
+  affects_choices: Bool,
 }
 
-pub data Page { total: Int, items: List<Warning>, next: Int?, unreachable: List<Text> }
+pub data ShutChoice { id: Int, scene: Text }
+
+pub data Page {
+  total: Int,
+  items: List<Warning>,
+  next: Int?,
+  unreachable: List<Text>,
+  never_open: List<ShutChoice>,
+}
+
 pub Page is Json
 
 fn Service.warnings(self, after: Int, limit: Int) -> Answer {
@@ -229,11 +239,13 @@ fn Service.warnings(self, after: Int, limit: Int) -> Answer {
   premature = @mentions.filter(mention => story.is_exposed(mention.fact, mention.scene))
   due = premature.filter(mention => mention.id > after)
   unreachable = @scenes.keys().filter(scene => story.arrivals_at(scene).is_empty())
+  shut = @choices.filter(choice => story.never_opens(choice.without_id()))
   shown(json.encode(Page {
     total: premature.size,
     items: due.first_items(limit).map(mention => @warning_for(story, mention)),
     next: if due.size > limit { due[limit - 1].id } else { none },
     unreachable: unreachable.map(scene => copy scene_names[scene]).sorted(),
+    never_open: shut.map(choice => ShutChoice { id: choice.id, scene: scene_names[choice.from] }),
   }))
 }
 
@@ -250,5 +262,6 @@ fn Service.warning_for(self, story: Story, mention: Mention) -> Warning {
     route: route.scenes.map(step => copy scene_names[step]),
     choices: route.choices.map(at => @choices[at].id),
     fixes: fixes.map(fix => copy scene_names[fix]),
+    affects_choices: @is_in_a_condition(fact),
   }
 }
