@@ -1,19 +1,25 @@
 import random { Rng }
+import ./model
+import ./situations { Limit, script_of }
 
-fn random_nodes(edit rng: Rng, most: Int, node_count: Size) -> List<Size> {
-  List.filled_by(rng.below(most + 1), _ => Size(rng.below(node_count)))
+fn random_scenes(edit rng: Rng, most: Int) -> List<Size> {
+  List.filled_by(rng.below(most + 1), _ => Size(rng.below(model.scene_count)))
 }
 
 test "each lane answers as a search of its own does" (seed: u64) {
   var rng = random.new(seed)
-  count = 1 + rng.below(20)
-  graph = Graph(0, List.filled_by(count, _ => random_nodes(edit rng, 4, count)))
-  (skipped, goals) = (random_nodes(edit rng, 2, count), random_nodes(edit rng, 3, count))
-  for group_count in [0, 1, 63, 64, 65, 130] {
-    groups = List.filled_by(group_count, _ => random_nodes(edit rng, 3, count))
-    expect can_skip_each(graph, skipped, groups, goals) == groups.map(group => {
-      found = graph.search_without(skipped + group)
-      goals.any(goal => found.arrivals[goal] is not none)
+  unfolded = script_of(model.random_story(edit rng))
+      .unfold(Limit { situations: 100, choices: 1_000 })
+    else panic("the model's stories are small")
+  skipped = random_scenes(edit rng, 1)
+  for group_count in [0, 1, 63, 64, 65, 130, lane_count, 2 * lane_count + 1] {
+    groups = List.filled_by(group_count, _ => random_scenes(edit rng, 3))
+    var questions =
+      List.filled_by(group_count, group => Question { group, goal: rng.below(model.scene_count) })
+    rng.shuffle(edit questions)
+    expect can_skip_each(unfolded, skipped, groups, questions) == questions.map(question => {
+      found = unfolded.graph.search_without(unfolded.in_scenes(skipped + groups[question.group]))
+      unfolded.in_scene[question.goal].any(node => found.arrivals[node] is not none)
     })
   }
 }

@@ -1,9 +1,9 @@
 // What the player knows on arriving at a scene. Scenes, facts and choices are numbered from 0, and
 // a route is a list of situations.
 import ./graph { Route, has_no_repeats }
-import ./lanes
+import ./lanes { Question, can_skip_each }
 import ./lists { is_in_order_of }
-import ./search { avoids, is_connected, is_preferred }
+import ./search { avoids, is_preferred }
 import ./situations { Limit, Script, Situations }
 
 pub type Plot { pub readonly script: Script, pub readonly situations: Situations }
@@ -21,75 +21,29 @@ pub fn Plot.of(take script: Script, limit: Limit) -> Plot? {
 
 // ## The rules, in terms of routes
 
-pub spec fn Plot.is_route_to(self, route: [Size], scene: Int) -> Bool {
-  is_connected(@situations.graph.exits, route)
-    and route[0] == @situations.graph.opening
-    and @situations.scene_of[route[route.size - 1]] == scene
-}
-
-// The route has been through none of these scenes when it arrives at its last one.
-pub spec fn Plot.skips(self, route: [Size], scenes: [Size]) -> Bool {
-  every at in 0..route.size - 1 {
-    route[at] < @situations.scene_of.size and not scenes.has(@situations.scene_of[route[at]])
-  }
-}
-
-pub spec fn Plot.can_skip(self, scenes: [Size], scene: Int) -> Bool {
-  any route: Route {
-    @is_route_to(route.nodes, scene) and @skips(route.nodes, scenes)
-  }
-}
-
-pub spec fn Plot.can_pass(self, scenes: [Size], scene: Int) -> Bool {
-  any route: Route {
-    @is_route_to(route.nodes, scene) and not @skips(route.nodes, scenes)
-  }
-}
-
-pub spec fn Plot.can_reach(self, scene: Int) -> Bool {
-  any route: Route { @is_route_to(route.nodes, scene) }
-}
-
-pub spec fn Plot.can_take(self, choice: Int) -> Bool {
-  any node in 0..@situations.choices.size {
-    @situations.graph.can_reach(node) and @situations.choices[node].has(choice)
-  }
-}
-
 // Every route reveals the fact first, or some do and some don't, or none does.
 pub spec fn Plot.is_known(self, fact: Int, scene: Int, known: Known) -> Bool {
   revealers = @script.revealers[fact]
   match known {
-    :certainly => @can_pass(revealers, scene) and not @can_skip(revealers, scene)
-    :possibly => @can_pass(revealers, scene) and @can_skip(revealers, scene)
-    :not_yet => not @can_pass(revealers, scene) and @can_skip(revealers, scene)
+    :certainly =>
+      @situations.can_pass(revealers, scene) and not @situations.can_skip(revealers, scene)
+    :possibly => @situations.can_pass(revealers, scene) and @situations.can_skip(revealers, scene)
+    :not_yet =>
+      not @situations.can_pass(revealers, scene) and @situations.can_skip(revealers, scene)
   }
 }
 
 // ## Working them out
-
-// A flag for each scene, which is set if the player can arrive there without having been through
-// any of `skipped`.
-fn Plot.reachable_without(self, skipped: [Size]) -> List<Bool> {
-  proved require every scene in skipped { scene < @script.scene_count }
-  claim never panics
-  claim terminates
-  claim result.size == @script.scene_count
-  claim every scene in 0..result.size { result[scene] == @can_skip(skipped, scene) }
-
-  stops = @situations.in_scenes(skipped)
-  found = @situations.graph.search_without(stops)
-  @situations.in_scene.map(nodes => nodes.any(node => found.arrivals[node] is not none))
-}
 
 // A flag for each scene, which is set if a route from the opening leads to it.
 pub fn Plot.reachable(self) -> List<Bool> {
   claim never panics
   claim terminates
   claim result.size == @script.scene_count
-  claim every scene in 0..result.size { result[scene] == @can_reach(scene) }
+  claim every scene in 0..result.size { result[scene] == @situations.can_reach(scene) }
 
-  @reachable_without([])
+  is_reachable = @situations.graph.reachable()
+  @situations.in_scene.map(nodes => nodes.any(node => is_reachable[node]))
 }
 
 // A flag for each choice, which is set if some route takes it.
@@ -97,7 +51,7 @@ pub fn Plot.taken(self) -> List<Bool> {
   claim never panics
   claim terminates
   claim result.size == @script.choices.size
-  claim every choice in 0..result.size { result[choice] == @can_take(choice) }
+  claim every choice in 0..result.size { result[choice] == @situations.can_take(choice) }
 
   is_reachable = @situations.graph.reachable()
   open_in = lists.inverted(@situations.choices, @script.choices.size)
@@ -111,7 +65,7 @@ fn Plot.on_the_way_to(self, goal: Size) -> List<Bool> {
   claim terminates
   claim result.size == @script.scene_count
   claim every scenes in @script.revealers {
-    scenes.any(scene => result[scene]) == @can_pass(scenes, goal)
+    scenes.any(scene => result[scene]) == @situations.can_pass(scenes, goal)
   }
 
   is_on_the_way = @situations.graph.on_the_way_to(@situations.in_scene[goal])
@@ -125,7 +79,7 @@ pub fn Plot.knowledge(self, scene: Size) -> List<Known>? {
   require scene < @script.scene_count
   claim never panics
   claim terminates
-  claim (result is not none) == @can_reach(scene)
+  claim (result is not none) == @situations.can_reach(scene)
   claim if result is some(known) {
     known.size == @script.revealers.size
       and every fact in 0..known.size { @is_known(fact, scene, known[fact]) }
@@ -133,12 +87,14 @@ pub fn Plot.knowledge(self, scene: Size) -> List<Known>? {
 
   if not @reachable()[scene] { return none }
   is_on_the_way = @on_the_way_to(scene)
+  questions = List.filled_by(@script.revealers.size, fact => Question { group: fact, goal: scene })
+  can_skip = can_skip_each(@situations, [], @script.revealers, questions)
   var known = List<Known>()
   for fact, revealers in @script.revealers {
     invariant known.size == fact
       and every earlier in 0..fact { @is_known(earlier, scene, known[earlier]) }
 
-    if not @reachable_without(revealers)[scene] {
+    if not can_skip[fact] {
       known.push(:certainly)
     } else if revealers.any(revealer => is_on_the_way[revealer]) {
       known.push(:possibly)
@@ -156,7 +112,7 @@ pub fn Plot.knowledge(self, scene: Size) -> List<Known>? {
 pub data Mention { scene: Size, fact: Size }
 
 pub spec fn Plot.is_premature(self, mention: Mention) -> Bool {
-  @can_skip(@script.revealers[mention.fact], mention.scene)
+  @situations.can_skip(@script.revealers[mention.fact], mention.scene)
 }
 
 // A flag for each mention, which is set if some route arrives at it without the reveal.
@@ -170,20 +126,8 @@ pub fn Plot.premature(self, mentions: [Mention]) -> List<Bool> {
   claim result.size == mentions.size
   claim every at in 0..mentions.size { result[at] == @is_premature(mentions[at]) }
 
-  // One search answers for all of a fact's mentions.
-  var is_exposed = List.filled(mentions.size, false)
-  for fact, revealers in @script.revealers {
-    invariant every at in 0..mentions.size {
-      if mentions[at].fact < fact { is_exposed[at] == @is_premature(mentions[at]) }
-    }
-
-    is_reached = @reachable_without(revealers)
-    for at, mention in mentions {
-      if mention.fact == fact { is_exposed[at] = is_reached[mention.scene] }
-    }
-  }
-
-  is_exposed
+  questions = mentions.map(mention => Question { group: mention.fact, goal: mention.scene })
+  can_skip_each(@situations, [], @script.revealers, questions)
 }
 
 // `route` is a shortest one that exposes the mention, which visits `scenes` by `choices`.
@@ -222,18 +166,20 @@ pub fn Plot.warning(self, mention: Mention) -> Warning? {
 // No other route to `goal` that skips those scenes is shorter, or is as short and takes an earlier
 // choice.
 pub spec fn Plot.is_best_route(self, route: [Size], skipped: [Size], goal: Int) -> Bool {
-  @is_route_to(route, goal) and @skips(route, skipped) and every other: Route {
-    if @is_route_to(other.nodes, goal) and @skips(other.nodes, skipped) {
-      is_preferred(@situations.graph.exits, route, other.nodes)
+  @situations.is_route_to(route, goal)
+    and @situations.skips(route, skipped)
+    and every other: Route {
+      if @situations.is_route_to(other.nodes, goal) and @situations.skips(other.nodes, skipped) {
+        is_preferred(@situations.graph.exits, route, other.nodes)
+      }
     }
-  }
 }
 
 fn Plot.best_route(self, skipped: [Size], goal: Size) -> List<Size>? {
   proved require goal < @script.scene_count, every scene in skipped { scene < @script.scene_count }
   claim never panics
   claim terminates
-  claim (result is not none) == @can_skip(skipped, goal)
+  claim (result is not none) == @situations.can_skip(skipped, goal)
   claim if result is some(route) {
     @is_best_route(route, skipped, goal) and has_no_repeats(route)
   }
@@ -244,7 +190,9 @@ fn Plot.best_route(self, skipped: [Size], goal: Size) -> List<Size>? {
 
 // These are exactly the scenes where one more reveal leaves no route that omits the fact.
 pub spec fn Plot.are_fixes(self, fixes: [Size], revealers: [Size], goal: Int) -> Bool {
-  every scene: Size { fixes.has(scene) == not @can_skip(revealers + [scene], goal) }
+  every scene: Size {
+    fixes.has(scene) == not @situations.can_skip(revealers + [scene], goal)
+  }
 }
 
 // Every fix lies on `route`, since that omits the fact. A route can skip each situation in a scene
@@ -252,23 +200,26 @@ pub spec fn Plot.are_fixes(self, fixes: [Size], revealers: [Size], goal: Int) ->
 fn Plot.fixes(self, route: [Size], revealers: [Size], goal: Size) -> List<Size> {
   proved require goal < @script.scene_count,
     every scene in revealers { scene < @script.scene_count }
-  proved require @is_route_to(route, goal), @skips(route, revealers), has_no_repeats(route)
+  proved require @situations.is_route_to(route, goal),
+    @situations.skips(route, revealers),
+    has_no_repeats(route)
   claim never panics
   claim terminates
   claim @are_fixes(result, revealers, goal)
 
-  in_scene = @situations.in_scene
-  (stops, scenes) = (@situations.in_scenes(revealers), @situations.scenes_on(route))
+  scenes = @situations.scenes_on(route)
 
   // This is much faster, and applies to every story that has no conditions.
-  if scenes.all(scene => in_scene[scene].size == 1) {
+  if scenes.all(scene => @situations.in_scene[scene].size == 1) {
+    stops = @situations.in_scenes(revealers)
     bottlenecks = @situations.graph.bottlenecks(route, stops, route[route.size - 1])
     return @situations.scenes_on(bottlenecks)
   }
 
   candidates = lists.in_order_of(scenes, scenes)
-  groups = candidates.map(scene => copy in_scene[scene])
-  can_skip = lanes.can_skip_each(@situations.graph, stops, groups, in_scene[goal])
+  groups = candidates.map(scene => List.filled(1, scene))
+  questions = List.filled_by(groups.size, group => Question { group, goal })
+  can_skip = can_skip_each(@situations, revealers, groups, questions)
   var fixes = List<Size>()
   for at, scene in candidates {
     if not can_skip[at] { fixes.push(scene) }

@@ -15,8 +15,9 @@ import ./plot
 import ./scenes
 
 pub fn add_routes(edit router: http.Router<access.Bearer>) {
-  // The largest story takes more than a request's usual CPU time.
-  router.with(http.Options { cpu: 10s }, group => {
+  // The largest story takes more than a request's usual CPU time, and a page of its warnings can be
+  // 90 MB of JSON.
+  router.with(http.Options { cpu: 10s, memory: 512 << 20 }, group => {
     group.query("GET /stories/:story/scenes/:scene/knowledge", show_knowledge)
     group.query("GET /stories/:story/warnings", list_warnings)
   })

@@ -86,6 +86,39 @@ pub spec fn Situations.are_those_of(self, script: Script) -> Bool {
     and @have_the_open_choices(script)
 }
 
+// ## Routes through them
+
+pub spec fn Situations.is_route_to(self, route: [Size], scene: Int) -> Bool {
+  @graph.is_route(route) and @scene_of[route[route.size - 1]] == scene
+}
+
+// The route has been through none of these scenes when it arrives at its last one.
+pub spec fn Situations.skips(self, route: [Size], scenes: [Size]) -> Bool {
+  every at in 0..route.size - 1 {
+    route[at] < @scene_of.size and not scenes.has(@scene_of[route[at]])
+  }
+}
+
+pub spec fn Situations.can_skip(self, scenes: [Size], scene: Int) -> Bool {
+  any route: Route {
+    @is_route_to(route.nodes, scene) and @skips(route.nodes, scenes)
+  }
+}
+
+pub spec fn Situations.can_pass(self, scenes: [Size], scene: Int) -> Bool {
+  any route: Route {
+    @is_route_to(route.nodes, scene) and not @skips(route.nodes, scenes)
+  }
+}
+
+pub spec fn Situations.can_reach(self, scene: Int) -> Bool {
+  any route: Route { @is_route_to(route.nodes, scene) }
+}
+
+pub spec fn Situations.can_take(self, choice: Int) -> Bool {
+  any node in 0..@choices.size { @graph.can_reach(node) and @choices[node].has(choice) }
+}
+
 // `nodes` are the situations in those scenes.
 pub spec fn Situations.are_in(self, nodes: [Size], scenes: [Size]) -> Bool {
   every node in nodes { node < @scene_of.size }

@@ -3,44 +3,12 @@
 
 Postgres plans by statistics that may not have seen the story yet, so this tries several kinds of them.
 """
-import json, os, subprocess, time, urllib.error, urllib.request
 from concurrent.futures import ThreadPoolExecutor
 
-ADMIN = "a token for this script alone"
+from harness import call, gather_statistics, get, name, run_sql, running_server, sql_name, start_with_other_stories
+
 SCENES, CHOICES, FACTS, REVEALS, MENTIONS = 5_000, 20_000, 2_000, 50_000, 20_000
 RACERS = 12
-opener = urllib.request.build_opener(urllib.request.ProxyHandler({}))
-
-
-def call(method, path, body=None, token=ADMIN):
-    request = urllib.request.Request(
-        os.environ["URL"] + path, None if body is None else json.dumps(body).encode(),
-        {"authorization": f"Bearer {token}", "content-type": "application/json"}, method=method)
-    try:
-        reply = opener.open(request, timeout=60)
-    except urllib.error.HTTPError as refusal:
-        reply = refusal
-    return reply.status, json.loads(reply.read() or "null")
-
-
-def get(path):
-    began = time.monotonic()
-    status, body = call("GET", path)
-    assert status == 200, (path, status, body)
-    print(f"{time.monotonic() - began:.2f} s  GET {path}")
-    return body
-
-
-def name(number):
-    return f"{number:048}"
-
-
-def sql_name(number):
-    return f"lpad(({number})::text, 48, '0')"
-
-
-def run_sql(statements):
-    subprocess.run(["psql", os.environ["DATABASE_URL"], "-q", "-v", "ON_ERROR_STOP=1", "-c", statements], check=True)
 
 
 def fill(story_id):
@@ -63,24 +31,6 @@ def fill(story_id):
           select n + 1, '{story_id}', {sql_name(4_900)}, {sql_name(f"n % {FACTS - 1}")}, repeat('👻', 300)
           from generate_series(0, {MENTIONS - 2}) n;
         update story set last_choice_id = {CHOICES - 1}, last_mention_id = {MENTIONS - 1} where id = '{story_id}'""")
-
-
-def gather_statistics():
-    run_sql("analyze story, scene, choice, fact, reveal, mention")
-
-
-def start_with_other_stories(count, size):
-    """Postgres's statistics are of these alone, as they are until a tenth of a table has changed."""
-    each = f"from story, generate_series(1, {size}) n"
-    run_sql(f"""
-        truncate story, scene, choice, fact, reveal, mention;
-        insert into story (id, title) select 'tenant:' || md5(n::text), 'Another' from generate_series(1, {count}) n;
-        insert into scene select id, {sql_name("n")}, '' {each};
-        insert into fact select id, {sql_name("n")}, 'A fact' {each};
-        insert into choice select n, id, {sql_name("n")}, {sql_name("n")}, 'Wait' {each};
-        insert into reveal select id, {sql_name("n")}, {sql_name("n")} {each};
-        insert into mention select n, id, {sql_name("n")}, {sql_name("n")}, 'A line' {each}""")
-    gather_statistics()
 
 
 def race_for_last_place(send):
@@ -139,24 +89,10 @@ def check_quotas_of_people():
     race_for_last_place(add_editor)
 
 
-def wait_until_up():
-    for _ in range(600):
-        try:
-            return opener.open(os.environ["URL"] + "/healthz", timeout=5)
-        except OSError:
-            time.sleep(0.1)
-    raise SystemExit("the server didn't start")
-
-
-server = subprocess.Popen([os.environ["PROGRAM"]], env={**os.environ, "ADMIN_TOKEN": ADMIN})
-try:
-    wait_until_up()
+with running_server():
     check_largest_story(has_statistics=True)
     for count, size in [(1, 500), (12, 500), (500, 20), (5_000, 1)]:
         print(f"With the statistics of {count} other stories of {size} scenes:")
         start_with_other_stories(count, size)
         check_largest_story(has_statistics=False)
     check_quotas_of_people()
-finally:
-    server.terminate()
-    server.wait()

@@ -1,0 +1,77 @@
+"""What the scripts in this folder share: the built server, and its database."""
+import contextlib, json, os, subprocess, time, urllib.error, urllib.request
+
+ADMIN = "a token for this script alone"
+opener = urllib.request.build_opener(urllib.request.ProxyHandler({}))
+
+
+def call(method, path, body=None, token=ADMIN):
+    request = urllib.request.Request(
+        os.environ["URL"] + path, None if body is None else json.dumps(body).encode(),
+        {"authorization": f"Bearer {token}", "content-type": "application/json"}, method=method)
+    try:
+        reply = opener.open(request, timeout=60)
+    except urllib.error.HTTPError as refusal:
+        reply = refusal
+    return reply.status, json.loads(reply.read() or "null")
+
+
+def get(path, expected=200):
+    began = time.monotonic()
+    status, body = call("GET", path)
+    seconds = time.monotonic() - began
+    print(f"{seconds:.2f} s  GET {path}")
+    assert status == expected, (path, status, body)
+    assert seconds < 10, path
+    return body
+
+
+def name(number):
+    return f"{number:048}"
+
+
+def sql_name(number):
+    return f"lpad(({number})::text, 48, '0')"
+
+
+def run_sql(statements):
+    subprocess.run(["psql", os.environ["DATABASE_URL"], "-q", "-v", "ON_ERROR_STOP=1"], input=statements.encode(), check=True)
+
+
+def gather_statistics():
+    run_sql("analyze story, scene, choice, fact, reveal, mention, condition")
+
+
+def start_with_other_stories(count, size):
+    """Postgres's statistics are of these alone, as they are until a tenth of a table has changed."""
+    each = f"from story, generate_series(1, {size}) n"
+    run_sql(f"""
+        truncate story, scene, choice, fact, reveal, mention, condition;
+        insert into story (id, title) select 'tenant:' || md5(n::text), 'Another' from generate_series(1, {count}) n;
+        insert into scene select id, {sql_name("n")}, '' {each};
+        insert into fact select id, {sql_name("n")}, 'A fact' {each};
+        insert into choice select n, id, {sql_name("n")}, {sql_name("n")}, 'Wait' {each};
+        insert into condition select id, n, {sql_name("n")}, true {each};
+        insert into reveal select id, {sql_name("n")}, {sql_name("n")} {each};
+        insert into mention select n, id, {sql_name("n")}, {sql_name("n")}, 'A line' {each}""")
+    gather_statistics()
+
+
+def wait_until_up():
+    for _ in range(600):
+        try:
+            return opener.open(os.environ["URL"] + "/healthz", timeout=5)
+        except OSError:
+            time.sleep(0.1)
+    raise SystemExit("the server didn't start")
+
+
+@contextlib.contextmanager
+def running_server():
+    server = subprocess.Popen([os.environ["PROGRAM"]], env={**os.environ, "ADMIN_TOKEN": ADMIN})
+    try:
+        wait_until_up()
+        yield
+    finally:
+        server.terminate()
+        server.wait()

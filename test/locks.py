@@ -1,0 +1,180 @@
+#!/usr/bin/env python3
+"""Runs the built server on stories with nearly too many situations. Each report has 10 seconds."""
+from harness import call, get, name, run_sql, running_server
+
+FIRST_CHOICE = 1_000_000_001  # As in an old story, whose ids make the largest replies.
+
+
+class Story:
+    """Its first choice's scene is the opening, and it has every scene and fact that it names."""
+
+    def __init__(self):
+        self.choices, self.conditions, self.reveals, self.mentions = [], [], set(), []
+
+    def link(self, scene, leads_to, needs=(), unless=()):
+        choice = FIRST_CHOICE + len(self.choices)
+        self.choices.append((choice, scene, leads_to, "Go on"))
+        self.conditions += [(choice, fact, fact in needs) for fact in [*needs, *unless]]
+        return choice
+
+    def mention(self, scene, fact):
+        self.mentions.append((len(self.mentions) + 1, scene, fact, "Her again."))
+
+    def save(self):
+        """Returns the story's path."""
+        story_id = call("POST", "/stories", {"title": "Locks"})[1]["id"]
+        facts = {fact for _, fact, *_ in [*self.conditions, *self.reveals]} | {row[2] for row in self.mentions}
+        for table, columns, rows in [
+            ("scene", "name, text", {(scene, "") for choice in self.choices for scene in choice[1:3]}),
+            ("fact", "name, description", [(fact, "A fact") for fact in facts]),
+            ("choice", "id, scene, leads_to, label", self.choices),
+            ("condition", "choice, fact, is_needed", self.conditions),
+            ("reveal", "scene, fact", self.reveals),
+            ("mention", "id, scene, fact, line", self.mentions),
+        ]:
+            lines = "".join("\t".join(map(str, (story_id, *row))) + "\n" for row in rows)
+            run_sql(f"copy {table} (story_id, {columns}) from stdin;\n{lines}")
+        run_sql(f"""
+            update story set opening = '{self.choices[0][1]}', last_choice_id = {self.choices[-1][0]},
+              last_mention_id = {len(self.mentions)}
+            where id = '{story_id}'""")
+        return f"/stories/{story_id}"
+
+    def add_lock(self, hall, number):
+        self.reveals.add((f"room-{number}", f"key-{number}"))
+        self.link(hall, f"room-{number}")
+        self.link(f"room-{number}", hall)
+        self.link(hall, f"vault-{number}", needs=[f"key-{number}"])
+
+
+NO_WARNINGS = {"total": 0, "items": [], "unreachable": [], "never_open": []}
+
+
+def check_vault(path, number, key_count):
+    assert get(f"{path}/scenes/vault-{number}/knowledge") == {
+        "is_reachable": True, "certain": [f"key-{number}"], "possible": sorted(f"key-{n}" for n in range(key_count))}
+
+
+def check_locks_one_after_another():
+    story = Story()
+    for chapter in range(1_000):
+        story.add_lock(f"hall-{chapter}", chapter)
+        if chapter < 999:
+            story.link(f"hall-{chapter}", f"hall-{chapter + 1}")
+    path = story.save()
+    assert get(f"{path}/warnings") == NO_WARNINGS
+    check_vault(path, 999, 1_000)
+
+
+def check_locks_at_once():
+    """Eleven locks make 24,587 situations that offer 67,584 choices. The rest fills both limits exactly."""
+    story = Story()
+    for number in range(11):
+        story.add_lock("hall", number)
+    for _ in range(15):
+        story.link("hall", "hall")
+    stairs = ["vault-0"] + [f"stair-{n}" for n in range(25_000 - 24_587)]
+    for upper, lower in zip(stairs, stairs[1:]):
+        story.link(upper, lower)
+    for _ in range(100_000 - 67_584 - 15 * 2_048 - (len(stairs) - 1)):
+        spare = story.link("vault-0", "vault-0")
+    path = story.save()
+    assert get(f"{path}/warnings") == NO_WARNINGS
+    for number in range(11):
+        check_vault(path, number, 11)
+
+    def check_one_too_many(leads_to):
+        status, added = call("POST", f"{path}/scenes/vault-0/choices", {"leads_to": leads_to, "label": "More"})
+        assert status == 201
+        for report in ["warnings", "scenes/hall/knowledge"]:
+            assert get(f"{path}/{report}", 409)["code"] == "too_many_situations"
+        assert call("DELETE", f"{path}/choices/{added['id']}")[0] == 204
+
+    check_one_too_many("vault-0")
+    assert call("DELETE", f"{path}/choices/{spare}")[0] == call("PUT", f"{path}/scenes/attic", {"text": ""})[0] == 204
+    check_one_too_many("attic")
+
+
+def check_laps():
+    """The way out takes five laps of a corridor, with a new key after each, so a route has nearly every situation.
+
+    It fills every quota, and each choice in the corridor names eight facts. Most facts are never revealed, so that
+    their searches cover the whole story.
+    """
+    story = Story()
+    corridor, rooms, way_out = [name(n) for n in range(4_995)], [name(n) for n in range(4_995, 4_999)], name(4_999)
+    unknown, known, keys = ([name(n) for n in range(*span)] for span in [(1_985,), (1_985, 1_996), (1_996, 2_000)])
+
+    def link_in_corridor(scene, leads_to):
+        unless = [unknown[(7 * len(story.choices) + n) % len(unknown)] for n in range(7)]
+        return story.link(corridor[scene], corridor[leads_to], known[:1], unless)
+
+    lap = [link_in_corridor(n, n + 1) for n in range(len(corridor) - 1)]
+    route, choices = [], []
+    for number, (room, key) in enumerate(zip(rooms, keys)):
+        story.reveals.add((room, key))
+        route += corridor + [room]
+        choices += lap + [story.link(corridor[-1], room, needs=keys[:number]), story.link(room, corridor[0])]
+    route += corridor + [way_out]
+    choices += lap + [story.link(corridor[-1], way_out, needs=keys)]
+    for n in range(20_000 - len(story.choices)):
+        link_in_corridor(n % len(corridor), n * 7919 % (n % len(corridor) + 1))
+    story.reveals |= {(corridor[n // len(known)], known[n % len(known)]) for n in range(50_000 - len(keys))}
+    for n in range(20_000):
+        story.mention(way_out, unknown[n % len(unknown)])
+    path = story.save()
+
+    report = get(f"{path}/warnings")
+    assert (report["total"], len(report["items"]), report["unreachable"], report["never_open"]) == (20_000, 50, [], [])
+    for warning in report["items"]:
+        assert warning["route"] == route and warning["choices"] == choices and warning["fixes"] == corridor + rooms
+    knowledge = get(f"{path}/scenes/{way_out}/knowledge")
+    assert knowledge["certain"] == knowledge["possible"] == known + keys
+    assert len(get(f"{path}/scenes/{corridor[1]}")["choices"][0]["unless"]) == 7
+
+    assert call("PUT", f"{path}/choices/{FIRST_CHOICE}/conditions", {"needs": known[:8]})[0] == 204
+    assert call("DELETE", f"{path}/facts/{known[0]}")[0] == 409 and call("DELETE", f"{path}/facts/{known[-1]}")[0] == 204
+    assert call("DELETE", f"{path}/scenes/{corridor[1]}")[0] == call("DELETE", path)[0] == 204
+
+
+def check_crowded_scene():
+    """Showing or deleting a scene mustn't read all of the story's conditions again for each of its choices."""
+    story = Story()
+    story.link("gate", "hall")
+    for n in range(19_999):
+        story.link("hall", "gate", needs=[name((n + k) % 2_000) for k in range(8)])
+    path = story.save()
+    assert [len(choice["needs"]) for choice in get(f"{path}/scenes/hall")["choices"]] == [8] * 19_999
+    assert len(get(f"{path}/warnings")["never_open"]) == 19_999
+    assert call("DELETE", f"{path}/scenes/hall")[0] == 204
+
+
+def check_shortcuts():
+    """The player picks one of five keys, each of which shuts other shortcuts along a two-way corridor."""
+    story, corridor = Story(), [f"step-{n}" for n in range(4_993)]
+    for key in [f"key-{n}" for n in range(5)]:
+        story.reveals.add((key, key))
+        story.link("gate", key)
+        story.link(key, corridor[0])
+        story.link(corridor[-1], "way-out", needs=[key])
+    shortcuts = range(0, len(corridor) - 2, 3)
+    for n in range(len(corridor) - 1):
+        story.link(corridor[n], corridor[n + 1])
+        story.link(corridor[n + 1], corridor[n])
+        story.link(corridor[n], corridor[n * 7919 % (n + 1)])
+        if n in shortcuts:
+            story.link(corridor[n], corridor[n + 2], unless=[f"key-{n % 5}"])
+    for n in range(1_995):
+        story.mention("way-out", f"fact-{n}")
+    report = get(f"{story.save()}/warnings")
+    fixes = ["gate"] + [scene for n, scene in enumerate(corridor) if n - 1 not in shortcuts]
+    assert [warning["fixes"] for warning in report["items"]] == [fixes] * 50
+
+
+if __name__ == "__main__":
+    with running_server():
+        check_locks_one_after_another()
+        check_locks_at_once()
+        check_shortcuts()
+        check_laps()
+        check_crowded_scene()
