@@ -1,5 +1,7 @@
 // Runs 512 searches of a story's situations at once. Each has a *lane*, which is one bit of a
 // `Lanes`.
+part proofs/lanes
+
 import ./graph { Graph, Route }
 import ./lists { are_below }
 import ./situations { Situations }
@@ -71,6 +73,15 @@ fn search(situations: Situations, skipped: [Size], batch: [List<Size>]) -> List<
   stops_by_scene = stops_of(skipped, batch, situations.in_scene.size)
   stops = situations.scene_of.map(scene => stops_by_scene[scene])
   reached = spread(situations.graph, stops)
+  prove every scene in 0..situations.in_scene.size {
+    every lane in 0..batch.size {
+      situations.can_skip(skipped + batch[lane], scene)
+        == any node in situations.in_scene[scene] { reached[node].has(lane) }
+    }
+  } by {
+    skips_its_scenes(situations, stops, lane, skipped + batch[lane], scene)
+  }
+
   situations.in_scene.map(nodes => union_at(reached, nodes))
 }
 
@@ -85,10 +96,16 @@ fn stops_of(skipped: [Size], batch: [List<Size>], scene_count: Size) -> List<Lan
     }
   }
 
-  var stops = List.filled(scene_count, no_lanes)
-  for scene in skipped { stops[scene] = all_lanes }
-  for lane, group in batch {
-    for scene in group { stops[scene] = stops[scene].union(Lanes.only(lane)) }
+  proof have_none_and_all()
+  var stops = lists.inverted(batch, scene_count).map(lanes => Lanes.of(lanes))
+  for done, stop in skipped {
+    invariant stops.size == scene_count and every scene in 0..scene_count {
+      every lane in 0..batch.size {
+        stops[scene].has(lane) == (skipped[..done].has(scene) or batch[lane].has(scene))
+      }
+    }
+
+    stops[stop] = all_lanes
   }
 
   stops
@@ -110,26 +127,70 @@ fn union_at(reached: [Lanes], nodes: [Size]) -> Lanes {
 // are left twice, even where each lane has a detour of another length.
 fn spread(graph: Graph, stops: [Lanes]) -> List<Lanes> {
   proved require stops.size == graph.exits.size
-  claim result.size == stops.size
+  claim never panics
+  claim terminates
+  claim is_exact(graph, stops, result)
 
+  proof have_none_and_all()
+  proof starts_at_the_opening(graph, stops)
   var reached = List.filled(stops.size, no_lanes), left = List.filled(stops.size, no_lanes)
   reached[graph.opening] = all_lanes
   var queue = Queue()
   queue.push(graph.opening, all_lanes)
-  while queue.pop() is some(node) {
+  loop {
+    invariant is_sound(graph, stops, reached) and have_arrived(graph, left, reached)
+    invariant every queued: Size {
+      if queue.has(queued) { queued < stops.size }
+    }
+
+    invariant every at in 0..stops.size {
+      queue.has(at) or have_all_left(reached[at], stops[at], left[at])
+    }
+
+    decreases work_left(reached, queue)
+
+    node = queue.pop() else break
     lanes = reached[node].without(stops[node])
     if lanes == left[node] { continue }
     left[node] = lanes
-    for next in graph.exits[node] {
-      more = reached[next].union(lanes)
-      if more != reached[next] {
-        reached[next] = more
-        queue.push(next, more.without(stops[next]))
+    prove every next in graph.exits[node] {
+      every lane in 0..lane_count {
+        if lanes.has(lane) { can_arrive(graph, stops, lane, next) }
       }
+    } by {
+      goes_on(graph, stops, lane, node, next)
     }
+
+    carry(lanes, graph.exits[node], stops, edit reached, edit queue)
   }
 
+  proof settles_exactly(graph, stops, left, reached)
   reached
+}
+
+// Brings the lanes to each of a node's exits, and queues those where any of them is new.
+fn carry(
+  lanes: Lanes,
+  exits: [Size],
+  stops: [Lanes],
+  edit reached: List<Lanes>,
+  edit queue: Queue,
+) {
+  proved require stops.size == reached.size, every next in exits { next < stops.size }
+  claim never panics
+  claim has_carried(lanes, exits, old reached, old queue, reached, queue)
+  claim work_left(reached, queue) <= work_left(old reached, old queue)
+
+  for done, next in exits {
+    invariant has_carried(lanes, exits[..done], old reached, old queue, reached, queue)
+    invariant work_left(reached, queue) <= work_left(old reached, old queue)
+
+    more = reached[next].union(lanes)
+    if more != reached[next] {
+      reached[next] = more
+      queue.push(next, more.without(stops[next]))
+    }
+  }
 }
 
 // `stacks[count]` has the nodes that were queued with that many lanes. Those above `top` are empty.
@@ -142,12 +203,18 @@ fn Queue.new() -> Queue {
 }
 
 fn Queue.push(edit self, node: Size, lanes: Lanes) {
+  claim @size() == (old self).size() + 1
+  claim every other: Size { @has(other) == (other == node or (old self).has(other)) }
+
   count = lanes.count()
   @top = max(@top, count)
   @stacks[count].push(node)
 }
 
 fn Queue.pop(edit self) -> Size? {
+  claim if result is not none { @size() == (old self).size() - 1 }
+  claim every node: Size { (old self).has(node) == (result == node or @has(node)) }
+
   while @top > 0 and @stacks[@top].is_empty() { @top -= 1 }
   @stacks[@top].pop()
 }
@@ -174,6 +241,21 @@ fn Lanes.only(lane: Size) -> Lanes {
   lanes
 }
 
+fn Lanes.of(numbers: [Size]) -> Lanes {
+  proved require every lane in numbers { lane < lane_count }
+  claim every lane in 0..lane_count { result.has(lane) == numbers.has(lane) }
+
+  proof have_none_and_all()
+  var lanes = no_lanes
+  for done, number in numbers {
+    invariant every lane in 0..lane_count { lanes.has(lane) == numbers[..done].has(lane) }
+
+    lanes = lanes.union(Lanes.only(number))
+  }
+
+  lanes
+}
+
 fn Lanes.includes(self, lane: Size) -> Bool {
   proved require lane < lane_count
   claim result == @has(lane)
@@ -183,6 +265,7 @@ fn Lanes.includes(self, lane: Size) -> Bool {
 
 inline fn Lanes.union(self, other: Lanes) -> Lanes {
   claim every lane in 0..lane_count { result.has(lane) == (@has(lane) or other.has(lane)) }
+  claim result == self or result.room() < @room()
 
   var words = @words
   for at in 0..word_count { words[at] |= other.words[at] }

@@ -7,9 +7,9 @@ pub spec fn are_below(lists: [List<Size>], count: Int) -> Bool {
   }
 }
 
-pub spec fn is_in_order(numbers: [Size]) -> Bool {
+pub spec fn is_rising(numbers: [Size]) -> Bool {
   every later in 0..numbers.size {
-    every at in 0..later { numbers[at] <= numbers[later] }
+    every at in 0..later { numbers[at] < numbers[later] }
   }
 }
 
@@ -18,7 +18,6 @@ pub fn inverted(lists: [List<Size>], count: Size) -> List<List<Size>> {
   proved require are_below(lists, count)
   claim never panics
   claim result.size == count and are_below(result, lists.size)
-  claim every number in 0..count { is_in_order(result[number]) }
   claim every number in 0..count {
     every at in 0..lists.size { result[number].has(at) == lists[at].has(number) }
   }
@@ -26,14 +25,12 @@ pub fn inverted(lists: [List<Size>], count: Size) -> List<List<Size>> {
   var positions = List.filled(count, List<Size>())
   for at, list in lists {
     invariant positions.size == count and are_below(positions, at)
-    invariant every number in 0..count { is_in_order(positions[number]) }
     invariant every number in 0..count {
       every earlier in 0..at { positions[number].has(earlier) == lists[earlier].has(number) }
     }
 
     for index, item in list {
       invariant positions.size == count and are_below(positions, at + 1)
-      invariant every number in 0..count { is_in_order(positions[number]) }
       invariant every number in 0..count {
         every earlier in 0..at { positions[number].has(earlier) == lists[earlier].has(number) }
       }
@@ -55,12 +52,19 @@ pub fn positions_of_each(numbers: [Size], count: Size) -> List<List<Size>> {
   claim never panics
   claim are_positions_in(result, numbers) and result.size == count
 
-  inverted(numbers.map(number => List.filled(1, number)), count)
+  var positions = List.filled(count, List<Size>())
+  for at, number in numbers {
+    invariant positions.size == count and are_positions_in(positions, numbers[..at])
+
+    positions[number].push(at)
+  }
+
+  positions
 }
 
 pub spec fn are_positions_in(positions: [List<Size>], numbers: [Size]) -> Bool {
   are_below(positions, numbers.size) and every number in 0..positions.size {
-    is_in_order(positions[number])
+    is_rising(positions[number])
       and every at in 0..numbers.size { positions[number].has(at) == (numbers[at] == number) }
   }
 }
@@ -89,7 +93,21 @@ pub fn in_order_of(numbers: [Size], order: [Size]) -> List<Size> {
   }
 
   var waiting = BitSet.of(numbers), arranged = List<Size>()
-  for next in order {
+  for done, next in order {
+    invariant every number: Size {
+      waiting.has(number) == (numbers.has(number) and not order[..done].has(number))
+    }
+
+    invariant every number: Size {
+      arranged.has(number) == (numbers.has(number) and order[..done].has(number))
+    }
+
+    invariant is_in_order_of(arranged, order)
+
+    prove if waiting.has(next) {
+      every number in arranged { comes_before(order, number, next) }
+    }
+
     if waiting.remove(next) { arranged.push(next) }
   }
 

@@ -1,8 +1,10 @@
 // Unfolds a story into a graph in which every choice is open. Its nodes are *situations*: a scene,
 // and what some route knows on arriving, of the facts that conditions name there or beyond it.
+part proofs/situations
+
 import bitset { BitSet }
 import ./graph { Graph, Route }
-import ./lists { are_below, inverted, is_in_order }
+import ./lists { are_below, inverted, is_rising }
 import ./search { Search, is_connected }
 
 // ## A story, with its scenes, facts and choices numbered from 0
@@ -42,7 +44,7 @@ pub spec fn Situations.is_whole(self) -> Bool {
     and lists.are_positions_in(@in_scene, @scene_of)
     and every node in 0..@choices.size {
       @choices[node].size == @graph.exits[node].size
-        and is_in_order(@choices[node])
+        and is_rising(@choices[node])
         and @scene_of[node] < @in_scene.size
     }
 }
@@ -200,6 +202,10 @@ pub fn Script.unfold(self, limit: Limit) -> Situations? {
   _ = found.number_of(Situation { scene: @opening, knows: BitSet() })
   var exits = List<List<Size>>(), choices = List<List<Size>>(), offered = 0
   while exits.size < found.list.size {
+    invariant @is_unfolding(scenes, found.list, choices, exits)
+    invariant 0 <= offered <= limit.choices and exits.size <= limit.situations
+    decreases limit.situations - exits.size
+
     here = found.list[exits.size]
     offered += scenes[here.scene].choices.size
     if found.list.size > limit.situations or offered > limit.choices { return none }
@@ -210,7 +216,9 @@ pub fn Script.unfold(self, limit: Limit) -> Situations? {
 
   scene_of = found.list.map(situation => situation.scene)
   in_scene = lists.positions_of_each(scene_of, @scene_count)
-  Situations { graph: Graph(0, exits), choices, scene_of, in_scene }
+  situations = Situations { graph: Graph(0, exits), choices, scene_of, in_scene }
+  proof unfolds_exactly(self, scenes, found.list, situations)
+  situations
 }
 
 // A fact `matters` if a condition names it in this scene, or in any that its choices lead on to.
@@ -218,6 +226,8 @@ data Scene { choices: List<Size>, reveals: BitSet, matters: BitSet }
 
 fn Script.scenes(self) -> List<Scene> {
   proved require @is_whole()
+  claim never panics
+  claim @has_scenes(result)
 
   choices = lists.positions_of_each(@choices.map(link => link.scene), @scene_count)
   reveals = inverted(@revealers, @scene_count)
@@ -232,25 +242,74 @@ fn Script.scenes(self) -> List<Scene> {
 // Searches backward from the choices that name each fact.
 fn Script.facts_that_matter(self) -> List<BitSet> {
   proved require @is_whole()
+  claim never panics
+  claim result.size == @scene_count and every link in @choices {
+    every fact in 0..@revealers.size {
+      link.keeps_what_matters(result[link.scene], result[link.leads_to], fact)
+    }
+  }
 
-  entrances = @scenes_of(lists.positions_of_each(@choices.map(link => link.leads_to), @scene_count))
-  named_in = @scenes_of(inverted(@choices.map(link => link.needs + link.unless), @revealers.size))
+  entrances = @scenes_by(@choices.map(link => List.filled(1, link.leads_to)), @scene_count)
+  named_in = @scenes_by(@choices.map(link => link.needs + link.unless), @revealers.size)
+  prove every link in @choices { entrances[link.leads_to].has(link.scene) }
+  prove every link in @choices {
+    every fact in 0..named_in.size {
+      if link.needs.has(fact) or link.unless.has(fact) { named_in[fact].has(link.scene) }
+    }
+  }
+
   var matters = List.filled(@scene_count, BitSet())
   for fact, starts in named_in {
-    if starts.is_empty() { continue }
-    backward = Search.new(entrances, starts, [])
-    for scene, arrival in backward.arrivals {
-      if arrival is not none { matters[scene].add(fact) }
+    invariant matters.size == @scene_count and every link in @choices {
+      every done in 0..fact {
+        link.keeps_what_matters(matters[link.scene], matters[link.leads_to], done)
+      }
+    }
+
+    invariant every scene in 0..matters.size {
+      every later in fact..named_in.size { not matters[scene].has(later) }
+    }
+
+    if not starts.is_empty() {
+      add_where_reached(edit matters, fact, Search.new(entrances, starts, []))
     }
   }
 
   matters
 }
 
-fn Script.scenes_of(self, groups: [List<Size>]) -> List<List<Size>> {
-  proved require are_below(groups, @choices.size)
+fn add_where_reached(edit sets: List<BitSet>, fact: Size, found: Search) {
+  proved require sets.size == found.arrivals.size
+  claim sets.size == (old sets).size and every scene in 0..sets.size {
+    every other: Size {
+      sets[scene].has(other)
+        == ((old sets)[scene].has(other) or (other == fact and found.has_reached(scene)))
+    }
+  }
 
-  groups.map(choices => choices.map(choice => @choices[choice].scene))
+  for done, arrival in found.arrivals {
+    invariant sets.size == (old sets).size and every scene in 0..sets.size {
+      every other: Size {
+        sets[scene].has(other)
+          == ((old sets)[scene].has(other)
+            or (other == fact and scene < done and found.has_reached(scene)))
+      }
+    }
+
+    if arrival is not none { sets[done].add(fact) }
+  }
+}
+
+// Given some numbers for each choice, lists the scenes whose choices have each number.
+fn Script.scenes_by(self, numbers: [List<Size>], count: Size) -> List<List<Size>> {
+  proved require @is_whole(), numbers.size == @choices.size, are_below(numbers, count)
+  claim never panics
+  claim result.size == count and are_below(result, @scene_count)
+  claim every choice in 0..numbers.size {
+    every number in numbers[choice] { result[number].has(@choices[choice].scene) }
+  }
+
+  inverted(numbers, count).map(choices => choices.map(choice => @choices[choice].scene))
 }
 
 data Situation { scene: Size, knows: BitSet }
@@ -262,13 +321,29 @@ fn Script.leave(
   here: Situation,
   edit found: Found,
 ) -> (List<Size>, List<Size>) {
+  proved require @has_scenes(scenes), here.scene < scenes.size
+  proved require found.list.size + scenes[here.scene].choices.size < u32.max_value()
+  proved require every situation in found.list { situation.scene < @scene_count }
+  claim never panics
+  claim starts_with(found.list, old found.list)
+    and every situation in found.list { situation.scene < @scene_count }
+  claim @are_open_in(here, result.0) and @are_steps(scenes, found.list, here, result.0, result.1)
+
   var knows = copy here.knows
   knows.add_all(scenes[here.scene].reveals)
+  prove every fact in 0..@revealers.size { knows.has(fact) == @knows_on_leaving(here, fact) }
   open = scenes[here.scene].choices.filter(choice => @choices[choice].is_open(knows))
+  prove @are_open_in(here, open)
   var arrivals = List<Size>()
-  for choice in open {
+  for at, choice in open {
+    invariant starts_with(found.list, old found.list)
+      and found.list.size <= (old found.list).size + at
+    invariant every situation in found.list { situation.scene < @scene_count }
+    invariant @are_steps(scenes, found.list, here, open[..at], arrivals)
+
     var next = Situation { scene: @choices[choice].leads_to, knows }
     next.knows.retain_all(scenes[next.scene].matters)
+    prove @is_step(scenes, here, choice, next)
     arrivals.push(found.number_of(next))
   }
 
@@ -280,10 +355,21 @@ fn Link.is_open(self, knows: BitSet) -> Bool {
 }
 
 // The situations so far, numbered in the order that they were found.
-data Found { list: List<Situation>, numbers: Map<(Size, List<u64>), Size> }
+type Found { list: List<Situation>, numbers: Map<(Size, List<u64>), Size> }
+  claim @numbers.size <= @list.size and every _, number in @numbers { number < @list.size }
 
 // Adds the situation if it's new.
 fn Found.number_of(edit self, take situation: Situation) -> Size {
+  proved require @list.size < u32.max_value()
+  claim never panics
+  claim starts_with(@list, old @list)
+    and @list.size == max((old @list).size, result + 1)
+    and result <= (old @list).size
+  claim @list[result].scene == old situation.scene
+  claim every fact: Size {
+    @list[result].knows.has(fact) == (old situation).knows.has(fact)
+  }
+
   key = (situation.scene, copy situation.knows.key())
 
   // Equal keys mean equal situations. They're compared too, since proofs can't see into a key.
