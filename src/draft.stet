@@ -1,5 +1,7 @@
 // A story as its writers entered it, and the spec's rules in those terms. reports.stet's claims are
 // made of these, so they don't depend on how the analysis numbers or searches a story.
+part proofs/draft
+
 import sql { Row }
 import ./names { are_distinct }
 
@@ -54,16 +56,20 @@ pub spec fn Draft.is_open(self, choice: Choice, scenes: [Text], at: Int) -> Bool
     and every fact in choice.unless { not @has_learned(scenes, at, fact) }
 }
 
+// The route's choice at this step links its scenes, and is open.
+pub spec fn Draft.can_take(self, route: Route, at: Int) -> Bool {
+  0 <= at < min(route.choices.size, route.scenes.size - 1)
+    and @choices.get(route.choices[at]) is some(choice)
+    and choice.scene == route.scenes[at]
+    and choice.leads_to == route.scenes[at + 1]
+    and @is_open(choice, route.scenes, at)
+}
+
 // It can be played: it starts at the opening, and each choice is open when it's taken.
 pub spec fn Draft.is_route(self, route: Route) -> Bool {
   route.scenes.size == route.choices.size + 1
     and route.scenes[0] == @opening
-    and every at in 0..route.choices.size {
-      route.choices[at] < @choices.size
-        and @choices[route.choices[at]].scene == route.scenes[at]
-        and @choices[route.choices[at]].leads_to == route.scenes[at + 1]
-        and @is_open(@choices[route.choices[at]], route.scenes, at)
-    }
+    and every at in 0..route.choices.size { @can_take(route, at) }
 }
 
 pub spec fn Draft.is_route_to(self, route: Route, scene: Text) -> Bool {
@@ -160,4 +166,12 @@ pub proof fn a_reveal_clears_just_the_warnings_it_fixes(
   claim after.is_premature(fact, scene)
     == (before.is_premature(fact, scene)
       and not (added.fact == fact and before.is_fix(added.scene, fact, scene)))
+
+  prove every route: Route {
+    after.exposes(route, fact, scene)
+      == (before.exposes(route, fact, scene)
+        and not (added.fact == fact and passes(route.scenes, added.scene)))
+  } by {
+    exposes_the_same(before, added, after, route, fact, scene)
+  }
 }

@@ -1,4 +1,6 @@
 // Reads a story from the database, and numbers its scenes and facts for plot.stet.
+part proofs/outline
+
 import error
 import sql { Row }
 import server/db { Tx }
@@ -6,10 +8,13 @@ import server/row
 import ./access { Member }
 import ./conditions { Conditions }
 import ./draft { Choice, Draft, Reveal }
+import ./graph
 import ./limits { report_limit }
+import ./lists
 import ./names { Names }
 import ./plot { Plot }
-import ./situations { Link, Script }
+import ./search
+import ./situations { Link, Script, Situations }
 
 // The plot is the draft, with a number for each name.
 pub type Outline {

@@ -1,5 +1,7 @@
 // What the player knows on arriving at a scene. Scenes, facts and choices are numbered from 0, and
 // a route is a list of situations.
+part proofs/plot
+
 import ./graph { Route, has_no_repeats }
 import ./lanes { Question, can_skip_each }
 import ./lists { is_in_order_of }
@@ -65,11 +67,19 @@ fn Plot.on_the_way_to(self, goal: Size) -> List<Bool> {
   claim terminates
   claim result.size == @script.scene_count
   claim every scenes in @script.revealers {
-    scenes.any(scene => result[scene]) == @situations.can_pass(scenes, goal)
+    @situations.can_pass(scenes, goal) == any scene in scenes { result[scene] }
   }
 
   is_on_the_way = @situations.graph.on_the_way_to(@situations.in_scene[goal])
-  @situations.in_scene.map(nodes => nodes.any(node => is_on_the_way[node]))
+  flags = @situations.in_scene.map(nodes => nodes.any(node => is_on_the_way[node]))
+  prove every scene in 0..flags.size { flags[scene] == is_passed(@situations, scene, goal) }
+  prove every scenes in @script.revealers {
+    @situations.can_pass(scenes, goal) == any scene in scenes { flags[scene] }
+  } by {
+    passes_the_same(@situations, scenes, goal)
+  }
+
+  flags
 }
 
 pub type Known = certainly | possibly | not_yet
@@ -208,12 +218,15 @@ fn Plot.fixes(self, route: [Size], revealers: [Size], goal: Size) -> List<Size> 
   claim @are_fixes(result, revealers, goal)
 
   scenes = @situations.scenes_on(route)
+  prove every scene in scenes { scene < @script.scene_count }
 
   // This is much faster, and applies to every story that has no conditions.
   if scenes.all(scene => @situations.in_scene[scene].size == 1) {
     stops = @situations.in_scenes(revealers)
     bottlenecks = @situations.graph.bottlenecks(route, stops, route[route.size - 1])
-    return @situations.scenes_on(bottlenecks)
+    found = @situations.scenes_on(bottlenecks)
+    proof bottlenecks_are_fixes(self, route, scenes, stops, revealers, bottlenecks, found, goal)
+    return found
   }
 
   candidates = lists.in_order_of(scenes, scenes)
@@ -222,8 +235,16 @@ fn Plot.fixes(self, route: [Size], revealers: [Size], goal: Size) -> List<Size> 
   can_skip = can_skip_each(@situations, revealers, groups, questions)
   var fixes = List<Size>()
   for at, scene in candidates {
+    invariant every fix: Size {
+      fixes.has(fix)
+        == (candidates[..at].has(fix) and not @situations.can_skip(revealers + [fix], goal))
+    }
+
+    prove groups[at] == [scene]
+    prove can_skip[at] == @situations.can_skip(revealers + [scene], goal)
     if not can_skip[at] { fixes.push(scene) }
   }
 
+  proof fixes_lie_on(@situations, route, scenes, revealers, goal)
   fixes
 }

@@ -40,9 +40,22 @@ fn knowledge_at(story: Outline, scene: Text) -> Knowledge {
   claim result.certain == story.draft.facts.filter(fact => story.draft.is_certain(fact, scene))
   claim result.possible == story.draft.facts.filter(fact => story.draft.is_possible(fact, scene))
 
+  proof outline.reaches_the_same_scenes(story, scene)
   known = story.plot.knowledge(story.scenes.number_of(scene))
     else return Knowledge { is_reachable: false, certain: [], possible: [] }
   facts = story.facts
+  prove every fact in facts.list {
+    (known[facts.number(fact)] is :certainly) == story.draft.is_certain(fact, scene)
+      and (known[facts.number(fact)] is not :not_yet) == story.draft.is_possible(fact, scene)
+  } by {
+    outline.has_the_same_routes(story, scene, fact)
+    prove story.plot.is_known(
+      facts.number(fact),
+      story.scenes.number(scene),
+      known[facts.number(fact)],
+    )
+  }
+
   Knowledge {
     is_reachable: true,
     certain: facts.list.filter(fact => known[facts.number_of(fact)] is :certainly),
@@ -108,7 +121,7 @@ fn warnings_of(story: Outline, mentions: [Mention], paging: Paging) -> Warnings 
   claim result.total
     == mentions.count(mention => story.draft.is_premature(mention.fact, mention.scene))
   claim result.unreachable == story.draft.scenes.filter(scene => not story.draft.can_reach(scene))
-  claim are_never_open(result.never_open, story.draft)
+  claim are_never_open(result.never_open, story.draft, story.draft.choices.size)
 
   // The page has as many of the warnings that are due as fit, and a `next` if any are left.
   spec due = premature_after(story.draft, mentions, paging.after)
@@ -157,6 +170,12 @@ fn flag_premature(story: Outline, mentions: [Mention]) -> List<Bool> {
   claim result == mentions.map(mention => story.draft.is_premature(mention.fact, mention.scene))
 
   flags = story.plot.premature(mentions.map(mention => numbered(story, mention)))
+  prove every at in 0..mentions.size {
+    flags[at] == story.draft.is_premature(mentions[at].fact, mentions[at].scene)
+  } by {
+    outline.has_the_same_routes(story, mentions[at].scene, mentions[at].fact)
+  }
+
   flags
 }
 
@@ -164,12 +183,18 @@ fn unreachable_scenes(story: Outline) -> List<Text> {
   claim result == story.draft.scenes.filter(scene => not story.draft.can_reach(scene))
 
   is_reachable = story.plot.reachable()
+  prove every scene in story.scenes.list {
+    is_reachable[story.scenes.number(scene)] == story.draft.can_reach(scene)
+  } by {
+    outline.reaches_the_same_scenes(story, scene)
+  }
+
   story.scenes.list.filter(scene => not is_reachable[story.scenes.number_of(scene)])
 }
 
-// These are the choices that never open, in the story's order.
-spec fn are_never_open(listed: [ShutChoice], story: Draft) -> Bool {
-  shut = range_list(0, story.choices.size).filter(choice => story.never_opens(choice))
+// These are the choices that never open, among the story's first `count`, in its order.
+spec fn are_never_open(listed: [ShutChoice], story: Draft, count: Int) -> Bool {
+  shut = range_list(0, count).filter(choice => story.never_opens(choice))
   listed.size == shut.size and every at in 0..shut.size {
     story.choices.get(shut[at]) is some(choice)
       and listed[at].id == choice.id
@@ -179,11 +204,19 @@ spec fn are_never_open(listed: [ShutChoice], story: Draft) -> Bool {
 
 fn never_open(story: Outline) -> List<ShutChoice> {
   claim never panics
-  claim are_never_open(result, story.draft)
+  claim are_never_open(result, story.draft, story.draft.choices.size)
 
   (is_reachable, is_taken) = (story.plot.reachable(), story.plot.taken())
   var listed = List<ShutChoice>()
   for at, choice in story.draft.choices {
+    invariant are_never_open(listed, story.draft, at)
+
+    prove story.draft.never_opens(at)
+        == (is_reachable[story.plot.script.choices[at].scene] and not is_taken[at]) by {
+      outline.reaches_the_same_scenes(story, choice.scene)
+      outline.takes_the_same_choices(story, at)
+    }
+
     if is_reachable[story.plot.script.choices[at].scene] and not is_taken[at] {
       listed.push(ShutChoice { id: choice.id, scene: choice.scene })
     }
@@ -228,15 +261,21 @@ fn warning_for(story: Outline, mention: Mention) -> Warning {
   claim never panics
   claim result.mention == mention.id and result.is_right_for(mention, story.draft)
 
+  proof outline.has_the_same_routes(story, mention.scene, mention.fact)
   found = story.plot.warning(numbered(story, mention)) else panic("the mention is premature")
+  (route, fixes) = (story.scenes.names_of(found.scenes), story.scenes.names_of(found.fixes))
+  spec shown = draft.Route { scenes: route, choices: found.choices }
+  proof outline.prefers_the_same_route(story, mention.scene, mention.fact, found.route, shown)
+  proof outline.has_the_same_fixes(story, mention.scene, mention.fact, found.fixes, fixes)
+  proof outline.keep_their_order(story.scenes, found.fixes, found.scenes, fixes, route)
   Warning {
     mention: mention.id,
     scene: mention.scene,
     fact: mention.fact,
     line: mention.line,
-    route: story.scenes.names_of(found.scenes),
+    route,
     choices: found.choices.map(choice => story.draft.choices[choice].id),
-    fixes: story.scenes.names_of(found.fixes),
+    fixes,
     affects_choices: story.draft.choices.any(
       choice => choice.needs.has(mention.fact) or choice.unless.has(mention.fact)
     ),
