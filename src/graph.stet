@@ -133,7 +133,6 @@ pub fn Graph.best_route(self, skipped: [Size], goals: [Size]) -> List<Size>? {
   prove every other: Route {
     if @skips_to(other.nodes, skipped, goals) { is_preferred(@exits, route, other.nodes) }
   } by {
-    search.misses_nothing(found, @exits, [@opening], other.nodes)
     search.takes_the_preferred_route(found, @exits, @opening, route, other.nodes)
   }
 

@@ -35,13 +35,6 @@ pub fn can_skip_each(
 
   var answers = List.filled(questions.size, false), done: Size = 0
   while done < groups.size {
-    invariant answers.size == questions.size and every at in 0..questions.size {
-      if questions[at].group < done {
-        answers[at]
-          == situations.can_skip(skipped + groups[questions[at].group], questions[at].goal)
-      }
-    }
-
     batch = groups[done..min(done + lane_count, groups.size)]
     reached = search(situations, skipped, batch)
     for at, question in questions {
@@ -181,10 +174,7 @@ fn carry(
   claim has_carried(lanes, exits, old reached, old queue, reached, queue)
   claim work_left(reached, queue) <= work_left(old reached, old queue)
 
-  for done, next in exits {
-    invariant has_carried(lanes, exits[..done], old reached, old queue, reached, queue)
-    invariant work_left(reached, queue) <= work_left(old reached, old queue)
-
+  for next in exits {
     more = reached[next].union(lanes)
     if more != reached[next] {
       reached[next] = more
@@ -245,13 +235,8 @@ fn Lanes.of(numbers: [Size]) -> Lanes {
   proved require every lane in numbers { lane < lane_count }
   claim every lane in 0..lane_count { result.has(lane) == numbers.has(lane) }
 
-  proof have_none_and_all()
   var lanes = no_lanes
-  for done, number in numbers {
-    invariant every lane in 0..lane_count { lanes.has(lane) == numbers[..done].has(lane) }
-
-    lanes = lanes.union(Lanes.only(number))
-  }
+  for number in numbers { lanes = lanes.union(Lanes.only(number)) }
 
   lanes
 }

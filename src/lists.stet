@@ -24,16 +24,12 @@ pub fn inverted(lists: [List<Size>], count: Size) -> List<List<Size>> {
 
   var positions = List.filled(count, List<Size>())
   for at, list in lists {
-    invariant positions.size == count and are_below(positions, at)
     invariant every number in 0..count {
       every earlier in 0..at { positions[number].has(earlier) == lists[earlier].has(number) }
     }
 
     for index, item in list {
       invariant positions.size == count and are_below(positions, at + 1)
-      invariant every number in 0..count {
-        every earlier in 0..at { positions[number].has(earlier) == lists[earlier].has(number) }
-      }
 
       invariant every number in 0..count { positions[number].has(at) == list[..index].has(number) }
 
@@ -53,11 +49,7 @@ pub fn positions_of_each(numbers: [Size], count: Size) -> List<List<Size>> {
   claim are_positions_in(result, numbers) and result.size == count
 
   var positions = List.filled(count, List<Size>())
-  for at, number in numbers {
-    invariant positions.size == count and are_positions_in(positions, numbers[..at])
-
-    positions[number].push(at)
-  }
+  for at, number in numbers { positions[number].push(at) }
 
   positions
 }
@@ -100,12 +92,6 @@ pub fn in_order_of(numbers: [Size], order: [Size]) -> List<Size> {
 
     invariant every number: Size {
       arranged.has(number) == (numbers.has(number) and order[..done].has(number))
-    }
-
-    invariant is_in_order_of(arranged, order)
-
-    prove if waiting.has(next) {
-      every number in arranged { comes_before(order, number, next) }
     }
 
     if waiting.remove(next) { arranged.push(next) }

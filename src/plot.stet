@@ -240,7 +240,6 @@ fn Plot.fixes(self, route: [Size], revealers: [Size], goal: Size) -> List<Size> 
         == (candidates[..at].has(fix) and not @situations.can_skip(revealers + [fix], goal))
     }
 
-    prove groups[at] == [scene]
     prove can_skip[at] == @situations.can_skip(revealers + [scene], goal)
     if not can_skip[at] { fixes.push(scene) }
   }

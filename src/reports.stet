@@ -209,6 +209,7 @@ fn never_open(story: Outline) -> List<ShutChoice> {
   (is_reachable, is_taken) = (story.plot.reachable(), story.plot.taken())
   var listed = List<ShutChoice>()
   for at, choice in story.draft.choices {
+    // Each earlier choice is listed if it never opens.
     invariant are_never_open(listed, story.draft, at)
 
     prove story.draft.never_opens(at)

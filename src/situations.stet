@@ -203,7 +203,6 @@ pub fn Script.unfold(self, limit: Limit) -> Situations? {
   var exits = List<List<Size>>(), choices = List<List<Size>>(), offered = 0
   while exits.size < found.list.size {
     invariant @is_unfolding(scenes, found.list, choices, exits)
-    invariant 0 <= offered <= limit.choices and exits.size <= limit.situations
     decreases limit.situations - exits.size
 
     here = found.list[exits.size]
@@ -252,11 +251,6 @@ fn Script.facts_that_matter(self) -> List<BitSet> {
   entrances = @scenes_by(@choices.map(link => List.filled(1, link.leads_to)), @scene_count)
   named_in = @scenes_by(@choices.map(link => link.needs + link.unless), @revealers.size)
   prove every link in @choices { entrances[link.leads_to].has(link.scene) }
-  prove every link in @choices {
-    every fact in 0..named_in.size {
-      if link.needs.has(fact) or link.unless.has(fact) { named_in[fact].has(link.scene) }
-    }
-  }
 
   var matters = List.filled(@scene_count, BitSet())
   for fact, starts in named_in {
@@ -338,12 +332,12 @@ fn Script.leave(
   for at, choice in open {
     invariant starts_with(found.list, old found.list)
       and found.list.size <= (old found.list).size + at
-    invariant every situation in found.list { situation.scene < @scene_count }
+
+    // Each choice so far leads to a situation that remembers all that still matters.
     invariant @are_steps(scenes, found.list, here, open[..at], arrivals)
 
     var next = Situation { scene: @choices[choice].leads_to, knows }
     next.knows.retain_all(scenes[next.scene].matters)
-    prove @is_step(scenes, here, choice, next)
     arrivals.push(found.number_of(next))
   }
 

@@ -15,15 +15,8 @@ proof fn exposes_the_same(
     == (before.exposes(route, fact, scene)
       and not (added.fact == fact and passes(route.scenes, added.scene)))
 
-  prove every row: Reveal {
-    after.has_reveal(row.scene, row.fact)
-      == (row == added or before.has_reveal(row.scene, row.fact))
-  }
-
-  if added.fact == fact and passes(route.scenes, added.scene) {
-    prove after.reveals_on(route.scenes, fact)
-  } else {
-    prove after.reveals_on(route.scenes, fact) == before.reveals_on(route.scenes, fact)
+  // Either the route never leaves the reveal's scene, or no condition names its fact.
+  if added.fact != fact or not passes(route.scenes, added.scene) {
     prove every at in 0..route.choices.size {
       after.can_take(route, at) == before.can_take(route, at)
     }

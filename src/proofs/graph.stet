@@ -29,7 +29,6 @@ proof fn precedes_exactly(
     } by {
       whole = Route { nodes: head.nodes + tail }
       prove graph.is_route_to(whole.nodes, back[0])
-      prove whole.nodes[head.nodes.size - 1] == node
     }
   }
 
@@ -45,7 +44,6 @@ proof fn precedes_exactly(
       prove graph.is_route_to(head.nodes, node)
       back = route.nodes[at + 1..].reversed()
       search.misses_nothing(backward, entrances, goals, back)
-      prove graph.exits[node].has(route.nodes[at + 1]) and backward.has_reached(route.nodes[at + 1])
     }
   }
 }

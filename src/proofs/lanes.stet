@@ -168,11 +168,4 @@ proof fn skips_its_scenes(all: Situations, stops: [Lanes], lane: Int, scenes: [S
   require every node in 0..stops.size { stops[node].has(lane) == scenes.has(all.scene_of[node]) }
   claim all.can_skip(scenes, goal)
     == any node in all.in_scene[goal] { can_arrive(all.graph, stops, lane, node) }
-
-  prove every route: Route {
-    if all.is_route_to(route.nodes, goal) and all.skips(route.nodes, scenes) {
-      all.in_scene[goal].has(route.nodes[route.nodes.size - 1])
-        and can_arrive(all.graph, stops, lane, route.nodes[route.nodes.size - 1])
-    }
-  }
 }

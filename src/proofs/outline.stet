@@ -22,17 +22,6 @@ pub spec fn Outline.are_same_route(self, path: [Size], route: draft.Route) -> Bo
     and @plot.situations.takes(path, route.choices)
 }
 
-proof fn teaches_the_same(story: Outline, path: [Size], scenes: [Text], fact: Int) {
-  require story.begins(path, scenes), 0 <= fact < story.facts.list.size
-  claim story.plot.situations.teaches(story.plot.script, path, fact)
-    == story.draft.has_learned(scenes, path.size - 1, story.facts.list[fact])
-
-  prove every at in 0..path.size {
-    story.plot.script.revealers[fact].has(story.plot.situations.scene_of[path[at]])
-      == story.draft.has_reveal(scenes[at], story.facts.list[fact])
-  }
-}
-
 proof fn opens_the_same(story: Outline, path: [Size], scenes: [Text], choice: Size) {
   require story.begins(path, scenes), choice < story.draft.choices.size
   claim story.plot.situations.choices[path[path.size - 1]].has(choice)
@@ -41,15 +30,12 @@ proof fn opens_the_same(story: Outline, path: [Size], scenes: [Text], choice: Si
 
   (all, script) = (story.plot.situations, story.plot.script)
   whole = graph.Route { nodes: path }
-  prove all.graph.is_route(whole.nodes)
   prove all.choices[path[path.size - 1]].has(choice)
     == all.is_open_after(script, whole.nodes, script.choices[choice])
   prove is_link_of(story.draft.choices[choice], story.scenes, story.facts, script.choices[choice])
   prove every fact in 0..story.facts.list.size {
     all.teaches(script, path, fact)
       == story.draft.has_learned(scenes, path.size - 1, story.facts.list[fact])
-  } by {
-    teaches_the_same(story, path, scenes, fact)
   }
 }
 
@@ -59,9 +45,6 @@ proof fn can_be_played(story: Outline, path: [Size], route: draft.Route) {
 
   prove every at in 0..route.choices.size { story.draft.can_take(route, at) } by {
     choice = route.choices[at]
-    prove story.plot.situations.links(path[at], choice, path[at + 1])
-    prove story.plot.situations.choices[path[at]].has(choice) and choice < story.draft.choices.size
-    prove story.draft.choices[choice].leads_to == route.scenes[at + 1]
     opens_the_same(story, path[..at + 1], route.scenes, choice)
   }
 }
@@ -131,11 +114,6 @@ proof fn ends_the_same(story: Outline, path: [Size], route: draft.Route, goal: T
     == story.plot.situations.is_route_to(path, story.scenes.number(goal))
   claim story.draft.reveals_on(route.scenes, fact)
     == not story.plot.situations.skips(path, story.revealers(fact))
-
-  prove every at in 0..path.size {
-    story.revealers(fact).has(story.plot.situations.scene_of[path[at]])
-      == story.draft.has_reveal(route.scenes[at], fact)
-  }
 }
 
 // The draft and the plot agree about this fact, on arriving at `goal`.
@@ -202,7 +180,6 @@ pub proof fn takes_the_same_choices(story: Outline, choice: Size) {
     path = story.numbered(route).nodes
     head = graph.Route { nodes: path[..at + 1] }
     prove all.graph.is_route_to(head.nodes, path[at])
-    prove all.graph.can_reach(path[at]) and all.choices[path[at]].has(choice)
   }
 
   prove every head: graph.Route {
@@ -224,14 +201,12 @@ proof fn can_go_on(story: Outline, head: [Size], choice: Size) {
   (from, before) = (head[head.size - 1], story.named(head))
   if all.choices[from].find(choice) is some(at) {
     to = all.graph.exits[from][at]
-    prove all.links(from, choice, to)
     longer = draft.Route {
       scenes: before.scenes + [story.scenes.list[all.scene_of[to]]],
       choices: before.choices + [choice],
     }
 
     can_be_played(story, head + [to], longer)
-    prove longer.choices.has(choice)
   }
 }
 
@@ -246,11 +221,6 @@ proof fn passes_the_same(
   claim story.plot.situations.skips(path, skipped + [fix])
     == (story.plot.situations.skips(path, skipped)
       and not draft.passes(route.scenes, story.scenes.list[fix]))
-
-  prove every at in 0..path.size {
-    (route.scenes[at] == story.scenes.list[fix])
-      == (story.plot.situations.scene_of[path[at]] == fix)
-  }
 }
 
 proof fn has_the_same_fix(story: Outline, goal: Text, fact: Text, fix: Size) {
@@ -267,7 +237,6 @@ proof fn has_the_same_fix(story: Outline, goal: Text, fact: Text, fix: Size) {
   } by {
     path = story.numbered(route)
     ends_the_same(story, path.nodes, route, goal, fact)
-    passes_the_same(story, path.nodes, route, story.revealers(fact), fix)
   }
 
   prove every path: graph.Route {
@@ -276,9 +245,7 @@ proof fn has_the_same_fix(story: Outline, goal: Text, fact: Text, fix: Size) {
     }
   } by {
     route = story.named(path.nodes)
-    ends_the_same(story, path.nodes, route, goal, fact)
     passes_the_same(story, path.nodes, route, story.revealers(fact), fix)
-    prove story.draft.exposes(route, fact, goal)
   }
 }
 
@@ -306,8 +273,6 @@ pub proof fn has_the_same_fixes(
     every at in 0..route.scenes.size - 1 {
       if story.draft.is_route(route) { story.scenes.list.has(route.scenes[at]) }
     }
-  } by {
-    prove story.draft.can_take(route, at)
   }
 }
 
@@ -322,12 +287,6 @@ pub proof fn keep_their_order(
     names.spell(order, named_order),
     lists.is_in_order_of(numbers, order)
   claim lists.is_in_order_of(items, named_order)
-
-  prove every later in 0..items.size {
-    every at in 0..later { lists.comes_before(named_order, items[at], items[later]) }
-  } by {
-    prove lists.comes_before(order, numbers[at], numbers[later])
-  }
 }
 
 // Two paths that have taken the same choices are in the same situation.
@@ -344,12 +303,7 @@ proof fn stay_together(
   claim path[at] == other[at]
   decreases at
 
-  if at > 0 {
-    stay_together(all, path, choices, other, others, at - 1)
-    prove choices[at - 1] == others[at - 1]
-    prove all.links(path[at - 1], choices[at - 1], path[at])
-      and all.links(path[at - 1], choices[at - 1], other[at])
-  }
+  if at > 0 { stay_together(all, path, choices, other, others, at - 1) }
 }
 
 proof fn prefers_older_choices(
@@ -369,11 +323,8 @@ proof fn prefers_older_choices(
     if choices.size == others.size and choices[..at] == others[..at] { choices[at] <= others[at] }
   } by {
     stay_together(all, path, choices, other, others, at)
-    prove search.is_listed_first(all.graph.exits[path[at]], path[at + 1], other[at + 1])
-    prove all.links(path[at], others[at], other[at + 1])
     if all.graph.exits[path[at]].find(path[at + 1]) is some(first) {
       prove all.links(path[at], all.choices[path[at]][first], path[at + 1])
-      prove choices[at] <= all.choices[path[at]][first]
     }
   }
 }
@@ -391,12 +342,10 @@ pub proof fn prefers_the_same_route(
   claim story.draft.is_best_route(route, fact, goal)
 
   can_be_played(story, path, route)
-  ends_the_same(story, path, route, goal, fact)
   prove every other: draft.Route {
     if story.draft.exposes(other, fact, goal) { draft.are_preferred(route.choices, other.choices) }
   } by {
     other_path = story.numbered(other)
-    ends_the_same(story, other_path.nodes, other, goal, fact)
     prefers_older_choices(
       story.plot.situations, path, route.choices, other_path.nodes, other.choices,
     )

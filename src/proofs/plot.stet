@@ -29,13 +29,6 @@ proof fn skips_the_same(all: Situations, nodes: [Size], scenes: [Size], goal: Si
   require all.is_whole(), goal < all.in_scene.size, all.are_in(nodes, scenes)
   claim all.can_skip(scenes, goal)
     == any last in all.in_scene[goal] { all.graph.can_skip(nodes, last) }
-
-  prove every route: Route {
-    if all.is_route_to(route.nodes, goal) and all.skips(route.nodes, scenes) {
-      all.in_scene[goal].has(route.nodes[route.nodes.size - 1])
-        and all.graph.can_skip(nodes, route.nodes[route.nodes.size - 1])
-    }
-  }
 }
 
 proof fn fixes_lie_on(
@@ -50,13 +43,6 @@ proof fn fixes_lie_on(
     all.skips(route, revealers),
     all.visits(route, scenes)
   claim every scene: Size { scenes.has(scene) or all.can_skip(revealers + [scene], goal) }
-
-  shown = Route { nodes: route }
-  prove every scene: Size {
-    if not scenes.has(scene) { all.can_skip(revealers + [scene], goal) }
-  } by {
-    prove all.is_route_to(shown.nodes, goal) and all.skips(shown.nodes, revealers + [scene])
-  }
 }
 
 // Where a scene has one situation, to skip the one is to skip the other.
@@ -92,7 +78,6 @@ proof fn bottlenecks_are_fixes(
     prove route.has(node) or avoids(shown.nodes, stops + [node])
   }
 
-  prove every scene in fixes { scenes.has(scene) }
   prove every at in 0..route.size {
     fixes.has(scenes[at]) == not all.can_skip(revealers + [scenes[at]], goal)
   } by {
@@ -100,6 +85,4 @@ proof fn bottlenecks_are_fixes(
     skips_the_same(all, stops + [route[at]], revealers + [scenes[at]], goal)
     prove fixes.has(scenes[at]) == bottlenecks.has(route[at])
   }
-
-  fixes_lie_on(all, route, scenes, revealers, goal)
 }

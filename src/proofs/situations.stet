@@ -127,10 +127,8 @@ proof fn remembers_what_matters(
 
   if route.size > 1 {
     (from, to) = (route[route.size - 2], route[route.size - 1])
-    prove all.graph.exits[from].has(to)
     if all.graph.exits[from].find(to) is some(at) {
       prove script.is_step(scenes, list[from], all.choices[from][at], list[to])
-      prove script.is_open_in(list[from], script.choices[all.choices[from][at]])
       remembers_what_matters(script, scenes, list, all, route[..route.size - 1], fact)
     }
   }
@@ -177,6 +175,4 @@ proof fn unfolds_exactly(script: Script, scenes: [Scene], list: [Situation], all
   } by {
     opens_the_same_choice(script, scenes, list, all, route.nodes, choice)
   }
-
-  prove all.have_the_open_choices(script)
 }
