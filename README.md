@@ -2,8 +2,9 @@
 
 An HTTP service that follows a horror game's branching scenes, to catch lines that mention something
 the player may never have learned. Writers enter scenes, choices, and the facts that each scene
-reveals or mentions. Editors get each premature mention, with a route that exposes it and the scenes
-where one added reveal would fix it. The data is kept in Postgres.
+reveals or mentions. A choice can be locked until the player knows something. Editors get each
+premature mention, with a route that exposes it and the scenes where one added reveal would fix it.
+The data is kept in Postgres.
 
 ## Running it
 Postgres 14 or later has to be installed.
@@ -34,7 +35,7 @@ woman, and the player can reach the pond through the cellar instead:
 The last reply is:
 
 ```json
-{"total":1,"items":[{"mention":1,"scene":"pond","fact":"drowned","line":"Ada never could swim.","route":["gate","cellar","pond"],"fixes":["gate","cellar"]}],"unreachable":[]}
+{"total":1,"items":[{"mention":1,"scene":"pond","fact":"drowned","line":"Ada never could swim.","route":["gate","cellar","pond"],"choices":[2,4],"fixes":["gate","cellar"],"affects_choices":false}],"unreachable":[],"never_open":[]}
 ```
 
 After `api PUT $story/scenes/cellar/reveals/drowned` the warning is gone, and
@@ -60,18 +61,28 @@ may do all that a writer may, and anyone else gets 404.
 | `POST /leave` | | a writer or an editor |
 | `GET /scenes`, `GET`, `PUT` or `DELETE /scenes/:scene` | `text` | a writer |
 | `PUT /opening` | `scene` | a writer |
-| `POST /scenes/:scene/choices`, `DELETE /choices/:id` | `leads_to`, `label` | a writer |
+| `POST /scenes/:scene/choices`, `DELETE /choices/:id` | `leads_to`, `label`, `needs`, `unless` | a writer |
+| `PUT /choices/:id/conditions` | `needs`, `unless` | a writer |
 | `GET /facts`, `PUT` or `DELETE /facts/:fact` | `description` | a writer |
 | `PUT` or `DELETE /scenes/:scene/reveals/:fact` | | a writer |
 | `POST /scenes/:scene/mentions`, `DELETE /mentions/:id` | `fact`, `line` | a writer |
 | `GET /scenes/:scene/knowledge` | | |
 | `GET /warnings` | | |
 
+- **Conditions.** A choice is open when the player knows every fact in its `needs` and none in its
+  `unless`, counting its own scene's reveals. Nothing is ever forgotten, and a *route* takes only
+  choices that are open at that moment. A list that's left out is empty, so putting `{}` unlocks a
+  choice. The two lists may name 8 different facts between them, and none in both. A fact can't be
+  deleted while a condition names it.
 - **Knowledge** has `is_reachable`, and the facts that are `certain` and `possible` on arriving, so
   before the scene's own reveals. `possible` includes the certain ones.
-- **A warning's** `route` is a shortest one without the reveal, and its `fixes` are in that route's
-  order. `unreachable` lists the scenes that no route leads to, whose mentions get no warning. Both
-  reports answer 409 until the story has an opening.
+- **A warning's** `route` is a shortest one without the reveal. It may go back through a scene, and
+  `choices` has the ids that it takes. Its `fixes` are in the order that it first visits them. If
+  `affects_choices` is true, a condition names the fact, so a fix may also open or shut choices and
+  cause other warnings.
+- **Each page of warnings** lists the `unreachable` scenes, which no route leads to, and whose mentions
+  get no warning. `never_open` has the `id` and `scene` of each choice in the other scenes that no
+  route can take. Both reports answer 409 until the story has an opening.
 - **Lists** of stories, scenes, facts and warnings come in pages. Pass a reply's `next` as `?after=`,
   and `?limit=` for fewer. A page has at most 50 warnings, and `total` counts them all.
 - **A write** that's sent again with the same `Idempotency-Key` header is done once, apart from
@@ -80,28 +91,50 @@ may do all that a writer may, and anyone else gets 404.
   to 10,000 characters, a title 200, and a label, a description or a line 300. A story holds 5,000
   scenes, 20,000 choices, 2,000 facts, 50,000 reveals, 20,000 mentions and 200 members, and an account
   owns 1,000 stories. Past one of those counts, a write gets 409. A full story's report takes about
-  a second.
+  a second, or a few with many locks.
+
+## How many locks a story can have
+To be exact, a report tries each scene with each different set of clues that the player can bring to
+it. One scene with one such set is a *situation*. A fact only counts as a clue there if a condition
+names it, in that scene or in any that its choices lead on to, whether they're open or not. A story may
+have 25,000 situations, which offer 100,000 choices between them, counting the shut ones.
+
+- **With no conditions,** a scene is one situation, so every story fits.
+- **Locks that come one after another are cheap.** Once the player can't get back to a door, its key
+  stops counting. A thousand chapters, each with a hall, a key's room and a vault, make 5,000.
+- **Locks that are all in play at once are costly.** Each key that the player may or may not have found
+  doubles the count. A hall with 11 rooms that can be searched in any order, each with the key to its
+  own vault, makes 24,587. A twelfth is too many.
+
+Past the limit you can still write, but both reports answer 409 `too_many_situations`. To get them
+back, have the keys found in a fixed order, let one fact open several doors, or remove the choices that
+lead back to a finished chapter. Locking the way back isn't enough to stop its keys from counting.
 
 ## What's proved, and what's tested
 ### Proved
-These hold for every story, and for routes of any length. They're proved from a story's rows, as
-they were read, to the fields of the reply. src/draft.stet defines their terms, and src/reports.stet
-has the claims.
+These hold for every report that's given, and for routes of any length. They're proved from a story's
+rows, as they were read, to the fields of the reply. src/draft.stet defines their terms, and
+src/reports.stet has the claims.
 - `certain` lists a fact exactly when some route reaches the scene and every such route reveals the
   fact first. `possible` lists it exactly when some route does.
 - A scene is unreachable exactly when no route leads to it.
 - A mention gets a warning exactly when some route from the opening reaches it without the reveal.
   The warning has that mention's id, scene, fact and line, and `total` counts all such mentions.
-- A warning's route runs from the opening to the mention along the story's choices, and no scene
-  before its last reveals the fact. No such route is shorter, and where one as short parts from it,
-  the warning's takes the older choice.
-- The fixes are exactly the scenes where one added reveal clears the warning, in the route's order.
-  Adding a reveal never causes a warning.
+- A warning's route runs from the opening to the mention by the `choices` that it lists. Each is
+  open when it's taken, and no scene before the last reveals the fact. No such route is shorter, and
+  where one as short first parts from it, the warning's takes the older choice.
+- The fixes are exactly the scenes where one added reveal clears the warning, whatever that reveal
+  opens or shuts. Each is listed once, in the order that the route first visits them.
+- `affects_choices` is true exactly when a condition names the fact. If none does, adding a reveal of
+  it never causes a warning.
+- `never_open` lists exactly the choices whose scene some route reaches, but that no route takes.
 - Following `next` through a story that isn't changing gives each warning once, at any page size.
 - Working out a report from the rows ends, and doesn't crash. That says nothing of time or memory.
 
 Those proofs stop at the SQL and at the JSON. They take it that the right rows were read, from one
-moment, with choices and mentions in the order of their ids, and that a story's ids rise from 1 or more.
+moment, with choices and mentions in the order of their ids, that each choice was given its own
+conditions, and that a story's ids rise from 1 or more. They don't say which stories are refused as
+too large.
 
 Of access, it's proved that no route writes until its caller has passed as a writer or an owner in the
 same transaction, unless they're creating a story, leaving one, or are staff at work on accounts. An
@@ -118,6 +151,11 @@ statement touches, or which routes are the owner's alone.
 ### Only tested
 - **Saving, reading and sending.** Whole replies are compared with a model that plays each story in
   every way, while random stories get every kind of edit and are read in pages (src/edits.tests).
+- **Which stories are refused, and how long a report takes.** Random stories are refused exactly when
+  the model counts more situations or choices than a small limit (src/situations.tests).
+  test/locks.py runs the built server at both real limits and one past each, and gives each report
+  10 seconds. Its slowest takes about 3. slow/stale_locks.py, which the gate doesn't run, repeats
+  the largest when Postgres's statistics haven't seen them.
 - **Privacy.** One scene is played with and without someone else's story, and outsiders, staff among
   them, have to get the same bytes from every route. How long a reply takes isn't compared. Another
   test tries each story's routes as each role, and as someone who was removed.
