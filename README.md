@@ -154,8 +154,7 @@ statement touches, or which routes are the owner's alone.
 - **Which stories are refused, and how long a report takes.** Random stories are refused exactly when
   the model counts more situations or choices than a small limit (src/situations.tests).
   test/locks.py runs the built server at both real limits and one past each, and gives each report
-  10 seconds. Its slowest takes about 3. slow/stale_locks.py, which the gate doesn't run, repeats
-  the largest when Postgres's statistics haven't seen them.
+  10 seconds. Its slowest takes about 3.
 - **Privacy.** One scene is played with and without someone else's story, and outsiders, staff among
   them, have to get the same bytes from every route. How long a reply takes isn't compared. Another
   test tries each story's routes as each role, and as someone who was removed.
@@ -166,3 +165,4 @@ statement touches, or which routes are the owner's alone.
   token's replacement, and they at each point of it. Simulations try a sample of other orders.
 - **Retries, the upgrade from shared ids, and the quotas.** test/largest.py runs the built server on
   a story that fills every quota, including when Postgres's statistics haven't seen that story yet.
+  slow/stale_statistics.py, which the gate doesn't run, tries more kinds of those, with locks too.

@@ -1,7 +1,8 @@
 #!/usr/bin/env python3
 """Runs the built server on a story that fills every quota, and has writers race for the last places.
 
-Postgres plans by statistics that may not have seen the story yet, so this tries several kinds of them.
+Postgres plans by statistics that may not have seen the story yet, so this tries one such kind too.
+slow/stale_statistics.py tries more.
 """
 from concurrent.futures import ThreadPoolExecutor
 
@@ -89,10 +90,9 @@ def check_quotas_of_people():
     race_for_last_place(add_editor)
 
 
-with running_server():
-    check_largest_story(has_statistics=True)
-    for count, size in [(1, 500), (12, 500), (500, 20), (5_000, 1)]:
-        print(f"With the statistics of {count} other stories of {size} scenes:")
-        start_with_other_stories(count, size)
+if __name__ == "__main__":
+    with running_server():
+        check_largest_story(has_statistics=True)
+        start_with_other_stories(5_000, 1)
         check_largest_story(has_statistics=False)
-    check_quotas_of_people()
+        check_quotas_of_people()
