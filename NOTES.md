@@ -1,7 +1,14 @@
 # Notes
 
 ## Open questions about the spec
-None.
+- **What should be suggested when the last fix of a fact's first warning leaves another of its warnings?**
+  The ticket says to take that fix, and also that it's the one reveal that clears the fact's warnings.
+  But if the gate leads to the mill by the pond, and to the chapel directly, and both mention Ada, a
+  reveal in the pond leaves the chapel's warning. That would break rule 4. So `suggested` is the last
+  of those fixes that clears them all, here the gate. Wherever the ticket's scene clears them all, it's
+  that scene.
+- **Should a fact that the opening mentions get a suggestion for its other warnings?** Today it gets
+  none, since no reveal clears the opening's. That is the only way to have warnings and no `suggested`.
 
 ## Rules that must always hold
 A *route* starts at the opening, and takes only choices that are open at that moment. A choice is open
@@ -13,8 +20,9 @@ Nothing is ever forgotten.
    guesses: it's exact, or it's refused.
 3. Every warning's route can really be played, from the opening to the mention: each choice is open
    when it's taken, and the fact is unknown on arrival.
-4. Adding a suggested reveal always clears the warning it was offered for. Unless a condition names
-   its fact, it never causes another.
+4. Adding a suggested reveal always clears the warning it was offered for. One of a warning's `fixes`
+   is offered for that warning, and a fact's `suggested` for all of that fact's, on every page. Unless
+   a condition names its fact, it never causes another.
 5. A fact counts as possible exactly when some route reveals it first.
 6. Nobody outside a story reads it or gets a reply that depends on it, and nobody but its writers and
    its owner changes it.
@@ -23,6 +31,8 @@ Nothing is ever forgotten.
    sees no later change, even in a request that had already begun.
 9. A story with up to 25,000 situations, which offer up to 100,000 choices, gets its reports. Having
    more never refuses a write.
+10. A fact's warnings are exactly those that the full report has for it, with the same fields and in
+    the same order. They come within 10 seconds on any story.
 
 ## Other rules
 - A scene's own reveal doesn't cover its own mentions, which go by what is known on *arriving*. So a
@@ -50,6 +60,8 @@ Nothing is ever forgotten.
   or else while a condition names it (`is_in_condition`).
 - Conditions that clash or name too many facts get their 400 before any 404 for an unknown scene,
   choice or fact. A badly formed name in either list gets 400 too.
+- A badly formed or empty `?fact=` gets 400, and one that the story doesn't have gets 404
+  `no_such_fact`. Both come after an outsider's 404, and before a report's 409s.
 - Only putting a scene or a fact gets 400 for a badly formed name in the path, and there an editor
   gets 403. Every other route answers 404 for one.
 - Putting a scene or a fact again replaces only its text. If two writers do, the later one wins.
