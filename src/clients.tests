@@ -119,6 +119,8 @@ pub fn Desk.send(self, request: Request) -> Answer {
     :facts => @get("/facts")
     :knowledge(scene) => @get("/scenes/{scene_names[scene]}/knowledge")
     :warnings(after, limit) => @get("/warnings?after={after}&limit={limit}")
+    :warnings_about(fact, after, limit) =>
+      @get("/warnings?fact={fact_names[fact]}&after={after}&limit={limit}")
   }
 
   status = reply.status()

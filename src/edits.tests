@@ -94,6 +94,7 @@ test "every reply agrees with the model while a story is edited" (seed: u64) {
     for step in 1..=40 {
       _ = session.send(random_edit(edit rng))
       _ = session.read_warnings(limit: 1 + rng.below(8))
+      _ = session.send(:warnings_about(rng.below(fact_count), rng.below(12), 1 + rng.below(4)))
       _ = session.send(:knowledge(rng.below(scene_count)))
       if step % 10 == 0 { session.take_a_suggestion(edit rng) }
     }

@@ -43,7 +43,14 @@ const first_draft: List<Request> = [
   :add_mention(pond, drowned, "Poor Ada."),
 ]
 
-const reads_of_many_tables: List<Request> = [:warnings(0, 50), :knowledge(pond), :scene(weir)]
+const reads_of_many_tables: List<Request> = [
+  :warnings(0, 50),
+  :warnings_about(drowned, 0, 50),
+  :warnings_about(storm, 0, 50),
+  :knowledge(pond),
+  :scene(weir),
+]
+
 const reads: List<Request> = reads_of_many_tables + [:scene(gate), :scene(pond), :facts]
 
 // The admin's account isn't locked by a write, so only the story's lock keeps this desk's apart.

@@ -8,6 +8,7 @@ import server/http
 import server/verbs { Verbs }
 import ./access { Member }
 import ./draft { Draft }
+import ./facts
 import ./limits { Name }
 import ./lists { is_in_order_of }
 import ./outline { Outline }
@@ -69,6 +70,10 @@ type PageSize = Int where 1 <= it <= 50
 // `after` is a mention's id, so fixing the warnings on one page doesn't shift the next.
 data Paging is http.Query { after: Int = 0, limit: PageSize = 50 }
 
+// An empty `?fact=` is refused, and not taken for the whole story.
+data Subject { fact: Name? }
+Subject is http.Query { null_is_none = false }
+
 data Warning is Json {
   mention: Int,
   scene: Text,
@@ -94,10 +99,20 @@ data Warnings is Json {
 
 data Mention is Row { id: Int, scene: Text, fact: Text, line: Text }
 
-fn list_warnings(member: Member, edit tx: Tx, request: http.Request, paging: Paging) -> Warnings {
+fn list_warnings(
+  member: Member,
+  edit tx: Tx,
+  request: http.Request,
+  subject: Subject,
+  paging: Paging,
+) -> Warnings {
+  if subject.fact is some(fact) { facts.check_exists(member, edit tx, fact) }
   story = outline.load(member, edit tx)
   mentions = tx.all<Mention>("select * from {member.mentions()} order by id")
-  request.compute(() => warnings_of(outline.for_a_report(story), mentions, paging))
+  request.compute(() => match subject.fact {
+    some(fact) => warnings_about(outline.for_a_report(story), mentions, fact, paging)
+    none => warnings_of(outline.for_a_report(story), mentions, paging)
+  })
 }
 
 // The premature mentions whose ids come after `after`.
@@ -159,6 +174,11 @@ fn warnings_of(story: Outline, mentions: [Mention], paging: Paging) -> Warnings 
     unreachable: unreachable_scenes(story),
     never_open: never_open(story),
   }
+}
+
+// The report that the story would get if it mentioned no other fact.
+fn warnings_about(story: Outline, mentions: [Mention], fact: Text, paging: Paging) -> Warnings {
+  warnings_of(story, mentions.filter(mention => mention.fact == fact), paging)
 }
 
 fn flag_premature(story: Outline, mentions: [Mention]) -> List<Bool> {

@@ -20,6 +20,7 @@ pub type Request =
   | facts
   | knowledge(Scene)
   | warnings(after: Int, limit: Int)
+  | warnings_about(Fact, after: Int, limit: Int)
 
 // A refusal's body is just its code, if it has one.
 pub data Answer { status: Int, body: Text = "" }
@@ -118,7 +119,11 @@ pub fn Service.answer(edit self, request: Request) -> Answer {
     :scene(scene) => return @show_scene(scene)
     :facts => return @list_facts()
     :knowledge(scene) => return @knowledge(scene)
-    :warnings(after, limit) => return @warnings(after, limit)
+    :warnings(after, limit) => return @warnings(none, after, limit)
+    :warnings_about(fact, after, limit) => {
+      if not @facts.has(fact) { return no_such_fact }
+      return @warnings(fact, after, limit)
+    }
   }
 
   Answer { status: 204 }
@@ -234,9 +239,11 @@ pub data Page {
 
 pub Page is Json
 
-fn Service.warnings(self, after: Int, limit: Int) -> Answer {
+fn Service.warnings(self, only: Fact?, after: Int, limit: Int) -> Answer {
   story = @story() else return no_opening
-  premature = @mentions.filter(mention => story.is_exposed(mention.fact, mention.scene))
+  premature = @mentions
+    .filter(mention => story.is_exposed(mention.fact, mention.scene))
+    .filter(mention => only is none or only == mention.fact)
   due = premature.filter(mention => mention.id > after)
   unreachable = @scenes.keys().filter(scene => story.arrivals_at(scene).is_empty())
   shut = @choices.filter(choice => story.never_opens(choice.without_id()))

@@ -1,0 +1,144 @@
+// Asking about one fact, through the real server.
+import keys
+import server/scenarios { Reply }
+import ./clients { Desk, new_desk, server_keys }
+import ./main { with_server }
+
+with scenarios
+with Keys, keys.KeyChecks = server_keys()
+
+// Its first scene is the opening. Each reveal and mention is a scene and a fact.
+fn story_of(
+  scenes: [Str],
+  choices: [(Str, Str)],
+  reveals: [(Str, Str)],
+  mentions: [(Str, Str)],
+) -> Desk {
+  desk = new_desk()
+  desk.add_scenes(scenes)
+  for fact in ["ada", "bell", "key"] { desk.add_fact(fact) }
+  for (from, to) in choices { expect desk.link(from, to).status() == 201 }
+  for (scene, fact) in reveals { expect desk.add_reveal(scene, fact).status() == 204 }
+  for (scene, fact) in mentions { expect desk.mention(scene, fact).status() == 201 }
+  desk
+}
+
+fn the_mill() -> Desk {
+  story_of(
+    scenes: ["gate", "library", "cellar", "pond", "mill", "loft"],
+    choices: [
+      ("gate", "library"),
+      ("gate", "cellar"),
+      ("library", "pond"),
+      ("cellar", "pond"),
+      ("pond", "mill"),
+      ("mill", "loft"),
+    ],
+    reveals: [("gate", "key"), ("library", "ada")],
+    mentions: [
+      ("mill", "ada"),
+      ("pond", "bell"),
+      ("loft", "ada"),
+      ("loft", "key"),
+      ("loft", "ada"),
+    ],
+  )
+}
+
+// A page in brief. It leaves out the fields that the reply does.
+fn Desk.page(self, query: Str) -> Text {
+  reply = @get("/warnings{query}")
+  ids = List.filled_by(reply.int_at("items.size"), at => reply.int_at("items.{at}.mention"))
+  var brief = "{ids} of {reply.int_at("total")}"
+  if reply.contains(`"next"`) { brief += ", next {reply.int_at("next")}" }
+  brief
+}
+
+test "a fact's warnings are those that the full report has for it" {
+  with_server(() => {
+    desk = the_mill()
+    editor = Desk { client: desk.invite("bo", "editor").0, story: desk.story }
+    expect desk.page("") == "[1, 2, 3, 5] of 4"
+    expect desk.page("?fact=ada") == "[1, 3, 5] of 3"
+    expect desk.page("?fact=bell") == "[2] of 1"
+
+    (all, ada) = (desk.get("/warnings"), desk.get("/warnings?fact=ada"))
+    for at, place in [0, 2, 3] {
+      expect ada.json_at("items.{at}") == all.json_at("items.{place}")
+    }
+
+    expect ada.json_at("items.0.fixes") == `["gate","cellar","pond"]`
+    for path in ["/warnings", "/warnings?fact=ada", "/warnings?fact=bell"] {
+      expect editor.get(path).body == desk.get(path).body
+    }
+  })
+}
+
+test "a fact's pages have only its warnings" {
+  with_server(() => {
+    desk = the_mill()
+    expect desk.page("?fact=ada&limit=2") == "[1, 3] of 3, next 3"
+    expect desk.page("?fact=ada&limit=2&after=3") == "[5] of 3"
+    expect desk.page("?fact=ada&limit=2&after=5") == "[] of 3"
+    expect desk.page("?fact=bell&limit=1") == "[2] of 1"
+  })
+}
+
+test "a fact's report covers the whole story's unreachable scenes and shut choices" {
+  with_server(() => {
+    desk = story_of(
+      scenes: ["hall", "study", "crypt", "attic"],
+      choices: [("hall", "study"), ("study", "hall")],
+      reveals: [("study", "key")],
+      mentions: [("crypt", "bell")],
+    )
+
+    expect desk.link_if("hall", "crypt", needs: ["key"]).int_at("id") == 3
+    expect desk.link_if("hall", "attic", needs: ["bell"]).int_at("id") == 4
+    expect desk.page("?fact=bell") == "[1] of 1"
+    expect desk.page("?fact=key") == "[] of 0"
+
+    bell = desk.get("/warnings?fact=bell")
+    expect bell.json_at("items.0.route") == `["hall","study","hall","crypt"]`
+    expect bell.json_at("items.0.fixes") == `["hall","study"]`
+    expect bell.json_at("items.0.affects_choices") == "true"
+    for report in [bell, desk.get("/warnings?fact=key")] {
+      expect report.json_at("unreachable") == `["attic"]`
+      expect report.json_at("never_open") == `[{"id":4,"scene":"hall"}]`
+    }
+  })
+}
+
+fn expect_bad_facts_refused(desk: Desk) {
+  unknown = desk.get("/warnings?fact=nobody")
+  expect unknown.status() == 404 and unknown.text_at("code") == "no_such_fact"
+  for query in ["fact=Ada", "fact=", "fact", "fact=%00", "fact=%FF", "fact={"a".repeat(49)}"] {
+    expect desk.get("/warnings?{query}").status() == 400
+  }
+}
+
+test "an unknown or badly formed fact is refused, and an outsider isn't told which" {
+  with_server(() => {
+    desk = the_mill()
+    outsider = new_desk("cy")
+    outsider.add_fact("nobody")
+    expect_bad_facts_refused(desk)
+    expect desk.get("/warnings?fact=ada&fact=bell").status() == 400
+
+    refusal = outsider.client.get("{desk.story}/warnings")
+    for fact in ["ada", "nobody", "Ada", ""] {
+      reply = outsider.client.get("{desk.story}/warnings?fact={fact}")
+      expect reply.status() == 404 and reply.body == refusal.body
+    }
+  })
+}
+
+test "a bad fact is refused before a story with no opening is" {
+  with_server(() => {
+    desk = new_desk()
+    desk.add_fact("ada")
+    reply = desk.get("/warnings?fact=ada")
+    expect reply.status() == 409 and reply.text_at("code") == "no_opening"
+    expect_bad_facts_refused(desk)
+  })
+}
