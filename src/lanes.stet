@@ -49,6 +49,34 @@ pub fn can_skip_each(
   answers
 }
 
+// For each group, whether a route can arrive at any of the `goals` without having been through it,
+// or through the scenes that are `skipped`. A question for each pair would be millions.
+pub fn can_skip_to_any(
+  situations: Situations,
+  skipped: [Size],
+  groups: [List<Size>],
+  goals: [Size],
+) -> List<Bool> {
+  proved require situations.is_whole(), are_below(groups, situations.in_scene.size)
+  proved require every scene in skipped { scene < situations.in_scene.size }
+  proved require every goal in goals { goal < situations.in_scene.size }
+  claim never panics
+  claim terminates
+  claim result.size == groups.size
+  claim every at in 0..groups.size {
+    result[at] == any goal in goals { situations.can_skip(skipped + groups[at], goal) }
+  }
+
+  var answers = List<Bool>()
+  while answers.size < groups.size {
+    batch = groups[answers.size..min(answers.size + lane_count, groups.size)]
+    arrived = union_at(search(situations, skipped, batch), goals)
+    answers.append(List.filled_by(batch.size, lane => arrived.includes(lane)))
+  }
+
+  answers
+}
+
 // Gives each group a lane, and returns the lanes that reach each scene.
 fn search(situations: Situations, skipped: [Size], batch: [List<Size>]) -> List<Lanes> {
   proved require situations.is_whole(), are_below(batch, situations.in_scene.size)

@@ -21,5 +21,11 @@ test "each lane answers as a search of its own does" (seed: u64) {
       found = unfolded.graph.search_without(unfolded.in_scenes(skipped + groups[question.group]))
       unfolded.in_scene[question.goal].any(node => found.arrivals[node] is not none)
     })
+
+    goals = random_scenes(edit rng, 3)
+    expect can_skip_to_any(unfolded, skipped, groups, goals) == groups.map(group => {
+      found = unfolded.graph.search_without(unfolded.in_scenes(skipped + group))
+      unfolded.in_scenes(goals).any(node => found.arrivals[node] is not none)
+    })
   }
 }

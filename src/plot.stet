@@ -3,7 +3,7 @@
 part proofs/plot
 
 import ./graph { Route, has_no_repeats }
-import ./lanes { Question, can_skip_each }
+import ./lanes { Question, can_skip_each, can_skip_to_any }
 import ./lists { is_in_order_of }
 import ./search { avoids, is_preferred }
 import ./situations { Limit, Script, Situations }
@@ -246,4 +246,23 @@ fn Plot.fixes(self, route: [Size], revealers: [Size], goal: Size) -> List<Size> 
 
   proof fixes_lie_on(@situations, route, scenes, revealers, goal)
   fixes
+}
+
+// A flag for each candidate, which is set if one more reveal there leaves no route that arrives at
+// any of the `goals` without the fact.
+pub fn Plot.clear_all(self, candidates: [Size], fact: Size, goals: [Size]) -> List<Bool> {
+  proved require fact < @script.revealers.size
+  proved require every scene in candidates { scene < @script.scene_count }
+  proved require every goal in goals { goal < @script.scene_count }
+  claim never panics
+  claim terminates
+  claim result.size == candidates.size
+  claim every at in 0..candidates.size {
+    result[at] == every goal in goals {
+      not @situations.can_skip(@script.revealers[fact] + [candidates[at]], goal)
+    }
+  }
+
+  groups = candidates.map(scene => List.filled(1, scene))
+  can_skip_to_any(@situations, @script.revealers[fact], groups, goals).map(can => not can)
 }

@@ -99,6 +99,13 @@ fn expect_warnings(story: Story, fact: model.Fact) {
     expect fixes == Set.of(scenes).keys().filter(scene => fixes.has(scene))
     expect fixes.map(scene => Int(scene)).sorted() == story.fixes(fact, mention.scene)
   }
+
+  scenes = mentions.map(mention => mention.scene)
+  for first in 0..scenes.size {
+    goals = scenes[first..].first_items(3)
+    expect plot.clear_all(scenes, fact, goals)
+      == scenes.map(scene => goals.all(goal => story.fixes(fact, goal).has(scene)))
+  }
 }
 
 test "warnings agree with playing the story in every way" (story: Story, fact: model.Fact) {
