@@ -5,7 +5,7 @@ import random { Rng }
 import server/scenarios
 import ./clients { Desk, new_desk, server_keys }
 import ./main { with_server }
-import ./model { fact_count, fact_names, random_conditions, scene_count, scene_names }
+import ./model { Fact, fact_count, fact_names, random_conditions, scene_count, scene_names }
 import ./service_model { Answer, Page, Request, Service, Warning }
 
 with scenarios
@@ -86,6 +86,16 @@ fn Session.take_a_suggestion(edit self, edit rng: Rng) {
   }
 }
 
+// A reveal in a fact's suggested scene has to leave that fact with no warnings.
+fn Session.clear_a_fact(edit self, fact: Fact) {
+  asked = @send(:warnings_about(fact, 0, 1))
+  if asked.status == 404 { return }
+  suggested = json.decode<Page>(asked.body).suggested else return
+  scene = scene_names.find(suggested) else panic("a suggestion is a scene")
+  expect @send(:add_reveal(scene, fact)).status == 204
+  expect json.decode<Page>(@send(:warnings_about(fact, 0, 1)).body).total == 0
+}
+
 test "every reply agrees with the model while a story is edited" (seed: u64) {
   set_time_limit(5m)
   with_server(() => {
@@ -99,6 +109,7 @@ test "every reply agrees with the model while a story is edited" (seed: u64) {
       if step % 10 == 0 { session.take_a_suggestion(edit rng) }
     }
 
+    for fact in 0..fact_count { session.clear_a_fact(fact) }
     _ = session.send(:facts)
     for scene in 0..scene_count { _ = session.send(:scene(scene)) }
   })

@@ -88,13 +88,15 @@ data Warning is Json {
 data ShutChoice is Json { id: Int, scene: Text }
 
 // `total` counts the warnings on every page. No route leads to the `unreachable` scenes, so their
-// mentions have none. The choices that `never_open` are in the other scenes.
+// mentions have none. The choices that `never_open` are in the other scenes. Only a report on one
+// fact can have a `suggested` scene.
 data Warnings is Json {
   total: Int,
   items: List<Warning>,
   next: Int?,
   unreachable: List<Text>,
   never_open: List<ShutChoice>,
+  suggested: Text? = none,
 }
 
 data Mention is Row { id: Int, scene: Text, fact: Text, line: Text }
@@ -176,9 +178,27 @@ fn warnings_of(story: Outline, mentions: [Mention], paging: Paging) -> Warnings 
   }
 }
 
-// The report that the story would get if it mentioned no other fact.
+// The report that the story would get if it mentioned no other fact, and where to reveal this one.
 fn warnings_about(story: Outline, mentions: [Mention], fact: Text, paging: Paging) -> Warnings {
-  warnings_of(story, mentions.filter(mention => mention.fact == fact), paging)
+  its_mentions = mentions.filter(mention => mention.fact == fact)
+  Warnings {
+    ..warnings_of(story, its_mentions, paging),
+    suggested: suggestion_for(story, its_mentions, fact),
+  }
+}
+
+// The last of the first warning's fixes that clears the other warnings too. Its very last may not,
+// since another mention can come earlier in the story, or on another branch.
+fn suggestion_for(story: Outline, mentions: [Mention], fact: Text) -> Text? {
+  first = try flag_premature(story, mentions).find(true)
+  fixes = warning_for(story, mentions[first]).fixes
+  clears_all = story.plot.clear_all(
+    candidates: fixes.map(fix => story.scenes.number_of(fix)),
+    fact: story.facts.number_of(fact),
+    goals: mentions.map(mention => story.scenes.number_of(mention.scene)),
+  )
+
+  fixes[try clears_all.find_last_where(flag => flag)]
 }
 
 fn flag_premature(story: Outline, mentions: [Mention]) -> List<Bool> {

@@ -51,6 +51,7 @@ fn Desk.page(self, query: Str) -> Text {
   ids = List.filled_by(reply.int_at("items.size"), at => reply.int_at("items.{at}.mention"))
   var brief = "{ids} of {reply.int_at("total")}"
   if reply.contains(`"next"`) { brief += ", next {reply.int_at("next")}" }
+  if reply.contains(`"suggested"`) { brief += ", at {reply.text_at("suggested")}" }
   brief
 }
 
@@ -59,8 +60,8 @@ test "a fact's warnings are those that the full report has for it" {
     desk = the_mill()
     editor = Desk { client: desk.invite("bo", "editor").0, story: desk.story }
     expect desk.page("") == "[1, 2, 3, 5] of 4"
-    expect desk.page("?fact=ada") == "[1, 3, 5] of 3"
-    expect desk.page("?fact=bell") == "[2] of 1"
+    expect desk.page("?fact=ada") == "[1, 3, 5] of 3, at pond"
+    expect desk.page("?fact=bell") == "[2] of 1, at gate"
 
     (all, ada) = (desk.get("/warnings"), desk.get("/warnings?fact=ada"))
     for at, place in [0, 2, 3] {
@@ -74,13 +75,54 @@ test "a fact's warnings are those that the full report has for it" {
   })
 }
 
-test "a fact's pages have only its warnings" {
+test "a fact's pages have only its warnings, and each has the same suggestion" {
   with_server(() => {
     desk = the_mill()
-    expect desk.page("?fact=ada&limit=2") == "[1, 3] of 3, next 3"
-    expect desk.page("?fact=ada&limit=2&after=3") == "[5] of 3"
-    expect desk.page("?fact=ada&limit=2&after=5") == "[] of 3"
-    expect desk.page("?fact=bell&limit=1") == "[2] of 1"
+    expect desk.page("?fact=ada&limit=2") == "[1, 3] of 3, next 3, at pond"
+    expect desk.page("?fact=ada&limit=2&after=3") == "[5] of 3, at pond"
+    expect desk.page("?fact=ada&limit=2&after=5") == "[] of 3, at pond"
+    expect desk.page("?fact=bell&limit=1") == "[2] of 1, at gate"
+  })
+}
+
+test "a reveal in the suggested scene clears the fact's warnings" {
+  with_server(() => {
+    desk = the_mill()
+    expect desk.add_reveal("pond", "ada").status() == 204
+    expect desk.page("?fact=ada") == "[] of 0"
+    expect desk.page("") == "[2] of 1"
+  })
+}
+
+test "no scene is suggested for a fact that has no warnings, or that the opening mentions" {
+  with_server(() => {
+    desk = the_mill()
+    expect desk.page("?fact=key") == "[] of 0"
+    desk.add_fact("ghost")
+    expect desk.mention("gate", "ghost").int_at("id") == 6
+    expect desk.page("?fact=ghost") == "[6] of 1"
+    expect desk.get("/warnings?fact=ghost").json_at("items.0.fixes") == "[]"
+
+    expect desk.mention("gate", "ada").int_at("id") == 7
+    expect desk.page("?fact=ada&limit=1") == "[1] of 4, next 1"
+  })
+}
+
+test "the suggestion is early enough for a later warning that the first one's last fix misses" {
+  with_server(() => {
+    desk = the_mill()
+    expect desk.put("/scenes/chapel", `{"text":""}`).status() == 204
+    expect desk.mention("chapel", "ada").int_at("id") == 6
+    expect desk.mention("pond", "ada").int_at("id") == 7
+    expect desk.page("?fact=ada&limit=1") == "[1] of 4, next 1, at cellar"
+
+    // The chapel counts once a route leads there without the reveal.
+    expect desk.link("library", "chapel").status() == 201
+    expect desk.page("?fact=ada&limit=1") == "[1] of 4, next 1, at cellar"
+    expect desk.link("gate", "chapel").status() == 201
+    expect desk.page("?fact=ada&limit=1") == "[1] of 5, next 1, at gate"
+    expect desk.add_reveal("gate", "ada").status() == 204
+    expect desk.page("?fact=ada") == "[] of 0"
   })
 }
 
@@ -95,7 +137,7 @@ test "a fact's report covers the whole story's unreachable scenes and shut choic
 
     expect desk.link_if("hall", "crypt", needs: ["key"]).int_at("id") == 3
     expect desk.link_if("hall", "attic", needs: ["bell"]).int_at("id") == 4
-    expect desk.page("?fact=bell") == "[1] of 1"
+    expect desk.page("?fact=bell") == "[1] of 1, at study"
     expect desk.page("?fact=key") == "[] of 0"
 
     bell = desk.get("/warnings?fact=bell")

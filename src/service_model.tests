@@ -235,6 +235,7 @@ pub data Page {
   next: Int?,
   unreachable: List<Text>,
   never_open: List<ShutChoice>,
+  suggested: Text?,
 }
 
 pub Page is Json
@@ -253,7 +254,20 @@ fn Service.warnings(self, only: Fact?, after: Int, limit: Int) -> Answer {
     next: if due.size > limit { due[limit - 1].id } else { none },
     unreachable: unreachable.map(scene => copy scene_names[scene]).sorted(),
     never_open: shut.map(choice => ShutChoice { id: choice.id, scene: scene_names[choice.from] }),
+    suggested: if only is none { none } else { @suggestion(story, premature) },
   }))
+}
+
+// Tries a reveal at each of the first warning's fixes, and takes the last that leaves no warning.
+fn Service.suggestion(self, story: Story, premature: [Mention]) -> Text? {
+  first = try premature.first()
+  for fix in reverse @warning_for(story, first).fixes {
+    var fixed = copy story
+    fixed.reveals.push((scene_names.find(fix) else panic("a fix is a scene"), first.fact))
+    if not premature.any(mention => fixed.is_exposed(mention.fact, mention.scene)) { return fix }
+  }
+
+  none
 }
 
 fn Service.warning_for(self, story: Story, mention: Mention) -> Warning {
