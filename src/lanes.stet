@@ -36,10 +36,12 @@ pub fn can_skip_each(
   var answers = List.filled(questions.size, false), done: Size = 0
   while done < groups.size {
     batch = groups[done..min(done + lane_count, groups.size)]
-    reached = search(situations, skipped, batch)
-    for at, question in questions {
-      if done <= question.group < done + batch.size {
-        answers[at] = reached[question.goal].includes(question.group - done)
+    if questions.any(question => done <= question.group < done + batch.size) {
+      reached = search(situations, skipped, batch)
+      for at, question in questions {
+        if done <= question.group < done + batch.size {
+          answers[at] = reached[question.goal].includes(question.group - done)
+        }
       }
     }
 
@@ -49,32 +51,52 @@ pub fn can_skip_each(
   answers
 }
 
-// For each group, whether a route can arrive at any of the `goals` without having been through it,
-// or through the scenes that are `skipped`. A question for each pair would be millions.
-pub fn can_skip_to_any(
-  situations: Situations,
-  skipped: [Size],
-  groups: [List<Size>],
-  goals: [Size],
-) -> List<Bool> {
-  proved require situations.is_whole(), are_below(groups, situations.in_scene.size)
-  proved require every scene in skipped { scene < situations.in_scene.size }
-  proved require every goal in goals { goal < situations.in_scene.size }
+// For every two scenes, whether a route can arrive at one without having been through the other.
+// `batches[n][goal]` has the lanes that reach the goal, where each skips one scene of that batch.
+pub type Detours { batches: List<List<Lanes>> }
+
+pub spec fn Detours.covers(self, scene: Int, goal: Int) -> Bool {
+  0 <= scene < @batches.size * lane_count and 0 <= goal < @batches[scene / lane_count].size
+}
+
+pub spec fn Detours.has(self, scene: Int, goal: Int) -> Bool {
+  @covers(scene, goal) and @batches[scene / lane_count][goal].has(scene % lane_count)
+}
+
+pub spec fn Detours.are_those_of(self, situations: Situations, skipped: [Size]) -> Bool {
+  every scene in 0..situations.in_scene.size {
+    every goal in 0..situations.in_scene.size {
+      @covers(scene, goal) and @has(scene, goal) == situations.can_skip(skipped + [scene], goal)
+    }
+  }
+}
+
+// Every route also has to keep clear of the scenes that are `skipped`.
+pub fn Detours.of(situations: Situations, skipped: [Size]) -> Detours {
+  proved require situations.is_whole(), every scene in skipped { scene < situations.in_scene.size }
   claim never panics
   claim terminates
-  claim result.size == groups.size
-  claim every at in 0..groups.size {
-    result[at] == any goal in goals { situations.can_skip(skipped + groups[at], goal) }
+  claim result.are_those_of(situations, skipped)
+
+  scene_count = situations.in_scene.size
+  var batches = List<List<Lanes>>()
+  for number in 0..scene_count.ceil_div(lane_count) {
+    first = number * lane_count
+    batch = List.filled_by(
+      min(lane_count, scene_count - first),
+      lane => List.filled(1, Size(first + lane)),
+    )
+    batches.push(search(situations, skipped, batch))
   }
 
-  var answers = List<Bool>()
-  while answers.size < groups.size {
-    batch = groups[answers.size..min(answers.size + lane_count, groups.size)]
-    arrived = union_at(search(situations, skipped, batch), goals)
-    answers.append(List.filled_by(batch.size, lane => arrived.includes(lane)))
-  }
+  Detours { batches }
+}
 
-  answers
+pub fn Detours.can_skip(self, scene: Size, goal: Size) -> Bool {
+  proved require @covers(scene, goal)
+  claim result == @has(scene, goal)
+
+  @batches[scene / lane_count][goal].includes(scene % lane_count)
 }
 
 // Gives each group a lane, and returns the lanes that reach each scene.
@@ -144,8 +166,9 @@ fn union_at(reached: [Lanes], nodes: [Size]) -> Lanes {
 }
 
 // The lanes that reach each node from the opening. A node is left again whenever more lanes reach
-// it. Any order gives the same answer, but taking the node with the most lanes first means that few
-// are left twice, even where each lane has a detour of another length.
+// it. Any order gives the same answer, but taking the node with the most new lanes first means
+// that few are left twice, even where each lane has a detour of another length. Going by all of a
+// node's lanes would send each straggler through the rest of the story alone.
 fn spread(graph: Graph, stops: [Lanes]) -> List<Lanes> {
   proved require stops.size == graph.exits.size
   claim never panics
@@ -182,7 +205,7 @@ fn spread(graph: Graph, stops: [Lanes]) -> List<Lanes> {
       goes_on(graph, stops, lane, node, next)
     }
 
-    carry(lanes, graph.exits[node], stops, edit reached, edit queue)
+    carry(lanes, graph.exits[node], stops, left, edit reached, edit queue)
   }
 
   proof settles_exactly(graph, stops, left, reached)
@@ -194,10 +217,11 @@ fn carry(
   lanes: Lanes,
   exits: [Size],
   stops: [Lanes],
+  left: [Lanes],
   edit reached: List<Lanes>,
   edit queue: Queue,
 ) {
-  proved require stops.size == reached.size, every next in exits { next < stops.size }
+  proved require stops.size == reached.size == left.size, every next in exits { next < stops.size }
   claim never panics
   claim has_carried(lanes, exits, old reached, old queue, reached, queue)
   claim work_left(reached, queue) <= work_left(old reached, old queue)
@@ -206,18 +230,20 @@ fn carry(
     more = reached[next].union(lanes)
     if more != reached[next] {
       reached[next] = more
-      queue.push(next, more.without(stops[next]))
+      queue.push(next, more.without(stops[next]).without(left[next]))
     }
   }
 }
 
-// `stacks[count]` has the nodes that were queued with that many lanes. Those above `top` are empty.
-type Queue { stacks: List<List<Size>>, top: Size }
-  claim @stacks.size == lane_count + 1 and @top <= lane_count
-  claim every count in @top + 1..@stacks.size { @stacks[count].is_empty() }
+// `waiting[count]` has the nodes that were queued with that many new lanes, and is empty above
+// `top`. The lowest node goes first. It's the nearest to the opening, so one straggler picks up
+// those ahead of it.
+type Queue { waiting: List<Heap<Size>>, top: Size }
+  claim @waiting.size == lane_count + 1 and @top <= lane_count
+  claim every count in @top + 1..@waiting.size { @waiting[count].is_empty() }
 
 fn Queue.new() -> Queue {
-  Queue { stacks: List.filled(lane_count + 1, List<Size>()), top: 0 }
+  Queue { waiting: List.filled(lane_count + 1, Heap<Size>()), top: 0 }
 }
 
 fn Queue.push(edit self, node: Size, lanes: Lanes) {
@@ -226,15 +252,15 @@ fn Queue.push(edit self, node: Size, lanes: Lanes) {
 
   count = lanes.count()
   @top = max(@top, count)
-  @stacks[count].push(node)
+  @waiting[count].push(node, (a, b) => a < b)
 }
 
 fn Queue.pop(edit self) -> Size? {
   claim if result is not none { @size() == (old self).size() - 1 }
   claim every node: Size { (old self).has(node) == (result == node or @has(node)) }
 
-  while @top > 0 and @stacks[@top].is_empty() { @top -= 1 }
-  @stacks[@top].pop()
+  while @top > 0 and @waiting[@top].is_empty() { @top -= 1 }
+  @waiting[@top].pop((a, b) => a < b)
 }
 
 // ## Sets of lanes

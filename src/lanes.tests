@@ -1,6 +1,6 @@
 import random { Rng }
 import ./model
-import ./situations { Limit, script_of }
+import ./situations { Limit, Link, Script, script_of }
 
 fn random_scenes(edit rng: Rng, most: Int) -> List<Size> {
   List.filled_by(rng.below(most + 1), _ => Size(rng.below(model.scene_count)))
@@ -21,11 +21,33 @@ test "each lane answers as a search of its own does" (seed: u64) {
       found = unfolded.graph.search_without(unfolded.in_scenes(skipped + groups[question.group]))
       unfolded.in_scene[question.goal].any(node => found.arrivals[node] is not none)
     })
+  }
+}
 
-    goals = random_scenes(edit rng, 3)
-    expect can_skip_to_any(unfolded, skipped, groups, goals) == groups.map(group => {
-      found = unfolded.graph.search_without(unfolded.in_scenes(skipped + group))
-      unfolded.in_scenes(goals).any(node => found.arrivals[node] is not none)
-    })
+test "the detours around each scene are those that a search of its own finds" (seed: u64) {
+  var rng = random.new(seed)
+  scene_count = [1, 7, lane_count, 2 * lane_count + 1][rng.below(4)]
+  choices = List.filled_by(4 * scene_count, at => Link {
+    scene: at / 4,
+    leads_to: if at % 4 == 0 {
+      rng.below(at / 4 + 1)
+    } else {
+      min(at / 4 + 1 + rng.below(2), scene_count - 1)
+    },
+  })
+
+  unfolded = Script { opening: 0, scene_count, choices, revealers: [] }.unfold(Limit {
+    situations: scene_count,
+    choices: choices.size,
+  }) else panic("each scene is one situation")
+
+  skipped = List.filled(1, Size(rng.below(scene_count)))
+  detours = Detours.of(unfolded, skipped)
+  for _ in 0..10 {
+    scene = Size(rng.below(scene_count))
+    found = unfolded.graph.search_without(unfolded.in_scenes(skipped + [scene]))
+    for goal, nodes in unfolded.in_scene {
+      expect detours.can_skip(scene, goal) == nodes.any(node => found.arrivals[node] is not none)
+    }
   }
 }

@@ -3,7 +3,7 @@
 part proofs/plot
 
 import ./graph { Route, has_no_repeats }
-import ./lanes { Question, can_skip_each, can_skip_to_any }
+import ./lanes { Detours, Question, can_skip_each }
 import ./lists { is_in_order_of }
 import ./search { avoids, is_preferred }
 import ./situations { Limit, Script, Situations }
@@ -148,9 +148,14 @@ pub data Warning {
   fixes: List<Size>,
 }
 
-// Says why a mention is premature and how to fix it, or returns none if it isn't.
-pub fn Plot.warning(self, mention: Mention) -> Warning? {
+// Says why a mention is premature and how to fix it, or returns none if it isn't. The fixes take a
+// search, unless the caller has the `detours` that omit the fact.
+pub fn Plot.warning(self, mention: Mention, detours: Detours? = none) -> Warning? {
   require mention.scene < @script.scene_count, mention.fact < @script.revealers.size
+  proved require if detours is some(known) {
+    known.are_those_of(@situations, @script.revealers[mention.fact])
+  }
+
   claim never panics
   claim terminates
   claim (result is not none) == @is_premature(mention)
@@ -165,10 +170,15 @@ pub fn Plot.warning(self, mention: Mention) -> Warning? {
   revealers = @script.revealers[mention.fact]
   route = try @best_route(revealers, mention.scene)
   scenes = @situations.scenes_on(route)
+  fixes = match detours {
+    some(known) => scenes.filter(scene => not known.can_skip(scene, mention.scene))
+    none => @fixes(route, revealers, mention.scene)
+  }
+
   Warning {
     route: proof_only(route),
     choices: @situations.choices_on(route),
-    fixes: lists.in_order_of(@fixes(route, revealers, mention.scene), scenes),
+    fixes: lists.in_order_of(fixes, scenes),
     scenes,
   }
 }
@@ -246,23 +256,4 @@ fn Plot.fixes(self, route: [Size], revealers: [Size], goal: Size) -> List<Size> 
 
   proof fixes_lie_on(@situations, route, scenes, revealers, goal)
   fixes
-}
-
-// A flag for each candidate, which is set if one more reveal there leaves no route that arrives at
-// any of the `goals` without the fact.
-pub fn Plot.clear_all(self, candidates: [Size], fact: Size, goals: [Size]) -> List<Bool> {
-  proved require fact < @script.revealers.size
-  proved require every scene in candidates { scene < @script.scene_count }
-  proved require every goal in goals { goal < @script.scene_count }
-  claim never panics
-  claim terminates
-  claim result.size == candidates.size
-  claim every at in 0..candidates.size {
-    result[at] == every goal in goals {
-      not @situations.can_skip(@script.revealers[fact] + [candidates[at]], goal)
-    }
-  }
-
-  groups = candidates.map(scene => List.filled(1, scene))
-  can_skip_to_any(@situations, @script.revealers[fact], groups, goals).map(can => not can)
 }

@@ -88,7 +88,9 @@ fn expect_warnings(story: Story, fact: model.Fact) {
   plot = plot_of(story)
   mentions = List.filled_by(model.scene_count, scene => Mention { scene, fact })
   expect plot.premature(mentions) == mentions.map(mention => story.is_exposed(fact, mention.scene))
+  detours = Detours.of(plot.situations, plot.script.revealers[fact])
   for mention in mentions {
+    expect plot.warning(mention, detours)?.fixes == plot.warning(mention)?.fixes
     expect (plot.warning(mention) is not none) == story.is_exposed(fact, mention.scene)
     Warning { scenes, choices, fixes, .. } = plot.warning(mention) else continue
     expect story.first_route_without(fact, mention.scene) == model.Route {
@@ -98,13 +100,6 @@ fn expect_warnings(story: Story, fact: model.Fact) {
 
     expect fixes == Set.of(scenes).keys().filter(scene => fixes.has(scene))
     expect fixes.map(scene => Int(scene)).sorted() == story.fixes(fact, mention.scene)
-  }
-
-  scenes = mentions.map(mention => mention.scene)
-  for first in 0..scenes.size {
-    goals = scenes[first..].first_items(3)
-    expect plot.clear_all(scenes, fact, goals)
-      == scenes.map(scene => goals.all(goal => story.fixes(fact, goal).has(scene)))
   }
 }
 

@@ -9,6 +9,7 @@ import server/verbs { Verbs }
 import ./access { Member }
 import ./draft { Draft }
 import ./facts
+import ./lanes { Detours }
 import ./limits { Name }
 import ./lists { is_in_order_of }
 import ./outline { Outline }
@@ -128,7 +129,12 @@ spec fn are_right_for(warnings: [Warning], mentions: [Mention], story: Draft) ->
     and every at in 0..warnings.size { warnings[at].is_right_for(mentions[at], story) }
 }
 
-fn warnings_of(story: Outline, mentions: [Mention], paging: Paging) -> Warnings {
+fn warnings_of(
+  story: Outline,
+  mentions: [Mention],
+  paging: Paging,
+  detours: Detours? = none,
+) -> Warnings {
   require every mention in mentions {
     story.scenes.has(mention.scene) and story.facts.has(mention.fact)
   }
@@ -166,7 +172,7 @@ fn warnings_of(story: Outline, mentions: [Mention], paging: Paging) -> Warnings 
       break
     }
 
-    items.push(warning_for(story, mention))
+    items.push(warning_for(story, mention, detours))
   }
 
   Warnings {
@@ -181,24 +187,25 @@ fn warnings_of(story: Outline, mentions: [Mention], paging: Paging) -> Warnings 
 // The report that the story would get if it mentioned no other fact, and where to reveal this one.
 fn warnings_about(story: Outline, mentions: [Mention], fact: Text, paging: Paging) -> Warnings {
   its_mentions = mentions.filter(mention => mention.fact == fact)
+
+  // A search for fixes can take seconds, so the whole page and the suggestion share this one.
+  revealers = story.plot.script.revealers[story.facts.number_of(fact)]
+  detours = Detours.of(story.plot.situations, revealers)
   Warnings {
-    ..warnings_of(story, its_mentions, paging),
-    suggested: suggestion_for(story, its_mentions, fact),
+    ..warnings_of(story, its_mentions, paging, detours),
+    suggested: suggestion_for(story, its_mentions, detours),
   }
 }
 
 // The last of the first warning's fixes that clears the other warnings too. Its very last may not,
 // since another mention can come earlier in the story, or on another branch.
-fn suggestion_for(story: Outline, mentions: [Mention], fact: Text) -> Text? {
+fn suggestion_for(story: Outline, mentions: [Mention], detours: Detours) -> Text? {
   first = try flag_premature(story, mentions).find(true)
-  fixes = warning_for(story, mentions[first]).fixes
-  clears_all = story.plot.clear_all(
-    candidates: fixes.map(fix => story.scenes.number_of(fix)),
-    fact: story.facts.number_of(fact),
-    goals: mentions.map(mention => story.scenes.number_of(mention.scene)),
-  )
-
-  fixes[try clears_all.find_last_where(flag => flag)]
+  goals = mentions.map(mention => story.scenes.number_of(mention.scene))
+  warning_for(story, mentions[first], detours).fixes.last_where(fix => {
+    scene = story.scenes.number_of(fix)
+    not goals.any(goal => detours.can_skip(scene, goal))
+  })
 }
 
 fn flag_premature(story: Outline, mentions: [Mention]) -> List<Bool> {
@@ -296,14 +303,15 @@ spec fn Warning.shows(self, route: draft.Route, story: Draft) -> Bool {
   }
 }
 
-fn warning_for(story: Outline, mention: Mention) -> Warning {
+fn warning_for(story: Outline, mention: Mention, detours: Detours?) -> Warning {
   proved require story.scenes.list.has(mention.scene), story.facts.list.has(mention.fact)
   proved require story.draft.is_premature(mention.fact, mention.scene)
   claim never panics
   claim result.mention == mention.id and result.is_right_for(mention, story.draft)
 
   proof outline.has_the_same_routes(story, mention.scene, mention.fact)
-  found = story.plot.warning(numbered(story, mention)) else panic("the mention is premature")
+  found =
+    story.plot.warning(numbered(story, mention), detours) else panic("the mention is premature")
   (route, fixes) = (story.scenes.names_of(found.scenes), story.scenes.names_of(found.fixes))
   spec shown = draft.Route { scenes: route, choices: found.choices }
   proof outline.prefers_the_same_route(story, mention.scene, mention.fact, found.route, shown)

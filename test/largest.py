@@ -73,6 +73,14 @@ def check_largest_story(has_statistics):
     with ThreadPoolExecutor(4) as pool:
         assert all(other == report for other in pool.map(get, [f"{story}/warnings"] * 4))
 
+    # Every mention is now of one fact, and only the last of them rules out each later fix.
+    run_sql(f"""
+        update mention set fact = '{name(1)}' where story_id = '{story_id}';
+        update mention set scene = '{name(2)}' where story_id = '{story_id}' and id = {MENTIONS}""")
+    items = [{**warning, "fact": name(1)} for warning in report["items"]]
+    assert get(f"{story}/warnings?fact={name(1)}") == {**report, "items": items, "suggested": name(1)}
+    assert call("DELETE", f"{story}/mentions/{MENTIONS}")[0] == 204
+
     assert call("DELETE", scene)[0] == 204 and get(f"{story}/warnings")["total"] == 0
     assert call("DELETE", f"{story}/facts/{name(0)}")[0] == 204
     assert call("DELETE", story)[0] == 204 and call("GET", story)[0] == 404

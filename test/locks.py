@@ -86,8 +86,9 @@ def check_locks_at_once():
     def check_one_too_many(leads_to):
         status, added = call("POST", f"{path}/scenes/vault-0/choices", {"leads_to": leads_to, "label": "More"})
         assert status == 201
-        for report in ["warnings", "scenes/hall/knowledge"]:
+        for report in ["warnings", "warnings?fact=key-0", "scenes/hall/knowledge"]:
             assert get(f"{path}/{report}", 409)["code"] == "too_many_situations"
+        assert get(f"{path}/warnings?fact=nobody", 404)["code"] == "no_such_fact"
         assert call("DELETE", f"{path}/choices/{added['id']}")[0] == 204
 
     check_one_too_many("vault-0")
@@ -128,6 +129,9 @@ def check_laps():
     assert (report["total"], len(report["items"]), report["unreachable"], report["never_open"]) == (20_000, 50, [], [])
     for warning in report["items"]:
         assert warning["route"] == route and warning["choices"] == choices and warning["fixes"] == corridor + rooms
+    run_sql(f"update mention set fact = '{unknown[0]}' where story_id = '{path.removeprefix('/stories/')}'")
+    items = [{**warning, "fact": unknown[0]} for warning in report["items"]]
+    assert get(f"{path}/warnings?fact={unknown[0]}") == {**report, "items": items, "suggested": rooms[-1]}
     knowledge = get(f"{path}/scenes/{way_out}/knowledge")
     assert knowledge["certain"] == knowledge["possible"] == known + keys
     assert len(get(f"{path}/scenes/{corridor[1]}")["choices"][0]["unless"]) == 7
@@ -171,10 +175,39 @@ def check_shortcuts():
     assert [warning["fixes"] for warning in report["items"]] == [fixes] * 50
 
 
+def check_one_duct():
+    """The player may crawl past just one step of a corridor, which leads to a hall with ten keys.
+
+    So each step is skipped by a route of its own, and a search mustn't go around the hall again for each.
+    """
+    story, corridor = Story(), [f"step-{n:04}" for n in range(2_470)]
+    for step, following in zip(corridor, corridor[1:] + ["hall"]):
+        story.link(step, following)
+    for n in range(len(corridor) - 2):
+        story.link(corridor[n], f"duct-{n}", unless=["crawled"])
+        story.link(f"duct-{n}", corridor[n + 2])
+        story.reveals.add((f"duct-{n}", "crawled"))
+    story.reveals |= {(corridor[n % 512 * 4], f"fact-{n:04}") for n in range(1_988)}
+    for number in range(10):
+        story.reveals.add((f"room-{number}", f"key-{number}"))
+        story.link("hall", f"room-{number}")
+        story.link(f"room-{number}", "hall")
+        story.link("hall", "hall", needs=[f"key-{number}"])
+    for n in range(50):
+        story.link("hall", f"end-{n}")
+    for n in range(20_000):
+        story.mention(f"end-{n % 50}", "ada")
+    path = story.save()
+    report = get(f"{path}/warnings")
+    assert report["total"] == 20_000 and get(f"{path}/warnings?fact=ada") == {**report, "suggested": "hall"}
+    assert [warning["fixes"] for warning in report["items"]] == [[corridor[0], corridor[-1], "hall"]] * 50
+
+
 if __name__ == "__main__":
     with running_server():
         check_locks_one_after_another()
         check_locks_at_once()
         check_shortcuts()
+        check_one_duct()
         check_laps()
         check_crowded_scene()

@@ -53,10 +53,10 @@ spec fn Lanes.room(self) -> Int {
   @words.sum(word => u64.max_value() - word)
 }
 
-spec fn Queue.size(self) -> Int { @stacks.sum(stack => stack.size) }
+spec fn Queue.size(self) -> Int { @waiting.sum(nodes => nodes.size) }
 
 spec fn Queue.has(self, node: Int) -> Bool {
-  any count in 0..@stacks.size { @stacks[count].has(node) }
+  any count in 0..@waiting.size { @waiting[count].items().has(node) }
 }
 
 spec fn work_left(reached: [Lanes], queue: Queue) -> Int {
