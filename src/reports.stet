@@ -7,7 +7,7 @@ import server/db { Tx }
 import server/http
 import server/verbs { Verbs }
 import ./access { Member }
-import ./draft { Draft }
+import ./draft { Draft, Reveal }
 import ./facts
 import ./lanes { Detours }
 import ./limits { Name }
@@ -129,6 +129,15 @@ spec fn are_right_for(warnings: [Warning], mentions: [Mention], story: Draft) ->
     and every at in 0..warnings.size { warnings[at].is_right_for(mentions[at], story) }
 }
 
+// If there are detours, they're those that omit this fact.
+spec fn serve(detours: Detours?, fact: Text, story: Outline) -> Bool {
+  if detours is some(known) {
+    known.are_those_of(story.plot.situations, story.revealers(fact))
+  } else {
+    true
+  }
+}
+
 fn warnings_of(
   story: Outline,
   mentions: [Mention],
@@ -139,8 +148,10 @@ fn warnings_of(
     story.scenes.has(mention.scene) and story.facts.has(mention.fact)
   }
 
+  proved require every mention in mentions { serve(detours, mention.fact, story) }
   claim never panics
   claim terminates
+  claim result.suggested is none
   claim result.total
     == mentions.count(mention => story.draft.is_premature(mention.fact, mention.scene))
   claim result.unreachable == story.draft.scenes.filter(scene => not story.draft.can_reach(scene))
@@ -184,28 +195,122 @@ fn warnings_of(
   }
 }
 
+spec fn of_fact(mentions: [Mention], fact: Text) -> [Mention] {
+  mentions.filter(mention => mention.fact == fact)
+}
+
+// Once the reveal has been added, no mention of its fact is premature.
+spec fn clears(added: Reveal, mentions: [Mention], story: Draft) -> Bool {
+  every after: Draft {
+    every mention in mentions {
+      if story.gains(added, after) and mention.fact == added.fact {
+        not after.is_premature(mention.fact, mention.scene)
+      }
+    }
+  }
+}
+
 // The report that the story would get if it mentioned no other fact, and where to reveal this one.
 fn warnings_about(story: Outline, mentions: [Mention], fact: Text, paging: Paging) -> Warnings {
+  require story.facts.has(fact), every mention in mentions { story.scenes.has(mention.scene) }
+  claim never panics
+  claim terminates
+  claim result.total == mentions.count(mention => {
+    mention.fact == fact and story.draft.is_premature(fact, mention.scene)
+  })
+
+  claim result.unreachable == story.draft.scenes.filter(scene => not story.draft.can_reach(scene))
+  claim are_never_open(result.never_open, story.draft, story.draft.choices.size)
+
+  // It pages through the full report's warnings, without those of the other facts.
+  spec due = of_fact(premature_after(story.draft, mentions, paging.after), fact)
+  claim are_right_for(result.items, due[..min(due.size, paging.limit)], story.draft)
+  claim if due.size > paging.limit {
+    result.next == due[paging.limit - 1].id
+  } else {
+    result.next is none
+  }
+
+  claim is_suggestion_for(result.suggested, of_fact(mentions, fact), story.draft)
+
+  // A writer who takes the advice is left with no warning of this fact, on any page.
+  claim if result.suggested is some(scene) { clears(Reveal { scene, fact }, mentions, story.draft) }
+
   its_mentions = mentions.filter(mention => mention.fact == fact)
 
   // A search for fixes can take seconds, so the whole page and the suggestion share this one.
   revealers = story.plot.script.revealers[story.facts.number_of(fact)]
   detours = Detours.of(story.plot.situations, revealers)
-  Warnings {
-    ..warnings_of(story, its_mentions, paging, detours),
-    suggested: suggestion_for(story, its_mentions, detours),
+  suggested = suggestion_for(story, its_mentions, detours)
+  proof filters_either_way(story.draft, mentions, fact, paging.after)
+  proof leaves_no_warning(story.draft, mentions, fact, suggested)
+  Warnings { ..warnings_of(story, its_mentions, paging, detours), suggested }
+}
+
+spec fn fixes_all(fix: Text, mentions: [Mention], story: Draft) -> Bool {
+  opaque
+
+  every mention in mentions { story.is_fix(fix, mention.fact, mention.scene) }
+}
+
+spec fn is_last_to_fix_all(
+  suggested: Text?,
+  fixes: [Text],
+  mentions: [Mention],
+  story: Draft,
+) -> Bool {
+  scene = suggested else return every fix in fixes { not fixes_all(fix, mentions, story) }
+  fixes_all(scene, mentions, story) and any at in 0..fixes.size {
+    fixes[at] == scene
+      and every later in at + 1..fixes.size { not fixes_all(fixes[later], mentions, story) }
   }
 }
 
-// The last of the first warning's fixes that clears the other warnings too. Its very last may not,
-// since another mention can come earlier in the story, or on another branch.
+// It's the last of the first warning's fixes that clears the other warnings too. Its very last may
+// not, since another mention can come earlier in the story, or on another branch.
+spec fn is_suggestion_for(suggested: Text?, mentions: [Mention], story: Draft) -> Bool {
+  first = mentions.find_where(mention => story.is_premature(mention.fact, mention.scene))
+    else return suggested is none
+  any warning: Warning {
+    warning.is_right_for(mentions[first], story)
+      and is_last_to_fix_all(suggested, warning.fixes, mentions, story)
+  }
+}
+
 fn suggestion_for(story: Outline, mentions: [Mention], detours: Detours) -> Text? {
+  proved require every mention in mentions {
+    story.scenes.list.has(mention.scene)
+      and story.facts.list.has(mention.fact)
+      and serve(detours, mention.fact, story)
+  }
+
+  claim never panics
+  claim is_suggestion_for(result, mentions, story.draft)
+
   first = try flag_premature(story, mentions).find(true)
+  warning = warning_for(story, mentions[first], detours)
+  last_to_fix_all(story, warning.fixes, mentions, detours)
+}
+
+fn last_to_fix_all(story: Outline, fixes: [Text], mentions: [Mention], detours: Detours) -> Text? {
+  proved require every fix in fixes { story.scenes.list.has(fix) }
+  proved require every mention in mentions {
+    story.scenes.list.has(mention.scene) and serve(detours, mention.fact, story)
+  }
+
+  claim never panics
+  claim is_last_to_fix_all(result, fixes, mentions, story.draft)
+
   goals = mentions.map(mention => story.scenes.number_of(mention.scene))
-  warning_for(story, mentions[first], detours).fixes.last_where(fix => {
+  for at, fix in reverse fixes {
+    invariant every later in at..fixes.size { not fixes_all(fixes[later], mentions, story.draft) }
+
+    proof has_no_detour(story, mentions, detours, goals, fix)
     scene = story.scenes.number_of(fix)
-    not goals.any(goal => detours.can_skip(scene, goal))
-  })
+    if not goals.any(goal => detours.can_skip(scene, goal)) { return fix }
+  }
+
+  none
 }
 
 fn flag_premature(story: Outline, mentions: [Mention]) -> List<Bool> {
@@ -306,6 +411,7 @@ spec fn Warning.shows(self, route: draft.Route, story: Draft) -> Bool {
 fn warning_for(story: Outline, mention: Mention, detours: Detours?) -> Warning {
   proved require story.scenes.list.has(mention.scene), story.facts.list.has(mention.fact)
   proved require story.draft.is_premature(mention.fact, mention.scene)
+  proved require serve(detours, mention.fact, story)
   claim never panics
   claim result.mention == mention.id and result.is_right_for(mention, story.draft)
 

@@ -223,7 +223,7 @@ proof fn passes_the_same(
       and not draft.passes(route.scenes, story.scenes.list[fix]))
 }
 
-proof fn has_the_same_fix(story: Outline, goal: Text, fact: Text, fix: Size) {
+pub proof fn has_the_same_fix(story: Outline, goal: Text, fact: Text, fix: Size) {
   require story.scenes.list.has(goal), fix < story.scenes.list.size
   claim story.draft.is_fix(story.scenes.list[fix], fact, goal)
     == not story.plot.situations.can_skip(story.revealers(fact) + [fix], story.scenes.number(goal))

@@ -1,4 +1,4 @@
-// Why the pages of warnings together hold each one once.
+// Why the pages of warnings together hold each one once, and why a suggestion clears a fact's.
 part of reports
 
 // What an editor collects by following `next` through a story that isn't changing: each warning
@@ -53,4 +53,59 @@ proof fn resumes_after(story: Draft, mentions: [Mention], after: Int, at: Int) {
 
   earlier = mentions[..mentions.size - 1]
   if at < premature_after(story, earlier, after).size { resumes_after(story, earlier, after, at) }
+}
+
+proof fn filters_either_way(story: Draft, mentions: [Mention], fact: Text, after: Int) {
+  claim premature_after(story, of_fact(mentions, fact), after)
+    == of_fact(premature_after(story, mentions, after), fact)
+  decreases mentions.size
+
+  if mentions.size > 0 {
+    filters_either_way(story, mentions[..mentions.size - 1], fact, after)
+  }
+}
+
+// A scene fixes a mention exactly when no detour around it gets there.
+proof fn has_no_detour(
+  story: Outline,
+  mentions: [Mention],
+  detours: Detours,
+  goals: [Size],
+  fix: Text,
+) {
+  require story.scenes.list.has(fix), goals.size == mentions.size
+  require every at in 0..mentions.size {
+    story.scenes.list.has(mentions[at].scene)
+      and goals[at] == story.scenes.number(mentions[at].scene)
+      and serve(detours, mentions[at].fact, story)
+  }
+
+  claim fixes_all(fix, mentions, story.draft)
+    == not goals.any(goal => detours.has(story.scenes.number(fix), goal))
+
+  prove every at in 0..mentions.size {
+    story.draft.is_fix(fix, mentions[at].fact, mentions[at].scene)
+      == not detours.has(story.scenes.number(fix), goals[at])
+  } by {
+    outline.has_the_same_fix(story, mentions[at].scene, mentions[at].fact, story.scenes.number(fix))
+  }
+}
+
+proof fn leaves_no_warning(story: Draft, mentions: [Mention], fact: Text, suggested: Text?) {
+  require is_suggestion_for(suggested, of_fact(mentions, fact), story)
+  claim if suggested is some(scene) { clears(Reveal { scene, fact }, mentions, story) }
+
+  scene = suggested else return
+  added = Reveal { scene, fact }
+  prove fixes_all(scene, of_fact(mentions, fact), story)
+  prove every after: Draft {
+    every mention in mentions {
+      if story.gains(added, after) and mention.fact == fact {
+        not after.is_premature(fact, mention.scene)
+      }
+    }
+  } by {
+    prove of_fact(mentions, fact).has(mention)
+    draft.a_reveal_clears_just_the_warnings_it_fixes(story, added, after, fact, mention.scene)
+  }
 }
