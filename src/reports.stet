@@ -130,7 +130,7 @@ spec fn are_right_for(warnings: [Warning], mentions: [Mention], story: Draft) ->
 }
 
 // If there are detours, they're those that omit this fact.
-spec fn serve(detours: Detours?, fact: Text, story: Outline) -> Bool {
+spec fn are_detours_for(detours: Detours?, fact: Text, story: Outline) -> Bool {
   if detours is some(known) {
     known.are_those_of(story.plot.situations, story.revealers(fact))
   } else {
@@ -148,7 +148,7 @@ fn warnings_of(
     story.scenes.has(mention.scene) and story.facts.has(mention.fact)
   }
 
-  proved require every mention in mentions { serve(detours, mention.fact, story) }
+  proved require every mention in mentions { are_detours_for(detours, mention.fact, story) }
   claim never panics
   claim terminates
   claim result.suggested is none
@@ -281,7 +281,7 @@ fn suggestion_for(story: Outline, mentions: [Mention], detours: Detours) -> Text
   proved require every mention in mentions {
     story.scenes.list.has(mention.scene)
       and story.facts.list.has(mention.fact)
-      and serve(detours, mention.fact, story)
+      and are_detours_for(detours, mention.fact, story)
   }
 
   claim never panics
@@ -295,7 +295,7 @@ fn suggestion_for(story: Outline, mentions: [Mention], detours: Detours) -> Text
 fn last_to_fix_all(story: Outline, fixes: [Text], mentions: [Mention], detours: Detours) -> Text? {
   proved require every fix in fixes { story.scenes.list.has(fix) }
   proved require every mention in mentions {
-    story.scenes.list.has(mention.scene) and serve(detours, mention.fact, story)
+    story.scenes.list.has(mention.scene) and are_detours_for(detours, mention.fact, story)
   }
 
   claim never panics
@@ -411,7 +411,7 @@ spec fn Warning.shows(self, route: draft.Route, story: Draft) -> Bool {
 fn warning_for(story: Outline, mention: Mention, detours: Detours?) -> Warning {
   proved require story.scenes.list.has(mention.scene), story.facts.list.has(mention.fact)
   proved require story.draft.is_premature(mention.fact, mention.scene)
-  proved require serve(detours, mention.fact, story)
+  proved require are_detours_for(detours, mention.fact, story)
   claim never panics
   claim result.mention == mention.id and result.is_right_for(mention, story.draft)
 

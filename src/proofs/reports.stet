@@ -18,7 +18,6 @@ pub fn read_every_page(story: Outline, mentions: [Mention], limit: PageSize) -> 
   )
 
   spec all = premature_after(story.draft, mentions, 0)
-  prove all == mentions.filter(mention => story.draft.is_premature(mention.fact, mention.scene))
   var warnings = List<Warning>(), after = 0
   loop {
     // The pages so far hold the first of the warnings, and just the rest are still due.
@@ -77,7 +76,7 @@ proof fn has_no_detour(
   require every at in 0..mentions.size {
     story.scenes.list.has(mentions[at].scene)
       and goals[at] == story.scenes.number(mentions[at].scene)
-      and serve(detours, mentions[at].fact, story)
+      and are_detours_for(detours, mentions[at].fact, story)
   }
 
   claim fixes_all(fix, mentions, story.draft)
@@ -97,7 +96,6 @@ proof fn leaves_no_warning(story: Draft, mentions: [Mention], fact: Text, sugges
 
   scene = suggested else return
   added = Reveal { scene, fact }
-  prove fixes_all(scene, of_fact(mentions, fact), story)
   prove every after: Draft {
     every mention in mentions {
       if story.gains(added, after) and mention.fact == fact {
@@ -105,7 +103,6 @@ proof fn leaves_no_warning(story: Draft, mentions: [Mention], fact: Text, sugges
       }
     }
   } by {
-    prove of_fact(mentions, fact).has(mention)
     draft.a_reveal_clears_just_the_warnings_it_fixes(story, added, after, fact, mention.scene)
   }
 }

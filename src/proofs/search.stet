@@ -174,9 +174,7 @@ pub proof fn takes_the_preferred_route(
       }
     } by {
       is_never_later(search, exits, route, other, route.size - at)
-      prove search.are_in_order(exits, route[at], other[at])
       prove search.are_in_order(exits, search.source_of(other[at]), route[at - 1])
-      prove search.source_of(other[at]) == route[at - 1]
     }
   }
 }
