@@ -38,6 +38,13 @@ The last reply is:
 {"total":1,"items":[{"mention":1,"scene":"pond","fact":"drowned","line":"Ada never could swim.","route":["gate","cellar","pond"],"choices":[2,4],"fixes":["gate","cellar"],"affects_choices":false}],"unreachable":[],"never_open":[]}
 ```
 
+To work on one secret, ask `api GET "$story/warnings?fact=drowned"`. That lists only its warnings, and
+adds the scene to pass on to a writer:
+
+```json
+{"total":1,"items":[{"mention":1,"scene":"pond","fact":"drowned","line":"Ada never could swim.","route":["gate","cellar","pond"],"choices":[2,4],"fixes":["gate","cellar"],"affects_choices":false}],"unreachable":[],"never_open":[],"suggested":"cellar"}
+```
+
 After `api PUT $story/scenes/cellar/reveals/drowned` the warning is gone, and
 `api GET $story/scenes/pond/knowledge` lists `drowned` as certain.
 
@@ -67,7 +74,7 @@ may do all that a writer may, and anyone else gets 404.
 | `PUT` or `DELETE /scenes/:scene/reveals/:fact` | | a writer |
 | `POST /scenes/:scene/mentions`, `DELETE /mentions/:id` | `fact`, `line` | a writer |
 | `GET /scenes/:scene/knowledge` | | |
-| `GET /warnings` | | |
+| `GET /warnings`, `GET /warnings?fact=:fact` | | |
 
 - **Conditions.** A choice is open when the player knows every fact in its `needs` and none in its
   `unless`, counting its own scene's reveals. Nothing is ever forgotten, and a *route* takes only
@@ -83,6 +90,11 @@ may do all that a writer may, and anyone else gets 404.
 - **Each page of warnings** lists the `unreachable` scenes, which no route leads to, and whose mentions
   get no warning. `never_open` has the `id` and `scene` of each choice in the other scenes that no
   route can take. Both reports answer 409 until the story has an opening.
+- **One fact.** With `?fact=`, the items, `total` and pages are only that fact's, while `unreachable`
+  and `never_open` still cover the whole story. Each page has the same `suggested`, a scene where one
+  reveal clears all of the fact's warnings. It's the last of the first warning's `fixes` that does, so
+  the secret is kept as long as it can be. It's left out if the fact has no warnings, or if no one
+  reveal clears them all, as when the opening mentions it.
 - **Lists** of stories, scenes, facts and warnings come in pages. Pass a reply's `next` as `?after=`,
   and `?limit=` for fewer. A page has at most 50 warnings, and `total` counts them all.
 - **A write** that's sent again with the same `Idempotency-Key` header is done once, apart from
@@ -129,6 +141,10 @@ src/reports.stet has the claims.
   it never causes a warning.
 - `never_open` lists exactly the choices whose scene some route reaches, but that no route takes.
 - Following `next` through a story that isn't changing gives each warning once, at any page size.
+- A page of one fact's warnings has just that fact's, in the full report's order, and `total` counts
+  just those. All that's said above of a warning, of unreachable scenes and of `never_open` holds there too.
+- A reveal in the `suggested` scene leaves its fact with no warnings. It's the last of the first
+  warning's fixes that does, and is left out only if the fact has no warnings or none of those does.
 - Working out a report from the rows ends, and doesn't crash. That says nothing of time or memory.
 
 Those proofs stop at the SQL and at the JSON. They take it that the right rows were read, from one
@@ -150,11 +166,14 @@ statement touches, or which routes are the owner's alone.
 
 ### Only tested
 - **Saving, reading and sending.** Whole replies are compared with a model that plays each story in
-  every way, while random stories get every kind of edit and are read in pages (src/edits.tests).
+  every way, while random stories get every kind of edit and are read in pages, whole and by fact
+  (src/edits.tests). src/reports.tests has the refusals of a bad `?fact=`, and their order.
 - **Which stories are refused, and how long a report takes.** Random stories are refused exactly when
   the model counts more situations or choices than a small limit (src/situations.tests).
   test/locks.py runs the built server at both real limits and one past each, and gives each report
-  10 seconds. Its slowest takes about 3.
+  10 seconds, with a fact and without. Its slowest takes about 3, or 5 in the tests' build. One fact's
+  warnings share one search for their fixes, while the full report has one for each warning. No bound is
+  proved for a search, so a story that's built against its order could be slower.
 - **Privacy.** One scene is played with and without someone else's story, and outsiders, staff among
   them, have to get the same bytes from every route. How long a reply takes isn't compared. Another
   test tries each story's routes as each role, and as someone who was removed.
