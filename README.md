@@ -133,30 +133,41 @@ src/reports.stet has the claims.
 - A mention gets a warning exactly when some route from the opening reaches it without the reveal.
   The warning has that mention's id, scene, fact and line, and `total` counts all such mentions.
 - A warning's route runs from the opening to the mention by the `choices` that it lists. Each is
-  open when it's taken, and no scene before the last reveals the fact. No such route is shorter, and
-  where one as short first parts from it, the warning's takes the older choice.
-- The fixes are exactly the scenes where one added reveal clears the warning, whatever that reveal
-  opens or shuts. Each is listed once, in the order that the route first visits them.
+  open when it's taken, and no scene before the last reveals the fact. No such route is shorter.
+  Between two that are equally short, it's the one that takes the older choice where they first part.
+- The fixes are exactly the scenes where one added reveal clears the warning. Each is listed once, in
+  the order that the route first visits them.
 - `affects_choices` is true exactly when a condition names the fact. If none does, adding a reveal of
   it never causes a warning.
 - `never_open` lists exactly the choices whose scene some route reaches, but that no route takes.
 - Following `next` through a story that isn't changing gives each warning once, at any page size.
 - A page of one fact's warnings has just that fact's, in the full report's order, and `total` counts
   just those. All that's said above of a warning, of unreachable scenes and of `never_open` holds there too.
-- A reveal in the `suggested` scene leaves its fact with no warnings. It's the last of the first
-  warning's fixes that does, and is left out only if the fact has no warnings or none of those does.
+- A reveal in the `suggested` scene clears all of its fact's warnings. Of the first warning's fixes, it's
+  the last that clears them all. It's left out only if the fact has no warnings, or no fix clears them all.
 - Working out a report from the rows ends, and doesn't crash. That says nothing of time or memory.
 
-Those proofs stop at the SQL and at the JSON. They take it that the right rows were read, from one
-moment, with choices and mentions in the order of their ids, that each choice was given its own
-conditions, and that a story's ids rise from 1 or more. They don't say which stories are refused as
-too large.
+A reveal that clears a warning isn't proved to be harmless. If `affects_choices` is true, a fix or a
+suggested reveal may clear it by making its scene unreachable. It may also cause warnings of other
+facts, or put the story over the limit on situations. So read the report again afterward.
 
-Of access, it's proved that no route writes until its caller has passed as a writer or an owner in the
-same transaction, unless they're creating a story, leaving one, or are staff at work on accounts. An
-editor never passes. It's also proved that no route writes until the caller's token has been checked
-again in that transaction. The proofs don't see what that check asks the database, which rows a
-statement touches, or which routes are the owner's alone.
+The proofs leave out:
+- **Whether a report comes at all.** They don't say which stories are refused as too large, or that one
+  is finished before the request times out.
+- **The request and the reply.** Passing on the scene, `fact`, `after` and `limit` that were asked for is
+  only tested, and so is writing the JSON.
+- **Reading the story.** They assume that the right rows were read, all from one moment, and that each
+  choice was given its own conditions. They also assume that choices and mentions come in the order of
+  their ids, which are 1 or more.
+
+Two rules of access are proved.
+- A request writes nothing until its caller's role has been checked as writer or owner, in the same
+  transaction. An editor's role never passes. The exceptions are creating a story, leaving one, and
+  staff's work on accounts.
+- A request writes nothing until its caller's token has been checked again in that transaction.
+
+Those prove that the checks are made, but not that the right role or token is looked up. Nor do they
+cover who may read a story, which rows a write touches, or what only the owner may do.
 
 ### Checked at run time
 - The database's keys check, on every write, that a story names no scene or fact that it doesn't
