@@ -1,5 +1,58 @@
 # Reviews
 
+## 2027-01-08, at 9116eb0
+A second review of the same code, which looked where the one below didn't. One new bug, which is in how
+long deleting a story takes. I saw no wrong answer, lost data or leak. The bug below is still there.
+
+### Bug: deleting a large story that was just entered again can take 30 s and get 503
+**Input.** A script enters a draft, deletes it, and enters it again. Use the release build, on a new database.
+
+1. Enter the draft through the API.
+   - The scenes `s-0` to `s-4999`, with `s-0` as the opening, and the facts `f-0` to `f-19`, which `s-0` reveals.
+   - For each n from 0 to 19,999, a choice from `s-(n % 5000)` to `s-((n + 1 + n / 5000) % 5000)`.
+   - Then, for each id from 1 to 5,000, put conditions that need the four facts from `f-(id % 20)` on,
+     wrapping around.
+2. Enter the ticket's mill as another story, and have its choice 1 need `key`.
+3. Delete the draft, and wait a minute for Postgres's autovacuum.
+4. Enter the draft again, as in step 1, and `DELETE` it at once.
+
+**The right answer** is 204 in under a second, as in step 3, where the same story took 0.3 s. It's within
+every limit, and README.md has a full story tested even "when Postgres's statistics haven't seen that story yet".
+
+**What it did.** Step 4 worked for 30 s, answered 503, and deleted nothing. Meanwhile an owner's write to
+another story waited 29 s, unless the owner was account 1. With 16 such writes waiting, another account's
+requests waited 27 s too. A draft of 6,000 choices that each need two facts was deleted, but in 11 s and not 0.2 s.
+
+It passes once autovacuum has analyzed the new conditions, so within about a minute, and a retry then took
+0.5 s. Two of my six runs through the API alone, at various sizes, were slow. To see it every time, turn
+autovacuum off for the table `condition`, and run `vacuum analyze condition` in place of step 3's wait.
+
+### For the owner to decide
+NOTES.md allows each of these, and the review below doesn't list them. I tried each.
+- **One account can hold up everyone.** Callers aren't limited in rate. With 16 full reports running on a story
+  like the slow one below, another account's `GET /stories/:story` waited 28 s. With 40 reports by `?fact=` on
+  a full story, it waited 3 s, and the last of those took 11 s, which is over the ticket's 10.
+- **Any account can bury another's list of stories.** In 4 s, one made 1,000 stories titled `!` and added the
+  other to each, whose own story then came on page 11. They can only leave one at a time, and can be added again.
+- **Deleting one scene can make a story look clean.** Deleting the mill's pond gets 204 and takes `total`
+  from 4 to 0, though three of those lines are still there. Only `unreachable` shows it. The choices that
+  led to the pond go too, and nothing can be undone.
+- **Idempotency keys can fill the disk.** One account stored 10,000 in 19 s, which took 4 MB. That pace is
+  about 19 GB in the day that they're kept.
+
+### What else I tried, and found right
+- Upgrading a database from the first finished build (d4c9562), with two new servers starting at once.
+  Warnings and idempotency keys were kept, paging crossed from old ids to new, account 1's stored token
+  stopped working, and the old build refused to start again.
+- 3,000 choices with conditions, sent and retried across two servers while 1,228 database connections were
+  cut. Each was stored once, and whole. A token replaced on one server was refused by the other.
+- A dump and restore, a new `ADMIN_TOKEN`, and README.md's example as it's written.
+- The longest labels and lines together with the most conditions, including an 84 MB scene (under 1 s).
+- Mazes at nearly the limit on situations, built against the search. With `?fact=` the slowest took 3.2 s.
+  Grids of up to 4,900 rooms with keys took under 0.5 s for every report. Abandoned reports held nobody up.
+- Odd paths and story ids, a cursor from another list, misspelled and repeated JSON
+  fields, control characters in a text, odd idempotency keys, and retries of leaving and of deleting a story.
+
 ## 2027-01-08, at 901cc56
 One bug, which is in how long the full report takes. I saw no wrong answer, lost data or leak.
 
