@@ -1,5 +1,7 @@
 #!/usr/bin/env python3
 """Runs the built server on a corridor whose every step has a detour of its own. Each page has 10 seconds."""
+import random
+
 from harness import get, running_server
 from locks import Story
 
@@ -7,17 +9,16 @@ STEPS = [f"step-{n}" for n in range(2_450)]
 DUCTS = [f"duct-{n}" for n in range(len(STEPS) - 2)]
 
 
-def corridor(secrets):
+def corridor(secrets, ways_back=(), arrange=list):
     """The player may crawl past one step. The library reveals the secrets that the hall mentions, and leads to any duct."""
-    story, path = Story(), STEPS + ["hall"]
-    for scene, leads_to in [("gate", STEPS[0]), ("gate", "library"), ("library", "hall"), *zip(path, path[1:])]:
-        story.link(scene, leads_to)
+    story = Story()
+    links = [("gate", "library"), ("library", "hall"), *zip(STEPS, STEPS[1:] + ["hall"])]
     for n, duct in enumerate(DUCTS):
-        story.link(STEPS[n], duct, unless=["crawled"])
-        story.link(duct, STEPS[n + 2])
+        links += [(STEPS[n], duct, [], ["crawled"]), (duct, STEPS[n + 2])]
         story.reveals.add((duct, "crawled"))
-    for duct in reversed(DUCTS):
-        story.link("library", duct)
+    links += [("library", duct) for duct in reversed(DUCTS)] + [(STEPS[n], STEPS[back]) for n, back in ways_back]
+    for link in [("gate", STEPS[0]), *arrange(links)]:
+        story.link(*link)
     for number in range(10):
         story.add_lock("hall", number)
     for secret in secrets:
@@ -41,7 +42,35 @@ def check_corridor(secrets):
     assert get(f"{path}/warnings?fact={secrets[0]}") == {**report, "total": count, "items": items[:count], "suggested": STEPS[-1]}
 
 
+def check_drawn_corridor(rng, ways_back, arrange):
+    """Each secret is in a few ducts too, so the steps beside those are fixes, and no two secrets have the same."""
+    secrets = FIFTY_SECRETS[:rng.choice([10, 50])]
+    mentioned = [secrets[n % len(secrets)] for n in range(50)]
+    story, fixes = corridor(mentioned, ways_back, arrange), {}
+    for secret in secrets:
+        ducts = sorted(rng.sample(range(len(DUCTS)), 3))
+        story.reveals |= {(DUCTS[n], secret) for n in ducts}
+        fixes[secret] = ["gate", STEPS[0], *(STEPS[n + 1] for n in ducts), STEPS[-1]]
+    items = get(f"{story.save()}/warnings")["items"]
+    assert [(len(warning["route"]), warning["fixes"]) for warning in items] == [(len(STEPS) + 2, fixes[secret]) for secret in mentioned]
+
+
+def check_drawn_corridors():
+    """The report comes whole and in time, however the corridor loops and whatever order it was entered in."""
+    rng, last = random.Random(1), len(STEPS) - 1
+    for ways_back in [
+        [],
+        [(last, 0)],
+        [(n + 1, n) for n in range(last)],
+        [(n + 4, n) for n in range(0, last - 4, 3)],
+        [(n, rng.randrange(n)) for n in range(1, last)],
+    ]:
+        for arrange in [list, reversed, lambda links: rng.sample(links, len(links))]:
+            check_drawn_corridor(rng, ways_back, arrange)
+
+
 if __name__ == "__main__":
     with running_server():
         check_corridor(["ada"] * 50)
         check_corridor(FIFTY_SECRETS)
+        check_drawn_corridors()
