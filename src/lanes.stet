@@ -5,6 +5,7 @@ part proofs/lanes
 import ./graph { Graph, Route }
 import ./lists { are_below }
 import ./situations { Situations }
+import ./sweeps
 
 const word_count = 8
 const lane_count = 64 * word_count
@@ -33,11 +34,12 @@ pub fn can_skip_each(
     result[at] == situations.can_skip(skipped + groups[questions[at].group], questions[at].goal)
   }
 
+  order = sweeps.of(situations.graph, situations.in_scenes(skipped))
   var answers = List.filled(questions.size, false), done: Size = 0
   while done < groups.size {
     batch = groups[done..min(done + lane_count, groups.size)]
     if questions.any(question => done <= question.group < done + batch.size) {
-      reached = search(situations, skipped, batch)
+      reached = search(situations, order, skipped, batch)
       for at, question in questions {
         if done <= question.group < done + batch.size {
           answers[at] = reached[question.goal].includes(question.group - done)
@@ -79,6 +81,7 @@ pub fn Detours.of(situations: Situations, skipped: [Size]) -> Detours {
   claim result.are_those_of(situations, skipped)
 
   scene_count = situations.in_scene.size
+  order = sweeps.of(situations.graph, situations.in_scenes(skipped))
   var batches = List<List<Lanes>>()
   for number in 0..scene_count.ceil_div(lane_count) {
     first = number * lane_count
@@ -86,7 +89,7 @@ pub fn Detours.of(situations: Situations, skipped: [Size]) -> Detours {
       min(lane_count, scene_count - first),
       lane => List.filled(1, Size(first + lane)),
     )
-    batches.push(search(situations, skipped, batch))
+    batches.push(search(situations, order, skipped, batch))
   }
 
   Detours { batches }
@@ -100,8 +103,14 @@ pub fn Detours.can_skip(self, scene: Size, goal: Size) -> Bool {
 }
 
 // Gives each group a lane, and returns the lanes that reach each scene.
-fn search(situations: Situations, skipped: [Size], batch: [List<Size>]) -> List<Lanes> {
+fn search(
+  situations: Situations,
+  order: [List<Size>],
+  skipped: [Size],
+  batch: [List<Size>],
+) -> List<Lanes> {
   proved require situations.is_whole(), are_below(batch, situations.in_scene.size)
+  proved require are_below(order, situations.scene_of.size)
   proved require batch.size <= lane_count,
     every scene in skipped { scene < situations.in_scene.size }
   claim never panics
@@ -115,7 +124,7 @@ fn search(situations: Situations, skipped: [Size], batch: [List<Size>]) -> List<
 
   stops_by_scene = stops_of(skipped, batch, situations.in_scene.size)
   stops = situations.scene_of.map(scene => stops_by_scene[scene])
-  reached = spread(situations.graph, stops)
+  reached = spread(situations.graph, order, stops)
   prove every scene in 0..situations.in_scene.size {
     every lane in 0..batch.size {
       situations.can_skip(skipped + batch[lane], scene)
@@ -166,11 +175,9 @@ fn union_at(reached: [Lanes], nodes: [Size]) -> Lanes {
 }
 
 // The lanes that reach each node from the opening. A node is left again whenever more lanes reach
-// it. Any order gives the same answer, but taking the node with the most new lanes first means
-// that few are left twice, even where each lane has a detour of another length. Going by all of a
-// node's lanes would send each straggler through the rest of the story alone.
-fn spread(graph: Graph, stops: [Lanes]) -> List<Lanes> {
-  proved require stops.size == graph.exits.size
+// it, so at worst once for each lane. `order` is from sweeps.stet, and only affects the time.
+fn spread(graph: Graph, order: [List<Size>], stops: [Lanes]) -> List<Lanes> {
+  proved require stops.size == graph.exits.size, are_below(order, stops.size)
   claim never panics
   claim terminates
   claim is_exact(graph, stops, result)
@@ -179,21 +186,18 @@ fn spread(graph: Graph, stops: [Lanes]) -> List<Lanes> {
   proof starts_at_the_opening(graph, stops)
   var reached = List.filled(stops.size, no_lanes), left = List.filled(stops.size, no_lanes)
   reached[graph.opening] = all_lanes
-  var queue = Queue()
-  queue.push(graph.opening, all_lanes)
+  var queue = Queue { is_waiting: List.filled(stops.size, false) }
+  queue.push(graph.opening)
   loop {
     invariant is_sound(graph, stops, reached) and have_arrived(graph, left, reached)
-    invariant every queued: Size {
-      if queue.has(queued) { queued < stops.size }
-    }
-
+    invariant queue.is_waiting.size == stops.size
     invariant every at in 0..stops.size {
       queue.has(at) or have_all_left(reached[at], stops[at], left[at])
     }
 
     decreases work_left(reached, queue)
 
-    node = queue.pop() else break
+    node = queue.pop(order) else break
     lanes = reached[node].without(stops[node])
     if lanes == left[node] { continue }
     left[node] = lanes
@@ -205,7 +209,7 @@ fn spread(graph: Graph, stops: [Lanes]) -> List<Lanes> {
       goes_on(graph, stops, lane, node, next)
     }
 
-    carry(lanes, graph.exits[node], stops, left, edit reached, edit queue)
+    carry(lanes, graph.exits[node], edit reached, edit queue)
   }
 
   proof settles_exactly(graph, stops, left, reached)
@@ -213,15 +217,8 @@ fn spread(graph: Graph, stops: [Lanes]) -> List<Lanes> {
 }
 
 // Brings the lanes to each of a node's exits, and queues those where any of them is new.
-fn carry(
-  lanes: Lanes,
-  exits: [Size],
-  stops: [Lanes],
-  left: [Lanes],
-  edit reached: List<Lanes>,
-  edit queue: Queue,
-) {
-  proved require stops.size == reached.size == left.size, every next in exits { next < stops.size }
+fn carry(lanes: Lanes, exits: [Size], edit reached: List<Lanes>, edit queue: Queue) {
+  proved require queue.is_waiting.size == reached.size, every next in exits { next < reached.size }
   claim never panics
   claim has_carried(lanes, exits, old reached, old queue, reached, queue)
   claim work_left(reached, queue) <= work_left(old reached, old queue)
@@ -230,37 +227,51 @@ fn carry(
     more = reached[next].union(lanes)
     if more != reached[next] {
       reached[next] = more
-      queue.push(next, more.without(stops[next]).without(left[next]))
+      queue.push(next)
     }
   }
 }
 
-// `waiting[count]` has the nodes that were queued with that many new lanes, and is empty above
-// `top`. The lowest node goes first. It's the nearest to the opening, so one straggler picks up
-// those ahead of it.
-type Queue { waiting: List<Heap<Size>>, top: Size }
-  claim @waiting.size == lane_count + 1 and @top <= lane_count
-  claim every count in @top + 1..@waiting.size { @waiting[count].is_empty() }
+// The nodes that have to be left again. It goes around and around one group of the order, until
+// none of those is waiting, and then on to the next.
+type Queue { is_waiting: List<Bool>, group: Size = 0, at: Size = 0 }
 
-fn Queue.new() -> Queue {
-  Queue { waiting: List.filled(lane_count + 1, Heap<Size>()), top: 0 }
+fn Queue.push(edit self, node: Size) {
+  proved require node < @is_waiting.size
+
+  @is_waiting[node] = true
 }
 
-fn Queue.push(edit self, node: Size, lanes: Lanes) {
-  claim @size() == (old self).size() + 1
-  claim every other: Size { @has(other) == (other == node or (old self).has(other)) }
-
-  count = lanes.count()
-  @top = max(@top, count)
-  @waiting[count].push(node, (a, b) => a < b)
-}
-
-fn Queue.pop(edit self) -> Size? {
+fn Queue.pop(edit self, order: [List<Size>]) -> Size? {
+  proved require are_below(order, @is_waiting.size)
+  claim @is_waiting.size == (old @is_waiting).size
   claim if result is not none { @size() == (old self).size() - 1 }
   claim every node: Size { (old self).has(node) == (result == node or @has(node)) }
 
-  while @top > 0 and @waiting[@top].is_empty() { @top -= 1 }
-  @waiting[@top].pop((a, b) => a < b)
+  // Looking through every node at the end means that no proof depends on the order.
+  node = @next_in(order) else try @is_waiting.find(true)
+  @is_waiting[node] = false
+  node
+}
+
+fn Queue.next_in(edit self, order: [List<Size>]) -> Size? {
+  proved require are_below(order, @is_waiting.size)
+  claim @is_waiting == old @is_waiting
+  claim if result is some(node) { @has(node) }
+
+  while @group < order.size {
+    nodes = order[@group]
+    for _ in 0..nodes.size {
+      if @at >= nodes.size { @at = 0 }
+      node = nodes[@at]
+      @at += 1
+      if @is_waiting[node] { return node }
+    }
+
+    (@group, @at) = (@group + 1, 0)
+  }
+
+  none
 }
 
 // ## Sets of lanes
@@ -317,10 +328,4 @@ inline fn Lanes.without(self, other: Lanes) -> Lanes {
   var words = @words
   for at in 0..word_count { words[at] &= ~other.words[at] }
   Lanes { words }
-}
-
-inline fn Lanes.count(self) -> Size {
-  claim result <= lane_count
-
-  @words.sum(word => word.count_ones())
 }

@@ -53,11 +53,9 @@ spec fn Lanes.room(self) -> Int {
   @words.sum(word => u64.max_value() - word)
 }
 
-spec fn Queue.size(self) -> Int { @waiting.sum(nodes => nodes.size) }
+spec fn Queue.size(self) -> Int { @is_waiting.count(flag => flag) }
 
-spec fn Queue.has(self, node: Int) -> Bool {
-  any count in 0..@waiting.size { @waiting[count].items().has(node) }
-}
+spec fn Queue.has(self, node: Int) -> Bool { 0 <= node < @is_waiting.size and @is_waiting[node] }
 
 spec fn work_left(reached: [Lanes], queue: Queue) -> Int {
   claim result >= 0
@@ -75,6 +73,7 @@ spec fn has_carried(
   queue: Queue,
 ) -> Bool {
   reached.size == before.size
+    and queue.is_waiting.size == before.size
     and every node in 0..reached.size {
       every lane in 0..lane_count {
         reached[node].has(lane) == (before[node].has(lane) or (exits.has(node) and lanes.has(lane)))
@@ -83,9 +82,6 @@ spec fn has_carried(
     and every node in 0..reached.size { queue.has(node) or before[node].has_all(reached[node]) }
     and every node: Size {
       if queued.has(node) { queue.has(node) }
-    }
-    and every node: Size {
-      if queue.has(node) { queued.has(node) or exits.has(node) }
     }
 }
 
