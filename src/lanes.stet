@@ -14,15 +14,12 @@ const lane_count = 64 * word_count
 // scenes.
 pub data Question { group: Size, goal: Size }
 
-// Answers each question. Every route also has to keep clear of the scenes that are `skipped`.
 pub fn can_skip_each(
   situations: Situations,
-  skipped: [Size],
   groups: [List<Size>],
   questions: [Question],
 ) -> List<Bool> {
   proved require situations.is_whole(), are_below(groups, situations.in_scene.size)
-  proved require every scene in skipped { scene < situations.in_scene.size }
   proved require every question in questions {
     question.group < groups.size and question.goal < situations.in_scene.size
   }
@@ -31,15 +28,15 @@ pub fn can_skip_each(
   claim terminates
   claim result.size == questions.size
   claim every at in 0..questions.size {
-    result[at] == situations.can_skip(skipped + groups[questions[at].group], questions[at].goal)
+    result[at] == situations.can_skip(groups[questions[at].group], questions[at].goal)
   }
 
-  order = sweeps.of(situations.graph, situations.in_scenes(skipped))
+  order = sweeps.of(situations.graph, [])
   var answers = List.filled(questions.size, false), done: Size = 0
   while done < groups.size {
     batch = groups[done..min(done + lane_count, groups.size)]
     if questions.any(question => done <= question.group < done + batch.size) {
-      reached = search(situations, order, skipped, batch)
+      reached = search(situations, order, [], batch)
       for at, question in questions {
         if done <= question.group < done + batch.size {
           answers[at] = reached[question.goal].includes(question.group - done)
@@ -53,53 +50,100 @@ pub fn can_skip_each(
   answers
 }
 
-// For every two scenes, whether a route can arrive at one without having been through the other.
-// `batches[n][goal]` has the lanes that reach the goal, where each skips one scene of that batch.
-pub type Detours { batches: List<List<Lanes>> }
+// Which scenes a route can arrive at with neither a fact nor a visit to some other scene. Each fact
+// and scene is searched when it's first needed, so that a page's warnings share their searches.
+pub type Detours { places: Map<(Size, Size), Place> = Map(), batches: List<List<Lanes>> = [] }
 
-pub spec fn Detours.covers(self, scene: Int, goal: Int) -> Bool {
-  0 <= scene < @batches.size * lane_count and 0 <= goal < @batches[scene / lane_count].size
+// `batches[batch][goal]` has this lane if it reaches the goal.
+data Place { batch: Size, lane: Size }
+
+pub fn Detours.new() -> Detours {
+  claim result.is_empty()
+
+  Detours {}
 }
 
-pub spec fn Detours.has(self, scene: Int, goal: Int) -> Bool {
-  @covers(scene, goal) and @batches[scene / lane_count][goal].has(scene % lane_count)
-}
+pub spec fn Detours.is_empty(self) -> Bool { @places.is_empty() }
 
-pub spec fn Detours.are_those_of(self, situations: Situations, skipped: [Size]) -> Bool {
-  every scene in 0..situations.in_scene.size {
-    every goal in 0..situations.in_scene.size {
-      @covers(scene, goal) and @has(scene, goal) == situations.can_skip(skipped + [scene], goal)
+spec fn Place.has_the_goals(
+  self,
+  batches: [List<Lanes>],
+  situations: Situations,
+  skipped: [Size],
+) -> Bool {
+  @batch < batches.size
+    and @lane < lane_count
+    and batches[@batch].size == situations.in_scene.size
+    and every goal in 0..situations.in_scene.size {
+      batches[@batch][goal].has(@lane) == situations.can_skip(skipped, goal)
     }
+}
+
+pub spec fn Detours.are_those_of(self, situations: Situations, revealers: [List<Size>]) -> Bool {
+  every (fact, scene), place in @places {
+    fact < revealers.size and place.has_the_goals(@batches, situations, revealers[fact] + [scene])
   }
 }
 
-// Every route also has to keep clear of the scenes that are `skipped`.
-pub fn Detours.of(situations: Situations, skipped: [Size]) -> Detours {
-  proved require situations.is_whole(), every scene in skipped { scene < situations.in_scene.size }
+// Those of `scenes` that every route has been through, if it arrives at a goal without the fact.
+pub fn Detours.unavoidable(
+  edit self,
+  situations: Situations,
+  revealers: [List<Size>],
+  fact: Size,
+  scenes: [Size],
+  goals: [Size],
+) -> List<Size> {
+  proved require situations.is_whole(), are_below(revealers, situations.in_scene.size)
+  proved require @are_those_of(situations, revealers), fact < revealers.size
+  proved require every scene in scenes { scene < situations.in_scene.size }
+  proved require every goal in goals { goal < situations.in_scene.size }
   claim never panics
   claim terminates
-  claim result.are_those_of(situations, skipped)
-
-  scene_count = situations.in_scene.size
-  order = sweeps.of(situations.graph, situations.in_scenes(skipped))
-  var batches = List<List<Lanes>>()
-  for number in 0..scene_count.ceil_div(lane_count) {
-    first = number * lane_count
-    batch = List.filled_by(
-      min(lane_count, scene_count - first),
-      lane => List.filled(1, Size(first + lane)),
-    )
-    batches.push(search(situations, order, skipped, batch))
+  claim @are_those_of(situations, revealers)
+  claim every scene: Size {
+    result.has(scene)
+      == (scenes.has(scene)
+        and every goal in goals { not situations.can_skip(revealers[fact] + [scene], goal) })
   }
 
-  Detours { batches }
+  missing = lists.in_order_of(scenes.filter(scene => not @places.has((fact, scene))), scenes)
+  if not missing.is_empty() { @add(situations, revealers, fact, missing) }
+  scenes.filter(scene => {
+    Place { batch, lane } = @places.get((fact, scene)) else panic("it has been searched")
+    not goals.any(goal => @batches[batch][goal].includes(lane))
+  })
 }
 
-pub fn Detours.can_skip(self, scene: Size, goal: Size) -> Bool {
-  proved require @covers(scene, goal)
-  claim result == @has(scene, goal)
+fn Detours.add(
+  edit self,
+  situations: Situations,
+  revealers: [List<Size>],
+  fact: Size,
+  scenes: [Size],
+) {
+  proved require situations.is_whole(), are_below(revealers, situations.in_scene.size)
+  proved require @are_those_of(situations, revealers), fact < revealers.size
+  proved require every scene in scenes { scene < situations.in_scene.size }
+  claim never panics
+  claim terminates
+  claim @are_those_of(situations, revealers)
+  claim every scene: Size {
+    if scenes.has(scene) or (old @places).has((fact, scene)) { @places.has((fact, scene)) }
+  }
 
-  @batches[scene / lane_count][goal].includes(scene % lane_count)
+  order = sweeps.of(situations.graph, situations.in_scenes(revealers[fact]))
+  var done: Size = 0
+  while done < scenes.size {
+    batch = scenes[done..min(done + lane_count, scenes.size)]
+    groups = batch.map(scene => List.filled(1, scene))
+    @batches.push(search(situations, order, revealers[fact], groups))
+    for lane, scene in batch {
+      @places[(fact, scene)] = Place { batch: @batches.size - 1, lane }
+    }
+
+    done += batch.size
+  }
 }
 
 // Gives each group a lane, and returns the lanes that reach each scene.

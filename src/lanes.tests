@@ -11,14 +11,13 @@ test "each lane answers as a search of its own does" (seed: u64) {
   unfolded = script_of(model.random_story(edit rng))
       .unfold(Limit { situations: 100, choices: 1_000 })
     else panic("the model's stories are small")
-  skipped = random_scenes(edit rng, 1)
   for group_count in [0, 1, 63, 64, 65, 130, lane_count, 2 * lane_count + 1] {
     groups = List.filled_by(group_count, _ => random_scenes(edit rng, 3))
     var questions =
       List.filled_by(group_count, group => Question { group, goal: rng.below(model.scene_count) })
     rng.shuffle(edit questions)
-    expect can_skip_each(unfolded, skipped, groups, questions) == questions.map(question => {
-      found = unfolded.graph.search_without(unfolded.in_scenes(skipped + groups[question.group]))
+    expect can_skip_each(unfolded, groups, questions) == questions.map(question => {
+      found = unfolded.graph.search_without(unfolded.in_scenes(groups[question.group]))
       unfolded.in_scene[question.goal].any(node => found.arrivals[node] is not none)
     })
   }
@@ -41,13 +40,24 @@ test "the detours around each scene are those that a search of its own finds" (s
     choices: choices.size,
   }) else panic("each scene is one situation")
 
-  skipped = List.filled(1, Size(rng.below(scene_count)))
-  detours = Detours.of(unfolded, skipped)
-  for _ in 0..10 {
-    scene = Size(rng.below(scene_count))
-    found = unfolded.graph.search_without(unfolded.in_scenes(skipped + [scene]))
-    for goal, nodes in unfolded.in_scene {
-      expect detours.can_skip(scene, goal) == nodes.any(node => found.arrivals[node] is not none)
+  revealers =
+    List.filled_by(2, _ => List.filled_by(rng.below(3), _ => Size(rng.below(scene_count))))
+  var detours = Detours()
+
+  // Each round asks about some scenes that are new, and some that an earlier one has searched.
+  for _ in 0..4 {
+    fact = Size(rng.below(2))
+    scenes = List.filled_by(1 + rng.below(2 * scene_count), _ => Size(rng.below(scene_count)))
+    goals = List.filled_by(1 + rng.below(2), _ => Size(rng.below(scene_count)))
+    unavoidable = detours.unavoidable(unfolded, revealers, fact, scenes, goals)
+    for scene in scenes.last_items(3) + unavoidable.last_items(2) {
+      found = unfolded.graph.search_without(unfolded.in_scenes(revealers[fact] + [scene]))
+      is_cut_off = unfolded.in_scene.map(nodes => nodes.all(node => found.arrivals[node] is none))
+      expect unavoidable.has(scene) == goals.all(goal => is_cut_off[goal])
+      for goal in 0..scene_count {
+        alone = detours.unavoidable(unfolded, revealers, fact, [scene], [Size(goal)])
+        expect alone.has(scene) == is_cut_off[goal]
+      }
     }
   }
 }

@@ -98,7 +98,7 @@ pub fn Plot.knowledge(self, scene: Size) -> List<Known>? {
   if not @reachable()[scene] { return none }
   is_on_the_way = @on_the_way_to(scene)
   questions = List.filled_by(@script.revealers.size, fact => Question { group: fact, goal: scene })
-  can_skip = can_skip_each(@situations, [], @script.revealers, questions)
+  can_skip = can_skip_each(@situations, @script.revealers, questions)
   var known = List<Known>()
   for fact, revealers in @script.revealers {
     invariant known.size == fact
@@ -137,7 +137,7 @@ pub fn Plot.premature(self, mentions: [Mention]) -> List<Bool> {
   claim every at in 0..mentions.size { result[at] == @is_premature(mentions[at]) }
 
   questions = mentions.map(mention => Question { group: mention.fact, goal: mention.scene })
-  can_skip_each(@situations, [], @script.revealers, questions)
+  can_skip_each(@situations, @script.revealers, questions)
 }
 
 // `route` is a shortest one that exposes the mention, which visits `scenes` by `choices`.
@@ -148,16 +148,17 @@ pub data Warning {
   fixes: List<Size>,
 }
 
-// Says why a mention is premature and how to fix it, or returns none if it isn't. The fixes take a
-// search, unless the caller has the `detours` that omit the fact.
-pub fn Plot.warning(self, mention: Mention, detours: Detours? = none) -> Warning? {
-  require mention.scene < @script.scene_count, mention.fact < @script.revealers.size
-  proved require if detours is some(known) {
-    known.are_those_of(@situations, @script.revealers[mention.fact])
-  }
+pub spec fn Plot.has_detours(self, detours: Detours) -> Bool {
+  detours.are_those_of(@situations, @script.revealers)
+}
 
+// Says why a mention is premature and how to fix it, or returns none if it isn't.
+pub fn Plot.warning(self, mention: Mention, edit detours: Detours) -> Warning? {
+  require mention.scene < @script.scene_count, mention.fact < @script.revealers.size
+  proved require @has_detours(detours)
   claim never panics
   claim terminates
+  claim @has_detours(detours)
   claim (result is not none) == @is_premature(mention)
   claim if result is some(warning) {
     @is_best_route(warning.route, @script.revealers[mention.fact], mention.scene)
@@ -167,14 +168,9 @@ pub fn Plot.warning(self, mention: Mention, detours: Detours? = none) -> Warning
       and is_in_order_of(warning.fixes, warning.scenes)
   }
 
-  revealers = @script.revealers[mention.fact]
-  route = try @best_route(revealers, mention.scene)
+  route = try @best_route(@script.revealers[mention.fact], mention.scene)
   scenes = @situations.scenes_on(route)
-  fixes = match detours {
-    some(known) => scenes.filter(scene => not known.can_skip(scene, mention.scene))
-    none => @fixes(route, revealers, mention.scene)
-  }
-
+  fixes = @fixes(route, mention, edit detours)
   Warning {
     route: proof_only(route),
     choices: @situations.choices_on(route),
@@ -217,16 +213,18 @@ pub spec fn Plot.are_fixes(self, fixes: [Size], revealers: [Size], goal: Int) ->
 
 // Every fix lies on `route`, since that omits the fact. A route can skip each situation in a scene
 // and yet have to go through one of them, so they have to be tried together.
-fn Plot.fixes(self, route: [Size], revealers: [Size], goal: Size) -> List<Size> {
-  proved require goal < @script.scene_count,
-    every scene in revealers { scene < @script.scene_count }
-  proved require @situations.is_route_to(route, goal),
-    @situations.skips(route, revealers),
+fn Plot.fixes(self, route: [Size], mention: Mention, edit detours: Detours) -> List<Size> {
+  proved require mention.scene < @script.scene_count, mention.fact < @script.revealers.size
+  proved require @situations.is_route_to(route, mention.scene),
+    @situations.skips(route, @script.revealers[mention.fact]),
     has_no_repeats(route)
+  proved require @has_detours(detours)
   claim never panics
   claim terminates
-  claim @are_fixes(result, revealers, goal)
+  claim @has_detours(detours)
+  claim @are_fixes(result, @script.revealers[mention.fact], mention.scene)
 
+  (revealers, goal) = (@script.revealers[mention.fact], mention.scene)
   scenes = @situations.scenes_on(route)
   prove every scene in scenes { scene < @script.scene_count }
 
@@ -239,21 +237,6 @@ fn Plot.fixes(self, route: [Size], revealers: [Size], goal: Size) -> List<Size> 
     return found
   }
 
-  candidates = lists.in_order_of(scenes, scenes)
-  groups = candidates.map(scene => List.filled(1, scene))
-  questions = List.filled_by(groups.size, group => Question { group, goal })
-  can_skip = can_skip_each(@situations, revealers, groups, questions)
-  var fixes = List<Size>()
-  for at, scene in candidates {
-    invariant every fix: Size {
-      fixes.has(fix)
-        == (candidates[..at].has(fix) and not @situations.can_skip(revealers + [fix], goal))
-    }
-
-    prove can_skip[at] == @situations.can_skip(revealers + [scene], goal)
-    if not can_skip[at] { fixes.push(scene) }
-  }
-
   proof fixes_lie_on(@situations, route, scenes, revealers, goal)
-  fixes
+  detours.unavoidable(@situations, @script.revealers, mention.fact, scenes, [goal])
 }

@@ -7,9 +7,14 @@ fn plot_of(story: Story) -> Plot {
     else panic("the model's stories are small")
 }
 
+fn Plot.lone_warning(self, mention: Mention) -> Warning? {
+  var detours = Detours()
+  @warning(mention, edit detours)
+}
+
 // The warning's scenes, and then its fixes.
 fn Plot.advice(self, scene: Size, fact: Size) -> Text? {
-  warning = try @warning(Mention { scene, fact })
+  warning = try @lone_warning(Mention { scene, fact })
   "{warning.scenes} {warning.fixes}"
 }
 
@@ -70,7 +75,7 @@ test "a scene's own reveal comes too late, so a mention in the opening has no fi
 
   expect plot.advice(scene: 0, fact: 0) == "[0] []"
   expect plot.advice(scene: 1, fact: 1) == "[0, 1] [0]"
-  expect plot.warning(Mention { scene: 1, fact: 0 }) is none
+  expect plot.lone_warning(Mention { scene: 1, fact: 0 }) is none
 }
 
 test "a scene is a fix if every route goes through it, even knowing different things" {
@@ -81,18 +86,18 @@ test "a scene is a fix if every route goes through it, even knowing different th
   ]
   plot = plot_of(Story { opening: 0, choices, reveals: [(1, 1), (2, 2)] })
   expect plot.advice(scene: 4, fact: 0) == "[0, 1, 3, 4] [0, 3]"
-  expect plot.warning(Mention { scene: 4, fact: 0 })?.choices == some([0, 2, 5])
+  expect plot.lone_warning(Mention { scene: 4, fact: 0 })?.choices == some([0, 2, 5])
 }
 
 fn expect_warnings(story: Story, fact: model.Fact) {
   plot = plot_of(story)
   mentions = List.filled_by(model.scene_count, scene => Mention { scene, fact })
   expect plot.premature(mentions) == mentions.map(mention => story.is_exposed(fact, mention.scene))
-  detours = Detours.of(plot.situations, plot.script.revealers[fact])
+  var detours = Detours()
   for mention in mentions {
-    expect plot.warning(mention, detours)?.fixes == plot.warning(mention)?.fixes
-    expect (plot.warning(mention) is not none) == story.is_exposed(fact, mention.scene)
-    Warning { scenes, choices, fixes, .. } = plot.warning(mention) else continue
+    expect plot.warning(mention, edit detours)?.fixes == plot.lone_warning(mention)?.fixes
+    expect (plot.lone_warning(mention) is not none) == story.is_exposed(fact, mention.scene)
+    Warning { scenes, choices, fixes, .. } = plot.lone_warning(mention) else continue
     expect story.first_route_without(fact, mention.scene) == model.Route {
       scenes: scenes.map(scene => Int(scene)),
       choices: choices.map(choice => Int(choice)),

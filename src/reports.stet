@@ -114,7 +114,7 @@ fn list_warnings(
   mentions = tx.all<Mention>("select * from {member.mentions()} order by id")
   request.compute(() => match subject.fact {
     some(fact) => warnings_about(outline.for_a_report(story), mentions, fact, paging)
-    none => warnings_of(outline.for_a_report(story), mentions, paging)
+    none => warnings_of(outline.for_a_report(story), mentions, paging, Detours())
   })
 }
 
@@ -129,26 +129,17 @@ spec fn are_right_for(warnings: [Warning], mentions: [Mention], story: Draft) ->
     and every at in 0..warnings.size { warnings[at].is_right_for(mentions[at], story) }
 }
 
-// If there are detours, they're those that omit this fact.
-spec fn are_detours_for(detours: Detours?, fact: Text, story: Outline) -> Bool {
-  if detours is some(known) {
-    known.are_those_of(story.plot.situations, story.revealers(fact))
-  } else {
-    true
-  }
-}
-
 fn warnings_of(
   story: Outline,
   mentions: [Mention],
   paging: Paging,
-  detours: Detours? = none,
+  take detours: Detours,
 ) -> Warnings {
   require every mention in mentions {
     story.scenes.has(mention.scene) and story.facts.has(mention.fact)
   }
 
-  proved require every mention in mentions { are_detours_for(detours, mention.fact, story) }
+  proved require story.plot.has_detours(detours)
   claim never panics
   claim terminates
   claim result.suggested is none
@@ -169,7 +160,7 @@ fn warnings_of(
   is_premature = flag_premature(story, mentions)
   var items = List<Warning>(), next: Int? = none
   for at, mention in mentions {
-    invariant items.size <= paging.limit and next is none
+    invariant items.size <= paging.limit and next is none and story.plot.has_detours(detours)
     invariant are_right_for(
       items,
       premature_after(story.draft, mentions[..at], paging.after),
@@ -183,7 +174,7 @@ fn warnings_of(
       break
     }
 
-    items.push(warning_for(story, mention, detours))
+    items.push(warning_for(story, mention, edit detours))
   }
 
   Warnings {
@@ -238,10 +229,9 @@ fn warnings_about(story: Outline, mentions: [Mention], fact: Text, paging: Pagin
 
   its_mentions = mentions.filter(mention => mention.fact == fact)
 
-  // A search for fixes can take seconds, so the whole page and the suggestion share this one.
-  revealers = story.plot.script.revealers[story.facts.number_of(fact)]
-  detours = Detours.of(story.plot.situations, revealers)
-  suggested = suggestion_for(story, its_mentions, detours)
+  // A search for fixes can take seconds, so the whole page and the suggestion share theirs.
+  var detours = Detours()
+  suggested = suggestion_for(story, fact, its_mentions, edit detours)
   proof filters_either_way(story.draft, mentions, fact, paging.after)
   proof leaves_no_warning(story.draft, mentions, fact, suggested)
   Warnings { ..warnings_of(story, its_mentions, paging, detours), suggested }
@@ -277,37 +267,52 @@ spec fn is_suggestion_for(suggested: Text?, mentions: [Mention], story: Draft) -
   }
 }
 
-fn suggestion_for(story: Outline, mentions: [Mention], detours: Detours) -> Text? {
+fn suggestion_for(story: Outline, fact: Text, mentions: [Mention], edit detours: Detours) -> Text? {
+  proved require story.facts.list.has(fact), story.plot.has_detours(detours)
   proved require every mention in mentions {
-    story.scenes.list.has(mention.scene)
-      and story.facts.list.has(mention.fact)
-      and are_detours_for(detours, mention.fact, story)
+    story.scenes.list.has(mention.scene) and mention.fact == fact
   }
 
   claim never panics
+  claim story.plot.has_detours(detours)
   claim is_suggestion_for(result, mentions, story.draft)
 
   first = try flag_premature(story, mentions).find(true)
-  warning = warning_for(story, mentions[first], detours)
-  last_to_fix_all(story, warning.fixes, mentions, detours)
+  warning = warning_for(story, mentions[first], edit detours)
+  last_to_fix_all(story, fact, warning.fixes, mentions, edit detours)
 }
 
-fn last_to_fix_all(story: Outline, fixes: [Text], mentions: [Mention], detours: Detours) -> Text? {
+fn last_to_fix_all(
+  story: Outline,
+  fact: Text,
+  fixes: [Text],
+  mentions: [Mention],
+  edit detours: Detours,
+) -> Text? {
+  proved require story.facts.list.has(fact), story.plot.has_detours(detours)
   proved require every fix in fixes { story.scenes.list.has(fix) }
   proved require every mention in mentions {
-    story.scenes.list.has(mention.scene) and are_detours_for(detours, mention.fact, story)
+    story.scenes.list.has(mention.scene) and mention.fact == fact
   }
 
   claim never panics
+  claim story.plot.has_detours(detours)
   claim is_last_to_fix_all(result, fixes, mentions, story.draft)
 
   goals = mentions.map(mention => story.scenes.number_of(mention.scene))
+  common = detours.unavoidable(
+    story.plot.situations,
+    story.plot.script.revealers,
+    story.facts.number_of(fact),
+    fixes.map(fix => story.scenes.number_of(fix)),
+    goals,
+  )
+
   for at, fix in reverse fixes {
     invariant every later in at..fixes.size { not fixes_all(fixes[later], mentions, story.draft) }
 
-    proof has_no_detour(story, mentions, detours, goals, fix)
-    scene = story.scenes.number_of(fix)
-    if not goals.any(goal => detours.can_skip(scene, goal)) { return fix }
+    proof has_no_detour(story, fact, mentions, goals, fix)
+    if common.has(story.scenes.number_of(fix)) { return fix }
   }
 
   none
@@ -408,16 +413,17 @@ spec fn Warning.shows(self, route: draft.Route, story: Draft) -> Bool {
   }
 }
 
-fn warning_for(story: Outline, mention: Mention, detours: Detours?) -> Warning {
+fn warning_for(story: Outline, mention: Mention, edit detours: Detours) -> Warning {
   proved require story.scenes.list.has(mention.scene), story.facts.list.has(mention.fact)
   proved require story.draft.is_premature(mention.fact, mention.scene)
-  proved require are_detours_for(detours, mention.fact, story)
+  proved require story.plot.has_detours(detours)
   claim never panics
+  claim story.plot.has_detours(detours)
   claim result.mention == mention.id and result.is_right_for(mention, story.draft)
 
   proof outline.has_the_same_routes(story, mention.scene, mention.fact)
-  found =
-    story.plot.warning(numbered(story, mention), detours) else panic("the mention is premature")
+  found = story.plot.warning(numbered(story, mention), edit detours)
+    else panic("the mention is premature")
   (route, fixes) = (story.scenes.names_of(found.scenes), story.scenes.names_of(found.fixes))
   spec shown = draft.Route { scenes: route, choices: found.choices }
   proof outline.prefers_the_same_route(story, mention.scene, mention.fact, found.route, shown)

@@ -26,7 +26,7 @@ pub fn read_every_page(story: Outline, mentions: [Mention], limit: PageSize) -> 
     invariant premature_after(story.draft, mentions, after) == all[warnings.size..]
     decreases all.size - warnings.size
 
-    page = warnings_of(story, mentions, Paging { after, limit })
+    page = warnings_of(story, mentions, Paging { after, limit }, Detours())
     warnings.extend(page.items)
     next = page.next else return warnings
     proof resumes_after(story.draft, mentions, after, limit - 1)
@@ -65,28 +65,24 @@ proof fn filters_either_way(story: Draft, mentions: [Mention], fact: Text, after
 }
 
 // A scene fixes a mention exactly when no detour around it gets there.
-proof fn has_no_detour(
-  story: Outline,
-  mentions: [Mention],
-  detours: Detours,
-  goals: [Size],
-  fix: Text,
-) {
+proof fn has_no_detour(story: Outline, fact: Text, mentions: [Mention], goals: [Size], fix: Text) {
+  spec skipped = story.revealers(fact) + [story.scenes.number(fix)]
+
   require story.scenes.list.has(fix), goals.size == mentions.size
   require every at in 0..mentions.size {
     story.scenes.list.has(mentions[at].scene)
       and goals[at] == story.scenes.number(mentions[at].scene)
-      and are_detours_for(detours, mentions[at].fact, story)
+      and mentions[at].fact == fact
   }
 
   claim fixes_all(fix, mentions, story.draft)
-    == not goals.any(goal => detours.has(story.scenes.number(fix), goal))
+    == every goal in goals { not story.plot.situations.can_skip(skipped, goal) }
 
   prove every at in 0..mentions.size {
-    story.draft.is_fix(fix, mentions[at].fact, mentions[at].scene)
-      == not detours.has(story.scenes.number(fix), goals[at])
+    story.draft.is_fix(fix, fact, mentions[at].scene)
+      == not story.plot.situations.can_skip(skipped, goals[at])
   } by {
-    outline.has_the_same_fix(story, mentions[at].scene, mentions[at].fact, story.scenes.number(fix))
+    outline.has_the_same_fix(story, mentions[at].scene, fact, story.scenes.number(fix))
   }
 }
 
