@@ -29,10 +29,11 @@ Nothing is ever forgotten.
 7. A story never links to a scene or a fact that it doesn't have.
 8. An account has one token. Once its replacement has been answered, the old one changes nothing and
    sees no later change, even in a request that had already begun.
-9. A story with up to 25,000 situations, which offer up to 100,000 choices, gets its reports. Having
-   more never refuses a write.
+9. A story with up to 25,000 situations, which offer up to 100,000 choices, gets its reports, each within
+   10 seconds if it has the server to itself. Following `next` gives each warning once, and the same
+   request on the same story gives the same page. Having more never refuses a write.
 10. A fact's warnings are exactly those that the full report has for it, with the same fields and in
-    the same order. They come within 10 seconds on any story.
+    the same order.
 
 ## Other rules
 - A scene's own reveal doesn't cover its own mentions, which go by what is known on *arriving*. So a

@@ -97,6 +97,11 @@ may do all that a writer may, and anyone else gets 404.
   reveal clears them all, as when the opening mentions it.
 - **Lists** of stories, scenes, facts and warnings come in pages. Pass a reply's `next` as `?after=`,
   and `?limit=` for fewer. A page has at most 50 warnings, and `total` counts them all.
+- **A page of the full report can end early,** to come within 10 seconds. That happens only once finding
+  its warnings' `fixes` has taken 10 billion steps of search, which is about 4 seconds. It takes a story
+  with locks, many facts' warnings, and thousands of scenes in tangled loops. The page still has at least
+  one warning, and a `next`, so follow that and don't count the items. Steps are counted and not timed, so
+  the same request on the same story always gives the same page. A page of one fact's never ends early.
 - **A write** that's sent again with the same `Idempotency-Key` header is done once, apart from
   a request for a token.
 - **Sizes.** A scene's or a fact's name is 1 to 48 of `a-z`, `0-9`, `-` and `_`. A scene's text has up
@@ -140,7 +145,8 @@ src/reports.stet has the claims.
 - `affects_choices` is true exactly when a condition names the fact. If none does, adding a reveal of
   it never causes a warning.
 - `never_open` lists exactly the choices whose scene some route reaches, but that no route takes.
-- Following `next` through a story that isn't changing gives each warning once, at any page size.
+- Following `next` through a story that isn't changing gives each warning once, at any page size, and
+  wherever pages end early. A page ends early only once its count of steps is over the limit.
 - A page of one fact's warnings has just that fact's, in the full report's order, and `total` counts
   just those. All that's said above of a warning, of unreachable scenes and of `never_open` holds there too.
 - A reveal in the `suggested` scene clears all of its fact's warnings. Of the first warning's fixes, it's
@@ -182,9 +188,9 @@ cover who may read a story, which rows a write touches, or what only the owner m
 - **Which stories are refused, and how long a report takes.** Random stories are refused exactly when
   the model counts more situations or choices than a small limit (src/situations.tests).
   test/locks.py runs the built server at both real limits and one past each, and gives each report
-  10 seconds, with a fact and without. Its slowest takes about 3, or 5 in the tests' build. One fact's
-  warnings share one search for their fixes, while the full report has one for each warning. No bound is
-  proved for a search, so a story that's built against its order could be slower.
+  10 seconds, with a fact and without. test/corridor.py does that for a corridor with each kind of loop,
+  entered in each order. It also has a story that's built against the search, whose pages end early,
+  and at the same place each time. That one is the slowest, at about 4 seconds. No time is proved.
 - **Privacy.** One scene is played with and without someone else's story, and outsiders, staff among
   them, have to get the same bytes from every route. How long a reply takes isn't compared. Another
   test tries each story's routes as each role, and as someone who was removed.

@@ -36,7 +36,7 @@ pub fn can_skip_each(
   while done < groups.size {
     batch = groups[done..min(done + lane_count, groups.size)]
     if questions.any(question => done <= question.group < done + batch.size) {
-      reached = search(situations, order, [], batch)
+      (reached, _) = search(situations, order, [], batch)
       for at, question in questions {
         if done <= question.group < done + batch.size {
           answers[at] = reached[question.goal].includes(question.group - done)
@@ -52,7 +52,12 @@ pub fn can_skip_each(
 
 // Which scenes a route can arrive at with neither a fact nor a visit to some other scene. Each fact
 // and scene is searched when it's first needed, so that a page's warnings share their searches.
-pub type Detours { places: Map<(Size, Size), Place> = Map(), batches: List<List<Lanes>> = [] }
+// `steps` is the work that those have taken, which is the same whenever they're run.
+pub type Detours {
+  places: Map<(Size, Size), Place> = Map(),
+  batches: List<List<Lanes>> = [],
+  steps: Int = 0,
+}
 
 // `batches[batch][goal]` has this lane if it reaches the goal.
 data Place { batch: Size, lane: Size }
@@ -64,6 +69,10 @@ pub fn Detours.new() -> Detours {
 }
 
 pub spec fn Detours.is_empty(self) -> Bool { @places.is_empty() }
+
+pub fn Detours.are_over(self, most_steps: Int?) -> Bool {
+  most_steps is some(most) and @steps > most
+}
 
 spec fn Place.has_the_goals(
   self,
@@ -86,6 +95,7 @@ pub spec fn Detours.are_those_of(self, situations: Situations, revealers: [List<
 }
 
 // Those of `scenes` that every route has been through, if it arrives at a goal without the fact.
+// Returns none if that takes more searching, and there have been over `most_steps` already.
 pub fn Detours.unavoidable(
   edit self,
   situations: Situations,
@@ -93,7 +103,8 @@ pub fn Detours.unavoidable(
   fact: Size,
   scenes: [Size],
   goals: [Size],
-) -> List<Size> {
+  most_steps: Int? = none,
+) -> List<Size>? {
   proved require situations.is_whole(), are_below(revealers, situations.in_scene.size)
   proved require @are_those_of(situations, revealers), fact < revealers.size
   proved require every scene in scenes { scene < situations.in_scene.size }
@@ -101,14 +112,28 @@ pub fn Detours.unavoidable(
   claim never panics
   claim terminates
   claim @are_those_of(situations, revealers)
-  claim every scene: Size {
-    result.has(scene)
-      == (scenes.has(scene)
-        and every goal in goals { not situations.can_skip(revealers[fact] + [scene], goal) })
+  claim if result is some(found) {
+    every scene: Size {
+      found.has(scene)
+        == (scenes.has(scene)
+          and every goal in goals { not situations.can_skip(revealers[fact] + [scene], goal) })
+    }
+  } else {
+    @are_over(most_steps)
   }
 
   missing = lists.in_order_of(scenes.filter(scene => not @places.has((fact, scene))), scenes)
-  if not missing.is_empty() { @add(situations, revealers, fact, missing) }
+  if not missing.is_empty() {
+    order = sweeps.of(situations.graph, situations.in_scenes(revealers[fact]))
+    var done: Size = 0
+    while done < missing.size {
+      if @are_over(most_steps) { return none }
+      batch = missing[done..min(done + lane_count, missing.size)]
+      @add(situations, order, revealers, fact, batch)
+      done += batch.size
+    }
+  }
+
   scenes.filter(scene => {
     Place { batch, lane } = @places.get((fact, scene)) else panic("it has been searched")
     not goals.any(goal => @batches[batch][goal].includes(lane))
@@ -118,10 +143,12 @@ pub fn Detours.unavoidable(
 fn Detours.add(
   edit self,
   situations: Situations,
+  order: [List<Size>],
   revealers: [List<Size>],
   fact: Size,
   scenes: [Size],
 ) {
+  proved require are_below(order, situations.scene_of.size), scenes.size <= lane_count
   proved require situations.is_whole(), are_below(revealers, situations.in_scene.size)
   proved require @are_those_of(situations, revealers), fact < revealers.size
   proved require every scene in scenes { scene < situations.in_scene.size }
@@ -132,43 +159,38 @@ fn Detours.add(
     if scenes.has(scene) or (old @places).has((fact, scene)) { @places.has((fact, scene)) }
   }
 
-  order = sweeps.of(situations.graph, situations.in_scenes(revealers[fact]))
-  var done: Size = 0
-  while done < scenes.size {
-    batch = scenes[done..min(done + lane_count, scenes.size)]
-    groups = batch.map(scene => List.filled(1, scene))
-    @batches.push(search(situations, order, revealers[fact], groups))
-    for lane, scene in batch {
-      @places[(fact, scene)] = Place { batch: @batches.size - 1, lane }
-    }
-
-    done += batch.size
+  groups = scenes.map(scene => List.filled(1, scene))
+  (reached, steps) = search(situations, order, revealers[fact], groups)
+  @batches.push(reached)
+  @steps = @steps.saturating_add(steps)
+  for lane, scene in scenes {
+    @places[(fact, scene)] = Place { batch: @batches.size - 1, lane }
   }
 }
 
-// Gives each group a lane, and returns the lanes that reach each scene.
+// Gives each group a lane, and returns the lanes that reach each scene, and the steps that it took.
 fn search(
   situations: Situations,
   order: [List<Size>],
   skipped: [Size],
   batch: [List<Size>],
-) -> List<Lanes> {
+) -> (List<Lanes>, Int) {
   proved require situations.is_whole(), are_below(batch, situations.in_scene.size)
   proved require are_below(order, situations.scene_of.size)
   proved require batch.size <= lane_count,
     every scene in skipped { scene < situations.in_scene.size }
   claim never panics
   claim terminates
-  claim result.size == situations.in_scene.size
-  claim every scene in 0..result.size {
+  claim result.0.size == situations.in_scene.size
+  claim every scene in 0..result.0.size {
     every lane in 0..batch.size {
-      result[scene].has(lane) == situations.can_skip(skipped + batch[lane], scene)
+      result.0[scene].has(lane) == situations.can_skip(skipped + batch[lane], scene)
     }
   }
 
   stops_by_scene = stops_of(skipped, batch, situations.in_scene.size)
   stops = situations.scene_of.map(scene => stops_by_scene[scene])
-  reached = spread(situations.graph, order, stops)
+  (reached, steps) = spread(situations.graph, order, stops)
   prove every scene in 0..situations.in_scene.size {
     every lane in 0..batch.size {
       situations.can_skip(skipped + batch[lane], scene)
@@ -178,7 +200,7 @@ fn search(
     skips_its_scenes(situations, stops, lane, skipped + batch[lane], scene)
   }
 
-  situations.in_scene.map(nodes => union_at(reached, nodes))
+  (situations.in_scene.map(nodes => union_at(reached, nodes)), steps)
 }
 
 // The lanes that stop at each scene.
@@ -220,11 +242,11 @@ fn union_at(reached: [Lanes], nodes: [Size]) -> Lanes {
 
 // The lanes that reach each node from the opening. A node is left again whenever more lanes reach
 // it, so at worst once for each lane. `order` is from sweeps.stet, and only affects the time.
-fn spread(graph: Graph, order: [List<Size>], stops: [Lanes]) -> List<Lanes> {
+fn spread(graph: Graph, order: [List<Size>], stops: [Lanes]) -> (List<Lanes>, Int) {
   proved require stops.size == graph.exits.size, are_below(order, stops.size)
   claim never panics
   claim terminates
-  claim is_exact(graph, stops, result)
+  claim is_exact(graph, stops, result.0)
 
   proof have_none_and_all()
   proof starts_at_the_opening(graph, stops)
@@ -243,7 +265,7 @@ fn spread(graph: Graph, order: [List<Size>], stops: [Lanes]) -> List<Lanes> {
 
     node = queue.pop(order) else break
     lanes = reached[node].without(stops[node])
-    if lanes == left[node] { continue }
+    if lanes.is_same_as(left[node]) { continue }
     left[node] = lanes
     prove every next in graph.exits[node] {
       every lane in 0..lane_count {
@@ -257,7 +279,7 @@ fn spread(graph: Graph, order: [List<Size>], stops: [Lanes]) -> List<Lanes> {
   }
 
   proof settles_exactly(graph, stops, left, reached)
-  reached
+  (reached, queue.steps)
 }
 
 // Brings the lanes to each of a node's exits, and queues those where any of them is new.
@@ -267,9 +289,10 @@ fn carry(lanes: Lanes, exits: [Size], edit reached: List<Lanes>, edit queue: Que
   claim has_carried(lanes, exits, old reached, old queue, reached, queue)
   claim work_left(reached, queue) <= work_left(old reached, old queue)
 
+  queue.count_steps(steps_to_carry * (1 + exits.size))
   for next in exits {
     more = reached[next].union(lanes)
-    if more != reached[next] {
+    if not more.is_same_as(reached[next]) {
       reached[next] = more
       queue.push(next)
     }
@@ -278,7 +301,12 @@ fn carry(lanes: Lanes, exits: [Size], edit reached: List<Lanes>, edit queue: Que
 
 // The nodes that have to be left again. It goes around and around one group of the order, until
 // none of those is waiting, and then on to the next.
-type Queue { is_waiting: List<Bool>, group: Size = 0, at: Size = 0 }
+type Queue { is_waiting: List<Bool>, group: Size = 0, at: Size = 0, steps: Int = 0 }
+
+// Looking at a node is one step. Carrying lanes out of it, or into another, takes about this many.
+const steps_to_carry = 16
+
+inline fn Queue.count_steps(edit self, steps: Int) { @steps = @steps.saturating_add(steps) }
 
 fn Queue.push(edit self, node: Size) {
   proved require node < @is_waiting.size
@@ -309,6 +337,7 @@ fn Queue.next_in(edit self, order: [List<Size>]) -> Size? {
       if @at >= nodes.size { @at = 0 }
       node = nodes[@at]
       @at += 1
+      @count_steps(1)
       if @is_waiting[node] { return node }
     }
 
@@ -372,4 +401,13 @@ inline fn Lanes.without(self, other: Lanes) -> Lanes {
   var words = @words
   for at in 0..word_count { words[at] &= ~other.words[at] }
   Lanes { words }
+}
+
+// This is `==`, which would cost a call in the search's inner loop.
+inline fn Lanes.is_same_as(self, other: Lanes) -> Bool {
+  claim result == (self == other)
+
+  var differences: u64 = 0
+  for at in 0..word_count { differences |= @words[at] ^ other.words[at] }
+  differences == 0
 }

@@ -22,6 +22,10 @@ pub fn Quota.enforce(self, count: Int) {
 // A story may be over this, but then it gets no reports.
 pub const report_limit = Limit { situations: 25_000, choices: 100_000 }
 
+// A page of the full report ends early rather than search past this. That takes about 4 s, which
+// leaves time for the rest of the report, and for a slower machine.
+pub const most_steps_for_a_page = 10_000_000_000
+
 // In one choice's `needs` and `unless` together.
 pub const most_facts_in_conditions = 8
 

@@ -152,14 +152,20 @@ pub spec fn Plot.has_detours(self, detours: Detours) -> Bool {
   detours.are_those_of(@situations, @script.revealers)
 }
 
-// Says why a mention is premature and how to fix it, or returns none if it isn't.
-pub fn Plot.warning(self, mention: Mention, edit detours: Detours) -> Warning? {
+// Says why a mention is premature and how to fix it, or returns none if it isn't. It also gives up
+// and returns none if it has to search for the fixes, once the detours have taken `most_steps`.
+pub fn Plot.warning(
+  self,
+  mention: Mention,
+  edit detours: Detours,
+  most_steps: Int? = none,
+) -> Warning? {
   require mention.scene < @script.scene_count, mention.fact < @script.revealers.size
   proved require @has_detours(detours)
   claim never panics
   claim terminates
   claim @has_detours(detours)
-  claim (result is not none) == @is_premature(mention)
+  claim if not detours.are_over(most_steps) { (result is not none) == @is_premature(mention) }
   claim if result is some(warning) {
     @is_best_route(warning.route, @script.revealers[mention.fact], mention.scene)
       and @situations.visits(warning.route, warning.scenes)
@@ -170,7 +176,7 @@ pub fn Plot.warning(self, mention: Mention, edit detours: Detours) -> Warning? {
 
   route = try @best_route(@script.revealers[mention.fact], mention.scene)
   scenes = @situations.scenes_on(route)
-  fixes = @fixes(route, mention, edit detours)
+  fixes = try @fixes(route, mention, edit detours, most_steps)
   Warning {
     route: proof_only(route),
     choices: @situations.choices_on(route),
@@ -213,7 +219,13 @@ pub spec fn Plot.are_fixes(self, fixes: [Size], revealers: [Size], goal: Int) ->
 
 // Every fix lies on `route`, since that omits the fact. A route can skip each situation in a scene
 // and yet have to go through one of them, so they have to be tried together.
-fn Plot.fixes(self, route: [Size], mention: Mention, edit detours: Detours) -> List<Size> {
+fn Plot.fixes(
+  self,
+  route: [Size],
+  mention: Mention,
+  edit detours: Detours,
+  most_steps: Int?,
+) -> List<Size>? {
   proved require mention.scene < @script.scene_count, mention.fact < @script.revealers.size
   proved require @situations.is_route_to(route, mention.scene),
     @situations.skips(route, @script.revealers[mention.fact]),
@@ -222,7 +234,11 @@ fn Plot.fixes(self, route: [Size], mention: Mention, edit detours: Detours) -> L
   claim never panics
   claim terminates
   claim @has_detours(detours)
-  claim @are_fixes(result, @script.revealers[mention.fact], mention.scene)
+  claim if result is some(fixes) {
+    @are_fixes(fixes, @script.revealers[mention.fact], mention.scene)
+  } else {
+    detours.are_over(most_steps)
+  }
 
   (revealers, goal) = (@script.revealers[mention.fact], mention.scene)
   scenes = @situations.scenes_on(route)
@@ -238,5 +254,5 @@ fn Plot.fixes(self, route: [Size], mention: Mention, edit detours: Detours) -> L
   }
 
   proof fixes_lie_on(@situations, route, scenes, revealers, goal)
-  detours.unavoidable(@situations, @script.revealers, mention.fact, scenes, [goal])
+  detours.unavoidable(@situations, @script.revealers, mention.fact, scenes, [goal], most_steps)
 }

@@ -10,7 +10,7 @@ import ./access { Member }
 import ./draft { Draft, Reveal }
 import ./facts
 import ./lanes { Detours }
-import ./limits { Name }
+import ./limits { Name, most_steps_for_a_page }
 import ./lists { is_in_order_of }
 import ./outline { Outline }
 import ./plot
@@ -114,7 +114,16 @@ fn list_warnings(
   mentions = tx.all<Mention>("select * from {member.mentions()} order by id")
   request.compute(() => match subject.fact {
     some(fact) => warnings_about(outline.for_a_report(story), mentions, fact, paging)
-    none => warnings_of(outline.for_a_report(story), mentions, paging, Detours())
+    none => {
+      var detours = Detours()
+      warnings_of(
+        outline.for_a_report(story),
+        mentions,
+        paging,
+        edit detours,
+        most_steps_for_a_page,
+      )
+    }
   })
 }
 
@@ -133,7 +142,8 @@ fn warnings_of(
   story: Outline,
   mentions: [Mention],
   paging: Paging,
-  take detours: Detours,
+  edit detours: Detours,
+  most_steps: Int?,
 ) -> Warnings {
   require every mention in mentions {
     story.scenes.has(mention.scene) and story.facts.has(mention.fact)
@@ -148,14 +158,18 @@ fn warnings_of(
   claim result.unreachable == story.draft.scenes.filter(scene => not story.draft.can_reach(scene))
   claim are_never_open(result.never_open, story.draft, story.draft.choices.size)
 
-  // The page has as many of the warnings that are due as fit, and a `next` if any are left.
+  // The page has the first of the warnings that are due, and a `next` if any are left.
   spec due = premature_after(story.draft, mentions, paging.after)
-  claim are_right_for(result.items, due[..min(due.size, paging.limit)], story.draft)
-  claim if due.size > paging.limit {
-    result.next == due[paging.limit - 1].id
+  claim result.items.size <= min(due.size, paging.limit)
+    and are_right_for(result.items, due[..result.items.size], story.draft)
+  claim if due.size > result.items.size {
+    result.items.size > 0 and result.next == due[result.items.size - 1].id
   } else {
     result.next is none
   }
+
+  // It has as many as fit, unless their searches have taken too many steps.
+  claim result.items.size == min(due.size, paging.limit) or detours.are_over(most_steps)
 
   is_premature = flag_premature(story, mentions)
   var items = List<Warning>(), next: Int? = none
@@ -169,12 +183,20 @@ fn warnings_of(
 
     prove premature_after(story.draft, mentions[..at + 1], paging.after).is_prefix_of(due)
     if not is_premature[at] or mention.id <= paging.after { continue }
-    if items.size == paging.limit {
+
+    // The first warning has no limit, so that following `next` always gets somewhere.
+    warning = if items.size < paging.limit {
+      warning_for(story, mention, edit detours, if items.is_empty() { none } else { most_steps })
+    } else {
+      none
+    }
+
+    found = warning else {
       next = items[items.size - 1].mention
       break
     }
 
-    items.push(warning_for(story, mention, edit detours))
+    items.push(found)
   }
 
   Warnings {
@@ -234,7 +256,7 @@ fn warnings_about(story: Outline, mentions: [Mention], fact: Text, paging: Pagin
   suggested = suggestion_for(story, fact, its_mentions, edit detours)
   proof filters_either_way(story.draft, mentions, fact, paging.after)
   proof leaves_no_warning(story.draft, mentions, fact, suggested)
-  Warnings { ..warnings_of(story, its_mentions, paging, detours), suggested }
+  Warnings { ..warnings_of(story, its_mentions, paging, edit detours, none), suggested }
 }
 
 spec fn fixes_all(fix: Text, mentions: [Mention], story: Draft) -> Bool {
@@ -278,7 +300,7 @@ fn suggestion_for(story: Outline, fact: Text, mentions: [Mention], edit detours:
   claim is_suggestion_for(result, mentions, story.draft)
 
   first = try flag_premature(story, mentions).find(true)
-  warning = warning_for(story, mentions[first], edit detours)
+  warning = warning_for(story, mentions[first], edit detours, none) else panic("it has no limit")
   last_to_fix_all(story, fact, warning.fixes, mentions, edit detours)
 }
 
@@ -306,7 +328,7 @@ fn last_to_fix_all(
     story.facts.number_of(fact),
     fixes.map(fix => story.scenes.number_of(fix)),
     goals,
-  )
+  ) else panic("it has no limit")
 
   for at, fix in reverse fixes {
     invariant every later in at..fixes.size { not fixes_all(fixes[later], mentions, story.draft) }
@@ -413,17 +435,26 @@ spec fn Warning.shows(self, route: draft.Route, story: Draft) -> Bool {
   }
 }
 
-fn warning_for(story: Outline, mention: Mention, edit detours: Detours) -> Warning {
+// Returns none if its fixes take a search, and the detours have taken over `most_steps`.
+fn warning_for(
+  story: Outline,
+  mention: Mention,
+  edit detours: Detours,
+  most_steps: Int?,
+) -> Warning? {
   proved require story.scenes.list.has(mention.scene), story.facts.list.has(mention.fact)
   proved require story.draft.is_premature(mention.fact, mention.scene)
   proved require story.plot.has_detours(detours)
   claim never panics
   claim story.plot.has_detours(detours)
-  claim result.mention == mention.id and result.is_right_for(mention, story.draft)
+  claim if result is some(warning) {
+    warning.mention == mention.id and warning.is_right_for(mention, story.draft)
+  } else {
+    detours.are_over(most_steps)
+  }
 
   proof outline.has_the_same_routes(story, mention.scene, mention.fact)
-  found = story.plot.warning(numbered(story, mention), edit detours)
-    else panic("the mention is premature")
+  found = try story.plot.warning(numbered(story, mention), edit detours, most_steps)
   (route, fixes) = (story.scenes.names_of(found.scenes), story.scenes.names_of(found.fixes))
   spec shown = draft.Route { scenes: route, choices: found.choices }
   proof outline.prefers_the_same_route(story, mention.scene, mention.fact, found.route, shown)

@@ -6,7 +6,7 @@ import ./search { has_no_loose_ends }
 
 // Groups the nodes that can all reach each other, without going on from any of `skipped`. No group
 // leads back to an earlier one, so each can be finished in turn. A group lists its nodes three
-// times: toward the node where it's entered, away from that, and by number, which is nearest first.
+// times: toward the node where it's entered, away from that, and back the way that it came.
 pub fn of(graph: Graph, skipped: [Size]) -> List<List<Size>> {
   proved require every node in skipped { node < graph.exits.size }
   claim never panics
@@ -29,7 +29,7 @@ pub fn of(graph: Graph, skipped: [Size]) -> List<List<Size>> {
     groups.push(inward)
   }
 
-  for node in outward + outward.sorted() {
+  for node in outward + outward.reversed() {
     if group_of[node] is some(group) and groups[group].size > 1 { groups[group].push(node) }
   }
 

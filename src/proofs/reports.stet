@@ -3,7 +3,12 @@ part of reports
 
 // What an editor collects by following `next` through a story that isn't changing: each warning
 // once, in order. The server doesn't call this, which is here for its claims.
-pub fn read_every_page(story: Outline, mentions: [Mention], limit: PageSize) -> List<Warning> {
+pub fn read_every_page(
+  story: Outline,
+  mentions: [Mention],
+  limit: PageSize,
+  most_steps: Int?,
+) -> List<Warning> {
   require every mention in mentions {
     story.scenes.has(mention.scene) and story.facts.has(mention.fact)
   }
@@ -26,10 +31,11 @@ pub fn read_every_page(story: Outline, mentions: [Mention], limit: PageSize) -> 
     invariant premature_after(story.draft, mentions, after) == all[warnings.size..]
     decreases all.size - warnings.size
 
-    page = warnings_of(story, mentions, Paging { after, limit }, Detours())
+    var detours = Detours()
+    page = warnings_of(story, mentions, Paging { after, limit }, edit detours, most_steps)
     warnings.extend(page.items)
     next = page.next else return warnings
-    proof resumes_after(story.draft, mentions, after, limit - 1)
+    proof resumes_after(story.draft, mentions, after, page.items.size - 1)
     after = next
   }
 }
