@@ -128,6 +128,68 @@ test "the suggestion is early enough for a later warning that the first one's la
   })
 }
 
+test "no scene is suggested if the player could then no longer leave it" {
+  with_server(() => {
+    desk = story_of(["gate", "pond", "mill"], choices: [], reveals: [], mentions: [("pond", "ada")])
+    expect desk.link_if("gate", "pond", unless: ["ada"]).status() == 201
+    expect desk.link("pond", "mill").status() == 201
+    expect desk.page("?fact=ada") == "[1] of 1"
+    expect desk.get("/warnings?fact=ada").json_at("items.0.fixes") == `["gate"]`
+
+    // The reveal would still shut the first choice, but that now cuts nothing off.
+    expect desk.link("gate", "pond").status() == 201
+    expect desk.page("?fact=ada") == "[1] of 1, at gate"
+  })
+}
+
+test "no scene is suggested if a side scene would be lost, even for another that's gained" {
+  with_server(() => {
+    desk = story_of(
+      scenes: ["gate", "lane", "pond", "well", "crypt"],
+      choices: [("gate", "lane"), ("lane", "pond")],
+      reveals: [],
+      mentions: [("pond", "ada")],
+    )
+
+    expect desk.link_if("lane", "well", unless: ["ada"]).status() == 201
+    expect desk.link_if("lane", "crypt", needs: ["ada"]).status() == 201
+    expect desk.page("?fact=ada") == "[1] of 1"
+    expect desk.get("/warnings?fact=ada").json_at("items.0.fixes") == `["gate","lane"]`
+    expect desk.delete("/scenes/well").status() == 204
+    expect desk.page("?fact=ada") == "[1] of 1, at lane"
+  })
+}
+
+// Knowing of Ada opens a hall, whose keys can be found in any order.
+fn locked_hall(key_count: Int) -> Desk {
+  desk =
+    story_of(["gate", "pond", "hall"], [("gate", "pond")], reveals: [], mentions: [("pond", "ada")])
+  expect desk.link_if("gate", "hall", needs: ["ada"]).status() == 201
+  for lock in 0..key_count {
+    (room, vault, key) = ("room-{lock}", "vault-{lock}", "key-{lock}")
+    desk.add_scenes(["gate", room, vault])
+    desk.add_fact(key)
+    expect desk.add_reveal(room, key).status() == 204
+    expect desk.link("hall", room).status() == 201 and desk.link(room, "hall").status() == 201
+    expect desk.link_if("hall", vault, needs: [key]).status() == 201
+  }
+
+  desk
+}
+
+test "no scene is suggested if the story would then have too many situations" {
+  with_server(() => {
+    too_many = locked_hall(12)
+    expect too_many.page("?fact=ada") == "[1] of 1"
+    expect too_many.get("/warnings?fact=ada").json_at("items.0.fixes") == `["gate"]`
+
+    desk = locked_hall(11)
+    expect desk.page("?fact=ada") == "[1] of 1, at gate"
+    expect desk.add_reveal("gate", "ada").status() == 204
+    expect desk.page("") == "[] of 0"
+  })
+}
+
 test "a fact's report covers the whole story's unreachable scenes and shut choices" {
   with_server(() => {
     desk = story_of(
