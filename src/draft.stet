@@ -148,6 +148,21 @@ pub spec fn Draft.gains(self, added: Reveal, after: Draft) -> Bool {
   }
 }
 
+pub fn Draft.with_reveal(self, added: Reveal) -> Draft {
+  claim @gains(added, result) and result.scenes == @scenes
+
+  Draft { ..copy self, reveals: @reveals + [added] }
+}
+
+// Once the reveal has been added, the player can still get to every scene that they can now.
+pub spec fn Draft.keeps_its_scenes(self, added: Reveal) -> Bool {
+  every after: Draft {
+    every scene in @scenes {
+      if @gains(added, after) and @can_reach(scene) { after.can_reach(scene) }
+    }
+  }
+}
+
 pub spec fn Draft.is_in_a_condition(self, fact: Text) -> Bool {
   any choice in @choices { choice.needs.has(fact) or choice.unless.has(fact) }
 }

@@ -98,6 +98,11 @@ pub fn Story.arrivals_at(self, scene: Int) -> List<List<Bool>> {
   @states_from(@start()).keys().filter(state => state.scene == scene).map(state => state.knows)
 }
 
+// The player can get to `scene` in this story, but not in the changed one.
+pub fn Story.loses(self, scene: Int, changed: Story) -> Bool {
+  not @arrivals_at(scene).is_empty() and changed.arrivals_at(scene).is_empty()
+}
+
 fn Story.has_reveal(self, scene: Int, fact: Int) -> Bool {
   @reveals.any(pair => pair.0 == scene and pair.1 == fact)
 }

@@ -67,6 +67,15 @@ pub fn Outline.of(story: Draft) -> Outline {
   Outline { plot: unfolded, scenes, facts, draft: story }
 }
 
+// None if the story gets no reports.
+pub fn Outline.try_of(story: Draft) -> Outline? {
+  claim never panics
+  claim terminates
+  claim if result is some(outline) { outline.draft == story }
+
+  Outline.of(story) catch _ { return none }
+}
+
 fn script_of(story: Draft, scenes: Names, facts: Names) -> Script? {
   proved require scenes.list == story.scenes, facts.list == story.facts
   claim never panics

@@ -223,6 +223,11 @@ spec fn clears(added: Reveal, mentions: [Mention], story: Draft) -> Bool {
   }
 }
 
+// The reveal cuts no scene off, and the story still gets its reports.
+spec fn is_harmless(added: Reveal, story: Draft) -> Bool {
+  story.keeps_its_scenes(added) and Outline.try_of(story.with_reveal(added)) is not none
+}
+
 // The report that the story would get if it mentioned no other fact, and where to reveal this one.
 fn warnings_about(story: Outline, mentions: [Mention], fact: Text, paging: Paging) -> Warnings {
   require story.facts.has(fact), every mention in mentions { story.scenes.has(mention.scene) }
@@ -246,8 +251,12 @@ fn warnings_about(story: Outline, mentions: [Mention], fact: Text, paging: Pagin
 
   claim is_suggestion_for(result.suggested, of_fact(mentions, fact), story.draft)
 
-  // A writer who takes the advice is left with no warning of this fact, on any page.
-  claim if result.suggested is some(scene) { clears(Reveal { scene, fact }, mentions, story.draft) }
+  // A writer who takes the advice is left with no warning of this fact, on any page, and has lost
+  // nothing.
+  claim if result.suggested is some(scene) {
+    clears(Reveal { scene, fact }, mentions, story.draft)
+      and is_harmless(Reveal { scene, fact }, story.draft)
+  }
 
   its_mentions = mentions.filter(mention => mention.fact == fact)
 

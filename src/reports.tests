@@ -311,3 +311,28 @@ test "a page that's out of steps ends at the first warning that needs another se
   expect page.items.map(warning => warning.mention) == [1, 2] and page.next == 2 and page.total == 4
   expect first_page(story, mentions, most_steps_for_a_page).items.size == 4
 }
+
+// The edit test compares suggestions with the model's too, but meets few that would cut a scene
+// off.
+test "a scene is suggested only if playing the story with its reveal loses no scene" (seed: u64) {
+  var rng = random.new(seed)
+  for _ in 0..5 {
+    story = model.random_story(edit rng)
+    (numbered_story, mentions) = outline_of(story)
+    for mention in mentions {
+      page = warnings_about(numbered_story, [mention], mention.fact, Paging {})
+      fix = page.items.first()?.fixes.last() else continue
+      var changed = copy story
+      changed.reveals.push(
+        (
+          scene_names.find(fix) else panic("a fix is a scene"),
+          fact_names.find(mention.fact) else panic("a mention names a fact"),
+        )
+      )
+
+      loses_a_scene =
+        List.filled_by(model.scene_count, scene => story.loses(scene, changed)).has(true)
+      expect page.suggested == if loses_a_scene { none } else { some(copy fix) }
+    }
+  }
+}

@@ -259,12 +259,15 @@ fn Service.warnings(self, only: Fact?, after: Int, limit: Int) -> Answer {
 }
 
 // Tries a reveal at each of the first warning's fixes, and takes the last that leaves no warning.
+// That one is left out if it cuts a scene off. These stories are too small to have too many situations.
 fn Service.suggestion(self, story: Story, premature: [Mention]) -> Text? {
   first = try premature.first()
   for fix in reverse @warning_for(story, first).fixes {
     var fixed = copy story
     fixed.reveals.push((scene_names.find(fix) else panic("a fix is a scene"), first.fact))
-    if not premature.any(mention => fixed.is_exposed(mention.fact, mention.scene)) { return fix }
+    if premature.any(mention => fixed.is_exposed(mention.fact, mention.scene)) { continue }
+    if not @scenes.keys().any(scene => story.loses(scene, fixed)) { return fix }
+    break
   }
 
   none
