@@ -1,14 +1,7 @@
 # Notes
 
 ## Open questions about the spec
-- **What should be suggested when the last fix of a fact's first warning leaves another of its warnings?**
-  The ticket says to take that fix, and also that it's the one reveal that clears the fact's warnings.
-  But if the gate leads to the mill by the pond, and to the chapel directly, and both mention Ada, a
-  reveal in the pond leaves the chapel's warning. That would break rule 4. So `suggested` is the last
-  of those fixes that clears them all, here the gate. Wherever the ticket's scene clears them all, it's
-  that scene.
-- **Should a fact that the opening mentions get a suggestion for its other warnings?** Today it gets
-  none, since no reveal clears the opening's. That is the only way to have warnings and no `suggested`.
+None.
 
 ## Rules that must always hold
 A *route* starts at the opening, and takes only choices that are open at that moment. A choice is open
@@ -22,7 +15,8 @@ Nothing is ever forgotten.
    when it's taken, and the fact is unknown on arrival.
 4. Adding a suggested reveal always clears the warning it was offered for. One of a warning's `fixes`
    is offered for that warning, and a fact's `suggested` for all of that fact's, on every page. Unless
-   a condition names its fact, it never causes another.
+   a condition names its fact, it never causes another. A reveal in the `suggested` scene also leaves
+   every reachable scene reachable, and leaves the story its reports.
 5. A fact counts as possible exactly when some route reveals it first.
 6. Nobody outside a story reads it or gets a reply that depends on it, and nobody but its writers and
    its owner changes it.

@@ -93,8 +93,13 @@ may do all that a writer may, and anyone else gets 404.
 - **One fact.** With `?fact=`, the items, `total` and pages are only that fact's, while `unreachable`
   and `never_open` still cover the whole story. Each page has the same `suggested`, a scene where one
   reveal clears all of the fact's warnings. It's the last of the first warning's `fixes` that does, so
-  the secret is kept as long as it can be. It's left out if the fact has no warnings, or if no one
-  reveal clears them all, as when the opening mentions it.
+  the secret is kept as long as it can be. No other scene is tried. There's no suggestion if:
+  - the fact has no warnings;
+  - no one reveal clears them all, as when the opening mentions the fact;
+  - a reveal there would make any scene unreachable that's reachable now; or
+  - it would put the story over the limit on situations or their choices.
+
+  A reveal that only opens or shuts choices, or causes other warnings, is still suggested.
 - **Lists** of stories, scenes, facts and warnings come in pages. Pass a reply's `next` as `?after=`,
   and `?limit=` for fewer. A page has at most 50 warnings, and `total` counts them all.
 - **A page of the full report can end early,** to come within 10 seconds. That happens only once finding
@@ -149,13 +154,15 @@ src/reports.stet has the claims.
   wherever pages end early. A page ends early only once its count of steps is over the limit.
 - A page of one fact's warnings has just that fact's, in the full report's order, and `total` counts
   just those. All that's said above of a warning, of unreachable scenes and of `never_open` holds there too.
-- A reveal in the `suggested` scene clears all of its fact's warnings. Of the first warning's fixes, it's
-  the last that clears them all. It's left out only if the fact has no warnings, or no fix clears them all.
+- A reveal in the `suggested` scene clears all of its fact's warnings, and leaves every reachable scene
+  reachable. Of the first warning's fixes, it's the last that clears them all. It's left out only for the
+  reasons listed above. The story has been tried with that reveal, by the same check that refuses a story
+  with too many situations. That this check counts rightly is only tested.
 - Working out a report from the rows ends, and doesn't crash. That says nothing of time or memory.
 
-A reveal that clears a warning isn't proved to be harmless. If `affects_choices` is true, a fix or a
-suggested reveal may clear it by making its scene unreachable. It may also cause warnings of other
-facts, or put the story over the limit on situations. So read the report again afterward.
+A warning's `fixes` aren't checked for harm. If `affects_choices` is true, one may clear its warning by
+making the scene unreachable, or put the story over the limit on situations. A fix or a suggested reveal
+may also cause warnings of other facts. So read the report again afterward.
 
 The proofs leave out:
 - **Whether a report comes at all.** They don't say which stories are refused as too large, or that one

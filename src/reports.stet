@@ -249,7 +249,16 @@ fn warnings_about(story: Outline, mentions: [Mention], fact: Text, paging: Pagin
     result.next is none
   }
 
-  claim is_suggestion_for(result.suggested, of_fact(mentions, fact), story.draft)
+  // Only one scene is considered, and it's suggested unless a reveal there would do harm.
+  claim any found: Text? {
+    is_suggestion_for(found, of_fact(mentions, fact), story.draft)
+      and result.suggested
+        == if found is some(scene) and is_harmless(Reveal { scene, fact }, story.draft) {
+          found
+        } else {
+          none
+        }
+  }
 
   // A writer who takes the advice is left with no warning of this fact, on any page, and has lost
   // nothing.
@@ -262,10 +271,24 @@ fn warnings_about(story: Outline, mentions: [Mention], fact: Text, paging: Pagin
 
   // A search for fixes can take seconds, so the whole page and the suggestion share theirs.
   var detours = Detours()
-  suggested = suggestion_for(story, fact, its_mentions, edit detours)
+  found = suggestion_for(story, fact, its_mentions, edit detours)
+  is_safe = found is some(scene) and can_add(story, Reveal { scene, fact })
+  suggested = if is_safe { copy found } else { none }
   proof filters_either_way(story.draft, mentions, fact, paging.after)
-  proof leaves_no_warning(story.draft, mentions, fact, suggested)
+  proof leaves_no_warning(story.draft, mentions, fact, found)
   Warnings { ..warnings_of(story, its_mentions, paging, edit detours, none), suggested }
+}
+
+// Unfolds the story as it would be with the reveal.
+fn can_add(story: Outline, added: Reveal) -> Bool {
+  claim never panics
+  claim terminates
+  claim result == is_harmless(added, story.draft)
+
+  after = Outline.try_of(story.draft.with_reveal(added)) else return false
+  proof draft.keeps_the_same_scenes(story.draft, added, after.draft)
+  already_lost = Set.of(unreachable_scenes(story))
+  unreachable_scenes(after).all(scene => already_lost.has(scene))
 }
 
 spec fn fixes_all(fix: Text, mentions: [Mention], story: Draft) -> Bool {

@@ -259,7 +259,8 @@ fn Service.warnings(self, only: Fact?, after: Int, limit: Int) -> Answer {
 }
 
 // Tries a reveal at each of the first warning's fixes, and takes the last that leaves no warning.
-// That one is left out if it cuts a scene off. These stories are too small to have too many situations.
+// That one is left out if it cuts a scene off. These stories are too small to have too many
+// situations.
 fn Service.suggestion(self, story: Story, premature: [Mention]) -> Text? {
   first = try premature.first()
   for fix in reverse @warning_for(story, first).fixes {

@@ -96,6 +96,23 @@ def check_locks_at_once():
     check_one_too_many("attic")
 
 
+def check_suggestion_at_the_limit():
+    """Knowing of Ada opens a hall of eleven locks. With it, the situations offer 100,000 choices, and then one more."""
+    story = Story()
+    story.link("gate", "pond")
+    story.link("gate", "hall", needs=["ada"])
+    story.mention("pond", "ada")
+    for number in range(11):
+        story.add_lock("hall", number)
+    for scene in ["hall"] * 15 + ["pond"] * (100_000 - 2 - 67_584 - 15 * 2_048):
+        story.link(scene, scene)
+    path = story.save()
+    report = get(f"{path}/warnings")
+    assert get(f"{path}/warnings?fact=ada") == {**report, "suggested": "gate"}
+    assert call("POST", f"{path}/scenes/pond/choices", {"leads_to": "pond", "label": "Wait"})[0] == 201
+    assert get(f"{path}/warnings?fact=ada") == report
+
+
 def check_laps():
     """The way out takes five laps of a corridor, with a new key after each, so a route has nearly every situation.
 
@@ -131,6 +148,10 @@ def check_laps():
         assert warning["route"] == route and warning["choices"] == choices and warning["fixes"] == corridor + rooms
     run_sql(f"update mention set fact = '{unknown[0]}' where story_id = '{path.removeprefix('/stories/')}'")
     items = [{**warning, "fact": unknown[0]} for warning in report["items"]]
+    # Knowing this fact shuts the corridor, so a reveal in the last room would cut off the way out, until it shuts nothing.
+    assert get(f"{path}/warnings?fact={unknown[0]}") == {**report, "items": items}
+    run_sql(f"delete from condition where story_id = '{path.removeprefix('/stories/')}' and fact = '{unknown[0]}'")
+    items = [{**warning, "affects_choices": False} for warning in items]
     assert get(f"{path}/warnings?fact={unknown[0]}") == {**report, "items": items, "suggested": rooms[-1]}
     knowledge = get(f"{path}/scenes/{way_out}/knowledge")
     assert knowledge["certain"] == knowledge["possible"] == known + keys
@@ -207,6 +228,7 @@ if __name__ == "__main__":
     with running_server():
         check_locks_one_after_another()
         check_locks_at_once()
+        check_suggestion_at_the_limit()
         check_shortcuts()
         check_one_duct()
         check_laps()
