@@ -5,15 +5,32 @@ ADMIN = "a token for this script alone"
 opener = urllib.request.build_opener(urllib.request.ProxyHandler({}))
 
 
-def call(method, path, body=None, token=ADMIN):
+def send(method, path, body=None, token=ADMIN):
     request = urllib.request.Request(
         os.environ["URL"] + path, None if body is None else json.dumps(body).encode(),
         {"authorization": f"Bearer {token}", "content-type": "application/json"}, method=method)
     try:
-        reply = opener.open(request, timeout=60)
+        return opener.open(request, timeout=60)
     except urllib.error.HTTPError as refusal:
-        reply = refusal
+        return refusal
+
+
+def call(method, path, body=None, token=ADMIN):
+    reply = send(method, path, body, token)
     return reply.status, json.loads(reply.read() or "null")
+
+
+def seconds_for(method, path, expected, body=None, token=ADMIN):
+    began = time.monotonic()
+    status, reply = call(method, path, body, token)
+    assert status == expected, (method, path, status, reply)
+    return time.monotonic() - began
+
+
+def add_account():
+    """Returns its token."""
+    account = call("POST", "/accounts", {"name": "A writer", "role": "member"})[1]["id"]
+    return call("POST", f"/accounts/{account}/token")[1]["token"]
 
 
 def get(path, expected=200):

@@ -1,6 +1,6 @@
 #!/usr/bin/env python3
 """Runs the built server on stories with nearly too many situations. Each report has 10 seconds."""
-from harness import call, get, name, run_sql, running_server
+from harness import ADMIN, call, get, name, run_sql, running_server
 
 FIRST_CHOICE = 1_000_000_001  # As in an old story, whose ids make the largest replies.
 
@@ -20,9 +20,9 @@ class Story:
     def mention(self, scene, fact):
         self.mentions.append((len(self.mentions) + 1, scene, fact, "Her again."))
 
-    def save(self):
+    def save(self, owner=ADMIN):
         """Returns the story's path."""
-        story_id = call("POST", "/stories", {"title": "Locks"})[1]["id"]
+        story_id = call("POST", "/stories", {"title": "Locks"}, owner)[1]["id"]
         facts = {fact for _, fact, *_ in [*self.conditions, *self.reveals]} | {row[2] for row in self.mentions}
         for table, columns, rows in [
             ("scene", "name, text", {(scene, "") for choice in self.choices for scene in choice[1:3]}),
@@ -45,6 +45,14 @@ class Story:
         self.link(hall, f"room-{number}")
         self.link(f"room-{number}", hall)
         self.link(hall, f"vault-{number}", needs=[f"key-{number}"])
+
+
+def small_story():
+    story = Story()
+    story.link("gate", "pond", unless=["ada"])
+    story.link("pond", "mill")
+    story.mention("pond", "ada")
+    return story
 
 
 NO_WARNINGS = {"total": 0, "items": [], "unreachable": [], "never_open": []}
