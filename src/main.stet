@@ -37,6 +37,9 @@ claim never uses owned.Whole.for_staff except [access.accounts_for_staff]
 claim never uses owned.Whole.any_owner_read except [access.has_account]
 claim never uses http.owner_for except [access.Staff.lock_account]
 
+// Work that can take seconds keeps none of the database's connections.
+claim before http.Request.compute(_, _) inside db.snapshot { false }
+
 fn add_routes(edit router: http.Router<access.Bearer>) {
   accounts.add_routes(edit router)
   stories.add_routes(edit router)

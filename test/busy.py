@@ -3,9 +3,9 @@
 import time
 from concurrent.futures import ThreadPoolExecutor
 
-from corridor import FIFTY_SECRETS, corridor
+from corridor import FIFTY_SECRETS, corridor, ladder
 from harness import add_account, running_server, seconds_for, send
-from locks import small_story
+from locks import UNKNOWN, WAY_OUT, laps, small_story
 
 
 def statuses_of(paths, busy):
@@ -39,6 +39,17 @@ def check_corridors():
     assert statuses_of([f"{corridor(['ada'] * 50).save(busy)}/warnings"] * 4, busy) == [200] * 4
 
 
+def check_each_kind():
+    """These are the slowest story to search, and the largest to read and to send."""
+    busy = add_account()
+    slowest, largest = ladder(FIFTY_SECRETS[:4]).save(busy), laps()[0].save(busy)
+    kinds = [f"{slowest}/warnings", f"{largest}/warnings", f"{largest}/warnings?fact={UNKNOWN[0]}", f"{largest}/scenes/{WAY_OUT}/knowledge"]
+    assert statuses_of(kinds, busy) == [200] * 4
+    assert 200 in statuses_of(kinds[-1:] * 40, busy)
+    assert 200 in statuses_of(kinds * 150, busy)
+
+
 if __name__ == "__main__":
     with running_server():
         check_corridors()
+        check_each_kind()

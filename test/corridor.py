@@ -69,37 +69,43 @@ def check_drawn_corridors():
             check_drawn_corridor(rng, ways_back, arrange)
 
 
-def check_ladder():
+MAZE = [f"maze-{n}" for n in range(190)]
+
+
+def ladder(secrets):
     """This is built against src/sweeps.stet. Each step has a rung to a rail, which zigzags through every order
     that it tries. So each step's detour reaches the maze by itself, and goes all through it.
     """
     story, rng = Story(), random.Random(1)
-    steps, rail, maze = STEPS[:2_400], [f"rail-{n}" for n in range(2_400)], [f"maze-{n}" for n in range(190)]
+    steps, rail = STEPS[:2_400], [f"rail-{n}" for n in range(2_400)]
     for key in [f"key-{n}" for n in range(5)]:
         story.reveals.add((key, key))
         story.link("gate", key)
         story.link(key, steps[0])
-        story.link(maze[-1], "hall", needs=[key])
+        story.link(MAZE[-1], "hall", needs=[key])
     for link in [
-        (rail[0], steps[0]), *zip(steps, steps[1:] + maze[:1]), (maze[0], rail[-2]),
-        *zip(rail[:2:-2], rail[-4::-2]), *zip(rail, rail[1:] + maze[1:2]), *zip(steps, rail),
-        *zip(maze, maze[1:]), (maze[-1], rail[-1]),
+        (rail[0], steps[0]), *zip(steps, steps[1:] + MAZE[:1]), (MAZE[0], rail[-2]),
+        *zip(rail[:2:-2], rail[-4::-2]), *zip(rail, rail[1:] + MAZE[1:2]), *zip(steps, rail),
+        *zip(MAZE, MAZE[1:]), (MAZE[-1], rail[-1]),
     ]:
         story.link(*link)
     while len(story.choices) < 19_900:
-        story.link(*(maze[n] for n in sorted(rng.sample(range(2, len(maze)), 2), reverse=True)))
-    for secret in [FIFTY_SECRETS[0]] * 50 + FIFTY_SECRETS[:16]:
+        story.link(*(MAZE[n] for n in sorted(rng.sample(range(2, len(MAZE)), 2), reverse=True)))
+    for secret in secrets:
         story.mention("hall", secret)
-    path = story.save()
+    return story
 
+
+def check_ladder():
+    path = ladder([FIFTY_SECRETS[0]] * 50 + FIFTY_SECRETS[:16]).save()
     pages = [get(f"{path}/warnings")]
     while "next" in pages[-1]:
         pages.append(get(f"{path}/warnings?after={pages[-1]['next']}"))
     assert len(pages[0]["items"]) == 50 and len(pages) == 3, "the sixteen secrets should take two pages"
     assert get(f"{path}/warnings?after=50") == pages[1]
     assert [(page["total"], warning["mention"], warning["fixes"]) for page in pages for warning in page["items"]] == [
-        (66, mention, ["gate", steps[0], *maze[1:]]) for mention in range(1, 67)]
-    assert get(f"{path}/warnings?fact={FIFTY_SECRETS[0]}") == {**pages[0], "total": 51, "suggested": maze[-1]}
+        (66, mention, ["gate", STEPS[0], *MAZE[1:]]) for mention in range(1, 67)]
+    assert get(f"{path}/warnings?fact={FIFTY_SECRETS[0]}") == {**pages[0], "total": 51, "suggested": MAZE[-1]}
 
 
 if __name__ == "__main__":

@@ -121,53 +121,59 @@ def check_suggestion_at_the_limit():
     assert get(f"{path}/warnings?fact=ada") == report
 
 
-def check_laps():
+CORRIDOR, ROOMS, WAY_OUT = [name(n) for n in range(4_995)], [name(n) for n in range(4_995, 4_999)], name(4_999)
+UNKNOWN, KNOWN, KEYS = ([name(n) for n in range(*span)] for span in [(1_985,), (1_985, 1_996), (1_996, 2_000)])
+
+
+def laps():
     """The way out takes five laps of a corridor, with a new key after each, so a route has nearly every situation.
 
     It fills every quota, and each choice in the corridor names eight facts. Most facts are never revealed, so that
-    their searches cover the whole story.
+    their searches cover the whole story. Returns it, with its route and that route's choices.
     """
     story = Story()
-    corridor, rooms, way_out = [name(n) for n in range(4_995)], [name(n) for n in range(4_995, 4_999)], name(4_999)
-    unknown, known, keys = ([name(n) for n in range(*span)] for span in [(1_985,), (1_985, 1_996), (1_996, 2_000)])
 
     def link_in_corridor(scene, leads_to):
-        unless = [unknown[(7 * len(story.choices) + n) % len(unknown)] for n in range(7)]
-        return story.link(corridor[scene], corridor[leads_to], known[:1], unless)
+        unless = [UNKNOWN[(7 * len(story.choices) + n) % len(UNKNOWN)] for n in range(7)]
+        return story.link(CORRIDOR[scene], CORRIDOR[leads_to], KNOWN[:1], unless)
 
-    lap = [link_in_corridor(n, n + 1) for n in range(len(corridor) - 1)]
+    lap = [link_in_corridor(n, n + 1) for n in range(len(CORRIDOR) - 1)]
     route, choices = [], []
-    for number, (room, key) in enumerate(zip(rooms, keys)):
+    for number, (room, key) in enumerate(zip(ROOMS, KEYS)):
         story.reveals.add((room, key))
-        route += corridor + [room]
-        choices += lap + [story.link(corridor[-1], room, needs=keys[:number]), story.link(room, corridor[0])]
-    route += corridor + [way_out]
-    choices += lap + [story.link(corridor[-1], way_out, needs=keys)]
+        route += CORRIDOR + [room]
+        choices += lap + [story.link(CORRIDOR[-1], room, needs=KEYS[:number]), story.link(room, CORRIDOR[0])]
+    route += CORRIDOR + [WAY_OUT]
+    choices += lap + [story.link(CORRIDOR[-1], WAY_OUT, needs=KEYS)]
     for n in range(20_000 - len(story.choices)):
-        link_in_corridor(n % len(corridor), n * 7919 % (n % len(corridor) + 1))
-    story.reveals |= {(corridor[n // len(known)], known[n % len(known)]) for n in range(50_000 - len(keys))}
+        link_in_corridor(n % len(CORRIDOR), n * 7919 % (n % len(CORRIDOR) + 1))
+    story.reveals |= {(CORRIDOR[n // len(KNOWN)], KNOWN[n % len(KNOWN)]) for n in range(50_000 - len(KEYS))}
     for n in range(20_000):
-        story.mention(way_out, unknown[n % len(unknown)])
-    path = story.save()
+        story.mention(WAY_OUT, UNKNOWN[n % len(UNKNOWN)])
+    return story, route, choices
 
+
+def check_laps():
+    story, route, choices = laps()
+    path = story.save()
     report = get(f"{path}/warnings")
     assert (report["total"], len(report["items"]), report["unreachable"], report["never_open"]) == (20_000, 50, [], [])
     for warning in report["items"]:
-        assert warning["route"] == route and warning["choices"] == choices and warning["fixes"] == corridor + rooms
-    run_sql(f"update mention set fact = '{unknown[0]}' where story_id = '{path.removeprefix('/stories/')}'")
-    items = [{**warning, "fact": unknown[0]} for warning in report["items"]]
+        assert warning["route"] == route and warning["choices"] == choices and warning["fixes"] == CORRIDOR + ROOMS
+    run_sql(f"update mention set fact = '{UNKNOWN[0]}' where story_id = '{path.removeprefix('/stories/')}'")
+    items = [{**warning, "fact": UNKNOWN[0]} for warning in report["items"]]
     # Knowing this fact shuts the corridor, so a reveal in the last room would cut off the way out, until it shuts nothing.
-    assert get(f"{path}/warnings?fact={unknown[0]}") == {**report, "items": items}
-    run_sql(f"delete from condition where story_id = '{path.removeprefix('/stories/')}' and fact = '{unknown[0]}'")
+    assert get(f"{path}/warnings?fact={UNKNOWN[0]}") == {**report, "items": items}
+    run_sql(f"delete from condition where story_id = '{path.removeprefix('/stories/')}' and fact = '{UNKNOWN[0]}'")
     items = [{**warning, "affects_choices": False} for warning in items]
-    assert get(f"{path}/warnings?fact={unknown[0]}") == {**report, "items": items, "suggested": rooms[-1]}
-    knowledge = get(f"{path}/scenes/{way_out}/knowledge")
-    assert knowledge["certain"] == knowledge["possible"] == known + keys
-    assert len(get(f"{path}/scenes/{corridor[1]}")["choices"][0]["unless"]) == 7
+    assert get(f"{path}/warnings?fact={UNKNOWN[0]}") == {**report, "items": items, "suggested": ROOMS[-1]}
+    knowledge = get(f"{path}/scenes/{WAY_OUT}/knowledge")
+    assert knowledge["certain"] == knowledge["possible"] == KNOWN + KEYS
+    assert len(get(f"{path}/scenes/{CORRIDOR[1]}")["choices"][0]["unless"]) == 7
 
-    assert call("PUT", f"{path}/choices/{FIRST_CHOICE}/conditions", {"needs": known[:8]})[0] == 204
-    assert call("DELETE", f"{path}/facts/{known[0]}")[0] == 409 and call("DELETE", f"{path}/facts/{known[-1]}")[0] == 204
-    assert call("DELETE", f"{path}/scenes/{corridor[1]}")[0] == call("DELETE", path)[0] == 204
+    assert call("PUT", f"{path}/choices/{FIRST_CHOICE}/conditions", {"needs": KNOWN[:8]})[0] == 204
+    assert call("DELETE", f"{path}/facts/{KNOWN[0]}")[0] == 409 and call("DELETE", f"{path}/facts/{KNOWN[-1]}")[0] == 204
+    assert call("DELETE", f"{path}/scenes/{CORRIDOR[1]}")[0] == call("DELETE", path)[0] == 204
 
 
 def check_crowded_scene():
