@@ -28,6 +28,9 @@ Nothing is ever forgotten.
    request on the same story gives the same page. Having more never refuses a write.
 10. A fact's warnings are exactly those that the full report has for it, with the same fields and in
     the same order.
+11. No account's reports keep another account from working. However many it asks for, another's requests
+    on a small story are answered within 2 seconds. Its own wait their turn or get 429, but no 5xx, and
+    with up to four in progress they never get that 429.
 
 ## Other rules
 - A scene's own reveal doesn't cover its own mentions, which go by what is known on *arriving*. So a
@@ -43,7 +46,7 @@ Nothing is ever forgotten.
   tokens, so they can sign in as anyone except account 1. They can add more staff, and no route lists,
   demotes or removes an account. So replacing someone's token doesn't shut them out of another account
   that they made.
-- Callers aren't limited in rate. Only the quotas bound what one stores, and they don't count
+- Callers aren't limited in rate, apart from their reports in progress. Only the quotas bound what one stores, and they don't count
   idempotency keys, which are kept for a day.
 - Of several equally short routes, a warning shows the one whose choices were entered first: where
   two of them first part, it takes the older choice.
@@ -57,6 +60,8 @@ Nothing is ever forgotten.
   choice or fact. A badly formed name in either list gets 400 too.
 - A badly formed or empty `?fact=` gets 400, and one that the story doesn't have gets 404
   `no_such_fact`. Both come after an outsider's 404, and before a report's 409s.
+- A report's 429 comes after an outsider's 404 and any 400, and before a 404 for an unknown scene or fact.
+  A report that waits its turn shows the story as it is when that comes.
 - Only putting a scene or a fact gets 400 for a badly formed name in the path, and there an editor
   gets 403. Every other route answers 404 for one.
 - Putting a scene or a fact again replaces only its text. If two writers do, the later one wins.

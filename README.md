@@ -107,6 +107,9 @@ may do all that a writer may, and anyone else gets 404.
   with locks, many facts' warnings, and thousands of scenes in tangled loops. The page still has at least
   one warning, and a `next`, so follow that and don't count the items. Steps are counted and not timed, so
   the same request on the same story always gives the same page. A page of one fact's never ends early.
+- **An account's reports,** of warnings and of knowledge, are worked out one at a time, so that they don't
+  hold up other accounts. It may have four in progress, counting those that wait. Another gets 429
+  `too_many_reports`, with `Retry-After`. Each server counts its own.
 - **A write** that's sent again with the same `Idempotency-Key` header is done once, apart from
   a request for a token.
 - **Sizes.** A scene's or a fact's name is 1 to 48 of `a-z`, `0-9`, `-` and `_`. A scene's text has up
@@ -182,6 +185,9 @@ Two rules of access are proved.
 Those prove that the checks are made, but not that the right role or token is looked up. Nor do they
 cover who may read a story, which rows a write touches, or what only the owner may do.
 
+A report is only ever worked out in the one function that waits for its account's turn, and never while
+it has a snapshot of the database open. That the turns are fair is only tested.
+
 ### Checked at run time
 - The database's keys check, on every write, that a story names no scene or fact that it doesn't
   have. Each report checks that again, and would answer 500.
@@ -198,6 +204,9 @@ cover who may read a story, which rows a write touches, or what only the owner m
   10 seconds, with a fact and without. test/corridor.py does that for a corridor with each kind of loop,
   entered in each order. It also has a story that's built against the search, whose pages end early,
   and at the same place each time. That one is the slowest, at about 4 seconds. No time is proved.
+- **A busy account.** test/busy.py has one ask for up to 600 reports at once, on the slowest and the largest
+  stories, and gives another account's requests 2 seconds. src/turns.tests has the limit of four, and
+  dismisses an editor whose reports are waiting.
 - **Privacy.** One scene is played with and without someone else's story, and outsiders, staff among
   them, have to get the same bytes from every route. How long a reply takes isn't compared. Another
   test tries each story's routes as each role, and as someone who was removed.

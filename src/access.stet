@@ -148,11 +148,31 @@ data InStory { story: Text }
 pub Member is verbs.Caller<Bearer> {
   checks = ["token", "member"]
   fn admit(take by: SignedIn<Bearer>, given: InStory, edit tx: Tx) -> Member {
-    check_token(edit tx, by)
-    (story, membership) = Members.admit_in(edit tx, by.owner(), given.story, lock: true)
-    Member { story, account: by.id.account, role: membership.role }
+    admit_member(edit tx, by, given.story)
   }
 }
+
+fn admit_member(edit tx: Tx, by: SignedIn<Bearer>, story_id: Str) -> Member {
+  check_token(edit tx, by)
+  (story, membership) = Members.admit_in(edit tx, by.owner(), story_id, lock: true)
+  Member { story, account: by.id.account, role: membership.role }
+}
+
+// A member whose request has to wait before it reads the story, and holds no connection meanwhile.
+pub check Reader { by: SignedIn<Bearer>, story_id: Text }
+
+pub Reader is verbs.Caller<Bearer> {
+  checks = ["token", "member"]
+  fn admit(take by: SignedIn<Bearer>, given: InStory, edit tx: Tx) -> Reader {
+    _ = admit_member(edit tx, by, given.story)
+    Reader { by, story_id: given.story }
+  }
+}
+
+pub fn Reader.account(self) -> Str { @by.id.account }
+
+// Checks their token and their membership again, since either may have ended during the wait.
+pub fn Reader.admit_again(self, edit tx: Tx) -> Member { admit_member(edit tx, @by, @story_id) }
 
 fn Member.as_writer(self) -> read owned.Tenant {
   claim succeeds == (@role is :writer | :owner)

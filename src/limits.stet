@@ -26,6 +26,9 @@ pub const report_limit = Limit { situations: 25_000, choices: 100_000 }
 // leaves time for the rest of the report, and for a slower machine.
 pub const most_steps_for_a_page = 10_000_000_000
 
+// For each account, counting those that wait their turn.
+pub const most_reports_in_progress = 4
+
 // In one choice's `needs` and `unless` together.
 pub const most_facts_in_conditions = 8
 

@@ -18,6 +18,7 @@ import ./members
 import ./reports
 import ./scenes
 import ./stories
+import ./turns
 
 // No route writes until the caller has passed as a writer or an owner in the same transaction,
 // unless they're creating a story, leaving one, or are staff at work on accounts.
@@ -37,7 +38,9 @@ claim never uses owned.Whole.for_staff except [access.accounts_for_staff]
 claim never uses owned.Whole.any_owner_read except [access.has_account]
 claim never uses http.owner_for except [access.Staff.lock_account]
 
-// Work that can take seconds keeps none of the database's connections.
+// Work that can take seconds waits its account's turn, and keeps none of the database's
+// connections.
+claim never uses http.Request.compute except [turns.report]
 claim before http.Request.compute(_, _) inside db.snapshot { false }
 
 fn add_routes(edit router: http.Router<access.Bearer>) {

@@ -126,9 +126,6 @@ data Opening is Row { opening: Text? }
 pub fn load(member: Member, edit tx: Tx) -> Draft {
   opening = row.required(tx.one<Opening>("select opening from {member.story_row()}")).opening
     else fail error.conflict("Choose the story's opening first.", code: "no_opening")
-
-  // The report is worked out while this snapshot is open, and Postgres would drop it after 3 s.
-  _ = tx.one<Text>("select set_config('idle_in_transaction_session_timeout', '30s', true)")
   Draft {
     opening,
     scenes: tx.all<Text>("select name from {member.scenes()} order by name"),

@@ -15,8 +15,9 @@ with Keys, keys.KeyChecks = server_keys()
 
 const round_trip = 100ms
 
-// No request makes this many round trips to the database.
+// No write makes this many round trips to the database, and no read makes that many.
 const most_trips = 12
+const most_trips_to_read = 17
 
 // The model's numbers for these names.
 const weir = 0
@@ -101,23 +102,33 @@ const writes: List<Request> = [
 test "a read sees all of a write or none of it, wherever the write commits" {
   set_time_limit(2m)
   write = each(writes)
-  with_server(
-    () => for asked in reads_of_many_tables {
+  with_server(() => {
+    // An account's reports take turns, so each read has an editor of its own.
+    editors = List.filled_by(2 * most_trips + most_trips_to_read, at => add_account("editor {at}"))
+    for asked in reads_of_many_tables {
       (desk, first) = enter_first_draft()
+      for (_, id) in editors {
+        expect desk.put("/members/{id}", `{"role":"editor"}`).status() == 204
+      }
+
       var model = first
       (before, written, after) = (model.answer(asked), model.answer(write), model.answer(asked))
 
       // A read starts at every trip, apart from the one at which the write does.
-      delays = List.filled_by(3 * most_trips, at => round_trip * at)
-      answers = overlap(delays, at => desk.send(if at == most_trips { write } else { asked }))
-      expect answers[most_trips] == written
+      delays = List.filled_by(2 * most_trips + most_trips_to_read, at => round_trip * at)
+      answers = overlap(delays, at => {
+        if at == most_trips_to_read { return desk.send(write) }
+        Desk { client: editors[at].0, story: desk.story }.send(asked)
+      })
+
+      expect answers[most_trips_to_read] == written
       for at, answer in answers {
-        expect at == most_trips or answer == before or answer == after
+        expect at == most_trips_to_read or answer == before or answer == after
       }
 
       expect answers.has(before) and answers.has(after)
     }
-  )
+  })
 }
 
 const rivals: List<[Request; 2]> = [

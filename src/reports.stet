@@ -3,10 +3,9 @@ part proofs/reports
 
 import json { Json }
 import sql { Row }
-import server/db { Tx }
 import server/http
 import server/verbs { Verbs }
-import ./access { Member }
+import ./access { Reader }
 import ./draft { Draft, Reveal }
 import ./facts
 import ./lanes { Detours }
@@ -15,23 +14,30 @@ import ./lists { is_in_order_of }
 import ./outline { Outline }
 import ./plot
 import ./scenes
+import ./turns
 
 pub fn add_routes(edit router: http.Router<access.Bearer>) {
   // The largest story takes more than a request's usual CPU time, and a page of its warnings can be
-  // 90 MB of JSON.
-  router.with(http.Options { cpu: 10s, memory: 512 << 20 }, group => {
-    group.query("GET /stories/:story/scenes/:scene/knowledge", show_knowledge)
-    group.query("GET /stories/:story/warnings", list_warnings)
+  // 90 MB of JSON. A report may wait for three others, so it has time for four.
+  router.with(http.Options { cpu: 10s, memory: 512 << 20, time_limit: 2m }, group => {
+    group.read("GET /stories/:story/scenes/:scene/knowledge", show_knowledge)
+    group.read("GET /stories/:story/warnings", list_warnings)
   })
 }
 
 // `possible` includes all that's `certain`.
 data Knowledge is Json { is_reachable: Bool, certain: List<Text>, possible: List<Text> }
 
-fn show_knowledge(member: Member, edit tx: Tx, request: http.Request, scene: Name) -> Knowledge {
-  scenes.check_exists(member, edit tx, scene)
-  story = outline.load(member, edit tx)
-  request.compute(() => knowledge_at(outline.for_a_report(story), scene))
+fn show_knowledge(reader: Reader, request: http.Request, scene: Name) -> Knowledge {
+  turns.report(
+    reader,
+    request,
+    load: (member, tx) => {
+      scenes.check_exists(member, edit tx, scene)
+      outline.load(member, edit tx)
+    },
+    answer: story => knowledge_at(outline.for_a_report(story), scene),
+  )
 }
 
 fn knowledge_at(story: Outline, scene: Text) -> Knowledge {
@@ -103,28 +109,28 @@ data Warnings is Json {
 data Mention is Row { id: Int, scene: Text, fact: Text, line: Text }
 
 fn list_warnings(
-  member: Member,
-  edit tx: Tx,
+  reader: Reader,
   request: http.Request,
   subject: Subject,
   paging: Paging,
 ) -> Warnings {
-  if subject.fact is some(fact) { facts.check_exists(member, edit tx, fact) }
-  story = outline.load(member, edit tx)
-  mentions = tx.all<Mention>("select * from {member.mentions()} order by id")
-  request.compute(() => match subject.fact {
-    some(fact) => warnings_about(outline.for_a_report(story), mentions, fact, paging)
-    none => {
-      var detours = Detours()
-      warnings_of(
-        outline.for_a_report(story),
-        mentions,
-        paging,
-        edit detours,
-        most_steps_for_a_page,
+  turns.report(
+    reader,
+    request,
+    load: (member, tx) => {
+      if subject.fact is some(fact) { facts.check_exists(member, edit tx, fact) }
+      (
+        outline.load(member, edit tx),
+        tx.all<Mention>("select * from {member.mentions()} order by id"),
       )
-    }
-  })
+    },
+    answer: ((rows, mentions)) => {
+      story = outline.for_a_report(rows)
+      if subject.fact is some(fact) { return warnings_about(story, mentions, fact, paging) }
+      var detours = Detours()
+      warnings_of(story, mentions, paging, edit detours, most_steps_for_a_page)
+    },
+  )
 }
 
 // The premature mentions whose ids come after `after`.
