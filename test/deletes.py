@@ -1,6 +1,8 @@
 #!/usr/bin/env python3
 """Has the built server delete large stories, whatever Postgres has come to believe about its tables."""
-from harness import add_account, call, run_sql, running_server, seconds_for
+import itertools
+
+from harness import TABLES, add_account, call, run_sql, running_server, seconds_for, sql_for_stories
 from locks import Story, small_story
 
 
@@ -31,6 +33,43 @@ def check_entered_again():
     assert call("GET", first, token=owner)[0] == call("GET", again, token=owner)[0] == 404
 
 
+def crowded():
+    """It has many of each kind of row, and each is found by a key that many others nearly share."""
+    story = Story()
+    for n in range(20_000):
+        scene = f"s-{n % 4_999}"
+        story.link(*[(scene, f"s-{(n + 1) % 4_999}"), (scene, "hall")][n % 2], [f"f-{(n + k) % 1_999}" for k in range(2)])
+        story.mention(scene, f"f-{n % 1_999}")
+    story.reveals = {(f"s-{n % 4_999}", f"f-{n % 1_999}") for n in range(45_000)} | {(f"s-{n}", "spare") for n in range(4_999)}
+    return story
+
+
+# How many rows of each table were deleted, how many are left, and what Postgres did about it.
+HISTORIES = list(itertools.product([0, 5_000], [0, 1, 3, 150], [None, "analyze", "vacuum (truncate false)", "vacuum analyze"]))
+
+
+def check_history(deleted, left, upkeep):
+    print(f"With {deleted} rows deleted, {left} left, and {upkeep}:")
+    owner, tables = add_account(), ", ".join(TABLES)
+    run_sql("; ".join([
+        *(f"alter table {table} set (autovacuum_enabled = off)" for table in TABLES), f"truncate {tables}",
+        "begin", sql_for_stories(deleted // 50, 50), "rollback", sql_for_stories(1, left), f"{upkeep} {tables}" if upkeep else ""]))
+
+    # A connection keeps the plans that it made while the tables were small.
+    small = small_story()
+    choices = [small.link("gate", "mill") for _ in range(40)]
+    path = small.save(owner)
+    assert all(call("DELETE", f"{path}/choices/{choice}", token=owner)[0] == 204 for choice in choices)
+
+    path = crowded().save(owner)
+    for part in ["/facts/spare", "/scenes/hall", ""]:
+        delete(path + part, owner, 10)
+
+
 if __name__ == "__main__":
     with running_server():
         check_entered_again()
+
+        # slow/every_history.py tries them all.
+        for history in [(0, 1, "vacuum analyze"), (5_000, 0, "vacuum (truncate false)"), (5_000, 3, "analyze")]:
+            check_history(*history)

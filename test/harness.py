@@ -55,22 +55,29 @@ def run_sql(statements):
     subprocess.run(["psql", os.environ["DATABASE_URL"], "-q", "-v", "ON_ERROR_STOP=1"], input=statements.encode(), check=True)
 
 
+TABLES = ["story", "scene", "choice", "fact", "reveal", "mention", "condition"]
+
+
 def gather_statistics():
-    run_sql("analyze story, scene, choice, fact, reveal, mention, condition")
+    run_sql(f"analyze {', '.join(TABLES)}")
 
 
-def start_with_other_stories(count, size):
-    """Postgres's statistics are of these alone, as they are until a tenth of a table has changed."""
+def sql_for_stories(count, size):
+    """For a database that has none."""
     each = f"from story, generate_series(1, {size}) n"
-    run_sql(f"""
-        truncate story, scene, choice, fact, reveal, mention, condition;
+    return f"""
         insert into story (id, title) select 'tenant:' || md5(n::text), 'Another' from generate_series(1, {count}) n;
         insert into scene select id, {sql_name("n")}, '' {each};
         insert into fact select id, {sql_name("n")}, 'A fact' {each};
         insert into choice select n, id, {sql_name("n")}, {sql_name("n")}, 'Wait' {each};
         insert into condition select id, n, {sql_name("n")}, true {each};
         insert into reveal select id, {sql_name("n")}, {sql_name("n")} {each};
-        insert into mention select n, id, {sql_name("n")}, {sql_name("n")}, 'A line' {each}""")
+        insert into mention select n, id, {sql_name("n")}, {sql_name("n")}, 'A line' {each}"""
+
+
+def start_with_other_stories(count, size):
+    """Postgres's statistics are of these alone, as they are until a tenth of a table has changed."""
+    run_sql(f"truncate {', '.join(TABLES)}; {sql_for_stories(count, size)}")
     gather_statistics()
 
 

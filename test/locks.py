@@ -33,7 +33,8 @@ class Story:
             ("mention", "id, scene, fact, line", self.mentions),
         ]:
             lines = "".join("\t".join(map(str, (story_id, *row))) + "\n" for row in rows)
-            run_sql(f"copy {table} (story_id, {columns}) from stdin;\n{lines}")
+            # Under stale statistics, checking each row's keys could otherwise read a whole table.
+            run_sql(f"set enable_seqscan = off; copy {table} (story_id, {columns}) from stdin;\n{lines}")
         run_sql(f"""
             update story set opening = '{self.choices[0][1]}', last_choice_id = {self.choices[-1][0]},
               last_mention_id = {len(self.mentions)}
