@@ -31,6 +31,7 @@ Nothing is ever forgotten.
 11. No account's reports keep another account from working. However many it asks for, another's requests
     on a small story are answered within 2 seconds. Its own wait their turn or get 429, but no 5xx, and
     with up to four in progress they never get that 429.
+12. Deleting a story, a scene or a fact succeeds within 10 seconds, whatever was entered or deleted before it.
 
 ## Other rules
 - A scene's own reveal doesn't cover its own mentions, which go by what is known on *arriving*. So a

@@ -215,6 +215,10 @@ it has a snapshot of the database open. That the turns are fair is only tested.
 - **Requests that overlap** (src/races.tests). Each kind of edit is committed at each point of a
   report. A write is started at each point of a rival write, of its writer's dismissal and of its
   token's replacement, and they at each point of it. Simulations try a sample of other orders.
+- **How long a delete takes.** test/deletes.py deletes a large story, and a scene and a fact of one, after
+  other stories have been entered and deleted, so that Postgres takes its tables to be nearly empty. Each has
+  10 seconds, and takes under one. slow/every_history.py, which the gate doesn't run, tries more such histories.
+  This depends on how Postgres chooses between indexes, and was tried on version 15.
 - **Retries, the upgrade from shared ids, and the quotas.** test/largest.py runs the built server on
   a story that fills every quota, including when Postgres's statistics haven't seen that story yet.
   slow/stale_statistics.py, which the gate doesn't run, tries more kinds of those, with locks too.

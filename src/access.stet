@@ -13,6 +13,7 @@ import server/row
 import server/row_ids { Id }
 import server/tables { Admits, OfTenant }
 import server/verbs
+import ./database
 
 // ## Accounts
 
@@ -222,10 +223,7 @@ pub fn Member.new_mention_id(self, edit tx: Tx) -> Int {
 // All that the story holds goes with its row.
 pub fn Member.delete_story(self, edit tx: Tx) {
   story = Stories.writable(@as_owner())
-
-  // Postgres takes a story that its statistics haven't seen to be empty. A plan that's made for
-  // that story then reads all of it again for each scene and fact that goes.
-  tx.execute("set local plan_cache_mode = force_generic_plan")
+  database.plan_by_keys(edit tx)
   tx.execute("delete from {story}")
   tx.execute("delete from {Members.writable(@as_owner())}")
 }

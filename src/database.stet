@@ -1,5 +1,5 @@
 // The tables. `stet test` checks every statement in the program against them.
-import server/db
+import server/db { Tx }
 import server/idempotency_sql
 import server/owned
 
@@ -137,5 +137,60 @@ pub Migrations is db.Schema {
           alter choice set (n_distinct = 100), alter fact set (n_distinct = 100)
         """,
     ).block_rollback(),
+    // These indexes still hold every row, but their `where` lets Postgres use each only for a
+    // lookup by its own column. They have to be newer than their table's primary key (see
+    // `plan_by_keys`).
+    db.step(
+      "create_choice_only_by_scene",
+      "create index concurrently if not exists choice_only_by_scene on choice (story_id, scene) where scene is not null",
+    ),
+    db.step("drop_choice_by_scene", "drop index concurrently if exists choice_by_scene")
+      .ignorable(),
+    db.step(
+      "create_choice_only_by_target",
+      "create index concurrently if not exists choice_only_by_target on choice (story_id, leads_to) where leads_to is not null",
+    ),
+    db.step("drop_choice_by_target", "drop index concurrently if exists choice_by_target")
+      .ignorable(),
+    db.step(
+      "create_reveal_only_by_fact",
+      "create index concurrently if not exists reveal_only_by_fact on reveal (story_id, fact) where fact is not null",
+    ),
+    db.step("drop_reveal_by_fact", "drop index concurrently if exists reveal_by_fact").ignorable(),
+    db.step(
+      "create_mention_only_by_scene",
+      "create index concurrently if not exists mention_only_by_scene on mention (story_id, scene) where scene is not null",
+    ),
+    db.step("drop_mention_by_scene", "drop index concurrently if exists mention_by_scene")
+      .ignorable(),
+    db.step(
+      "create_mention_only_by_fact",
+      "create index concurrently if not exists mention_only_by_fact on mention (story_id, fact) where fact is not null",
+    ),
+    db.step("drop_mention_by_fact", "drop index concurrently if exists mention_by_fact")
+      .ignorable(),
+    db.step(
+      "create_condition_only_by_fact",
+      "create index concurrently if not exists condition_only_by_fact on condition (story_id, fact) where fact is not null",
+    ),
+    db.step("drop_condition_by_fact", "drop index concurrently if exists condition_by_fact")
+      .ignorable(),
   ]
+}
+
+// Postgres looks up what goes with each row that it deletes, and a wrong plan for that reads the
+// whole story again each time. Its statistics can't be trusted to choose, since they may say that
+// a large table is empty. A connection also keeps those plans, so call this before every delete
+// from a table that another refers to, however small.
+//
+// So this leaves it only indexes, and has it go just by the rows that each would read. The choice
+// is then between the lookup's own index and the primary key, which never seems to read fewer. If
+// they seem equal, Postgres takes the newer index.
+pub fn plan_by_keys(edit tx: Tx) {
+  tx.execute("set local enable_seqscan = off")
+  tx.execute("set local enable_bitmapscan = off")
+  tx.execute("set local random_page_cost = 0")
+  tx.execute("set local seq_page_cost = 0")
+  tx.execute("set local cpu_operator_cost = 0")
+  tx.execute("set local plan_cache_mode = force_generic_plan")
 }

@@ -8,6 +8,7 @@ import server/owned
 import server/row
 import server/verbs { Verbs }
 import ./access { Member }
+import ./database
 import ./limits { Line, Name, Quota }
 import ./scenes { Added }
 
@@ -59,6 +60,7 @@ fn delete_fact(member: Member, edit tx: Tx, fact: Name) {
     fail error.conflict("A choice's conditions still name this fact.", code: "is_in_condition")
   }
 
+  database.plan_by_keys(edit tx)
   tx.must_change("delete from {facts} where name = {fact}")
 }
 

@@ -9,6 +9,7 @@ import server/row
 import server/verbs { Verbs }
 import ./access { Member }
 import ./conditions { Conditions, NewConditions }
+import ./database
 import ./limits { Line, Name, Prose, Quota }
 
 pub fn add_routes(edit router: http.Router<access.Bearer>) {
@@ -97,6 +98,7 @@ fn delete_scene(member: Member, edit tx: Tx, scene: Name) {
     fail error.conflict("Choose another opening first.", code: "is_opening")
   }
 
+  database.plan_by_keys(edit tx)
   tx.must_change("delete from {scenes} where name = {scene}")
 }
 
@@ -133,5 +135,7 @@ fn add_choice(member: Member, edit tx: Tx, scene: Name, new: NewChoice) -> Creat
 }
 
 fn delete_choice(member: Member, edit tx: Tx, id: Int) {
-  tx.must_change("delete from {member.choices_to_edit()} where id = {id}")
+  choices = member.choices_to_edit()
+  database.plan_by_keys(edit tx)
+  tx.must_change("delete from {choices} where id = {id}")
 }
