@@ -127,6 +127,9 @@ pub fn Detours.unavoidable(
     order = sweeps.of(situations.graph, situations.in_scenes(revealers[fact]))
     var done: Size = 0
     while done < missing.size {
+      invariant done <= missing.size and @are_those_of(situations, revealers)
+      invariant every scene in scenes { @places.has((fact, scene)) or missing[done..].has(scene) }
+
       if @are_over(most_steps) { return none }
       batch = missing[done..min(done + lane_count, missing.size)]
       @add(situations, order, revealers, fact, batch)

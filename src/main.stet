@@ -38,10 +38,8 @@ claim never uses owned.Whole.for_staff except [access.accounts_for_staff]
 claim never uses owned.Whole.any_owner_read except [access.has_account]
 claim never uses http.owner_for except [access.Staff.lock_account]
 
-// Work that can take seconds waits its account's turn, and keeps none of the database's
-// connections.
+// Work that can take seconds has to wait its account's turn.
 claim never uses http.Request.compute except [turns.report]
-claim before http.Request.compute(_, _) inside db.snapshot { false }
 
 fn add_routes(edit router: http.Router<access.Bearer>) {
   accounts.add_routes(edit router)

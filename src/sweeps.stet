@@ -23,6 +23,10 @@ pub fn of(graph: Graph, skipped: [Size]) -> List<List<Size>> {
   var is_left = is_open.map(flag => not flag), groups = List<List<Size>>()
   var group_of: List<Size?> = List.filled(exits.size, none)
   for start in outward {
+    invariant every group in group_of {
+      if group is some(number) { number < groups.size }
+    }
+
     if not is_left[start] { continue }
     inward = postorder(entrances, start, edit is_left)
     for node in inward { group_of[node] = groups.size }
@@ -36,7 +40,7 @@ pub fn of(graph: Graph, skipped: [Size]) -> List<List<Size>> {
   groups
 }
 
-type Visit = enter(Size) | finish(Size)
+data Visit { node: Size, is_finish: Bool = false }
 
 // Searches depth first through the open nodes, and closes them. Lists them as it finishes them.
 fn postorder(exits: [List<Size>], start: Size, edit is_open: List<Bool>) -> List<Size> {
@@ -45,17 +49,18 @@ fn postorder(exits: [List<Size>], start: Size, edit is_open: List<Bool>) -> List
   claim terminates
   claim is_open.size == exits.size and every node in result { node < exits.size }
 
-  var finished = List<Size>(), stack: List<Visit> = [:enter(start)]
+  var finished = List<Size>(), stack: List<Visit> = [Visit { node: start }]
   loop {
+    invariant every visit in stack { visit.node < exits.size }
     decreases (is_open.count(flag => flag), stack.size)
 
-    match stack.pop() else break {
-      :finish(node) => finished.push(node)
-      :enter(node) => if is_open[node] {
-        is_open[node] = false
-        stack.push(:finish(node))
-        for next in reverse exits[node] { stack.push(:enter(next)) }
-      }
+    Visit { node, is_finish } = stack.pop() else break
+    if is_finish {
+      finished.push(node)
+    } else if is_open[node] {
+      is_open[node] = false
+      stack.push(Visit { node, is_finish: true })
+      for next in reverse exits[node] { stack.push(Visit { node: next }) }
     }
   }
 

@@ -17,6 +17,9 @@ pub fn report<Rows: Copy + Owned, Reply: Copy + Owned>(
   load: fn(Member, edit Tx) -> Rows fails error.Error,
   answer: pure fn(Rows) -> Reply fails error.Error,
 ) -> Reply {
+  // The snapshot has ended, so the work keeps none of the database's connections.
+  claim before http.Request.compute(_, _) { db.snapshot returned _ }
+
   slots.try_run(in_progress, reader.account(), () => {
     slots.run_when_free("reports for {reader.account()}", () => 1, forever, () => {
       rows = db.snapshot(tx => load(reader.admit_again(edit tx), edit tx))
