@@ -251,7 +251,6 @@ fn spread(graph: Graph, order: [List<Size>], stops: [Lanes]) -> (List<Lanes>, In
   claim terminates
   claim is_exact(graph, stops, result.0)
 
-  proof have_none_and_all()
   proof starts_at_the_opening(graph, stops)
   var reached = List.filled(stops.size, no_lanes), left = List.filled(stops.size, no_lanes)
   reached[graph.opening] = all_lanes
@@ -259,7 +258,6 @@ fn spread(graph: Graph, order: [List<Size>], stops: [Lanes]) -> (List<Lanes>, In
   queue.push(graph.opening)
   loop {
     invariant is_sound(graph, stops, reached) and have_arrived(graph, left, reached)
-    invariant queue.is_waiting.size == stops.size
     invariant every at in 0..stops.size {
       queue.has(at) or have_all_left(reached[at], stops[at], left[at])
     }

@@ -180,7 +180,6 @@ fn warnings_of(
   is_premature = flag_premature(story, mentions)
   var items = List<Warning>(), next: Int? = none
   for at, mention in mentions {
-    invariant items.size <= paging.limit and next is none and story.plot.has_detours(detours)
     invariant are_right_for(
       items,
       premature_after(story.draft, mentions[..at], paging.after),

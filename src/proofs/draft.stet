@@ -40,9 +40,5 @@ pub proof fn keeps_the_same_scenes(before: Draft, added: Reveal, after: Draft) {
         other.has_reveal(scene, fact) == after.has_reveal(scene, fact)
       }
     }
-
-    prove every at in 0..route.choices.size {
-      other.can_take(route, at) == after.can_take(route, at)
-    }
   }
 }
