@@ -47,8 +47,8 @@ Nothing is ever forgotten.
   tokens, so they can sign in as anyone except account 1. They can add more staff, and no route lists,
   demotes or removes an account. So replacing someone's token doesn't shut them out of another account
   that they made.
-- Callers aren't limited in rate, apart from their reports in progress. Only the quotas bound what one stores, and they don't count
-  idempotency keys, which are kept for a day.
+- Callers aren't limited in rate, apart from their reports in progress. Only the quotas bound what one
+  stores, and they don't count idempotency keys, which are kept for a day.
 - Of several equally short routes, a warning shows the one whose choices were entered first: where
   two of them first part, it takes the older choice.
 - Each story numbers its own choices and mentions from 1, and never uses an id again. A story from

@@ -185,8 +185,8 @@ Two rules of access are proved.
 Those prove that the checks are made, but not that the right role or token is looked up. Nor do they
 cover who may read a story, which rows a write touches, or what only the owner may do.
 
-Work is only handed to another thread, as a report's is, by one function, and only once that has closed
-its snapshot of the database. That it waits for the account's turn first is only tested.
+A report doesn't keep its connection to the database while it's worked out: only one function may start
+long work, and it has closed its snapshot by then. That it waits for the account's turn is only tested.
 
 ### Checked at run time
 - The database's keys check, on every write, that a story names no scene or fact that it doesn't

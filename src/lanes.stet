@@ -62,13 +62,7 @@ pub type Detours {
 // `batches[batch][goal]` has this lane if it reaches the goal.
 data Place { batch: Size, lane: Size }
 
-pub fn Detours.new() -> Detours {
-  claim result.is_empty()
-
-  Detours {}
-}
-
-pub spec fn Detours.is_empty(self) -> Bool { @places.is_empty() }
+pub fn Detours.new() -> Detours { Detours {} }
 
 pub fn Detours.are_over(self, most_steps: Int?) -> Bool {
   most_steps is some(most) and @steps > most

@@ -265,8 +265,8 @@ fn warnings_about(story: Outline, mentions: [Mention], fact: Text, paging: Pagin
         }
   }
 
-  // A writer who takes the advice is left with no warning of this fact, on any page, and has lost
-  // nothing.
+  // A writer who takes the advice does no harm, and is left with no warning of this fact on any
+  // page.
   claim if result.suggested is some(scene) {
     clears(Reveal { scene, fact }, mentions, story.draft)
       and is_harmless(Reveal { scene, fact }, story.draft)

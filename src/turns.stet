@@ -25,13 +25,15 @@ pub fn report<Rows: Copy + Owned, Reply: Copy + Owned>(
       rows = db.snapshot(tx => load(reader.admit_again(edit tx), edit tx))
       request.compute(() => answer(rows))
     }) else fail error.unavailable("The request ended before its turn came.")
-  })
-    else fail error.with_retry_after(
-      error.new(
-        429,
-        "An account can have {most_reports_in_progress} reports in progress at once.",
-        code: "too_many_reports",
-      ),
-      1s,
-    )
+  }) else fail too_many()
+}
+
+fn too_many() -> error.Error {
+  refusal = error.new(
+    429,
+    "An account can have {most_reports_in_progress} reports in progress at once.",
+    code: "too_many_reports",
+  )
+
+  error.with_retry_after(refusal, 1s)
 }
