@@ -203,7 +203,8 @@ long work, and it has closed its snapshot by then. That it waits for the account
   test/locks.py runs the built server at both real limits and one past each, and gives each report
   10 seconds, with a fact and without. test/corridor.py does that for a corridor with each kind of loop,
   entered in each order. It also has a story that's built against the search, whose pages end early,
-  and at the same place each time. That one is the slowest, at about 4 seconds. No time is proved.
+  and at the same place each time. Those take about 4 seconds, and slow/ladder.py, which the gate doesn't
+  run, holds them to 10. No time is proved.
 - **A busy account.** test/busy.py has one ask for up to 600 reports at once, on the slowest and the largest
   stories, and gives another account's requests 2 seconds. src/turns.tests has the limit of four, and
   dismisses an editor whose reports are waiting.

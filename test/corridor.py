@@ -96,13 +96,13 @@ def ladder(secrets):
     return story
 
 
-def check_ladder():
+def check_ladder(most_seconds):
     path = ladder([FIFTY_SECRETS[0]] * 50 + FIFTY_SECRETS[:16]).save()
     pages = [get(f"{path}/warnings")]
     while "next" in pages[-1]:
-        pages.append(get(f"{path}/warnings?after={pages[-1]['next']}"))
+        pages.append(get(f"{path}/warnings?after={pages[-1]['next']}", most_seconds=most_seconds))
     assert len(pages[0]["items"]) == 50 and len(pages) == 3, "the sixteen secrets should take two pages"
-    assert get(f"{path}/warnings?after=50") == pages[1]
+    assert get(f"{path}/warnings?after=50", most_seconds=most_seconds) == pages[1]
     assert [(page["total"], warning["mention"], warning["fixes"]) for page in pages for warning in page["items"]] == [
         (66, mention, ["gate", STEPS[0], *MAZE[1:]]) for mention in range(1, 67)]
     assert get(f"{path}/warnings?fact={FIFTY_SECRETS[0]}") == {**pages[0], "total": 51, "suggested": MAZE[-1]}
@@ -113,4 +113,7 @@ if __name__ == "__main__":
         check_corridor(["ada"] * 50)
         check_corridor(FIFTY_SECRETS)
         check_drawn_corridors()
-        check_ladder()
+
+        # Without --thorough this runs on an unoptimized build, whose steps take five times as long.
+        # slow/ladder.py holds the real build to 10 seconds.
+        check_ladder(most_seconds=50)

@@ -33,13 +33,13 @@ def add_account():
     return call("POST", f"/accounts/{account}/token")[1]["token"]
 
 
-def get(path, expected=200):
+def get(path, expected=200, most_seconds=10):
     began = time.monotonic()
     status, body = call("GET", path)
     seconds = time.monotonic() - began
     print(f"{seconds:.2f} s  GET {path}")
     assert status == expected, (path, status, body)
-    assert seconds < 10, path
+    assert seconds < most_seconds, path
     return body
 
 
