@@ -4,20 +4,18 @@
 None.
 
 ## Rules that must always hold
-A *route* starts at the opening, and takes only choices that are open at that moment. A choice is open
-when the player knows all of its `needs` and none of its `unless`, counting its own scene's reveals.
-Nothing is ever forgotten.
+README.md says what a route, a condition and a situation are.
 
-1. A fact is certain exactly when some route arrives and every one reveals it first.
+1. A fact is certain exactly when some route arrives and every one reveals it first. It's possible
+   exactly when some route reveals it first.
 2. No premature mention is missed, even one that only a loop or a rare route exposes. A report never
    guesses: it's exact, or it's refused.
 3. Every warning's route can really be played, from the opening to the mention: each choice is open
    when it's taken, and the fact is unknown on arrival.
-4. Adding a suggested reveal always clears the warning it was offered for. One of a warning's `fixes`
-   is offered for that warning, and a fact's `suggested` for all of that fact's, on every page. Unless
-   a condition names its fact, it never causes another. A reveal in the `suggested` scene also leaves
+4. A reveal in any of a warning's `fixes` clears that warning. Unless a condition names its fact, it
+   never causes another.
+5. A reveal in a fact's `suggested` scene clears all of that fact's warnings, on every page. It leaves
    every reachable scene reachable, and leaves the story its reports.
-5. A fact counts as possible exactly when some route reveals it first.
 6. Nobody outside a story reads it or gets a reply that depends on it, and nobody but its writers and
    its owner changes it.
 7. A story never links to a scene or a fact that it doesn't have.
@@ -29,18 +27,41 @@ Nothing is ever forgotten.
 10. A fact's warnings are exactly those that the full report has for it, with the same fields and in
     the same order.
 11. No account's reports keep another account from working. However many it asks for, another's requests
-    on a small story are answered within 2 seconds. Its own wait their turn or get 429, but no 5xx, and
-    with up to four in progress they never get that 429.
+    on a small story are answered within 2 seconds. Its own wait their turn or get 429, and with up to
+    four in progress they never get that 429. They get no 5xx, with one exception: an account that leaves
+    many large replies unread can get 503 for its next large report, as README.md's limits say.
 12. Deleting a story, a scene or a fact succeeds within 10 seconds, whatever was entered or deleted before it.
 
 ## Other rules
-- A scene's own reveal doesn't cover its own mentions, which go by what is known on *arriving*. So a
-  scene is never the fix for its own mention, and a mention in the opening has no fix. A scene that
-  reveals a fact and then talks about it should list only the reveal.
+### Stories
+- A choice may lead to its own scene, two choices may link the same scenes, and a scene may mention
+  a fact in several lines. Each of those lines gets its own warning.
+- Putting a scene or a fact again replaces only its text. If two writers do, the later one wins.
+- Each story numbers its own choices and mentions from 1, and never uses an id again. A story from
+  when all stories shared their ids numbers its new ones from 1,000,000,001.
+- Deleting a scene deletes its choices, reveals and mentions, and the choices that lead to it. The
+  opening can't be deleted until another is chosen.
+- Deleting a fact deletes its reveals. It's refused while a scene mentions the fact (`is_mentioned`),
+  or else while a condition names it (`is_in_condition`).
+
+### Reports
+- A scene's own reveal doesn't cover its own mentions. So a scene is never the fix for its own mention,
+  and a mention in the opening has no fix. A scene that reveals a fact and then talks about it should
+  list only the reveal.
 - Nothing is known in a scene that no route reaches.
-- Editors only read a story, so they pass a suggested reveal on to a writer.
-- Once a story has its 50,000 reveals, a suggested one gets 409 like any other, so its warning stays
-  until a writer deletes another reveal.
+- A report that waits its turn shows the story as it is when that comes.
+- Once a story has its 50,000 reveals, one in a fix or a `suggested` scene gets 409 like any other.
+
+### Which refusal comes first
+- A report gives an outsider's 404, then any 400, then 429, then 404 for an unknown scene or fact
+  (`no_such_scene`, `no_such_fact`), and then its 409s. An empty or badly formed `?fact=` is a 400.
+- Conditions that clash, name too many facts or have a badly formed name get their 400 before any 404
+  for an unknown scene, choice or fact.
+- Only putting a scene or a fact gets 400 for a badly formed name in the path, and there an editor
+  gets 403. Every other route answers 404 for one.
+
+### Accounts and the server
+- Whoever creates a story owns it for good.
 - An account needn't agree to join a story. So an owner can learn which account numbers exist, can
   fill someone's list of stories, and with a mistyped number shows a story to a stranger.
 - Staff are fully trusted. They have no place in a story unless its owner adds them, but they hand out
@@ -49,26 +70,5 @@ Nothing is ever forgotten.
   that they made.
 - Callers aren't limited in rate, apart from their reports in progress. Only the quotas bound what one
   stores, and they don't count idempotency keys, which are kept for a day.
-- Of several equally short routes, a warning shows the one whose choices were entered first: where
-  two of them first part, it takes the older choice.
-- Each story numbers its own choices and mentions from 1, and never uses an id again. A story from
-  when all stories shared their ids keeps those, and numbers its new ones from 1,000,000,001.
-- Deleting a scene deletes its choices, reveals and mentions, and the choices that lead to it. The
-  opening can't be deleted until another is chosen.
-- Deleting a fact deletes its reveals. It's refused while a scene mentions the fact (`is_mentioned`),
-  or else while a condition names it (`is_in_condition`).
-- Conditions that clash or name too many facts get their 400 before any 404 for an unknown scene,
-  choice or fact. A badly formed name in either list gets 400 too.
-- A badly formed or empty `?fact=` gets 400, and one that the story doesn't have gets 404
-  `no_such_fact`. Both come after an outsider's 404, and before a report's 409s.
-- A report's 429 comes after an outsider's 404 and any 400, and before a 404 for an unknown scene or fact.
-  A report that waits its turn shows the story as it is when that comes.
-- Only putting a scene or a fact gets 400 for a badly formed name in the path, and there an editor
-  gets 403. Every other route answers 404 for one.
-- Putting a scene or a fact again replaces only its text. If two writers do, the later one wins.
-- A choice may lead to its own scene, two choices may link the same scenes, and a scene may mention
-  a fact in several lines. Each of those lines gets its own warning.
-- The service doesn't read a scene's text, so it only knows the mentions that writers enter.
-- Whoever creates a story owns it for good. Any other member may leave.
 - `GET /healthz` says only that the server is up. It answers 200 while the database is down, and the
   other routes answer 503.

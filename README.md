@@ -110,6 +110,9 @@ may do all that a writer may, and anyone else gets 404.
 - **An account's reports,** of warnings and of knowledge, are worked out one at a time, so that they don't
   hold up other accounts. It may have four in progress, counting those that wait. Another gets 429
   `too_many_reports`, with `Retry-After`. Each server counts its own.
+- **Replies that a client hasn't read yet** stay in the server's memory. With `STET_MEMORY=2G`, an account
+  that left twenty replies of 27 MB unread got 503 for its next large report, while another account's reports
+  still came at once.
 - **A write** that's sent again with the same `Idempotency-Key` header is done once, apart from
   a request for a token.
 - **Sizes.** A scene's or a fact's name is 1 to 48 of `a-z`, `0-9`, `-` and `_`. A scene's text has up
