@@ -5,9 +5,10 @@ import tasks
 import server/db { Schema }
 import server/scenarios
 import server/test_db
-import ./clients { admin, server_keys, with_token }
+import ./clients { admin, with_token }
 import ./database { Migrations }
-import ./main { with_server }
+import ./main
+import ./test_server { server_keys, with_server }
 
 with scenarios
 with Keys, keys.KeyChecks = server_keys()

@@ -1,17 +1,10 @@
 // The people who call the server in tests, and their usual requests.
 import json
-import keys { FakeKeys }
 import tasks
 import server/scenarios { Reply, TestClient, as_user }
 import ./model { Conditions, Fact, fact_names, scene_names }
 import ./service_model { Answer, Request }
-
-const admin_token: Str = "the admin's token for tests"
-
-// The test database accepts any client, so its password is empty.
-pub fn server_keys() -> FakeKeys {
-  FakeKeys.with_keys([("DATABASE_URL", "".bytes), ("ADMIN_TOKEN", admin_token.bytes)])
-}
+import ./test_server { admin_token }
 
 pub fn with_token(name: Str, token: Str) -> TestClient {
   as_user(name).with_header("authorization", "Bearer {token}")
@@ -88,12 +81,18 @@ pub fn Desk.add_one_of_each(self) {
   expect @mention("hall", "drowned").status() == 201
 }
 
-// Adds an account, and gives it a role in the desk's story. Returns its client and its id.
-pub fn Desk.invite(self, name: Str, role: Str) -> (TestClient, Int) {
+// Someone else at the same story, whether or not they belong to it.
+pub fn Desk.used_by(self, client: TestClient) -> Desk { Desk { client, story: @story } }
+
+// Adds an account, and gives it a role in the desk's story. Returns its desk and its id.
+pub fn Desk.invite(self, name: Str, role: Str) -> (Desk, Int) {
   (client, id) = add_account(name)
   expect @put("/members/{id}", json.object().put("role", role).finish()).status() == 204
-  (client, id)
+  (@used_by(client), id)
 }
+
+pub fn Desk.new_editor(self) -> Desk { @invite("bo", "editor").0 }
+pub fn Desk.new_outsider(self) -> Desk { @used_by(add_member("cy")) }
 
 // Sends one of the model's requests to the real server.
 pub fn Desk.send(self, request: Request) -> Answer {

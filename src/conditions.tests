@@ -2,8 +2,8 @@
 import json
 import keys
 import server/scenarios
-import ./clients { Desk, add_member, new_desk, server_keys }
-import ./main { with_server }
+import ./clients { Desk, add_member, new_desk }
+import ./test_server { server_keys, with_server }
 
 with scenarios
 with Keys, keys.KeyChecks = server_keys()
@@ -47,8 +47,8 @@ test "putting conditions replaces both lists, which are shown sorted and without
 test "a refused request leaves a choice's conditions as they were" {
   with_server(() => {
     (desk, path) = (house(), "/choices/3/conditions")
-    editor = Desk { client: desk.invite("bo", "editor").0, story: desk.story }
-    outsider = Desk { client: add_member("cy"), story: desk.story }
+    editor = desk.new_editor()
+    outsider = desk.new_outsider()
     new_desk("di").add_fact("nobody")
     expect desk.put(path, `{"needs":["key","ada","key"]}`).status() == 204
 

@@ -3,10 +3,10 @@ import json
 import keys
 import random { Rng }
 import server/scenarios
-import ./clients { Desk, new_desk, server_keys }
-import ./main { with_server }
+import ./clients { Desk, new_desk }
 import ./model { Fact, fact_count, fact_names, random_conditions, scene_count, scene_names }
 import ./service_model { Answer, Page, Request, Service, Warning }
+import ./test_server { server_keys, with_server }
 
 with scenarios
 with Keys, keys.KeyChecks = server_keys()
@@ -70,9 +70,9 @@ fn Session.read_warnings(edit self, limit: Int) -> List<Warning> {
   }
 }
 
-// Adds a suggested reveal, which has to clear its warning. It causes no other, unless a condition
-// names its fact.
-fn Session.take_a_suggestion(edit self, edit rng: Rng) {
+// A reveal in one of a warning's fixes has to clear it. That causes no other warning, unless a
+// condition names its fact.
+fn Session.take_a_fix(edit self, edit rng: Rng) {
   before = @read_warnings(50)
   fixable = before.filter(warning => not warning.fixes.is_empty())
   chosen = rng.choice(fixable) else return
@@ -87,7 +87,7 @@ fn Session.take_a_suggestion(edit self, edit rng: Rng) {
 }
 
 // A reveal in a fact's suggested scene has to leave that fact with no warnings.
-fn Session.clear_a_fact(edit self, fact: Fact) {
+fn Session.take_the_suggestion(edit self, fact: Fact) {
   asked = @send(:warnings_about(fact, 0, 1))
   if asked.status == 404 { return }
   suggested = json.decode<Page>(asked.body).suggested else return
@@ -106,10 +106,10 @@ test "every reply agrees with the model while a story is edited" (seed: u64) {
       _ = session.read_warnings(limit: 1 + rng.below(8))
       _ = session.send(:warnings_about(rng.below(fact_count), rng.below(12), 1 + rng.below(4)))
       _ = session.send(:knowledge(rng.below(scene_count)))
-      if step % 10 == 0 { session.take_a_suggestion(edit rng) }
+      if step % 10 == 0 { session.take_a_fix(edit rng) }
     }
 
-    for fact in 0..fact_count { session.clear_a_fact(fact) }
+    for fact in 0..fact_count { session.take_the_suggestion(fact) }
     _ = session.send(:facts)
     for scene in 0..scene_count { _ = session.send(:scene(scene)) }
   })

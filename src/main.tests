@@ -7,14 +7,13 @@ import server/db { Schema }
 import server/scenarios { Reply, anonymous }
 import server/test_db
 import server/two_worlds
-import ./clients { Desk, add_member, add_story, admin, new_desk, race, server_keys }
+import ./clients { Desk, add_member, add_story, admin, new_desk, race }
 import ./model { Story, fact_names, scene_names }
+import ./test_server { server_keys, with_server }
 
 with scenarios
 
 with Keys, KeyChecks = server_keys()
-
-pub fn with_server(scene: fn()) { test_db.run(main, database.Migrations.steps, scene) }
 
 test "only staff hand out tokens, and a new token ends the last one" {
   with_server(() => {
@@ -68,9 +67,8 @@ test "owning one story gives no more rights in another" {
   with_server(() => {
     desk = new_desk()
     desk.add_one_of_each()
-    (bo, _) = desk.invite("bo", "editor")
-    (own, edited) =
-      (Desk { story: add_story(bo), client: bo }, Desk { story: desk.story, client: bo })
+    edited = desk.new_editor()
+    own = Desk { story: add_story(edited.client), client: edited.client }
     own.add_one_of_each()
     before = desk.get("/warnings").body
     for path in ["/choices/1", "/mentions/1", "/facts/drowned", "/scenes/hall", ""] {
@@ -117,8 +115,8 @@ test "a writer enters scenes and links them" {
 test "a writer who puts a badly formed name is told what a name may hold" {
   with_server(() => {
     desk = new_desk()
-    editor = Desk { client: desk.invite("bo", "editor").0, story: desk.story }
-    outsider = Desk { client: add_member("cy"), story: desk.story }
+    editor = desk.new_editor()
+    outsider = desk.new_outsider()
     for (kind, body) in [("scenes", `{"text":""}`), ("facts", `{"description":"A key."}`)] {
       for name in ["Attic", "old%20key", "caf%C3%A9", "a.b", "a".repeat(49)] {
         path = "/{kind}/{name}"
@@ -166,7 +164,7 @@ test "a retry doesn't add a choice twice, even if a reply is lost" {
   with_server(() => {
     desk = new_desk()
     desk.add_scenes(["gate", "hall"])
-    retrying = Desk { ..copy desk, client: desk.client.with_header("idempotency-key", "k") }
+    retrying = desk.used_by(desk.client.with_header("idempotency-key", "k"))
     _ = simulate(only: [:lost_reply], () => retrying.link("gate", "hall"))
     expect retrying.link("gate", "hall").status() == 201
     expect desk.get("/scenes/gate").int_at("choices.size") == 1
@@ -484,9 +482,10 @@ fn set_up_studio(name: Str) -> Customer {
   for clue in clues { desk.add_fact(clue) }
   expect desk.link_if(hall, gate, needs: clues[..2], unless: clues[2..]).status() == 201
   expect desk.mention(hall, fact, "{name} has seen her.").status() == 201
-  (writer, _) = desk.invite("{name} writer", "writer")
-  (editor, _) = desk.invite("{name} editor", "editor")
+  writer = desk.invite("{name} writer", "writer").0.client
+  editor = desk.invite("{name} editor", "editor").0.client
   (leaver, leaver_id) = desk.invite("{name} leaver", "writer")
+  dismissal = desk.client.new_request("DELETE", "{desk.story}/members/{leaver_id}", "")
   Customer {
     people: [desk.client, writer, editor],
     refused: [
@@ -494,7 +493,7 @@ fn set_up_studio(name: Str) -> Customer {
       (writer, "PUT DELETE /stories/:story/members/*"),
       (writer, "DELETE /stories/:story"),
     ],
-    leavers: [(leaver, desk.client.new_request("DELETE", "{desk.story}/members/{leaver_id}", ""))],
+    leavers: [(leaver.client, dismissal)],
   }
 }
 

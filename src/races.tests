@@ -5,10 +5,10 @@ import concurrency_check { Timing }
 import keys
 import tasks
 import server/scenarios { set_peer }
-import ./clients { Desk, add_account, add_story, admin, race, server_keys, with_token }
-import ./main { with_server }
+import ./clients { Desk, add_account, add_story, admin, race, with_token }
 import ./model { Conditions, always_open }
 import ./service_model { Answer, Request, Service }
+import ./test_server { server_keys, with_server }
 
 with scenarios
 with Keys, keys.KeyChecks = server_keys()
@@ -118,7 +118,7 @@ test "a read sees all of a write or none of it, wherever the write commits" {
       delays = List.filled_by(2 * most_trips + most_trips_to_read, at => round_trip * at)
       answers = overlap(delays, at => {
         if at == most_trips_to_read { return desk.send(write) }
-        Desk { client: editors[at].0, story: desk.story }.send(asked)
+        desk.used_by(editors[at].0).send(asked)
       })
 
       expect answers[most_trips_to_read] == written
@@ -189,11 +189,9 @@ test "a writer changes nothing once their dismissal has been answered" {
     var statuses = Set<Int>()
     for delays in staggered_pairs() {
       (desk, _) = enter_first_draft()
-      (client, id) = desk.invite("bo", "writer")
+      (bo, id) = desk.invite("bo", "writer")
       replies = overlap(delays, at => {
-        if at == 0 {
-          return Desk { client, story: desk.story }.link("gate", "pond")
-        }
+        if at == 0 { return bo.link("gate", "pond") }
 
         dismissed = match dismissal {
           :removed => desk.delete("/members/{id}")

@@ -2,9 +2,9 @@
 import keys
 import random
 import server/scenarios { Reply }
-import ./clients { Desk, new_desk, server_keys }
-import ./main { with_server }
+import ./clients { Desk, new_desk }
 import ./model { fact_names, scene_names }
+import ./test_server { server_keys, with_server }
 
 with scenarios
 with Keys, keys.KeyChecks = server_keys()
@@ -60,7 +60,7 @@ fn Desk.page(self, query: Str) -> Text {
 test "a fact's warnings are those that the full report has for it" {
   with_server(() => {
     desk = the_mill()
-    editor = Desk { client: desk.invite("bo", "editor").0, story: desk.story }
+    editor = desk.new_editor()
     expect desk.page("") == "[1, 2, 3, 5] of 4"
     expect desk.page("?fact=ada") == "[1, 3, 5] of 3, at pond"
     expect desk.page("?fact=bell") == "[2] of 1, at gate"

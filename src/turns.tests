@@ -2,8 +2,8 @@
 import keys
 import tasks
 import server/scenarios { Reply, set_peer }
-import ./clients { Desk, admin, new_desk, server_keys }
-import ./main { with_server }
+import ./clients { Desk, admin, new_desk }
+import ./test_server { server_keys, with_server }
 
 with scenarios
 with Keys, keys.KeyChecks = server_keys()
@@ -82,8 +82,8 @@ test "a report is refused if its editor was dismissed, or their token replaced, 
   is_removed = each(true, false)
   with_server(() => {
     ann = desk_with_a_story("ann")
-    (client, id) = ann.invite("bo", "editor")
-    replies = Desk { client, story: ann.story }.ask_at_once(4, round_trip * 8, () => {
+    (bo, id) = ann.invite("bo", "editor")
+    replies = bo.ask_at_once(4, round_trip * 8, () => {
       dismissal = if is_removed {
         ann.delete("/members/{id}")
       } else {
