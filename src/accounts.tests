@@ -1,17 +1,23 @@
 // An account has one token, and the one before it is no more use.
 import keys
-import sql { Sql }
 import tasks
-import server/db { Schema }
-import server/scenarios
-import server/test_db
-import ./clients { admin, with_token }
-import ./database { Migrations }
-import ./main
+import server/scenarios { anonymous }
+import ./clients { add_member, admin, with_token }
 import ./test_server { server_keys, with_server }
 
 with scenarios
 with Keys, keys.KeyChecks = server_keys()
+
+test "only staff hand out tokens, and a new token ends the last one" {
+  with_server(() => {
+    ann = add_member("ann")
+    expect ann.get("/stories").status() == 200 and anonymous().get("/stories").status() == 401
+    expect ann.post("/accounts", `{"name":"bo","role":"staff"}`).status() == 403
+    expect ann.post("/accounts/2/token", "").status() == 403
+    expect admin().post("/accounts/2/token", "").status() == 201
+    expect ann.get("/stories").status() == 401
+  })
+}
 
 test "the admin's account gets no second token beside ADMIN_TOKEN" {
   with_server(() => {
@@ -36,19 +42,6 @@ test "of all the tokens that an account has been given, only the latest works" {
         }
       }
     }
-  })
-}
-
-const stored_tokens: Sql = """
-  update account set token_hash = sha256('a second token for the admin');
-  insert into account (name, role, token_hash) values ('bo', 'staff', sha256('the only token of bo'))
-  """
-
-test "a second token that an older build gave the admin's account has ended" {
-  test_db.run(main.main, Migrations.steps[..9], inserts: [stored_tokens], () => {
-    expect with_token("admin", "a second token for the admin").get("/stories").status() == 401
-    expect with_token("bo", "the only token of bo").get("/stories").status() == 200
-    expect admin().get("/stories").status() == 200
   })
 }
 

@@ -33,6 +33,11 @@ pub fn new_desk(name: Str = "ann") -> Desk {
   Desk { story: add_story(client, "{name}'s story"), client }
 }
 
+// The admin, at the story that the database started with.
+pub fn stored_desk() -> Desk {
+  Desk { client: admin(), story: "/stories/{admin().get("/stories").text_at("items.0.id")}" }
+}
+
 pub fn Desk.get(self, path: Str) -> Reply { @client.get("{@story}{path}") }
 pub fn Desk.put(self, path: Str, body: Str = "") -> Reply { @client.put("{@story}{path}", body) }
 pub fn Desk.post(self, path: Str, body: Str) -> Reply { @client.post("{@story}{path}", body) }

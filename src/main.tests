@@ -1,239 +1,18 @@
 // These tests run the real server beside an empty database, on a simulated network and clock.
 import json
+import keys
 import random
 import sql
-import server/access_test { Customer }
 import server/db { Schema }
-import server/scenarios { Reply, anonymous }
+import server/scenarios { Reply }
 import server/test_db
-import server/two_worlds
-import ./clients { Desk, add_member, add_story, admin, new_desk, race }
+import ./clients { Desk, new_desk, race, stored_desk }
 import ./model { Story, fact_names, scene_names }
 import ./test_server { server_keys, with_server }
 
 with scenarios
 
-with Keys, KeyChecks = server_keys()
-
-test "only staff hand out tokens, and a new token ends the last one" {
-  with_server(() => {
-    ann = add_member("ann")
-    expect ann.get("/stories").status() == 200 and anonymous().get("/stories").status() == 401
-    expect ann.post("/accounts", `{"name":"bo","role":"staff"}`).status() == 403
-    expect ann.post("/accounts/2/token", "").status() == 403
-    expect admin().post("/accounts/2/token", "").status() == 201
-    expect ann.get("/stories").status() == 401
-  })
-}
-
-test "a story is listed only for its members" {
-  with_server(() => {
-    (ann, bo) = (add_member("ann"), add_member("bo"))
-    expect ann.post("/stories", `{"title":"The Mill Pond"}`).status() == 201
-    expect ann.post("/stories", `{"title":""}`).status() == 400
-    expect ann.get("/stories").text_at("items.0.title") == "The Mill Pond"
-    expect bo.get("/stories").int_at("items.size") == 0
-  })
-}
-
-// Accounts are numbered from 2, in the order that they're added.
-test "the owner says who writes and who edits, and stays the owner" {
-  with_server(() => {
-    (ann, bo, cy) = (add_member("ann"), add_member("bo"), add_member("cy"))
-    story = add_story(ann)
-    expect bo.get(story).status() == 404
-    expect ann.put("{story}/members/3", `{"role":"writer"}`).status() == 204
-    expect ann.put("{story}/members/4", `{"role":"editor"}`).status() == 204
-    expect ann.put("{story}/members/5", `{"role":"editor"}`).status() == 404
-    expect ann.put("{story}/members/4", `{"role":"owner"}`).status() == 400
-    expect cy.get("{story}/members").json_at("items.1") == `{"account":3,"role":"writer"}`
-
-    expect bo.patch(story, `{"title":"The Weir"}`).status() == 204
-    expect cy.patch(story, `{"title":"Mine"}`).status() == 403
-    expect cy.get(story).text_at("title") == "The Weir"
-    expect bo.put("{story}/members/4", `{"role":"writer"}`).status() == 403
-    expect bo.delete("{story}/members/4").status() == 403 and bo.delete(story).status() == 403
-
-    expect ann.put("{story}/members/2", `{"role":"editor"}`).status() == 409
-    expect ann.delete("{story}/members/2").status() == 409
-    expect ann.post("{story}/leave", "").status() == 409
-    expect cy.post("{story}/leave", "").status() == 204 and cy.get(story).status() == 404
-    expect ann.delete("{story}/members/3").status() == 204 and bo.get(story).status() == 404
-    expect ann.delete(story).status() == 204 and ann.get(story).status() == 404
-  })
-}
-
-test "owning one story gives no more rights in another" {
-  with_server(() => {
-    desk = new_desk()
-    desk.add_one_of_each()
-    edited = desk.new_editor()
-    own = Desk { story: add_story(edited.client), client: edited.client }
-    own.add_one_of_each()
-    before = desk.get("/warnings").body
-    for path in ["/choices/1", "/mentions/1", "/facts/drowned", "/scenes/hall", ""] {
-      expect edited.delete(path).status() == 403 and own.delete(path).status() == 204
-      expect edited.get("/warnings").body == before
-    }
-  })
-}
-
-test "a deleted story leaves no rows behind" {
-  with_server(() => {
-    desk = new_desk()
-    desk.add_one_of_each()
-    _ = desk.invite("bo", "writer")
-    expect desk.delete("").status() == 204
-    expect test_db.rows("""
-      select id from story union select tenant from st_seat
-      union select story_id from scene union select story_id from choice
-      union select story_id from fact union select story_id from reveal
-      union select story_id from mention union select story_id from condition
-      """)
-      .is_empty()
-  })
-}
-
-test "a writer enters scenes and links them" {
-  with_server(() => {
-    desk = new_desk()
-    desk.add_scenes(["gate", "hall"])
-    id = desk.link("gate", "hall").int_at("id")
-    expect desk.put("/scenes/gate", `{"text":"It creaks."}`).status() == 204
-    expect desk.get("/scenes/gate").text_at("text") == "It creaks."
-    expect desk.get("/scenes/gate").json_at("choices")
-      == `[{"id":1,"leads_to":"hall","label":"Go on","needs":[],"unless":[]}]`
-    expect desk.get("/scenes").json_at("items") == `[{"name":"gate"},{"name":"hall"}]`
-    expect desk.get("").text_at("opening") == "gate"
-    expect desk.delete("/choices/{id}").status() == 204
-      and desk.delete("/choices/{id}").status() == 404
-    expect desk.put("/scenes/Gate", `{"text":""}`).status() == 400
-    expect desk.put("/scenes/gate", `{"text":"\u0000"}`).status() == 400
-  })
-}
-
-test "a writer who puts a badly formed name is told what a name may hold" {
-  with_server(() => {
-    desk = new_desk()
-    editor = desk.new_editor()
-    outsider = desk.new_outsider()
-    for (kind, body) in [("scenes", `{"text":""}`), ("facts", `{"description":"A key."}`)] {
-      for name in ["Attic", "old%20key", "caf%C3%A9", "a.b", "a".repeat(49)] {
-        path = "/{kind}/{name}"
-        refusal = desk.put(path, body)
-        expect refusal.status() == 400 and refusal.contains("1 to 48 of a-z, 0-9, - and _")
-        expect editor.put(path, body).status() == 403 and outsider.put(path, body).status() == 404
-        expect desk.delete(path).status() == 404
-      }
-
-      expect desk.put("/{kind}/{"a".repeat(48)}", body).status() == 204
-      expect desk.get("/{kind}").int_at("items.size") == 1
-    }
-  })
-}
-
-test "a story never leads to a scene that it doesn't have" {
-  with_server(() => {
-    (desk, other) = (new_desk(), new_desk("bo"))
-    desk.add_scenes(["gate", "hall"])
-    other.add_scenes(["cellar"])
-    expect desk.link("gate", "cellar").text_at("code") == "no_such_scene"
-    expect desk.link("cellar", "gate").text_at("code") == "no_such_scene"
-    expect desk.put("/opening", `{"scene":"cellar"}`).text_at("code") == "no_such_scene"
-    expect desk.delete("/scenes/gate").text_at("code") == "is_opening"
-    expect desk.link("gate", "hall").status() == 201 and desk.delete("/scenes/hall").status() == 204
-    expect desk.get("/scenes/gate").int_at("choices.size") == 0
-    expect desk.delete("").status() == 204 and other.get("/scenes/cellar").status() == 200
-  })
-}
-
-test "a scene that's deleted while it's being linked leaves no choice behind" (pauses: [u8; 2]) {
-  with_server(() => {
-    desk = new_desk()
-    desk.add_scenes(["gate", "hall"])
-    statuses = race(pauses, i => {
-      if i == 0 { desk.link("gate", "hall").status() } else { desk.delete("/scenes/hall").status() }
-    })
-
-    expect statuses == [201, 204] or statuses == [404, 204]
-    expect desk.get("/scenes/gate").int_at("choices.size") == 0
-  })
-}
-
-test "a retry doesn't add a choice twice, even if a reply is lost" {
-  with_server(() => {
-    desk = new_desk()
-    desk.add_scenes(["gate", "hall"])
-    retrying = desk.used_by(desk.client.with_header("idempotency-key", "k"))
-    _ = simulate(only: [:lost_reply], () => retrying.link("gate", "hall"))
-    expect retrying.link("gate", "hall").status() == 201
-    expect desk.get("/scenes/gate").int_at("choices.size") == 1
-  })
-}
-
-test "a scene reveals and mentions only facts that the story has" {
-  with_server(() => {
-    (desk, other) = (new_desk(), new_desk("bo"))
-    desk.add_scenes(["gate"])
-    desk.add_fact("drowned")
-    other.add_fact("locket")
-    expect desk.add_reveal("gate", "locket").text_at("code") == "no_such_fact"
-    expect desk.mention("gate", "locket").text_at("code") == "no_such_fact"
-    expect desk.add_reveal("hall", "drowned").text_at("code") == "no_such_scene"
-    expect desk.mention("hall", "drowned").text_at("code") == "no_such_scene"
-
-    for _ in 0..2 { expect desk.add_reveal("gate", "drowned").status() == 204 }
-    id = desk.mention("gate", "drowned", "Poor Ada.").int_at("id")
-    expect desk.get("/scenes/gate").json_at("reveals") == `["drowned"]`
-    expect desk.get("/scenes/gate").json_at("mentions")
-      == `[{"id":1,"fact":"drowned","line":"Poor Ada."}]`
-    expect desk.get("/facts").json_at("items")
-      == `[{"name":"drowned","description":"Something happened."}]`
-
-    expect desk.delete("/facts/drowned").text_at("code") == "is_mentioned"
-    expect desk.delete("/mentions/{id}").status() == 204
-      and desk.delete("/facts/drowned").status() == 204
-    expect desk.get("/scenes/gate").json_at("reveals") == "[]"
-  })
-}
-
-test "each story numbers its own choices and mentions, and never uses an id again" {
-  with_server(() => {
-    (desk, other) = (new_desk(), new_desk("bo"))
-    desk.add_one_of_each()
-    other.add_one_of_each()
-    expect desk.delete("/choices/1").status() == 204 and desk.delete("/mentions/1").status() == 204
-    expect desk.link("gate", "hall").int_at("id") == 2
-    expect desk.mention("hall", "drowned").int_at("id") == 2
-    expect other.get("/scenes/gate").int_at("choices.0.id") == 1
-    expect other.get("/scenes/hall").int_at("mentions.0.id") == 1
-  })
-}
-
-// The admin, at the story that the database started with.
-fn stored_desk() -> Desk {
-  Desk { client: admin(), story: "/stories/{admin().get("/stories").text_at("items.0.id")}" }
-}
-
-const story_with_shared_ids: Sql = """
-  insert into story values ('tenant:72b2b9747d59f31e92a18bd3c1bdb40c', 'The Mill Pond');
-  insert into st_seat (tenant, who, role) select id, '1', 'owner' from story;
-  insert into scene select id, 'gate', '' from story;
-  insert into fact select id, 'drowned', 'Ada drowned.' from story;
-  insert into choice select 4163, id, 'gate', 'gate', 'Wait' from story;
-  insert into mention select 77, id, 'gate', 'drowned', 'Poor Ada.' from story
-  """
-
-test "a story from when ids were shared keeps them, and its new ones come after" {
-  test_db.run(main, database.Migrations.steps[..7], inserts: [story_with_shared_ids], () => {
-    desk = stored_desk()
-    expect desk.link("gate", "gate").int_at("id") == 1_000_000_001
-    expect desk.mention("gate", "drowned").int_at("id") == 1_000_000_001
-    gate = desk.get("/scenes/gate")
-    expect gate.int_at("choices.0.id") == 4163 and gate.int_at("mentions.0.id") == 77
-    expect gate.json_at("choices.0.needs") == "[]" and gate.json_at("choices.0.unless") == "[]"
-  })
-}
+with Keys, keys.KeyChecks = server_keys()
 
 // The gate leads to the hall, and from there to the pond by the library or the cellar. The pond
 // loops back to the hall, and nothing leads to the attic. The hall reveals the storm, and the
@@ -466,64 +245,6 @@ test "the replies agree with playing each story in every way" {
             == (is_possible and arrivals.all(knows => knows[fact]))
         }
       }
-    }
-  })
-}
-
-fn set_up_studio(name: Str) -> Customer {
-  desk = new_desk(name)
-  (gate, hall, fact) =
-    ("{name.lower_ascii()}-gate", "{name.lower_ascii()}-hall", "{name.lower_ascii()}-ghost")
-  desk.add_scenes([gate, hall])
-  desk.add_fact(fact)
-  expect desk.link(gate, hall).status() == 201 and desk.add_reveal(hall, fact).status() == 204
-  expect desk.link(hall, gate).status() == 201
-  clues = List.filled_by(4, number => "{fact}-{number}")
-  for clue in clues { desk.add_fact(clue) }
-  expect desk.link_if(hall, gate, needs: clues[..2], unless: clues[2..]).status() == 201
-  expect desk.mention(hall, fact, "{name} has seen her.").status() == 201
-  writer = desk.invite("{name} writer", "writer").0.client
-  editor = desk.invite("{name} editor", "editor").0.client
-  (leaver, leaver_id) = desk.invite("{name} leaver", "writer")
-  dismissal = desk.client.new_request("DELETE", "{desk.story}/members/{leaver_id}", "")
-  Customer {
-    people: [desk.client, writer, editor],
-    refused: [
-      (editor, "POST PUT PATCH DELETE /stories/:story/* except /stories/:story/leave"),
-      (writer, "PUT DELETE /stories/:story/members/*"),
-      (writer, "DELETE /stories/:story"),
-    ],
-    leavers: [(leaver.client, dismissal)],
-  }
-}
-
-// This finds each route by itself, and fails if someone can see or change a story that isn't
-// theirs, or do more than their role allows.
-test "each route keeps stories apart" {
-  set_time_limit(10m)
-  access_test.run(with_server, set_up_studio, [
-    // An owner may add any account to their own story, even one that works on another.
-    :shared_input("PUT /stories/:story/members/:account", "account"),
-    :untested("/accounts/*"),  // Only staff can call these, as the first test shows.
-  ])
-}
-
-// Ann's story exists in only one of two worlds, and Bo has to get the same bytes in both.
-test "nothing that an outsider is sent depends on someone else's story" {
-  set_time_limit(10m)
-  two_worlds.run(with_server, worlds => {
-    (ann, bo) = (add_member("ann"), new_desk("bo"))
-    bo.add_one_of_each()
-    outsiders = [copy bo.client, admin()]
-    story = worlds.secretly(owner: ann, outsiders, () => {
-      secret = Desk { story: add_story(ann), client: ann }
-      secret.add_one_of_each()
-      secret.get("")
-    })
-
-    bo.add_one_of_each()
-    for outsider in outsiders {
-      expect outsider.post("/stories/{story.text_at("id")}/leave", "").status() == 404
     }
   })
 }

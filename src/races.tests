@@ -5,7 +5,7 @@ import concurrency_check { Timing }
 import keys
 import tasks
 import server/scenarios { set_peer }
-import ./clients { Desk, add_account, add_story, admin, race, with_token }
+import ./clients { Desk, add_account, add_story, admin, new_desk, race, with_token }
 import ./model { Conditions, always_open }
 import ./service_model { Answer, Request, Service }
 import ./test_server { server_keys, with_server }
@@ -173,6 +173,19 @@ test "two rival writes take turns, however they overlap" {
     }
 
     expect winners.size == 2
+  })
+}
+
+test "a scene that's deleted while it's being linked leaves no choice behind" (pauses: [u8; 2]) {
+  with_server(() => {
+    desk = new_desk()
+    desk.add_scenes(["gate", "hall"])
+    statuses = race(pauses, i => {
+      if i == 0 { desk.link("gate", "hall").status() } else { desk.delete("/scenes/hall").status() }
+    })
+
+    expect statuses == [201, 204] or statuses == [404, 204]
+    expect desk.get("/scenes/gate").int_at("choices.size") == 0
   })
 }
 
