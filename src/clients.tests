@@ -43,12 +43,13 @@ pub fn Desk.put(self, path: Str, body: Str = "") -> Reply { @client.put("{@story
 pub fn Desk.post(self, path: Str, body: Str) -> Reply { @client.post("{@story}{path}", body) }
 pub fn Desk.delete(self, path: Str) -> Reply { @client.delete("{@story}{path}") }
 
+pub fn Desk.add_scene(self, name: Str) {
+  expect @put("/scenes/{name}", `{"text":"It is dark."}`).status() == 204
+}
+
 // The first of these opens the story.
 pub fn Desk.add_scenes(self, names: [Str]) {
-  for name in names {
-    expect @put("/scenes/{name}", `{"text":"It is dark."}`).status() == 204
-  }
-
+  for name in names { @add_scene(name) }
   expect @put("/opening", json.object().put("scene", names[0]).finish()).status() == 204
 }
 
@@ -98,6 +99,25 @@ pub fn Desk.invite(self, name: Str, role: Str) -> (Desk, Int) {
 
 pub fn Desk.new_editor(self) -> Desk { @invite("bo", "editor").0 }
 pub fn Desk.new_outsider(self) -> Desk { @used_by(add_member("cy")) }
+
+// A page in brief. It leaves out the fields that the reply does.
+pub fn Desk.page(self, query: Str) -> Text {
+  reply = @get("/warnings{query}")
+  ids = List.filled_by(reply.int_at("items.size"), at => reply.int_at("items.{at}.mention"))
+  var brief = "{ids} of {reply.int_at("total")}"
+  if reply.contains(`"next"`) { brief += ", next {reply.int_at("next")}" }
+  if reply.contains(`"suggested"`) { brief += ", at {reply.text_at("suggested")}" }
+  brief
+}
+
+// Expects just one warning, and returns its mention, route, choices, fixes and affects_choices.
+pub fn Desk.only_warning(self) -> Text {
+  report = @get("/warnings")
+  expect report.int_at("total") == 1
+  ["mention", "route", "choices", "fixes", "affects_choices"]
+    .map(field => report.json_at("items.0.{field}"))
+    .join(" ")
+}
 
 // Sends one of the model's requests to the real server.
 pub fn Desk.send(self, request: Request) -> Answer {

@@ -37,9 +37,19 @@ pub fn random_conditions(edit rng: Rng, facts: Int) -> Conditions {
 }
 
 pub fn random_story(edit rng: Rng) -> Story {
+  choice_count = 10 + rng.below(12)
+  random_story_with(edit rng, choice_count, has_conditions: true)
+}
+
+pub fn random_story_with(edit rng: Rng, choice_count: Int, has_conditions: Bool) -> Story {
   var story = Story { opening: rng.below(scene_count), choices: [], reveals: [] }
-  for _ in 0..10 + rng.below(12) {
-    conditions = random_conditions(edit rng, 1 + rng.below(fact_count))
+  for _ in 0..choice_count {
+    conditions = if has_conditions {
+      random_conditions(edit rng, 1 + rng.below(fact_count))
+    } else {
+      always_open
+    }
+
     story.choices.push(Choice {
       from: rng.below(scene_count),
       to: rng.below(scene_count),

@@ -7,6 +7,7 @@ import tasks
 import server/scenarios { set_peer }
 import ./clients { Desk, add_account, add_story, admin, new_desk, race, with_token }
 import ./model { Conditions, always_open }
+import ./samples { ghost_story }
 import ./service_model { Answer, Request, Service }
 import ./test_server { server_keys, with_server }
 
@@ -128,6 +129,21 @@ test "a read sees all of a write or none of it, wherever the write commits" {
 
       expect answers.has(before) and answers.has(after)
     }
+  })
+}
+
+test "a report sees a story as it was at one moment, while a writer changes it" (pauses: [u8; 2]) {
+  with_server(() => {
+    desk = ghost_story()
+    _ = desk.mention("pond", "drowned")
+    before = desk.get("/warnings").body
+    replies = race(pauses, i => {
+      if i == 0 { desk.get("/warnings") } else { desk.delete("/scenes/cellar") }
+    })
+
+    after = desk.get("/warnings")
+    expect replies[1].status() == 204 and after.int_at("total") == 0
+    expect replies[0].body == before or replies[0].body == after.body
   })
 }
 

@@ -1,217 +1,38 @@
-// Asking about one fact, through the real server, and pages that end early.
+// When a report is refused, and how whole reports compare with the model's.
+import json
 import keys
 import random
 import server/scenarios { Reply }
 import ./clients { Desk, new_desk }
 import ./model { fact_names, scene_names }
+import ./samples { add_locks, the_mill }
 import ./test_server { server_keys, with_server }
 
 with scenarios
 with Keys, keys.KeyChecks = server_keys()
 
-// Its first scene is the opening. Each reveal and mention is a scene and a fact.
-fn story_of(
-  scenes: [Str],
-  choices: [(Str, Str)],
-  reveals: [(Str, Str)],
-  mentions: [(Str, Str)],
-) -> Desk {
-  desk = new_desk()
-  desk.add_scenes(scenes)
-  for fact in ["ada", "bell", "key"] { desk.add_fact(fact) }
-  for (from, to) in choices { expect desk.link(from, to).status() == 201 }
-  for (scene, fact) in reveals { expect desk.add_reveal(scene, fact).status() == 204 }
-  for (scene, fact) in mentions { expect desk.mention(scene, fact).status() == 201 }
-  desk
-}
-
-fn the_mill() -> Desk {
-  story_of(
-    scenes: ["gate", "library", "cellar", "pond", "mill", "loft"],
-    choices: [
-      ("gate", "library"),
-      ("gate", "cellar"),
-      ("library", "pond"),
-      ("cellar", "pond"),
-      ("pond", "mill"),
-      ("mill", "loft"),
-    ],
-    reveals: [("gate", "key"), ("library", "ada")],
-    mentions: [
-      ("mill", "ada"),
-      ("pond", "bell"),
-      ("loft", "ada"),
-      ("loft", "key"),
-      ("loft", "ada"),
-    ],
-  )
-}
-
-// A page in brief. It leaves out the fields that the reply does.
-fn Desk.page(self, query: Str) -> Text {
-  reply = @get("/warnings{query}")
-  ids = List.filled_by(reply.int_at("items.size"), at => reply.int_at("items.{at}.mention"))
-  var brief = "{ids} of {reply.int_at("total")}"
-  if reply.contains(`"next"`) { brief += ", next {reply.int_at("next")}" }
-  if reply.contains(`"suggested"`) { brief += ", at {reply.text_at("suggested")}" }
-  brief
-}
-
-test "a fact's warnings are those that the full report has for it" {
+test "a story with no opening gets no report" {
   with_server(() => {
-    desk = the_mill()
-    editor = desk.new_editor()
-    expect desk.page("") == "[1, 2, 3, 5] of 4"
-    expect desk.page("?fact=ada") == "[1, 3, 5] of 3, at pond"
-    expect desk.page("?fact=bell") == "[2] of 1, at gate"
+    desk = new_desk()
+    expect desk.put("/scenes/gate", `{"text":""}`).status() == 204
+    expect desk.get("/scenes/gate/knowledge").text_at("code") == "no_opening"
+    expect desk.get("/warnings").text_at("code") == "no_opening"
+  })
+}
 
-    (all, ada) = (desk.get("/warnings"), desk.get("/warnings?fact=ada"))
-    for at, place in [0, 2, 3] {
-      expect ada.json_at("items.{at}") == all.json_at("items.{place}")
+test "a story with too many situations gets no reports, but can still be written" {
+  with_server(() => {
+    desk = new_desk()
+    desk.add_scenes(["hall"])
+    add_locks(desk, 30)
+    for path in ["/warnings", "/scenes/vault-0/knowledge"] {
+      refusal = desk.get(path)
+      expect refusal.status() == 409 and refusal.text_at("code") == "too_many_situations"
     }
 
-    expect ada.json_at("items.0.fixes") == `["gate","cellar","pond"]`
-    for path in ["/warnings", "/warnings?fact=ada", "/warnings?fact=bell"] {
-      expect editor.get(path).body == desk.get(path).body
-    }
-  })
-}
-
-test "a fact's pages have only its warnings, and each has the same suggestion" {
-  with_server(() => {
-    desk = the_mill()
-    expect desk.page("?fact=ada&limit=2") == "[1, 3] of 3, next 3, at pond"
-    expect desk.page("?fact=ada&limit=2&after=3") == "[5] of 3, at pond"
-    expect desk.page("?fact=ada&limit=2&after=5") == "[] of 3, at pond"
-    expect desk.page("?fact=bell&limit=1") == "[2] of 1, at gate"
-  })
-}
-
-test "a reveal in the suggested scene clears the fact's warnings" {
-  with_server(() => {
-    desk = the_mill()
-    expect desk.add_reveal("pond", "ada").status() == 204
-    expect desk.page("?fact=ada") == "[] of 0"
-    expect desk.page("") == "[2] of 1"
-  })
-}
-
-test "no scene is suggested for a fact that has no warnings, or that the opening mentions" {
-  with_server(() => {
-    desk = the_mill()
-    expect desk.page("?fact=key") == "[] of 0"
-    desk.add_fact("ghost")
-    expect desk.mention("gate", "ghost").int_at("id") == 6
-    expect desk.page("?fact=ghost") == "[6] of 1"
-    expect desk.get("/warnings?fact=ghost").json_at("items.0.fixes") == "[]"
-
-    expect desk.mention("gate", "ada").int_at("id") == 7
-    expect desk.page("?fact=ada&limit=1") == "[1] of 4, next 1"
-  })
-}
-
-test "the suggestion is early enough for a later warning that the first one's last fix misses" {
-  with_server(() => {
-    desk = the_mill()
-    expect desk.put("/scenes/chapel", `{"text":""}`).status() == 204
-    expect desk.mention("chapel", "ada").int_at("id") == 6
-    expect desk.mention("pond", "ada").int_at("id") == 7
-    expect desk.page("?fact=ada&limit=1") == "[1] of 4, next 1, at cellar"
-
-    // The chapel counts once a route leads there without the reveal.
-    expect desk.link("library", "chapel").status() == 201
-    expect desk.page("?fact=ada&limit=1") == "[1] of 4, next 1, at cellar"
-    expect desk.link("gate", "chapel").status() == 201
-    expect desk.page("?fact=ada&limit=1") == "[1] of 5, next 1, at gate"
-    expect desk.add_reveal("gate", "ada").status() == 204
-    expect desk.page("?fact=ada") == "[] of 0"
-  })
-}
-
-test "no scene is suggested if the player could then no longer leave it" {
-  with_server(() => {
-    desk = story_of(["gate", "pond", "mill"], choices: [], reveals: [], mentions: [("pond", "ada")])
-    expect desk.link_if("gate", "pond", unless: ["ada"]).status() == 201
-    expect desk.link("pond", "mill").status() == 201
-    expect desk.page("?fact=ada") == "[1] of 1"
-    expect desk.get("/warnings?fact=ada").json_at("items.0.fixes") == `["gate"]`
-
-    // The reveal would still shut the first choice, but that now cuts nothing off.
-    expect desk.link("gate", "pond").status() == 201
-    expect desk.page("?fact=ada") == "[1] of 1, at gate"
-  })
-}
-
-test "no scene is suggested if a side scene would be lost, even for another that's gained" {
-  with_server(() => {
-    desk = story_of(
-      scenes: ["gate", "lane", "pond", "well", "crypt"],
-      choices: [("gate", "lane"), ("lane", "pond")],
-      reveals: [],
-      mentions: [("pond", "ada")],
-    )
-
-    expect desk.link_if("lane", "well", unless: ["ada"]).status() == 201
-    expect desk.link_if("lane", "crypt", needs: ["ada"]).status() == 201
-    expect desk.page("?fact=ada") == "[1] of 1"
-    expect desk.get("/warnings?fact=ada").json_at("items.0.fixes") == `["gate","lane"]`
-    expect desk.delete("/scenes/well").status() == 204
-    expect desk.page("?fact=ada") == "[1] of 1, at lane"
-  })
-}
-
-// Knowing of Ada opens a hall, whose keys can be found in any order.
-fn locked_hall(key_count: Int) -> Desk {
-  desk =
-    story_of(["gate", "pond", "hall"], [("gate", "pond")], reveals: [], mentions: [("pond", "ada")])
-  expect desk.link_if("gate", "hall", needs: ["ada"]).status() == 201
-  for lock in 0..key_count {
-    (room, vault, key) = ("room-{lock}", "vault-{lock}", "key-{lock}")
-    desk.add_scenes(["gate", room, vault])
-    desk.add_fact(key)
-    expect desk.add_reveal(room, key).status() == 204
-    expect desk.link("hall", room).status() == 201 and desk.link(room, "hall").status() == 201
-    expect desk.link_if("hall", vault, needs: [key]).status() == 201
-  }
-
-  desk
-}
-
-test "no scene is suggested if the story would then have too many situations" {
-  with_server(() => {
-    too_many = locked_hall(12)
-    expect too_many.page("?fact=ada") == "[1] of 1"
-    expect too_many.get("/warnings?fact=ada").json_at("items.0.fixes") == `["gate"]`
-
-    desk = locked_hall(11)
-    expect desk.page("?fact=ada") == "[1] of 1, at gate"
-    expect desk.add_reveal("gate", "ada").status() == 204
-    expect desk.page("") == "[] of 0"
-  })
-}
-
-test "a fact's report covers the whole story's unreachable scenes and shut choices" {
-  with_server(() => {
-    desk = story_of(
-      scenes: ["hall", "study", "crypt", "attic"],
-      choices: [("hall", "study"), ("study", "hall")],
-      reveals: [("study", "key")],
-      mentions: [("crypt", "bell")],
-    )
-
-    expect desk.link_if("hall", "crypt", needs: ["key"]).int_at("id") == 3
-    expect desk.link_if("hall", "attic", needs: ["bell"]).int_at("id") == 4
-    expect desk.page("?fact=bell") == "[1] of 1, at study"
-    expect desk.page("?fact=key") == "[] of 0"
-
-    bell = desk.get("/warnings?fact=bell")
-    expect bell.json_at("items.0.route") == `["hall","study","hall","crypt"]`
-    expect bell.json_at("items.0.fixes") == `["hall","study"]`
-    expect bell.json_at("items.0.affects_choices") == "true"
-    for report in [bell, desk.get("/warnings?fact=key")] {
-      expect report.json_at("unreachable") == `["attic"]`
-      expect report.json_at("never_open") == `[{"id":4,"scene":"hall"}]`
-    }
+    for lock in 3..30 { expect desk.delete("/scenes/vault-{lock}").status() == 204 }
+    known = desk.get("/scenes/vault-0/knowledge")
+    expect known.json_at("certain") == `["key-0"]` and known.int_at("possible.size") == 30
   })
 }
 
@@ -226,14 +47,15 @@ fn expect_bad_facts_refused(desk: Desk) {
 test "an unknown or badly formed fact is refused, and an outsider isn't told which" {
   with_server(() => {
     desk = the_mill()
-    outsider = new_desk("cy")
-    outsider.add_fact("nobody")
+    elsewhere = new_desk("cy")
+    elsewhere.add_fact("nobody")
+    outsider = desk.used_by(elsewhere.client)
     expect_bad_facts_refused(desk)
     expect desk.get("/warnings?fact=ada&fact=bell").status() == 400
 
-    refusal = outsider.client.get("{desk.story}/warnings")
+    refusal = outsider.get("/warnings")
     for fact in ["ada", "nobody", "Ada", ""] {
-      reply = outsider.client.get("{desk.story}/warnings?fact={fact}")
+      reply = outsider.get("/warnings?fact={fact}")
       expect reply.status() == 404 and reply.body == refusal.body
     }
   })
@@ -246,6 +68,69 @@ test "a bad fact is refused before a story with no opening is" {
     reply = desk.get("/warnings?fact=ada")
     expect reply.status() == 409 and reply.text_at("code") == "no_opening"
     expect_bad_facts_refused(desk)
+  })
+}
+
+// Enters the story, with a mention of every fact in every scene.
+fn enter(story: model.Story, writer: Str) -> Desk {
+  desk = new_desk(writer)
+  desk.add_scenes(scene_names.map(name => name[..]))
+  _ = desk.put("/opening", json.object().put("scene", scene_names[story.opening]).finish())
+  for choice in story.choices {
+    _ = desk.link(scene_names[choice.from], scene_names[choice.to])
+  }
+
+  for fact in fact_names {
+    desk.add_fact(fact)
+    for scene in scene_names { _ = desk.mention(scene, fact) }
+  }
+
+  for (scene, fact) in story.reveals { _ = desk.add_reveal(scene_names[scene], fact_names[fact]) }
+  desk
+}
+
+fn numbers_at(reply: Reply, path: Str, names: [Text]) -> List<Int> {
+  json.decode<List<Text>>(reply.json_at(path))
+    .map(name => names.find(name) else panic("an unknown name"))
+}
+
+fn expect_warning(story: model.Story, report: Reply, at: Int, scene: Int, fact: Int) {
+  expect report.text_at("items.{at}.scene") == scene_names[scene]
+  expect report.text_at("items.{at}.fact") == fact_names[fact]
+  expect numbers_at(report, "items.{at}.route", scene_names)
+    == story.first_route_without(fact, scene)?.scenes
+  expect numbers_at(report, "items.{at}.fixes", scene_names).sorted() == story.fixes(fact, scene)
+}
+
+test "the replies agree with playing each story in every way" {
+  set_time_limit(5m)
+  with_server(() => {
+    for seed in 0..12 {
+      var rng = random.new(u64(seed))
+      story = model.random_story_with(edit rng, choice_count: 13, has_conditions: false)
+      desk = enter(story, "writer {seed}")
+      report = desk.get("/warnings")
+      var count = 0
+      for fact in 0..model.fact_count {
+        for scene in 0..model.scene_count {
+          if not story.is_exposed(fact, scene) { continue }
+          expect_warning(story, report, count, scene, fact)
+          count += 1
+        }
+      }
+
+      expect report.int_at("total") == count and report.int_at("items.size") == count
+      for scene, name in scene_names {
+        (arrivals, reply) = (story.arrivals_at(scene), desk.get("/scenes/{name}/knowledge"))
+        expect numbers_at(report, "unreachable", scene_names).has(scene) == arrivals.is_empty()
+        for fact in 0..model.fact_count {
+          is_possible = arrivals.any(knows => knows[fact])
+          expect numbers_at(reply, "possible", fact_names).has(fact) == is_possible
+          expect numbers_at(reply, "certain", fact_names).has(fact)
+            == (is_possible and arrivals.all(knows => knows[fact]))
+        }
+      }
+    }
   })
 }
 

@@ -70,7 +70,7 @@ test "a busy account's other requests go ahead, and a story that isn't theirs st
   with_server(() => {
     (ann, bo) = (desk_with_a_story("ann"), desk_with_a_story("bo"))
     replies = ann.ask_at_once(4, round_trip * 2, () => {
-      expect ann.client.get("{bo.story}/warnings").status() == 404
+      expect bo.used_by(ann.client).get("/warnings").status() == 404
       expect ann.put("/scenes/loft", `{"text":""}`).status() == 204
     })
 
