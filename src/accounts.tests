@@ -45,6 +45,17 @@ test "of all the tokens that an account has been given, only the latest works" {
   })
 }
 
+test "a request for a token is never replayed" {
+  with_server(() => {
+    (_, id) = clients.add_account("ann")
+    retrying = admin().with_header("idempotency-key", "k")
+    replies = List.filled_by(2, _ => retrying.post("/accounts/{id}/token", ""))
+    expect replies.all(reply => reply.status() == 201)
+    expect with_token("ann", replies[0].text_at("token")).get("/stories").status() == 401
+    expect with_token("ann", replies[1].text_at("token")).get("/stories").status() == 200
+  })
+}
+
 // Begins a request, and has the account's token replaced before all of its body has been sent.
 fn overtaken(client: scenarios.TestClient, id: Int, method: Str, path: Str) -> scenarios.Reply {
   replies = tasks.map_index(2, at => {

@@ -119,6 +119,19 @@ pub fn Desk.only_warning(self) -> Text {
     .join(" ")
 }
 
+// Follows `next` through a list, two items at a time, and returns one field of each page's items.
+pub fn pages_of_two(client: TestClient, path: Str, field: Str) -> List<List<Text>> {
+  var pages = List<List<Text>>(), after = ""
+  loop {
+    reply = client.get("{path}?limit=2{after}")
+    pages.push(
+      List.filled_by(reply.int_at("items.size"), at => reply.text_at("items.{at}.{field}"))
+    )
+    if not reply.contains(`"next"`) { return pages }
+    after = "&after={reply.text_at("next")}"
+  }
+}
+
 // Sends one of the model's requests to the real server.
 pub fn Desk.send(self, request: Request) -> Answer {
   reply = match request {
@@ -154,7 +167,7 @@ pub fn Desk.send(self, request: Request) -> Answer {
 
 fn names_of(facts: [Fact]) -> List<Text> { facts.map(fact => copy fact_names[fact]) }
 
-fn one_field(name: Str, value: Str) -> Text { json.object().put(name, value).finish() }
+pub fn one_field(name: Str, value: Str) -> Text { json.object().put(name, value).finish() }
 
 // Runs a caller for each pause, after that many tenths of a millisecond. A simulation of the whole
 // server tries only a few orders of its tasks, so have the test generate the pauses, since each

@@ -72,3 +72,23 @@ test "a choice names up to 8 different facts, and one that's refused isn't added
     expect desk.delete("/choices/4").status() == 204 and desk.delete("/facts/i").status() == 204
   })
 }
+
+test "too many conditions are refused before an unknown choice, scene or fact is" {
+  with_server(() => {
+    desk = new_desk()
+    desk.add_scenes(["b"])
+    nine = List.filled_by(9, number => "k{number}")
+    for refusal in [
+      desk.put("/choices/99/conditions", json.object().put("needs", nine).finish()),
+      desk.link_if("nowhere", "b", needs: nine),
+    ] {
+      expect refusal.status() == 400 and refusal.text_at("code") == "too_many_conditions"
+    }
+
+    eight = nine[..8]
+    expect desk.put("/choices/99/conditions", json.object().put("needs", eight).finish()).status()
+      == 404
+    unknown = desk.link_if("nowhere", "b", needs: eight)
+    expect unknown.status() == 404 and unknown.text_at("code") == "no_such_scene"
+  })
+}

@@ -1,7 +1,7 @@
 // Entering facts, and their reveals and mentions.
 import keys
 import server/scenarios
-import ./clients { new_desk }
+import ./clients { new_desk, pages_of_two }
 import ./test_server { server_keys, with_server }
 
 with scenarios
@@ -30,5 +30,13 @@ test "a scene reveals and mentions only facts that the story has" {
     expect desk.delete("/mentions/{id}").status() == 204
       and desk.delete("/facts/drowned").status() == 204
     expect desk.get("/scenes/gate").json_at("reveals") == "[]"
+  })
+}
+
+test "facts are listed in pages, by the bytes of their names" {
+  with_server(() => {
+    desk = new_desk()
+    for name in ["b", "a_1", "a-1", "a1"] { desk.add_fact(name) }
+    expect pages_of_two(desk.client, "{desk.story}/facts", "name") == [["a-1", "a1"], ["a_1", "b"]]
   })
 }

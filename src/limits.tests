@@ -1,7 +1,8 @@
 // The names and the lengths that a writer may use. test/largest.py fills the quotas.
+import json
 import keys
-import server/scenarios
-import ./clients { new_desk }
+import server/scenarios { Reply }
+import ./clients { new_desk, one_field }
 import ./test_server { server_keys, with_server }
 
 with scenarios
@@ -24,5 +25,28 @@ test "a writer who puts a badly formed name is told what a name may hold" {
       expect desk.put("/{kind}/{"a".repeat(48)}", body).status() == 204
       expect desk.get("/{kind}").int_at("items.size") == 1
     }
+  })
+}
+
+// Expects a request to take texts of just these lengths, whose characters have four bytes each.
+fn expect_lengths(least: Size, most: Size, send: fn(Text) -> Reply) {
+  for length in [0, 1, most, most + 1] {
+    status = send("👻".repeat(length)).status()
+    if least <= length <= most { expect status < 300 } else { expect status == 400 }
+  }
+}
+
+test "lengths are in characters, and only a scene's text may be empty" {
+  with_server(() => {
+    desk = new_desk()
+    desk.add_one_of_each()
+    expect_lengths(1, 200, title => desk.client.post("/stories", one_field("title", title)))
+    expect_lengths(0, 10_000, text => desk.put("/scenes/gate", one_field("text", text)))
+    expect_lengths(1, 300, text => desk.put("/facts/drowned", one_field("description", text)))
+    expect_lengths(1, 300, line => desk.mention("hall", "drowned", line))
+    expect_lengths(1, 300, label => {
+      body = json.object().put("leads_to", "hall").put("label", label)
+      desk.post("/scenes/gate/choices", body.finish())
+    })
   })
 }

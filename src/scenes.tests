@@ -1,7 +1,7 @@
 // Entering scenes, and the choices that link them.
 import keys
 import server/scenarios
-import ./clients { new_desk }
+import ./clients { new_desk, pages_of_two }
 import ./test_server { server_keys, with_server }
 
 with scenarios
@@ -61,5 +61,13 @@ test "each story numbers its own choices and mentions, and never uses an id agai
     expect desk.mention("hall", "drowned").int_at("id") == 2
     expect other.get("/scenes/gate").int_at("choices.0.id") == 1
     expect other.get("/scenes/hall").int_at("mentions.0.id") == 1
+  })
+}
+
+test "scenes are listed in pages, by the bytes of their names" {
+  with_server(() => {
+    desk = new_desk()
+    for name in ["b", "a_1", "a-1", "a1"] { desk.add_scene(name) }
+    expect pages_of_two(desk.client, "{desk.story}/scenes", "name") == [["a-1", "a1"], ["a_1", "b"]]
   })
 }

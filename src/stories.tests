@@ -2,7 +2,7 @@
 import keys
 import server/scenarios
 import server/test_db
-import ./clients { add_member, new_desk }
+import ./clients { add_member, new_desk, pages_of_two }
 import ./test_server { server_keys, with_server }
 
 with scenarios
@@ -15,6 +15,14 @@ test "a story is listed only for its members" {
     expect ann.post("/stories", `{"title":""}`).status() == 400
     expect ann.get("/stories").text_at("items.0.title") == "The Mill Pond"
     expect bo.get("/stories").int_at("items.size") == 0
+  })
+}
+
+test "stories are listed in pages, by title" {
+  with_server(() => {
+    ann = add_member("ann")
+    for title in ["Weir", "Mill", "Pond"] { _ = clients.add_story(ann, title) }
+    expect pages_of_two(ann, "/stories", "title") == [["Mill", "Pond"], ["Weir"]]
   })
 }
 

@@ -81,6 +81,42 @@ test "no scene is suggested if a side scene would be lost, even for another that
   })
 }
 
+test "no other scene is tried, even where a reveal would do no harm" {
+  with_server(() => {
+    desk = story_of(
+      scenes: ["gate", "lane", "pond", "well"],
+      choices: [("gate", "lane"), ("lane", "pond")],
+      reveals: [],
+      mentions: [("pond", "ada")],
+    )
+
+    expect desk.link_if("lane", "well", unless: ["ada"]).status() == 201
+    expect desk.link_if("gate", "well", needs: ["ada"]).status() == 201
+    expect desk.page("?fact=ada") == "[1] of 1"
+    expect desk.get("/warnings?fact=ada").json_at("items.0.fixes") == `["gate","lane"]`
+    expect desk.add_reveal("gate", "ada").status() == 204
+    expect desk.get("/warnings").body
+      == `{"total":0,"items":[],"unreachable":[],"never_open":[{"id":3,"scene":"lane"}]}`
+  })
+}
+
+test "a scene is suggested even if its reveal causes another fact's warning" {
+  with_server(() => {
+    desk = story_of(
+      scenes: ["gate", "pond", "crypt"],
+      choices: [("gate", "pond")],
+      reveals: [],
+      mentions: [("pond", "ada"), ("crypt", "bell")],
+    )
+
+    expect desk.link_if("gate", "crypt", needs: ["ada"]).status() == 201
+    expect desk.page("?fact=ada") == "[1] of 1, at gate"
+    expect desk.get("/warnings?fact=ada").json_at("unreachable") == `["crypt"]`
+    expect desk.add_reveal("gate", "ada").status() == 204
+    expect desk.only_warning() == `2 ["gate","crypt"] [2] ["gate"] false`
+  })
+}
+
 // Knowing of Ada opens a hall, whose keys can be found in any order.
 fn locked_hall(key_count: Int) -> Desk {
   desk =

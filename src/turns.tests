@@ -2,7 +2,7 @@
 import keys
 import tasks
 import server/scenarios { Reply, set_peer }
-import ./clients { Desk, admin, new_desk }
+import ./clients { Desk, add_story, admin, new_desk }
 import ./test_server { server_keys, with_server }
 
 with scenarios
@@ -55,6 +55,28 @@ test "an account's first four reports are answered, the rest are told to retry, 
         }
       }
     }
+  })
+}
+
+test "turns go by account, and not by story" {
+  with_server(() => {
+    ann = desk_with_a_story("ann")
+    elsewhere = Desk { story: add_story(ann.client), client: ann.client }
+    elsewhere.add_one_of_each()
+    asked = [
+      (elsewhere, "/warnings"),
+      (copy ann, "/warnings?fact=nobody"),
+      (copy ann, "/scenes/nowhere/knowledge"),
+      (copy ann, "/warnings?limit=0"),
+      (ann.new_editor(), "/warnings"),
+    ]
+
+    replies = ann.ask_at_once(4, round_trip * 8, () => {
+      statuses = tasks.map_index(asked.size, at => asked[at].0.get(asked[at].1).status())
+      expect statuses == [429, 429, 429, 400, 200]
+    })
+
+    expect replies.all(reply => reply.status() == 200)
   })
 }
 
