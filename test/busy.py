@@ -3,9 +3,8 @@
 import time
 from concurrent.futures import ThreadPoolExecutor
 
-from corridor import FIFTY_SECRETS, corridor, ladder
 from harness import add_account, running_server, seconds_for, send
-from locks import UNKNOWN, WAY_OUT, laps, small_story
+from stories import FIFTY_SECRETS, UNKNOWN, WAY_OUT, corridor, ladder, laps, small_story
 
 
 def statuses_of(paths, busy):

@@ -3,31 +3,7 @@
 import random
 
 from harness import get, running_server
-from locks import Story
-
-STEPS = [f"step-{n}" for n in range(2_450)]
-DUCTS = [f"duct-{n}" for n in range(len(STEPS) - 2)]
-
-
-def corridor(secrets, ways_back=(), arrange=list):
-    """The player may crawl past one step. The library reveals the secrets that the hall mentions, and leads to any duct."""
-    story = Story()
-    links = [("gate", "library"), ("library", "hall"), *zip(STEPS, STEPS[1:] + ["hall"])]
-    for n, duct in enumerate(DUCTS):
-        links += [(STEPS[n], duct, [], ["crawled"]), (duct, STEPS[n + 2])]
-        story.reveals.add((duct, "crawled"))
-    links += [("library", duct) for duct in reversed(DUCTS)] + [(STEPS[n], STEPS[back]) for n, back in ways_back]
-    for link in [("gate", STEPS[0]), *arrange(links)]:
-        story.link(*link)
-    for number in range(10):
-        story.add_lock("hall", number)
-    for secret in secrets:
-        story.reveals.add(("library", secret))
-        story.mention("hall", secret)
-    return story
-
-
-FIFTY_SECRETS = [f"secret-{n}" for n in range(50)]
+from stories import DUCTS, FIFTY_SECRETS, MAZE, STEPS, corridor, ladder
 
 
 def check_corridor(secrets):
@@ -67,33 +43,6 @@ def check_drawn_corridors():
     ]:
         for arrange in [list, reversed, lambda links: rng.sample(links, len(links))]:
             check_drawn_corridor(rng, ways_back, arrange)
-
-
-MAZE = [f"maze-{n}" for n in range(190)]
-
-
-def ladder(secrets):
-    """This is built against src/sweeps.stet. Each step has a rung to a rail, which zigzags through every order
-    that it tries. So each step's detour reaches the maze by itself, and goes all through it.
-    """
-    story, rng = Story(), random.Random(1)
-    steps, rail = STEPS[:2_400], [f"rail-{n}" for n in range(2_400)]
-    for key in [f"key-{n}" for n in range(5)]:
-        story.reveals.add((key, key))
-        story.link("gate", key)
-        story.link(key, steps[0])
-        story.link(MAZE[-1], "hall", needs=[key])
-    for link in [
-        (rail[0], steps[0]), *zip(steps, steps[1:] + MAZE[:1]), (MAZE[0], rail[-2]),
-        *zip(rail[:2:-2], rail[-4::-2]), *zip(rail, rail[1:] + MAZE[1:2]), *zip(steps, rail),
-        *zip(MAZE, MAZE[1:]), (MAZE[-1], rail[-1]),
-    ]:
-        story.link(*link)
-    while len(story.choices) < 19_900:
-        story.link(*(MAZE[n] for n in sorted(rng.sample(range(2, len(MAZE)), 2), reverse=True)))
-    for secret in secrets:
-        story.mention("hall", secret)
-    return story
 
 
 def check_ladder(most_seconds):

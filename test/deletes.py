@@ -3,7 +3,7 @@
 import itertools
 
 from harness import TABLES, add_account, call, run_sql, running_server, seconds_for, sql_for_stories
-from locks import Story, small_story
+from stories import Story, small_story
 
 
 def draft():

@@ -1,60 +1,7 @@
 #!/usr/bin/env python3
 """Runs the built server on stories with nearly too many situations. Each report has 10 seconds."""
-from harness import ADMIN, call, get, name, run_sql, running_server
-
-FIRST_CHOICE = 1_000_000_001  # As in an old story, whose ids make the largest replies.
-
-
-class Story:
-    """Its first choice's scene is the opening, and it has every scene and fact that it names."""
-
-    def __init__(self):
-        self.choices, self.conditions, self.reveals, self.mentions = [], [], set(), []
-
-    def link(self, scene, leads_to, needs=(), unless=()):
-        choice = FIRST_CHOICE + len(self.choices)
-        self.choices.append((choice, scene, leads_to, "Go on"))
-        self.conditions += [(choice, fact, fact in needs) for fact in [*needs, *unless]]
-        return choice
-
-    def mention(self, scene, fact):
-        self.mentions.append((len(self.mentions) + 1, scene, fact, "Her again."))
-
-    def save(self, owner=ADMIN):
-        """Returns the story's path."""
-        story_id = call("POST", "/stories", {"title": "Locks"}, owner)[1]["id"]
-        facts = {fact for _, fact, *_ in [*self.conditions, *self.reveals]} | {row[2] for row in self.mentions}
-        for table, columns, rows in [
-            ("scene", "name, text", {(scene, "") for choice in self.choices for scene in choice[1:3]}),
-            ("fact", "name, description", [(fact, "A fact") for fact in facts]),
-            ("choice", "id, scene, leads_to, label", self.choices),
-            ("condition", "choice, fact, is_needed", self.conditions),
-            ("reveal", "scene, fact", self.reveals),
-            ("mention", "id, scene, fact, line", self.mentions),
-        ]:
-            lines = "".join("\t".join(map(str, (story_id, *row))) + "\n" for row in rows)
-            # Under stale statistics, checking each row's keys could otherwise read a whole table.
-            run_sql(f"set enable_seqscan = off; copy {table} (story_id, {columns}) from stdin;\n{lines}")
-        run_sql(f"""
-            update story set opening = '{self.choices[0][1]}', last_choice_id = {self.choices[-1][0]},
-              last_mention_id = {len(self.mentions)}
-            where id = '{story_id}'""")
-        return f"/stories/{story_id}"
-
-    def add_lock(self, hall, number):
-        self.reveals.add((f"room-{number}", f"key-{number}"))
-        self.link(hall, f"room-{number}")
-        self.link(f"room-{number}", hall)
-        self.link(hall, f"vault-{number}", needs=[f"key-{number}"])
-
-
-def small_story():
-    story = Story()
-    story.link("gate", "pond", unless=["ada"])
-    story.link("pond", "mill")
-    story.mention("pond", "ada")
-    return story
-
+from harness import call, get, name, run_sql, running_server
+from stories import CORRIDOR, FIRST_CHOICE, KEYS, KNOWN, ROOMS, UNKNOWN, WAY_OUT, Story, laps
 
 NO_WARNINGS = {"total": 0, "items": [], "unreachable": [], "never_open": []}
 
@@ -122,38 +69,6 @@ def check_suggestion_at_the_limit():
     assert get(f"{path}/warnings?fact=ada") == report
 
 
-CORRIDOR, ROOMS, WAY_OUT = [name(n) for n in range(4_995)], [name(n) for n in range(4_995, 4_999)], name(4_999)
-UNKNOWN, KNOWN, KEYS = ([name(n) for n in range(*span)] for span in [(1_985,), (1_985, 1_996), (1_996, 2_000)])
-
-
-def laps():
-    """The way out takes five laps of a corridor, with a new key after each, so a route has nearly every situation.
-
-    It fills every quota, and each choice in the corridor names eight facts. Most facts are never revealed, so that
-    their searches cover the whole story. Returns it, with its route and that route's choices.
-    """
-    story = Story()
-
-    def link_in_corridor(scene, leads_to):
-        unless = [UNKNOWN[(7 * len(story.choices) + n) % len(UNKNOWN)] for n in range(7)]
-        return story.link(CORRIDOR[scene], CORRIDOR[leads_to], KNOWN[:1], unless)
-
-    lap = [link_in_corridor(n, n + 1) for n in range(len(CORRIDOR) - 1)]
-    route, choices = [], []
-    for number, (room, key) in enumerate(zip(ROOMS, KEYS)):
-        story.reveals.add((room, key))
-        route += CORRIDOR + [room]
-        choices += lap + [story.link(CORRIDOR[-1], room, needs=KEYS[:number]), story.link(room, CORRIDOR[0])]
-    route += CORRIDOR + [WAY_OUT]
-    choices += lap + [story.link(CORRIDOR[-1], WAY_OUT, needs=KEYS)]
-    for n in range(20_000 - len(story.choices)):
-        link_in_corridor(n % len(CORRIDOR), n * 7919 % (n % len(CORRIDOR) + 1))
-    story.reveals |= {(CORRIDOR[n // len(KNOWN)], KNOWN[n % len(KNOWN)]) for n in range(50_000 - len(KEYS))}
-    for n in range(20_000):
-        story.mention(WAY_OUT, UNKNOWN[n % len(UNKNOWN)])
-    return story, route, choices
-
-
 def check_laps():
     story, route, choices = laps()
     path = story.save()
@@ -192,11 +107,7 @@ def check_crowded_scene():
 def check_shortcuts():
     """The player picks one of five keys, each of which shuts other shortcuts along a two-way corridor."""
     story, corridor = Story(), [f"step-{n}" for n in range(4_993)]
-    for key in [f"key-{n}" for n in range(5)]:
-        story.reveals.add((key, key))
-        story.link("gate", key)
-        story.link(key, corridor[0])
-        story.link(corridor[-1], "way-out", needs=[key])
+    story.add_five_keys(corridor[0], corridor[-1], "way-out")
     shortcuts = range(0, len(corridor) - 2, 3)
     for n in range(len(corridor) - 1):
         story.link(corridor[n], corridor[n + 1])
@@ -217,18 +128,10 @@ def check_one_duct():
     So each step is skipped by a route of its own, and a search mustn't go around the hall again for each.
     """
     story, corridor = Story(), [f"step-{n:04}" for n in range(2_470)]
-    for step, following in zip(corridor, corridor[1:] + ["hall"]):
-        story.link(step, following)
-    for n in range(len(corridor) - 2):
-        story.link(corridor[n], f"duct-{n}", unless=["crawled"])
-        story.link(f"duct-{n}", corridor[n + 2])
-        story.reveals.add((f"duct-{n}", "crawled"))
+    story.add_corridor(corridor)
     story.reveals |= {(corridor[n % 512 * 4], f"fact-{n:04}") for n in range(1_988)}
     for number in range(10):
-        story.reveals.add((f"room-{number}", f"key-{number}"))
-        story.link("hall", f"room-{number}")
-        story.link(f"room-{number}", "hall")
-        story.link("hall", "hall", needs=[f"key-{number}"])
+        story.add_lock("hall", number, vault="hall")
     for n in range(50):
         story.link("hall", f"end-{n}")
     for n in range(20_000):
