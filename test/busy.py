@@ -1,9 +1,9 @@
 #!/usr/bin/env python3
 """Has one account ask the built server for many large reports at once. Each request of another has 2 seconds."""
-import time
+import functools, time
 from concurrent.futures import ThreadPoolExecutor
 
-from harness import add_account, running_server, seconds_for, send
+from harness import add_account, running_server, send, timed
 from stories import FIFTY_SECRETS, UNKNOWN, WAY_OUT, corridor, ladder, laps, small_story
 
 
@@ -15,20 +15,18 @@ def statuses_of(paths, busy):
         assert reply.status == 200 or (reply.status == 429 and int(reply.headers["retry-after"]) > 0), (path, reply.status)
         return reply.status
 
-    other, slowest = add_account(), 0
+    other = add_account()
     story = small_story().save(other)
+    meanwhile = functools.partial(timed, most_seconds=2, token=other)
+    print(f"Beside {len(paths)} reports:")
     with ThreadPoolExecutor(len(paths)) as pool:
         asked = [pool.submit(ask, path) for path in paths]
         while not all(request.done() for request in asked):
-            slowest = max(
-                slowest,
-                seconds_for("GET", story, 200, token=other),
-                seconds_for("PUT", f"{story}/scenes/loft", 204, {"text": "It is dark."}, other),
-                seconds_for("GET", f"{story}/warnings", 200, token=other),
-                seconds_for("GET", f"{story}/scenes/pond/knowledge", 200, token=other))
+            meanwhile("GET", story)
+            meanwhile("PUT", f"{story}/scenes/loft", 204, body={"text": "It is dark."})
+            meanwhile("GET", f"{story}/warnings")
+            meanwhile("GET", f"{story}/scenes/pond/knowledge")
             time.sleep(0.05)
-    print(f"{slowest:.2f} s  for another account, beside {len(paths)} reports")
-    assert slowest < 2
     return [request.result() for request in asked]
 
 

@@ -2,7 +2,7 @@
 """Has the built server delete large stories, whatever Postgres has come to believe about its tables."""
 import itertools
 
-from harness import TABLES, add_account, call, run_sql, running_server, seconds_for, sql_for_stories
+from harness import TABLES, add_account, call, run_sql, running_server, sql_for_stories, timed
 from stories import Story, small_story
 
 
@@ -15,21 +15,15 @@ def draft():
     return story
 
 
-def delete(path, owner, most_seconds):
-    seconds = seconds_for("DELETE", path, 204, token=owner)
-    print(f"{seconds:.2f} s  DELETE {path}")
-    assert seconds < most_seconds, path
-
-
 def check_entered_again():
     owner = add_account()
     run_sql("alter table condition set (autovacuum_enabled = off)")
     first = draft().save(owner)
     small_story().save(owner)
-    delete(first, owner, 3)
+    timed("DELETE", first, 204, most_seconds=3, token=owner)
     run_sql("vacuum analyze condition")
     again = draft().save(owner)
-    delete(again, owner, 3)
+    timed("DELETE", again, 204, most_seconds=3, token=owner)
     assert call("GET", first, token=owner)[0] == call("GET", again, token=owner)[0] == 404
 
 
@@ -63,7 +57,7 @@ def check_history(deleted, left, upkeep):
 
     path = crowded().save(owner)
     for part in ["/facts/spare", "/scenes/hall", ""]:
-        delete(path + part, owner, 10)
+        timed("DELETE", path + part, 204, most_seconds=10, token=owner)
 
 
 if __name__ == "__main__":

@@ -1,5 +1,5 @@
 """What the scripts in this folder share: the built server, and its database."""
-import contextlib, json, os, subprocess, time, urllib.error, urllib.request
+import contextlib, functools, json, os, subprocess, time, urllib.error, urllib.request
 
 ADMIN = "a token for this script alone"
 opener = urllib.request.build_opener(urllib.request.ProxyHandler({}))
@@ -20,27 +20,25 @@ def call(method, path, body=None, token=ADMIN):
     return reply.status, json.loads(reply.read() or "null")
 
 
-def seconds_for(method, path, expected, body=None, token=ADMIN):
+def timed(method, path, expected=200, most_seconds=10, body=None, token=ADMIN):
+    """Expects this status in this time, and returns the reply's body. Prints the time of a slow one."""
     began = time.monotonic()
     status, reply = call(method, path, body, token)
+    seconds = time.monotonic() - began
+    if seconds > 0.1:
+        print(f"{seconds:.2f} s  {method} {path}")
     assert status == expected, (method, path, status, reply)
-    return time.monotonic() - began
+    assert seconds < most_seconds, (method, path, seconds)
+    return reply
+
+
+get = functools.partial(timed, "GET")
 
 
 def add_account():
     """Returns its token."""
     account = call("POST", "/accounts", {"name": "A writer", "role": "member"})[1]["id"]
     return call("POST", f"/accounts/{account}/token")[1]["token"]
-
-
-def get(path, expected=200, most_seconds=10):
-    began = time.monotonic()
-    status, body = call("GET", path)
-    seconds = time.monotonic() - began
-    print(f"{seconds:.2f} s  GET {path}")
-    assert status == expected, (path, status, body)
-    assert seconds < most_seconds, path
-    return body
 
 
 def name(number):
