@@ -1,358 +1,36 @@
-// Runs 512 searches of a story's situations at once. Each has a *lane*, which is one bit of a
-// `Lanes`.
-part proofs/lanes
-
-import ./graph { Graph, Route }
-import ./lists { are_below }
-import ./situations { Situations }
-import ./sweeps
+// A set of up to 512 searches that run together. Each has a *lane*, which is one bit.
 
 const word_count = 8
-const lane_count = 64 * word_count
+pub const lane_count = 64 * word_count
 
-// Asks whether a route can arrive at the scene `goal` without having been through a group of
-// scenes.
-pub data Question { group: Size, goal: Size }
+pub data Lanes { words: [u64; word_count] }
 
-pub fn can_skip_each(
-  situations: Situations,
-  groups: [List<Size>],
-  questions: [Question],
-) -> List<Bool> {
-  proved require situations.is_whole(), are_below(groups, situations.in_scene.size)
-  proved require every question in questions {
-    question.group < groups.size and question.goal < situations.in_scene.size
-  }
+pub const no_lanes = Lanes { words: [0; word_count] }
+pub const all_lanes = Lanes { words: [u64.max_value(); word_count] }
 
-  claim never panics
-  claim terminates
-  claim result.size == questions.size
-  claim every at in 0..questions.size {
-    result[at] == situations.can_skip(groups[questions[at].group], questions[at].goal)
-  }
-
-  order = sweeps.of(situations.graph, [])
-  var answers = List.filled(questions.size, false), done: Size = 0
-  while done < groups.size {
-    batch = groups[done..min(done + lane_count, groups.size)]
-    if questions.any(question => done <= question.group < done + batch.size) {
-      (reached, _) = search(situations, order, [], batch)
-      for at, question in questions {
-        if done <= question.group < done + batch.size {
-          answers[at] = reached[question.goal].includes(question.group - done)
-        }
-      }
-    }
-
-    done += batch.size
-  }
-
-  answers
-}
-
-// Which scenes a route can arrive at with neither a fact nor a visit to some other scene. Each fact
-// and scene is searched when it's first needed, so that a page's warnings share their searches.
-// `steps` is the work that those have taken, which is the same whenever they're run.
-pub type Detours {
-  places: Map<(Size, Size), Place> = Map(),
-  batches: List<List<Lanes>> = [],
-  steps: Int = 0,
-}
-
-// `batches[batch][goal]` has this lane if it reaches the goal.
-data Place { batch: Size, lane: Size }
-
-pub fn Detours.new() -> Detours { Detours {} }
-
-pub fn Detours.are_over(self, most_steps: Int?) -> Bool {
-  most_steps is some(most) and @steps > most
-}
-
-spec fn Place.has_the_goals(
-  self,
-  batches: [List<Lanes>],
-  situations: Situations,
-  skipped: [Size],
-) -> Bool {
-  @batch < batches.size
-    and @lane < lane_count
-    and batches[@batch].size == situations.in_scene.size
-    and every goal in 0..situations.in_scene.size {
-      batches[@batch][goal].has(@lane) == situations.can_skip(skipped, goal)
-    }
-}
-
-pub spec fn Detours.are_those_of(self, situations: Situations, revealers: [List<Size>]) -> Bool {
-  every (fact, scene), place in @places {
-    fact < revealers.size and place.has_the_goals(@batches, situations, revealers[fact] + [scene])
-  }
-}
-
-// Those of `scenes` that every route has been through, if it arrives at a goal without the fact.
-// Returns none if that takes more searching, and there have been over `most_steps` already.
-pub fn Detours.unavoidable(
-  edit self,
-  situations: Situations,
-  revealers: [List<Size>],
-  fact: Size,
-  scenes: [Size],
-  goals: [Size],
-  most_steps: Int? = none,
-) -> List<Size>? {
-  proved require situations.is_whole(), are_below(revealers, situations.in_scene.size)
-  proved require @are_those_of(situations, revealers), fact < revealers.size
-  proved require every scene in scenes { scene < situations.in_scene.size }
-  proved require every goal in goals { goal < situations.in_scene.size }
-  claim never panics
-  claim terminates
-  claim @are_those_of(situations, revealers)
-  claim if result is some(found) {
-    every scene: Size {
-      found.has(scene)
-        == (scenes.has(scene)
-          and every goal in goals { not situations.can_skip(revealers[fact] + [scene], goal) })
-    }
-  } else {
-    @are_over(most_steps)
-  }
-
-  missing = lists.in_order_of(scenes.filter(scene => not @places.has((fact, scene))), scenes)
-  if not missing.is_empty() {
-    order = sweeps.of(situations.graph, situations.in_scenes(revealers[fact]))
-    var done: Size = 0
-    while done < missing.size {
-      invariant done <= missing.size and @are_those_of(situations, revealers)
-      invariant every scene in scenes { @places.has((fact, scene)) or missing[done..].has(scene) }
-
-      if @are_over(most_steps) { return none }
-      batch = missing[done..min(done + lane_count, missing.size)]
-      @add(situations, order, revealers, fact, batch)
-      done += batch.size
-    }
-  }
-
-  scenes.filter(scene => {
-    Place { batch, lane } = @places.get((fact, scene)) else panic("it has been searched")
-    not goals.any(goal => @batches[batch][goal].includes(lane))
-  })
-}
-
-fn Detours.add(
-  edit self,
-  situations: Situations,
-  order: [List<Size>],
-  revealers: [List<Size>],
-  fact: Size,
-  scenes: [Size],
-) {
-  proved require are_below(order, situations.scene_of.size), scenes.size <= lane_count
-  proved require situations.is_whole(), are_below(revealers, situations.in_scene.size)
-  proved require @are_those_of(situations, revealers), fact < revealers.size
-  proved require every scene in scenes { scene < situations.in_scene.size }
-  claim never panics
-  claim terminates
-  claim @are_those_of(situations, revealers)
-  claim every scene: Size {
-    if scenes.has(scene) or (old @places).has((fact, scene)) { @places.has((fact, scene)) }
-  }
-
-  groups = scenes.map(scene => List.filled(1, scene))
-  (reached, steps) = search(situations, order, revealers[fact], groups)
-  @batches.push(reached)
-  @steps = @steps.saturating_add(steps)
-  for lane, scene in scenes {
-    @places[(fact, scene)] = Place { batch: @batches.size - 1, lane }
-  }
-}
-
-// Gives each group a lane, and returns the lanes that reach each scene, and the steps that it took.
-fn search(
-  situations: Situations,
-  order: [List<Size>],
-  skipped: [Size],
-  batch: [List<Size>],
-) -> (List<Lanes>, Int) {
-  proved require situations.is_whole(), are_below(batch, situations.in_scene.size)
-  proved require are_below(order, situations.scene_of.size)
-  proved require batch.size <= lane_count,
-    every scene in skipped { scene < situations.in_scene.size }
-  claim never panics
-  claim terminates
-  claim result.0.size == situations.in_scene.size
-  claim every scene in 0..result.0.size {
-    every lane in 0..batch.size {
-      result.0[scene].has(lane) == situations.can_skip(skipped + batch[lane], scene)
-    }
-  }
-
-  stops_by_scene = stops_of(skipped, batch, situations.in_scene.size)
-  stops = situations.scene_of.map(scene => stops_by_scene[scene])
-  (reached, steps) = spread(situations.graph, order, stops)
-  prove every scene in 0..situations.in_scene.size {
-    every lane in 0..batch.size {
-      situations.can_skip(skipped + batch[lane], scene)
-        == any node in situations.in_scene[scene] { reached[node].has(lane) }
-    }
-  } by {
-    skips_its_scenes(situations, stops, lane, skipped + batch[lane], scene)
-  }
-
-  (situations.in_scene.map(nodes => union_at(reached, nodes)), steps)
-}
-
-// The lanes that stop at each scene.
-fn stops_of(skipped: [Size], batch: [List<Size>], scene_count: Size) -> List<Lanes> {
-  proved require every scene in skipped { scene < scene_count }
-  proved require are_below(batch, scene_count), batch.size <= lane_count
-  claim result.size == scene_count
-  claim every scene in 0..scene_count {
-    every lane in 0..batch.size {
-      result[scene].has(lane) == (skipped.has(scene) or batch[lane].has(scene))
-    }
-  }
-
-  proof have_none_and_all()
-  var stops = lists.inverted(batch, scene_count).map(lanes => Lanes.of(lanes))
-  for done, stop in skipped {
-    invariant stops.size == scene_count and every scene in 0..scene_count {
-      every lane in 0..batch.size {
-        stops[scene].has(lane) == (skipped[..done].has(scene) or batch[lane].has(scene))
-      }
-    }
-
-    stops[stop] = all_lanes
-  }
-
-  stops
-}
-
-fn union_at(reached: [Lanes], nodes: [Size]) -> Lanes {
-  proved require every node in nodes { node < reached.size }
-  claim every lane in 0..lane_count {
-    result.has(lane) == any node in nodes { reached[node].has(lane) }
-  }
-
-  var lanes = no_lanes
-  for node in nodes { lanes = lanes.union(reached[node]) }
-  lanes
-}
-
-// The lanes that reach each node from the opening. A node is left again whenever more lanes reach
-// it, so at worst once for each lane. `order` is from sweeps.stet, and only affects the time.
-fn spread(graph: Graph, order: [List<Size>], stops: [Lanes]) -> (List<Lanes>, Int) {
-  proved require stops.size == graph.exits.size, are_below(order, stops.size)
-  claim never panics
-  claim terminates
-  claim is_exact(graph, stops, result.0)
-
-  proof starts_at_the_opening(graph, stops)
-  var reached = List.filled(stops.size, no_lanes), left = List.filled(stops.size, no_lanes)
-  reached[graph.opening] = all_lanes
-  var queue = Queue { is_waiting: List.filled(stops.size, false) }
-  queue.push(graph.opening)
-  loop {
-    invariant is_sound(graph, stops, reached) and have_arrived(graph, left, reached)
-    invariant every at in 0..stops.size {
-      queue.has(at) or have_all_left(reached[at], stops[at], left[at])
-    }
-
-    decreases work_left(reached, queue)
-
-    node = queue.pop(order) else break
-    lanes = reached[node].without(stops[node])
-    if lanes.is_same_as(left[node]) { continue }
-    left[node] = lanes
-    prove every next in graph.exits[node] {
-      every lane in 0..lane_count {
-        if lanes.has(lane) { can_arrive(graph, stops, lane, next) }
-      }
-    } by {
-      goes_on(graph, stops, lane, node, next)
-    }
-
-    carry(lanes, graph.exits[node], edit reached, edit queue)
-  }
-
-  proof settles_exactly(graph, stops, left, reached)
-  (reached, queue.steps)
-}
-
-// Brings the lanes to each of a node's exits, and queues those where any of them is new.
-fn carry(lanes: Lanes, exits: [Size], edit reached: List<Lanes>, edit queue: Queue) {
-  proved require queue.is_waiting.size == reached.size, every next in exits { next < reached.size }
-  claim never panics
-  claim has_carried(lanes, exits, old reached, old queue, reached, queue)
-  claim work_left(reached, queue) <= work_left(old reached, old queue)
-
-  queue.count_steps(steps_to_carry * (1 + exits.size))
-  for next in exits {
-    more = reached[next].union(lanes)
-    if not more.is_same_as(reached[next]) {
-      reached[next] = more
-      queue.push(next)
-    }
-  }
-}
-
-// The nodes that have to be left again. It goes around and around one group of the order, until
-// none of those is waiting, and then on to the next.
-type Queue { is_waiting: List<Bool>, group: Size = 0, at: Size = 0, steps: Int = 0 }
-
-// Looking at a node is one step. Carrying lanes out of it, or into another, takes about this many.
-const steps_to_carry = 16
-
-inline fn Queue.count_steps(edit self, steps: Int) { @steps = @steps.saturating_add(steps) }
-
-fn Queue.push(edit self, node: Size) {
-  proved require node < @is_waiting.size
-
-  @is_waiting[node] = true
-}
-
-fn Queue.pop(edit self, order: [List<Size>]) -> Size? {
-  proved require are_below(order, @is_waiting.size)
-  claim @is_waiting.size == (old @is_waiting).size
-  claim if result is not none { @size() == (old self).size() - 1 }
-  claim every node: Size { (old self).has(node) == (result == node or @has(node)) }
-
-  // Looking through every node at the end means that no proof depends on the order.
-  node = @next_in(order) else try @is_waiting.find(true)
-  @is_waiting[node] = false
-  node
-}
-
-fn Queue.next_in(edit self, order: [List<Size>]) -> Size? {
-  proved require are_below(order, @is_waiting.size)
-  claim @is_waiting == old @is_waiting
-  claim if result is some(node) { @has(node) }
-
-  while @group < order.size {
-    nodes = order[@group]
-    for _ in 0..nodes.size {
-      if @at >= nodes.size { @at = 0 }
-      node = nodes[@at]
-      @at += 1
-      @count_steps(1)
-      if @is_waiting[node] { return node }
-    }
-
-    (@group, @at) = (@group + 1, 0)
-  }
-
-  none
-}
-
-// ## Sets of lanes
-
-data Lanes { words: [u64; word_count] }
-
-const no_lanes = Lanes { words: [0; word_count] }
-const all_lanes = Lanes { words: [u64.max_value(); word_count] }
-
-spec fn Lanes.has(self, lane: Int) -> Bool {
+pub spec fn Lanes.has(self, lane: Int) -> Bool {
   opaque
 
   0 <= lane < lane_count and has_bit(@words[lane / 64], lane % 64)
+}
+
+pub spec fn Lanes.has_all(self, other: Lanes) -> Bool {
+  every lane in 0..lane_count {
+    if other.has(lane) { @has(lane) }
+  }
+}
+
+// This falls whenever a lane is added, so a search ends.
+pub spec fn Lanes.room(self) -> Int {
+  opaque
+
+  claim result >= 0
+
+  @words.sum(word => u64.max_value() - word)
+}
+
+pub proof fn have_none_and_all() {
+  claim every lane in 0..lane_count { all_lanes.has(lane) and not no_lanes.has(lane) }
 }
 
 fn Lanes.only(lane: Size) -> Lanes {
@@ -364,7 +42,7 @@ fn Lanes.only(lane: Size) -> Lanes {
   lanes
 }
 
-fn Lanes.of(numbers: [Size]) -> Lanes {
+pub fn Lanes.of(numbers: [Size]) -> Lanes {
   proved require every lane in numbers { lane < lane_count }
   claim every lane in 0..lane_count { result.has(lane) == numbers.has(lane) }
 
@@ -374,14 +52,14 @@ fn Lanes.of(numbers: [Size]) -> Lanes {
   lanes
 }
 
-fn Lanes.includes(self, lane: Size) -> Bool {
+pub fn Lanes.includes(self, lane: Size) -> Bool {
   proved require lane < lane_count
   claim result == @has(lane)
 
   (@words[lane / 64] >> (lane % 64)) & 1 == 1
 }
 
-inline fn Lanes.union(self, other: Lanes) -> Lanes {
+pub inline fn Lanes.union(self, other: Lanes) -> Lanes {
   claim every lane in 0..lane_count { result.has(lane) == (@has(lane) or other.has(lane)) }
   claim result == self or result.room() < @room()
 
@@ -390,7 +68,7 @@ inline fn Lanes.union(self, other: Lanes) -> Lanes {
   Lanes { words }
 }
 
-inline fn Lanes.without(self, other: Lanes) -> Lanes {
+pub inline fn Lanes.without(self, other: Lanes) -> Lanes {
   claim every lane in 0..lane_count { result.has(lane) == (@has(lane) and not other.has(lane)) }
 
   var words = @words
@@ -399,7 +77,7 @@ inline fn Lanes.without(self, other: Lanes) -> Lanes {
 }
 
 // This is `==`, which would cost a call in the search's inner loop.
-inline fn Lanes.is_same_as(self, other: Lanes) -> Bool {
+pub inline fn Lanes.is_same_as(self, other: Lanes) -> Bool {
   claim result == (self == other)
 
   var differences: u64 = 0

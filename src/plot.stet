@@ -2,8 +2,9 @@
 // a route is a list of situations.
 part proofs/plot
 
+import ./detours { Detours }
+import ./flood { Question, can_skip_each }
 import ./graph { Route, has_no_repeats }
-import ./lanes { Detours, Question, can_skip_each }
 import ./lists { is_in_order_of }
 import ./search { avoids, is_preferred }
 import ./situations { Limit, Script, Situations }

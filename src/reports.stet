@@ -6,9 +6,9 @@ import sql { Row }
 import server/http
 import server/verbs { Verbs }
 import ./access { Reader }
+import ./detours { Detours }
 import ./draft { Draft, Reveal }
 import ./facts
-import ./lanes { Detours }
 import ./limits { Name, most_steps_for_a_page }
 import ./lists { is_in_order_of }
 import ./outline { Outline }

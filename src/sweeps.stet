@@ -1,4 +1,4 @@
-// The order in which lanes.stet leaves a graph's nodes. Any order gives the same answer, but a good
+// The order in which flood.stet leaves a graph's nodes. Any order gives the same answer, but a good
 // one keeps the lanes together, so that each node is left only a few times.
 import ./graph { Graph }
 import ./lists { are_below }

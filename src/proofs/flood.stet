@@ -1,5 +1,5 @@
 // Why each lane reaches just what a search of its own would.
-part of lanes
+part of flood
 
 spec fn keeps_going(stops: [Lanes], lane: Int, route: [Size]) -> Bool {
   every at in 0..route.size - 1 { route[at] < stops.size and not stops[route[at]].has(lane) }
@@ -25,12 +25,6 @@ spec fn is_sound(graph: Graph, stops: [Lanes], reached: [Lanes]) -> Bool {
     }
 }
 
-spec fn Lanes.has_all(self, other: Lanes) -> Bool {
-  every lane in 0..lane_count {
-    if other.has(lane) { @has(lane) }
-  }
-}
-
 // The lanes that have left a node have reached all of its exits.
 spec fn have_arrived(graph: Graph, left: [Lanes], reached: [Lanes]) -> Bool {
   left.size == graph.exits.size and reached.size == left.size and every node in 0..left.size {
@@ -42,15 +36,6 @@ spec fn have_all_left(reached: Lanes, stops: Lanes, left: Lanes) -> Bool {
   every lane in 0..lane_count {
     if reached.has(lane) and not stops.has(lane) { left.has(lane) }
   }
-}
-
-// This falls whenever a lane is added, so the search ends.
-spec fn Lanes.room(self) -> Int {
-  opaque
-
-  claim result >= 0
-
-  @words.sum(word => u64.max_value() - word)
 }
 
 spec fn Queue.size(self) -> Int { @is_waiting.count(flag => flag) }
@@ -83,10 +68,6 @@ spec fn has_carried(
     and every node: Size {
       if queued.has(node) { queue.has(node) }
     }
-}
-
-proof fn have_none_and_all() {
-  claim every lane in 0..lane_count { all_lanes.has(lane) and not no_lanes.has(lane) }
 }
 
 proof fn starts_at_the_opening(graph: Graph, stops: [Lanes]) {
