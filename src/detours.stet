@@ -3,15 +3,15 @@ import ./flood
 import ./lanes { Lanes, lane_count }
 import ./lists { are_below }
 import ./situations { Situations }
+import ./steps { Steps }
 import ./sweeps
 
 // Which scenes a route can arrive at with neither a fact nor a visit to some other scene. Each fact
 // and scene is searched when it's first needed, so that a page's warnings share their searches.
-// `steps` is the work that those have taken, which is the same whenever they're run.
 pub type Detours {
   places: Map<(Size, Size), Place> = Map(),
   batches: List<List<Lanes>> = [],
-  steps: Int = 0,
+  steps: Steps = Steps(),
 }
 
 // `batches[batch][goal]` has this lane if it reaches the goal.
@@ -20,7 +20,7 @@ data Place { batch: Size, lane: Size }
 pub fn Detours.new() -> Detours { Detours {} }
 
 pub fn Detours.are_over(self, most_steps: Int?) -> Bool {
-  most_steps is some(most) and @steps > most
+  most_steps is some(most) and @steps.count > most
 }
 
 spec fn Place.has_the_goals(
@@ -73,7 +73,7 @@ pub fn Detours.unavoidable(
 
   missing = lists.in_order_of(scenes.filter(scene => not @places.has((fact, scene))), scenes)
   if not missing.is_empty() {
-    order = sweeps.of(situations.graph, situations.in_scenes(revealers[fact]))
+    order = sweeps.order_of(situations.graph, situations.in_scenes(revealers[fact]))
     var done: Size = 0
     while done < missing.size {
       invariant done <= missing.size and @are_those_of(situations, revealers)
@@ -112,9 +112,8 @@ fn Detours.add(
   }
 
   groups = scenes.map(scene => List.filled(1, scene))
-  (reached, steps) = flood.run(situations, order, revealers[fact], groups)
+  reached = flood.run(situations, order, revealers[fact], groups, edit @steps)
   @batches.push(reached)
-  @steps = @steps.saturating_add(steps)
   for lane, scene in scenes {
     @places[(fact, scene)] = Place { batch: @batches.size - 1, lane }
   }

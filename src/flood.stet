@@ -6,7 +6,8 @@ import ./graph { Graph, Route }
 import ./lanes { Lanes, all_lanes, have_none_and_all, lane_count, no_lanes }
 import ./lists { are_below }
 import ./situations { Situations }
-import ./sweeps
+import ./steps { Steps }
+import ./sweeps { Sweep }
 
 // Asks whether a route can arrive at the scene `goal` without having been through a group of
 // scenes.
@@ -29,12 +30,12 @@ pub fn can_skip_each(
     result[at] == situations.can_skip(groups[questions[at].group], questions[at].goal)
   }
 
-  order = sweeps.of(situations.graph, [])
-  var answers = List.filled(questions.size, false), done: Size = 0
+  order = sweeps.order_of(situations.graph, [])
+  var answers = List.filled(questions.size, false), done: Size = 0, steps = Steps()
   while done < groups.size {
     batch = groups[done..min(done + lane_count, groups.size)]
     if questions.any(question => done <= question.group < done + batch.size) {
-      (reached, _) = run(situations, order, [], batch)
+      reached = run(situations, order, [], batch, edit steps)
       for at, question in questions {
         if done <= question.group < done + batch.size {
           answers[at] = reached[question.goal].includes(question.group - done)
@@ -48,29 +49,31 @@ pub fn can_skip_each(
   answers
 }
 
-// Gives each group a lane, and returns the lanes that reach each scene, and the steps that it took.
+// Gives each group a lane, and returns the lanes that reach each scene. Every lane stops at the
+// `skipped` scenes, and at its own group's.
 pub fn run(
   situations: Situations,
   order: [List<Size>],
   skipped: [Size],
   batch: [List<Size>],
-) -> (List<Lanes>, Int) {
+  edit steps: Steps,
+) -> List<Lanes> {
   proved require situations.is_whole(), are_below(batch, situations.in_scene.size)
   proved require are_below(order, situations.scene_of.size)
   proved require batch.size <= lane_count,
     every scene in skipped { scene < situations.in_scene.size }
   claim never panics
   claim terminates
-  claim result.0.size == situations.in_scene.size
-  claim every scene in 0..result.0.size {
+  claim result.size == situations.in_scene.size
+  claim every scene in 0..result.size {
     every lane in 0..batch.size {
-      result.0[scene].has(lane) == situations.can_skip(skipped + batch[lane], scene)
+      result[scene].has(lane) == situations.can_skip(skipped + batch[lane], scene)
     }
   }
 
   stops_by_scene = stops_of(skipped, batch, situations.in_scene.size)
   stops = situations.scene_of.map(scene => stops_by_scene[scene])
-  (reached, steps) = spread(situations.graph, order, stops)
+  reached = spread(situations.graph, order, stops, edit steps)
   prove every scene in 0..situations.in_scene.size {
     every lane in 0..batch.size {
       situations.can_skip(skipped + batch[lane], scene)
@@ -80,7 +83,7 @@ pub fn run(
     skips_its_scenes(situations, stops, lane, skipped + batch[lane], scene)
   }
 
-  (situations.in_scene.map(nodes => union_at(reached, nodes)), steps)
+  situations.in_scene.map(nodes => union_at(reached, nodes))
 }
 
 // The lanes that stop at each scene.
@@ -120,28 +123,32 @@ fn union_at(reached: [Lanes], nodes: [Size]) -> Lanes {
   lanes
 }
 
+// Carrying lanes out of a node, or into another, takes about this many steps.
+const steps_to_carry = 16
+
 // The lanes that reach each node from the opening. A node is left again whenever more lanes reach
 // it, so at worst once for each lane. `order` is from sweeps.stet, and only affects the time.
-fn spread(graph: Graph, order: [List<Size>], stops: [Lanes]) -> (List<Lanes>, Int) {
+fn spread(graph: Graph, order: [List<Size>], stops: [Lanes], edit steps: Steps) -> List<Lanes> {
   proved require stops.size == graph.exits.size, are_below(order, stops.size)
   claim never panics
   claim terminates
-  claim is_exact(graph, stops, result.0)
+  claim is_exact(graph, stops, result)
 
   proof starts_at_the_opening(graph, stops)
   var reached = List.filled(stops.size, no_lanes), left = List.filled(stops.size, no_lanes)
   reached[graph.opening] = all_lanes
-  var queue = Queue { is_waiting: List.filled(stops.size, false) }
-  queue.push(graph.opening)
+  var is_waiting = List.filled(stops.size, false), sweep = Sweep()
+  is_waiting[graph.opening] = true
   loop {
     invariant is_sound(graph, stops, reached) and have_arrived(graph, left, reached)
-    invariant every at in 0..stops.size {
-      queue.has(at) or have_all_left(reached[at], stops[at], left[at])
+    invariant is_waiting.size == stops.size and every at in 0..stops.size {
+      is_waiting[at] or have_all_left(reached[at], stops[at], left[at])
     }
 
-    decreases work_left(reached, queue)
+    decreases work_left(reached, is_waiting)
 
-    node = queue.pop(order) else break
+    node = sweep.next(order, is_waiting, edit steps) else break
+    is_waiting[node] = false
     lanes = reached[node].without(stops[node])
     if lanes.is_same_as(left[node]) { continue }
     left[node] = lanes
@@ -153,74 +160,27 @@ fn spread(graph: Graph, order: [List<Size>], stops: [Lanes]) -> (List<Lanes>, In
       goes_on(graph, stops, lane, node, next)
     }
 
-    carry(lanes, graph.exits[node], edit reached, edit queue)
+    steps.add(steps_to_carry * (1 + graph.exits[node].size))
+    carry(lanes, graph.exits[node], edit reached, edit is_waiting)
   }
 
   proof settles_exactly(graph, stops, left, reached)
-  (reached, queue.steps)
+  reached
 }
 
-// Brings the lanes to each of a node's exits, and queues those where any of them is new.
-fn carry(lanes: Lanes, exits: [Size], edit reached: List<Lanes>, edit queue: Queue) {
-  proved require queue.is_waiting.size == reached.size, every next in exits { next < reached.size }
+// Brings the lanes to each of a node's exits, which has to be left again if any of them is new
+// there.
+fn carry(lanes: Lanes, exits: [Size], edit reached: List<Lanes>, edit is_waiting: List<Bool>) {
+  proved require is_waiting.size == reached.size, every next in exits { next < reached.size }
   claim never panics
-  claim has_carried(lanes, exits, old reached, old queue, reached, queue)
-  claim work_left(reached, queue) <= work_left(old reached, old queue)
+  claim has_carried(lanes, exits, old reached, old is_waiting, reached, is_waiting)
+  claim work_left(reached, is_waiting) <= work_left(old reached, old is_waiting)
 
-  queue.count_steps(steps_to_carry * (1 + exits.size))
   for next in exits {
     more = reached[next].union(lanes)
     if not more.is_same_as(reached[next]) {
       reached[next] = more
-      queue.push(next)
+      is_waiting[next] = true
     }
   }
-}
-
-// The nodes that have to be left again. It goes around and around one group of the order, until
-// none of those is waiting, and then on to the next.
-type Queue { is_waiting: List<Bool>, group: Size = 0, at: Size = 0, steps: Int = 0 }
-
-// Looking at a node is one step. Carrying lanes out of it, or into another, takes about this many.
-const steps_to_carry = 16
-
-inline fn Queue.count_steps(edit self, steps: Int) { @steps = @steps.saturating_add(steps) }
-
-fn Queue.push(edit self, node: Size) {
-  proved require node < @is_waiting.size
-
-  @is_waiting[node] = true
-}
-
-fn Queue.pop(edit self, order: [List<Size>]) -> Size? {
-  proved require are_below(order, @is_waiting.size)
-  claim @is_waiting.size == (old @is_waiting).size
-  claim if result is not none { @size() == (old self).size() - 1 }
-  claim every node: Size { (old self).has(node) == (result == node or @has(node)) }
-
-  // Looking through every node at the end means that no proof depends on the order.
-  node = @next_in(order) else try @is_waiting.find(true)
-  @is_waiting[node] = false
-  node
-}
-
-fn Queue.next_in(edit self, order: [List<Size>]) -> Size? {
-  proved require are_below(order, @is_waiting.size)
-  claim @is_waiting == old @is_waiting
-  claim if result is some(node) { @has(node) }
-
-  while @group < order.size {
-    nodes = order[@group]
-    for _ in 0..nodes.size {
-      if @at >= nodes.size { @at = 0 }
-      node = nodes[@at]
-      @at += 1
-      @count_steps(1)
-      if @is_waiting[node] { return node }
-    }
-
-    (@group, @at) = (@group + 1, 0)
-  }
-
-  none
 }

@@ -3,11 +3,21 @@
 import ./graph { Graph }
 import ./lists { are_below }
 import ./search { has_no_loose_ends }
+import ./steps { Steps }
+
+// ## The order
 
 // Groups the nodes that can all reach each other, without going on from any of `skipped`. No group
-// leads back to an earlier one, so each can be finished in turn. A group lists its nodes three
-// times: toward the node where it's entered, away from that, and back the way that it came.
-pub fn of(graph: Graph, skipped: [Size]) -> List<List<Size>> {
+// leads back to an earlier one, so each can be finished in turn.
+//
+// One pass carries lanes all along a path that runs in its direction, but only a step along one
+// that runs against it. No direction suits every path in a loop, so a loop lists its nodes in
+// three:
+// - inward, for the paths that lead around to the node where the loop is entered
+// - outward, for those that lead on from there
+// - backward, for those that retrace the outward ones, as in a corridor that can be walked both
+//   ways
+pub fn order_of(graph: Graph, skipped: [Size]) -> List<List<Size>> {
   proved require every node in skipped { node < graph.exits.size }
   claim never panics
   claim terminates
@@ -16,9 +26,11 @@ pub fn of(graph: Graph, skipped: [Size]) -> List<List<Size>> {
   var exits = copy graph.exits
   for node in skipped { exits[node].clear() }
   var is_open = List.filled(exits.size, true)
-  outward = postorder(exits, graph.opening, edit is_open).reversed()
+  backward = postorder(exits, graph.opening, edit is_open)
+  outward = backward.reversed()
 
-  // This is Kosaraju's search, back through the nodes that the first one reached.
+  // This is Kosaraju's search, back through the nodes that the first one reached. It finds each
+  // group in its inward order.
   entrances = lists.inverted(exits, exits.size)
   var is_left = is_open.map(flag => not flag), groups = List<List<Size>>()
   var group_of: List<Size?> = List.filled(exits.size, none)
@@ -33,7 +45,8 @@ pub fn of(graph: Graph, skipped: [Size]) -> List<List<Size>> {
     groups.push(inward)
   }
 
-  for node in outward + outward.reversed() {
+  // A group of one node needs no other direction.
+  for node in outward + backward {
     if group_of[node] is some(group) and groups[group].size > 1 { groups[group].push(node) }
   }
 
@@ -65,4 +78,38 @@ fn postorder(exits: [List<Size>], start: Size, edit is_open: List<Bool>) -> List
   }
 
   finished
+}
+
+// ## Going through it
+
+// A place in the order.
+pub type Sweep { group: Size = 0, at: Size = 0 }
+
+pub fn Sweep.new() -> Sweep { Sweep {} }
+
+// Moves on to a node that's waiting, or returns none if none is. It goes around and around one
+// group until none of those is waiting, and then on to the next.
+pub fn Sweep.next(edit self, order: [List<Size>], is_waiting: [Bool], edit steps: Steps) -> Size? {
+  proved require are_below(order, is_waiting.size)
+  claim if result is some(node) {
+    node < is_waiting.size and is_waiting[node]
+  } else {
+    not is_waiting.has(true)
+  }
+
+  while @group < order.size {
+    nodes = order[@group]
+    for _ in 0..nodes.size {
+      if @at >= nodes.size { @at = 0 }
+      node = nodes[@at]
+      @at += 1
+      steps.add(1)
+      if is_waiting[node] { return node }
+    }
+
+    (@group, @at) = (@group + 1, 0)
+  }
+
+  // Looking through every node at the end means that no proof depends on the order.
+  is_waiting.find(true)
 }

@@ -5,7 +5,7 @@ test "the groups are the loops, and come in the order that routes go through the
   count = 1 + rng.below(12)
   exits = List.filled_by(count, _ => List.filled_by(rng.below(4), _ => Size(rng.below(count))))
   skipped = List.filled_by(rng.below(3), _ => Size(rng.below(count)))
-  groups = of(Graph(0, exits), skipped)
+  groups = order_of(Graph(0, exits), skipped)
   found = List.filled_by(count, start => Graph(start, exits).search_without(skipped).arrivals)
   for node in 0..count {
     expect groups.count(group => group.has(node)) == if found[0][node] is none { 0 } else { 1 }

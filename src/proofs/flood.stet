@@ -38,35 +38,32 @@ spec fn have_all_left(reached: Lanes, stops: Lanes, left: Lanes) -> Bool {
   }
 }
 
-spec fn Queue.size(self) -> Int { @is_waiting.count(flag => flag) }
-
-spec fn Queue.has(self, node: Int) -> Bool { 0 <= node < @is_waiting.size and @is_waiting[node] }
-
-spec fn work_left(reached: [Lanes], queue: Queue) -> Int {
+spec fn work_left(reached: [Lanes], is_waiting: [Bool]) -> Int {
   claim result >= 0
 
-  reached.sum(lanes => lanes.room()) + queue.size()
+  reached.sum(lanes => lanes.room()) + is_waiting.count(flag => flag)
 }
 
-// The lanes have been added at just these exits, and each node that gained any has been queued.
+// The lanes have been added at just these exits, and each node that gained any is waiting.
 spec fn has_carried(
   lanes: Lanes,
   exits: [Size],
   before: [Lanes],
-  queued: Queue,
+  was_waiting: [Bool],
   reached: [Lanes],
-  queue: Queue,
+  is_waiting: [Bool],
 ) -> Bool {
   reached.size == before.size
-    and queue.is_waiting.size == before.size
+    and was_waiting.size == before.size
+    and is_waiting.size == before.size
     and every node in 0..reached.size {
       every lane in 0..lane_count {
         reached[node].has(lane) == (before[node].has(lane) or (exits.has(node) and lanes.has(lane)))
       }
     }
-    and every node in 0..reached.size { queue.has(node) or before[node].has_all(reached[node]) }
-    and every node: Size {
-      if queued.has(node) { queue.has(node) }
+    and every node in 0..reached.size { is_waiting[node] or before[node].has_all(reached[node]) }
+    and every node in 0..reached.size {
+      if was_waiting[node] { is_waiting[node] }
     }
 }
 
