@@ -11,17 +11,13 @@ import ./sweeps
 pub type Detours {
   places: Map<(Size, Size), Place> = Map(),
   batches: List<List<Lanes>> = [],
-  steps: Steps = Steps(),
+  pub readonly steps: Steps = Steps(),
 }
 
 // `batches[batch][goal]` has this lane if it reaches the goal.
 data Place { batch: Size, lane: Size }
 
 pub fn Detours.new() -> Detours { Detours {} }
-
-pub fn Detours.are_over(self, most_steps: Int?) -> Bool {
-  most_steps is some(most) and @steps.count > most
-}
 
 spec fn Place.has_the_goals(
   self,
@@ -44,7 +40,6 @@ pub spec fn Detours.are_those_of(self, situations: Situations, revealers: [List<
 }
 
 // Those of `scenes` that every route has been through, if it arrives at a goal without the fact.
-// Returns none if that takes more searching, and there have been over `most_steps` already.
 pub fn Detours.unavoidable(
   edit self,
   situations: Situations,
@@ -52,8 +47,7 @@ pub fn Detours.unavoidable(
   fact: Size,
   scenes: [Size],
   goals: [Size],
-  most_steps: Int? = none,
-) -> List<Size>? {
+) -> List<Size> {
   proved require situations.is_whole(), are_below(revealers, situations.in_scene.size)
   proved require @are_those_of(situations, revealers), fact < revealers.size
   proved require every scene in scenes { scene < situations.in_scene.size }
@@ -61,35 +55,57 @@ pub fn Detours.unavoidable(
   claim never panics
   claim terminates
   claim @are_those_of(situations, revealers)
-  claim if result is some(found) {
-    every scene: Size {
-      found.has(scene)
-        == (scenes.has(scene)
-          and every goal in goals { not situations.can_skip(revealers[fact] + [scene], goal) })
-    }
-  } else {
-    @are_over(most_steps)
+  claim every scene: Size {
+    result.has(scene)
+      == (scenes.has(scene)
+        and every goal in goals { not situations.can_skip(revealers[fact] + [scene], goal) })
   }
 
-  missing = lists.in_order_of(scenes.filter(scene => not @places.has((fact, scene))), scenes)
-  if not missing.is_empty() {
-    order = sweeps.order_of(situations.graph, situations.in_scenes(revealers[fact]))
-    var done: Size = 0
-    while done < missing.size {
-      invariant done <= missing.size and @are_those_of(situations, revealers)
-      invariant every scene in scenes { @places.has((fact, scene)) or missing[done..].has(scene) }
-
-      if @are_over(most_steps) { return none }
-      batch = missing[done..min(done + lane_count, missing.size)]
-      @add(situations, order, revealers, fact, batch)
-      done += batch.size
-    }
-  }
-
+  _ = @search_within(situations, revealers, fact, scenes, most_steps: Int.max_value())
   scenes.filter(scene => {
     Place { batch, lane } = @places.get((fact, scene)) else panic("it has been searched")
     not goals.any(goal => @batches[batch][goal].includes(lane))
   })
+}
+
+// Searches around each of `scenes` that hasn't been searched for this fact, and says whether it
+// finished. It starts no batch once there have been over `most_steps`, counting earlier searches.
+pub fn Detours.search_within(
+  edit self,
+  situations: Situations,
+  revealers: [List<Size>],
+  fact: Size,
+  scenes: [Size],
+  most_steps: Int,
+) -> Bool {
+  proved require situations.is_whole(), are_below(revealers, situations.in_scene.size)
+  proved require @are_those_of(situations, revealers), fact < revealers.size
+  proved require every scene in scenes { scene < situations.in_scene.size }
+  claim never panics
+  claim terminates
+  claim @are_those_of(situations, revealers)
+  claim if result {
+    every scene in scenes { @places.has((fact, scene)) }
+  } else {
+    @steps.count > most_steps
+  }
+
+  unsearched = scenes.filter(scene => not @places.has((fact, scene)))
+  if unsearched.is_empty() { return true }
+  missing = lists.in_order_of(unsearched, scenes)
+  order = sweeps.order_of(situations.graph, situations.in_scenes(revealers[fact]))
+  var done: Size = 0
+  while done < missing.size {
+    invariant done <= missing.size and @are_those_of(situations, revealers)
+    invariant every scene in scenes { @places.has((fact, scene)) or missing[done..].has(scene) }
+
+    if @steps.count > most_steps { return false }
+    batch = missing[done..min(done + lane_count, missing.size)]
+    @add(situations, order, revealers, fact, batch)
+    done += batch.size
+  }
+
+  true
 }
 
 fn Detours.add(

@@ -27,15 +27,14 @@ test "the detours around each scene are those that a search of its own finds" (s
     fact = Size(rng.below(2))
     scenes = List.filled_by(1 + rng.below(2 * scene_count), _ => Size(rng.below(scene_count)))
     goals = List.filled_by(1 + rng.below(2), _ => Size(rng.below(scene_count)))
-    unavoidable =
-      detours.unavoidable(unfolded, revealers, fact, scenes, goals) else panic("it has no limit")
+    unavoidable = detours.unavoidable(unfolded, revealers, fact, scenes, goals)
     for scene in scenes.last_items(3) + unavoidable.last_items(2) {
       found = unfolded.graph.search_without(unfolded.in_scenes(revealers[fact] + [scene]))
       is_cut_off = unfolded.in_scene.map(nodes => nodes.all(node => found.arrivals[node] is none))
       expect unavoidable.has(scene) == goals.all(goal => is_cut_off[goal])
       for goal in 0..scene_count {
         alone = detours.unavoidable(unfolded, revealers, fact, [scene], [Size(goal)])
-        expect alone?.has(scene) == is_cut_off[goal]
+        expect alone.has(scene) == is_cut_off[goal]
       }
     }
   }

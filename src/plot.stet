@@ -141,48 +141,33 @@ pub fn Plot.premature(self, mentions: [Mention]) -> List<Bool> {
   can_skip_each(@situations, @script.revealers, questions)
 }
 
-// `route` is a shortest one that exposes the mention, which visits `scenes` by `choices`.
-pub data Warning {
-  route: ProofOnly<List<Size>>,
-  scenes: List<Size>,
-  choices: List<Size>,
-  fixes: List<Size>,
+// The best route that arrives at a mention without its reveal, which visits `scenes` by `choices`.
+pub data Exposure { mention: Mention, route: List<Size>, scenes: List<Size>, choices: List<Size> }
+
+pub spec fn Plot.has_exposure(self, exposure: Exposure) -> Bool {
+  Exposure { mention, route, scenes, choices } = exposure
+  mention.scene < @script.scene_count
+    and mention.fact < @script.revealers.size
+    and @is_best_route(route, @script.revealers[mention.fact], mention.scene)
+    and has_no_repeats(route)
+    and @situations.visits(route, scenes)
+    and @situations.takes_the_oldest(route, choices)
 }
 
-pub spec fn Plot.has_detours(self, detours: Detours) -> Bool {
-  detours.are_those_of(@situations, @script.revealers)
-}
-
-// Says why a mention is premature and how to fix it, or returns none if it isn't. It also gives up
-// and returns none if it has to search for the fixes, once the detours have taken `most_steps`.
-pub fn Plot.warning(
-  self,
-  mention: Mention,
-  edit detours: Detours,
-  most_steps: Int? = none,
-) -> Warning? {
+// Says why a mention is premature, or returns none if it isn't.
+pub fn Plot.exposure(self, mention: Mention) -> Exposure? {
   require mention.scene < @script.scene_count, mention.fact < @script.revealers.size
-  proved require @has_detours(detours)
   claim never panics
   claim terminates
-  claim @has_detours(detours)
-  claim if not detours.are_over(most_steps) { (result is not none) == @is_premature(mention) }
-  claim if result is some(warning) {
-    @is_best_route(warning.route, @script.revealers[mention.fact], mention.scene)
-      and @situations.visits(warning.route, warning.scenes)
-      and @situations.takes_the_oldest(warning.route, warning.choices)
-      and @are_fixes(warning.fixes, @script.revealers[mention.fact], mention.scene)
-      and is_in_order_of(warning.fixes, warning.scenes)
-  }
+  claim (result is not none) == @is_premature(mention)
+  claim if result is some(exposure) { exposure.mention == mention and @has_exposure(exposure) }
 
   route = try @best_route(@script.revealers[mention.fact], mention.scene)
-  scenes = @situations.scenes_on(route)
-  fixes = try @fixes(route, mention, edit detours, most_steps)
-  Warning {
-    route: proof_only(route),
+  Exposure {
+    mention,
+    scenes: @situations.scenes_on(route),
     choices: @situations.choices_on(route),
-    fixes: lists.in_order_of(fixes, scenes),
-    scenes,
+    route,
   }
 }
 
@@ -211,6 +196,12 @@ fn Plot.best_route(self, skipped: [Size], goal: Size) -> List<Size>? {
   @situations.graph.best_route(stops, @situations.in_scene[goal])
 }
 
+// ## Fixes
+
+pub spec fn Plot.has_detours(self, detours: Detours) -> Bool {
+  detours.are_those_of(@situations, @script.revealers)
+}
+
 // These are exactly the scenes where one more reveal leaves no route that omits the fact.
 pub spec fn Plot.are_fixes(self, fixes: [Size], revealers: [Size], goal: Int) -> Bool {
   every scene: Size {
@@ -218,42 +209,78 @@ pub spec fn Plot.are_fixes(self, fixes: [Size], revealers: [Size], goal: Int) ->
   }
 }
 
-// Every fix lies on `route`, since that omits the fact. A route can skip each situation in a scene
-// and yet have to go through one of them, so they have to be tried together.
-fn Plot.fixes(
-  self,
-  route: [Size],
-  mention: Mention,
-  edit detours: Detours,
-  most_steps: Int?,
-) -> List<Size>? {
-  proved require mention.scene < @script.scene_count, mention.fact < @script.revealers.size
-  proved require @situations.is_route_to(route, mention.scene),
-    @situations.skips(route, @script.revealers[mention.fact]),
-    has_no_repeats(route)
-  proved require @has_detours(detours)
+// Every fix lies on the exposure's route, since that omits the fact. They're listed in its order.
+pub fn Plot.fixes(self, exposure: Exposure, edit detours: Detours) -> List<Size> {
+  proved require @has_exposure(exposure), @has_detours(detours)
   claim never panics
   claim terminates
   claim @has_detours(detours)
-  claim if result is some(fixes) {
-    @are_fixes(fixes, @script.revealers[mention.fact], mention.scene)
-  } else {
-    detours.are_over(most_steps)
-  }
+  claim @are_fixes(result, @script.revealers[exposure.mention.fact], exposure.mention.scene)
+  claim is_in_order_of(result, exposure.scenes)
 
+  Exposure { mention, route, scenes, .. } = exposure
   (revealers, goal) = (@script.revealers[mention.fact], mention.scene)
-  scenes = @situations.scenes_on(route)
   prove every scene in scenes { scene < @script.scene_count }
-
-  // This is much faster, and applies to every story that has no conditions.
-  if scenes.all(scene => @situations.in_scene[scene].size == 1) {
-    stops = @situations.in_scenes(revealers)
-    bottlenecks = @situations.graph.bottlenecks(route, stops, route[route.size - 1])
-    found = @situations.scenes_on(bottlenecks)
-    proof bottlenecks_are_fixes(self, route, scenes, stops, revealers, bottlenecks, found, goal)
-    return found
+  proof fixes_lie_on(@situations, route, scenes, revealers, goal)
+  if @needs_detours(scenes) {
+    return lists.in_order_of(@unavoidable(mention.fact, scenes, [goal], edit detours), scenes)
   }
 
-  proof fixes_lie_on(@situations, route, scenes, revealers, goal)
-  detours.unavoidable(@situations, @script.revealers, mention.fact, scenes, [goal], most_steps)
+  stops = @situations.in_scenes(revealers)
+  bottlenecks = @situations.graph.bottlenecks(route, stops, route[route.size - 1])
+  found = @situations.scenes_on(bottlenecks)
+  proof bottlenecks_are_fixes(self, route, scenes, stops, revealers, bottlenecks, found, goal)
+  lists.in_order_of(found, scenes)
+}
+
+// A route can skip each situation in a scene and yet have to go through one of them, so they have
+// to be tried together. Where each scene has just one, as in every story that has no conditions,
+// the graph's bottlenecks are the fixes, and those are much faster to find.
+fn Plot.needs_detours(self, scenes: [Size]) -> Bool {
+  proved require every scene in scenes { scene < @script.scene_count }
+
+  not scenes.all(scene => @situations.in_scene[scene].size == 1)
+}
+
+// Does the slow part of `fixes` ahead of it, and says whether that could be finished within the
+// limit on the detours' steps.
+pub fn Plot.prepare_fixes(
+  self,
+  exposure: Exposure,
+  edit detours: Detours,
+  most_steps: Int,
+) -> Bool {
+  proved require @has_exposure(exposure), @has_detours(detours)
+  claim never panics
+  claim terminates
+  claim @has_detours(detours)
+  claim result or detours.steps.count > most_steps
+
+  Exposure { mention, scenes, .. } = exposure
+  if not @needs_detours(scenes) { return true }
+  detours.search_within(@situations, @script.revealers, mention.fact, scenes, most_steps)
+}
+
+// Those of `scenes` where one more reveal leaves no route to any of the goals that omits the fact.
+pub fn Plot.unavoidable(
+  self,
+  fact: Size,
+  scenes: [Size],
+  goals: [Size],
+  edit detours: Detours,
+) -> List<Size> {
+  proved require fact < @script.revealers.size, @has_detours(detours)
+  proved require every scene in scenes { scene < @script.scene_count }
+  proved require every goal in goals { goal < @script.scene_count }
+  claim never panics
+  claim terminates
+  claim @has_detours(detours)
+  claim every scene: Size {
+    result.has(scene)
+      == (scenes.has(scene) and every goal in goals {
+        not @situations.can_skip(@script.revealers[fact] + [scene], goal)
+      })
+  }
+
+  detours.unavoidable(@situations, @script.revealers, fact, scenes, goals)
 }

@@ -7,15 +7,16 @@ fn plot_of(story: Story) -> Plot {
     else panic("the model's stories are small")
 }
 
-fn Plot.lone_warning(self, mention: Mention) -> Warning? {
+// The fixes, from searches that no other mention shares.
+fn Plot.lone_fixes(self, exposure: Exposure) -> List<Size> {
   var detours = Detours()
-  @warning(mention, edit detours)
+  @fixes(exposure, edit detours)
 }
 
-// The warning's scenes, and then its fixes.
+// The scenes that expose a mention, and then its fixes.
 fn Plot.advice(self, scene: Size, fact: Size) -> Text? {
-  warning = try @lone_warning(Mention { scene, fact })
-  "{warning.scenes} {warning.fixes}"
+  exposure = try @exposure(Mention { scene, fact })
+  "{exposure.scenes} {@lone_fixes(exposure)}"
 }
 
 test "a fact is certain after every branch reveals it, and possible after only one does" {
@@ -75,7 +76,7 @@ test "a scene's own reveal comes too late, so a mention in the opening has no fi
 
   expect plot.advice(scene: 0, fact: 0) == "[0] []"
   expect plot.advice(scene: 1, fact: 1) == "[0, 1] [0]"
-  expect plot.lone_warning(Mention { scene: 1, fact: 0 }) is none
+  expect plot.exposure(Mention { scene: 1, fact: 0 }) is none
 }
 
 test "a scene is a fix if every route goes through it, even knowing different things" {
@@ -86,7 +87,7 @@ test "a scene is a fix if every route goes through it, even knowing different th
   ]
   plot = plot_of(Story { opening: 0, choices, reveals: [(1, 1), (2, 2)] })
   expect plot.advice(scene: 4, fact: 0) == "[0, 1, 3, 4] [0, 3]"
-  expect plot.lone_warning(Mention { scene: 4, fact: 0 })?.choices == some([0, 2, 5])
+  expect plot.exposure(Mention { scene: 4, fact: 0 })?.choices == some([0, 2, 5])
 }
 
 fn expect_warnings(story: Story, fact: model.Fact) {
@@ -95,9 +96,11 @@ fn expect_warnings(story: Story, fact: model.Fact) {
   expect plot.premature(mentions) == mentions.map(mention => story.is_exposed(fact, mention.scene))
   var detours = Detours()
   for mention in mentions {
-    expect plot.warning(mention, edit detours)?.fixes == plot.lone_warning(mention)?.fixes
-    expect (plot.lone_warning(mention) is not none) == story.is_exposed(fact, mention.scene)
-    Warning { scenes, choices, fixes, .. } = plot.lone_warning(mention) else continue
+    expect (plot.exposure(mention) is not none) == story.is_exposed(fact, mention.scene)
+    exposure = plot.exposure(mention) else continue
+    Exposure { scenes, choices, .. } = exposure
+    fixes = plot.lone_fixes(exposure)
+    expect plot.fixes(exposure, edit detours) == fixes
     expect story.first_route_without(fact, mention.scene) == model.Route {
       scenes: scenes.map(scene => Int(scene)),
       choices: choices.map(choice => Int(choice)),

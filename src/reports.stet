@@ -12,7 +12,7 @@ import ./facts
 import ./limits { Name, most_steps_for_a_page }
 import ./lists { is_in_order_of }
 import ./outline { Outline }
-import ./plot
+import ./plot { Exposure }
 import ./scenes
 import ./turns
 
@@ -126,9 +126,9 @@ fn list_warnings(
     },
     answer: ((rows, mentions)) => {
       story = outline.for_a_report(rows)
-      if subject.fact is some(fact) { return warnings_about(story, mentions, fact, paging) }
+      if subject.fact is some(fact) { return fact_page(story, mentions, fact, paging) }
       var detours = Detours()
-      warnings_of(story, mentions, paging, edit detours, most_steps_for_a_page)
+      story_page(story, mentions, paging, edit detours, most_steps_for_a_page)
     },
   )
 }
@@ -144,12 +144,13 @@ spec fn are_right_for(warnings: [Warning], mentions: [Mention], story: Draft) ->
     and every at in 0..warnings.size { warnings[at].is_right_for(mentions[at], story) }
 }
 
-fn warnings_of(
+// A page of the full report. It ends early if its searches take over `most_steps`.
+fn story_page(
   story: Outline,
   mentions: [Mention],
   paging: Paging,
   edit detours: Detours,
-  most_steps: Int?,
+  most_steps: Int,
 ) -> Warnings {
   require every mention in mentions {
     story.scenes.has(mention.scene) and story.facts.has(mention.fact)
@@ -175,39 +176,62 @@ fn warnings_of(
   }
 
   // It has as many as fit, unless their searches have taken too many steps.
-  claim result.items.size == min(due.size, paging.limit) or detours.are_over(most_steps)
+  claim result.items.size == min(due.size, paging.limit) or detours.steps.count > most_steps
 
-  is_premature = flag_premature(story, mentions)
-  var items = List<Warning>(), next: Int? = none
-  for at, mention in mentions {
-    invariant are_right_for(
-      items,
-      premature_after(story.draft, mentions[..at], paging.after),
-      story.draft,
-    )
-
-    prove premature_after(story.draft, mentions[..at + 1], paging.after).is_prefix_of(due)
-    if not is_premature[at] or mention.id <= paging.after { continue }
+  selection = select(story, mentions, paging)
+  var items = List<Warning>()
+  for at, mention in selection.mentions {
+    invariant are_right_for(items, selection.mentions[..at], story.draft)
+    invariant story.plot.has_detours(detours)
 
     // The first warning has no limit, so that following `next` always gets somewhere.
-    warning = if items.size < paging.limit {
-      warning_for(story, mention, edit detours, if items.is_empty() { none } else { most_steps })
-    } else {
-      none
-    }
-
-    found = warning else {
-      next = items[items.size - 1].mention
-      break
-    }
-
-    items.push(found)
+    exposure = exposure_of(story, mention)
+    if at > 0 and not story.plot.prepare_fixes(exposure, edit detours, most_steps) { break }
+    items.push(Warning.of(story, mention, exposure, edit detours))
   }
 
+  selection.page(story, items)
+}
+
+// The premature mentions that fit on a page. `due` counts those and any later ones, and `total`
+// counts the earlier ones too.
+data Selection { mentions: List<Mention>, due: Size, total: Size }
+
+fn select(story: Outline, mentions: [Mention], paging: Paging) -> Selection {
+  proved require every mention in mentions { is_in(mention, story.draft) }
+  claim never panics
+  claim terminates
+  claim result.total
+    == mentions.count(mention => story.draft.is_premature(mention.fact, mention.scene))
+  spec all_due = premature_after(story.draft, mentions, paging.after)
+  claim result.due == all_due.size and result.mentions == all_due[..min(all_due.size, paging.limit)]
+  claim every mention in result.mentions {
+    is_in(mention, story.draft) and story.draft.is_premature(mention.fact, mention.scene)
+  }
+
+  is_premature = flag_premature(story, mentions)
+  var selected = List<Mention>(), due: Size = 0
+  for at, mention in mentions {
+    invariant due <= at and due == premature_after(story.draft, mentions[..at], paging.after).size
+    invariant selected
+      == premature_after(story.draft, mentions[..at], paging.after)[..min(due, paging.limit)]
+
+    if not is_premature[at] or mention.id <= paging.after { continue }
+    if due < paging.limit { selected.push(mention) }
+    due += 1
+  }
+
+  Selection { mentions: selected, due, total: is_premature.count(flag => flag) }
+}
+
+// `items` has the warnings for the first of the selected mentions.
+fn Selection.page(self, story: Outline, take items: List<Warning>) -> Warnings {
+  proved require items.size <= @mentions.size, items.size > 0 or @due == 0
+
   Warnings {
-    total: is_premature.count(flag => flag),
+    total: @total,
+    next: if items.size < @due { @mentions[items.size - 1].id } else { none },
     items,
-    next,
     unreachable: unreachable_scenes(story),
     never_open: never_open(story),
   }
@@ -234,7 +258,8 @@ spec fn is_harmless(added: Reveal, story: Draft) -> Bool {
 }
 
 // The report that the story would get if it mentioned no other fact, and where to reveal this one.
-fn warnings_about(story: Outline, mentions: [Mention], fact: Text, paging: Paging) -> Warnings {
+// Its warnings all share the same searches, so it never ends early.
+fn fact_page(story: Outline, mentions: [Mention], fact: Text, paging: Paging) -> Warnings {
   require story.facts.has(fact), every mention in mentions { story.scenes.has(mention.scene) }
   claim never panics
   claim terminates
@@ -281,7 +306,16 @@ fn warnings_about(story: Outline, mentions: [Mention], fact: Text, paging: Pagin
   suggested = if is_safe { copy found } else { none }
   proof filters_either_way(story.draft, mentions, fact, paging.after)
   proof leaves_no_warning(story.draft, mentions, fact, found)
-  Warnings { ..warnings_of(story, its_mentions, paging, edit detours, none), suggested }
+  selection = select(story, its_mentions, paging)
+  var items = List<Warning>()
+  for at, mention in selection.mentions {
+    invariant are_right_for(items, selection.mentions[..at], story.draft)
+    invariant story.plot.has_detours(detours)
+
+    items.push(Warning.of(story, mention, exposure_of(story, mention), edit detours))
+  }
+
+  Warnings { ..selection.page(story, items), suggested }
 }
 
 // Unfolds the story as it would be with the reveal.
@@ -336,8 +370,8 @@ fn suggestion_for(story: Outline, fact: Text, mentions: [Mention], edit detours:
   claim story.plot.has_detours(detours)
   claim is_suggestion_for(result, mentions, story.draft)
 
-  first = try flag_premature(story, mentions).find(true)
-  warning = warning_for(story, mentions[first], edit detours, none) else panic("it has no limit")
+  first = mentions[try flag_premature(story, mentions).find(true)]
+  warning = Warning.of(story, first, exposure_of(story, first), edit detours)
   last_to_fix_all(story, fact, warning.fixes, mentions, edit detours)
 }
 
@@ -359,14 +393,8 @@ fn last_to_fix_all(
   claim is_last_to_fix_all(result, fixes, mentions, story.draft)
 
   goals = mentions.map(mention => story.scenes.number_of(mention.scene))
-  common = detours.unavoidable(
-    story.plot.situations,
-    story.plot.script.revealers,
-    story.facts.number_of(fact),
-    fixes.map(fix => story.scenes.number_of(fix)),
-    goals,
-  ) else panic("it has no limit")
-
+  scenes = fixes.map(fix => story.scenes.number_of(fix))
+  common = story.plot.unavoidable(story.facts.number_of(fact), scenes, goals, edit detours)
   for at, fix in reverse fixes {
     invariant every later in at..fixes.size { not fixes_all(fixes[later], mentions, story.draft) }
 
@@ -472,38 +500,53 @@ spec fn Warning.shows(self, route: draft.Route, story: Draft) -> Bool {
   }
 }
 
-// Returns none if its fixes take a search, and the detours have taken over `most_steps`.
-fn warning_for(
-  story: Outline,
-  mention: Mention,
-  edit detours: Detours,
-  most_steps: Int?,
-) -> Warning? {
-  proved require story.scenes.list.has(mention.scene), story.facts.list.has(mention.fact)
-  proved require story.draft.is_premature(mention.fact, mention.scene)
-  proved require story.plot.has_detours(detours)
+// The story has the mention's scene and its fact.
+spec fn is_in(mention: Mention, story: Draft) -> Bool {
+  story.scenes.has(mention.scene) and story.facts.has(mention.fact)
+}
+
+spec fn is_exposure_of(exposure: Exposure, mention: Mention, story: Outline) -> Bool {
+  is_in(mention, story.draft)
+    and exposure.mention.scene == story.scenes.number(mention.scene)
+    and exposure.mention.fact == story.facts.number(mention.fact)
+    and story.plot.has_exposure(exposure)
+}
+
+fn exposure_of(story: Outline, mention: Mention) -> Exposure {
+  proved require is_in(mention, story.draft), story.draft.is_premature(mention.fact, mention.scene)
   claim never panics
-  claim story.plot.has_detours(detours)
-  claim if result is some(warning) {
-    warning.mention == mention.id and warning.is_right_for(mention, story.draft)
-  } else {
-    detours.are_over(most_steps)
-  }
+  claim terminates
+  claim is_exposure_of(result, mention, story)
 
   proof outline.has_the_same_routes(story, mention.scene, mention.fact)
-  found = try story.plot.warning(numbered(story, mention), edit detours, most_steps)
-  (route, fixes) = (story.scenes.names_of(found.scenes), story.scenes.names_of(found.fixes))
-  spec shown = draft.Route { scenes: route, choices: found.choices }
-  proof outline.prefers_the_same_route(story, mention.scene, mention.fact, found.route, shown)
-  proof outline.has_the_same_fixes(story, mention.scene, mention.fact, found.fixes, fixes)
-  proof outline.keep_their_order(story.scenes, found.fixes, found.scenes, fixes, route)
+  story.plot.exposure(numbered(story, mention)) else panic("the mention is premature")
+}
+
+fn Warning.of(
+  story: Outline,
+  mention: Mention,
+  exposure: Exposure,
+  edit detours: Detours,
+) -> Warning {
+  proved require is_exposure_of(exposure, mention, story), story.plot.has_detours(detours)
+  claim never panics
+  claim terminates
+  claim story.plot.has_detours(detours)
+  claim result.mention == mention.id and result.is_right_for(mention, story.draft)
+
+  found = story.plot.fixes(exposure, edit detours)
+  (route, fixes) = (story.scenes.names_of(exposure.scenes), story.scenes.names_of(found))
+  spec shown = draft.Route { scenes: route, choices: exposure.choices }
+  proof outline.prefers_the_same_route(story, mention.scene, mention.fact, exposure.route, shown)
+  proof outline.has_the_same_fixes(story, mention.scene, mention.fact, found, fixes)
+  proof outline.keep_their_order(story.scenes, found, exposure.scenes, fixes, route)
   Warning {
     mention: mention.id,
     scene: mention.scene,
     fact: mention.fact,
     line: mention.line,
     route,
-    choices: found.choices.map(choice => story.draft.choices[choice].id),
+    choices: exposure.choices.map(choice => story.draft.choices[choice].id),
     fixes,
     affects_choices: story.draft.choices.any(
       choice => choice.needs.has(mention.fact) or choice.unless.has(mention.fact)

@@ -163,15 +163,15 @@ fn outline_of(story: model.Story) -> (Outline, List<Mention>) {
   )
 }
 
-fn first_page(story: Outline, mentions: [Mention], most_steps: Int?) -> Warnings {
+fn first_page(story: Outline, mentions: [Mention], most_steps: Int) -> Warnings {
   var detours = Detours()
-  warnings_of(story, mentions, Paging {}, edit detours, most_steps)
+  story_page(story, mentions, Paging {}, edit detours, most_steps)
 }
 
 test "pages that end early still give each warning once" (seed: u64) {
   var rng = random.new(seed)
   (story, mentions) = outline_of(model.random_story(edit rng))
-  whole = first_page(story, mentions, none)
+  whole = first_page(story, mentions, most_steps: Int.max_value())
   for most_steps in [0, rng.below(5_000)] {
     page = first_page(story, mentions, most_steps)
     expect Warnings { ..page, items: whole.items, next: none } == whole
@@ -205,7 +205,7 @@ test "a scene is suggested only if playing the story with its reveal loses no sc
     story = model.random_story(edit rng)
     (numbered_story, mentions) = outline_of(story)
     for mention in mentions {
-      page = warnings_about(numbered_story, [mention], mention.fact, Paging {})
+      page = fact_page(numbered_story, [mention], mention.fact, Paging {})
       fix = page.items.first()?.fixes.last() else continue
       var changed = copy story
       changed.reveals.push(

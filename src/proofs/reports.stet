@@ -7,7 +7,7 @@ pub fn read_every_page(
   story: Outline,
   mentions: [Mention],
   limit: PageSize,
-  most_steps: Int?,
+  most_steps: Int,
 ) -> List<Warning> {
   require every mention in mentions {
     story.scenes.has(mention.scene) and story.facts.has(mention.fact)
@@ -32,7 +32,7 @@ pub fn read_every_page(
     decreases all.size - warnings.size
 
     var detours = Detours()
-    page = warnings_of(story, mentions, Paging { after, limit }, edit detours, most_steps)
+    page = story_page(story, mentions, Paging { after, limit }, edit detours, most_steps)
     warnings.extend(page.items)
     next = page.next else return warnings
     proof resumes_after(story.draft, mentions, after, page.items.size - 1)
