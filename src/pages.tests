@@ -1,13 +1,16 @@
 // Pages of warnings, the whole story's and one fact's.
 import keys
+import random
 import sql { Sql }
 import server/db { Schema }
 import server/scenarios
 import server/test_db
 import ./clients { stored_desk }
 import ./database { Migrations }
+import ./limits { most_steps_for_a_page }
 import ./main
-import ./samples { ghost_story, the_mill }
+import ./model { fact_names, scene_names }
+import ./samples { ghost_story, outline_of, the_mill }
 import ./test_server { server_keys, with_server }
 
 with scenarios
@@ -87,4 +90,38 @@ test "a fact's pages have only its warnings, and each has the same suggestion" {
     expect desk.page("?fact=ada&limit=2&after=5") == "[] of 3, at pond"
     expect desk.page("?fact=bell&limit=1") == "[2] of 1, at gate"
   })
+}
+
+fn first_page(story: Outline, mentions: [Mention], most_steps: Int) -> Page {
+  var detours = Detours()
+  story_page(story, mentions, Paging {}, edit detours, most_steps)
+}
+
+test "pages that end early still give each warning once" (seed: u64) {
+  var rng = random.new(seed)
+  (story, mentions) = outline_of(model.random_story(edit rng))
+  whole = first_page(story, mentions, most_steps: Int.max_value())
+  for most_steps in [0, rng.below(5_000)] {
+    page = first_page(story, mentions, most_steps)
+    expect Page { ..page, items: whole.items, next: none } == whole
+    expect read_every_page(story, mentions, 1 + rng.below(50), most_steps) == whole.items
+  }
+}
+
+test "a page that's out of steps ends at the first warning that needs another search" {
+  // The opening can be reached with and without the key, so the fixes of each warning take a
+  // search.
+  choices = model.open_choices([(0, 1), (1, 0)])
+    + [model.Choice { from: 0, to: 2, conditions: model.Conditions { needs: [2] } }]
+  (story, _) = outline_of(model.Story { opening: 0, choices, reveals: [(1, 2)] })
+  mentions = List.filled_by(4, at => Mention {
+    id: at + 1,
+    scene: scene_names[2],
+    fact: fact_names[[0, 0, 1, 0][at]],
+    line: "Her again.",
+  })
+
+  page = first_page(story, mentions, most_steps: 0)
+  expect page.items.map(warning => warning.mention) == [1, 2] and page.next == 2 and page.total == 4
+  expect first_page(story, mentions, most_steps_for_a_page).items.size == 4
 }

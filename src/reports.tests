@@ -133,91 +133,3 @@ test "the replies agree with playing each story in every way" {
     }
   })
 }
-
-// Each scene mentions each fact.
-fn outline_of(story: model.Story) -> (Outline, List<Mention>) {
-  choices = List.filled_by(story.choices.size, at => draft.Choice {
-    id: at + 1,
-    scene: scene_names[story.choices[at].from],
-    leads_to: scene_names[story.choices[at].to],
-    needs: story.choices[at].conditions.needs.map(fact => copy fact_names[fact]),
-    unless: story.choices[at].conditions.unless.map(fact => copy fact_names[fact]),
-  })
-
-  reveals = story.reveals.map(((scene, fact)) => Reveal {
-    scene: scene_names[scene],
-    fact: fact_names[fact],
-  })
-
-  mentions = List.filled_by(scene_names.size * fact_names.size, at => Mention {
-    id: at + 1,
-    scene: scene_names[at / fact_names.size],
-    fact: fact_names[at % fact_names.size],
-    line: "Her again.",
-  })
-
-  opening = scene_names[story.opening]
-  (
-    Outline.of(Draft { opening, scenes: scene_names, facts: fact_names, choices, reveals }),
-    mentions,
-  )
-}
-
-fn first_page(story: Outline, mentions: [Mention], most_steps: Int) -> Warnings {
-  var detours = Detours()
-  story_page(story, mentions, Paging {}, edit detours, most_steps)
-}
-
-test "pages that end early still give each warning once" (seed: u64) {
-  var rng = random.new(seed)
-  (story, mentions) = outline_of(model.random_story(edit rng))
-  whole = first_page(story, mentions, most_steps: Int.max_value())
-  for most_steps in [0, rng.below(5_000)] {
-    page = first_page(story, mentions, most_steps)
-    expect Warnings { ..page, items: whole.items, next: none } == whole
-    expect read_every_page(story, mentions, 1 + rng.below(50), most_steps) == whole.items
-  }
-}
-
-test "a page that's out of steps ends at the first warning that needs another search" {
-  // The opening can be reached with and without the key, so the fixes of each warning take a
-  // search.
-  choices = model.open_choices([(0, 1), (1, 0)])
-    + [model.Choice { from: 0, to: 2, conditions: model.Conditions { needs: [2] } }]
-  (story, _) = outline_of(model.Story { opening: 0, choices, reveals: [(1, 2)] })
-  mentions = List.filled_by(4, at => Mention {
-    id: at + 1,
-    scene: scene_names[2],
-    fact: fact_names[[0, 0, 1, 0][at]],
-    line: "Her again.",
-  })
-
-  page = first_page(story, mentions, most_steps: 0)
-  expect page.items.map(warning => warning.mention) == [1, 2] and page.next == 2 and page.total == 4
-  expect first_page(story, mentions, most_steps_for_a_page).items.size == 4
-}
-
-// The edit test compares suggestions with the model's too, but meets few that would cut a scene
-// off.
-test "a scene is suggested only if playing the story with its reveal loses no scene" (seed: u64) {
-  var rng = random.new(seed)
-  for _ in 0..5 {
-    story = model.random_story(edit rng)
-    (numbered_story, mentions) = outline_of(story)
-    for mention in mentions {
-      page = fact_page(numbered_story, [mention], mention.fact, Paging {})
-      fix = page.items.first()?.fixes.last() else continue
-      var changed = copy story
-      changed.reveals.push(
-        (
-          scene_names.find(fix) else panic("a fix is a scene"),
-          fact_names.find(mention.fact) else panic("a mention names a fact"),
-        )
-      )
-
-      loses_a_scene =
-        List.filled_by(model.scene_count, scene => story.loses(scene, changed)).has(true)
-      expect page.suggested == if loses_a_scene { none } else { some(copy fix) }
-    }
-  }
-}

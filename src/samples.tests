@@ -1,5 +1,9 @@
-// The stories that several files of tests enter.
+// The stories that several files of tests use.
 import ./clients { Desk, new_desk }
+import ./draft { Draft, Reveal }
+import ./model { fact_names, scene_names }
+import ./outline { Outline }
+import ./warnings { Mention }
 
 // Its first scene is the opening. Each reveal and mention is a scene and a fact.
 pub fn story_of(
@@ -91,4 +95,33 @@ pub fn add_locks(desk: Desk, count: Int) {
     expect desk.link("hall", room).status() == 201 and desk.link(room, "hall").status() == 201
     expect desk.link_if("hall", vault, needs: [key]).status() == 201
   }
+}
+
+// One of the model's stories, as a report takes it. Each scene mentions each fact.
+pub fn outline_of(story: model.Story) -> (Outline, List<Mention>) {
+  choices = List.filled_by(story.choices.size, at => draft.Choice {
+    id: at + 1,
+    scene: scene_names[story.choices[at].from],
+    leads_to: scene_names[story.choices[at].to],
+    needs: story.choices[at].conditions.needs.map(fact => copy fact_names[fact]),
+    unless: story.choices[at].conditions.unless.map(fact => copy fact_names[fact]),
+  })
+
+  reveals = story.reveals.map(((scene, fact)) => Reveal {
+    scene: scene_names[scene],
+    fact: fact_names[fact],
+  })
+
+  mentions = List.filled_by(scene_names.size * fact_names.size, at => Mention {
+    id: at + 1,
+    scene: scene_names[at / fact_names.size],
+    fact: fact_names[at % fact_names.size],
+    line: "Her again.",
+  })
+
+  opening = scene_names[story.opening]
+  (
+    Outline.of(Draft { opening, scenes: scene_names, facts: fact_names, choices, reveals }),
+    mentions,
+  )
 }

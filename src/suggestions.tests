@@ -1,8 +1,11 @@
 // The scene that's suggested for a fact's reveal, and when there's none.
 import keys
+import random
 import server/scenarios
 import ./clients { Desk }
-import ./samples { add_locks, story_of, the_mill }
+import ./model { fact_names, scene_names }
+import ./pages { Paging, fact_page }
+import ./samples { add_locks, outline_of, story_of, the_mill }
 import ./test_server { server_keys, with_server }
 
 with scenarios
@@ -137,4 +140,29 @@ test "no scene is suggested if the story would then have too many situations" {
     expect desk.add_reveal("gate", "ada").status() == 204
     expect desk.page("") == "[] of 0"
   })
+}
+
+// The edit test compares suggestions with the model's too, but meets few that would cut a scene
+// off.
+test "a scene is suggested only if playing the story with its reveal loses no scene" (seed: u64) {
+  var rng = random.new(seed)
+  for _ in 0..5 {
+    story = model.random_story(edit rng)
+    (numbered_story, mentions) = outline_of(story)
+    for mention in mentions {
+      page = fact_page(numbered_story, [mention], mention.fact, Paging {})
+      fix = page.items.first()?.fixes.last() else continue
+      var changed = copy story
+      changed.reveals.push(
+        (
+          scene_names.find(fix) else panic("a fix is a scene"),
+          fact_names.find(mention.fact) else panic("a mention names a fact"),
+        )
+      )
+
+      loses_a_scene =
+        List.filled_by(model.scene_count, scene => story.loses(scene, changed)).has(true)
+      expect page.suggested == if loses_a_scene { none } else { some(copy fix) }
+    }
+  }
 }
