@@ -258,17 +258,17 @@ Choices is tables.OfTenant {
 pub fn Member.choices(self) -> sql.Rows<Choices> { Choices.readable(@story) }
 pub fn Member.choices_to_edit(self) -> sql.Writable<Choices> { Choices.writable(@as_writer()) }
 
-pub type Conditions {}
+pub type ConditionTable {}
 
-Conditions is tables.OfTenant {
+ConditionTable is tables.OfTenant {
   name = "condition"
   tenant_column = "story_id"
 }
 
-pub fn Member.conditions(self) -> sql.Rows<Conditions> { Conditions.readable(@story) }
+pub fn Member.conditions(self) -> sql.Rows<ConditionTable> { ConditionTable.readable(@story) }
 
-pub fn Member.conditions_to_edit(self) -> sql.Writable<Conditions> {
-  Conditions.writable(@as_writer())
+pub fn Member.conditions_to_edit(self) -> sql.Writable<ConditionTable> {
+  ConditionTable.writable(@as_writer())
 }
 
 pub type Facts {}

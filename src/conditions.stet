@@ -64,7 +64,7 @@ pub fn Conditions.add_to(self, member: Member, edit tx: Tx, choice: Int) {
 data Condition is Row { choice: Int, fact: Text, is_needed: Bool }
 
 // Reads these rows, by the id of their choice. A choice with no conditions is left out.
-pub fn by_choice(edit tx: Tx, rows: sql.Rows<access.Conditions>) -> Map<Int, Conditions> {
+pub fn by_choice(edit tx: Tx, rows: sql.Rows<access.ConditionTable>) -> Map<Int, Conditions> {
   var found = Map<Int, Conditions>()
   for row in tx.all<Condition>("select choice, fact, is_needed from {rows} order by choice, fact") {
     edit conditions = found.get_or_insert(row.choice, Conditions {})

@@ -5,7 +5,6 @@ import sql { Row }
 import server/db { Page, Tx }
 import server/http { Created }
 import server/owned
-import server/row
 import server/verbs { Verbs }
 import ./access { Member }
 import ./database
@@ -44,7 +43,7 @@ fn put_fact(member: Member, edit tx: Tx, fact: Text, new: NewFact) {
     insert into {facts} (name, description) values ({name}, {new.description})
     on conflict (story_id, name) do update set description = excluded.description
     """)
-  Quota.facts.enforce(row.required(tx.one<Int>("select count(*) from {facts}")))
+  Quota.facts.enforce(edit tx, member.facts())
 }
 
 // A fact's reveals go with it. Its mentions have to go first, or their warnings would vanish while
@@ -72,7 +71,7 @@ fn add_reveal(member: Member, edit tx: Tx, scene: Name, fact: Name) {
     insert into {reveals} (scene, fact) values ({scene}, {fact})
     on conflict (story_id, scene, fact) do nothing
     """)
-  Quota.reveals.enforce(row.required(tx.one<Int>("select count(*) from {reveals}")))
+  Quota.reveals.enforce(edit tx, member.reveals())
 }
 
 fn delete_reveal(member: Member, edit tx: Tx, scene: Name, fact: Name) {
@@ -89,7 +88,7 @@ fn add_mention(member: Member, edit tx: Tx, scene: Name, new: NewMention) -> Cre
   tx.execute(
     "insert into {mentions} (id, scene, fact, line) values ({id}, {scene}, {new.fact}, {new.line})"
   )
-  Quota.mentions.enforce(row.required(tx.one<Int>("select count(*) from {mentions}")))
+  Quota.mentions.enforce(edit tx, member.mentions())
   Created(Added { id })
 }
 

@@ -1,5 +1,9 @@
 // How much one account or story may store. The sizes keep a story's analysis to a few seconds.
 import error
+import json
+import sql
+import server/db { Tx }
+import server/row
 import ./situations { Limit }
 
 pub table Quota | most: Int {
@@ -12,9 +16,9 @@ pub table Quota | most: Int {
   mentions      | 20_000
 }
 
-// Fails with 409 if a write has left more than the quota allows, which rolls that write back.
-pub fn Quota.enforce(self, count: Int) {
-  if count > @most {
+// Fails with 409 if a write has left more rows than the quota allows, which rolls that write back.
+pub fn Quota.enforce<T: sql.Named>(self, edit tx: Tx, rows: sql.Rows<T>) {
+  if row.required(tx.one<Int>("select count(*) from {rows}")) > @most {
     fail error.conflict("The limit of {@most} {self} has been reached.", code: "quota")
   }
 }
@@ -32,6 +36,7 @@ pub const most_reports_in_progress = 4
 // In one choice's `needs` and `unless` together.
 pub const most_facts_in_conditions = 8
 
+pub type AccountName = Text where 1 <= it.char_count() <= 100
 pub type Title = Text where 1 <= it.char_count() <= 200
 pub type Prose = Text where it.char_count() <= 10_000
 
@@ -43,7 +48,10 @@ pub type Name = Text where is_name(it), "must be 1 to 48 of a-z, 0-9, - and _"
 
 // Fails with 400 unless `text` can name a new scene or fact. A `Name` in a path would get 404.
 pub fn check_name(field: Str, text: Text) -> Name {
-  error.check_field(field, Name.of(text), "must be 1 to 48 of a-z, 0-9, - and _")
+  // It's read as a name in a body is, so that the refusal has the type's own message.
+  json.decode<Name>(json.quote(text)) catch e {
+    fail error.with_field(error.bad_request(e.reason_as_sentence()), field)
+  }
 }
 
 fn is_name(text: Str) -> Bool {

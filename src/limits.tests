@@ -13,17 +13,19 @@ test "a writer who puts a badly formed name is told what a name may hold" {
     desk = new_desk()
     editor = desk.new_editor()
     outsider = desk.new_outsider()
-    for (kind, body) in [("scenes", `{"text":""}`), ("facts", `{"description":"A key."}`)] {
-      for name in ["Attic", "old%20key", "caf%C3%A9", "a.b", "a".repeat(49)] {
-        path = "/{kind}/{name}"
+    for (kind, body) in [("scene", `{"text":""}`), ("fact", `{"description":"A key."}`)] {
+      message = "{kind}: must be 1 to 48 of a-z, 0-9, - and _"
+      for name in ["Attic", "old%20key", "caf%C3%A9", "a.b", "%22a%5C", "a".repeat(49)] {
+        path = "/{kind}s/{name}"
         refusal = desk.put(path, body)
-        expect refusal.status() == 400 and refusal.contains("1 to 48 of a-z, 0-9, - and _")
+        expect refusal.status() == 400
+        expect refusal.body == json.object().put("error", message).put("field", kind).finish()
         expect editor.put(path, body).status() == 403 and outsider.put(path, body).status() == 404
         expect desk.delete(path).status() == 404
       }
 
-      expect desk.put("/{kind}/{"a".repeat(48)}", body).status() == 204
-      expect desk.get("/{kind}").int_at("items.size") == 1
+      expect desk.put("/{kind}s/{"a".repeat(48)}", body).status() == 204
+      expect desk.get("/{kind}s").int_at("items.size") == 1
     }
   })
 }

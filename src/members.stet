@@ -4,7 +4,6 @@ import json { Json }
 import sql { Row }
 import server/db { Tx }
 import server/http
-import server/row
 import server/verbs { Verbs }
 import ./access { Member, StoryRole }
 import ./limits { Quota }
@@ -37,7 +36,7 @@ fn put_member(member: Member, edit tx: Tx, account: Int, new: NewSeat) {
     insert into {members} (who, role) values ({who}, {new.role.name})
     on conflict (tenant, who) do update set role = excluded.role
     """)
-  Quota.members.enforce(row.required(tx.one<Int>("select count(*) from {members}")))
+  Quota.members.enforce(edit tx, member.members())
 }
 
 fn remove_member(member: Member, edit tx: Tx, account: Int) {

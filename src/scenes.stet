@@ -88,7 +88,7 @@ fn put_scene(member: Member, edit tx: Tx, scene: Text, new: NewScene) {
     insert into {scenes} (name, text) values ({name}, {new.text})
     on conflict (story_id, name) do update set text = excluded.text
     """)
-  Quota.scenes.enforce(row.required(tx.one<Int>("select count(*) from {scenes}")))
+  Quota.scenes.enforce(edit tx, member.scenes())
 }
 
 // The choices that lead to the scene go with it, as does all that it holds.
@@ -130,7 +130,7 @@ fn add_choice(member: Member, edit tx: Tx, scene: Name, new: NewChoice) -> Creat
     values ({id}, {scene}, {new.leads_to}, {new.label})
     """)
   its_conditions.add_to(member, edit tx, id)
-  Quota.choices.enforce(row.required(tx.one<Int>("select count(*) from {choices}")))
+  Quota.choices.enforce(edit tx, member.choices())
   Created(Added { id })
 }
 

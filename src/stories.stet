@@ -25,9 +25,7 @@ fn add_story(caller: Account, edit tx: Tx, new: NewStory) -> Created<Story> {
   tx.lock(caller.owner)  // so that two requests can't both take the last place in the quota
   stories = access.new_story(edit tx, caller)
   story = tx.execute_one<Story>("insert into {stories} (title) values ({new.title}) returning *")
-  Quota.stories.enforce(
-    row.required(tx.one<Int>("select count(*) from {access.owned_stories(caller)}"))
-  )
+  Quota.stories.enforce(edit tx, access.owned_stories(caller))
   Created(row.required(story))
 }
 
