@@ -1,13 +1,13 @@
 // Staff add accounts, and hand out their tokens.
 import error
 import json { Json }
-import sql { Row }
 import server/auth
 import server/db { Tx }
 import server/http { Created }
 import server/row
 import server/verbs { Verbs }
 import ./access { Role, Staff }
+import ./added { Added }
 import ./limits { AccountName }
 
 pub fn add_routes(edit router: http.Router<access.Bearer>) {
@@ -18,7 +18,6 @@ pub fn add_routes(edit router: http.Router<access.Bearer>) {
 }
 
 data NewAccount is Json { name: AccountName, role: Role }
-data Added is Json, Row { id: Int }
 
 fn add_account(staff: Staff, edit tx: Tx, new: NewAccount) -> Created<Added> {
   Created(row.required(tx.execute_one<Added>("""

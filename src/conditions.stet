@@ -3,26 +3,12 @@ import error
 import json { Json }
 import sql { Row }
 import server/db { Tx }
-import server/http
-import server/verbs { Verbs }
 import ./access { Member }
-import ./facts
 import ./limits { Name, most_facts_in_conditions }
-
-pub fn add_routes(edit router: http.Router<access.Bearer>) {
-  router.change("PUT /stories/:story/choices/:id/conditions", put_conditions)
-}
+import ./lookups
 
 pub data NewConditions { needs: List<Name> = [], unless: List<Name> = [] }
 pub NewConditions is Json
-
-fn put_conditions(member: Member, edit tx: Tx, id: Int, new: NewConditions) {
-  rows = member.conditions_to_edit()
-  conditions = new.checked()
-  _ = error.found(tx.one<Int>("select id from {member.choices()} where id = {id}"))
-  tx.execute("delete from {rows} where choice = {id}")
-  conditions.add_to(member, edit tx, id)
-}
 
 // Each list is sorted, and has no repeats.
 pub data Conditions { needs: List<Text> = [], unless: List<Text> = [] }
@@ -54,7 +40,7 @@ fn distinct(names: [Name]) -> List<Text> {
 pub fn Conditions.add_to(self, member: Member, edit tx: Tx, choice: Int) {
   rows = member.conditions_to_edit()
   for fact in @needs + @unless {
-    facts.check_exists(member, edit tx, fact)
+    lookups.check_fact(member, edit tx, fact)
     tx.execute(
       "insert into {rows} (choice, fact, is_needed) values ({choice}, {fact}, {@needs.has(fact)})"
     )

@@ -7,9 +7,10 @@ import server/http { Created }
 import server/owned
 import server/verbs { Verbs }
 import ./access { Member }
+import ./added { Added }
 import ./database
 import ./limits { Line, Name, Quota }
-import ./scenes { Added }
+import ./lookups
 
 pub fn add_routes(edit router: http.Router<access.Bearer>) {
   router.query("GET /stories/:story/facts", list_facts)
@@ -19,13 +20,6 @@ pub fn add_routes(edit router: http.Router<access.Bearer>) {
   router.change("DELETE /stories/:story/scenes/:scene/reveals/:fact", delete_reveal)
   router.change("POST /stories/:story/scenes/:scene/mentions", add_mention)
   router.change("DELETE /stories/:story/mentions/:id", delete_mention)
-}
-
-// Fails with 404 unless the story has this fact, so a misspelled name doesn't become a new one.
-pub fn check_exists(member: Member, edit tx: Tx, fact: Str) {
-  if tx.one<Text>("select name from {member.facts()} where name = {fact}") is none {
-    fail error.new(404, "The story has no such fact.", code: "no_such_fact")
-  }
 }
 
 data Fact is Json, Row { name: Text, description: Text }
@@ -65,8 +59,8 @@ fn delete_fact(member: Member, edit tx: Tx, fact: Name) {
 
 fn add_reveal(member: Member, edit tx: Tx, scene: Name, fact: Name) {
   reveals = member.reveals_to_edit()
-  scenes.check_exists(member, edit tx, scene)
-  check_exists(member, edit tx, fact)
+  lookups.check_scene(member, edit tx, scene)
+  lookups.check_fact(member, edit tx, fact)
   tx.execute("""
     insert into {reveals} (scene, fact) values ({scene}, {fact})
     on conflict (story_id, scene, fact) do nothing
@@ -82,8 +76,8 @@ data NewMention is Json { fact: Name, line: Line }
 
 fn add_mention(member: Member, edit tx: Tx, scene: Name, new: NewMention) -> Created<Added> {
   mentions = member.mentions_to_edit()
-  scenes.check_exists(member, edit tx, scene)
-  check_exists(member, edit tx, new.fact)
+  lookups.check_scene(member, edit tx, scene)
+  lookups.check_fact(member, edit tx, new.fact)
   id = member.new_mention_id(edit tx)
   tx.execute(
     "insert into {mentions} (id, scene, fact, line) values ({id}, {scene}, {new.fact}, {new.line})"

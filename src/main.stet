@@ -11,7 +11,7 @@ import server/http
 import server/owned
 import ./access { Role }
 import ./accounts
-import ./conditions
+import ./choices
 import ./database
 import ./facts
 import ./members
@@ -46,8 +46,8 @@ fn add_routes(edit router: http.Router<access.Bearer>) {
   stories.add_routes(edit router)
   members.add_routes(edit router)
   scenes.add_routes(edit router)
+  choices.add_routes(edit router)
   facts.add_routes(edit router)
-  conditions.add_routes(edit router)
   reports.add_routes(edit router)
   router.health("/healthz", () => true)
 }

@@ -6,7 +6,7 @@ import sql { Row }
 import server/db { Tx }
 import server/row
 import ./access { Member }
-import ./conditions { Conditions }
+import ./choices
 import ./draft { Choice, Draft, Reveal }
 import ./graph
 import ./limits { report_limit }
@@ -130,26 +130,9 @@ pub fn load(member: Member, edit tx: Tx) -> Draft {
     opening,
     scenes: tx.all<Text>("select name from {member.scenes()} order by name"),
     facts: tx.all<Text>("select name from {member.facts()} order by name"),
-    choices: load_choices(member, edit tx),
+    choices: choices.for_a_report(member, edit tx),
     reveals: tx.all<Reveal>("select scene, fact from {member.reveals()}"),
   }
-}
-
-data ChoiceRow is Row { id: Int, scene: Text, leads_to: Text }
-
-fn load_choices(member: Member, edit tx: Tx) -> List<Choice> {
-  rows = tx.all<ChoiceRow>("select id, scene, leads_to from {member.choices()} order by id")
-  var by_choice = conditions.by_choice(edit tx, member.conditions())
-  rows.map(choice => {
-    its = by_choice.swap_remove(choice.id) else Conditions {}
-    Choice {
-      id: choice.id,
-      scene: choice.scene,
-      leads_to: choice.leads_to,
-      needs: its.needs,
-      unless: its.unless,
-    }
-  })
 }
 
 // Fails with 409 if the story has too many situations for an exact report.

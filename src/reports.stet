@@ -3,12 +3,11 @@ import server/http
 import server/verbs { Verbs }
 import ./access { Reader }
 import ./detours { Detours }
-import ./facts
 import ./knowledge { Knowledge }
 import ./limits { Name, most_steps_for_a_page }
+import ./lookups
 import ./outline
 import ./pages { Page, Paging, fact_page, story_page }
-import ./scenes
 import ./turns
 import ./warnings { Mention }
 
@@ -26,7 +25,7 @@ fn show_knowledge(reader: Reader, request: http.Request, scene: Name) -> Knowled
     reader,
     request,
     load: (member, tx) => {
-      scenes.check_exists(member, edit tx, scene)
+      lookups.check_scene(member, edit tx, scene)
       outline.load(member, edit tx)
     },
     answer: story => Knowledge.at(outline.for_a_report(story), scene),
@@ -42,7 +41,7 @@ fn list_warnings(reader: Reader, request: http.Request, subject: Subject, paging
     reader,
     request,
     load: (member, tx) => {
-      if subject.fact is some(fact) { facts.check_exists(member, edit tx, fact) }
+      if subject.fact is some(fact) { lookups.check_fact(member, edit tx, fact) }
       (
         outline.load(member, edit tx),
         tx.all<Mention>("select * from {member.mentions()} order by id"),
