@@ -1,4 +1,4 @@
-// A story as its writers entered it, and the spec's rules in those terms. reports.stet's claims are
+// A story as its writers entered it, and the spec's rules in those terms. The reports' claims are
 // made of these, so they don't depend on how the analysis numbers or searches a story.
 part proofs/draft
 
