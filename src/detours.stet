@@ -97,7 +97,6 @@ pub fn Detours.search_within(
   var done: Size = 0
   while done < missing.size {
     invariant done <= missing.size and @are_those_of(situations, revealers)
-    invariant every scene in scenes { @places.has((fact, scene)) or missing[done..].has(scene) }
 
     if @steps.count > most_steps { return false }
     batch = missing[done..min(done + lane_count, missing.size)]

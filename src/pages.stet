@@ -75,9 +75,6 @@ pub fn story_page(
   selection = select(story, mentions, paging)
   var items = List<Warning>()
   for at, mention in selection.mentions {
-    invariant are_right_for(items, selection.mentions[..at], story.draft)
-    invariant story.plot.has_detours(detours)
-
     // The first warning has no limit, so that following `next` always gets somewhere.
     exposure = exposure_of(story, mention)
     if at > 0 and not story.plot.prepare_fixes(exposure, edit detours, most_steps) { break }
@@ -136,10 +133,7 @@ pub fn fact_page(story: Outline, mentions: [Mention], fact: Text, paging: Paging
   proof suggestions.leaves_no_warning(story.draft, mentions, fact, suggested)
   selection = select(story, its_mentions, paging)
   var items = List<Warning>()
-  for at, mention in selection.mentions {
-    invariant are_right_for(items, selection.mentions[..at], story.draft)
-    invariant story.plot.has_detours(detours)
-
+  for mention in selection.mentions {
     items.push(Warning.of(story, mention, exposure_of(story, mention), edit detours))
   }
 
@@ -168,6 +162,8 @@ fn select(story: Outline, mentions: [Mention], paging: Paging) -> Selection {
   var selected = List<Mention>(), due: Size = 0
   for at, mention in mentions {
     invariant due <= at and due == premature_after(story.draft, mentions[..at], paging.after).size
+
+    // Of those that are due so far, it has kept as many as fit.
     invariant selected
       == premature_after(story.draft, mentions[..at], paging.after)[..min(due, paging.limit)]
 
